@@ -1,0 +1,43 @@
+# Notes
+
+## Open questions
+- **Who may join?** The brief doesn't say. A stranger with an account could book every shelf, so
+  the cellar master invites everyone.
+- **What if a farm is late?** Wheels are taken to arrive on their date, and to leave on the morning
+  that they're ready. Nothing is reserved for wheels that are collected late.
+- **Does carrying wheels count as labor?** The brief names only turning and washing, so only those
+  are counted. Receiving, moving and handing over are on the work list, with no minutes.
+
+## Rules that must always hold
+Booking
+1. A batch is accepted only if there's shelf space and staff time for it on every day of its stay,
+   even when two farmers book at once.
+2. What's reserved on a day is exactly what the accepted batches need on that day.
+3. A batch that fits is accepted. One that doesn't is offered the next arrival date that fits.
+4. No batch is booked for a date that has passed.
+5. Shelves and minutes can't be cut below what's already promised, for today or any later day.
+
+Accepted batches
+
+6. A batch is accepted with its recipe as it is at that moment. Editing or retiring the recipe never
+   changes the batch.
+7. An accepted batch is never edited or deleted. It can only be canceled, once, and that doesn't
+   change the days that have passed.
+
+People
+
+8. A farmer sees only their own batches, and books and cancels only their own.
+9. A cellar hand sees every batch, the calendar and the work lists, and ticks off work. Farmers
+   can't do any of that.
+10. The cellar master can do all that a hand can. Only the master sets the shelves and minutes,
+    writes recipes, books or cancels for a farm, and manages accounts.
+
+## Other rules
+- "Today" is the date in Paris.
+- Shelf space is counted in places. A recipe says how many places one wheel takes.
+- A batch is in the drying room from its arrival day, and then in the ripening room. It's ready on
+  the morning after its last day, and takes no shelf on that day.
+- "Every 3 days" means on the 3rd, 6th and 9th day in that room, and so on. The count starts again
+  in the ripening room.
+- A batch's turning and its washing are each rounded up to whole minutes.
+- An arrival can be from today to 365 days ahead.
