@@ -5,7 +5,16 @@
 
 :root {
   --font-heading: "Iowan Old Style", "Palatino Linotype", Palatino, Charter, Georgia, serif;
+  --drying: light-dark(#d99a26, #e3b04f);
+  --ripening: light-dark(#5c8a57, #82b07b);
+  --labor: light-dark(#5b7fa8, #86a9d1);
 }
+
+/* Each room, and the staff's time, has the same color on every screen. */
+.tone-drying { --tone: var(--drying) }
+.tone-ripening { --tone: var(--ripening) }
+.tone-labor { --tone: var(--labor) }
+.swatch { display: inline-block; width: .7em; height: .7em; border-radius: 50%; background: var(--tone); flex: none }
 
 /* The frame */
 .logo { width: 1.75rem; height: 1.75rem; flex: none }
@@ -25,3 +34,18 @@
 .sign-in-again > .row { order: -1 }
 .sign-in-again::backdrop { background: var(--background) }
 fieldset[name=code] { display: contents }
+
+/* Recipes */
+.recipe-cards { display: grid; grid-template-columns: repeat(auto-fill, minmax(min(100%, 20rem), 1fr)); gap: 1rem; padding: 0; list-style: none }
+.recipe-cards .card { display: flex; flex-direction: column; gap: .875rem; margin: 0 }
+.recipe-cards header { display: flex; align-items: baseline; justify-content: space-between; gap: .75rem }
+.recipe-cards h2 { min-width: 0; overflow-wrap: anywhere }
+.recipe-cards footer { margin-top: auto }
+.recipe-cards .retired { background: var(--muted) }
+.method { display: grid; gap: .625rem }
+.method dt { font-weight: 600 }
+.method dd { margin: 0; color: var(--muted-foreground) }
+.method > div { padding-inline-start: .75rem; border-inline-start: 3px solid var(--tone, var(--border)) }
+.editor { max-width: 46rem }
+.fields { display: grid; grid-template-columns: repeat(auto-fit, minmax(9rem, 1fr)); gap: 1rem; align-items: start }
+legend .swatch { margin-inline-end: .5rem }

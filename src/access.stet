@@ -3,7 +3,7 @@
 import calls
 import server/backend { User }
 import ./roles { Role }
-import ./state { Listing }
+import ./state { Listing, State }
 
 pub fn is_master(rank: Int) -> Bool { rank >= Role.master.rank() }
 
@@ -13,4 +13,9 @@ pub fn check_master(rank: Int) {
 
 pub fn may_see_recipe(user: User, listing: Listing) -> Bool {
   listing.is_offered or is_master(user.role)
+}
+
+pub fn listing_to_edit(db: State, rank: Int, id: Str) -> Listing {
+  check_master(rank)
+  db.recipes.get(id) else fail calls.not_found("There's no such recipe.")
 }

@@ -1,6 +1,7 @@
-// The recipe book.
+// The recipe book. A batch has its own copy of its recipe, so nothing here can change one.
+import calls { Edit }
 import unicode
-import server/backend { User }
+import server/backend { Staff, Tx, User }
 import ../share/aging { Recipe }
 import ./access
 import ./state { Listing, State }
@@ -19,4 +20,38 @@ export query list(user: User, db: State) -> List<Entry> {
   }
 
   entries.sorted_by(entry => (not entry.is_offered, unicode.name_key(entry.recipe.name)))
+}
+
+export query to_edit(staff: Staff, db: State, id: Text) -> Entry {
+  entry_for(id, access.listing_to_edit(db, staff.role, id))
+}
+
+export mutation add(staff: Staff, edit db: State, edit tx: Tx, recipe: Recipe) -> Text {
+  access.check_master(staff.role)
+  id = tx.new_id()
+  check_name_is_free(db, id, recipe.name)
+  db.recipes.insert(id, Listing { recipe, is_offered: true })
+  id
+}
+
+export mutation update(staff: Staff, edit db: State, id: Text, change: Edit<Recipe>) -> Recipe {
+  listing = access.listing_to_edit(db, staff.role, id)
+  recipe = change.over(listing.recipe)
+  check_name_is_free(db, id, recipe.name)
+  db.recipes.put(id, Listing { ..listing, recipe })
+  recipe
+}
+
+export mutation set_offered(staff: Staff, edit db: State, id: Text, is_offered: Bool) {
+  listing = access.listing_to_edit(db, staff.role, id)
+  db.recipes.put(id, Listing { ..listing, is_offered })
+}
+
+// Farmers choose a recipe by its name, so two that read alike could get them the wrong cheese.
+fn check_name_is_free(db: State, id: Str, name: Str) {
+  for row in db.recipes.all() {
+    if row.key() != id and unicode.name_key(row.value().recipe.name) == unicode.name_key(name) {
+      fail calls.invalid("There's already a recipe with that name.", field: "name")
+    }
+  }
 }

@@ -1,10 +1,94 @@
-import test_tabs
+import test_tabs { BrowserTab, css }
 import server/scenarios
-import ./account { joined }
+import ./account { joined, signed_in }
 import ./main { play }
+import ./people { invited }
+import ./samples { tomme }
 
-test "a new cellar has no recipes" with scenarios, test_tabs {
+with scenarios
+
+fn type_reblochon(tab: BrowserTab) {
+  tab.type("Name", "Reblochon")
+  tab.type("Days of drying", "7")
+  tab.type("Turn every … days of drying", "1")
+  tab.type("Days of ripening", "21")
+  tab.type("Turn every … days of ripening", "2")
+  tab.type("Wash every … days of ripening", "4")
+  tab.type("Seconds to wash", "45")
+}
+
+test "the master writes a recipe, and a farmer reads it" with test_tabs {
   play(() => {
-    expect joined("ann").open_tab("/recipes").is_visible("There are no recipes yet.")
+    office = signed_in("admin").open_tab("/recipes")
+    expect office.is_visible("There are no recipes yet.")
+    office.click("New recipe")
+    type_reblochon(office)
+    office.click("Save recipe")
+
+    farm = joined("ann").open_tab("/recipes")
+    expect farm.is_visible("Reblochon") and farm.is_visible("28 days")
+    expect farm.texts(css(".method dt"))
+      == ["7 days in the drying room", "21 days in the ripening room", "Each wheel"]
+    expect farm.texts(css(".method dd")) == [
+      "Turned daily",
+      "Turned every 2 days, washed every 4 days",
+      "1 shelf place, 20 s to turn, 45 s to wash",
+    ]
+    expect not farm.is_visible("Edit Reblochon") and not farm.is_visible("New recipe")
+  })
+}
+
+test "a recipe needs a day in some room, and a name of its own" with test_tabs {
+  play(() => {
+    master = signed_in("admin")
+    _ = master.send(Server.recipes.add(tomme))
+    tab = master.open_tab("/recipes/new")
+    tab.type("Name", "TOMME")
+    tab.type("Days of drying", "0")
+    tab.type("Days of ripening", "0")
+    tab.click("Save recipe")
+    expect tab.has_text(css("form"), "A recipe needs at least one day in one of the rooms.")
+    tab.type("Days of ripening", "5")
+    tab.click("Save recipe")
+    expect tab.has_text(css("form"), "There's already a recipe with that name.")
+  })
+}
+
+test "an edit doesn't overwrite one that was saved meanwhile" with test_tabs {
+  play(() => {
+    master = signed_in("admin")
+    editor = "/recipes/{master.send(Server.recipes.add(tomme))}/edit"
+    (desk, phone) = (master.open_tab(editor), master.open_tab(editor, browser: "phone"))
+    desk.type("Days of drying", "4")
+    phone.type("Days of drying", "5")
+    desk.click("Save recipe")
+    phone.click("Save recipe")
+    expect phone.has_text(css("form"), "while you were editing")
+    expect master.send(Server.recipes.list())[0].recipe.method.drying.days == 4
+  })
+}
+
+test "a retired recipe is hidden from farmers until it's offered again" with test_tabs {
+  play(() => {
+    (master, ann) = (signed_in("admin"), joined("ann"))
+    _ = master.send(Server.recipes.add(tomme))
+    tab = master.open_tab("/recipes")
+    tab.click("Retire Tomme")
+    expect tab.is_visible("Retired") and ann.send(Server.recipes.list()).is_empty()
+    tab.click("Offer Tomme")
+    expect ann.send(Server.recipes.list()).size == 1
+  })
+}
+
+test "neither a farmer nor a hand can write recipes" {
+  play(() => {
+    id = signed_in("admin").send(Server.recipes.add(tomme))
+    brie = Recipe { ..tomme, name: "Brie" }
+    for client in [joined("ann"), invited("hal", :hand).0] {
+      expect client.send(Server.recipes.add(brie)) fails e and e.kind is :forbidden
+      expect client.send(Server.recipes.update(id, Edit.of(tomme, brie))) fails e
+        and e.kind is :forbidden
+      expect client.send(Server.recipes.set_offered(id, false)) fails e and e.kind is :forbidden
+    }
   })
 }

@@ -1,18 +1,6 @@
 // These tests break each rule in `State.rules` on purpose. The mutations never do, so nothing else
 // would notice if a rule were weakened or removed.
-import ../share/aging { Method, Stage }
-
-const tomme = Recipe {
-  name: "Tomme",
-  description: "",
-  method: Method {
-    drying: Stage { days: 1, turn_every: 1, wash_every: none },
-    ripening: Stage { days: 1, turn_every: none, wash_every: none },
-    places: 1,
-    turn_seconds: 60,
-    wash_seconds: 60,
-  },
-}
+import ./samples { tomme }
 
 // Returns the rule that's broken if `user_id` makes this edit in a cellar with one recipe.
 fn broken_by(user_id: Str, role: Role, make_edit: fn(edit State)) -> Text? {

@@ -6,6 +6,7 @@ import ./account_screen
 import ./home_screen
 import ./layout { Layout }
 import ./people_screen
+import ./recipe_editor
 import ./recipes_screen
 import ./reset_screens
 import ./sign_in { SignInForm }

@@ -1,0 +1,20 @@
+// What the tests share. A scene starts on Monday 1 March 2027.
+import ../share/aging { Method, Recipe, Stage }
+
+// Ten wheels of this take 20 places, and these minutes on each day of their stay:
+//
+//     room      drying      ripening
+//     day       1   2   3   1   2   3   4   5   6
+//     turning   5   5   5       5       5       5
+//     washing                       15          15
+pub const tomme = Recipe {
+  name: "Tomme",
+  description: "A gray rind.",
+  method: Method {
+    drying: Stage { days: 3, turn_every: 1, wash_every: none },
+    ripening: Stage { days: 6, turn_every: 2, wash_every: 3 },
+    places: 2,
+    turn_seconds: 30,
+    wash_seconds: 90,
+  },
+}
