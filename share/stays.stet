@@ -1,0 +1,98 @@
+// A batch's stay: where its wheels are on each day, and what they need there. The bookings, the
+// work lists and the page's drawings all come from this.
+import ./aging { Interval, Recipe, Room }
+import ./days { Day }
+import ./loads { Load }
+
+pub type Wheels = Int where 1 <= it <= 10_000, "Enter from 1 to 10,000 wheels."
+
+// A stay that's been canceled needs nothing on the day `canceled_from`, or after it.
+pub data Stay { recipe: Recipe, wheels: Wheels, arrival: Day, canceled_from: Day? = none }
+
+// In the order that they're done on one day.
+pub table Chore | title: Str {
+  receive       | "Receive"
+  move          | "Move"
+  turn          | "Turn"
+  wash          | "Wash"
+  hand_over     | "Hand over"
+}
+
+// The first day that isn't spent drying.
+pub fn Stay.ripens_from(self) -> Day { @arrival + @recipe.method.drying.days }
+
+// The day after the recipe's last.
+pub fn Stay.ready(self) -> Day { @ripens_from() + @recipe.method.ripening.days }
+
+// The morning on which the wheels leave. It's the arrival day if they never come.
+pub fn Stay.end(self) -> Day {
+  canceled_from = @canceled_from else return @ready()
+  max(@arrival, min(canceled_from, @ready()))
+}
+
+pub fn Stay.places(self) -> Int { @wheels * @recipe.method.places }
+
+pub fn Stay.room_on(self, day: Day) -> Room? {
+  if day < @arrival or day >= @end() { return none }
+  if day < @ripens_from() { :drying } else { :ripening }
+}
+
+pub fn Stay.has_chore(self, day: Day, chore: Chore) -> Bool {
+  match chore {
+    :receive => day == @arrival and day < @end()
+    :move => day == @ripens_from() and @arrival < day < @end()
+    :turn => @is_due(day, @recipe.method.drying.turn_every, @recipe.method.ripening.turn_every)
+    :wash => @is_due(day, @recipe.method.drying.wash_every, @recipe.method.ripening.wash_every)
+    :hand_over => day == @end() and @arrival < day
+  }
+}
+
+// Care that's given every 3 days is due on the 3rd day in a room, then on the 6th, and so on.
+fn Stay.is_due(self, day: Day, while_drying: Interval?, while_ripening: Interval?) -> Bool {
+  match @room_on(day) {
+    some(:drying) => while_drying is some(interval) and (day - @arrival + 1) % interval == 0
+    some(:ripening) =>
+      while_ripening is some(interval) and (day - @ripens_from() + 1) % interval == 0
+    none => false
+  }
+}
+
+pub fn Stay.chores_on(self, day: Day) -> List<Chore> {
+  Chore.all.filter(chore => @has_chore(day, chore))
+}
+
+// How long a chore takes for all of the wheels, rounded up.
+pub fn Stay.minutes_for(self, chore: Chore) -> Int {
+  match chore {
+    :turn => (@wheels * @recipe.method.turn_seconds + 59) / 60
+    :wash => (@wheels * @recipe.method.wash_seconds + 59) / 60
+    else => 0
+  }
+}
+
+pub fn Stay.need_on(self, day: Day) -> Load {
+  room = @room_on(day) else return Load {}
+  turning = if @has_chore(day, :turn) { @minutes_for(:turn) } else { 0 }
+  washing = if @has_chore(day, :wash) { @minutes_for(:wash) } else { 0 }
+  match room {
+    :drying => Load { drying: @places(), labor: turning + washing }
+    :ripening => Load { ripening: @places(), labor: turning + washing }
+  }
+}
+
+// A farmer's wheels are never left without a shelf, or without the time to care for them.
+pub proof fn wheels_are_provided_for(stay: Stay, day: Day) {
+  require stay.canceled_from is none
+
+  spec method = stay.recipe.method
+  spec need = stay.need_on(day)
+  spec age = day - stay.arrival
+  spec places = stay.wheels * method.places
+  spec turning = if stay.has_chore(day, :turn) { stay.wheels * method.turn_seconds } else { 0 }
+  spec washing = if stay.has_chore(day, :wash) { stay.wheels * method.wash_seconds } else { 0 }
+
+  claim need.drying == if 0 <= age < method.drying.days { places } else { 0 }
+  claim need.ripening
+    == if 0 <= age - method.drying.days < method.ripening.days { places } else { 0 }
+  claim turning + washing <= need.labor * 60 < turning + washing + 120
+}
