@@ -48,4 +48,5 @@ fieldset[name=code] { display: contents }
 .method > div { padding-inline-start: .75rem; border-inline-start: 3px solid var(--tone, var(--border)) }
 .editor { max-width: 46rem }
 .fields { display: grid; grid-template-columns: repeat(auto-fit, minmax(9rem, 1fr)); gap: 1rem; align-items: start }
+.fields.week { grid-template-columns: repeat(auto-fit, minmax(5rem, 1fr)); gap: .75rem }
 legend .swatch { margin-inline-end: .5rem }

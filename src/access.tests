@@ -33,7 +33,7 @@ test "only staff can tell what a member's email address is" with scenarios {
 
 // What a hand may use comes after `except`, so that a route that's added later is refused too.
 const only_for_masters = """
-  /_calls/people/* /_calls/recipes/* except /_calls/recipes/list
+  /_calls/people/* /_calls/cellar/* /_calls/recipes/* except /_calls/recipes/list
   """
 
 // This is called for each of two users, on one server. If the test can't make an export work, it
@@ -45,7 +45,7 @@ fn set_up_users(name: Str) -> Customer {
   Customer {
     people: [user],
     staff: [copy admin, copy hand],  // They may see every user's data.
-    staff_only: ["/_calls/people/*", "/_calls/recipes/* except /_calls/recipes/list"],
+    staff_only: [only_for_masters],
     refused: [(signed_out, "/_calls/account/me"), (hand, only_for_masters)],
     leavers: [(leaver, admin.new_call(Server.people.set_disabled(leaver_id, true)))],
   }

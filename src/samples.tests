@@ -1,5 +1,7 @@
 // What the tests share. A scene starts on Monday 1 March 2027.
+import time
 import ../share/aging { Method, Recipe, Stage }
+import ../share/limits { Capacity }
 
 // Ten wheels of this take 20 places, and these minutes on each day of their stay:
 //
@@ -17,4 +19,11 @@ pub const tomme = Recipe {
     turn_seconds: 30,
     wash_seconds: 90,
   },
+}
+
+pub const roomy = Capacity { drying: 1_000, ripening: 1_000, week: List.filled(7, 600) }
+
+// It carries on into other months, so `march(0)` is the day before a scene starts.
+pub fn march(day: Int) -> time.Date {
+  time.Date { year: 2027, month: 3, day: 1 }.plus_days(day - 1) else panic("too far off")
 }

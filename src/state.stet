@@ -4,11 +4,18 @@ import server/members
 import server/saved_state
 import server/store
 import ../share/aging { Recipe }
+import ../share/days { Day }
+import ../share/limits { Capacity, Minutes }
 import ./roles { Role }
 
 // A form shows the message that follows the `where`.
 pub type UserName = Text
   where not it.is_blank() and it.char_count() <= 100, "Enter a name of up to 100 characters."
+
+pub type Reason = Text where it.char_count() <= 60, "Keep this to 60 characters."
+
+// A day on which the staff's minutes aren't those of the usual week.
+pub data SpecialDay { minutes: Minutes, reason: Reason }
 
 // A recipe's page in the book. One that's no longer offered is kept, but can't be booked.
 pub data Listing { recipe: Recipe, is_offered: Bool }
@@ -17,6 +24,8 @@ pub type State {
   // By user id. Show these to others, and not email addresses.
   pub names: store.Table<Text, UserName> = store.Table(),
   pub recipes: store.Table<Text, Listing> = store.Table(),  // by id
+  pub capacity: Capacity = limits.no_capacity,
+  pub special_days: store.Table<Day, SpecialDay> = store.Table(),
 }
 
 pub State is store.Tables
@@ -40,7 +49,7 @@ pub State is saved_state.Stored {
   // This runs after every change, whichever mutation made it. If a rule is broken, nothing is
   // saved. state.tests breaks each one on purpose.
   fn rules(before: State, after: State, edit tx: saved_state.Tx) {
-    State { names, recipes } = after
+    State { names, recipes, capacity, special_days } = after
     is_master = tx.role >= Role.master.rank()
 
     only_own_name = names.all_changes(before.names, (member_id, _, _) => member_id == tx.user_id)
@@ -48,5 +57,9 @@ pub State is saved_state.Stored {
 
     recipes_by_master = recipes.all_changes(before.recipes, (_, _, _) => is_master)
     tx.guard_rule("only the master writes recipes", recipes_by_master)
+
+    same_capacity = capacity == before.capacity
+      and special_days.all_changes(before.special_days, (_, _, _) => false)
+    tx.guard_rule("only the master sets the capacity", same_capacity or is_master)
   }
 }

@@ -26,3 +26,12 @@ test "only the master writes recipes" {
   expect broken_by("bo", each(:farmer, :hand), db => db.recipes.put(id, renamed))
     == "only the master writes recipes"
 }
+
+test "only the master sets the capacity" {
+  (role, holiday) = (each(Role.farmer, Role.hand), SpecialDay { minutes: 0, reason: "" })
+  expect broken_by("max", :master, db => db.capacity = samples.roomy) is none
+  expect broken_by("bo", role, db => db.capacity = samples.roomy)
+    == "only the master sets the capacity"
+  expect broken_by("bo", role, db => db.special_days.put(5, holiday))
+    == "only the master sets the capacity"
+}

@@ -36,6 +36,7 @@ pub view Shell(children: view()) in Layout {
       <nav>
         <NavLink section="recipes"><Icon name={icons.book_open}/>"Recipes"</NavLink>
         if @me.role is :master {
+          <NavLink section="cellar"><Icon name={icons.warehouse}/>"Capacity"</NavLink>
           <NavLink section="people"><Icon name={icons.users}/>"People"</NavLink>
         }
       </nav>

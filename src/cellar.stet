@@ -1,0 +1,69 @@
+// The master's settings: the shelves, the usual week, and the days that differ from it.
+import calls { Edit, Seen }
+import time
+import server/backend { Now, Staff, Tx }
+import ../share/days { Day }
+import ../share/limits { Capacity, Minutes }
+import ./access
+import ./cellar_time { today }
+import ./state { Reason, SpecialDay, State }
+
+// The most special days that can be set at once, so that a slip in the year doesn't add hundreds.
+const longest_run = 92
+
+pub data ListedDay { key day: Day, minutes: Int, reason: Text }
+pub data Settings { today: Day, capacity: Capacity, special_days: List<ListedDay> }
+
+fn listed(day: Day, special: SpecialDay) -> ListedDay {
+  ListedDay { day, minutes: special.minutes, reason: special.reason }
+}
+
+export query settings(staff: Staff, db: State, now: Now) -> Settings {
+  access.check_master(staff.role)
+  upcoming = db.special_days.all().from(today(now)).map(row => listed(row.key(), row.value()))
+  Settings { today: today(now), capacity: db.capacity, special_days: upcoming }
+}
+
+// allow(mass-assignment): the master sets every field of a Capacity.
+export mutation set_capacity(staff: Staff, edit db: State, change: Edit<Capacity>) -> Capacity {
+  access.check_master(staff.role)
+  db.capacity = change.over(db.capacity)
+  db.capacity
+}
+
+export mutation set_special_days(
+  staff: Staff,
+  edit db: State,
+  edit tx: Tx,
+  first: time.Date,
+  last: time.Date?,
+  minutes: Minutes,
+  reason: Reason,
+) {
+  access.check_master(staff.role)
+  (first_day, last_day) = (days.of(first), days.of(last else first))
+  if first_day < today(tx.now) { fail calls.invalid("That day has passed.", field: "first") }
+  if last_day < first_day {
+    fail calls.invalid("That's before the first day.", field: "last")
+  }
+
+  if last_day - first_day >= longest_run {
+    fail calls.invalid("Set up to {longest_run} days at a time.", field: "last")
+  }
+
+  for day in first_day..=last_day { db.special_days.put(day, SpecialDay { minutes, reason }) }
+}
+
+export mutation remove_special_day(
+  staff: Staff,
+  edit db: State,
+  edit tx: Tx,
+  seen: Seen<ListedDay>,
+) {
+  access.check_master(staff.role)
+  day = seen.value.day
+  special = db.special_days.get(day) else return
+  seen.check_unchanged(listed(day, special))
+  if day < today(tx.now) { fail calls.invalid("That day has passed.") }
+  db.special_days.remove(day)
+}
