@@ -18,6 +18,8 @@ pub table Chore | title: Str {
   hand_over     | "Hand over"
 }
 
+pub fn Stay.arriving_on(self, arrival: Day) -> Stay { Stay { ..self, arrival } }
+
 // The first day that isn't spent drying.
 pub fn Stay.ripens_from(self) -> Day { @arrival + @recipe.method.drying.days }
 

@@ -6,6 +6,7 @@ import server/store
 import ../share/aging { Recipe }
 import ../share/days { Day }
 import ../share/limits { Capacity, Minutes }
+import ../share/loads { Load }
 import ./roles { Role }
 
 // A form shows the message that follows the `where`.
@@ -26,6 +27,7 @@ pub type State {
   pub recipes: store.Table<Text, Listing> = store.Table(),  // by id
   pub capacity: Capacity = limits.no_capacity,
   pub special_days: store.Table<Day, SpecialDay> = store.Table(),
+  pub booked: store.Table<Day, Load> = store.Table(),  // what all of the batches need on each day
 }
 
 pub State is store.Tables
@@ -49,7 +51,7 @@ pub State is saved_state.Stored {
   // This runs after every change, whichever mutation made it. If a rule is broken, nothing is
   // saved. state.tests breaks each one on purpose.
   fn rules(before: State, after: State, edit tx: saved_state.Tx) {
-    State { names, recipes, capacity, special_days } = after
+    State { names, recipes, capacity, special_days, booked: _ } = after
     is_master = tx.role >= Role.master.rank()
 
     only_own_name = names.all_changes(before.names, (member_id, _, _) => member_id == tx.user_id)
