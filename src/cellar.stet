@@ -6,6 +6,7 @@ import ../share/days { Day }
 import ../share/limits { Capacity, Minutes }
 import ./access
 import ./cellar_time { today }
+import ./ledger
 import ./state { Reason, SpecialDay, State }
 
 // The most special days that can be set at once, so that a slip in the year doesn't add hundreds.
@@ -25,9 +26,15 @@ export query settings(staff: Staff, db: State, now: Now) -> Settings {
 }
 
 // allow(mass-assignment): the master sets every field of a Capacity.
-export mutation set_capacity(staff: Staff, edit db: State, change: Edit<Capacity>) -> Capacity {
+export mutation set_capacity(
+  staff: Staff,
+  edit db: State,
+  edit tx: Tx,
+  change: Edit<Capacity>,
+) -> Capacity {
   access.check_master(staff.role)
   db.capacity = change.over(db.capacity)
+  check_promises_are_covered(db, today(tx.now))
   db.capacity
 }
 
@@ -52,6 +59,7 @@ export mutation set_special_days(
   }
 
   for day in first_day..=last_day { db.special_days.put(day, SpecialDay { minutes, reason }) }
+  check_promises_are_covered(db, today(tx.now))
 }
 
 export mutation remove_special_day(
@@ -66,4 +74,18 @@ export mutation remove_special_day(
   seen.check_unchanged(listed(day, special))
   if day < today(tx.now) { fail calls.invalid("That day has passed.") }
   db.special_days.remove(day)
+  check_promises_are_covered(db, today(tx.now))
+}
+
+// Call this after an edit. A refusal then undoes it.
+fn check_promises_are_covered(db: State, first_day: Day) {
+  shortage = ledger.first_overbooked(db, first_day) else return
+  promised = ledger.booked_on(db, shortage.day).amount(shortage.resource)
+  what = match shortage.resource {
+    :drying => "{promised.with_noun("place", "places")} in the drying room"
+    :ripening => "{promised.with_noun("place", "places")} in the ripening room"
+    :labor => "{promised.with_noun("minute", "minutes")} of work"
+  }
+
+  fail calls.invalid("Accepted batches already need {what} on {days.long(shortage.day)}.")
 }

@@ -1,9 +1,9 @@
 import test_tabs { css }
-import server/scenarios
+import server/scenarios { wait }
 import ./account { joined, signed_in }
 import ./main { play }
 import ./people { invited }
-import ./samples { march, roomy }
+import ./samples { march, open_cellar, request, roomy, set_capacity }
 
 with scenarios
 
@@ -59,5 +59,43 @@ test "neither a farmer nor a hand can see or change the capacity" {
       expect client.send(Server.cellar.set_special_days(march(5), none, 0, "")) fails e
         and e.kind is :forbidden
     }
+  })
+}
+
+test "the capacity can be cut to what's promised, and no further" {
+  play(() => {
+    (master, entry) = open_cellar(roomy)
+    _ = joined("ann").send(request(entry, 10, 1))
+    expect set_capacity(master, Capacity { ..roomy, ripening: 19 }) fails e
+      and e.message
+        == "Accepted batches already need 20 places in the ripening room on Thursday 4 March 2027."
+    expect master.send(Server.cellar.set_special_days(march(8), march(9), 19, "")) fails e
+      and e.message == "Accepted batches already need 20 minutes of work on Tuesday 9 March 2027."
+    expect master.send(Server.cellar.settings()).special_days.is_empty()
+    expect set_capacity(master, Capacity { ..roomy, week: [4, 20, 5, 0, 5, 15, 5] }) fails e
+      and e.message.contains("5 minutes of work on Monday 1 March")
+    set_capacity(master, Capacity { drying: 20, ripening: 20, week: [5, 20, 5, 0, 5, 15, 5] })
+  })
+}
+
+test "extra minutes that a batch relies on can't be removed" {
+  play(() => {
+    (master, entry) = open_cellar(Capacity { ..roomy, week: List.filled(7, 15) })
+    master.send(Server.cellar.set_special_days(march(9), none, 20, "An apprentice"))
+    _ = joined("ann").send(request(entry, 10, 1))
+    special = copy master.send(Server.cellar.settings()).special_days[0]
+    expect master.send(Server.cellar.remove_special_day(Seen.of(special))) fails e
+      and e.message.contains("20 minutes of work on Tuesday 9 March")
+  })
+}
+
+test "days that have passed don't hold the capacity up" {
+  play(() => {
+    (master, entry) = open_cellar(roomy)
+    _ = joined("ann").send(request(entry, 10, 1))
+    wait(48h)
+    expect set_capacity(master, Capacity { ..roomy, drying: 0 }) fails _
+    wait(24h)
+    set_capacity(master, Capacity { ..roomy, drying: 0 })
   })
 }

@@ -8,7 +8,7 @@ import ./state { Listing, State }
 
 pub data Entry { key id: Text, recipe: Recipe, is_offered: Bool }
 
-fn entry_for(id: Str, listing: Listing) -> Entry {
+pub fn entry_for(id: Str, listing: Listing) -> Entry {
   Entry { id, recipe: listing.recipe, is_offered: listing.is_offered }
 }
 

@@ -1,7 +1,14 @@
 // What the tests share. A scene starts on Monday 1 March 2027.
+import calls { Edit, ExportCall, Seen }
 import time
+import server/scenarios { TestClient }
 import ../share/aging { Method, Recipe, Stage }
 import ../share/limits { Capacity }
+import ../share/stays { Wheels }
+import ./account { signed_in }
+import ./booking
+import ./cellar
+import ./recipes { Entry }
 
 // Ten wheels of this take 20 places, and these minutes on each day of their stay:
 //
@@ -26,4 +33,21 @@ pub const roomy = Capacity { drying: 1_000, ripening: 1_000, week: List.filled(7
 // It carries on into other months, so `march(0)` is the day before a scene starts.
 pub fn march(day: Int) -> time.Date {
   time.Date { year: 2027, month: 3, day: 1 }.plus_days(day - 1) else panic("too far off")
+}
+
+pub fn set_capacity(master: TestClient, capacity: Capacity) {
+  current = master.send(Server.cellar.settings()).capacity
+  _ = master.send(Server.cellar.set_capacity(Edit.of(current, capacity)))
+}
+
+// Returns the master of a cellar that offers the tomme, and that recipe's entry.
+pub fn open_cellar(capacity: Capacity) -> (TestClient, Entry) {
+  master = signed_in("admin")
+  set_capacity(master, capacity)
+  id = master.send(Server.recipes.add(tomme))
+  (master, Entry { id, recipe: tomme, is_offered: true })
+}
+
+pub fn request(entry: Entry, wheels: Wheels, day_of_march: Int) -> ExportCall<Text> {
+  Server.booking.book(Seen.of(entry), wheels, march(day_of_march), "", none)
 }

@@ -1,13 +1,17 @@
 // What the server saves, and the rules that it follows. Rows are held in memory, and each change is
 // synced to a log on disk before the reply is sent.
 import server/members
+import server/private_rows { Private }
 import server/saved_state
 import server/store
-import ../share/aging { Recipe }
+import ../share/aging { Note, Recipe }
 import ../share/days { Day }
 import ../share/limits { Capacity, Minutes }
 import ../share/loads { Load }
+import ../share/stays { Stay }
+import ./cellar_time
 import ./roles { Role }
+import ./rules
 
 // A form shows the message that follows the `where`.
 pub type UserName = Text
@@ -21,6 +25,19 @@ pub data SpecialDay { minutes: Minutes, reason: Reason }
 // A recipe's page in the book. One that's no longer offered is kept, but can't be booked.
 pub data Listing { recipe: Recipe, is_offered: Bool }
 
+// Its stay has its own copy of the recipe. Each farm's batches are numbered from 1, so that a
+// number says nothing about other farms.
+pub data Batch { number: Int, recipe_id: Text, stay: Stay, note: Note }
+
+pub data BatchIndexes { farm: store.Index<Text>, end: store.Index<Day> }
+
+pub BatchIndexes is store.Indexes<Text, Private<Batch>> {
+  fn add_keys(edit self, _id: Text, stored: Private<Batch>) {
+    @farm.add(stored.owner)
+    @end.add(stored.read_for_index(@end).stay.end())
+  }
+}
+
 pub type State {
   // By user id. Show these to others, and not email addresses.
   pub names: store.Table<Text, UserName> = store.Table(),
@@ -28,6 +45,9 @@ pub type State {
   pub capacity: Capacity = limits.no_capacity,
   pub special_days: store.Table<Day, SpecialDay> = store.Table(),
   pub booked: store.Table<Day, Load> = store.Table(),  // what all of the batches need on each day
+
+  // By id. A batch's owner is its farmer, and only access.stet can open one.
+  pub batches: store.Table<Text, Private<Batch>, store.InMemory, BatchIndexes> = store.Table(),
 }
 
 pub State is store.Tables
@@ -51,7 +71,24 @@ pub State is saved_state.Stored {
   // This runs after every change, whichever mutation made it. If a rule is broken, nothing is
   // saved. state.tests breaks each one on purpose.
   fn rules(before: State, after: State, edit tx: saved_state.Tx) {
-    State { names, recipes, capacity, special_days, booked: _ } = after
+    State { names, recipes, capacity: _, special_days: _, booked: _, batches } = after
+    today = cellar_time.today(tx.now)
+
+    tx.guard_rule(
+      "nothing is booked beyond a day's capacity",
+      rules.nothing_is_overbooked(before, after),
+    )
+    tx.guard_rule("the ledger has just what the batches need", rules.ledger_adds_up(before, after))
+    tx.guard_rule(
+      "the capacity isn't cut below what's promised",
+      rules.promises_are_covered(before, after, today),
+    )
+    tx.guard_rule(
+      "a new batch has a recipe as it's offered, and a date that hasn't passed",
+      rules.new_batches_are_sound(before, after, today),
+    )
+    tx.guard_rule("an accepted batch doesn't change", rules.accepted_batches_stand(before, after))
+
     is_master = tx.role >= Role.master.rank()
 
     only_own_name = names.all_changes(before.names, (member_id, _, _) => member_id == tx.user_id)
@@ -60,8 +97,10 @@ pub State is saved_state.Stored {
     recipes_by_master = recipes.all_changes(before.recipes, (_, _, _) => is_master)
     tx.guard_rule("only the master writes recipes", recipes_by_master)
 
-    same_capacity = capacity == before.capacity
-      and special_days.all_changes(before.special_days, (_, _, _) => false)
+    same_capacity = rules.is_same_capacity(before, after)
     tx.guard_rule("only the master sets the capacity", same_capacity or is_master)
+
+    own_batches = batches.all_changes(before.batches, (_, _, row) => row?.owner == tx.user_id)
+    tx.guard_rule("only the master books or cancels for someone else", own_batches or is_master)
   }
 }

@@ -1,16 +1,35 @@
 // These tests break each rule in `State.rules` on purpose. The mutations never do, so nothing else
 // would notice if a rule were weakened or removed.
-import ./samples { tomme }
+import ./ledger
+import ./samples { march, roomy, tomme }
 
-// Returns the rule that's broken if `user_id` makes this edit in a cellar with one recipe.
+fn day(of_march: Int) -> Day { days.of(march(of_march)) }
+
+// Ten tommes, which take 20 places.
+fn batch_on(day_of_march: Int) -> Batch {
+  stay = Stay { recipe: tomme, wheels: 10, arrival: day(day_of_march) }
+  Batch { number: 1, recipe_id: "tomme", stay, note: "" }
+}
+
+fn book(edit db: State, id: Str, farm_id: Str, batch: Batch) {
+  ledger.reserve(edit db, batch.stay)
+  db.batches.put(id, Private(farm_id, batch))
+}
+
+// Returns the rule that's broken if `user_id` makes this edit on 5 March. The cellar can ripen 40
+// places, and has Ann's batch from 3 March.
 fn broken_by(user_id: Str, role: Role, make_edit: fn(edit State)) -> Text? {
-  var before = State {}
+  var before = State { capacity: Capacity { ..roomy, ripening: 40 } }
   before.recipes.insert("tomme", Listing { recipe: tomme, is_offered: true })
-  var after = copy before, tx = saved_state.fake_tx(user_id, Moment.epoch(), role.rank())
+  before.recipes.insert("retired", Listing { recipe: tomme, is_offered: false })
+  book(edit before, "1", "ann", batch_on(3))
+  var after = copy before, tx = saved_state.fake_tx(user_id, march(5).start_of_day(), role.rank())
   make_edit(edit after)
   saved_state.run_rules(before, after, edit tx)
   tx.broken_rule.map(error => Text("{error.text()}"))
 }
+
+fn broken_by_master(make_edit: fn(edit State)) -> Text? { broken_by("max", :master, make_edit) }
 
 test "only the master can set someone else's name" {
   expect broken_by("ann", :farmer, db => db.names.put("ann", "Ann")) is none
@@ -29,9 +48,58 @@ test "only the master writes recipes" {
 
 test "only the master sets the capacity" {
   (role, holiday) = (each(Role.farmer, Role.hand), SpecialDay { minutes: 0, reason: "" })
-  expect broken_by("max", :master, db => db.capacity = samples.roomy) is none
-  expect broken_by("bo", role, db => db.capacity = samples.roomy)
-    == "only the master sets the capacity"
+  expect broken_by("max", :master, db => db.capacity = roomy) is none
+  expect broken_by("bo", role, db => db.capacity = roomy) == "only the master sets the capacity"
   expect broken_by("bo", role, db => db.special_days.put(5, holiday))
     == "only the master sets the capacity"
+}
+
+test "nothing is booked beyond a day's capacity" {
+  expect broken_by_master(db => book(edit db, "2", "bo", batch_on(5))) is none
+  expect broken_by_master(db => {
+    book(edit db, "2", "bo", batch_on(5))
+    book(edit db, "3", "cy", batch_on(8))
+  }) == "nothing is booked beyond a day's capacity"
+}
+
+test "the ledger has just what the batches need" {
+  rule = "the ledger has just what the batches need"
+  expect broken_by_master(db => db.batches.put("2", Private("bo", batch_on(5)))) == rule
+  expect broken_by_master(db => db.booked.remove(day(6))) == rule
+  stray = each(Load { drying: 1 }, Load { ripening: 1 }, Load { labor: 1 })
+  expect broken_by_master(db => db.booked.put(day(30), stray)) == rule
+}
+
+test "the capacity isn't cut below what's promised" {
+  (rule, closed) =
+    ("the capacity isn't cut below what's promised", SpecialDay { minutes: 0, reason: "" })
+  expect broken_by_master(db => db.capacity.ripening = 20) is none
+  expect broken_by_master(db => db.capacity.ripening = 19) == rule
+  expect broken_by_master(db => db.special_days.put(day(4), closed)) is none
+  expect broken_by_master(db => db.special_days.put(day(5), closed)) == rule
+}
+
+test "a new batch has a recipe as it's offered, and a date that hasn't passed" {
+  good = batch_on(5)
+  bad = each(
+    batch_on(4),
+    Batch { ..good, recipe_id: "retired" },
+    Batch { ..good, recipe_id: "missing" },
+    Batch { ..good, stay: Stay { ..good.stay, recipe: Recipe { ..tomme, name: "Brie" } } },
+  )
+  expect broken_by_master(db => book(edit db, "2", "bo", bad))
+    == "a new batch has a recipe as it's offered, and a date that hasn't passed"
+}
+
+test "an accepted batch doesn't change" {
+  accepted = batch_on(3)
+  renamed = Stay { ..accepted.stay, recipe: Recipe { ..tomme, name: "Brie" } }
+  changed = each(Private("ann", Batch { ..accepted, stay: renamed }), Private("bo", accepted))
+  expect broken_by_master(db => db.batches.put("1", changed)) == "an accepted batch doesn't change"
+}
+
+test "only the master books or cancels for someone else" {
+  expect broken_by("bo", :farmer, db => book(edit db, "2", "bo", batch_on(5))) is none
+  expect broken_by("bo", each(:farmer, :hand), db => book(edit db, "2", "ann", batch_on(5)))
+    == "only the master books or cancels for someone else"
 }

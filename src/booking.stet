@@ -1,0 +1,82 @@
+// Asking whether a batch fits, and booking it.
+import calls { Seen }
+import time
+import server/backend { Now, Tx, User }
+import server/private_rows { Private }
+import ../share/aging { Note }
+import ../share/days { Day }
+import ../share/offers { Offer, booking_window }
+import ../share/stays { Stay, Wheels }
+import ./access
+import ./cellar_time { today }
+import ./ledger
+import ./recipes { Entry }
+import ./state { Batch, State }
+
+// Returns none if the stay fits.
+fn counteroffer(db: State, stay: Stay, first_open_day: Day) -> Offer? {
+  claim (result is none) == ledger.fits(db, stay)
+
+  shortage = try ledger.first_shortage(db, stay)
+  Offer {
+    short_of: shortage.resource,
+    short_on: shortage.day,
+    next_arrival: ledger.next_arrival(db, stay, first_open_day + booking_window),
+    most_wheels: ledger.most_wheels(db, stay).map(wheels => wheels),
+  }
+}
+
+fn check_arrival(arrival: Day, first_open_day: Day) {
+  claim succeeds == (first_open_day <= arrival <= first_open_day + booking_window)
+
+  if arrival < first_open_day {
+    fail calls.invalid("That date has passed.", field: "arrival")
+  }
+
+  if arrival > first_open_day + booking_window {
+    fail calls.invalid("Batches can be booked up to a year ahead.", field: "arrival")
+  }
+}
+
+// Changes take effect one at a time, so nobody else can take the room between the check and the
+// reservation. `seen` keeps a farmer from being held to a recipe that they haven't read.
+export mutation book(
+  user: User,
+  edit db: State,
+  edit tx: Tx,
+  seen: Seen<Entry>,
+  wheels: Wheels,
+  arrival: time.Date,
+  note: Note,
+  for_farm: Text?,
+) -> Text {
+  farm_id = access.farm_to_book_for(user, tx, for_farm)
+  recipe_id = seen.value.id
+  listing = access.listing_to_book(db, recipe_id)
+  seen.check_unchanged(
+    recipes.entry_for(recipe_id, listing),
+    message: "The recipe has just been changed. Please read it again before you book.",
+  )
+
+  stay = Stay { recipe: listing.recipe, wheels, arrival: days.of(arrival) }
+  reserve_or_refuse(edit db, stay, today(tx.now))
+
+  id = tx.new_id()
+  number = db.batches.count_by(it => it.farm, farm_id) + 1
+  db.batches.insert(id, Private(farm_id, Batch { number, recipe_id, stay, note }))
+  id
+}
+
+fn reserve_or_refuse(edit db: State, stay: Stay, first_open_day: Day) {
+  // The rules would all hold if every batch were refused, so this says exactly when one is taken.
+  claim succeeds
+    == (first_open_day <= stay.arrival <= first_open_day + booking_window
+      and ledger.fits(old db, stay))
+
+  check_arrival(stay.arrival, first_open_day)
+  if counteroffer(db, stay, first_open_day) is some(offer) {
+    fail calls.invalid("This batch wasn't booked. {offer.reason()} {offer.suggestion()}")
+  }
+
+  ledger.reserve(edit db, stay)
+}
