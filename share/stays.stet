@@ -18,6 +18,18 @@ pub table Chore | title: Str {
   hand_over     | "Hand over"
 }
 
+// In the order that the staff's list has them. Only a handover that's ticked makes it `collected`.
+pub table Phase | title: Str {
+  ready         | "Ready"
+  drying        | "Drying"
+  ripening      | "Ripening"
+  expected      | "Expected"
+  collected     | "Collected"
+  canceled      | "Canceled"
+}
+
+pub fn Phase.is_over(self) -> Bool { self is :collected | :canceled }
+
 pub fn Stay.arriving_on(self, arrival: Day) -> Stay { Stay { ..self, arrival } }
 
 // The first day that isn't spent drying.
@@ -37,6 +49,15 @@ pub fn Stay.places(self) -> Int { @wheels * @recipe.method.places }
 pub fn Stay.room_on(self, day: Day) -> Room? {
   if day < @arrival or day >= @end() { return none }
   if day < @ripens_from() { :drying } else { :ripening }
+}
+
+pub fn Stay.phase_on(self, day: Day) -> Phase {
+  if @canceled_from is not none { return :canceled }
+  match @room_on(day) {
+    some(:drying) => :drying
+    some(:ripening) => :ripening
+    none => if day < @arrival { :expected } else { :ready }
+  }
 }
 
 pub fn Stay.has_chore(self, day: Day, chore: Chore) -> Bool {

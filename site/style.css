@@ -35,13 +35,19 @@
 .sign-in-again::backdrop { background: var(--background) }
 fieldset[name=code] { display: contents }
 
+/* Cards, for recipes and batches */
+.cards { display: grid; grid-template-columns: repeat(auto-fill, minmax(min(100%, 20rem), 1fr)); gap: 1rem; padding: 0; list-style: none }
+.cards .card { display: flex; flex-direction: column; gap: .875rem; margin: 0 }
+.cards header { display: flex; align-items: baseline; justify-content: space-between; gap: .75rem }
+.cards h2 { min-width: 0; overflow-wrap: anywhere }
+.cards footer { margin-top: auto }
+.cards .retired { background: var(--muted) }
+.linked { position: relative }
+.linked:hover { border-color: var(--primary) }
+.linked h2 a { color: inherit; text-decoration: none }
+.linked h2 a::after { content: ""; position: absolute; inset: 0 }
+
 /* Recipes */
-.recipe-cards { display: grid; grid-template-columns: repeat(auto-fill, minmax(min(100%, 20rem), 1fr)); gap: 1rem; padding: 0; list-style: none }
-.recipe-cards .card { display: flex; flex-direction: column; gap: .875rem; margin: 0 }
-.recipe-cards header { display: flex; align-items: baseline; justify-content: space-between; gap: .75rem }
-.recipe-cards h2 { min-width: 0; overflow-wrap: anywhere }
-.recipe-cards footer { margin-top: auto }
-.recipe-cards .retired { background: var(--muted) }
 .method { display: grid; gap: .625rem }
 .method dt { font-weight: 600 }
 .method dd { margin: 0; color: var(--muted-foreground) }
@@ -50,3 +56,19 @@ fieldset[name=code] { display: contents }
 .fields { display: grid; grid-template-columns: repeat(auto-fit, minmax(9rem, 1fr)); gap: 1rem; align-items: start }
 .fields.week { grid-template-columns: repeat(auto-fit, minmax(5rem, 1fr)); gap: .75rem }
 legend .swatch { margin-inline-end: .5rem }
+
+/* Batches */
+.phase-drying { --tone: var(--drying) }
+.phase-ripening { --tone: var(--ripening) }
+.phase-expected { --tone: var(--labor) }
+.phase:is(.phase-drying, .phase-ripening, .phase-expected) { background: color-mix(in srgb, var(--tone) 24%, var(--background)); color: var(--foreground) }
+.phase-ready { background: var(--primary); color: var(--primary-foreground) }
+.stay { display: grid; gap: .625rem }
+.stay-bar { display: flex; gap: 3px; height: .625rem }
+.stay-bar > span { flex-basis: 0; min-width: .625rem; border-radius: 1rem; overflow: hidden; background: color-mix(in srgb, var(--tone) 30%, transparent) }
+.stay-bar > span > span { display: block; height: 100%; background: var(--tone) }
+.stay-dates { display: flex; justify-content: space-between; gap: .75rem; margin: 0 }
+.stay-dates > :last-child { text-align: end }
+.stay-dates dt { font-size: .8rem; color: var(--muted-foreground) }
+.stay-dates dd { margin: 0; font-weight: 500 }
+.note { white-space: pre-wrap; overflow-wrap: anywhere }

@@ -2,8 +2,9 @@
 // themselves.
 import calls
 import server/backend { Tx, User }
+import server/private_rows { Private }
 import ./roles { Role }
-import ./state { Listing, State }
+import ./state { Batch, Listing, State }
 
 pub fn is_staff(rank: Int) -> Bool { rank >= Role.hand.rank() }
 pub fn is_master(rank: Int) -> Bool { rank >= Role.master.rank() }
@@ -11,6 +12,8 @@ pub fn is_master(rank: Int) -> Bool { rank >= Role.master.rank() }
 pub fn check_master(rank: Int) {
   if not is_master(rank) { fail calls.forbidden("Only the cellar master can do that.") }
 }
+
+// ## Recipes
 
 pub fn may_see_recipe(user: User, listing: Listing) -> Bool {
   listing.is_offered or is_master(user.role)
@@ -26,6 +29,8 @@ pub fn listing_to_book(db: State, id: Str) -> Listing {
   fail calls.invalid("That recipe is no longer offered.")
 }
 
+// ## Batches
+
 // A farmer books for their own farm. The master can book for any, as when a farmer phones.
 pub fn farm_to_book_for(user: User, tx: Tx, for_farm: Text?) -> Text {
   claim if succeeds { result == user.id or is_master(user.role) }
@@ -38,4 +43,34 @@ pub fn farm_to_book_for(user: User, tx: Tx, for_farm: Text?) -> Text {
   }
 
   fail calls.invalid("Choose a farm.", field: "for_farm")
+}
+
+// A batch that the user may see.
+pub data OpenBatch { id: Text, farm_id: Text, batch: Batch }
+
+// This is the only way for a query or a mutation to look inside a batch.
+pub fn open_batch(user: User, id: Str, stored: Private<Batch>) -> OpenBatch? {
+  claim (result is not none) == (stored.owner == user.id or user.role >= Role.hand.rank())
+
+  reader = private_rows.read_as(if is_staff(user.role) { stored.owner } else { user.id })
+  OpenBatch { id, farm_id: stored.owner, batch: try stored.read(reader) }
+}
+
+// Someone else's batch gets the same answer as one that doesn't exist.
+pub fn batch(db: State, user: User, id: Str) -> OpenBatch {
+  if db.batches.get(id) is some(stored) and open_batch(user, id, stored) is some(found) {
+    return found
+  }
+
+  fail calls.not_found("There's no such batch.")
+}
+
+pub fn batches(db: State, user: User) -> List<OpenBatch> {
+  ids = if is_staff(user.role) {
+    db.batches.all().keys()
+  } else {
+    db.batches.all_with_key(it => it.farm, user.id).keys()
+  }
+
+  ids.map(id => batch(db, user, id))
 }

@@ -3,6 +3,8 @@
 import calls { CallError }
 import site
 import ./account_screen
+import ./batch_screen
+import ./batches_screen
 import ./cellar_screen
 import ./home_screen
 import ./layout { Layout }

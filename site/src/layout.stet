@@ -34,6 +34,10 @@ pub view Shell(children: view()) in Layout {
     <header>
       <a class="brand" href="/"><Logo/>"Cheese Cellar"</a>
       <nav>
+        <NavLink section="batches">
+          <Icon name={icons.layers}/>
+          if @me.role is :farmer { "My batches" } else { "Batches" }
+        </NavLink>
         <NavLink section="recipes"><Icon name={icons.book_open}/>"Recipes"</NavLink>
         if @me.role is :master {
           <NavLink section="cellar"><Icon name={icons.warehouse}/>"Capacity"</NavLink>

@@ -20,7 +20,7 @@ view RecipesScreen() at "/recipes" in Shell {
     }
   </header>
   if @entries.is_empty() { <p class="empty">"There are no recipes yet."</p> }
-  <ul class="recipe-cards">
+  <ul class="cards">
     for entry in @entries { <RecipeCard entry={entry} role={@me.role}/> }
   </ul>
 }

@@ -1,0 +1,41 @@
+// Pieces that show a batch, on any screen.
+import ../../share/days { Day }
+import ../../share/stays { Phase, Stay }
+
+pub fn wheels_of(stay: Stay) -> Text { stay.wheels.with_noun("wheel", "wheels") }
+
+pub view PhaseBadge(phase: Phase) {
+  <span class="badge phase phase-{phase.name}">{phase.title}</span>
+}
+
+// The stay as a bar, to scale, with its dates below. The days that have passed are filled in.
+pub view StayBar(stay: Stay, today: Day) {
+  live method = stay.recipe.method
+  live reached = min(today, stay.end())
+
+  <div class="stay">
+    <div class="stay-bar" aria-hidden="true">
+      <Stretch tone="drying" length={@method.drying.days} passed={@reached - stay.arrival}/>
+      <Stretch
+        tone="ripening"
+        length={@method.ripening.days}
+        passed={@reached - stay.ripens_from()}
+      />
+    </div>
+    <dl class="stay-dates">
+      <div><dt>"Arrival"</dt><dd>{days.medium(stay.arrival)}</dd></div>
+      if @method.drying.days > 0 and @method.ripening.days > 0 {
+        <div><dt>"To ripening"</dt><dd>{days.medium(stay.ripens_from())}</dd></div>
+      }
+      <div><dt>"Ready"</dt><dd>{days.medium(stay.ready())}</dd></div>
+    </dl>
+  </div>
+}
+
+view Stretch(tone: Literal, length: Int, passed: Int) {
+  if length > 0 {
+    <span class="tone-{tone}" style.flex-grow="{length}">
+      <span style.width="{passed.clamp(0, length) * 100 / length}%"></span>
+    </span>
+  }
+}

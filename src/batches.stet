@@ -1,0 +1,40 @@
+// Accepted batches. A farmer gets their own, and staff get all of them.
+import server/backend { Now, User }
+import ../share/days { Day }
+import ../share/stays { Phase, Stay }
+import ./access { OpenBatch }
+import ./account
+import ./cellar_time { today }
+import ./state { State }
+
+pub data ListedBatch { key id: Text, farm: Text, number: Int, stay: Stay, note: Text, phase: Phase }
+pub data BatchList { today: Day, batches: List<ListedBatch> }
+pub data BatchDetail { today: Day, batch: ListedBatch, is_recipe_changed: Bool }
+
+pub fn listed(db: State, found: OpenBatch, day: Day) -> ListedBatch {
+  ListedBatch {
+    id: found.id,
+    farm: account.name_of(db, found.farm_id),
+    number: found.batch.number,
+    stay: found.batch.stay,
+    note: found.batch.note,
+    phase: found.batch.stay.phase_on(day),
+  }
+}
+
+// In the order that they arrive.
+export query list(user: User, db: State, now: Now) -> BatchList {
+  day = today(now)
+  batches = access.batches(db, user).map(found => listed(db, found, day))
+  BatchList { today: day, batches: batches.sorted_by(it => it.stay.arrival) }
+}
+
+export query detail(user: User, db: State, now: Now, id: Text) -> BatchDetail {
+  (found, day) = (access.batch(db, user, id), today(now))
+  current_method = db.recipes.get(found.batch.recipe_id)?.recipe.method
+  BatchDetail {
+    today: day,
+    batch: listed(db, found, day),
+    is_recipe_changed: current_method != found.batch.stay.recipe.method,
+  }
+}

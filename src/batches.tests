@@ -1,0 +1,78 @@
+import calls { Edit }
+import test_tabs { css }
+import server/scenarios { wait }
+import ../share/aging { Method, Recipe, Stage }
+import ../share/limits { Capacity }
+import ../share/stays { Wheels }
+import ./account { joined }
+import ./main { play }
+import ./people { invited }
+import ./samples { open_cellar, request, roomy, tomme }
+import ./recipes { Entry }
+
+with scenarios
+
+test "a farmer sees their own batches, and where each has got to" with test_tabs {
+  play(() => {
+    ((_, entry), ann, bo) = (open_cellar(roomy), joined("ann"), joined("bo"))
+    expect ann.open_tab("/").is_visible("You have no cheese in the cellar, and none on its way.")
+    _ = bo.send(request(entry, 50, 2))
+    for (wheels, day) in [(1, 6), (10, 1), (20, 4), (7, 5)] {
+      _ = ann.send(request(entry, Wheels.of(wheels) else panic("a few"), day))
+    }
+
+    wait(96h)
+    tab = ann.open_tab("/")
+    expect tab.texts(css(".cards h2")) == ["Tomme #2", "Tomme #3", "Tomme #4", "Tomme #1"]
+    expect tab.texts(css(".cards .phase")) == ["Ripening", "Drying", "Drying", "Expected"]
+    expect tab.texts(css(".cards p")) == [
+      "10 wheels · ready in 5 days",
+      "20 wheels · ready in 8 days",
+      "7 wheels · ready in 9 days",
+      "1 wheel · bring them tomorrow",
+    ]
+    expect tab.texts(css(".stats dd")) == ["1", "27", "10", "0"]
+
+    tab.click("Tomme #2")
+    expect tab.texts(css(".stay-dates dd")) == ["1 Mar 2027", "4 Mar 2027", "10 Mar 2027"]
+    expect tab.count(css(`.stay-bar .tone-drying > [style*="100%"]`)) == 1
+    expect tab.count(css(`.stay-bar .tone-ripening > [style*="16%"]`)) == 1
+  })
+}
+
+test "staff see every farm's batches, and another farmer can't tell that one exists"
+    with test_tabs {
+  play(() => {
+    ((_, entry), ann, bo) = (open_cellar(roomy), joined("ann"), joined("bo"))
+    anns = ann.send(request(entry, 10, 3))
+    _ = bo.send(request(entry, 4, 1))
+    tab = invited("hal", :hand).0.open_tab("/batches")
+    expect tab.texts(css("tbody td")) == [
+      "Tomme #1", "bo", "Drying", "4", "1 Mar 2027", "10 Mar 2027",
+      "Tomme #1", "ann", "Expected", "10", "3 Mar 2027", "12 Mar 2027",
+    ]
+
+    expect bo.send(Server.batches.list()).batches.map(it => copy it.farm) == ["bo"]
+    expect bo.open_tab("/batches/{each(anns, "none")}").is_visible("There's no such batch.")
+  })
+}
+
+test "editing or retiring a recipe changes neither an accepted batch nor its shelves"
+    with test_tabs {
+  play(() => {
+    ((master, entry), ann) = (open_cellar(Capacity { ..roomy, drying: 20 }), joined("ann"))
+    id = ann.send(request(entry, 10, 3))
+    accepted = ann.send(Server.batches.list())
+    drying = Stage { days: 1, turn_every: none, wash_every: none }
+    quick = Recipe { ..tomme, name: "Quick", method: Method { ..tomme.method, drying, places: 1 } }
+    _ = master.send(Server.recipes.update(entry.id, Edit.of(tomme, quick)))
+    expect ann.send(request(Entry { ..entry, recipe: quick }, 1, 5)) fails e
+      and e.message.contains("fits is Saturday 6 March")
+    master.send(Server.recipes.set_offered(entry.id, false))
+
+    expect ann.send(Server.batches.list()) == accepted
+    tab = ann.open_tab("/batches/{id}")
+    expect tab.is_visible("Tomme #1") and tab.is_visible("3 days in the drying room")
+    expect tab.has_text(css("main"), "The recipe has been edited since.")
+  })
+}
