@@ -7,6 +7,12 @@ pub type Day = Int
 pub fn of(date: time.Date) -> Day { date.day_number() }
 pub fn to_date(day: Day) -> time.Date { time.Date.from_day_number(day) }
 
+pub fn month_of(day: Day) -> time.YearMonth { to_date(day).year_month() }
+
+pub fn of_month(month: time.YearMonth) -> List<Day> {
+  month.first_day().through(month.last_day()).map(of)
+}
+
 // From 0 for Monday to 6 for Sunday. Day 0 was a Thursday.
 pub fn weekday(day: Day) -> Int {
   claim 0 <= result < 7

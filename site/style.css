@@ -72,3 +72,33 @@ legend .swatch { margin-inline-end: .5rem }
 .stay-dates dt { font-size: .8rem; color: var(--muted-foreground) }
 .stay-dates dd { margin: 0; font-weight: 500 }
 .note { white-space: pre-wrap; overflow-wrap: anywhere }
+
+/* A month */
+.month { display: grid; gap: .5rem }
+.month-bar { display: flex; align-items: center; gap: .25rem }
+.month-bar h2 { margin-inline-end: auto }
+.month-days { display: grid; grid-template-columns: repeat(7, minmax(0, 1fr)); gap: 4px }
+.month-days > div { display: grid; min-width: 0 }
+.weekday { padding-block: .25rem; font-size: .8rem; text-align: center; color: var(--muted-foreground) }
+.legend { display: flex; flex-wrap: wrap; gap: .25rem 1.25rem; font-size: .875rem; color: var(--muted-foreground) }
+.legend > span { display: inline-flex; align-items: center; gap: .4rem }
+
+/* Booking */
+.choices { display: grid; grid-template-columns: repeat(auto-fill, minmax(10rem, 1fr)); gap: .5rem; max-width: 62rem }
+.choices button { display: grid; justify-items: start; justify-content: start; gap: .125rem; height: auto; padding: .625rem .875rem; text-align: start; white-space: normal }
+.choices small { color: var(--muted-foreground); font-weight: 400 }
+.choices [aria-pressed=true] { border-color: var(--primary); box-shadow: inset 0 0 0 1px var(--primary) }
+.booking { display: grid; gap: 1.25rem 2.5rem; align-items: start; max-width: 62rem }
+@media (min-width: 64rem) {
+  .booking { grid-template-columns: 1fr 1.1fr; grid-template-rows: auto 1fr }
+  .booking .request { grid-row: span 2 }
+  .booking > :not(.request) { grid-column: 2 }
+}
+.picker .month-days button { display: grid; place-items: center; width: 100%; min-height: 2.4rem; border-radius: var(--radius); text-align: center }
+.picker .month-days button:disabled { opacity: .35 }
+.picker .month-days .fits { background: color-mix(in srgb, var(--ripening) 22%, transparent); font-weight: 600 }
+.picker .month-days .full { color: var(--muted-foreground); text-decoration: line-through }
+.picker .month-days [aria-pressed=true] { outline: 2px solid var(--primary); outline-offset: -2px }
+.verdict { display: grid; gap: .625rem; padding: 1rem; border-radius: var(--radius); background: color-mix(in srgb, var(--tone, var(--muted)) 12%, transparent) }
+.verdict.good { --tone: var(--ripening) }
+.verdict.bad { --tone: var(--destructive) }

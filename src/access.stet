@@ -2,6 +2,7 @@
 // themselves.
 import calls
 import server/backend { Tx, User }
+import server/members { Member }
 import server/private_rows { Private }
 import ./roles { Role }
 import ./state { Batch, Listing, State }
@@ -31,16 +32,23 @@ pub fn listing_to_book(db: State, id: Str) -> Listing {
 
 // ## Batches
 
+pub fn is_active_farm(member: Member) -> Bool { not is_staff(member.role) and not member.disabled }
+
+pub fn check_may_book(user: User) {
+  if is_staff(user.role) and not is_master(user.role) {
+    fail calls.forbidden("Only a farmer or the cellar master can book a batch.")
+  }
+}
+
 // A farmer books for their own farm. The master can book for any, as when a farmer phones.
 pub fn farm_to_book_for(user: User, tx: Tx, for_farm: Text?) -> Text {
   claim if succeeds { result == user.id or is_master(user.role) }
 
+  check_may_book(user)
   farm_id = for_farm else user.id
   if not is_staff(user.role) and farm_id == user.id { return farm_id }
   check_master(user.role)
-  if tx.members.get(farm_id) is some(farm) and not is_staff(farm.role) and not farm.disabled {
-    return farm_id
-  }
+  if tx.members.get(farm_id) is some(farm) and is_active_farm(farm) { return farm_id }
 
   fail calls.invalid("Choose a farm.", field: "for_farm")
 }

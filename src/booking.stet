@@ -1,6 +1,7 @@
 // Asking whether a batch fits, and booking it.
 import calls { Seen }
 import time
+import unicode
 import server/backend { Now, Tx, User }
 import server/private_rows { Private }
 import ../share/aging { Note }
@@ -8,10 +9,68 @@ import ../share/days { Day }
 import ../share/offers { Offer, booking_window }
 import ../share/stays { Stay, Wheels }
 import ./access
+import ./account
 import ./cellar_time { today }
 import ./ledger
 import ./recipes { Entry }
-import ./state { Batch, State }
+import ./state { Batch, State, database }
+
+pub data Farm { key id: Text, name: Text }
+
+// `farms` is none for a farmer, who can only book for their own.
+pub data Desk { today: Day, farms: List<Farm>? }
+
+export query desk(user: User, now: Now) -> Desk {
+  access.check_may_book(user)
+  if not access.is_master(user.role) { return Desk { today: today(now), farms: none } }
+
+  farmers = database.members().list().items.filter(member => access.is_active_farm(member))
+  farms = farmers.map(member => Farm {
+    id: member.id,
+    name: account.name_of(database.state(), member.id),
+  })
+
+  Desk { today: today(now), farms: farms.sorted_by(farm => unicode.name_key(farm.name)) }
+}
+
+pub type Verdict = fits | full(Offer) | closed(reason: Text)
+
+// Says what `book` would, without booking.
+export query check_room(
+  _: User,
+  db: State,
+  now: Now,
+  recipe_id: Text,
+  wheels: Wheels,
+  arrival: time.Date,
+) -> Verdict {
+  listing = access.listing_to_book(db, recipe_id) catch e { return :closed(e.message) }
+  stay = Stay { recipe: listing.recipe, wheels, arrival: days.of(arrival) }
+  check_arrival(stay.arrival, today(now)) catch e { return :closed(e.message) }
+  :full(counteroffer(db, stay, today(now)) else return :fits)
+}
+
+// `days` is none until the form has enough in it to tell.
+pub data FittingDays { days: List<Day>? }
+
+// The days, in the same month as `date`, on which the batch could arrive.
+export query fitting_days(
+  _: User,
+  db: State,
+  now: Now,
+  recipe_id: Text,
+  wheels: Wheels?,
+  date: time.Date,
+) -> FittingDays {
+  count = wheels else return FittingDays { days: none }
+  listing = access.listing_to_book(db, recipe_id) catch _ { return FittingDays { days: none } }
+  first = today(now)
+  open = days.of_month(date.year_month()).filter(day => first <= day <= first + booking_window)
+  stays = open.map(arrival => Stay { recipe: listing.recipe, wheels: count, arrival })
+  FittingDays {
+    days: stays.filter(stay => ledger.first_shortage(db, stay) is none).map(stay => stay.arrival),
+  }
+}
 
 // Returns none if the stay fits.
 fn counteroffer(db: State, stay: Stay, first_open_day: Day) -> Offer? {

@@ -1,4 +1,6 @@
+import calls { Edit }
 import tasks
+import test_tabs { BrowserTab, css }
 import server/scenarios { anonymous, kill, start, wait }
 import ../share/aging { Recipe }
 import ../share/limits { Capacity }
@@ -6,6 +8,7 @@ import ./account { joined }
 import ./main { play }
 import ./people { invited }
 import ./samples { march, open_cellar, request, roomy, tomme }
+import ./batches
 
 with scenarios
 
@@ -64,7 +67,7 @@ test "an arrival is from today, as it is in Paris, to 365 days ahead" {
 test "a recipe that's been edited or retired since it was read isn't booked" {
   play(() => {
     ((master, entry), ann) = (open_cellar(roomy), joined("ann"))
-    _ = master.send(Server.recipes.update(entry.id, calls.Edit.of(tomme, Recipe {
+    _ = master.send(Server.recipes.update(entry.id, Edit.of(tomme, Recipe {
       ..tomme,
       name: "Brie",
     })))
@@ -90,5 +93,122 @@ test "only the master books for someone else, and only for a farm" {
     }
 
     _ = master.send(for_ann)
+  })
+}
+
+// ## Through the page
+
+fn fill_in(tab: BrowserTab, wheels: Int, day_of_march: Int) {
+  tab.click("Tomme")
+  tab.type("Wheels", "{wheels}")
+  tab.type("Arrival", "{march(day_of_march)}")
+}
+
+test "a farmer sees which dates fit, takes the suggested one, and is confirmed" with test_tabs {
+  play(() => {
+    (_, entry) = open_cellar(tight)
+    _ = joined("bo").send(request(entry, 7, 10))
+    tab = joined("ann").open_tab("/recipes")
+    tab.click("Book Tomme")
+    tab.type("Wheels", "5")
+    expect tab.texts(css(".full")) == List.filled_by(11, i => Text("{i + 5}"))
+    expect tab.count(css(".fits")) == 20
+
+    tab.click("Monday 8 March 2027, no room")
+    expect tab.is_visible("The ripening room hasn't enough space on Saturday 13 March 2027.")
+    tab.click("Arrive on 16 Mar instead")
+    expect tab.texts(css(".stay-dates dd")) == ["16 Mar 2027", "19 Mar 2027", "25 Mar 2027"]
+    tab.type("Note for the cellar", "Morning milk")
+    tab.click("Book this batch")
+    expect tab.is_visible("The batch is confirmed.") and tab.is_visible("5 wheels from ann")
+    expect tab.is_visible("Morning milk") and tab.is_visible("16 Mar 2027")
+  })
+}
+
+test "a farmer can keep their date by bringing fewer wheels" with test_tabs {
+  play(() => {
+    _ = open_cellar(tight)
+    tab = joined("ann").open_tab("/book")
+    fill_in(tab, 25, 3)
+    expect tab.is_visible("No later date that's open for booking fits this many wheels.")
+    tab.click("Keep the date, with 10 wheels")
+    expect tab.value("Wheels") == "10" and tab.is_visible("There's room on every day of the stay.")
+  })
+}
+
+test "of two farmers who both see room, the slower is offered the next date" with test_tabs {
+  play(() => {
+    _ = open_cellar(tight)
+    (ann, bo) = (joined("ann").open_tab("/book"), joined("bo").open_tab("/book"))
+    fill_in(ann, 6, 3)
+    fill_in(bo, 6, 3)
+    bo.set_network(:late_request(2s))
+    bo.click("Book this batch")
+    ann.click("Book this batch")
+    wait(10s)
+    expect ann.is_visible("6 wheels from ann")
+    expect bo.has_text(css("form"), "This batch wasn't booked.")
+    expect bo.is_visible("Arrive on 9 Mar instead") and bo.value("Wheels") == "6"
+  })
+}
+
+test "a batch is booked once, whatever the network does" with test_tabs {
+  play(() => {
+    (_, ann) = (open_cellar(roomy), joined("ann"))
+    tab = ann.open_tab("/book")
+    fill_in(tab, 6, 3)
+    tab.set_network(each(:lost_request(1), :lost_reply(1), :repeat(5s)))
+    tab.click("Book this batch")
+    wait(45s)
+    expect ann.send(Server.batches.list()).batches.size == 1
+  })
+}
+
+test "a farmer is stopped once if the recipe changes while they fill in the form" with test_tabs {
+  play(() => {
+    ((master, entry), ann) = (open_cellar(roomy), joined("ann"))
+    tab = ann.open_tab("/book")
+    fill_in(tab, 6, 3)
+    var longer = copy tomme
+    longer.method.ripening.days = 60
+    _ = master.send(Server.recipes.update(entry.id, Edit.of(tomme, longer)))
+    wait(10s)
+    tab.click("Book this batch")
+    expect ann.send(Server.batches.list()).batches.is_empty()
+    expect tab.is_visible("60 days in the ripening room")
+    tab.click("Book this batch")
+    expect ann.send(Server.batches.list()).batches[0].stay.recipe == longer
+  })
+}
+
+test "mistakes in the form are explained" with test_tabs {
+  play(() => {
+    (_, ann) = (open_cellar(roomy), joined("ann"))
+    tab = ann.open_tab("/book")
+    fill_in(tab, 6, 0)
+    expect tab.is_visible("That date has passed.")
+    fill_in(tab, 0, 3)
+    tab.click("Book this batch")
+    expect tab.is_visible("Enter from 1 to 10,000 wheels.")
+    tab.type("Wheels", "6")
+    tab.type("Note for the cellar", "a".repeat(501))
+    tab.click("Book this batch")
+    expect tab.is_visible("Keep this to 500 characters.")
+    expect ann.send(Server.batches.list()).batches.is_empty()
+  })
+}
+
+test "the master books for a farmer who has phoned" with test_tabs {
+  play(() => {
+    ((master, _), ann, _) = (open_cellar(roomy), joined("ann"), invited("hal", :hand))
+    tab = master.open_tab("/book")
+    fill_in(tab, 6, 3)
+    tab.click("Book this batch")
+    expect tab.is_visible("Choose a farm.")
+    expect tab.texts(css("[name=for_farm] option")) == ["Choose a farm", "ann"]
+    tab.type("Farm", "ann")
+    tab.click("Book this batch")
+    expect ann.send(Server.batches.list()).batches[0].stay.wheels == 6
+    expect ann.send(Server.booking.desk()).farms is none
   })
 }

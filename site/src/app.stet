@@ -5,6 +5,7 @@ import site
 import ./account_screen
 import ./batch_screen
 import ./batches_screen
+import ./booking_screen
 import ./cellar_screen
 import ./home_screen
 import ./layout { Layout }

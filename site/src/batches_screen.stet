@@ -15,6 +15,7 @@ view BatchesScreen() at "/batches" in Shell {
   <title>{@title}</title>
   <header>
     <hgroup><h1>{@title}</h1><p>{days.long(@list.today)}</p></hgroup>
+    if @me.role is not :hand { <a class="button primary" href="/book">"Book a batch"</a> }
   </header>
   <Totals listed={@list.batches}/>
   if @me.role is :farmer {

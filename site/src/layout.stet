@@ -38,6 +38,9 @@ pub view Shell(children: view()) in Layout {
           <Icon name={icons.layers}/>
           if @me.role is :farmer { "My batches" } else { "Batches" }
         </NavLink>
+        if @me.role is :farmer {
+          <NavLink section="book"><Icon name={icons.calendar_plus}/>"Book"</NavLink>
+        }
         <NavLink section="recipes"><Icon name={icons.book_open}/>"Recipes"</NavLink>
         if @me.role is :master {
           <NavLink section="cellar"><Icon name={icons.warehouse}/>"Capacity"</NavLink>

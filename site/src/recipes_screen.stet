@@ -40,6 +40,9 @@ view RecipeCard(entry: Entry, role: Role) {
     if not @recipe.description.is_blank() { <p>{@recipe.description}</p> }
     <MethodSummary method={@recipe.method}/>
     <footer class="row">
+      if role is :farmer {
+        <a class="button" href="/book?recipe={entry.id}" aria-label="Book {@recipe.name}">"Book"</a>
+      }
       if role is :master { <MasterButtons entry={entry}/> }
     </footer>
   </li>
