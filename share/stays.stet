@@ -9,14 +9,16 @@ pub type Wheels = Int where 1 <= it <= 10_000, "Enter from 1 to 10,000 wheels."
 // A stay that's been canceled needs nothing on the day `canceled_from`, or after it.
 pub data Stay { recipe: Recipe, wheels: Wheels, arrival: Day, canceled_from: Day? = none }
 
-// In the order that they're done on one day.
+// In the order that they're done on one day, so that a shelf is cleared before it's needed.
 pub table Chore | title: Str {
-  receive       | "Receive"
+  hand_over     | "Hand over"
   move          | "Move"
+  receive       | "Receive"
   turn          | "Turn"
   wash          | "Wash"
-  hand_over     | "Hand over"
 }
+
+pub fn Chore.is_care(self) -> Bool { self is :turn | :wash }
 
 // In the order that the staff's list has them. Only a handover that's ticked makes it `collected`.
 pub table Phase | title: Str {

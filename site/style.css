@@ -102,3 +102,16 @@ legend .swatch { margin-inline-end: .5rem }
 .verdict { display: grid; gap: .625rem; padding: 1rem; border-radius: var(--radius); background: color-mix(in srgb, var(--tone, var(--muted)) 12%, transparent) }
 .verdict.good { --tone: var(--ripening) }
 .verdict.bad { --tone: var(--destructive) }
+
+/* Work lists */
+.rooms { --column-width: 22rem; align-items: start }
+.jobs > header { display: flex; align-items: baseline; justify-content: space-between; gap: 1rem }
+.jobs h2 { display: flex; align-items: center; gap: .5rem }
+.job { flex-wrap: nowrap; break-inside: avoid }
+.job input { width: 1.5rem; height: 1.5rem; flex: none }
+.job strong { display: flex; align-items: center; gap: .4rem; font-weight: 600 }
+.job strong svg { color: var(--muted-foreground); flex: none }
+.job q { display: block; font-size: .875rem }
+.job.done strong { color: var(--muted-foreground); text-decoration: line-through }
+.backlog { display: flex; flex-wrap: wrap; gap: .25rem 1rem }
+@media print { .screen-only { display: none } }

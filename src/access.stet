@@ -4,11 +4,16 @@ import calls
 import server/backend { Tx, User }
 import server/members { Member }
 import server/private_rows { Private }
+import ../share/days { Day }
 import ./roles { Role }
 import ./state { Batch, Listing, State }
 
 pub fn is_staff(rank: Int) -> Bool { rank >= Role.hand.rank() }
 pub fn is_master(rank: Int) -> Bool { rank >= Role.master.rank() }
+
+pub fn check_staff(user: User) {
+  if not is_staff(user.role) { fail calls.forbidden("Only the cellar's staff can do that.") }
+}
 
 pub fn check_master(rank: Int) {
   if not is_master(rank) { fail calls.forbidden("Only the cellar master can do that.") }
@@ -81,4 +86,10 @@ pub fn batches(db: State, user: User) -> List<OpenBatch> {
   }
 
   ids.map(id => batch(db, user, id))
+}
+
+// The batches that leave on `day` or later.
+pub fn batches_staying_until(db: State, user: User, day: Day) -> List<OpenBatch> {
+  check_staff(user)
+  db.batches.all_by(it => it.end).from(day).keys().map(id => batch(db, user, id))
 }

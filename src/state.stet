@@ -38,6 +38,9 @@ pub BatchIndexes is store.Indexes<Text, Private<Batch>> {
   }
 }
 
+// Says that a chore was done.
+pub data Tick { user_id: Text, at: Moment }
+
 pub type State {
   // By user id. Show these to others, and not email addresses.
   pub names: store.Table<Text, UserName> = store.Table(),
@@ -48,6 +51,7 @@ pub type State {
 
   // By id. A batch's owner is its farmer, and only access.stet can open one.
   pub batches: store.Table<Text, Private<Batch>, store.InMemory, BatchIndexes> = store.Table(),
+  pub ticks: store.Table<(Text, Day, Text), Tick> = store.Table(),  // by batch, day and chore
 }
 
 pub State is store.Tables
@@ -71,7 +75,7 @@ pub State is saved_state.Stored {
   // This runs after every change, whichever mutation made it. If a rule is broken, nothing is
   // saved. state.tests breaks each one on purpose.
   fn rules(before: State, after: State, edit tx: saved_state.Tx) {
-    State { names, recipes, capacity: _, special_days: _, booked: _, batches } = after
+    State { names, recipes, capacity: _, special_days: _, booked: _, batches, ticks } = after
     today = cellar_time.today(tx.now)
 
     tx.guard_rule(
@@ -102,5 +106,11 @@ pub State is saved_state.Stored {
 
     own_batches = batches.all_changes(before.batches, (_, _, row) => row?.owner == tx.user_id)
     tx.guard_rule("only the master books or cancels for someone else", own_batches or is_master)
+
+    ticks_by_staff = ticks.all_changes(before.ticks, (_, _, tick) => {
+      tx.role >= Role.hand.rank() and (tick is none or tick?.user_id == tx.user_id)
+    })
+
+    tx.guard_rule("only staff tick off work, each in their own name", ticks_by_staff)
   }
 }

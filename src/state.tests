@@ -103,3 +103,12 @@ test "only the master books or cancels for someone else" {
   expect broken_by("bo", each(:farmer, :hand), db => book(edit db, "2", "ann", batch_on(5)))
     == "only the master books or cancels for someone else"
 }
+
+test "only staff tick off work, each in their own name" {
+  place: (Text, Day, Text) = ("1", day(5), "turn")
+  tick = Tick { user_id: "hal", at: Moment.epoch() }
+  rule = "only staff tick off work, each in their own name"
+  expect broken_by("hal", :hand, db => db.ticks.put(place, tick)) is none
+  expect broken_by("hal", :farmer, db => db.ticks.put(place, tick)) == rule
+  expect broken_by("ida", :hand, db => db.ticks.put(place, tick)) == rule
+}

@@ -14,6 +14,7 @@ import ./recipe_editor
 import ./recipes_screen
 import ./reset_screens
 import ./sign_in { SignInForm }
+import ./work_screen
 
 // The page's settings, which an ordinary app leaves as they are.
 const config = site.Config {}

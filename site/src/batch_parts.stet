@@ -1,11 +1,22 @@
 // Pieces that show a batch, on any screen.
+import icons { Icon }
 import ../../share/days { Day }
-import ../../share/stays { Phase, Stay }
+import ../../share/stays { Chore, Phase, Stay }
 
 pub fn wheels_of(stay: Stay) -> Text { stay.wheels.with_noun("wheel", "wheels") }
 
 pub view PhaseBadge(phase: Phase) {
   <span class="badge phase phase-{phase.name}">{phase.title}</span>
+}
+
+pub view ChoreIcon(chore: Chore) {
+  match chore {
+    :hand_over => <Icon name={icons.truck}/>
+    :move => <Icon name={icons.move_right}/>
+    :receive => <Icon name={icons.package_open}/>
+    :turn => <Icon name={icons.refresh_cw}/>
+    :wash => <Icon name={icons.droplets}/>
+  }
 }
 
 // The stay as a bar, to scale, with its dates below. The days that have passed are filled in.

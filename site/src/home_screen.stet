@@ -1,7 +1,12 @@
 // The first screen, which sends each person on to theirs.
 import router
+import ../../src/account
 import ./layout { Shell }
 
 view HomeScreen() at "/" in Shell {
-  task go_on { router.replace("/batches") }
+  live me = await Server.account.me()
+
+  task go_on {
+    if @me.role is :farmer { router.replace("/batches") } else { router.replace("/work") }
+  }
 }

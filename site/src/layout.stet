@@ -34,6 +34,9 @@ pub view Shell(children: view()) in Layout {
     <header>
       <a class="brand" href="/"><Logo/>"Cheese Cellar"</a>
       <nav>
+        if @me.role is not :farmer {
+          <NavLink section="work"><Icon name={icons.clipboard_check}/>"Work"</NavLink>
+        }
         <NavLink section="batches">
           <Icon name={icons.layers}/>
           if @me.role is :farmer { "My batches" } else { "Batches" }

@@ -1,0 +1,108 @@
+// The daily work lists. They're worked out from the batches, so only the ticks are saved.
+import calls
+import time
+import unicode
+import server/backend { Now, Tx, User }
+import ../share/aging { Room }
+import ../share/days { Day }
+import ../share/stays { Chore }
+import ./access { OpenBatch }
+import ./account
+import ./cellar_time { today }
+import ./ledger
+import ./state { State, Tick }
+
+// How many days back today's list looks for work that wasn't ticked.
+const days_remembered = 7
+
+pub data JobId { batch_id: Text, day: Day, chore: Chore }
+
+// One chore for one batch. `room` is none for a handover, since the stay is over by then.
+pub data Job {
+  id: JobId,
+  batch: Text,
+  farm: Text,
+  wheels: Int,
+  room: Room?,
+  minutes: Int,
+  note: Text,
+  done_by: Text?,
+}
+
+pub data Backlog { key day: Day, jobs: Int }
+
+pub data WorkList {
+  day: Day,
+  today: Day,
+  staff_minutes: Int,
+  jobs: List<Job>,
+  backlog: List<Backlog>,
+}
+
+// With no date, it's today's.
+export query list(user: User, db: State, now: Now, date: time.Date?) -> WorkList {
+  access.check_staff(user)
+  day = date.map(days.of) else today(now)
+  batches = access.batches_staying_until(db, user, day - days_remembered)
+  WorkList {
+    day,
+    today: today(now),
+    staff_minutes: ledger.capacity_on(db, day).labor,
+    jobs: jobs_on(db, batches, day),
+    backlog: if day == today(now) { backlog_before(db, batches, day) } else { [] },
+  }
+}
+
+fn jobs_on(db: State, batches: [OpenBatch], day: Day) -> List<Job> {
+  batches
+    .flat_map(found => found.batch.stay.chores_on(day).map(chore => job_for(db, found, day, chore)))
+    .sorted_by(job => (Int(job.id.chore), unicode.name_key(job.farm), copy job.id.batch_id))
+}
+
+fn job_for(db: State, found: OpenBatch, day: Day, chore: Chore) -> Job {
+  stay = found.batch.stay
+  Job {
+    id: JobId { batch_id: found.id, day, chore },
+    batch: "{stay.recipe.name} #{found.batch.number}",
+    farm: account.name_of(db, found.farm_id),
+    wheels: stay.wheels,
+    room: stay.room_on(day),
+    minutes: stay.minutes_for(chore),
+    note: found.batch.note,
+    done_by: tick_for(db, found, day, chore).map(tick => account.name_of(db, tick.user_id)),
+  }
+}
+
+fn backlog_before(db: State, batches: [OpenBatch], day: Day) -> List<Backlog> {
+  var backlog = List<Backlog>()
+  for earlier in day - days_remembered..day {
+    jobs = jobs_on(db, batches, earlier).count(job => job.done_by is none)
+    if jobs > 0 { backlog.push(Backlog { day: earlier, jobs }) }
+  }
+
+  backlog
+}
+
+pub fn tick_for(db: State, found: OpenBatch, day: Day, chore: Chore) -> Tick? {
+  db.ticks.get((found.id, day, chore.name))
+}
+
+// If two hands tick the same job, the first keeps the credit.
+export mutation set_done(user: User, edit db: State, edit tx: Tx, job: JobId, is_done: Bool) {
+  access.check_staff(user)
+  found = access.batch(db, user, job.batch_id)
+  if not found.batch.stay.has_chore(job.day, job.chore) {
+    fail calls.invalid("That job is no longer on the list.")
+  }
+
+  if job.day > today(tx.now) {
+    fail calls.invalid("Work can't be ticked off before its day.")
+  }
+
+  place = (copy job.batch_id, job.day, Text(job.chore.name))
+  if not is_done {
+    db.ticks.remove(place)
+  } else if not db.ticks.has(place) {
+    db.ticks.insert(place, Tick { user_id: tx.user_id, at: tx.now })
+  }
+}

@@ -1,0 +1,103 @@
+import tasks
+import test_tabs { css }
+import server/scenarios { TestClient, wait }
+import ./account { joined }
+import ./main { play }
+import ./people { invited }
+import ./samples { march, open_cellar, request, roomy }
+
+with scenarios
+
+fn job(batch_id: Str, day_of_march: Int, chore: Chore) -> JobId {
+  JobId { batch_id, day: days.of(march(day_of_march)), chore }
+}
+
+fn hand(name: Str) -> TestClient { invited(name, :hand).0 }
+
+test "a day's list has each batch's work, by room, with its minutes" with test_tabs {
+  play(() => {
+    ((_, entry), ann, bo) = (open_cellar(roomy), joined("ann"), joined("bo"))
+    _ = ann.send(request(entry, 1, 1))  // It's ready on the 10th.
+    _ = bo.send(request(entry, 10, 2))  // That's its last day,
+    _ = ann.send(request(entry, 3, 5))  // this one's 3rd in the ripening room,
+    _ = ann.send(request(entry, 4, 7))  // and this one's 1st there.
+    _ = bo.send(request(entry, 7, 10))
+    _ = bo.send(request(entry, 9, 11))
+
+    tab = hand("hal").open_tab("/work?date=2027-03-10")
+    expect tab.texts(css(".jobs h2")) == ["In and out", "Drying room", "Ripening room"]
+    expect tab.texts(css(".job strong")) == [
+      "Hand over 1 wheel",
+      "Move 4 wheels into the ripening room",
+      "Receive 7 wheels into the drying room",
+      "Turn 7 wheels",
+      "Turn 10 wheels",
+      "Wash 3 wheels",
+      "Wash 10 wheels",
+    ]
+    expect tab.texts(css(".tone-ripening .job small"))
+      == ["Tomme #1 · bo", "Tomme #2 · ann", "Tomme #1 · bo"]
+    expect tab.texts(css(".job .number")) == ["4 min", "5 min", "5 min", "15 min"]
+    expect tab.texts(css(".jobs header .number")) == ["4 min", "25 min"]
+    expect tab.texts(css(".stats dd")) == ["0 of 7", "29 of 600", "29"]
+    expect tab.is_disabled("Turn Tomme #1 from bo")
+  })
+}
+
+test "a tick shows on another hand's screen, and can be taken back" with test_tabs {
+  play(() => {
+    (_, entry) = open_cellar(roomy)
+    (hal, ida) = (hand("hal").open_tab("/"), hand("ida").open_tab("/"))
+    expect hal.is_visible("There's nothing to do on this day.")
+    _ = joined("ann").send(request(entry, 10, 1))
+    wait(5s)
+    hal.click("Turn Tomme #1 from ann")
+    wait(5s)
+    expect ida.is_visible("Tomme #1 · ann · done by hal")
+    expect ida.texts(css(".stats dd")) == ["1 of 2", "5 of 600", "0"]
+    ida.click("Turn Tomme #1 from ann")
+    wait(5s)
+    expect not hal.is_checked("Turn Tomme #1 from ann")
+  })
+}
+
+test "today's list points to earlier work that wasn't ticked, which still can be" with test_tabs {
+  play(() => {
+    ((_, entry), hal) = (open_cellar(roomy), hand("hal"))
+    id = joined("ann").send(request(entry, 10, 1))
+    hal.send(Server.work.set_done(job(id, 1, :receive), true))
+    wait(48h)
+    tab = hal.open_tab("/work")
+    expect tab.texts(css(".backlog a")) == ["1 job on 1 Mar", "1 job on 2 Mar"]
+    tab.click("1 job on 2 Mar")
+    tab.click("Turn Tomme #1 from ann")
+    tab.click("Today")
+    expect tab.texts(css(".backlog a")) == ["1 job on 1 Mar"]
+  })
+}
+
+test "two hands can tick one job at once, and it's done once" {
+  play(() => {
+    simulate(only: [], () => {
+      ((_, entry), hands) = (open_cellar(roomy), [hand("hal"), hand("ida")])
+      id = joined("ann").send(request(entry, 10, 1))
+      ticking = Server.work.set_done(job(id, 1, :turn), true)
+      replies = tasks.map_index(2, i => hands[i].post_call(ticking))
+      expect replies.all(reply => reply.status() == 200)
+      expect hands[0].send(Server.work.list(none)).jobs.count(it => it.done_by is not none) == 1
+    })
+  })
+}
+
+test "only staff see the list or tick it, and only work that's due can be ticked" {
+  play(() => {
+    ((_, entry), ann, hal) = (open_cellar(roomy), joined("ann"), hand("hal"))
+    id = ann.send(request(entry, 10, 1))
+    expect ann.send(Server.work.list(none)) fails e and e.kind is :forbidden
+    expect ann.send(Server.work.set_done(job(id, 1, :turn), true)) fails e and e.kind is :forbidden
+    expect hal.send(Server.work.set_done(job(id, 2, :turn), true)) fails e
+      and e.message == "Work can't be ticked off before its day."
+    expect hal.send(Server.work.set_done(job(id, 1, :wash), true)) fails e
+      and e.message == "That job is no longer on the list."
+  })
+}
