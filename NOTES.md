@@ -41,3 +41,9 @@ People
   in the ripening room.
 - A batch's turning and its washing are each rounded up to whole minutes.
 - An arrival can be from today to 365 days ahead.
+- A farmer can cancel until the wheels are in: through the arrival day, if no work on the batch has
+  been ticked. The master can cancel until the batch is ready.
+- A cancellation frees the shelves and minutes from today, or from tomorrow if any of today's work on
+  that batch is ticked. Wheels that are in the cellar are listed for handover on that day.
+- Work can be ticked on its day or later, never before, and any of the staff can untick it. Today's
+  list points to work from the last 7 days that wasn't ticked.

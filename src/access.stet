@@ -93,3 +93,24 @@ pub fn batches_staying_until(db: State, user: User, day: Day) -> List<OpenBatch>
   check_staff(user)
   db.batches.all_by(it => it.end).from(day).keys().map(id => batch(db, user, id))
 }
+
+// Returns why the user may not cancel this batch, or none if they may. The batch's screen asks this
+// too, so it offers only what the server would allow.
+pub fn cancel_refusal(db: State, user: User, found: OpenBatch, today: Day) -> Str? {
+  stay = found.batch.stay
+  if stay.canceled_from is not none { return "This batch has already been canceled." }
+  if today >= stay.ready() {
+    return "This batch has finished aging, so it can't be canceled."
+  }
+
+  if is_master(user.role) { return none }
+  if found.farm_id != user.id {
+    return "Only its farmer or the cellar master can cancel a batch."
+  }
+
+  if today > stay.arrival or db.ticks.count_under(found.id) > 0 {
+    return "These wheels are already in the cellar. Ask the cellar master to take them out."
+  }
+
+  none
+}

@@ -9,7 +9,7 @@ import ./state { State }
 
 pub data ListedBatch { key id: Text, farm: Text, number: Int, stay: Stay, note: Text, phase: Phase }
 pub data BatchList { today: Day, batches: List<ListedBatch> }
-pub data BatchDetail { today: Day, batch: ListedBatch, is_recipe_changed: Bool }
+pub data BatchDetail { today: Day, batch: ListedBatch, is_recipe_changed: Bool, may_cancel: Bool }
 
 pub fn listed(db: State, found: OpenBatch, day: Day) -> ListedBatch {
   ListedBatch {
@@ -36,5 +36,6 @@ export query detail(user: User, db: State, now: Now, id: Text) -> BatchDetail {
     today: day,
     batch: listed(db, found, day),
     is_recipe_changed: current_method != found.batch.stay.recipe.method,
+    may_cancel: access.cancel_refusal(db, user, found, day) is none,
   }
 }

@@ -90,3 +90,10 @@ pub fn reserve(edit db: State, stay: Stay) {
     db.booked.put(day, booked_on(db, day).plus(stay.need_on(day)))
   }
 }
+
+// Frees what the stay needs on `first_day` and after it.
+pub fn release(edit db: State, stay: Stay, first_day: Day) {
+  for day in max(first_day, stay.arrival)..stay.end() {
+    db.booked.put(day, booked_on(db, day).minus(stay.need_on(day)))
+  }
+}

@@ -5,6 +5,7 @@ import ./account
 import ./account_mail
 import ./batches
 import ./booking
+import ./canceling
 import ./cellar
 import ./people
 import ./recipes
@@ -24,6 +25,7 @@ pub fn add(edit router: backend.Router) {
   account.add_routes(edit router)
   batches.add_routes(edit router)
   booking.add_routes(edit router)
+  canceling.add_routes(edit router)
   cellar.add_routes(edit router)
   people.add_routes(edit router)
   recipes.add_routes(edit router)

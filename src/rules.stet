@@ -73,6 +73,17 @@ pub fn new_batches_are_sound(before: State, after: State, today: Day) -> Bool {
   })
 }
 
-pub fn accepted_batches_stand(before: State, after: State) -> Bool {
-  after.batches.all_old_rows(before.batches, _ => false)
+pub fn accepted_batches_stand(before: State, after: State, today: Day) -> Bool {
+  after.batches.all_changes(before.batches, (_, old_row, new_row) => {
+    accepted = old_row else return true
+    changed = new_row else return false
+    changed.owner == accepted.owner and is_just_canceled(opened(accepted), opened(changed), today)
+  })
+}
+
+fn is_just_canceled(accepted: Batch, changed: Batch, today: Day) -> Bool {
+  canceled_from = changed.stay.canceled_from else return false
+  accepted.stay.canceled_from is none
+    and canceled_from >= today
+    and changed == Batch { ..accepted, stay: Stay { ..accepted.stay, canceled_from } }
 }

@@ -3,12 +3,14 @@ import calls { Edit, ExportCall, Seen }
 import time
 import server/scenarios { TestClient }
 import ../share/aging { Method, Recipe, Stage }
+import ../share/days
 import ../share/limits { Capacity }
-import ../share/stays { Wheels }
+import ../share/stays { Chore, Wheels }
 import ./account { signed_in }
 import ./booking
 import ./cellar
 import ./recipes { Entry }
+import ./work { JobId }
 
 // Ten wheels of this take 20 places, and these minutes on each day of their stay:
 //
@@ -50,4 +52,8 @@ pub fn open_cellar(capacity: Capacity) -> (TestClient, Entry) {
 
 pub fn request(entry: Entry, wheels: Wheels, day_of_march: Int) -> ExportCall<Text> {
   Server.booking.book(Seen.of(entry), wheels, march(day_of_march), "", none)
+}
+
+pub fn job(batch_id: Str, day_of_march: Int, chore: Chore) -> JobId {
+  JobId { batch_id, day: days.of(march(day_of_march)), chore }
 }

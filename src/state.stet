@@ -91,7 +91,10 @@ pub State is saved_state.Stored {
       "a new batch has a recipe as it's offered, and a date that hasn't passed",
       rules.new_batches_are_sound(before, after, today),
     )
-    tx.guard_rule("an accepted batch doesn't change", rules.accepted_batches_stand(before, after))
+    tx.guard_rule(
+      "an accepted batch can only be canceled",
+      rules.accepted_batches_stand(before, after, today),
+    )
 
     is_master = tx.role >= Role.master.rank()
 

@@ -91,16 +91,36 @@ test "a new batch has a recipe as it's offered, and a date that hasn't passed" {
     == "a new batch has a recipe as it's offered, and a date that hasn't passed"
 }
 
-test "an accepted batch doesn't change" {
+test "an accepted batch can only be canceled" {
   accepted = batch_on(3)
   renamed = Stay { ..accepted.stay, recipe: Recipe { ..tomme, name: "Brie" } }
   changed = each(Private("ann", Batch { ..accepted, stay: renamed }), Private("bo", accepted))
-  expect broken_by_master(db => db.batches.put("1", changed)) == "an accepted batch doesn't change"
+  expect broken_by_master(db => db.batches.put("1", changed))
+    == "an accepted batch can only be canceled"
+}
+
+test "a cancellation can't reach into the past, or delete the batch" {
+  rule = "an accepted batch can only be canceled"
+  expect broken_by_master(db => cancel_from(edit db, 5)) is none
+  expect broken_by_master(db => cancel_from(edit db, 4)) == rule
+  expect broken_by_master(db => {
+    cancel_from(edit db, 3)
+    db.batches.remove("1")
+  }) == rule
+}
+
+fn cancel_from(edit db: State, day_of_march: Int) {
+  var batch = batch_on(3)
+  ledger.release(edit db, batch.stay, day(day_of_march))
+  batch.stay.canceled_from = day(day_of_march)
+  db.batches.put("1", Private("ann", batch))
 }
 
 test "only the master books or cancels for someone else" {
   expect broken_by("bo", :farmer, db => book(edit db, "2", "bo", batch_on(5))) is none
   expect broken_by("bo", each(:farmer, :hand), db => book(edit db, "2", "ann", batch_on(5)))
+    == "only the master books or cancels for someone else"
+  expect broken_by("bo", :farmer, db => cancel_from(edit db, 5))
     == "only the master books or cancels for someone else"
 }
 

@@ -4,13 +4,9 @@ import server/scenarios { TestClient, wait }
 import ./account { joined }
 import ./main { play }
 import ./people { invited }
-import ./samples { march, open_cellar, request, roomy }
+import ./samples { job, open_cellar, request, roomy }
 
 with scenarios
-
-fn job(batch_id: Str, day_of_march: Int, chore: Chore) -> JobId {
-  JobId { batch_id, day: days.of(march(day_of_march)), chore }
-}
 
 fn hand(name: Str) -> TestClient { invited(name, :hand).0 }
 

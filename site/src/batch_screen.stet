@@ -1,5 +1,9 @@
 // One batch, with the recipe that it was accepted with.
-import ../../src/batches
+import calls
+import widgets/dialog
+import ../../share/days
+import ../../src/batches { ListedBatch }
+import ../../src/canceling
 import ./batch_parts { PhaseBadge, StayBar, wheels_of }
 import ./layout { Shell }
 import ./method_view { MethodSummary }
@@ -15,8 +19,16 @@ view BatchScreen(id: Text) at "/batches/{id}" in Shell {
       <h1>{@title}</h1>
       <p>"{wheels_of(@batch.stay)} from {@batch.farm}"</p>
     </hgroup>
-    <PhaseBadge phase={@batch.phase}/>
+    <div class="row">
+      <PhaseBadge phase={@batch.phase}/>
+      if @detail.may_cancel { <CancelButton batch={@batch}/> }
+    </div>
   </header>
+  if @batch.stay.has_chore(@batch.stay.end(), :hand_over) and @batch.phase is :canceled {
+    <p class="alert warning">
+      "This stay was cut short, to end on {days.long(@batch.stay.end())}."
+    </p>
+  }
   <div class="card"><StayBar stay={@batch.stay} today={@detail.today}/></div>
   <div class="columns">
     <section class="stack">
@@ -31,4 +43,21 @@ view BatchScreen(id: Text) at "/batches/{id}" in Shell {
       }
     </section>
   </div>
+}
+
+view CancelButton(batch: ListedBatch) {
+  live decision = calls.deciding_on(batch)
+
+  fn cancel() {
+    is_sure = await dialog.confirm(
+      "Cancel this batch?",
+      detail: "Its shelves and minutes are freed for other batches. This can't be undone.",
+      accept: "Yes, cancel it",
+      decline: "Keep it",
+      is_destructive: true,
+    )
+    if is_sure { await Server.canceling.cancel(@decision.seen) }
+  }
+
+  <button on.click={await cancel()}>"Cancel batch"</button>
 }

@@ -1,0 +1,101 @@
+import calls { ExportCall }
+import test_tabs { css }
+import server/scenarios { TestClient, wait }
+import ../share/limits { Capacity }
+import ./account { joined }
+import ./main { play }
+import ./people { invited }
+import ./samples { job, open_cellar, request, roomy }
+
+with scenarios
+
+const tight = Capacity { ..roomy, drying: 20, ripening: 20 }
+
+fn canceling(reader: TestClient, id: Text) -> ExportCall<()> {
+  Server.canceling.cancel(Seen.of(reader.send(Server.batches.detail(id)).batch))
+}
+
+test "a farmer cancels a batch, and another gets its room" with test_tabs {
+  play(() => {
+    ((_, entry), ann, bo) = (open_cellar(tight), joined("ann"), joined("bo"))
+    tab = ann.open_tab("/batches/{ann.send(request(entry, 10, 3))}")
+    expect bo.send(request(entry, 10, 3)) fails _
+    tab.click("Cancel batch")
+    tab.click("Keep it")
+    expect tab.is_visible("Expected")
+    tab.click("Cancel batch")
+    tab.click("Yes, cancel it")
+    expect tab.is_visible("Canceled") and not tab.is_visible("Cancel batch")
+    _ = bo.send(request(entry, 10, 3))
+    tab.click("My batches")
+    expect tab.count(css(".cards li")) == 0 and tab.texts(css("tbody .phase")) == ["Canceled"]
+  })
+}
+
+test "canceling twice frees the room only once" {
+  play(() => {
+    ((master, entry), ann) = (open_cellar(tight), joined("ann"))
+    (id, _) = (ann.send(request(entry, 5, 3)), ann.send(request(entry, 5, 3)))
+    stale = canceling(master, id)
+    ann.send(canceling(ann, id))
+    expect master.send(stale) fails e and e.message == "This batch has already been canceled."
+    expect ann.send(request(entry, 6, 3)) fails _
+    _ = ann.send(request(entry, 5, 3))
+  })
+}
+
+test "neither another farmer nor a hand can cancel a batch" {
+  play(() => {
+    ((_, entry), ann, (hal, _)) = (open_cellar(tight), joined("ann"), invited("hal", :hand))
+    id = ann.send(request(entry, 5, 3))
+    expect joined("bo").send(canceling(ann, id)) fails e and e.kind is :not_found
+    expect hal.send(canceling(ann, id)) fails e and e.kind is :forbidden
+    expect not hal.send(Server.batches.detail(id)).may_cancel
+  })
+}
+
+test "once the wheels are in, only the master can cancel" {
+  play(() => {
+    ((master, entry), ann) = (open_cellar(tight), joined("ann"))
+    id = ann.send(request(entry, 10, 1))
+    expect ann.send(Server.batches.detail(id)).may_cancel
+    if each(true, false) {
+      master.send(Server.work.set_done(job(id, 1, :receive), true))
+    } else {
+      wait(24h)
+    }
+
+    expect not ann.send(Server.batches.detail(id)).may_cancel
+    expect ann.send(canceling(ann, id)) fails e and e.message.contains("Ask the cellar master")
+    master.send(canceling(master, id))
+  })
+}
+
+test "a batch that's cut short leaves today, or tomorrow if today's work has begun" {
+  play(() => {
+    ((master, entry), ann, is_begun) = (open_cellar(tight), joined("ann"), each(true, false))
+    id = ann.send(request(entry, 10, 1))
+    wait(24h)
+    if is_begun { master.send(Server.work.set_done(job(id, 2, :turn), true)) }
+    master.send(canceling(master, id))
+
+    chores = [1, 2, 3].map(day => {
+      master.send(Server.work.list(samples.march(day))).jobs
+        .map(it => Text(it.id.chore.name))
+        .join("+")
+    })
+
+    expect chores.join(",")
+      == if is_begun { "receive+turn,turn,hand_over" } else { "receive+turn,hand_over," }
+    expect (ann.send(request(entry, 10, 2)) fails _) == is_begun
+  })
+}
+
+test "a batch that has finished aging can't be canceled" {
+  play(() => {
+    (master, entry) = open_cellar(tight)
+    id = joined("ann").send(request(entry, 10, 1))
+    wait(216h)
+    expect master.send(canceling(master, id)) fails e and e.message.contains("finished aging")
+  })
+}
