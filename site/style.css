@@ -115,3 +115,34 @@ legend .swatch { margin-inline-end: .5rem }
 .job.done strong { color: var(--muted-foreground); text-decoration: line-through }
 .backlog { display: flex; flex-wrap: wrap; gap: .25rem 1rem }
 @media print { .screen-only { display: none } }
+
+/* The calendar */
+.day { display: grid; align-content: start; gap: 2px; padding: .4rem .5rem .5rem; border: 1px solid var(--border); border-radius: var(--radius); background: var(--card); color: inherit; text-decoration: none }
+.day:hover { border-color: var(--primary) }
+.day[aria-current] { border-color: var(--primary); box-shadow: inset 0 0 0 1px var(--primary) }
+.day.past { background: var(--muted); border-color: transparent; color: var(--muted-foreground) }
+.day-title { display: flex; align-items: baseline; justify-content: space-between; gap: .4rem; min-width: 0 }
+.day-title small { overflow: hidden; text-overflow: ellipsis; white-space: nowrap; font-size: .72rem; color: var(--primary-text) }
+.meter { display: grid; grid-template-columns: 1fr 4.6em; align-items: center; gap: .25rem; font-size: .72rem; line-height: 1.3 }
+.track { height: .4rem; border-radius: 1rem; overflow: hidden; background: color-mix(in srgb, var(--tone) 20%, transparent) }
+.track > span { display: block; height: 100%; background: var(--tone) }
+.figure { text-align: end; font-variant-numeric: tabular-nums; white-space: nowrap }
+.figure > span { color: var(--muted-foreground) }
+.tight .figure { font-weight: 700; color: var(--destructive) }
+@media (max-width: 68rem) {
+  .day { padding: .25rem .25rem .4rem; gap: 3px }
+  .meter { grid-template-columns: 1fr }
+  .figure { display: none }
+}
+
+.timeline { display: grid; overflow-x: auto }
+.lane { display: grid; grid-template-columns: 15rem minmax(32rem, 1fr); color: inherit; text-decoration: none }
+a.lane { border-top: 1px solid var(--border) }
+a.lane:hover { background: var(--muted) }
+.lane-name { display: grid; padding-block: .3rem; padding-inline-end: .5rem; font-weight: 500; line-height: 1.3 }
+.lane-name small { font-weight: 400; color: var(--muted-foreground) }
+.lane-days { display: grid; grid-auto-flow: column; grid-auto-columns: minmax(0, 1fr); text-align: center }
+.lane-days > small { font-size: .72rem; color: var(--muted-foreground) }
+.lane-days > span { display: grid; align-items: center }
+.lane-days > span::before { content: ""; height: .75rem; background: var(--tone, none) }
+.lane-days > .today { background: color-mix(in srgb, var(--primary) 12%, transparent) }

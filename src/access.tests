@@ -45,7 +45,7 @@ fn set_up_users(name: Str) -> Customer {
   Customer {
     people: [user],
     staff: [copy admin, copy hand],  // They may see every user's data.
-    staff_only: [only_for_masters, "/_calls/work/*"],
+    staff_only: [only_for_masters, "/_calls/work/*", "/_calls/planning/*"],
     refused: [(signed_out, "/_calls/account/me"), (hand, only_for_masters)],
     leavers: [(leaver, admin.new_call(Server.people.set_disabled(leaver_id, true)))],
   }

@@ -8,6 +8,7 @@ import ./booking
 import ./canceling
 import ./cellar
 import ./people
+import ./planning
 import ./recipes
 import ./reset
 import ./state { database }
@@ -28,6 +29,7 @@ pub fn add(edit router: backend.Router) {
   canceling.add_routes(edit router)
   cellar.add_routes(edit router)
   people.add_routes(edit router)
+  planning.add_routes(edit router)
   recipes.add_routes(edit router)
   reset.add_routes(edit router)
   work.add_routes(edit router)

@@ -6,6 +6,7 @@ import ./account_screen
 import ./batch_screen
 import ./batches_screen
 import ./booking_screen
+import ./calendar_screen
 import ./cellar_screen
 import ./home_screen
 import ./layout { Layout }

@@ -36,6 +36,7 @@ pub view Shell(children: view()) in Layout {
       <nav>
         if @me.role is not :farmer {
           <NavLink section="work"><Icon name={icons.clipboard_check}/>"Work"</NavLink>
+          <NavLink section="calendar"><Icon name={icons.calendar_days}/>"Calendar"</NavLink>
         }
         <NavLink section="batches">
           <Icon name={icons.layers}/>

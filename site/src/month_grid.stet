@@ -4,7 +4,13 @@ import time { YearMonth }
 import ../../share/days { Day }
 
 // `first` and `last` are the days that limit how far the buttons go.
-pub view MonthGrid(month: YearMonth, first: Day, last: Day, on.show: YearMonth, cell: view(Day)) {
+pub view MonthGrid(
+  month: YearMonth,
+  on.show: YearMonth,
+  cell: view(Day),
+  first: Day? = none,
+  last: Day? = none,
+) {
   live shown = days.of_month(month)
 
   <div class="month">
@@ -14,7 +20,7 @@ pub view MonthGrid(month: YearMonth, first: Day, last: Day, on.show: YearMonth, 
         type="button"
         class="ghost icon"
         aria-label="Previous month"
-        disabled={days.of(month.first_day()) <= first}
+        disabled={first is some(limit) and days.of(month.first_day()) <= limit}
         on.click={on.show(month.plus_months(-1) else month)}
       >
         <Icon name={icons.chevron_left}/>
@@ -23,7 +29,7 @@ pub view MonthGrid(month: YearMonth, first: Day, last: Day, on.show: YearMonth, 
         type="button"
         class="ghost icon"
         aria-label="Next month"
-        disabled={days.of(month.last_day()) >= last}
+        disabled={last is some(limit) and days.of(month.last_day()) >= limit}
         on.click={on.show(month.plus_months(1) else month)}
       >
         <Icon name={icons.chevron_right}/>
