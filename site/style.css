@@ -146,3 +146,12 @@ a.lane:hover { background: var(--muted) }
 .lane-days > span { display: grid; align-items: center }
 .lane-days > span::before { content: ""; height: .75rem; background: var(--tone, none) }
 .lane-days > .today { background: color-mix(in srgb, var(--primary) 12%, transparent) }
+
+/* A batch's diary */
+.diary-day { display: grid; align-content: space-between; min-height: 3.4rem; padding: .2rem .35rem .3rem; border-radius: var(--radius); background: color-mix(in srgb, var(--tone, transparent) 18%, transparent) }
+.diary-day[aria-current] { box-shadow: inset 0 0 0 2px var(--primary) }
+.diary-day small { color: var(--muted-foreground) }
+.chores { display: flex; flex-wrap: wrap; gap: 2px }
+.chore { display: grid; place-items: center; width: 1.4rem; height: 1.4rem; border-radius: 50%; color: var(--foreground) }
+.chore svg { width: .9rem; height: .9rem }
+.chore.done { background: var(--foreground); color: var(--background) }

@@ -1,15 +1,25 @@
 // Accepted batches. A farmer gets their own, and staff get all of them.
 import server/backend { Now, User }
 import ../share/days { Day }
-import ../share/stays { Phase, Stay }
+import ../share/stays { Chore, Phase, Stay }
 import ./access { OpenBatch }
 import ./account
 import ./cellar_time { today }
 import ./state { State }
+import ./work
 
 pub data ListedBatch { key id: Text, farm: Text, number: Int, stay: Stay, note: Text, phase: Phase }
 pub data BatchList { today: Day, batches: List<ListedBatch> }
-pub data BatchDetail { today: Day, batch: ListedBatch, is_recipe_changed: Bool, may_cancel: Bool }
+pub data DoneChore { day: Day, chore: Chore }
+
+pub data BatchDetail {
+  today: Day,
+  batch: ListedBatch,
+  done: List<DoneChore>,
+  is_recipe_changed: Bool,
+  may_cancel: Bool,
+  may_hand_over: Bool,
+}
 
 pub fn listed(db: State, found: OpenBatch, day: Day) -> ListedBatch {
   ListedBatch {
@@ -18,8 +28,14 @@ pub fn listed(db: State, found: OpenBatch, day: Day) -> ListedBatch {
     number: found.batch.number,
     stay: found.batch.stay,
     note: found.batch.note,
-    phase: found.batch.stay.phase_on(day),
+    phase: phase_of(db, found, day),
   }
+}
+
+fn phase_of(db: State, found: OpenBatch, day: Day) -> Phase {
+  phase = found.batch.stay.phase_on(day)
+  is_handed_over = work.tick_for(db, found, found.batch.stay.end(), :hand_over) is not none
+  if phase is :ready and is_handed_over { :collected } else { phase }
 }
 
 // In the order that they arrive.
@@ -35,7 +51,16 @@ export query detail(user: User, db: State, now: Now, id: Text) -> BatchDetail {
   BatchDetail {
     today: day,
     batch: listed(db, found, day),
+    done: done_chores(db, found),
     is_recipe_changed: current_method != found.batch.stay.recipe.method,
     may_cancel: access.cancel_refusal(db, user, found, day) is none,
+    may_hand_over: access.is_staff(user.role) and phase_of(db, found, day) is :ready,
   }
+}
+
+fn done_chores(db: State, found: OpenBatch) -> List<DoneChore> {
+  db.ticks.all().under(found.id).keys().map(((_, day, name)) => DoneChore {
+    day,
+    chore: Chore.from_name(name) else panic("a tick is saved under its chore's name"),
+  })
 }

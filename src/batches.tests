@@ -1,5 +1,5 @@
 import calls { Edit }
-import test_tabs { css }
+import test_tabs { BrowserTab, css }
 import server/scenarios { wait }
 import ../share/aging { Method, Recipe, Stage }
 import ../share/limits { Capacity }
@@ -7,7 +7,7 @@ import ../share/stays { Wheels }
 import ./account { joined }
 import ./main { play }
 import ./people { invited }
-import ./samples { open_cellar, request, roomy, tomme }
+import ./samples { job, open_cellar, request, roomy, tomme }
 import ./recipes { Entry }
 
 with scenarios
@@ -74,5 +74,41 @@ test "editing or retiring a recipe changes neither an accepted batch nor its she
     tab = ann.open_tab("/batches/{id}")
     expect tab.is_visible("Tomme #1") and tab.is_visible("3 days in the drying room")
     expect tab.has_text(css("main"), "The recipe has been edited since.")
+  })
+}
+
+test "a farmer's diary has the work that's planned, and what's been done" with test_tabs {
+  play(() => {
+    ((master, entry), ann) = (open_cellar(roomy), joined("ann"))
+    (id, other) = (ann.send(request(entry, 10, 1)), ann.send(request(entry, 10, 1)))
+    wait(24h)
+    master.send(Server.work.set_done(job(id, 2, :turn), true))
+    master.send(Server.work.set_done(job(other, 1, :turn), true))
+
+    tab = ann.open_tab("/batches/{id}")
+    expect tab.texts(css(".diary-day.tone-drying")) == ["1", "2", "3"]
+    expect tab.texts(css(".diary-day.tone-ripening")) == ["4", "5", "6", "7", "8", "9"]
+    expect days_marked(tab, "Turn") == ["1", "3", "5", "7", "9"]
+    expect days_marked(tab, "Turn: done") == ["2"]
+    expect days_marked(tab, "Wash") == ["6", "9"]
+    expect days_marked(tab, "Hand over") == ["10"]
+  })
+}
+
+fn days_marked(tab: BrowserTab, label: Str) -> List<Text> {
+  tab.texts(css(".diary-day:has([aria-label='{label}'])"))
+}
+
+test "a batch is ready until staff mark it as collected" with test_tabs {
+  play(() => {
+    ((master, entry), ann) = (open_cellar(roomy), joined("ann"))
+    id = ann.send(request(entry, 10, 1))
+    expect not master.send(Server.batches.detail(id)).may_hand_over
+    wait(264h)
+    expect ann.open_tab("/batches").is_visible("10 wheels · waiting to be collected")
+    expect not ann.send(Server.batches.detail(id)).may_hand_over
+
+    master.open_tab("/batches/{id}").click("Mark as collected")
+    expect ann.open_tab("/batches").texts(css("tbody .phase")) == ["Collected"]
   })
 }

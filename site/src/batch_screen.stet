@@ -4,7 +4,9 @@ import widgets/dialog
 import ../../share/days
 import ../../src/batches { ListedBatch }
 import ../../src/canceling
+import ../../src/work { JobId }
 import ./batch_parts { PhaseBadge, StayBar, wheels_of }
+import ./diary { Diary }
 import ./layout { Shell }
 import ./method_view { MethodSummary }
 
@@ -21,6 +23,7 @@ view BatchScreen(id: Text) at "/batches/{id}" in Shell {
     </hgroup>
     <div class="row">
       <PhaseBadge phase={@batch.phase}/>
+      if @detail.may_hand_over { <HandOverButton batch={@batch}/> }
       if @detail.may_cancel { <CancelButton batch={@batch}/> }
     </div>
   </header>
@@ -31,6 +34,7 @@ view BatchScreen(id: Text) at "/batches/{id}" in Shell {
   }
   <div class="card"><StayBar stay={@batch.stay} today={@detail.today}/></div>
   <div class="columns">
+    <section class="stack wide"><Diary detail={@detail}/></section>
     <section class="stack">
       <h2>"Recipe as accepted"</h2>
       <MethodSummary method={@batch.stay.recipe.method}/>
@@ -43,6 +47,14 @@ view BatchScreen(id: Text) at "/batches/{id}" in Shell {
       }
     </section>
   </div>
+}
+
+view HandOverButton(batch: ListedBatch) {
+  live job = JobId { batch_id: batch.id, day: batch.stay.end(), chore: :hand_over }
+
+  <button class="primary" on.click={await Server.work.set_done(@job, true)}>
+    "Mark as collected"
+  </button>
 }
 
 view CancelButton(batch: ListedBatch) {

@@ -64,6 +64,7 @@ view BookingForm(entry: Entry, desk: Desk, edit request: Request) {
     router.push("/batches/{id}")
   }
 
+  // allow(unchecked-edit): this only adds a batch, and its fields start from nothing that's saved.
   <form class="booking" on.submit={await book(form)}>
     <div class="stack request">
       <MethodSummary method={entry.recipe.method}/>
