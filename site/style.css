@@ -155,3 +155,7 @@ a.lane:hover { background: var(--muted) }
 .chore { display: grid; place-items: center; width: 1.4rem; height: 1.4rem; border-radius: 50%; color: var(--foreground) }
 .chore svg { width: .9rem; height: .9rem }
 .chore.done { background: var(--foreground); color: var(--background) }
+
+/* A new cellar's checklist */
+.step > svg { width: 1.5rem; height: 1.5rem; color: var(--muted-foreground) }
+.step.done > svg { color: var(--ripening) }

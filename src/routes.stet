@@ -7,6 +7,7 @@ import ./batches
 import ./booking
 import ./canceling
 import ./cellar
+import ./opening
 import ./people
 import ./planning
 import ./recipes
@@ -28,6 +29,7 @@ pub fn add(edit router: backend.Router) {
   booking.add_routes(edit router)
   canceling.add_routes(edit router)
   cellar.add_routes(edit router)
+  opening.add_routes(edit router)
   people.add_routes(edit router)
   planning.add_routes(edit router)
   recipes.add_routes(edit router)
