@@ -5,6 +5,7 @@
 
 :root {
   --font-heading: "Iowan Old Style", "Palatino Linotype", Palatino, Charter, Georgia, serif;
+  --vault: #2b1f16;
   --drying: light-dark(#d99a26, #e3b04f);
   --ripening: light-dark(#5c8a57, #82b07b);
   --labor: light-dark(#5b7fa8, #86a9d1);
@@ -19,12 +20,16 @@
 /* The frame */
 .logo { width: 1.75rem; height: 1.75rem; flex: none }
 .brand { font-family: var(--font-heading); font-size: 1.15rem }
-.account { display: flex; align-items: center; justify-content: space-between; flex-wrap: wrap; gap: .5rem }
+.shell > header, .shell > header > nav { background: var(--vault); color: var(--foreground) }
+.shell > header > nav > a:is(:hover, [aria-current]) { background: rgb(255 220 170 / .1) }
+.account { display: grid; justify-items: start; gap: .5rem }
 .account > a { display: flex; align-items: center; gap: .5rem; color: inherit; text-decoration: none }
+.stats { margin-block-end: 1.75rem }
+.list > li { column-gap: .75rem }
 .short-form { max-width: 30rem }
 
 /* Signing in */
-.welcome { display: grid; place-items: center; min-height: 100dvh; padding: 1rem; background: var(--muted) }
+.welcome { display: grid; place-items: center; min-height: 100dvh; padding: 1rem; background: radial-gradient(circle at 50% 30%, #5a3b1f, var(--vault) 70%) }
 .sign-in { width: 100%; max-width: 24rem; margin-inline: auto }
 .sign-in hgroup { text-align: center; justify-items: center }
 .sign-in .logo { width: 3.5rem; height: 3.5rem; margin-inline: auto }
@@ -38,9 +43,10 @@ fieldset[name=code] { display: contents }
 /* Cards, for recipes and batches */
 .cards { display: grid; grid-template-columns: repeat(auto-fill, minmax(min(100%, 20rem), 1fr)); gap: 1rem; padding: 0; list-style: none }
 .cards .card { display: flex; flex-direction: column; gap: .875rem; margin: 0 }
+.cards .card > * { margin-block: 0 }
 .cards header { display: flex; align-items: baseline; justify-content: space-between; gap: .75rem }
-.cards h2 { min-width: 0; overflow-wrap: anywhere }
-.cards footer { margin-top: auto }
+.cards h2 { margin: 0; font-family: var(--font-heading); font-size: 1.25rem; min-width: 0; overflow-wrap: anywhere }
+.cards .card > footer { margin-top: auto }
 .cards .retired { background: var(--muted) }
 .linked { position: relative }
 .linked:hover { border-color: var(--primary) }
@@ -49,12 +55,14 @@ fieldset[name=code] { display: contents }
 
 /* Recipes */
 .method { display: grid; gap: .625rem }
-.method dt { font-weight: 600 }
+.method dt { font-size: inherit; font-weight: 600; color: var(--foreground) }
 .method dd { margin: 0; color: var(--muted-foreground) }
 .method > div { padding-inline-start: .75rem; border-inline-start: 3px solid var(--tone, var(--border)) }
 .editor { max-width: 46rem }
 .fields { display: grid; grid-template-columns: repeat(auto-fit, minmax(9rem, 1fr)); gap: 1rem; align-items: start }
 .fields.week { grid-template-columns: repeat(auto-fit, minmax(5rem, 1fr)); gap: .75rem }
+.editor fieldset { margin-block-start: .5rem }
+.editor legend { font-size: 1.05rem; font-weight: 600 }
 legend .swatch { margin-inline-end: .5rem }
 
 /* Batches */
@@ -69,14 +77,16 @@ legend .swatch { margin-inline-end: .5rem }
 .stay-bar > span > span { display: block; height: 100%; background: var(--tone) }
 .stay-dates { display: flex; justify-content: space-between; gap: .75rem; margin: 0 }
 .stay-dates > :last-child { text-align: end }
+.stay-dates .swatch { margin-inline-end: .35em }
 .stay-dates dt { font-size: .8rem; color: var(--muted-foreground) }
 .stay-dates dd { margin: 0; font-weight: 500 }
+.batch-columns { --column-width: 18rem }
 .note { white-space: pre-wrap; overflow-wrap: anywhere }
 
 /* A month */
 .month { display: grid; gap: .5rem }
 .month-bar { display: flex; align-items: center; gap: .25rem }
-.month-bar h2 { margin-inline-end: auto }
+.month-bar h2 { margin: 0; margin-inline-end: auto }
 .month-days { display: grid; grid-template-columns: repeat(7, minmax(0, 1fr)); gap: 4px }
 .month-days > div { display: grid; min-width: 0 }
 .weekday { padding-block: .25rem; font-size: .8rem; text-align: center; color: var(--muted-foreground) }
@@ -85,10 +95,10 @@ legend .swatch { margin-inline-end: .5rem }
 
 /* Booking */
 .choices { display: grid; grid-template-columns: repeat(auto-fill, minmax(10rem, 1fr)); gap: .5rem; max-width: 62rem }
-.choices button { display: grid; justify-items: start; justify-content: start; gap: .125rem; height: auto; padding: .625rem .875rem; text-align: start; white-space: normal }
+.choices button { border: 1px solid var(--border); background: var(--card); display: grid; justify-items: start; justify-content: start; gap: .125rem; height: auto; padding: .625rem .875rem; text-align: start; white-space: normal }
 .choices small { color: var(--muted-foreground); font-weight: 400 }
-.choices [aria-pressed=true] { border-color: var(--primary); box-shadow: inset 0 0 0 1px var(--primary) }
-.booking { display: grid; gap: 1.25rem 2.5rem; align-items: start; max-width: 62rem }
+.choices [aria-pressed=true] { background: color-mix(in srgb, var(--primary) 10%, var(--card)); border-color: var(--primary); box-shadow: inset 0 0 0 1px var(--primary) }
+.booking { display: grid; gap: 1.25rem 2.5rem; align-items: start; max-width: 62rem; margin-block-start: 1.75rem }
 @media (min-width: 64rem) {
   .booking { grid-template-columns: 1fr 1.1fr; grid-template-rows: auto 1fr }
   .booking .request { grid-row: span 2 }
@@ -101,9 +111,13 @@ legend .swatch { margin-inline-end: .5rem }
 .picker .month-days [aria-pressed=true] { outline: 2px solid var(--primary); outline-offset: -2px }
 .verdict { display: grid; gap: .625rem; padding: 1rem; border-radius: var(--radius); background: color-mix(in srgb, var(--tone, var(--muted)) 12%, transparent) }
 .verdict.good { --tone: var(--ripening) }
-.verdict.bad { --tone: var(--destructive) }
+.verdict.bad { --tone: var(--drying); border: 1px solid var(--tone) }
+.verdict button { border: 1px solid var(--border); background: var(--card) }
 
 /* Work lists */
+.day-buttons input { width: auto }
+.progress { display: grid; grid-template-columns: repeat(3, auto); margin-block-end: 0 }
+@media (max-width: 40rem) { .progress dd { font-size: 1.2rem } }
 .rooms { --column-width: 22rem; align-items: start }
 .jobs > header { display: flex; align-items: baseline; justify-content: space-between; gap: 1rem }
 .jobs h2 { display: flex; align-items: center; gap: .5rem }
@@ -125,6 +139,7 @@ legend .swatch { margin-inline-end: .5rem }
 .day-title small { overflow: hidden; text-overflow: ellipsis; white-space: nowrap; font-size: .72rem; color: var(--primary-text) }
 .meter { display: grid; grid-template-columns: 1fr 4.6em; align-items: center; gap: .25rem; font-size: .72rem; line-height: 1.3 }
 .track { height: .4rem; border-radius: 1rem; overflow: hidden; background: color-mix(in srgb, var(--tone) 20%, transparent) }
+.past .track { width: .4rem; background: var(--tone) }
 .track > span { display: block; height: 100%; background: var(--tone) }
 .figure { text-align: end; font-variant-numeric: tabular-nums; white-space: nowrap }
 .figure > span { color: var(--muted-foreground) }
@@ -132,11 +147,11 @@ legend .swatch { margin-inline-end: .5rem }
 @media (max-width: 68rem) {
   .day { padding: .25rem .25rem .4rem; gap: 3px }
   .meter { grid-template-columns: 1fr }
-  .figure { display: none }
+  .figure, .legend > .tight { display: none }
 }
 
-.timeline { display: grid; overflow-x: auto }
-.lane { display: grid; grid-template-columns: 15rem minmax(32rem, 1fr); color: inherit; text-decoration: none }
+.timeline { display: grid }
+.lane { display: grid; grid-template-columns: 15rem minmax(0, 1fr); color: inherit; text-decoration: none }
 a.lane { border-top: 1px solid var(--border) }
 a.lane:hover { background: var(--muted) }
 .lane-name { display: grid; padding-block: .3rem; padding-inline-end: .5rem; font-weight: 500; line-height: 1.3 }
@@ -146,6 +161,11 @@ a.lane:hover { background: var(--muted) }
 .lane-days > span { display: grid; align-items: center }
 .lane-days > span::before { content: ""; height: .75rem; background: var(--tone, none) }
 .lane-days > .today { background: color-mix(in srgb, var(--primary) 12%, transparent) }
+@media (max-width: 68rem) {
+  .lane { grid-template-columns: minmax(0, 1fr); padding-block-end: .4rem }
+  .lane-days > span.today { background: none }
+  .lane-days > small:not(.today, :nth-child(5n)) { visibility: hidden }
+}
 
 /* A batch's diary */
 .diary-day { display: grid; align-content: space-between; min-height: 3.4rem; padding: .2rem .35rem .3rem; border-radius: var(--radius); background: color-mix(in srgb, var(--tone, transparent) 18%, transparent) }

@@ -97,3 +97,15 @@ test "only staff see the list or tick it, and only work that's due can be ticked
       and e.message == "That job is no longer on the list."
   })
 }
+
+test "a list that's left open overnight turns to the new day" with test_tabs {
+  play(() => {
+    tab = hand("hal").open_tab("/work")
+    wait(13h + 50m)
+    expect tab.is_visible("Monday 1 March 2027")
+    wait(20m)
+    expect tab.is_visible("Tuesday 2 March 2027")
+    tab.type("Go to a date", "2027-04-20")
+    expect tab.is_visible("Tuesday 20 April 2027")
+  })
+}

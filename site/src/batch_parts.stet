@@ -34,9 +34,13 @@ pub view StayBar(stay: Stay, today: Day) {
       />
     </div>
     <dl class="stay-dates">
-      <div><dt>"Arrival"</dt><dd>{days.medium(stay.arrival)}</dd></div>
+      <div class={if @method.drying.days > 0 { "tone-drying" } else { "tone-ripening" }}>
+        <dt><span class="swatch"></span>"Arrival"</dt><dd>{days.medium(stay.arrival)}</dd>
+      </div>
       if @method.drying.days > 0 and @method.ripening.days > 0 {
-        <div><dt>"To ripening"</dt><dd>{days.medium(stay.ripens_from())}</dd></div>
+        <div class="tone-ripening">
+          <dt><span class="swatch"></span>"Ripening"</dt><dd>{days.medium(stay.ripens_from())}</dd>
+        </div>
       }
       <div><dt>"Ready"</dt><dd>{days.medium(stay.ready())}</dd></div>
     </dl>

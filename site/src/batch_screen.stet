@@ -33,7 +33,7 @@ view BatchScreen(id: Text) at "/batches/{id}" in Shell {
     </p>
   }
   <div class="card"><StayBar stay={@batch.stay} today={@detail.today}/></div>
-  <div class="columns">
+  <div class="columns batch-columns">
     <section class="stack wide"><Diary detail={@detail}/></section>
     <section class="stack">
       <h2>"Recipe as accepted"</h2>

@@ -27,10 +27,12 @@ view BookingScreen(edit recipe: Text = "") at "/book" in Shell {
   var request = Request {}
 
   <title>"Book a batch"</title>
-  <hgroup>
-    <h1>"Book a batch"</h1>
-    <p>"The shelves and the care are reserved for every day of its stay."</p>
-  </hgroup>
+  <header>
+    <hgroup>
+      <h1>"Book a batch"</h1>
+      <p>"The shelves and the care are reserved for every day of its stay."</p>
+    </hgroup>
+  </header>
   <div class="choices" role="group" aria-label="Recipe">
     for entry in @offered {
       <button

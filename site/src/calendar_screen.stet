@@ -24,6 +24,7 @@ view CalendarScreen(date: time.Date? = none) at "/calendar" in Shell {
           "{resource.title} ({resource.unit})"
         </span>
       }
+      <span class="tight"><span class="figure">"90% or more"</span></span>
     </p>
   </header>
   <div class="calendar">

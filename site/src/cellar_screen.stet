@@ -11,10 +11,12 @@ view CellarScreen() at "/cellar" in Shell {
   live settings = await Server.cellar.settings()
 
   <title>"Capacity"</title>
-  <hgroup>
-    <h1>"Capacity"</h1>
-    <p>"What the cellar has to give. It can't be cut below what's already promised."</p>
-  </hgroup>
+  <header>
+    <hgroup>
+      <h1>"Capacity"</h1>
+      <p>"What the cellar has to give. It can't be cut below what's already promised."</p>
+    </hgroup>
+  </header>
   <CapacityForm capacity={@settings.capacity}/>
   <section class="editor">
     <hgroup>
@@ -67,6 +69,7 @@ view CapacityForm(capacity: Capacity) {
 
 view SpecialDaysForm(today: Day) {
   <form
+    class="editor"
     on.submit={
       await Server.cellar.set_special_days(form)
       form.reset()
@@ -76,7 +79,7 @@ view SpecialDaysForm(today: Day) {
       <Field label="First day" name="first" type="date" min="{days.to_date(today)}" required/>
       <Field label="Last day, if several" name="last" type="date"/>
       <Field label="Minutes a day" name="minutes" inputmode="numeric" required/>
-      <Field label="Reason" name="reason" placeholder="Easter Monday" autocomplete="off"/>
+      <Field label="Reason" name="reason" placeholder="Optional" autocomplete="off"/>
     </div>
     <footer><button>"Set special days"</button></footer>
   </form>

@@ -19,10 +19,12 @@ view HomeScreen() at "/" in Shell {
 }
 
 view Welcome(checklist: Checklist) {
-  <hgroup>
-    <h1>"Welcome to your cellar"</h1>
-    <p>"Farmers can book as soon as these three things are done."</p>
-  </hgroup>
+  <header>
+    <hgroup>
+      <h1>"Welcome to your cellar"</h1>
+      <p>"Farmers can book as soon as these three things are done."</p>
+    </hgroup>
+  </header>
   <ul class="list editor">
     <Step is_done={checklist.has_capacity} href="/cellar" title="Set the capacity">
       "The places in each room, and the staff's minutes on each day of the week."

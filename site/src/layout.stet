@@ -33,7 +33,7 @@ pub view Shell(children: view()) in Layout {
   task live { await Server.follow_changes() }
 
   <div class="shell side">
-    <header>
+    <header class="dark">
       <a class="brand" href="/"><Logo/>"Cheese Cellar"</a>
       <nav>
         if @me.role is not :farmer {
@@ -58,7 +58,10 @@ pub view Shell(children: view()) in Layout {
           <Avatar name={@me.name}/>
           <span class="wide-only">{@me.name}</span>
         </a>
-        <button class="ghost small wide-only" on.click={Server.sign_out("/")}>"Sign out"</button>
+        <button class="ghost small wide-only" on.click={Server.sign_out("/")}>
+          <Icon name={icons.log_out}/>
+          "Sign out"
+        </button>
       </div>
     </header>
     <main class="flow">children()</main>

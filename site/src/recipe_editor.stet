@@ -14,7 +14,7 @@ view NewRecipeScreen() at "/recipes/new" in Shell {
   })
 
   <title>"New recipe"</title>
-  <h1>"New recipe"</h1>
+  <header><h1>"New recipe"</h1></header>
   <form
     class="editor"
     edits={edit @draft}
@@ -33,10 +33,12 @@ view EditRecipeScreen(id: Text) at "/recipes/{id}/edit" in Shell {
   var draft = Draft.of(@entry.recipe)
 
   <title>"Edit {@entry.recipe.name}"</title>
-  <hgroup>
-    <h1>"Edit {@entry.recipe.name}"</h1>
-    <p>"Changes apply to new bookings. Batches that are already accepted stay as they are."</p>
-  </hgroup>
+  <header>
+    <hgroup>
+      <h1>"Edit {@entry.recipe.name}"</h1>
+      <p>"Changes apply to new bookings. Batches that are already accepted stay as they are."</p>
+    </hgroup>
+  </header>
   <form
     class="editor"
     edits={edit @draft}

@@ -1,5 +1,6 @@
 // One day's work list, to tick off or to print.
 import icons { Icon }
+import router
 import time
 import ../../share/aging { Room }
 import ../../share/days { Day }
@@ -44,7 +45,7 @@ view WorkScreen(date: time.Date? = none) at "/work" in Shell {
 fn address_of(day: Day) -> Href { "/work?date={days.to_date(day)}" }
 
 view DayButtons(day: Day, today: Day) {
-  <div class="row screen-only">
+  <div class="row day-buttons screen-only">
     <a class="button icon" href={address_of(day - 1)} aria-label="Previous day">
       <Icon name={icons.chevron_left}/>
     </a>
@@ -54,6 +55,12 @@ view DayButtons(day: Day, today: Day) {
     <a class="button icon" href={address_of(day + 1)} aria-label="Next day">
       <Icon name={icons.chevron_right}/>
     </a>
+    <input
+      type="date"
+      aria-label="Go to a date"
+      value={days.to_date(day)}
+      on.change={router.replace(address_of(days.of(value)))}
+    />
     <button class="ghost wide-only" on.click={Window.print()}>
       <Icon name={icons.printer}/>
       "Print"
@@ -75,7 +82,7 @@ view BacklogAlert(backlog: List<Backlog>) {
 view Progress(list: WorkList) {
   live left = list.jobs.filter(job => job.done_by is none)
 
-  <dl class="stats">
+  <dl class="stats progress">
     <div><dt>"Jobs done"</dt><dd>"{list.jobs.size - @left.size} of {list.jobs.size}"</dd></div>
     <div><dt>"Minutes planned"</dt><dd>"{minutes_of(list.jobs)} of {list.staff_minutes}"</dd></div>
     <div><dt>"Minutes to go"</dt><dd>"{minutes_of(@left)}"</dd></div>
