@@ -1,5 +1,6 @@
 // A batch's stay: where its wheels are on each day, and what they need there. The bookings, the
 // work lists and the page's drawings all come from this.
+import time
 import ./aging { Interval, Recipe, Room }
 import ./days { Day }
 import ./loads { Load }
@@ -7,7 +8,12 @@ import ./loads { Load }
 pub type Wheels = Int where 1 <= it <= 10_000, "Enter from 1 to 10,000 wheels."
 
 // A stay that's been canceled needs nothing on the day `canceled_from`, or after it.
-pub data Stay { recipe: Recipe, wheels: Wheels, arrival: Day, canceled_from: Day? = none }
+pub data Stay {
+  recipe: Recipe,
+  wheels: Wheels,
+  arrival: time.DayNumber,
+  canceled_from: Day? = none,
+}
 
 // In the order that they're done on one day, so that a shelf is cleared before it's needed.
 pub table Chore | title: Str {
@@ -32,7 +38,7 @@ pub table Phase | title: Str {
 
 pub fn Phase.is_over(self) -> Bool { self is :collected | :canceled }
 
-pub fn Stay.arriving_on(self, arrival: Day) -> Stay { Stay { ..self, arrival } }
+pub fn Stay.arriving_on(self, arrival: time.DayNumber) -> Stay { Stay { ..self, arrival } }
 
 // The first day that isn't spent drying.
 pub fn Stay.ripens_from(self) -> Day { @arrival + @recipe.method.drying.days }
@@ -96,6 +102,9 @@ pub fn Stay.minutes_for(self, chore: Chore) -> Int {
 }
 
 pub fn Stay.need_on(self, day: Day) -> Load {
+  claim never panics
+  claim terminates
+
   room = @room_on(day) else return Load {}
   turning = if @has_chore(day, :turn) { @minutes_for(:turn) } else { 0 }
   washing = if @has_chore(day, :wash) { @minutes_for(:wash) } else { 0 }

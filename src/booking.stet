@@ -11,6 +11,7 @@ import ../share/stays { Stay, Wheels }
 import ./access
 import ./account
 import ./cellar_time { today }
+import ./exactness
 import ./ledger
 import ./recipes { Entry }
 import ./state { Batch, State, database }
@@ -118,24 +119,24 @@ export mutation book(
   )
 
   stay = Stay { recipe: listing.recipe, wheels, arrival: days.of(arrival) }
-  reserve_or_refuse(edit db, stay, today(tx.now))
+  check_bookable(db, stay, today(tx.now))
+  ledger.reserve(edit db, stay)
+  spec booked = stay
 
   id = tx.new_id()
   number = db.batches.count_by(it => it.farm, farm_id) + 1
   db.batches.insert(id, Private(farm_id, Batch { number, recipe_id, stay, note }))
+  proof exactness.survives_booking(old db, db, id, booked)
   id
 }
 
-fn reserve_or_refuse(edit db: State, stay: Stay, first_open_day: Day) {
+fn check_bookable(db: State, stay: Stay, first_open_day: Day) {
   // The rules would all hold if every batch were refused, so this says exactly when one is taken.
   claim succeeds
-    == (first_open_day <= stay.arrival <= first_open_day + booking_window
-      and ledger.fits(old db, stay))
+    == (first_open_day <= stay.arrival <= first_open_day + booking_window and ledger.fits(db, stay))
 
   check_arrival(stay.arrival, first_open_day)
   if counteroffer(db, stay, first_open_day) is some(offer) {
     fail calls.invalid("This batch wasn't booked. {offer.reason()} {offer.suggestion()}")
   }
-
-  ledger.reserve(edit db, stay)
 }

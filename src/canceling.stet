@@ -7,6 +7,7 @@ import ../share/stays { Chore, Stay }
 import ./access { OpenBatch }
 import ./batches { ListedBatch }
 import ./cellar_time { today }
+import ./exactness
 import ./ledger
 import ./state { Batch, State }
 import ./work
@@ -19,9 +20,11 @@ export mutation cancel(user: User, edit db: State, edit tx: Tx, seen: Seen<Liste
 
   // Minutes that have been spent today can't be given to another batch.
   first_free_day = if was_worked_on(db, found, day) { day + 1 } else { day }
+  spec accepted = found.batch.stay
   stay = Stay { ..found.batch.stay, canceled_from: first_free_day }
   ledger.release(edit db, found.batch.stay, first_free_day)
   db.batches.put(found.id, Private(found.farm_id, Batch { ..found.batch, stay }))
+  proof exactness.survives_canceling(old db, db, seen.value.id, accepted, first_free_day)
 }
 
 fn was_worked_on(db: State, found: OpenBatch, day: Day) -> Bool {

@@ -1,5 +1,6 @@
 // What's booked on each day, and whether there's room for more. The ledger holds only totals, so a
 // farmer can be told what fits without anyone reading another farm's batches.
+import time
 import ../share/days { Day }
 import ../share/loads { Load, Resource }
 import ../share/stays { Stay, Wheels }
@@ -36,13 +37,13 @@ pub fn first_shortage(db: State, stay: Stay) -> Shortage? {
 }
 
 // Returns the first day after the stay's arrival, and no later than `last`, on which it would fit.
-pub fn next_arrival(db: State, stay: Stay, last: Day) -> Day? {
+pub fn next_arrival(db: State, stay: Stay, last: time.DayNumber) -> Day? {
   claim if result is some(found) {
     stay.arrival < found <= last and fits(db, stay.arriving_on(found))
   }
 
-  claim every day in stay.arrival + 1..(result else last + 1) {
-    not fits(db, stay.arriving_on(day))
+  claim every day in stay.arrival + 1..=last {
+    if fits(db, stay.arriving_on(day)) { result is some(found) and found <= day }
   }
 
   for day in stay.arrival + 1..=last {
@@ -86,14 +87,45 @@ pub fn first_overbooked(db: State, today: Day) -> Shortage? {
 }
 
 pub fn reserve(edit db: State, stay: Stay) {
+  claim every day: Day {
+    booked_on(db, day) == booked_on(old db, day).plus(stay.need_on(day))
+  }
+
+  claim only_ledger_differs(old db, db)
+
   for day in stay.arrival..stay.end() {
+    invariant only_ledger_differs(old db, db)
+    invariant every other: Day {
+      was = booked_on(old db, other)
+      booked_on(db, other) == if other < day { was.plus(stay.need_on(other)) } else { was }
+    }
+
     db.booked.put(day, booked_on(db, day).plus(stay.need_on(day)))
   }
 }
 
 // Frees what the stay needs on `first_day` and after it.
 pub fn release(edit db: State, stay: Stay, first_day: Day) {
+  claim every day: Day {
+    was = booked_on(old db, day)
+    booked_on(db, day) == if day >= first_day { was.minus(stay.need_on(day)) } else { was }
+  }
+
+  claim only_ledger_differs(old db, db)
+
   for day in max(first_day, stay.arrival)..stay.end() {
+    invariant only_ledger_differs(old db, db)
+    invariant every other: Day {
+      was = booked_on(old db, other)
+      booked_on(db, other)
+        == if first_day <= other < day { was.minus(stay.need_on(other)) } else { was }
+    }
+
     db.booked.put(day, booked_on(db, day).minus(stay.need_on(day)))
   }
+}
+
+spec fn only_ledger_differs(before: State, after: State) -> Bool {
+  identical(after, State { ..before, booked: after.booked })
+    and after.booked.has_same_origin(before.booked)
 }

@@ -2,13 +2,12 @@
 // and reads only what the change touched.
 import server/private_rows { Private }
 import ../share/days { Day }
-import ../share/loads { Load, Resource }
 import ../share/stays { Stay }
 import ./ledger { booked_on, capacity_on }
 import ./state { Batch, State }
 
 // Only the rules may call this. main.stet has the claim that says so.
-fn opened(stored: Private<Batch>) -> read Batch {
+pub fn opened(stored: Private<Batch>) -> read Batch {
   from stored
 
   stored.read(private_rows.read_as(stored.owner)) else panic("an owner can read their own row")
@@ -29,35 +28,6 @@ pub fn promises_are_covered(before: State, after: State, today: Day) -> Bool {
 pub fn is_same_capacity(before: State, after: State) -> Bool {
   after.capacity == before.capacity
     and after.special_days.all_changes(before.special_days, (_, _, _) => false)
-}
-
-// A day's totals can go wrong by changing when no batch has, or by staying put when one has.
-pub fn ledger_adds_up(before: State, after: State) -> Bool {
-  after.booked.all_changes(before.booked, (day, _, _) => day_adds_up(before, after, day))
-    and after.batches.all_changes(before.batches, (_, old_row, new_row) => {
-      days_add_up(before, after, old_row) and days_add_up(before, after, new_row)
-    })
-}
-
-fn days_add_up(before: State, after: State, row: Private<Batch>?) -> Bool {
-  stored = row else return true
-  stay = opened(stored).stay
-  every day in stay.arrival..stay.end() { day_adds_up(before, after, day) }
-}
-
-fn day_adds_up(before: State, after: State, day: Day) -> Bool {
-  total_adds_up(before, after, day, :drying)
-    and total_adds_up(before, after, day, :ripening)
-    and total_adds_up(before, after, day, :labor)
-}
-
-fn total_adds_up(before: State, after: State, day: Day, resource: Resource) -> Bool {
-  needed = after.batches.total_change(
-    before.batches,
-    stored => opened(stored).stay.need_on(day).amount(resource),
-  )
-  needed
-    == i128(booked_on(after, day).amount(resource)) - i128(booked_on(before, day).amount(resource))
 }
 
 pub fn new_batches_are_sound(before: State, after: State, today: Day) -> Bool {

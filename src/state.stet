@@ -10,6 +10,7 @@ import ../share/limits { Capacity, Minutes }
 import ../share/loads { Load }
 import ../share/stays { Stay }
 import ./cellar_time
+import ./exactness
 import ./roles { Role }
 import ./rules
 
@@ -72,48 +73,72 @@ pub State is saved_state.Stored {
   keeps_jobs = true
   staff_role = Role.hand.rank()  // The lowest rank for an export that takes `Staff`.
 
-  // This runs after every change, whichever mutation made it. If a rule is broken, nothing is
-  // saved. state.tests breaks each one on purpose.
+  // This runs after every change, and if a rule is broken, nothing is saved. Each `proved require`
+  // says that no mutation can break the rule above it. state.tests breaks each one on purpose.
   fn rules(before: State, after: State, edit tx: saved_state.Tx) {
-    State { names, recipes, capacity: _, special_days: _, booked: _, batches, ticks } = after
     today = cellar_time.today(tx.now)
 
-    tx.guard_rule(
+    never_overbooked = tx.keeps_rule(
       "nothing is booked beyond a day's capacity",
       rules.nothing_is_overbooked(before, after),
     )
-    tx.guard_rule("the ledger has just what the batches need", rules.ledger_adds_up(before, after))
+    proved require never_overbooked
+
     tx.guard_rule(
+      "the ledger has just what the batches need",
+      exactness.ledger_adds_up(before, after),
+    )
+    if not tx.skips_proof {
+      proved require if exactness.holds(before) { exactness.holds(after) }
+    }
+
+    promises_hold = tx.keeps_rule(
       "the capacity isn't cut below what's promised",
       rules.promises_are_covered(before, after, today),
     )
-    tx.guard_rule(
+    proved require promises_hold
+
+    booked_as_offered = tx.keeps_rule(
       "a new batch has a recipe as it's offered, and a date that hasn't passed",
       rules.new_batches_are_sound(before, after, today),
     )
-    tx.guard_rule(
+    proved require booked_as_offered
+
+    batches_stand = tx.keeps_rule(
       "an accepted batch can only be canceled",
       rules.accepted_batches_stand(before, after, today),
     )
+    proved require batches_stand
 
+    // The rest are about who may change what. A new table won't compile until it's listed here.
+    State { names, recipes, capacity: _, special_days: _, booked: _, batches, ticks } = after
     is_master = tx.role >= Role.master.rank()
 
     only_own_name = names.all_changes(before.names, (member_id, _, _) => member_id == tx.user_id)
-    tx.guard_rule("only the master can set someone else's name", only_own_name or is_master)
+    names_are_safe =
+      tx.keeps_rule("only the master can set someone else's name", only_own_name or is_master)
+    proved require names_are_safe
 
     recipes_by_master = recipes.all_changes(before.recipes, (_, _, _) => is_master)
-    tx.guard_rule("only the master writes recipes", recipes_by_master)
+    recipes_are_safe = tx.keeps_rule("only the master writes recipes", recipes_by_master)
+    proved require recipes_are_safe
 
     same_capacity = rules.is_same_capacity(before, after)
-    tx.guard_rule("only the master sets the capacity", same_capacity or is_master)
+    capacity_is_safe =
+      tx.keeps_rule("only the master sets the capacity", same_capacity or is_master)
+    proved require capacity_is_safe
 
     own_batches = batches.all_changes(before.batches, (_, _, row) => row?.owner == tx.user_id)
-    tx.guard_rule("only the master books or cancels for someone else", own_batches or is_master)
+    batches_are_safe =
+      tx.keeps_rule("only the master books or cancels for someone else", own_batches or is_master)
+    proved require batches_are_safe
 
     ticks_by_staff = ticks.all_changes(before.ticks, (_, _, tick) => {
       tx.role >= Role.hand.rank() and (tick is none or tick?.user_id == tx.user_id)
     })
 
-    tx.guard_rule("only staff tick off work, each in their own name", ticks_by_staff)
+    ticks_are_safe =
+      tx.keeps_rule("only staff tick off work, each in their own name", ticks_by_staff)
+    proved require ticks_are_safe
   }
 }
