@@ -47,3 +47,5 @@ People
   that batch is ticked. Wheels that are in the cellar are listed for handover on that day.
 - Work can be ticked on its day or later, never before, and any of the staff can untick it. Today's
   list points to work from the last 7 days that wasn't ticked.
+- An invitation can't be withdrawn once the farm has a batch. Disabling an account leaves its
+  batches booked.

@@ -1,3 +1,4 @@
+import calls { Seen }
 import test_tabs { open_tab }
 import server/scenarios { TestClient, anonymous, checkpoint }
 import ./account { mailed_code, signed_in }
@@ -5,6 +6,9 @@ import ./main { play }
 import ./people
 import ./reset
 import ./roles { Role }
+import ./samples { march, open_cellar, roomy }
+import ./booking
+import ./batches
 
 // Returns someone whom the master has invited, and their account's id.
 pub fn invited(name: Str, role: Role = :farmer) -> (TestClient, Text) {
@@ -62,5 +66,21 @@ test "a master can disable another, even the first, but not themselves" with sce
     ann.send(Server.people.set_disabled(id_of(ann, "admin"), true))
     expect first.send(Server.people.list()) fails e and e.kind is :signed_out
     expect ann.send(Server.people.set_disabled(ann_id, true)) fails e and e.kind is :forbidden
+  })
+}
+
+test "a farm that the master has booked for keeps its name, though it never signed in"
+    with scenarios {
+  play(() => {
+    (master, entry) = open_cellar(roomy)
+    for name in ["ann", "bo"] {
+      master.send(Server.people.invite(name, "{name}@example.com", :farmer))
+    }
+
+    (ann_id, bo_id) = (id_of(master, "ann"), id_of(master, "bo"))
+    _ = master.send(Server.booking.book(Seen.of(entry), 1, march(3), "", ann_id))
+    expect master.send(Server.people.withdraw(ann_id)) fails e and e.message.contains("has batches")
+    expect master.send(Server.batches.list()).batches[0].farm == "ann"
+    master.send(Server.people.withdraw(bo_id))
   })
 }
