@@ -49,3 +49,5 @@ People
   list points to work from the last 7 days that wasn't ticked.
 - An invitation can't be withdrawn once the farm has a batch. Disabling an account leaves its
   batches booked.
+- Only the master can rename an account.
+- Mail is only for invitations and passwords. A farm isn't mailed if the master cancels its batch.

@@ -84,3 +84,16 @@ test "a farm that the master has booked for keeps its name, though it never sign
     master.send(Server.people.withdraw(bo_id))
   })
 }
+
+test "the master corrects a farm's name, and the farmer can't" with scenarios, test_tabs {
+  play(() => {
+    ((ann, ann_id), office) = (invited("ann"), signed_in("admin").open_tab("/people"))
+    expect ann.send(Server.people.rename(ann_id, Edit.of("ann", "bo"))) fails e
+      and e.kind is :forbidden
+    office.click("Manage ann@example.com")
+    office.click("Rename")
+    office.type("New name", "Ferme des Aravis")
+    office.click("Save")
+    expect ann.send(Server.account.me()).name == "Ferme des Aravis"
+  })
+}

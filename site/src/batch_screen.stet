@@ -63,7 +63,7 @@ view CancelButton(batch: ListedBatch) {
   fn cancel() {
     is_sure = await dialog.confirm(
       "Cancel this batch?",
-      detail: "Its shelves and minutes are freed for other batches. This can't be undone.",
+      detail: "Its shelves and minutes are freed for other batches. This can't be undone, and nobody is sent a message.",
       accept: "Yes, cancel it",
       decline: "Keep it",
       is_destructive: true,
