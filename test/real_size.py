@@ -1,0 +1,127 @@
+#!/usr/bin/env python3
+"""Runs the built server with the longest recipe, a crowd that books at once, and years of batches."""
+import datetime
+import http.cookiejar
+import json
+import os
+import subprocess
+import time
+import urllib.error
+import urllib.request
+from concurrent.futures import ThreadPoolExecutor
+
+URL = os.environ["URL"]
+EMAIL, PASSWORD = "master@example.com", "a-long-password"
+browser = urllib.request.build_opener(
+    urllib.request.ProxyHandler({}),
+    urllib.request.HTTPCookieProcessor(http.cookiejar.CookieJar()),
+)
+
+
+def post(export, **arguments):
+    """Returns the status and the body of the reply."""
+    headers = {"content-type": "application/json", "origin": URL}
+    request = urllib.request.Request(f"{URL}/_calls/{export}", json.dumps(arguments).encode(), headers)
+    try:
+        reply = browser.open(request, timeout=30)
+    except urllib.error.HTTPError as refusal:
+        reply = refusal
+    return reply.status, json.loads(reply.read() or "null")
+
+
+def call(export, **arguments):
+    status, body = post(export, **arguments)
+    assert status < 300, (export, status, body)
+    return body
+
+
+def start():
+    settings = {**os.environ, "ADMIN_EMAIL": EMAIL, "ADMIN_PASSWORD": PASSWORD, "SMTP": "log"}
+    server = subprocess.Popen([os.environ["PROGRAM"]], env=settings, stderr=subprocess.DEVNULL)
+    for _ in range(300):
+        try:
+            browser.open(f"{URL}/healthz", timeout=5)
+            return server
+        except OSError:
+            time.sleep(0.1)
+    server.kill()
+    raise AssertionError("the server didn't start")
+
+
+def date_of(day):
+    return (datetime.date(1970, 1, 1) + datetime.timedelta(days=day)).isoformat()
+
+
+def set_capacity(places):
+    was = call("cellar/settings")["capacity"]
+    now = {"drying": places, "ripening": places, "week": [100_000] * 7}
+    call("cellar/set_capacity", change={"was": was, "now": now})
+
+
+def add_recipe(title, days_in_each_room):
+    stage = {"days": days_in_each_room, "turn_every": 1, "wash_every": 1}
+    method = {"drying": stage, "ripening": stage, "places": 1, "turn_seconds": 1, "wash_seconds": 1}
+    recipe = {"name": title, "description": "x" * 500, "method": method}
+    return {"id": call("recipes/add", recipe=recipe), "recipe": recipe, "is_offered": True}
+
+
+def timed(what, action):
+    began = time.monotonic()
+    result = action()
+    print(f"{what}: {time.monotonic() - began:.2f} s")
+    return result
+
+
+def fill_the_cellar():
+    call("account/sign_in", email=EMAIL, password=PASSWORD)
+    call("people/invite", name="A farm", email="farm@example.com", role="farmer")
+    desk = call("booking/desk")
+    # Starting tomorrow keeps the test right if it runs across midnight.
+    farm, first = desk["farms"][0]["id"], desk["today"] + 1
+
+    def book(entry, wheels, day):
+        arrival = date_of(day)
+        return post("booking/book", seen=entry, wheels=wheels, arrival=arrival, note="", for_farm=farm)
+
+    set_capacity(100)
+    longest = add_recipe("Longest", 730)
+    with ThreadPoolExecutor(16) as crowd:
+        replies = timed("32 at once", lambda: list(crowd.map(lambda _: book(longest, 10, first), range(32))))
+    assert sorted(status for status, _ in replies) == [200] * 10 + [400] * 22, replies
+
+    # A late shortage makes the search for another date read the most days.
+    set_capacity(1_000_000)
+    call("cellar/set_special_days", first=date_of(first + 1459), minutes=20, reason="")
+    status, refusal = timed("the longest search", lambda: book(longest, 10_000, first))
+    assert status == 400 and "No later date" in refusal["message"], refusal
+
+    usual = add_recipe("Usual", 30)
+    replies = timed("1,000 batches", lambda: [book(usual, 50, first + n % 300) for n in range(1000)])
+    assert all(status == 200 for status, _ in replies)
+    return first
+
+
+def check_the_cellar(first):
+    assert len(timed("all batches", lambda: call("batches/list"))["batches"]) == 1010
+    timed("a month", lambda: call("planning/month", date=date_of(first + 150)))
+
+    # The ten long batches are in, with 4 usual ones for each of the 60 days up to this one. Each is
+    # turned and washed, for a minute apiece.
+    work = timed("a work list", lambda: call("work/list", date=date_of(first + 70)))
+    assert sum(job["minutes"] for job in work["jobs"]) == (10 + 4 * 60) * 2
+
+
+def main():
+    server = start()
+    try:
+        first = fill_the_cellar()
+        server.kill()
+        server.wait()
+        server = timed("a restart", start)
+        check_the_cellar(first)
+    finally:
+        server.kill()
+        server.wait()
+
+
+main()
