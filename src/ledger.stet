@@ -94,7 +94,6 @@ pub fn reserve(edit db: State, stay: Stay) {
   claim only_ledger_differs(old db, db)
 
   for day in stay.arrival..stay.end() {
-    invariant only_ledger_differs(old db, db)
     invariant every other: Day {
       was = booked_on(old db, other)
       booked_on(db, other) == if other < day { was.plus(stay.need_on(other)) } else { was }
@@ -114,7 +113,6 @@ pub fn release(edit db: State, stay: Stay, first_day: Day) {
   claim only_ledger_differs(old db, db)
 
   for day in max(first_day, stay.arrival)..stay.end() {
-    invariant only_ledger_differs(old db, db)
     invariant every other: Day {
       was = booked_on(old db, other)
       booked_on(db, other)
