@@ -22,7 +22,7 @@
 .brand { font-family: var(--font-heading); font-size: 1.15rem }
 .shell > header, .shell > header > nav { background: var(--vault); color: var(--foreground) }
 .shell > header > nav > a:is(:hover, [aria-current]) { background: rgb(255 220 170 / .1) }
-.account { display: grid; justify-items: start; gap: .5rem }
+.account { display: flex; flex-wrap: wrap; align-items: center; gap: .5rem }
 .account > a { display: flex; align-items: center; gap: .5rem; color: inherit; text-decoration: none }
 .stats { margin-block-end: 1.75rem }
 .list > li { column-gap: .75rem }
@@ -127,8 +127,8 @@ legend .swatch { margin-inline-end: .5rem }
 .job strong svg { color: var(--muted-foreground); flex: none }
 .job q { display: block; font-size: .875rem }
 .job.done strong { color: var(--muted-foreground); text-decoration: line-through }
-.backlog { display: flex; flex-wrap: wrap; gap: .25rem 1rem }
-@media print { .screen-only { display: none } }
+.backlog { display: flex; flex-wrap: wrap; gap: .25rem 1rem; max-width: none; margin-block-end: 1.5rem }
+@media print { .screen-only, .shell > header { display: none } }
 
 /* The calendar */
 .day { display: grid; align-content: start; gap: 2px; padding: .4rem .5rem .5rem; border: 1px solid var(--border); border-radius: var(--radius); background: var(--card); color: inherit; text-decoration: none }

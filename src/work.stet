@@ -34,7 +34,7 @@ pub data Backlog { key day: Day, jobs: Int }
 pub data WorkList {
   day: Day,
   today: Day,
-  staff_minutes: Int,
+  staff_minutes: Int?,  // none for a day that has passed, since the week may have changed since
   jobs: List<Job>,
   backlog: List<Backlog>,
 }
@@ -47,7 +47,7 @@ export query list(user: User, db: State, now: Now, date: time.Date?) -> WorkList
   WorkList {
     day,
     today: today(now),
-    staff_minutes: ledger.capacity_on(db, day).labor,
+    staff_minutes: if day < today(now) { none } else { ledger.capacity_on(db, day).labor },
     jobs: jobs_on(db, batches, day),
     backlog: if day == today(now) { backlog_before(db, batches, day) } else { [] },
   }

@@ -67,6 +67,7 @@ test "today's list points to earlier work that wasn't ticked, which still can be
     expect tab.texts(css(".backlog a")) == ["1 job on 1 Mar", "1 job on 2 Mar"]
     tab.click("1 job on 2 Mar")
     tab.click("Turn Tomme #1 from ann")
+    expect tab.texts(css(".stats dd")) == ["1 of 1", "5", "0"]
     tab.click("Today")
     expect tab.texts(css(".backlog a")) == ["1 job on 1 Mar"]
   })
@@ -100,8 +101,8 @@ test "only staff see the list or tick it, and only work that's due can be ticked
 
 test "a list that's left open overnight turns to the new day" with test_tabs {
   play(() => {
-    tab = hand("hal").open_tab("/work")
     wait(13h + 50m)
+    tab = hand("hal").open_tab("/work")
     expect tab.is_visible("Monday 1 March 2027")
     wait(20m)
     expect tab.is_visible("Tuesday 2 March 2027")

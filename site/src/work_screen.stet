@@ -34,7 +34,7 @@ view WorkScreen(date: time.Date? = none) at "/work" in Shell {
     for room in Room.all key room {
       <JobGroup
         title={room.title}
-        tone={if room is :drying { "drying" } else { "ripening" }}
+        tone={room.name}
         jobs={@list.jobs.filter(job => job.id.chore.is_care() and job.room == room)}
         may_tick={@may_tick}
       />
@@ -84,7 +84,13 @@ view Progress(list: WorkList) {
 
   <dl class="stats progress">
     <div><dt>"Jobs done"</dt><dd>"{list.jobs.size - @left.size} of {list.jobs.size}"</dd></div>
-    <div><dt>"Minutes planned"</dt><dd>"{minutes_of(list.jobs)} of {list.staff_minutes}"</dd></div>
+    <div>
+      <dt>"Minutes planned"</dt>
+      <dd>
+        "{minutes_of(list.jobs)}"
+        if list.staff_minutes is some(available) { " of {available}" }
+      </dd>
+    </div>
     <div><dt>"Minutes to go"</dt><dd>"{minutes_of(@left)}"</dd></div>
   </dl>
 }
