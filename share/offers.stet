@@ -1,12 +1,13 @@
 // What a farmer is told when a batch doesn't fit.
 import ./days { Day }
 import ./loads { Resource }
+import ./stays { Wheels }
 
 // How many days ahead a batch can be booked.
 pub const booking_window = 365
 
 // `most_wheels` is for the date that was asked for, and `next_arrival` for all of the wheels.
-pub data Offer { short_of: Resource, short_on: Day, next_arrival: Day?, most_wheels: Int? }
+pub data Offer { short_of: Resource, short_on: Day, next_arrival: Day?, most_wheels: Wheels? }
 
 pub fn Offer.reason(self) -> Text {
   match @short_of {

@@ -21,6 +21,7 @@ pub data Farm { key id: Text, name: Text }
 // `farms` is none for a farmer, who can only book for their own.
 pub data Desk { today: Day, farms: List<Farm>? }
 
+// Accounts aren't in the State, so this can't take `db`.
 export query desk(user: User, now: Now) -> Desk {
   access.check_may_book(user)
   if not access.is_master(user.role) { return Desk { today: today(now), farms: none } }
@@ -82,7 +83,7 @@ fn counteroffer(db: State, stay: Stay, first_open_day: Day) -> Offer? {
     short_of: shortage.resource,
     short_on: shortage.day,
     next_arrival: ledger.next_arrival(db, stay, first_open_day + booking_window),
-    most_wheels: ledger.most_wheels(db, stay).map(wheels => wheels),
+    most_wheels: ledger.most_wheels(db, stay),
   }
 }
 

@@ -49,6 +49,7 @@ fn total_adds_up(before: State, after: State, day: Day, resource: Resource) -> B
 }
 
 // ## Proofs
+// Only a booking and a cancellation touch the ledger, and each ends by using its lemma.
 
 pub proof fn holds_at_first() { claim holds(State {}) }
 

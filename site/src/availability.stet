@@ -57,7 +57,7 @@ pub view VerdictPanel(
   arrival: time.Date,
   today: Day,
   on.move: Day,
-  on.shrink: Int,
+  on.shrink: Wheels,
 ) {
   live verdict = Server.booking.check_room(entry.id, wheels, arrival)
 
@@ -81,7 +81,7 @@ pub view VerdictPanel(
   </div>
 }
 
-view OfferPanel(offer: Offer, on.move: Day, on.shrink: Int) {
+view OfferPanel(offer: Offer, on.move: Day, on.shrink: Wheels) {
   <div class="verdict bad">
     <strong>{offer.reason()}</strong>
     <p>{offer.suggestion()}</p>

@@ -98,7 +98,7 @@ view BookingForm(entry: Entry, desk: Desk, edit request: Request) {
           arrival={arrival}
           today={desk.today}
           on.move={@request.arrival = days.to_date(value)}
-          on.shrink={@request.wheels = Wheels.of(value)}
+          on.shrink={@request.wheels = value}
         />
       }
       <button class="primary">"Book this batch"</button>
