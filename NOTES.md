@@ -51,3 +51,6 @@ People
   batches booked.
 - Only the master can rename an account.
 - Mail is only for invitations and passwords. A farm isn't mailed if the master cancels its batch.
+- A recipe is retired, never deleted, and no two have the same name. A farmer whose recipe is edited
+  while they're booking is asked to read it again.
+- A special day's minutes replace those of the usual week.
