@@ -64,6 +64,17 @@ test "an arrival is from today, as it is in Paris, to 365 days ahead" {
   })
 }
 
+test "the last date that's open can be suggested, and none after it" {
+  play(() => {
+    ((_, entry), ann, last_open) = (open_cellar(tight), joined("ann"), 366)
+    is_in_time = each(true, false)
+    day = if is_in_time { last_open - 6 } else { last_open - 5 }
+    _ = ann.send(request(entry, 10, day))
+    suggestion = if is_in_time { "fits is Tuesday 29 February 2028" } else { "No later date" }
+    expect ann.send(request(entry, 10, day)) fails e and e.message.contains(suggestion)
+  })
+}
+
 test "a recipe that's been edited or retired since it was read isn't booked" {
   play(() => {
     ((master, entry), ann) = (open_cellar(roomy), joined("ann"))

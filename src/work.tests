@@ -1,10 +1,12 @@
+import calls { Seen }
 import tasks
 import test_tabs { css }
 import server/scenarios { TestClient, wait }
 import ./account { joined }
 import ./main { play }
 import ./people { invited }
-import ./samples { job, open_cellar, request, roomy }
+import ./samples { job, march, open_cellar, request, roomy }
+import ./booking
 
 with scenarios
 
@@ -108,5 +110,38 @@ test "a list that's left open overnight turns to the new day" with test_tabs {
     expect tab.is_visible("Tuesday 2 March 2027")
     tab.type("Go to a date", "2027-04-20")
     expect tab.is_visible("Tuesday 20 April 2027")
+  })
+}
+
+test "a missed handover is still pointed to a week later, and no longer" {
+  play(() => {
+    ((_, entry), hal) = (open_cellar(roomy), hand("hal"))
+    _ = joined("ann").send(request(entry, 10, 1))  // It's ready on the 10th.
+    wait(24h * 16)
+    expect hal.send(Server.work.list(none)).backlog
+      == [Backlog { day: days.of(march(10)), jobs: 1 }]
+    wait(24h)
+    expect hal.send(Server.work.list(none)).backlog.is_empty()
+  })
+}
+
+test "the first hand to tick a job keeps the credit" {
+  play(() => {
+    ((_, entry), hal, ida) = (open_cellar(roomy), hand("hal"), hand("ida"))
+    ticking =
+      Server.work.set_done(job(joined("ann").send(request(entry, 10, 1)), 1, :receive), true)
+    hal.send(ticking)
+    ida.send(ticking)
+    expect ida.send(Server.work.list(none)).jobs[0].done_by == "hal"
+  })
+}
+
+test "a farm's note is on the list when its wheels are received" with test_tabs {
+  play(() => {
+    (master, entry) = open_cellar(roomy)
+    _ = joined("ann").send(Server.booking.book(Seen.of(entry), 10, march(1), "Still damp", none))
+    tab = master.open_tab("/work")
+    expect tab.texts(css(".job:has(q) strong")) == ["Receive 10 wheels into the drying room"]
+    expect tab.texts(css("q")) == ["Still damp"]
   })
 }
