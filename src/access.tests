@@ -9,7 +9,7 @@ import ./booking
 import ./main { play }
 import ./people { invited }
 import ./recipes { Entry }
-import ./samples { job, march, open_cellar, request, roomy, tomme }
+import ./samples { canceling_of, job, march, open_cellar, request, request_for, roomy, tomme }
 import ./work
 import ./batches
 import ./canceling
@@ -107,6 +107,30 @@ test "a farmer can't tell whose batch takes the room, of which recipe, or with w
       () => book_for(master, ann_id, entry, "Raw milk"),
       () => book_for(master, cy_id, twin_entry, "Pasteurized"),
     )
+    ask_about_room(bo, entry)
+  })
+}
+
+// Twenty wheels take the same room in one batch as in two, and a canceled batch takes none. What
+// the farmer is given afterward, such as a batch's number or a recipe's id, mustn't count them.
+test "a farmer can't tell how many batches there are, or that one was canceled or worked on"
+    with scenarios {
+  set_time_limit(5m)
+  two_worlds.run(play, worlds => {
+    ((master, entry), bo) = (open_cellar(roomy), joined("bo"))
+    ((_, ann_id), (_, cy_id)) = (invited("ann"), invited("cy"))
+    _ = worlds.secretly_either(
+      owner: master,
+      outsiders: [copy bo, anonymous()],
+      () => master.post_call(request_for(ann_id, entry, 20, 1)),
+      () => {
+        master.send(canceling_of(master, master.send(request_for(ann_id, entry, 7, 2))))
+        arrived = master.send(request_for(ann_id, entry, 10, 1))
+        master.send(Server.work.set_done(job(arrived, 1, :receive), true))
+        master.post_call(request_for(cy_id, entry, 10, 1))
+      },
+    )
+    _ = master.send(Server.recipes.add(Recipe { ..tomme, name: "Brie" }))
     ask_about_room(bo, entry)
   })
 }

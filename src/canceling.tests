@@ -1,19 +1,14 @@
-import calls { ExportCall }
 import test_tabs { css }
-import server/scenarios { TestClient, wait }
+import server/scenarios { wait }
 import ../share/limits { Capacity }
 import ./account { joined }
 import ./main { play }
 import ./people { invited }
-import ./samples { job, open_cellar, request, roomy }
+import ./samples { canceling_of, job, open_cellar, request, roomy }
 
 with scenarios
 
 const tight = Capacity { ..roomy, drying: 20, ripening: 20 }
-
-fn canceling(reader: TestClient, id: Text) -> ExportCall<()> {
-  Server.canceling.cancel(Seen.of(reader.send(Server.batches.detail(id)).batch))
-}
 
 test "a farmer cancels a batch, and another gets its room" with test_tabs {
   play(() => {
@@ -36,8 +31,8 @@ test "canceling twice frees the room only once" {
   play(() => {
     ((master, entry), ann) = (open_cellar(tight), joined("ann"))
     (id, _) = (ann.send(request(entry, 5, 3)), ann.send(request(entry, 5, 3)))
-    stale = canceling(master, id)
-    ann.send(canceling(ann, id))
+    stale = canceling_of(master, id)
+    ann.send(canceling_of(ann, id))
     expect master.send(stale) fails e and e.message == "This batch has already been canceled."
     expect ann.send(request(entry, 6, 3)) fails _
     _ = ann.send(request(entry, 5, 3))
@@ -48,8 +43,8 @@ test "neither another farmer nor a hand can cancel a batch" {
   play(() => {
     ((_, entry), ann, (hal, _)) = (open_cellar(tight), joined("ann"), invited("hal", :hand))
     id = ann.send(request(entry, 5, 3))
-    expect joined("bo").send(canceling(ann, id)) fails e and e.kind is :not_found
-    expect hal.send(canceling(ann, id)) fails e and e.kind is :forbidden
+    expect joined("bo").send(canceling_of(ann, id)) fails e and e.kind is :not_found
+    expect hal.send(canceling_of(ann, id)) fails e and e.kind is :forbidden
     expect not hal.send(Server.batches.detail(id)).may_cancel
   })
 }
@@ -66,8 +61,8 @@ test "once the wheels are in, only the master can cancel" {
     }
 
     expect not ann.send(Server.batches.detail(id)).may_cancel
-    expect ann.send(canceling(ann, id)) fails e and e.message.contains("Ask the cellar master")
-    master.send(canceling(master, id))
+    expect ann.send(canceling_of(ann, id)) fails e and e.message.contains("Ask the cellar master")
+    master.send(canceling_of(master, id))
   })
 }
 
@@ -77,7 +72,7 @@ test "a batch that's cut short leaves today, or tomorrow if today's work has beg
     id = ann.send(request(entry, 10, 1))
     wait(24h)
     if is_begun { master.send(Server.work.set_done(job(id, 2, :turn), true)) }
-    master.send(canceling(master, id))
+    master.send(canceling_of(master, id))
 
     chores = [1, 2, 3].map(day => {
       master.send(Server.work.list(samples.march(day))).jobs
@@ -96,6 +91,6 @@ test "a batch that has finished aging can't be canceled" {
     (master, entry) = open_cellar(tight)
     id = joined("ann").send(request(entry, 10, 1))
     wait(216h)
-    expect master.send(canceling(master, id)) fails e and e.message.contains("finished aging")
+    expect master.send(canceling_of(master, id)) fails e and e.message.contains("finished aging")
   })
 }

@@ -7,7 +7,9 @@ import ../share/days
 import ../share/limits { Capacity }
 import ../share/stays { Chore, Wheels }
 import ./account { signed_in }
+import ./batches
 import ./booking
+import ./canceling
 import ./cellar
 import ./recipes { Entry }
 import ./work { JobId }
@@ -52,6 +54,21 @@ pub fn open_cellar(capacity: Capacity) -> (TestClient, Entry) {
 
 pub fn request(entry: Entry, wheels: Wheels, day_of_march: Int) -> ExportCall<Text> {
   Server.booking.book(Seen.of(entry), wheels, march(day_of_march), "", none)
+}
+
+// The same, as the master sends it.
+pub fn request_for(
+  farm_id: Text,
+  entry: Entry,
+  wheels: Wheels,
+  day_of_march: Int,
+) -> ExportCall<Text> {
+  Server.booking.book(Seen.of(entry), wheels, march(day_of_march), "", farm_id)
+}
+
+// The call that cancels a batch, as `reader` sees it now.
+pub fn canceling_of(reader: TestClient, batch_id: Text) -> ExportCall<()> {
+  Server.canceling.cancel(Seen.of(reader.send(Server.batches.detail(batch_id)).batch))
 }
 
 pub fn job(batch_id: Str, day_of_march: Int, chore: Chore) -> JobId {
