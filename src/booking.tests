@@ -7,7 +7,7 @@ import ../share/limits { Capacity }
 import ./account { joined }
 import ./main { play }
 import ./people { invited }
-import ./samples { march, open_cellar, request, roomy, tomme }
+import ./samples { march, open_cellar, request, request_for, roomy, tomme }
 import ./batches
 
 with scenarios
@@ -64,6 +64,30 @@ test "an arrival is from today, as it is in Paris, to 365 days ahead" {
   })
 }
 
+// The days are around each end of the window, and around those that another farm has filled.
+test "what the form says of a date is what a booking for it then does" {
+  play(() => {
+    ((_, entry), ann) = (open_cellar(tight), joined("ann"))
+    _ = joined("bo").send(request(entry, 10, 8))
+    for (day, is_free) in [
+      (0, false), (1, true), (2, true), (3, false), (13, false), (14, true), (366, true),
+      (367, false),
+    ] {
+      verdict = ann.send(Server.booking.check_room(entry.id, 1, march(day)))
+      marked = ann.send(Server.booking.fitting_days(entry.id, 1, march(day))).days else []
+      expect (verdict is :fits) == is_free and marked.has(days.of(march(day))) == is_free
+
+      booking = request(entry, 1, day)
+      match verdict {
+        :fits => _ = ann.send(booking)
+        :closed(reason) => expect ann.send(booking) fails e and e.message == reason
+        :full(offer) => expect ann.send(booking) fails e
+          and e.message == "This batch wasn't booked. {offer.reason()} {offer.suggestion()}"
+      }
+    }
+  })
+}
+
 test "the last date that's open can be suggested, and none after it" {
   play(() => {
     ((_, entry), ann, last_open) = (open_cellar(tight), joined("ann"), 366)
@@ -86,6 +110,8 @@ test "a recipe that's been edited or retired since it was read isn't booked" {
     expect ann.send(request(entry, 1, 3)) fails e and e.message.contains("has just been changed")
     master.send(Server.recipes.set_offered(entry.id, false))
     expect ann.send(request(entry, 1, 3)) fails e and e.message.contains("no longer offered")
+    expect ann.send(Server.booking.check_room(entry.id, 1, march(3))) is :closed(_)
+    expect ann.send(Server.booking.fitting_days(entry.id, 1, march(3))).days is none
   })
 }
 
@@ -104,6 +130,21 @@ test "only the master books for someone else, and only for a farm" {
     }
 
     _ = master.send(for_ann)
+  })
+}
+
+test "a disabled farm keeps its batches, and can't be booked for until it's enabled" {
+  play(() => {
+    ((master, entry), (_, ann_id)) = (open_cellar(tight), invited("ann"))
+    _ = master.send(request_for(ann_id, entry, 9, 3))
+    master.send(Server.people.set_disabled(ann_id, true))
+    expect master.send(request_for(ann_id, entry, 1, 3)) fails e and e.message == "Choose a farm."
+    expect master.send(Server.booking.desk()).farms is some([])
+    expect master.send(Server.booking.check_room(entry.id, 2, march(3))) is :full(_)
+
+    master.send(Server.people.set_disabled(ann_id, false))
+    _ = master.send(request_for(ann_id, entry, 1, 3))
+    expect master.send(Server.batches.list()).batches.map(it => copy it.farm) == ["ann", "ann"]
   })
 }
 

@@ -4,7 +4,8 @@ import ../share/limits { Capacity }
 import ./account { joined }
 import ./main { play }
 import ./people { invited }
-import ./samples { canceling_of, job, open_cellar, request, roomy }
+import ./samples { canceling_of, job, march, open_cellar, request, roomy }
+import ./planning
 
 with scenarios
 
@@ -83,6 +84,36 @@ test "a batch that's cut short leaves today, or tomorrow if today's work has beg
     expect chores.join(",")
       == if is_begun { "receive+turn,turn,hand_over" } else { "receive+turn,hand_over," }
     expect (ann.send(request(entry, 10, 2)) fails _) == is_begun
+  })
+}
+
+test "any of today's work keeps the room until tomorrow, and yesterday's doesn't" {
+  // A tomme is received on its 1st day, moved on its 4th, and washed on its 6th.
+  (day, chore) = each((1, Chore.receive), (2, Chore.turn), (4, Chore.move), (6, Chore.wash))
+  is_a_day_later = each(false, true)
+  play(() => {
+    (master, entry) = open_cellar(tight)
+    id = joined("ann").send(request(entry, 10, 1))
+    wait(24h * (day - 1))
+    master.send(Server.work.set_done(job(id, day, chore), true))
+    if is_a_day_later { wait(24h) }
+    master.send(canceling_of(master, id))
+
+    expect master.send(Server.batches.detail(id)).batch.stay.end() == days.of(march(day + 1))
+    shelved = master.send(Server.planning.month(none)).days
+      .map(it => it.usage[0].booked + it.usage[1].booked)
+    expect shelved == List.filled_by(31, i => if i < day { 20 } else { 0 })
+  })
+}
+
+test "the master can cancel on a stay's last day" {
+  play(() => {
+    (master, entry) = open_cellar(tight)
+    id = joined("ann").send(request(entry, 10, 1))
+    wait(192h)
+    expect master.send(Server.batches.detail(id)).may_cancel
+    master.send(canceling_of(master, id))
+    expect master.send(Server.batches.detail(id)).batch.stay.end() == days.of(march(9))
   })
 }
 

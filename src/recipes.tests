@@ -54,6 +54,22 @@ test "a recipe needs a day in some room, and a name of its own" with test_tabs {
   })
 }
 
+test "an edit can keep a recipe's name, and can't take another's, even a retired one's" {
+  play(() => {
+    (master, brie) = (signed_in("admin"), Recipe { ..tomme, name: "Brie" })
+    (tomme_id, brie_id) =
+      (master.send(Server.recipes.add(tomme)), master.send(Server.recipes.add(brie)))
+    master.send(Server.recipes.set_offered(tomme_id, each(true, false)))
+    for taken in [tomme, Recipe { ..brie, name: " TOMME " }] {
+      expect master.send(Server.recipes.update(brie_id, Edit.of(brie, taken))) fails e
+        and e.message == "There's already a recipe with that name."
+    }
+
+    _ = master.send(Server.recipes.update(brie_id, Edit.of(brie, Recipe { ..brie, name: "BRIE" })))
+    expect master.send(Server.recipes.list()).map(it => Text(it.recipe.name)) == ["BRIE", "Tomme"]
+  })
+}
+
 test "an edit doesn't overwrite one that was saved meanwhile" with test_tabs {
   play(() => {
     master = signed_in("admin")

@@ -2,11 +2,13 @@ import calls { Seen }
 import tasks
 import test_tabs { css }
 import server/scenarios { TestClient, wait }
-import ./account { joined }
+import ../share/stays { Phase }
+import ./account { joined, signed_in }
 import ./main { play }
 import ./people { invited }
 import ./samples { job, march, open_cellar, request, roomy }
 import ./booking
+import ./batches
 
 with scenarios
 
@@ -122,6 +124,20 @@ test "a missed handover is still pointed to a week later, and no longer" {
       == [Backlog { day: days.of(march(10)), jobs: 1 }]
     wait(24h)
     expect hal.send(Server.work.list(none)).backlog.is_empty()
+  })
+}
+
+test "work can be ticked and unticked however late, as when wheels are left for a year" {
+  play(() => {
+    ((_, entry), _) = (open_cellar(roomy), hand("hal"))
+    id = joined("ann").send(request(entry, 10, 1))  // It's ready on the 10th.
+    wait(24h * each(17, 400))
+    hal = signed_in("hal")
+    for is_done in [true, false] {
+      hal.send(Server.work.set_done(job(id, 10, :hand_over), is_done))
+      expect hal.send(Server.batches.detail(id)).batch.phase
+        == if is_done { Phase.collected } else { Phase.ready }
+    }
   })
 }
 
