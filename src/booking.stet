@@ -18,6 +18,36 @@ import ./state { Batch, State, database }
 
 pub data Farm { key id: Text, name: Text }
 
+// ## What the claims below ask for
+// These have their own 365, so that a slip in `booking_window` doesn't change them too.
+
+spec fn is_open(arrival: Day, first_open_day: Day) -> Bool {
+  first_open_day <= arrival <= first_open_day + 365
+}
+
+// The stay that a request asks for, or none if its recipe isn't offered or its date isn't open.
+spec fn asked_for(
+  db: State,
+  now: Moment,
+  recipe_id: Text,
+  wheels: Wheels,
+  arrival: time.DayNumber,
+) -> Stay? {
+  listing = try db.recipes.row(recipe_id)
+  if not listing.is_offered or not is_open(arrival, today(now)) { return none }
+  Stay { recipe: listing.recipe, wheels, arrival }
+}
+
+// The shortage that it names is real, its date is the earliest later one that's open and fits, and
+// its wheels are the most that fit on the date that was asked for.
+spec fn is_best_offer(db: State, stay: Stay, first_open_day: Day, offer: Offer) -> Bool {
+  ledger.is_short(db, stay, offer.short_on, offer.short_of)
+    and ledger.is_next_arrival(db, stay, first_open_day + 365, offer.next_arrival)
+    and ledger.is_most_wheels(db, stay, offer.most_wheels)
+}
+
+// ## The form
+
 // `farms` is none for a farmer, who can only book for their own.
 pub data Desk { today: Day, farms: List<Farm>? }
 
@@ -46,6 +76,15 @@ export query check_room(
   wheels: Wheels,
   arrival: time.Date,
 ) -> Verdict {
+  spec asked = asked_for(db, now, recipe_id, wheels, days.of(arrival))
+  claim succeeds and match result {
+    :closed(_) => asked is none
+    :fits => asked is some(wanted) and ledger.fits(db, wanted)
+    :full(offer) => asked is some(wanted)
+      and not ledger.fits(db, wanted)
+      and is_best_offer(db, wanted, today(now), offer)
+  }
+
   listing = access.listing_to_book(db, recipe_id) catch e { return :closed(e.message) }
   stay = Stay { recipe: listing.recipe, wheels, arrival: days.of(arrival) }
   check_arrival(stay.arrival, today(now)) catch e { return :closed(e.message) }
@@ -64,6 +103,17 @@ export query fitting_days(
   wheels: Wheels?,
   date: time.Date,
 ) -> FittingDays {
+  claim succeeds
+    and if wheels is some(wanted) {
+      every day: time.DayNumber {
+        is_marked = result.days is some(marked) and marked.has(day)
+        is_marked
+          == (days.of_month(date.year_month()).has(day)
+            and asked_for(db, now, recipe_id, wanted, day) is some(stay)
+            and ledger.fits(db, stay))
+      }
+    }
+
   count = wheels else return FittingDays { days: none }
   listing = access.listing_to_book(db, recipe_id) catch _ { return FittingDays { days: none } }
   first = today(now)
@@ -77,6 +127,7 @@ export query fitting_days(
 // Returns none if the stay fits.
 fn counteroffer(db: State, stay: Stay, first_open_day: Day) -> Offer? {
   claim (result is none) == ledger.fits(db, stay)
+  claim if result is some(offer) { is_best_offer(db, stay, first_open_day, offer) }
 
   shortage = try ledger.first_shortage(db, stay)
   Offer {
@@ -88,7 +139,7 @@ fn counteroffer(db: State, stay: Stay, first_open_day: Day) -> Offer? {
 }
 
 fn check_arrival(arrival: Day, first_open_day: Day) {
-  claim succeeds == (first_open_day <= arrival <= first_open_day + booking_window)
+  claim succeeds == is_open(arrival, first_open_day)
 
   if arrival < first_open_day {
     fail calls.invalid("That date has passed.", field: "arrival")
@@ -133,8 +184,7 @@ export mutation book(
 
 fn check_bookable(db: State, stay: Stay, first_open_day: Day) {
   // The rules would all hold if every batch were refused, so this says exactly when one is taken.
-  claim succeeds
-    == (first_open_day <= stay.arrival <= first_open_day + booking_window and ledger.fits(db, stay))
+  claim succeeds == (is_open(stay.arrival, first_open_day) and ledger.fits(db, stay))
 
   check_arrival(stay.arrival, first_open_day)
   if counteroffer(db, stay, first_open_day) is some(offer) {

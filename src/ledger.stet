@@ -19,12 +19,23 @@ pub fn capacity_on(db: State, day: Day) -> Load {
 // There's room for the stay on every one of its days, beside all that's booked.
 pub spec fn fits(db: State, stay: Stay) -> Bool {
   every day in stay.arrival..stay.end() {
-    booked_on(db, day).plus(stay.need_on(day)).is_within(capacity_on(db, day))
+    (booked, need, limit) = (booked_on(db, day), stay.need_on(day), capacity_on(db, day))
+    booked.drying + need.drying <= limit.drying
+      and booked.ripening + need.ripening <= limit.ripening
+      and booked.labor + need.labor <= limit.labor
   }
+}
+
+// There isn't enough of `resource` for the stay on `day`, which is one of its days.
+pub spec fn is_short(db: State, stay: Stay, day: Day, resource: Resource) -> Bool {
+  stay.arrival <= day < stay.end()
+    and booked_on(db, day).amount(resource) + stay.need_on(day).amount(resource)
+      > capacity_on(db, day).amount(resource)
 }
 
 pub fn first_shortage(db: State, stay: Stay) -> Shortage? {
   claim (result is none) == fits(db, stay)
+  claim if result is some(found) { is_short(db, stay, found.day, found.resource) }
 
   for day in stay.arrival..stay.end() {
     wanted = booked_on(db, day).plus(stay.need_on(day))
@@ -36,15 +47,18 @@ pub fn first_shortage(db: State, stay: Stay) -> Shortage? {
   none
 }
 
-// Returns the first day after the stay's arrival, and no later than `last`, on which it would fit.
-pub fn next_arrival(db: State, stay: Stay, last: time.DayNumber) -> Day? {
-  claim if result is some(found) {
-    stay.arrival < found <= last and fits(db, stay.arriving_on(found))
+// `answer` is the first day after the stay's arrival, and no later than `last`, on which it would
+// fit. It's none only if there's no such day.
+pub spec fn is_next_arrival(db: State, stay: Stay, last: Day, answer: Day?) -> Bool {
+  (if answer is some(found) { stay.arrival < found <= last }) and every day: time.DayNumber {
+    if stay.arrival < day <= (answer else last) {
+      fits(db, stay.arriving_on(day)) == (answer == day)
+    }
   }
+}
 
-  claim every day in stay.arrival + 1..=last {
-    if fits(db, stay.arriving_on(day)) { result is some(found) and found <= day }
-  }
+pub fn next_arrival(db: State, stay: Stay, last: time.DayNumber) -> Day? {
+  claim is_next_arrival(db, stay, last, result)
 
   for day in stay.arrival + 1..=last {
     if first_shortage(db, stay.arriving_on(day)) is none { return day }
@@ -53,13 +67,25 @@ pub fn next_arrival(db: State, stay: Stay, last: time.DayNumber) -> Day? {
   none
 }
 
-// For a stay that doesn't fit, returns the most wheels that would on the same date. Fewer wheels
-// never need more of anything, so the search can halve its range.
+// `answer` is the most wheels that fit on the stay's date. It's none only if not even one does.
+pub spec fn is_most_wheels(db: State, stay: Stay, answer: Wheels?) -> Bool {
+  every wheels: Wheels {
+    fits(db, Stay { ..stay, wheels }) == (wheels <= (answer else 0))
+  }
+}
+
+// This is for a stay that doesn't fit. Fewer wheels never need more of anything, so the search can
+// halve its range.
 pub fn most_wheels(db: State, stay: Stay) -> Wheels? {
   claim if result is some(wheels) { fits(db, Stay { ..stay, wheels }) }
+  claim if not fits(db, stay) { is_most_wheels(db, stay, result) }
 
   var enough_room_for = 0, too_many: Int = stay.wheels
   while too_many - enough_room_for > 1 {
+    invariant 0 <= enough_room_for < too_many <= stay.wheels
+    invariant if enough_room_for > 0 { fits(db, Stay { ..stay, wheels: enough_room_for }) }
+    invariant if not fits(db, stay) { not fits(db, Stay { ..stay, wheels: too_many }) }
+
     wheels = (enough_room_for + too_many) / 2
     if first_shortage(db, Stay { ..stay, wheels }) is none {
       enough_room_for = wheels
@@ -68,7 +94,23 @@ pub fn most_wheels(db: State, stay: Stay) -> Wheels? {
     }
   }
 
+  proof fewer_wheels_fit_too(db, stay)
   Wheels.of(enough_room_for)
+}
+
+proof fn fewer_wheels_fit_too(db: State, stay: Stay) {
+  claim every fewer: Wheels, more: Wheels {
+    if fewer <= more and fits(db, Stay { ..stay, wheels: more }) {
+      fits(db, Stay { ..stay, wheels: fewer })
+    }
+  }
+
+  prove every fewer: Wheels, more: Wheels, day: Day {
+    if fewer <= more {
+      Stay { ..stay, wheels: fewer }.need_on(day)
+        .is_within(Stay { ..stay, wheels: more }.need_on(day))
+    }
+  }
 }
 
 // Returns the first day, of `today` and those after it, that has more booked than there's room for.
