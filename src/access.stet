@@ -45,9 +45,19 @@ pub fn check_may_book(user: User) {
   }
 }
 
-// A farmer books for their own farm. The master can book for any, as when a farmer phones.
+// A farmer books for their own farm. The master can book for any that isn't disabled, as when a
+// farmer phones. A hand can't book.
+pub spec fn may_book_for(user: User, tx: Tx, farm_id: Str) -> Bool {
+  if user.role < Role.hand.rank() { return farm_id == user.id }
+  user.role >= Role.master.rank()
+    and tx.members.get(farm_id) is some(farm)
+    and farm.role < Role.hand.rank()
+    and not farm.disabled
+}
+
 pub fn farm_to_book_for(user: User, tx: Tx, for_farm: Text?) -> Text {
-  claim if succeeds { result == user.id or is_master(user.role) }
+  claim succeeds == may_book_for(user, tx, for_farm else user.id)
+  claim if succeeds { result == (for_farm else user.id) }
 
   check_may_book(user)
   farm_id = for_farm else user.id

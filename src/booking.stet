@@ -14,7 +14,7 @@ import ./cellar_time { today }
 import ./exactness
 import ./ledger
 import ./recipes { Entry }
-import ./state { Batch, State, database }
+import ./state { Batch, Listing, State, database }
 
 pub data Farm { key id: Text, name: Text }
 
@@ -36,6 +36,11 @@ spec fn asked_for(
   listing = try db.recipes.row(recipe_id)
   if not listing.is_offered or not is_open(arrival, today(now)) { return none }
   Stay { recipe: listing.recipe, wheels, arrival }
+}
+
+// The entry is what the recipe book has now.
+spec fn is_current(db: State, entry: Entry) -> Bool {
+  db.recipes.row(entry.id) == Listing { recipe: entry.recipe, is_offered: entry.is_offered }
 }
 
 // The shortage that it names is real, its date is the earliest later one that's open and fits, and
@@ -150,6 +155,8 @@ fn check_arrival(arrival: Day, first_open_day: Day) {
   }
 }
 
+// ## Booking
+
 // Changes take effect one at a time, so nobody else can take the room between the check and the
 // reservation. `seen` keeps a farmer from being held to a recipe that they haven't read.
 export mutation book(
@@ -162,6 +169,34 @@ export mutation book(
   note: Note,
   for_farm: Text?,
 ) -> Text {
+  spec farm = for_farm else user.id
+  spec asked = asked_for(old db, old tx.now, seen.value.id, wheels, days.of(arrival))
+  spec is_in_order = access.may_book_for(user, old tx, farm) and is_current(old db, seen.value)
+
+  // A batch that fits is accepted, and no other is.
+  claim succeeds == (is_in_order and asked is some(wanted) and ledger.fits(old db, wanted))
+
+  // What's saved is one new batch, just as it was asked for. Its number counts only its own farm's.
+  claim if succeeds {
+    next_number = (old db).batches.count_by(it => it.farm, farm) + 1
+    (old db).batches.row(result) is none
+      and db.batches.differs_only_at((old db).batches, result)
+      and asked is some(wanted)
+      and db.batches.row(result) == Private(farm, Batch {
+        number: next_number,
+        recipe_id: seen.value.id,
+        stay: wanted,
+        note,
+      })
+  }
+
+  // One that doesn't fit is refused with the best offer.
+  claim if is_in_order and asked is some(wanted) and not ledger.fits(old db, wanted) {
+    fails calls.CallError(e) and any offer: Offer {
+      is_best_offer(old db, wanted, today(old tx.now), offer) and e.message == refusal_with(offer)
+    }
+  }
+
   farm_id = access.farm_to_book_for(user, tx, for_farm)
   recipe_id = seen.value.id
   listing = access.listing_to_book(db, recipe_id)
@@ -185,9 +220,18 @@ export mutation book(
 fn check_bookable(db: State, stay: Stay, first_open_day: Day) {
   // The rules would all hold if every batch were refused, so this says exactly when one is taken.
   claim succeeds == (is_open(stay.arrival, first_open_day) and ledger.fits(db, stay))
+  claim if is_open(stay.arrival, first_open_day) and fails e {
+    any offer: Offer {
+      is_best_offer(db, stay, first_open_day, offer) and e.message == refusal_with(offer)
+    }
+  }
 
   check_arrival(stay.arrival, first_open_day)
   if counteroffer(db, stay, first_open_day) is some(offer) {
-    fail calls.invalid("This batch wasn't booked. {offer.reason()} {offer.suggestion()}")
+    fail calls.invalid(refusal_with(offer))
   }
+}
+
+fn refusal_with(offer: Offer) -> Text {
+  "This batch wasn't booked. {offer.reason()} {offer.suggestion()}"
 }
