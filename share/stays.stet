@@ -114,6 +114,15 @@ pub fn Stay.need_on(self, day: Day) -> Load {
   }
 }
 
+// Canceling leaves the days before it as they were, and nothing is needed from then on.
+pub proof fn canceling_leaves_the_past(stay: Stay, canceled_from: Day, day: Day, chore: Chore) {
+  require stay.canceled_from is none
+
+  spec canceled = Stay { ..stay, canceled_from }
+  claim canceled.need_on(day) == if day < canceled_from { stay.need_on(day) } else { Load {} }
+  claim if day < canceled_from { canceled.has_chore(day, chore) == stay.has_chore(day, chore) }
+}
+
 // A farmer's wheels are never left without a shelf, or without the time to care for them.
 pub proof fn wheels_are_provided_for(stay: Stay, day: Day) {
   require stay.canceled_from is none

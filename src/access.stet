@@ -6,6 +6,7 @@ import server/members { Member }
 import server/private_rows { Private }
 import ../share/days { Day }
 import ./roles { Role }
+import ./rules
 import ./state { Batch, Listing, State }
 
 pub fn is_staff(rank: Int) -> Bool { rank >= Role.hand.rank() }
@@ -102,6 +103,16 @@ pub fn batches(db: State, user: User) -> List<OpenBatch> {
 pub fn batches_staying_until(db: State, user: User, day: Day) -> List<OpenBatch> {
   check_staff(user)
   db.batches.all_by(it => it.end).from(day).keys().map(id => batch(db, user, id))
+}
+
+// The master can cancel a batch until it's ready, and its farmer can until the wheels are in.
+pub spec fn may_cancel(db: State, user: User, id: Text, today: Day) -> Bool {
+  stored = db.batches.row(id) else return false
+  stay = rules.opened(stored).stay
+  last_day = stay.arrival + stay.recipe.method.drying.days + stay.recipe.method.ripening.days - 1
+  if stay.canceled_from is not none { return false }
+  if user.role >= Role.master.rank() { return today <= last_day }
+  stored.owner == user.id and today <= stay.arrival and db.ticks.count_in(:under(id)) == 0
 }
 
 // Returns why the user may not cancel this batch, or none if they may. The batch's screen asks this

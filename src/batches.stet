@@ -46,6 +46,11 @@ export query list(user: User, db: State, now: Now) -> BatchList {
 }
 
 export query detail(user: User, db: State, now: Now, id: Text) -> BatchDetail {
+  // The screen offers to cancel just when `cancel` would.
+  claim if succeeds {
+    result.may_cancel == access.may_cancel(db, user, id, today(now))
+  }
+
   (found, day) = (access.batch(db, user, id), today(now))
   current_method = db.recipes.get(found.batch.recipe_id)?.recipe.method
   BatchDetail {

@@ -9,10 +9,32 @@ import ./batches { ListedBatch }
 import ./cellar_time { today }
 import ./exactness
 import ./ledger
+import ./rules
 import ./state { Batch, State }
 import ./work
 
 export mutation cancel(user: User, edit db: State, edit tx: Tx, seen: Seen<ListedBatch>) {
+  spec id = seen.value.id
+  spec current_day = today(old tx.now)
+
+  // Whoever may cancel a batch can, if they've seen it as it is.
+  claim if succeeds { access.may_cancel(old db, user, id, current_day) }
+  claim if access.may_cancel(old db, user, id, current_day) {
+    succeeds == (seen.value == batches.listed(old db, access.batch(old db, user, id), current_day))
+  }
+
+  // It's freed from today, or from tomorrow if any of today's work on it is ticked. Nothing else
+  // about it changes, and nor does any other batch.
+  claim if succeeds {
+    is_begun = has_ticks_on(old db, id, current_day)
+    db.batches.differs_only_at((old db).batches, id)
+      and (old db).batches.row(id) is some(stored)
+      and db.batches.row(id) is some(saved)
+      and is_canceled_from(stored, saved, if is_begun { current_day + 1 } else { current_day })
+  }
+
+  claim if succeeds and exactness.holds(old db) { exactness.holds(db) }
+
   found = access.batch(db, user, seen.value.id)
   day = today(tx.now)
   if access.cancel_refusal(db, user, found, day) is some(reason) { fail calls.forbidden(reason) }
@@ -27,6 +49,24 @@ export mutation cancel(user: User, edit db: State, edit tx: Tx, seen: Seen<Liste
   proof exactness.survives_canceling(old db, db, seen.value.id, accepted, first_free_day)
 }
 
+spec fn is_canceled_from(
+  stored: Private<Batch>,
+  saved: Private<Batch>,
+  canceled_from: Day,
+) -> Bool {
+  was = rules.opened(stored)
+  saved.owner == stored.owner
+    and identical(rules.opened(saved), Batch { ..was, stay: Stay { ..was.stay, canceled_from } })
+}
+
+spec fn has_ticks_on(db: State, id: Text, day: Day) -> Bool {
+  opaque
+
+  any chore: Chore { db.ticks.row((id, day, chore.name)) is not none }
+}
+
 fn was_worked_on(db: State, found: OpenBatch, day: Day) -> Bool {
+  claim result == has_ticks_on(db, found.id, day)
+
   Chore.all.any(chore => work.tick_for(db, found, day, chore) is not none)
 }
