@@ -2,7 +2,7 @@
 // and reads only what the change touched.
 import server/private_rows { Private }
 import ../share/days { Day }
-import ../share/stays { Stay }
+import ../share/stays { Chore, Stay }
 import ./ledger { booked_on, capacity_on }
 import ./state { Batch, State }
 
@@ -56,4 +56,30 @@ fn is_just_canceled(accepted: Batch, changed: Batch, today: Day) -> Bool {
   accepted.stay.canceled_from is none
     and canceled_from >= today
     and changed == Batch { ..accepted, stay: Stay { ..accepted.stay, canceled_from } }
+}
+
+// Otherwise a ticked job would drop off the list, and its minutes would be given out again.
+pub fn done_work_stands(before: State, after: State, today: Day) -> Bool {
+  after.batches.all_changes(before.batches, (id, old_row, new_row) => {
+    if old_row is none { return true }
+    changed = new_row else return true
+    canceled_from = opened(changed).stay.canceled_from else return true
+    canceled_from > today or not Chore.all.any(chore => after.ticks.has((id, today, chore.name)))
+  })
+}
+
+pub fn arrived_batches_are_untouched(before: State, after: State, today: Day) -> Bool {
+  after.batches.all_changes(before.batches, (id, old_row, _) => {
+    accepted = old_row else return true
+    today <= opened(accepted).stay.arrival and before.ticks.count_under(id) == 0
+  })
+}
+
+pub fn new_ticks_are_due(before: State, after: State, today: Day) -> Bool {
+  after.ticks.all_changes(before.ticks, ((id, day, name), _, new_tick) => {
+    if new_tick is none { return true }
+    stored = after.batches.get(id) else return false
+    chore = Chore.from_name(name) else return false
+    day <= today and opened(stored).stay.has_chore(day, chore)
+  })
 }

@@ -110,6 +110,18 @@ pub State is saved_state.Stored {
     )
     proved require batches_stand
 
+    work_stands = tx.keeps_rule(
+      "a cancellation leaves today's work if any of it is done",
+      rules.done_work_stands(before, after, today),
+    )
+    proved require work_stands
+
+    ticks_are_due = tx.keeps_rule(
+      "only a job that's on a list is ticked, and not before its day",
+      rules.new_ticks_are_due(before, after, today),
+    )
+    proved require ticks_are_due
+
     // The rest are about who may change what. A new table won't compile until it's listed here.
     State { names, recipes, capacity: _, special_days: _, booked: _, batches, ticks } = after
     is_master = tx.role >= Role.master.rank()
@@ -132,6 +144,12 @@ pub State is saved_state.Stored {
     batches_are_safe =
       tx.keeps_rule("only the master books or cancels for someone else", own_batches or is_master)
     proved require batches_are_safe
+
+    canceled_in_time = tx.keeps_rule(
+      "only the master cancels once the wheels are in",
+      is_master or rules.arrived_batches_are_untouched(before, after, today),
+    )
+    proved require canceled_in_time
 
     ticks_by_staff = ticks.all_changes(before.ticks, (_, _, tick) => {
       tx.role >= Role.hand.rank() and (tick is none or tick?.user_id == tx.user_id)

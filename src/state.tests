@@ -16,17 +16,32 @@ fn book(edit db: State, id: Str, farm_id: Str, batch: Batch) {
   db.batches.put(id, Private(farm_id, batch))
 }
 
-// Returns the rule that's broken if `user_id` makes this edit on 5 March. The cellar can ripen 40
-// places, and has Ann's batch from 3 March.
-fn broken_by(user_id: Str, role: Role, make_edit: fn(edit State)) -> Text? {
-  var before = State { capacity: Capacity { ..roomy, ripening: 40 } }
-  before.recipes.insert("tomme", Listing { recipe: tomme, is_offered: true })
-  before.recipes.insert("retired", Listing { recipe: tomme, is_offered: false })
-  book(edit before, "1", "ann", batch_on(3))
-  var after = copy before, tx = saved_state.fake_tx(user_id, march(5).start_of_day(), role.rank())
+// The cellar can ripen 40 places, and has Ann's batch from 3 March.
+fn cellar() -> State {
+  var db = State { capacity: Capacity { ..roomy, ripening: 40 } }
+  db.recipes.insert("tomme", Listing { recipe: tomme, is_offered: true })
+  db.recipes.insert("retired", Listing { recipe: tomme, is_offered: false })
+  book(edit db, "1", "ann", batch_on(3))
+  db
+}
+
+// Returns the rule that's broken if `user_id` makes this edit on that day of March.
+fn broken_in(
+  before: State,
+  of_march: Int,
+  user_id: Str,
+  role: Role,
+  make_edit: fn(edit State),
+) -> Text? {
+  var after = copy before
+  var tx = saved_state.fake_tx(user_id, march(of_march).start_of_day(), role.rank())
   make_edit(edit after)
   saved_state.run_rules(before, after, edit tx)
   tx.broken_rule.map(error => Text("{error.text()}"))
+}
+
+fn broken_by(user_id: Str, role: Role, make_edit: fn(edit State)) -> Text? {
+  broken_in(cellar(), 5, user_id, role, make_edit)
 }
 
 fn broken_by_master(make_edit: fn(edit State)) -> Text? { broken_by("max", :master, make_edit) }
@@ -116,6 +131,36 @@ fn cancel_from(edit db: State, day_of_march: Int) {
   db.batches.put("1", Private("ann", batch))
 }
 
+fn tick(edit db: State, id: Str, of_march: Int, chore_name: Str) {
+  db.ticks.put((id, day(of_march), chore_name), Tick { user_id: "max", at: Moment.epoch() })
+}
+
+test "a cancellation leaves today's work if any of it is done" {
+  var begun = cellar()
+  tick(edit begun, "1", 3, each("receive", "turn"))
+  expect broken_in(begun, 3, "max", :master, db => cancel_from(edit db, 4)) is none
+  expect broken_in(begun, 4, "max", :master, db => cancel_from(edit db, 4)) is none
+  expect broken_in(begun, 3, "max", :master, db => cancel_from(edit db, 3))
+    == "a cancellation leaves today's work if any of it is done"
+}
+
+test "only the master cancels once the wheels are in" {
+  rule = "only the master cancels once the wheels are in"
+  var received = cellar()
+  tick(edit received, "1", 3, "receive")
+  expect broken_in(cellar(), 3, "ann", :farmer, db => cancel_from(edit db, 3)) is none
+  expect broken_in(cellar(), 4, "ann", :farmer, db => cancel_from(edit db, 4)) == rule
+  expect broken_in(received, 3, "ann", :farmer, db => cancel_from(edit db, 4)) == rule
+}
+
+test "only a job that's on a list is ticked, and not before its day" {
+  (id, of_march, chore_name) =
+    each(("1", 6, "move"), ("1", 5, "wash"), ("1", 5, "taste"), ("2", 5, "turn"))
+  expect broken_by_master(db => tick(edit db, "1", 3, "receive")) is none
+  expect broken_by_master(db => tick(edit db, id, of_march, chore_name))
+    == "only a job that's on a list is ticked, and not before its day"
+}
+
 test "only the master books or cancels for someone else" {
   expect broken_by("bo", :farmer, db => book(edit db, "2", "bo", batch_on(5))) is none
   expect broken_by("bo", each(:farmer, :hand), db => book(edit db, "2", "ann", batch_on(5)))
@@ -126,9 +171,9 @@ test "only the master books or cancels for someone else" {
 
 test "only staff tick off work, each in their own name" {
   place: (Text, Day, Text) = ("1", day(5), "turn")
-  tick = Tick { user_id: "hal", at: Moment.epoch() }
+  hals = Tick { user_id: "hal", at: Moment.epoch() }
   rule = "only staff tick off work, each in their own name"
-  expect broken_by("hal", :hand, db => db.ticks.put(place, tick)) is none
-  expect broken_by("hal", :farmer, db => db.ticks.put(place, tick)) == rule
-  expect broken_by("ida", :hand, db => db.ticks.put(place, tick)) == rule
+  expect broken_by("hal", :hand, db => db.ticks.put(place, hals)) is none
+  expect broken_by("hal", :farmer, db => db.ticks.put(place, hals)) == rule
+  expect broken_by("ida", :hand, db => db.ticks.put(place, hals)) == rule
 }

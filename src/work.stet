@@ -10,6 +10,8 @@ import ./access { OpenBatch }
 import ./account
 import ./cellar_time { today }
 import ./ledger
+import ./roles { Role }
+import ./rules
 import ./state { State, Tick }
 
 // How many days back today's list looks for work that wasn't ticked.
@@ -89,6 +91,21 @@ pub fn tick_for(db: State, found: OpenBatch, day: Day, chore: Chore) -> Tick? {
 
 // If two hands tick the same job, the first keeps the credit.
 export mutation set_done(user: User, edit db: State, edit tx: Tx, job: JobId, is_done: Bool) {
+  // Staff can tick or untick any job whose day has come, however long ago that was.
+  claim succeeds
+    == (user.role >= Role.hand.rank()
+      and job.day <= today(old tx.now)
+      and (old db).batches.row(job.batch_id) is some(stored)
+      and rules.opened(stored).stay.has_chore(job.day, job.chore))
+
+  // Only that job's tick changes, and one that was there already is kept as it was.
+  claim if succeeds {
+    key = (job.batch_id, job.day, job.chore.name)
+    ticked = (old db).ticks.row(key) else Tick { user_id: old tx.user_id, at: old tx.now }
+    db.ticks.differs_only_at((old db).ticks, key)
+      and db.ticks.row(key) == if is_done { some(ticked) } else { none }
+  }
+
   access.check_staff(user)
   found = access.batch(db, user, job.batch_id)
   if not found.batch.stay.has_chore(job.day, job.chore) {
