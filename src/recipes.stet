@@ -47,11 +47,26 @@ export mutation set_offered(staff: Staff, edit db: State, id: Text, is_offered: 
   db.recipes.put(id, Listing { ..listing, is_offered })
 }
 
-// Farmers choose a recipe by its name, so two that read alike could get them the wrong cheese.
 fn check_name_is_free(db: State, id: Str, name: Str) {
-  for row in db.recipes.all() {
-    if row.key() != id and unicode.name_key(row.value().recipe.name) == unicode.name_key(name) {
-      fail calls.invalid("There's already a recipe with that name.", field: "name")
+  if not is_name_free(db, id, name) {
+    fail calls.invalid("There's already a recipe with that name.", field: "name")
+  }
+}
+
+// Farmers choose a recipe by its name, so two that read alike could get them the wrong cheese.
+pub fn is_name_free(db: State, id: Str, name: Str) -> Bool {
+  // The rules and the mutations both call this, so only this claim would notice a mistake in it.
+  claim result == every other_id: Text {
+    if other_id != id and db.recipes.row(other_id) is some(other) {
+      unicode.name_key(other.recipe.name) != unicode.name_key(name)
     }
   }
+
+  for row in db.recipes.all() {
+    if row.key() != id and unicode.name_key(row.value().recipe.name) == unicode.name_key(name) {
+      return false
+    }
+  }
+
+  true
 }

@@ -4,6 +4,7 @@ import server/private_rows { Private }
 import ../share/days { Day }
 import ../share/stays { Chore, Stay }
 import ./ledger { booked_on, capacity_on }
+import ./recipes
 import ./state { Batch, State }
 
 // Only the rules may call this. main.stet has the claim that says so.
@@ -28,6 +29,14 @@ pub fn promises_are_covered(before: State, after: State, today: Day) -> Bool {
 pub fn is_same_capacity(before: State, after: State) -> Bool {
   after.capacity == before.capacity
     and after.special_days.all_changes(before.special_days, (_, _, _) => false)
+}
+
+pub fn recipes_stay_distinct(before: State, after: State) -> Bool {
+  after.recipes.all_changes(before.recipes, (id, old_listing, new_listing) => {
+    listing = new_listing else return false
+    old_listing?.recipe.name == listing.recipe.name
+      or recipes.is_name_free(after, id, listing.recipe.name)
+  })
 }
 
 pub fn new_batches_are_sound(before: State, after: State, today: Day) -> Bool {

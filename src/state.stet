@@ -98,6 +98,12 @@ pub State is saved_state.Stored {
     )
     proved require promises_hold
 
+    recipes_are_distinct = tx.keeps_rule(
+      "a recipe is never deleted, or given another's name",
+      rules.recipes_stay_distinct(before, after),
+    )
+    proved require recipes_are_distinct
+
     booked_as_offered = tx.keeps_rule(
       "a new batch has a recipe as it's offered, and a date that hasn't passed",
       rules.new_batches_are_sound(before, after, today),

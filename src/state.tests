@@ -61,6 +61,13 @@ test "only the master writes recipes" {
     == "only the master writes recipes"
 }
 
+test "a recipe is never deleted, or given another's name" {
+  (rule, id) = ("a recipe is never deleted, or given another's name", each("retired", "new"))
+  namesake = Listing { recipe: Recipe { ..tomme, name: " TOMME" }, is_offered: true }
+  expect broken_by_master(db => db.recipes.put(id, namesake)) == rule
+  expect broken_by_master(db => db.recipes.remove("retired")) == rule
+}
+
 test "only the master sets the capacity" {
   (role, holiday) = (each(Role.farmer, Role.hand), SpecialDay { minutes: 0, reason: "" })
   expect broken_by("max", :master, db => db.capacity = roomy) is none
