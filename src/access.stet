@@ -72,6 +72,13 @@ pub fn farm_to_book_for(user: User, tx: Tx, for_farm: Text?) -> Text {
 // A batch that the user may see.
 pub data OpenBatch { id: Text, farm_id: Text, batch: Batch }
 
+// The batch under this id, or none if there isn't one that the user may see.
+pub spec fn visible(db: State, user: User, id: Text) -> OpenBatch? {
+  stored = try db.batches.row(id)
+  if stored.owner != user.id and user.role < Role.hand.rank() { return none }
+  OpenBatch { id, farm_id: stored.owner, batch: rules.opened(stored) }
+}
+
 // This is the only way for a query or a mutation to look inside a batch.
 pub fn open_batch(user: User, id: Str, stored: Private<Batch>) -> OpenBatch? {
   claim (result is not none) == (stored.owner == user.id or user.role >= Role.hand.rank())
@@ -90,6 +97,16 @@ pub fn batch(db: State, user: User, id: Str) -> OpenBatch {
 }
 
 pub fn batches(db: State, user: User) -> List<OpenBatch> {
+  claim succeeds and every found in result {
+    visible(db, user, found.id) is some(saved) and identical(found, saved)
+  }
+
+  claim succeeds and every id: Text {
+    if visible(db, user, id) is not none {
+      any found in result { found.id == id }
+    }
+  }
+
   ids = if is_staff(user.role) {
     db.batches.all().keys()
   } else {

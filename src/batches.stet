@@ -40,12 +40,29 @@ fn phase_of(db: State, found: OpenBatch, day: Day) -> Phase {
 
 // In the order that they arrive.
 export query list(user: User, db: State, now: Now) -> BatchList {
+  // It has only batches that the user may see, and all of them.
+  claim succeeds and every shown in result.batches {
+    access.visible(db, user, shown.id) is some(found) and shown == listed(db, found, today(now))
+  }
+
+  claim succeeds and every id: Text {
+    if access.visible(db, user, id) is not none {
+      any shown in result.batches { shown.id == id }
+    }
+  }
+
   day = today(now)
   batches = access.batches(db, user).map(found => listed(db, found, day))
   BatchList { today: day, batches: batches.sorted_by(it => it.stay.arrival) }
 }
 
 export query detail(user: User, db: State, now: Now, id: Text) -> BatchDetail {
+  // It's about a batch that the user may see, and has only that batch's ticks.
+  claim succeeds == (access.visible(db, user, id) is not none)
+  claim if succeeds {
+    every it in result.done { db.ticks.row((id, it.day, it.chore.name)) is not none }
+  }
+
   // The screen offers to cancel just when `cancel` would.
   claim if succeeds {
     result.may_cancel == access.may_cancel(db, user, id, today(now))
