@@ -89,6 +89,8 @@ fn Stay.is_due(self, day: Day, while_drying: Interval?, while_ripening: Interval
 }
 
 pub fn Stay.chores_on(self, day: Day) -> List<Chore> {
+  claim every chore: Chore { result.has(chore) == @has_chore(day, chore) }
+
   Chore.all.filter(chore => @has_chore(day, chore))
 }
 

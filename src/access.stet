@@ -118,8 +118,26 @@ pub fn batches(db: State, user: User) -> List<OpenBatch> {
 
 // The batches that leave on `day` or later.
 pub fn batches_staying_until(db: State, user: User, day: Day) -> List<OpenBatch> {
+  claim succeeds == (user.role >= Role.hand.rank())
+  claim if succeeds {
+    every found in result { identical(visible(db, user, found.id), some(found)) }
+  }
+
+  claim if succeeds {
+    every id: Text {
+      if visible(db, user, id) is some(saved) and saved.batch.stay.end() >= day {
+        any found in result { found.id == id }
+      }
+    }
+  }
+
   check_staff(user)
-  db.batches.all_by(it => it.end).from(day).keys().map(id => batch(db, user, id))
+  ids = db.batches.all_by(it => it.end).from(day).keys()
+  prove every id: Text {
+    if db.batches.row(id) is some(stored) and rules.opened(stored).stay.end() >= day { ids.has(id) }
+  }
+
+  ids.map(id => batch(db, user, id))
 }
 
 // The master can cancel a batch until it's ready, and its farmer can until the wheels are in.

@@ -41,8 +41,29 @@ pub data WorkList {
   backlog: List<Backlog>,
 }
 
+spec fn is_job(db: State, id: JobId) -> Bool {
+  db.batches.row(id.batch_id) is some(stored)
+    and rules.opened(stored).stay.has_chore(id.day, id.chore)
+}
+
 // With no date, it's today's.
 export query list(user: User, db: State, now: Now, date: time.Date?) -> WorkList {
+  claim succeeds == (user.role >= Role.hand.rank())
+  claim if succeeds { result.day == (date?.day_number() else today(now)) }
+
+  // Nothing is on the list that isn't due, and no batch's work is left off it.
+  claim if succeeds {
+    every job in result.jobs { job.id.day == result.day and is_job(db, job.id) }
+  }
+
+  claim if succeeds {
+    every id: JobId {
+      if id.day == result.day and is_job(db, id) {
+        any job in result.jobs { job.id == id }
+      }
+    }
+  }
+
   access.check_staff(user)
   day = date.map(days.of) else today(now)
   batches = access.batches_staying_until(db, user, day - days_remembered)
@@ -56,6 +77,18 @@ export query list(user: User, db: State, now: Now, date: time.Date?) -> WorkList
 }
 
 fn jobs_on(db: State, batches: [OpenBatch], day: Day) -> List<Job> {
+  claim every job in result {
+    job.id.day == day and any found in batches {
+      found.id == job.id.batch_id and found.batch.stay.has_chore(day, job.id.chore)
+    }
+  }
+
+  claim every found in batches, chore: Chore {
+    if found.batch.stay.has_chore(day, chore) {
+      any job in result { job.id == JobId { batch_id: found.id, day, chore } }
+    }
+  }
+
   batches
     .flat_map(found => found.batch.stay.chores_on(day).map(chore => job_for(db, found, day, chore)))
     .sorted_by(job => (Int(job.id.chore), unicode.name_key(job.farm), copy job.id.batch_id))
@@ -93,10 +126,7 @@ pub fn tick_for(db: State, found: OpenBatch, day: Day, chore: Chore) -> Tick? {
 export mutation set_done(user: User, edit db: State, edit tx: Tx, job: JobId, is_done: Bool) {
   // Staff can tick or untick any job whose day has come, however long ago that was.
   claim succeeds
-    == (user.role >= Role.hand.rank()
-      and job.day <= today(old tx.now)
-      and (old db).batches.row(job.batch_id) is some(stored)
-      and rules.opened(stored).stay.has_chore(job.day, job.chore))
+    == (user.role >= Role.hand.rank() and job.day <= today(old tx.now) and is_job(old db, job))
 
   // Only that job's tick changes, and one that was there already is kept as it was.
   claim if succeeds {
