@@ -116,6 +116,32 @@ pub fn Stay.need_on(self, day: Day) -> Load {
   }
 }
 
+// "Every 3 days" means on the 3rd, 6th and 9th day in a room, and each room has its own count.
+pub proof fn care_follows_the_recipe(stay: Stay, day: Day) {
+  require stay.canceled_from is none
+
+  spec method = stay.recipe.method
+  spec is_drying = day - stay.arrival < method.drying.days
+  spec stage = if is_drying { method.drying } else { method.ripening }
+  spec day_in_room = day - stay.arrival + 1 - if is_drying { 0 } else { method.drying.days }
+  spec is_in = 1 <= day_in_room <= stage.days
+
+  claim stay.has_chore(day, :turn)
+    == (is_in and stage.turn_every is some(n) and day_in_room % n == 0)
+  claim stay.has_chore(day, :wash)
+    == (is_in and stage.wash_every is some(n) and day_in_room % n == 0)
+}
+
+// Wheels never come in, change rooms or leave without a job on that day's list to say so.
+pub proof fn every_move_is_a_chore(stay: Stay, day: time.DayNumber) {
+  spec was = stay.room_on(day - 1)
+  spec now = stay.room_on(day)
+
+  claim stay.has_chore(day, :receive) == (was is none and now is not none)
+  claim stay.has_chore(day, :move) == (was is some(:drying) and now is some(:ripening))
+  claim stay.has_chore(day, :hand_over) == (was is not none and now is none)
+}
+
 // Canceling leaves the days before it as they were, and nothing is needed from then on.
 pub proof fn canceling_leaves_the_past(stay: Stay, canceled_from: Day, day: Day, chore: Chore) {
   require stay.canceled_from is none

@@ -12,6 +12,16 @@ pub data Shortage { day: Day, resource: Resource }
 pub fn booked_on(db: State, day: Day) -> Load { db.booked.get(day) else Load {} }
 
 pub fn capacity_on(db: State, day: Day) -> Load {
+  // The rules and the bookings both call this, so only these claims would notice a mistake in it.
+  // Day 4 was a Monday.
+  claim result.drying == db.capacity.drying and result.ripening == db.capacity.ripening
+  claim result.labor
+    == if db.special_days.row(day) is some(special) {
+      special.minutes
+    } else {
+      db.capacity.week[(day - 4).floor_mod(7)]
+    }
+
   minutes = db.special_days.get(day)?.minutes else db.capacity.usual_minutes(day)
   Load { drying: db.capacity.drying, ripening: db.capacity.ripening, labor: minutes }
 }

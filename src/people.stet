@@ -37,6 +37,8 @@ pub data Person {
 }
 
 export query list(staff: Staff) -> List<Person> {
+  claim if succeeds { staff.role >= Role.master.rank() }
+
   access.check_master(staff.role)
   database.members().list().items.map(member => Person {
     id: member.id,
@@ -61,6 +63,8 @@ data Invitation { name: UserName, email: Text, role: Role }
 
 Invitation is backend.Change {
   fn save(self, staff: Staff, edit db: State, edit tx: Tx) {
+    claim if succeeds { staff.role >= Role.master.rank() }
+
     access.check_master(staff.role)
     member = password_reset.invite(edit tx, @email, members.as_staff(staff), database)
     members.set_role(edit tx, member.id, @role.rank(), members.as_staff(staff), database)
@@ -70,6 +74,8 @@ Invitation is backend.Change {
 
 // Removes someone who hasn't accepted, which ends their link and frees their address.
 export mutation withdraw(staff: Staff, edit db: State, edit tx: Tx, id: Text) {
+  claim if succeeds { staff.role >= Role.master.rank() }
+
   access.check_master(staff.role)
   if db.batches.count_by(it => it.farm, id) > 0 {
     fail calls.invalid(
@@ -83,6 +89,8 @@ export mutation withdraw(staff: Staff, edit db: State, edit tx: Tx, id: Text) {
 
 // Only the master does this, since a farm's name is how staff tell whose wheels are whose.
 export mutation rename(staff: Staff, edit db: State, id: Text, change: Edit<UserName>) -> UserName {
+  claim if succeeds { staff.role >= Role.master.rank() }
+
   access.check_master(staff.role)
   name = change.over(db.names.get(id) else fail calls.not_found("There's no such account."))
   db.names.put(id, name)
@@ -90,6 +98,8 @@ export mutation rename(staff: Staff, edit db: State, id: Text, change: Edit<User
 }
 
 export mutation set_role(staff: Staff, edit _db: State, edit tx: Tx, id: Text, role: Role) {
+  claim if succeeds { staff.role >= Role.master.rank() }
+
   access.check_master(staff.role)
   members.set_role(edit tx, id, role.rank(), members.as_staff(staff), database)
 }
@@ -102,6 +112,8 @@ export mutation set_disabled(
   id: Text,
   is_disabled: Bool,
 ) {
+  claim if succeeds { staff.role >= Role.master.rank() }
+
   access.check_master(staff.role)
   if is_disabled {
     members.disable(edit tx, id, members.as_staff(staff), database)

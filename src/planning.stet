@@ -7,6 +7,7 @@ import ./access
 import ./batches { ListedBatch }
 import ./cellar_time { today }
 import ./ledger
+import ./roles { Role }
 import ./state { State }
 
 // `capacity` is none for a day that has passed, since the cellar may have changed since.
@@ -23,6 +24,8 @@ pub data MonthPlan {
 
 // The month that `date` is in, or with no date, this one.
 export query month(user: User, db: State, now: Now, date: time.Date?) -> MonthPlan {
+  claim succeeds == (user.role >= Role.hand.rank())
+
   access.check_staff(user)
   current = today(now)
   shown = date?.year_month() else days.month_of(current)
