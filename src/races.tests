@@ -1,0 +1,102 @@
+// Changes that touch the same days at the same moment. Either may come first, and each test says
+// what has to follow from that. The master sends them all, since a shorter run gets more orders.
+import calls { Edit }
+import tasks
+import server/scenarios { Reply, TestClient }
+import ../share/aging { Method, Recipe }
+import ../share/days
+import ../share/limits { Capacity }
+import ./batches
+import ./booking
+import ./cellar
+import ./main { play }
+import ./people
+import ./planning
+import ./recipes { Entry }
+import ./samples { canceling_of, job, march, open_cellar, request_for, roomy, tomme }
+import ./work
+
+with scenarios
+
+// It has room to ripen ten tommes at a time.
+const tight = Capacity { ..roomy, ripening: 20 }
+
+// `scene` is given the master, the tomme's entry and a farm's id.
+fn in_many_orders(scene: fn(TestClient, Entry, Text)) {
+  play(() => {
+    (master, entry) = open_cellar(tight)
+    master.send(Server.people.invite("Ann", "ann@example.com", :farmer))
+    farms = master.send(Server.booking.desk()).farms else []
+    simulate(only: [], () => scene(master, entry, farms[0].id))
+  })
+}
+
+// Returns whether each call was accepted. Neither may get as far as breaking a rule of the store.
+fn race(first: concurrent fn() -> Reply, second: concurrent fn() -> Reply) -> (Bool, Bool) {
+  replies = tasks.map_index(2, i => if i == 0 { first() } else { second() })
+  expect replies.all(reply => reply.status() < 500)
+  (replies[0].status() == 200, replies[1].status() == 200)
+}
+
+fn ripening_on(master: TestClient, day_of_march: Int) -> Int {
+  master.send(Server.planning.month(none)).days[day_of_march - 1].usage[1].booked
+}
+
+test "of two bookings that want the same last place, just one gets it" {
+  in_many_orders((master, entry, farm) => {
+    // They share only the 9th, which is one's last day and the other's first in the ripening room.
+    (is_first_in, is_second_in) = race(
+      () => master.post_call(request_for(farm, entry, 6, 1)),
+      () => master.post_call(request_for(farm, entry, 5, 6)),
+    )
+    expect is_first_in != is_second_in
+    expect ripening_on(master, 9) == if is_first_in { 12 } else { 10 }
+  })
+}
+
+test "of a booking and a cut in the shelves that it needs, just one is accepted" {
+  in_many_orders((master, entry, farm) => {
+    cutting = Server.cellar.set_capacity(Edit.of(tight, Capacity { ..tight, ripening: 19 }))
+    (is_booked, is_cut) =
+      race(() => master.post_call(request_for(farm, entry, 10, 3)), () => master.post_call(cutting))
+    expect is_booked != is_cut
+    expect ripening_on(master, 9) == if is_booked { 20 } else { 0 }
+  })
+}
+
+test "a booking that races an edit of its recipe gets the one that was read, or is refused" {
+  in_many_orders((master, entry, farm) => {
+    smaller = Recipe { ..tomme, method: Method { ..tomme.method, places: 1 } }
+    (is_booked, is_edited) = race(
+      () => master.post_call(request_for(farm, entry, 10, 3)),
+      () => master.post_call(Server.recipes.update(entry.id, Edit.of(tomme, smaller))),
+    )
+    expect is_edited
+    expect ripening_on(master, 9) == if is_booked { 20 } else { 0 }
+  })
+}
+
+test "a tick that races a cancellation either keeps the wheels for the day, or is refused" {
+  in_many_orders((master, entry, farm) => {
+    id = master.send(request_for(farm, entry, 10, 1))
+    canceling = canceling_of(master, id)
+    (is_ticked, is_canceled) = race(
+      () => master.post_call(Server.work.set_done(job(id, 1, :receive), true)),
+      () => master.post_call(canceling),
+    )
+    expect is_canceled
+    expect master.send(Server.batches.detail(id)).batch.stay.end()
+      == days.of(march(if is_ticked { 2 } else { 1 }))
+  })
+}
+
+test "two cancellations of one batch free its room once" {
+  in_many_orders((master, entry, farm) => {
+    _ = master.send(request_for(farm, entry, 4, 3))
+    canceling = canceling_of(master, master.send(request_for(farm, entry, 6, 3)))
+    (is_first_done, is_second_done) =
+      race(() => master.post_call(canceling), () => master.post_call(canceling))
+    expect is_first_done != is_second_done
+    expect ripening_on(master, 9) == 8
+  })
+}
