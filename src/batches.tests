@@ -63,6 +63,7 @@ test "editing or retiring a recipe changes neither an accepted batch nor its she
     ((master, entry), ann) = (open_cellar(Capacity { ..roomy, drying: 20 }), joined("ann"))
     id = ann.send(request(entry, 10, 3))
     accepted = ann.send(Server.batches.list())
+    expect not ann.send(Server.batches.detail(id)).is_recipe_changed
     drying = Stage { days: 1, turn_every: none, wash_every: none }
     quick = Recipe { ..tomme, name: "Quick", method: Method { ..tomme.method, drying, places: 1 } }
     _ = master.send(Server.recipes.update(entry.id, Edit.of(tomme, quick)))
@@ -110,5 +111,6 @@ test "a batch is ready until staff mark it as collected" with test_tabs {
 
     master.open_tab("/batches/{id}").click("Mark as collected")
     expect ann.open_tab("/batches").texts(css("tbody .phase")) == ["Collected"]
+    expect not master.send(Server.batches.detail(id)).may_hand_over
   })
 }

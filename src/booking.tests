@@ -123,6 +123,7 @@ test "only the master books for someone else, and only for a farm" {
     expect bo.send(for_ann) fails e and e.kind is :forbidden
     expect hal.send(for_ann) fails e and e.kind is :forbidden
     expect hal.send(request(entry, 1, 3)) fails e and e.kind is :forbidden
+    expect hal.send(Server.booking.desk()) fails e and e.kind is :forbidden
     expect anonymous().send(request(entry, 1, 3)) fails e and e.kind is :signed_out
     for no_farm in [none, some(hal_id), some("nobody")] {
       expect master.send(Server.booking.book(Seen.of(entry), 1, march(3), "", no_farm)) fails e
@@ -247,6 +248,17 @@ test "mistakes in the form are explained" with test_tabs {
     tab.click("Book this batch")
     expect tab.is_visible("Keep this to 500 characters.")
     expect ann.send(Server.batches.list()).batches.is_empty()
+  })
+}
+
+test "the most wheels that the form takes are booked in full" with test_tabs {
+  play(() => {
+    _ = open_cellar(Capacity { drying: 20_000, ripening: 20_000, week: List.filled(7, 20_000) })
+    ann = joined("ann")
+    tab = ann.open_tab("/book")
+    fill_in(tab, 10_000, 3)
+    tab.click("Book this batch")
+    expect ann.send(Server.batches.list()).batches.map(it => Int(it.stay.wheels)) == [10_000]
   })
 }
 

@@ -125,3 +125,25 @@ test "a batch that has finished aging can't be canceled" {
     expect master.send(canceling_of(master, id)) fails e and e.message.contains("finished aging")
   })
 }
+
+test "a batch that's cut short is still canceled once it has been handed over" {
+  play(() => {
+    (master, entry) = open_cellar(tight)
+    id = joined("ann").send(request(entry, 10, 1))
+    wait(24h)
+    master.send(canceling_of(master, id))
+    master.send(Server.work.set_done(job(id, 2, :hand_over), true))
+    expect master.send(Server.batches.detail(id)).batch.phase is :canceled
+  })
+}
+
+test "a master whose screen still says Expected can't cancel wheels that have since come in" {
+  play(() => {
+    (master, entry) = open_cellar(tight)
+    id = joined("ann").send(request(entry, 10, 2))
+    stale = canceling_of(master, id)
+    wait(24h)
+    expect master.send(stale) fails _
+    master.send(canceling_of(master, id))
+  })
+}

@@ -99,3 +99,36 @@ test "days that have passed don't hold the capacity up" {
     set_capacity(master, Capacity { ..roomy, drying: 0 })
   })
 }
+
+test "today's special day can be removed, however full yesterday was, and yesterday's can't" {
+  play(() => {
+    (master, entry) = open_cellar(roomy)
+    _ = joined("ann").send(request(entry, 10, 1))  // It dries until the 3rd.
+    master.send(Server.cellar.set_special_days(march(3), march(4), 30, ""))
+    [third, fourth] = master.send(Server.cellar.settings()).special_days else panic("two were set")
+    wait(72h)
+    set_capacity(master, Capacity { ..roomy, drying: 0 })
+
+    expect master.send(Server.cellar.settings()).special_days == [fourth]
+    expect master.send(Server.cellar.remove_special_day(Seen.of(third))) fails e
+      and e.message == "That day has passed."
+    master.send(Server.cellar.remove_special_day(Seen.of(fourth)))
+    expect master.send(Server.cellar.settings()).special_days.is_empty()
+  })
+}
+
+test "a screen that's out of date can't undo a change to the capacity or to a special day" {
+  play(() => {
+    (master, _) = open_cellar(roomy)
+    master.send(Server.cellar.set_special_days(march(5), none, 30, ""))
+    stale = master.send(Server.cellar.settings())
+    set_capacity(master, Capacity { ..roomy, drying: 500 })
+    master.send(Server.cellar.set_special_days(march(5), none, 0, "Closed"))
+    current = master.send(Server.cellar.settings())
+
+    editing = Edit.of(stale.capacity, Capacity { ..roomy, ripening: 500 })
+    expect master.send(Server.cellar.set_capacity(editing)) fails _
+    expect master.send(Server.cellar.remove_special_day(Seen.of(stale.special_days[0]))) fails _
+    expect master.send(Server.cellar.settings()) == current
+  })
+}

@@ -5,10 +5,7 @@ import server/scenarios { TestClient, kill, start, wait }
 import ../share/aging { Method, Recipe, Stage }
 import ../share/days
 import ../share/limits { Capacity }
-import ../share/stays { Chore }
-import ./account { signed_in }
 import ./batches
-import ./booking
 import ./cellar
 import ./main { play }
 import ./people { invited }

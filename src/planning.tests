@@ -4,7 +4,7 @@ import ../share/limits { Capacity }
 import ./account { joined }
 import ./main { play }
 import ./people { invited }
-import ./samples { march, open_cellar, request, roomy }
+import ./samples { canceling_of, march, open_cellar, request, roomy }
 import ./cellar
 
 with scenarios
@@ -50,6 +50,16 @@ test "the timeline has a batch in each month that it stays in" with test_tabs {
     expect tab.count(css(".month-days > [style*='4'] > .day[href$='04-01']")) == 1
     tab.click("Next month")
     expect tab.is_visible("No batch is in the cellar during this month.")
+  })
+}
+
+test "a canceled batch is on the timeline only if its wheels came in" {
+  play(() => {
+    ((master, entry), ann) = (open_cellar(roomy), joined("ann"))
+    (arrived, expected) = (ann.send(request(entry, 10, 1)), ann.send(request(entry, 10, 5)))
+    wait(24h)
+    for id in [copy arrived, expected] { master.send(canceling_of(master, id)) }
+    expect master.send(Server.planning.month(none)).batches.map(it => copy it.id) == [arrived]
   })
 }
 

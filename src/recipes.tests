@@ -96,6 +96,17 @@ test "a retired recipe is hidden from farmers until it's offered again" with tes
   })
 }
 
+test "a retired recipe stays retired when it's edited, and only the master sees it" {
+  play(() => {
+    master = signed_in("admin")
+    id = master.send(Server.recipes.add(tomme))
+    master.send(Server.recipes.set_offered(id, false))
+    _ = master.send(Server.recipes.update(id, Edit.of(tomme, Recipe { ..tomme, name: "Brie" })))
+    expect master.send(Server.recipes.list()).map(it => it.is_offered) == [false]
+    expect invited("hal", :hand).0.send(Server.recipes.list()).is_empty()
+  })
+}
+
 test "neither a farmer nor a hand can write recipes" {
   play(() => {
     id = signed_in("admin").send(Server.recipes.add(tomme))

@@ -9,6 +9,7 @@ import ./people { invited }
 import ./samples { job, march, open_cellar, request, roomy }
 import ./booking
 import ./batches
+import ./cellar
 
 with scenarios
 
@@ -44,6 +45,15 @@ test "a day's list has each batch's work, by room, with its minutes" with test_t
   })
 }
 
+test "a special day's list has that day's minutes" {
+  play(() => {
+    (master, _) = open_cellar(roomy)
+    master.send(Server.cellar.set_special_days(march(1), none, 45, ""))
+    expect master.send(Server.work.list(none)).staff_minutes == 45
+    expect master.send(Server.work.list(march(2))).staff_minutes == 600
+  })
+}
+
 test "a tick shows on another hand's screen, and can be taken back" with test_tabs {
   play(() => {
     (_, entry) = open_cellar(roomy)
@@ -69,6 +79,7 @@ test "today's list points to earlier work that wasn't ticked, which still can be
     wait(48h)
     tab = hal.open_tab("/work")
     expect tab.texts(css(".backlog a")) == ["1 job on 1 Mar", "1 job on 2 Mar"]
+    expect hal.send(Server.work.list(march(4))).backlog.is_empty()
     tab.click("1 job on 2 Mar")
     tab.click("Turn Tomme #1 from ann")
     expect tab.texts(css(".stats dd")) == ["1 of 1", "5", "0"]
