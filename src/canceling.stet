@@ -46,6 +46,11 @@ export mutation cancel(user: User, edit db: State, edit tx: Tx, seen: Seen<Liste
   stay = Stay { ..found.batch.stay, canceled_from: first_free_day }
   ledger.release(edit db, found.batch.stay, first_free_day)
   db.batches.put(found.id, Private(found.farm_id, Batch { ..found.batch, stay }))
+
+  // Without this step, the claim about the saved batch takes a long search.
+  prove (old db).batches.row(id) is some(stored)
+    and db.batches.row(id) is some(saved)
+    and is_canceled_from(stored, saved, first_free_day)
   proof exactness.survives_canceling(old db, db, seen.value.id, accepted, first_free_day)
 }
 

@@ -92,8 +92,6 @@ pub fn most_wheels(db: State, stay: Stay) -> Wheels? {
 
   var enough_room_for = 0, too_many: Int = stay.wheels
   while too_many - enough_room_for > 1 {
-    invariant 0 <= enough_room_for < too_many <= stay.wheels
-    invariant if enough_room_for > 0 { fits(db, Stay { ..stay, wheels: enough_room_for }) }
     invariant if not fits(db, stay) { not fits(db, Stay { ..stay, wheels: too_many }) }
 
     wheels = (enough_room_for + too_many) / 2
@@ -112,13 +110,6 @@ proof fn fewer_wheels_fit_too(db: State, stay: Stay) {
   claim every fewer: Wheels, more: Wheels {
     if fewer <= more and fits(db, Stay { ..stay, wheels: more }) {
       fits(db, Stay { ..stay, wheels: fewer })
-    }
-  }
-
-  prove every fewer: Wheels, more: Wheels, day: Day {
-    if fewer <= more {
-      Stay { ..stay, wheels: fewer }.need_on(day)
-        .is_within(Stay { ..stay, wheels: more }.need_on(day))
     }
   }
 }
