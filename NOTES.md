@@ -45,12 +45,15 @@ People
   been ticked. The master can cancel until the batch is ready.
 - A cancellation frees the shelves and minutes from today, or from tomorrow if any of today's work on
   that batch is ticked. Wheels that are in the cellar are listed for handover on that day.
-- Work can be ticked on its day or later, never before, and any of the staff can untick it. Today's
-  list points to work from the last 7 days that wasn't ticked.
+- Work can be ticked on its day or any time later, never before, and any of the staff can untick it.
+  If two tick the same job, the first keeps the credit. Today's list points to work from the last 7
+  days that wasn't ticked.
 - An invitation can't be withdrawn once the farm has a batch. Disabling an account leaves its
-  batches booked.
+  batches booked, and the master can't book more for it.
 - Only the master can rename an account.
 - Mail is only for invitations and passwords. A farm isn't mailed if the master cancels its batch.
 - A recipe is retired, never deleted, and no two have the same name. A farmer whose recipe is edited
   while they're booking is asked to read it again.
-- A special day's minutes replace those of the usual week.
+- Only the master sees a retired recipe, and editing one leaves it retired.
+- A special day's minutes replace those of the usual week. One that has passed can't be set or
+  removed.

@@ -18,24 +18,43 @@ Open http://127.0.0.1:8081 and sign in with those, as the cellar master. A check
     stet test --scripts     # runs the tests, and then tries the built server
 
 ## What's proved
-For every change that the server can make:
+For every change that the server can make, including those that are added later:
 - No booking takes any day over its shelf places or its minutes, and no cut in the capacity leaves today or a later day over them. What's booked on a day is exactly the sum of what the batches need on it.
 - A new batch has its recipe as it's offered at that moment, and a date that hasn't passed. After that it can only be canceled, once, from today or later. So no edit of a recipe changes it.
-- Only the master changes recipes or the capacity, or books or cancels for someone else. Only staff tick off work.
+- A cancellation leaves the earlier days as they were, and today too if any of today's work on that batch is ticked. Only the master cancels after the arrival day, or after a tick.
+- Only the master changes recipes or the capacity, or books or cancels for someone else. No recipe is deleted, or given a name that another has.
+- Only staff tick off work, and only a job that the batch has on a day that has come.
 
-For the functions that decide:
-- The check on a booking passes exactly when its date is open and it fits on every day. The search for another date finds the earliest that fits, if there is one.
-- A batch needs a place for all of its wheels, in the right room, on each day of its recipe, and enough minutes for the care that's due.
+For each call that the page makes:
+- **Booking.** A batch is accepted exactly when its date is open, it fits on every day, its recipe is offered and as it was read, and it's asked for by its farmer, or by the master for a farm that isn't disabled. What's saved is one new batch, with the farm, recipe, wheels, date and note that were asked for.
+- **The offer.** A batch that's refused only for lack of room is offered the earliest later date that's open and fits, and none only if there's none. The shortage that it's told of is real. The form is also given the most wheels that fit on that date.
+- **The form.** Its verdict and its marked days follow the same test of recipe, date and room as the booking does.
+- **Canceling.** The master can cancel until the batch is ready, and its farmer until the wheels are in, provided that their screen is up to date. The screen is told just that. The batch is freed from today, or from tomorrow if today's work on it has begun.
+- **Work.** A day's list has every job that's due that day, and no other. Staff can tick or untick one on its day or any time later.
+- **Farmers see only their own batches.** A farmer's list has all of their own and no others, and only staff get a work list or the calendar. Other farms' batches and names make no difference to a farmer's replies or refusals, apart from the total room that they take on each day.
+- **Accounts.** Only the master lists, invites, renames, withdraws, disables or gives a role to anyone.
+
+For what those build on:
+- A batch needs a place for all of its wheels, in the right room, on each day of its recipe, and enough minutes for its care. Care that's given every 3 days is due on the 3rd, 6th and 9th day in that room. Every arrival, move and departure is a job.
+- A day has its weekday's minutes, unless it's a special day.
 - Apart from the store's rules, just one function opens a saved batch, and it does so only for that batch's farmer or for staff.
 
-The proofs rely on Stet's store, which makes one change at a time, and start from a cellar with no data.
+The proofs rely on Stet's store, which makes one change at a time, and on its sign-in to say who is calling. They start from a cellar with no data, and say nothing of a call that panics. They stop at what the server returns, and don't cover the page.
+
+The proof that other farms make no difference covers the calls that src/privacy.stet lists, so a new call has to be added there. It leaves out the order of a farmer's list, the ticks on other farms' batches, and `desk` and `checklist`, which read the accounts. Those are only tested. Nothing checks what could be learned from timing, as from when a page refreshes itself.
+
+## What's checked as it runs
+Each rule in `State.rules` is also checked before a change is saved, and a change that broke one would be refused.
 
 ## What's only tested
-- What those proofs build on: the date in Paris, which weekday's or special day's minutes apply, and on which days care is due. Bookings are also compared with a slow model.
-- That a batch which passes the check is then saved as it was asked for, and that the date which was found is the one shown.
-- That no reply gives away another farm's batches. A farmer can tell how much room is left on a day, but not who has taken the rest.
-- Who may see the work lists and the calendar or manage accounts, and when a farmer may cancel.
-- The work lists and everything on the page, including farmers who book at once, screens that are out of date, lost replies and restarts.
+- The date in Paris, the days of a month, and the words in which an offer or a refusal is put.
+- That a valid recipe, or a capacity that covers what's promised, is accepted and saved as it was typed. Who may read the settings and the retired recipes.
+- A job's wheels and minutes, the order of every list, the backlog, a batch's phase, and the calendar's figures.
+- That no route at all gives away other farms' batches, their number, or the work done on them. A farmer can tell how much room is left on a day, but not who has taken the rest.
+- Changes that race: bookings against each other, against a cut in the shelves and against an edit of the recipe, and cancellations against ticks and each other. Each is tried in only 8 to 13 orders, and 32 bookings also race on the built server.
+- Everything on the page, including screens that are out of date, lost replies and restarts.
+
+src/model.tests also compares the whole server with a plain model, over generated histories.
 
 ## Reading the code
 Start at share/stays.stet, which says what a batch needs on each day, and src/ledger.stet, which says what fits. src/state.stet has the saved data and its rules, and src/access.stet says who may see and do what. The other files in src/ export what the screens in site/src/ call. `busy_cellar()` in src/season.tests fills a cellar for `stet eval`.

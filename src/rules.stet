@@ -7,7 +7,7 @@ import ./ledger { booked_on, capacity_on }
 import ./recipes
 import ./state { Batch, State }
 
-// Only the rules may call this. main.stet has the claim that says so.
+// Only the rules may call this, apart from claims, which never run. main.stet makes sure of that.
 pub fn opened(stored: Private<Batch>) -> read Batch {
   from stored
 
