@@ -126,6 +126,34 @@ test "a batch that has finished aging can't be canceled" {
   })
 }
 
+test "wheels that are cut short stay on the farm's screen, and the staff's, until they're collected"
+    with test_tabs {
+  play(() => {
+    ((master, entry), ann) = (open_cellar(tight), joined("ann"))
+    id = ann.send(request(entry, 10, 1))
+    wait(24h)
+    master.send(Server.work.set_done(job(id, 2, :turn), true))
+    master.send(canceling_of(master, id))
+
+    farm = ann.open_tab("/batches")
+    expect not farm.is_visible("You have no cheese in the cellar, and none on its way.")
+    expect farm.texts(css(".cards .phase")) == ["Cut short"]
+    expect farm.texts(css(".cards p")) == ["10 wheels · collect them tomorrow"]
+    expect not master.send(Server.batches.detail(id)).may_hand_over
+    farm.close()
+
+    // After a week, today's work list no longer points to the handover.
+    wait(24h * each(1, 10))
+    expect ann.open_tab("/batches").is_visible("10 wheels · waiting to be collected")
+    office = master.open_tab("/batches")
+    expect office.texts(css(".stats dt")).last() == "Wheels cut short"
+    expect office.texts(css(".stats dd")) == ["0", "0", "0", "0", "10"]
+    office.click("Tomme #1")
+    office.click("Mark as collected")
+    expect ann.open_tab("/batches").texts(css("tbody .phase")) == ["Canceled"]
+  })
+}
+
 test "a batch that's cut short is still canceled once it has been handed over" {
   play(() => {
     (master, entry) = open_cellar(tight)
