@@ -22,6 +22,15 @@ pub data BatchDetail {
 }
 
 pub fn listed(db: State, found: OpenBatch, day: Day) -> ListedBatch {
+  spec stay = found.batch.stay
+  spec never_came = stay.canceled_from is some(from) and from <= stay.arrival
+  spec is_handed_over = db.ticks.row((found.id, stay.end(), Chore.hand_over.name)) is not none
+
+  // Every screen takes a batch's phase from here. None treats it as over while the cellar may still
+  // have its wheels, or as current once they've gone.
+  claim if result.phase.is_over() { never_came or is_handed_over }
+  claim if never_came or (is_handed_over and day >= stay.end()) { result.phase.is_over() }
+
   ListedBatch {
     id: found.id,
     farm: account.name_of(db, found.farm_id),
