@@ -44,7 +44,8 @@ People
 - A farmer can cancel until the wheels are in: through the arrival day, if no work on the batch has
   been ticked. The master can cancel until the batch is ready.
 - A cancellation frees the shelves and minutes from today, or from tomorrow if any of today's work on
-  that batch is ticked. Wheels that are in the cellar are listed for handover on that day.
+  that batch is ticked. Wheels that are in the cellar are listed for handover on that day, and
+  their batch shows as "Cut short", to the farm and to staff, until that handover is ticked.
 - Work can be ticked on its day or any time later, never before, and any of the staff can untick it.
   If two tick the same job, the first keeps the credit. Today's list points to work from the last 7
   days that wasn't ticked.

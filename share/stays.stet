@@ -26,8 +26,10 @@ pub table Chore | title: Str {
 
 pub fn Chore.is_care(self) -> Bool { self is :turn | :wash }
 
-// In the order that the staff's list has them. Only a handover that's ticked makes it `collected`.
+// In the order that the staff's list has them. Once its handover is ticked, a batch that was
+// `ready` is `collected`, and one that was `cut_short` is `canceled`.
 pub table Phase | title: Str {
+  cut_short     | "Cut short"
   ready         | "Ready"
   drying        | "Drying"
   ripening      | "Ripening"
@@ -60,7 +62,10 @@ pub fn Stay.room_on(self, day: Day) -> Room? {
 }
 
 pub fn Stay.phase_on(self, day: Day) -> Phase {
-  if @canceled_from is not none { return :canceled }
+  if @canceled_from is not none {
+    return if @end() > @arrival { :cut_short } else { :canceled }
+  }
+
   match @room_on(day) {
     some(:drying) => :drying
     some(:ripening) => :ripening

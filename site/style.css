@@ -70,7 +70,7 @@ legend .swatch { margin-inline-end: .5rem }
 .phase-ripening { --tone: var(--ripening) }
 .phase-expected { --tone: var(--labor) }
 .phase:is(.phase-drying, .phase-ripening, .phase-expected) { background: color-mix(in srgb, var(--tone) 24%, var(--background)); color: var(--foreground) }
-.phase-ready { background: var(--primary); color: var(--primary-foreground) }
+.phase:is(.phase-ready, .phase-cut_short) { background: var(--primary); color: var(--primary-foreground) }
 .stay { display: grid; gap: .625rem }
 .stay-bar { display: flex; gap: 3px; height: .625rem }
 .stay-bar > span { flex-basis: 0; min-width: .625rem; border-radius: 1rem; overflow: hidden; background: color-mix(in srgb, var(--tone) 30%, transparent) }

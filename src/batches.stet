@@ -44,7 +44,11 @@ pub fn listed(db: State, found: OpenBatch, day: Day) -> ListedBatch {
 fn phase_of(db: State, found: OpenBatch, day: Day) -> Phase {
   phase = found.batch.stay.phase_on(day)
   is_handed_over = work.tick_for(db, found, found.batch.stay.end(), :hand_over) is not none
-  if phase is :ready and is_handed_over { :collected } else { phase }
+  match phase {
+    :ready if is_handed_over => :collected
+    :cut_short if is_handed_over => :canceled
+    else => phase
+  }
 }
 
 // In the order that they arrive.
@@ -79,13 +83,14 @@ export query detail(user: User, db: State, now: Now, id: Text) -> BatchDetail {
 
   (found, day) = (access.batch(db, user, id), today(now))
   current_method = db.recipes.get(found.batch.recipe_id)?.recipe.method
+  is_waiting = day >= found.batch.stay.end() and not phase_of(db, found, day).is_over()
   BatchDetail {
     today: day,
     batch: listed(db, found, day),
     done: done_chores(db, found),
     is_recipe_changed: current_method != found.batch.stay.recipe.method,
     may_cancel: access.cancel_refusal(db, user, found, day) is none,
-    may_hand_over: access.is_staff(user.role) and phase_of(db, found, day) is :ready,
+    may_hand_over: access.is_staff(user.role) and is_waiting,
   }
 }
 

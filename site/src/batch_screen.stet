@@ -27,7 +27,7 @@ view BatchScreen(id: Text) at "/batches/{id}" in Shell {
       if @detail.may_cancel { <CancelButton batch={@batch}/> }
     </div>
   </header>
-  if @batch.stay.has_chore(@batch.stay.end(), :hand_over) and @batch.phase is :canceled {
+  if @batch.stay.phase_on(@detail.today) is :cut_short {
     <p class="alert warning">
       "This stay was cut short, to end on {days.long(@batch.stay.end())}."
     </p>

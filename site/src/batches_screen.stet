@@ -28,13 +28,10 @@ view BatchesScreen() at "/batches" in Shell {
 view Totals(listed: List<ListedBatch>) {
   if listed.is_empty() { return }
   <dl class="stats">
-    for phase in [Phase.expected, :drying, :ripening, :ready] key phase {
-      <div>
-        <dt>"Wheels {phase.name}"</dt>
-        <dd>
-          {listed.filter(it => it.phase == phase).sum(it => Int(it.stay.wheels)).with_commas()}
-        </dd>
-      </div>
+    for phase in [Phase.expected, :drying, :ripening, :ready, :cut_short] key phase {
+      wheels = listed.filter(it => it.phase == phase).sum(it => Int(it.stay.wheels))
+      if phase is :cut_short and wheels == 0 { continue }
+      <div><dt>"Wheels {phase.title.lower_ascii()}"</dt><dd>{wheels.with_commas()}</dd></div>
     }
   </dl>
 }
@@ -64,7 +61,7 @@ view BatchCard(batch: ListedBatch, today: Day) {
       <PhaseBadge phase={batch.phase}/>
     </header>
     <p class="muted">"{wheels_of(batch.stay)} · {what_comes_next(batch, today)}"</p>
-    <StayBar stay={batch.stay} today={today}/>
+    if batch.phase is not :cut_short { <StayBar stay={batch.stay} today={today}/> }
   </li>
 }
 
@@ -72,6 +69,8 @@ fn what_comes_next(batch: ListedBatch, today: Day) -> Text {
   match batch.phase {
     :expected => "bring them {days_from_now(batch.stay.arrival - today)}"
     :drying | :ripening => "ready {days_from_now(batch.stay.end() - today)}"
+    :cut_short if today < batch.stay.end() =>
+      "collect them {days_from_now(batch.stay.end() - today)}"
     else => "waiting to be collected"
   }
 }
