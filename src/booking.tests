@@ -7,7 +7,7 @@ import ../share/limits { Capacity }
 import ./account { joined }
 import ./main { play }
 import ./people { invited }
-import ./samples { march, open_cellar, request, request_for, roomy, tomme }
+import ./samples { canceling_of, march, open_cellar, request, request_for, roomy, tomme }
 import ./batches
 
 with scenarios
@@ -146,6 +146,29 @@ test "a disabled farm keeps its batches, and can't be booked for until it's enab
     master.send(Server.people.set_disabled(ann_id, false))
     _ = master.send(request_for(ann_id, entry, 1, 3))
     expect master.send(Server.batches.list()).batches.map(it => copy it.farm) == ["ann", "ann"]
+  })
+}
+
+// A batch is kept for good, even if it's canceled, and every one is sent to the staff's list.
+test "a farmer can book for every open date in one day, and can't add batches without end" {
+  set_time_limit(120s)
+  play(() => {
+    ((master, entry), (ann, ann_id)) = (open_cellar(roomy), invited("ann"))
+    for day in 1..=366 { _ = ann.send(request(entry, 1, day)) }
+    for _ in 367..400 { ann.send(canceling_of(ann, ann.send(request(entry, 1, 3)))) }
+
+    kill()
+    start([])
+    replies = tasks.map_index(3, _ => ann.post_call(request(entry, 1, 3)))
+    expect replies.count(reply => reply.status() == 200) == 1
+    expect ann.send(request(entry, 1, 3)) fails e
+      and e.message
+        == "A farm can book up to 400 batches a day. Try again tomorrow, or ask the cellar master."
+
+    _ = joined("bo").send(request(entry, 1, 3))
+    _ = master.send(request_for(ann_id, entry, 1, 3))
+    wait(14h)  // It's now just after midnight in Paris.
+    _ = ann.send(request(entry, 1, 3))
   })
 }
 
