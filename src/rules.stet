@@ -4,6 +4,7 @@ import server/private_rows { Private }
 import ../share/days { Day }
 import ../share/stays { Chore, Stay }
 import ./ledger { booked_on, capacity_on }
+import ./quota
 import ./recipes
 import ./state { Batch, State }
 
@@ -50,6 +51,11 @@ pub fn new_batches_are_sound(before: State, after: State, today: Day) -> Bool {
       and batch.stay.arrival >= today
       and batch.stay.canceled_from is none
   })
+}
+
+pub fn new_batches_are_in_quota(before: State, after: State, user_id: Str, today: Day) -> Bool {
+  added = after.batches.size() - before.batches.size()
+  added <= 0 or added <= quota.batches_a_day - quota.used(before, user_id, today)
 }
 
 pub fn accepted_batches_stand(before: State, after: State, today: Day) -> Bool {

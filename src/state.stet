@@ -11,6 +11,7 @@ import ../share/loads { Load }
 import ../share/stays { Stay }
 import ./cellar_time
 import ./exactness
+import ./quota
 import ./roles { Role }
 import ./rules
 
@@ -42,6 +43,9 @@ pub BatchIndexes is store.Indexes<Text, Private<Batch>> {
 // Says that a chore was done.
 pub data Tick { user_id: Text, at: Moment }
 
+// How many batches someone booked on the last day that they booked any.
+pub data Tally { day: Day, batches: Int }
+
 pub type State {
   // By user id. Show these to others, and not email addresses.
   pub names: store.Table<Text, UserName> = store.Table(),
@@ -53,6 +57,7 @@ pub type State {
   // By id. A batch's owner is its farmer, and only access.stet can open one.
   pub batches: store.Table<Text, Private<Batch>, store.InMemory, BatchIndexes> = store.Table(),
   pub ticks: store.Table<(Text, Day, Text), Tick> = store.Table(),  // by batch, day and chore
+  pub tallies: store.Table<Text, Tally> = store.Table(),            // by user id
 }
 
 pub State is store.Tables
@@ -72,6 +77,11 @@ pub State is saved_state.Stored {
   keeps_members = true
   keeps_jobs = true
   staff_role = Role.hand.rank()  // The lowest rank for an export that takes `Staff`.
+
+  // The tally is kept here, so that no mutation can add a batch without being counted.
+  fn add_to_change(before: State, edit after: State, edit tx: saved_state.Tx) {
+    quota.count_new_batches(before, edit after, tx.user_id, cellar_time.today(tx.now))
+  }
 
   // This runs after every change, and if a rule is broken, nothing is saved. Each `proved require`
   // says that no mutation can break the rule above it. state.tests breaks each one on purpose.
@@ -129,7 +139,8 @@ pub State is saved_state.Stored {
     proved require ticks_are_due
 
     // The rest are about who may change what. A new table won't compile until it's listed here.
-    State { names, recipes, capacity: _, special_days: _, booked: _, batches, ticks } = after
+    State { names, recipes, capacity: _, special_days: _, booked: _, batches, ticks, tallies: _ } =
+      after
     is_master = tx.role >= Role.master.rank()
 
     only_own_name = names.all_changes(before.names, (member_id, _, _) => member_id == tx.user_id)
@@ -150,6 +161,12 @@ pub State is saved_state.Stored {
     batches_are_safe =
       tx.keeps_rule("only the master books or cancels for someone else", own_batches or is_master)
     proved require batches_are_safe
+
+    within_quota = tx.keeps_rule(
+      "only the master books more than a day's quota of batches",
+      is_master or rules.new_batches_are_in_quota(before, after, tx.user_id, today),
+    )
+    proved require within_quota
 
     canceled_in_time = tx.keeps_rule(
       "only the master cancels once the wheels are in",

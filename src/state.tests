@@ -176,6 +176,22 @@ test "only the master books or cancels for someone else" {
     == "only the master books or cancels for someone else"
 }
 
+test "only the master books more than a day's quota of batches" {
+  rule = "only the master books more than a day's quota of batches"
+  var busy = cellar()
+  busy.tallies.put("bo", Tally { day: day(5), batches: 399 })
+  expect broken_in(busy, 5, "bo", :farmer, db => book(edit db, "2", "bo", batch_on(20))) is none
+  expect broken_in(busy, 5, "bo", :farmer, db => {
+    book(edit db, "2", "bo", batch_on(20))
+    book(edit db, "3", "bo", batch_on(20))
+  }) == rule
+
+  busy.tallies.put("bo", Tally { day: day(5), batches: 400 })
+  expect broken_in(busy, 5, "bo", :farmer, db => book(edit db, "2", "bo", batch_on(20))) == rule
+  expect broken_in(busy, 6, "bo", :farmer, db => book(edit db, "2", "bo", batch_on(20))) is none
+  expect broken_in(busy, 5, "bo", :master, db => book(edit db, "2", "bo", batch_on(20))) is none
+}
+
 test "only staff tick off work, each in their own name" {
   place: (Text, Day, Text) = ("1", day(5), "turn")
   hals = Tick { user_id: "hal", at: Moment.epoch() }
