@@ -13,7 +13,8 @@ Booking
 1. A batch is accepted only if there's shelf space and staff time for it on every day of its stay,
    even when two farmers book at once.
 2. What's reserved on a day is exactly what the accepted batches need on that day.
-3. A batch that fits is accepted. One that doesn't is offered the next arrival date that fits.
+3. A batch that fits is accepted, up to a farmer's daily quota. One that doesn't is offered the next
+   arrival date that fits.
 4. No batch is booked for a date that has passed.
 5. Shelves and minutes can't be cut below what's already promised, for today or any later day.
 
@@ -41,6 +42,8 @@ People
   in the ripening room.
 - A batch's turning and its washing are each rounded up to whole minutes.
 - An arrival can be from today to 365 days ahead.
+- A farmer can book up to 400 batches a day, counting any that they then cancel. The master has no
+  such quota, and what they book for a farm doesn't count toward its own.
 - A farmer can cancel until the wheels are in: through the arrival day, if no work on the batch has
   been ticked. The master can cancel until the batch is ready.
 - A cancellation frees the shelves and minutes from today, or from tomorrow if any of today's work on

@@ -5,6 +5,7 @@ import server/backend { Tx, User }
 import server/members { Member }
 import server/private_rows { Private }
 import ../share/days { Day }
+import ./quota
 import ./roles { Role }
 import ./rules
 import ./state { Batch, Listing, State }
@@ -67,6 +68,14 @@ pub fn farm_to_book_for(user: User, tx: Tx, for_farm: Text?) -> Text {
   if tx.members.get(farm_id) is some(farm) and is_active_farm(farm) { return farm_id }
 
   fail calls.invalid("Choose a farm.", field: "for_farm")
+}
+
+pub fn check_quota(db: State, user: User, today: Day) {
+  if not is_master(user.role) and quota.used(db, user.id, today) >= quota.batches_a_day {
+    fail calls.invalid(
+      "A farm can book up to {quota.batches_a_day} batches a day. Try again tomorrow, or ask the cellar master."
+    )
+  }
 }
 
 // A batch that the user may see.

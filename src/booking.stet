@@ -13,13 +13,15 @@ import ./account
 import ./cellar_time { today }
 import ./exactness
 import ./ledger
+import ./quota
 import ./recipes { Entry }
+import ./roles { Role }
 import ./state { Batch, Listing, State, database }
 
 pub data Farm { key id: Text, name: Text }
 
 // ## What the claims below ask for
-// These have their own 365, so that a slip in `booking_window` doesn't change them too.
+// These have their own 365 and 400, so that a slip in a constant doesn't change them too.
 
 spec fn is_open(arrival: Day, first_open_day: Day) -> Bool {
   first_open_day <= arrival <= first_open_day + 365
@@ -36,6 +38,10 @@ spec fn asked_for(
   listing = try db.recipes.row(recipe_id)
   if not listing.is_offered or not is_open(arrival, today(now)) { return none }
   Stay { recipe: listing.recipe, wheels, arrival }
+}
+
+spec fn has_quota_left(db: State, user: User, day: Day) -> Bool {
+  user.role >= Role.master.rank() or quota.used(db, user.id, day) < 400
 }
 
 // The entry is what the recipe book has now.
@@ -171,7 +177,9 @@ export mutation book(
 ) -> Text {
   spec farm = for_farm else user.id
   spec asked = asked_for(old db, old tx.now, seen.value.id, wheels, days.of(arrival))
-  spec is_in_order = access.may_book_for(user, old tx, farm) and is_current(old db, seen.value)
+  spec is_in_order = access.may_book_for(user, old tx, farm)
+    and has_quota_left(old db, user, today(old tx.now))
+    and is_current(old db, seen.value)
 
   // A batch that fits is accepted, and no other is.
   claim succeeds == (is_in_order and asked is some(wanted) and ledger.fits(old db, wanted))
@@ -198,6 +206,7 @@ export mutation book(
   }
 
   farm_id = access.farm_to_book_for(user, tx, for_farm)
+  access.check_quota(db, user, today(tx.now))
   recipe_id = seen.value.id
   listing = access.listing_to_book(db, recipe_id)
   seen.check_unchanged(

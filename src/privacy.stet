@@ -21,8 +21,14 @@ import ./work { JobId }
 // through a table that differs. This doesn't ask access.stet, or it would share a mistake there.
 spec fn look_alike(one: State, other: State, farmer: User) -> Bool {
   farmer.role < Role.hand.rank()
-    and identical(other, State { ..one, batches: other.batches, names: other.names })
+    and identical(other, State {
+      ..one,
+      batches: other.batches,
+      names: other.names,
+      tallies: other.tallies,
+    })
     and identical(one.names.row(farmer.id), other.names.row(farmer.id))
+    and identical(one.tallies.row(farmer.id), other.tallies.row(farmer.id))
     and every id: Text {
       if one.batches.row(id)?.owner == farmer.id or other.batches.row(id)?.owner == farmer.id {
         identical(one.batches.row(id), other.batches.row(id))
