@@ -172,3 +172,18 @@ test "a farm's note is on the list when its wheels are received" with test_tabs 
     expect tab.texts(css("q")) == ["Still damp"]
   })
 }
+
+test "the work list and the calendar open on the first and the last date that there is"
+    with test_tabs {
+  (date, shown, onward) = each(
+    ("0000-01-01", "Saturday 1 January 0", "Next day"),
+    ("9999-12-31", "Friday 31 December 9999", "Previous day"),
+  )
+  play(() => {
+    tab = signed_in("admin").open_tab("/calendar?date={date}")
+    tab.click(css(".day[href$='{date}']"))
+    expect tab.is_visible(shown) and tab.count(css(".day-buttons .icon[aria-label]")) == 1
+    tab.click(onward)
+    expect tab.is_visible("Previous day") and tab.is_visible("Next day")
+  })
+}
