@@ -42,24 +42,30 @@ view WorkScreen(date: time.Date? = none) at "/work" in Shell {
   </div>
 }
 
-fn address_of(day: Day) -> Href { "/work?date={days.to_date(day)}" }
+fn address_of(date: time.Date) -> Href { "/work?date={date}" }
 
 view DayButtons(day: Day, today: Day) {
+  live date = days.to_date(day)
+
   <div class="row day-buttons screen-only">
-    <a class="button icon" href={address_of(day - 1)} aria-label="Previous day">
-      <Icon name={icons.chevron_left}/>
-    </a>
+    if @date.plus_days(-1) is some(previous) {
+      <a class="button icon" href={address_of(previous)} aria-label="Previous day">
+        <Icon name={icons.chevron_left}/>
+      </a>
+    }
     <a class="button" href="/work" aria-current={if day == today { "date" }}>
       "Today"
     </a>
-    <a class="button icon" href={address_of(day + 1)} aria-label="Next day">
-      <Icon name={icons.chevron_right}/>
-    </a>
+    if @date.plus_days(1) is some(next) {
+      <a class="button icon" href={address_of(next)} aria-label="Next day">
+        <Icon name={icons.chevron_right}/>
+      </a>
+    }
     <input
       type="date"
       aria-label="Go to a date"
-      value={days.to_date(day)}
-      on.change={router.replace(address_of(days.of(value)))}
+      value={@date}
+      on.change={router.replace(address_of(value))}
     />
     <button class="ghost wide-only" on.click={Window.print()}>
       <Icon name={icons.printer}/>
@@ -72,7 +78,7 @@ view BacklogAlert(backlog: List<Backlog>) {
   <p class="alert warning row backlog screen-only">
     "Not ticked off:"
     for missed in backlog {
-      <a href={address_of(missed.day)}>
+      <a href={address_of(days.to_date(missed.day))}>
         "{missed.jobs.with_noun("job", "jobs")} on {days.short(missed.day)}"
       </a>
     }
