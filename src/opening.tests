@@ -16,3 +16,15 @@ test "the master has a checklist until the cellar is ready for bookings" with sc
     expect tab.address() == "/work"
   })
 }
+
+test "the capacity isn't done while the staff's minutes are all still 0" with scenarios, test_tabs {
+  play(() => {
+    master = signed_in("admin")
+    tab = master.open_tab("/cellar")
+    tab.type("Drying room", "40")
+    tab.type("Ripening room", "90")
+    tab.click("Save capacity")
+    tab.visit("/")
+    expect tab.count(css(".step")) == 3 and tab.count(css(".step.done")) == 0
+  })
+}
