@@ -1,8 +1,12 @@
 import test_tabs { css }
 import server/scenarios
+import ../share/aging { Method, Recipe, Stage }
+import ../share/limits { Capacity, no_capacity }
 import ./account { joined, signed_in }
 import ./main { play }
-import ./samples { open_cellar, roomy }
+import ./booking
+import ./recipes
+import ./samples { march, open_cellar, roomy, set_capacity, tomme }
 
 test "the master has a checklist until the cellar is ready for bookings" with scenarios, test_tabs {
   play(() => {
@@ -26,5 +30,33 @@ test "the capacity isn't done while the staff's minutes are all still 0" with sc
     tab.click("Save capacity")
     tab.visit("/")
     expect tab.count(css(".step")) == 3 and tab.count(css(".step.done")) == 0
+  })
+}
+
+test "the capacity is done just when a wheel that needs care could be booked" with scenarios {
+  var capacity = Capacity { ..no_capacity, drying: each(0, 2), ripening: each(0, 2) }
+  capacity.week[each(0, 6)] = each(0, 1)
+  play(() => {
+    master = signed_in("admin")
+    set_capacity(master, capacity)
+    is_done = master.send(Server.opening.checklist())?.has_capacity
+
+    one_day = Stage { days: 1, turn_every: 1, wash_every: none }
+    skipped = Stage { ..one_day, days: 0 }
+    var can_book = false
+    for (drying, ripening) in [(one_day, skipped), (skipped, one_day)] {
+      method = Method { ..tomme.method, drying, ripening }
+      id = master.send(Server.recipes.add(Recipe {
+        ..tomme,
+        name: if drying.days > 0 { "Dried" } else { "Ripened" },
+        method,
+      }))
+
+      if master.send(Server.booking.fitting_days(id, 1, march(1))).days is some([_, ..]) {
+        can_book = true
+      }
+    }
+
+    expect is_done == can_book
   })
 }
