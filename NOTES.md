@@ -61,3 +61,5 @@ People
 - Only the master sees a retired recipe, and editing one leaves it retired.
 - A special day's minutes replace those of the usual week. One that has passed can't be set or
   removed.
+- The master starts on a checklist unless there are shelves in some room, minutes on some day of the
+  usual week, a recipe, and a farm that isn't disabled.
