@@ -96,6 +96,18 @@ test "a farmer's diary has the work that's planned, and what's been done" with t
   })
 }
 
+// A mark's own tooltip needs a pointer, since a mark can't take the focus.
+test "the diary's legend names every mark that's in it" with test_tabs {
+  play(() => {
+    ((_, entry), ann) = (open_cellar(roomy), joined("ann"))
+    tab = ann.open_tab("/batches/{ann.send(request(entry, 10, 1))}")
+    for chore in Chore.all {
+      expect not days_marked(tab, chore.title).is_empty()
+      expect tab.texts(css(".legend > span:has(svg)")).has(chore.title)
+    }
+  })
+}
+
 fn days_marked(tab: BrowserTab, label: Str) -> List<Text> {
   tab.texts(css(".diary-day:has([aria-label='{label}'])"))
 }
