@@ -18,8 +18,7 @@ pub view Diary(detail: BatchDetail) {
     for room in Room.all key room {
       <span class="tone-{room.name}"><span class="swatch"></span>{room.title}</span>
     }
-    <span><ChoreIcon chore={:turn}/>"Turn"</span>
-    <span><ChoreIcon chore={:wash}/>"Wash"</span>
+    for chore in Chore.all key chore { <span><ChoreIcon chore={chore}/>{chore.title}</span> }
     <span><span class="chore done"><ChoreIcon chore={:turn}/></span>"Done"</span>
   </p>
 }
