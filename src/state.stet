@@ -143,9 +143,14 @@ pub State is saved_state.Stored {
       after
     is_master = tx.role >= Role.master.rank()
 
-    only_own_name = names.all_changes(before.names, (member_id, _, _) => member_id == tx.user_id)
-    names_are_safe =
-      tx.keeps_rule("only the master can set someone else's name", only_own_name or is_master)
+    only_own_first_name = names.all_changes(before.names, (member_id, old_name, _) => {
+      member_id == tx.user_id and old_name is none
+    })
+
+    names_are_safe = tx.keeps_rule(
+      "only the master renames anyone, or names someone else",
+      only_own_first_name or is_master,
+    )
     proved require names_are_safe
 
     recipes_by_master = recipes.all_changes(before.recipes, (_, _, _) => is_master)

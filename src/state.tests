@@ -46,11 +46,17 @@ fn broken_by(user_id: Str, role: Role, make_edit: fn(edit State)) -> Text? {
 
 fn broken_by_master(make_edit: fn(edit State)) -> Text? { broken_by("max", :master, make_edit) }
 
-test "only the master can set someone else's name" {
+test "only the master renames anyone, or names someone else" {
+  rule = "only the master renames anyone, or names someone else"
   expect broken_by("ann", :farmer, db => db.names.put("ann", "Ann")) is none
   expect broken_by("max", :master, db => db.names.put("ann", "Ann")) is none
-  expect broken_by("bo", each(:farmer, :hand), db => db.names.put("ann", "Ann"))
-    == "only the master can set someone else's name"
+  expect broken_by("bo", each(:farmer, :hand), db => db.names.put("ann", "Ann")) == rule
+
+  var named = cellar()
+  named.names.put("ann", "Ann")
+  expect broken_in(named, 5, "max", :master, db => db.names.put("ann", "Bo")) is none
+  expect broken_in(named, 5, "ann", :farmer, db => db.names.put("ann", "Bo")) == rule
+  expect broken_in(named, 5, "ann", :farmer, db => db.names.remove("ann")) == rule
 }
 
 test "only the master writes recipes" {
