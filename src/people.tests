@@ -82,6 +82,8 @@ test "a farm that the master has booked for keeps its name, though it never sign
     expect master.send(Server.people.withdraw(ann_id)) fails e and e.message.contains("has batches")
     expect master.send(Server.batches.list()).batches[0].farm == "ann"
     master.send(Server.people.withdraw(bo_id))
+    expect master.send(Server.people.rename(bo_id, Edit.of("bo", "cy"))) fails e
+      and e.kind is :not_found
   })
 }
 
