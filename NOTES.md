@@ -4,9 +4,24 @@
 - **Who may join?** The brief doesn't say. A stranger with an account could book every shelf, so
   the cellar master invites everyone.
 - **What if a farm is late?** Wheels are taken to arrive on their date, and to leave on the morning
-  that they're ready. Nothing is reserved for wheels that are collected late.
+  that they're ready or cut short. Nothing is reserved for wheels that are collected late, so another
+  batch can be confirmed for the shelves that they're still on. The alternative is to hold those for
+  a few more days.
 - **Does carrying wheels count as labor?** The brief names only turning and washing, so only those
-  are counted. Receiving, moving and handing over are on the work list, with no minutes.
+  are counted. Receiving, moving and handing over are on the work list, with no minutes. So a
+  batch can be accepted that arrives or leaves on a day with no staff at all. The alternative is to
+  give those jobs minutes, or to refuse such dates.
+- **May a farmer work out what others have booked?** The form gives the most wheels that fit on each
+  date, and the steps in that figure show another farm's dates and quantity. With two farms, they
+  also show whose it is. Dropping the figure would only make that slower, since any yes or no about
+  room tells a little.
+- **Should one farm be able to take the whole cellar?** It can, for a year ahead, and then cancel on
+  the arrival day. The alternative is a share for each farm.
+- **Should a recipe be refused if its care never comes due?** One that's washed every 7 days, with 5
+  days of drying and 6 of ripening, is accepted and reads as washed, but never is.
+- **Should two farms be able to have one name?** They can, and the work lists then can't tell their
+  wheels apart. Inviting an address again before it has accepted also replaces its name and role, with
+  no warning.
 
 ## Rules that must always hold
 Booking

@@ -23,13 +23,15 @@ For every change that the server can make, including those that are added later:
 - A new batch has its recipe as it's offered at that moment, and a date that hasn't passed. After that it can only be canceled, once, from today or later. So no edit of a recipe changes it.
 - A cancellation leaves the earlier days as they were, and today too if any of today's work on that batch is ticked. Only the master cancels after the arrival day, or after a tick.
 - Only the master changes recipes or the capacity, or books or cancels for someone else. No recipe is deleted, or given a name that another has.
+- Only the master renames anyone, or adds batches that would take their tally for the day over 400. Keeping that tally is only tested.
 - Only staff tick off work, and only a job that the batch has on a day that has come.
 
 For each call that the page makes:
-- **Booking.** A batch is accepted exactly when its date is open, it fits on every day, its recipe is offered and as it was read, and it's asked for by its farmer, or by the master for a farm that isn't disabled. What's saved is one new batch, with the farm, recipe, wheels, date and note that were asked for.
+- **Booking.** A batch is accepted exactly when its date is open, it fits on every day, its recipe is offered and as it was read, and it's asked for by its farmer within the day's 400, or by the master for a farm that isn't disabled. What's saved is one new batch, with the farm, recipe, wheels, date and note that were asked for.
 - **The offer.** A batch that's refused only for lack of room is offered the earliest later date that's open and fits, and none only if there's none. The shortage that it's told of is real. The form is also given the most wheels that fit on that date.
 - **The form.** Its verdict and its marked days follow the same test of recipe, date and room as the booking does.
 - **Canceling.** The master can cancel until the batch is ready, and its farmer until the wheels are in, provided that their screen is up to date. The screen is told just that. The batch is freed from today, or from tomorrow if today's work on it has begun.
+- **Phases.** A batch is listed as collected or canceled only if its handover is ticked, or it was canceled before it came.
 - **Work.** A day's list has every job that's due that day, and no other. Staff can tick or untick one on its day or any time later.
 - **Farmers see only their own batches.** A farmer's list has all of their own and no others, and only staff get a work list or the calendar. Other farms' batches and names make no difference to a farmer's replies or refusals, apart from the total room that they take on each day.
 - **Accounts.** Only the master lists, invites, renames, withdraws, disables or gives a role to anyone.
@@ -37,7 +39,7 @@ For each call that the page makes:
 For what those build on:
 - A batch needs a place for all of its wheels, in the right room, on each day of its recipe, and enough minutes for its care. Care that's given every 3 days is due on the 3rd, 6th and 9th day in that room. Every arrival, move and departure is a job.
 - A day has its weekday's minutes, unless it's a special day.
-- Apart from the store's rules, just one function opens a saved batch, and it does so only for that batch's farmer or for staff.
+- Apart from the store's rules, just one function gives out a saved batch, and it does so only for that batch's farmer or for staff. Each batch's farm and leaving day are also in indexes that any query could read, so only a test would notice if a new one gave those away.
 
 The proofs rely on Stet's store, which makes one change at a time, and on its sign-in to say who is calling. They start from a cellar with no data, and say nothing of a call that panics. They stop at what the server returns, and don't cover the page.
 
@@ -49,8 +51,8 @@ Each rule in `State.rules` is also checked before a change is saved, and a chang
 ## What's only tested
 - The date in Paris, the days of a month, and the words in which an offer or a refusal is put.
 - That a valid recipe, or a capacity that covers what's promised, is accepted and saved as it was typed. Who may read the settings and the retired recipes.
-- A job's wheels and minutes, the order of every list, the backlog, a batch's phase, and the calendar's figures.
-- That no route at all gives away other farms' batches, their number, or the work done on them. A farmer can tell how much room is left on a day, but not who has taken the rest.
+- A job's wheels and minutes, the order of every list, the backlog, the rest of a batch's phase, and the calendar's figures.
+- That no route at all gives away other farms' batches, their number, or the work done on them. A farmer can tell how much room is left on each day, and so may work out what others have booked, but is never told by whom.
 - Changes that race: bookings against each other, against a cut in the shelves and against an edit of the recipe, and cancellations against ticks and each other. Each is tried in only 8 to 13 orders, and 32 bookings also race on the built server.
 - Everything on the page, including screens that are out of date, lost replies and restarts.
 
