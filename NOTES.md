@@ -1,22 +1,6 @@
 # Notes
 
 ## Open questions
-- **Who may join?** The brief doesn't say. A stranger with an account could book every shelf, so
-  the cellar master invites everyone.
-- **What if a farm is late?** Wheels are taken to arrive on their date, and to leave on the morning
-  that they're ready or cut short. Nothing is reserved for wheels that are collected late, so another
-  batch can be confirmed for the shelves that they're still on. The alternative is to hold those for
-  a few more days.
-- **Does carrying wheels count as labor?** The brief names only turning and washing, so only those
-  are counted. Receiving, moving and handing over are on the work list, with no minutes. So a
-  batch can be accepted that arrives or leaves on a day with no staff at all. The alternative is to
-  give those jobs minutes, or to refuse such dates.
-- **May a farmer work out what others have booked?** The form gives the most wheels that fit on each
-  date, and the steps in that figure show another farm's dates and quantity. With two farms, they
-  also show whose it is. Dropping the figure would only make that slower, since any yes or no about
-  room tells a little.
-- **Should one farm be able to take the whole cellar?** It can, for a year ahead, and then cancel on
-  the arrival day. The alternative is a share for each farm.
 - **Should a recipe be refused if its care never comes due?** One that's washed every 7 days, with 5
   days of drying and 6 of ripening, is accepted and reads as washed, but never is.
 - **Should two farms be able to have one name?** They can, and the work lists then can't tell their
@@ -49,14 +33,19 @@ People
     writes recipes, books or cancels for a farm, and manages accounts.
 
 ## Other rules
+- People join only by the master's invitation.
 - "Today" is the date in Paris.
 - Shelf space is counted in places. A recipe says how many places one wheel takes.
 - A batch is in the drying room from its arrival day, and then in the ripening room. It's ready on
-  the morning after its last day, and takes no shelf on that day.
+  the morning after its last day, and takes no shelf on that day. Wheels that are collected late
+  hold no shelf.
 - "Every 3 days" means on the 3rd, 6th and 9th day in that room, and so on. The count starts again
   in the ripening room.
-- A batch's turning and its washing are each rounded up to whole minutes.
+- A batch's turning and its washing are each rounded up to whole minutes. Receiving, moving and
+  handing over take no minutes.
 - An arrival can be from today to 365 days ahead.
+- For a batch that doesn't fit, the form gives the most wheels that do on that date.
+- No farm has a share of the cellar. Room goes to whoever books it first.
 - A farmer can book up to 400 batches a day, counting any that they then cancel. The master has no
   such quota, and what they book for a farm doesn't count toward its own.
 - A farmer can cancel until the wheels are in: through the arrival day, if no work on the batch has
@@ -64,6 +53,7 @@ People
 - A cancellation frees the shelves and minutes from today, or from tomorrow if any of today's work on
   that batch is ticked. Wheels that are in the cellar are listed for handover on that day, and
   their batch shows as "Cut short", to the farm and to staff, until that handover is ticked.
+- The staff's Batches screen loads every batch that was ever booked.
 - Work can be ticked on its day or any time later, never before, and any of the staff can untick it.
   If two tick the same job, the first keeps the credit. Today's list points to work from the last 7
   days that wasn't ticked.

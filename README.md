@@ -6,7 +6,7 @@ A calendar for a cellar that ages cheese for several farms. It reserves both the
 - **Cellar hands** get each day's work list, to tick off or print, and a calendar of how full the cellar is.
 - **The cellar master** also sets the shelves and the staff's minutes, writes the recipes, and invites everyone. A master can demote or disable any other.
 
-[NOTES.md](NOTES.md) has the rules, and the questions that the brief leaves open.
+[NOTES.md](NOTES.md) has the rules.
 
 ## Starting it
 
@@ -16,6 +16,14 @@ Open http://127.0.0.1:8081 and sign in with those, as the cellar master. A check
 
     stet prove              # proves the claims
     stet test --scripts     # runs the tests, and then tries the built server
+
+## Limits
+- Nobody can sign up. A new farm waits for the master's invitation.
+- Wheels that are collected late hold no shelf, so another batch can be confirmed for the places that they're still on.
+- Receiving, moving and handing over take no minutes, so a batch can arrive, move or leave on a day with no staff.
+- The form gives the most wheels that fit on a date, from which a farmer can work out the dates and sizes of others' bookings. With only two farms, that also shows whose they are.
+- One farm can book the whole cellar for a year ahead, and cancel on the arrival day. Its only limit is 400 batches a day.
+- The staff's Batches screen loads every batch that was ever booked, canceled ones too, so it gets slower over the years. A farm that books its 400 adds about 1.3 MB a day to it, until the master disables that account.
 
 ## What's proved
 For every change that the server can make, including those that are added later:
