@@ -1,14 +1,15 @@
 import calls { Seen }
 import test_tabs { open_tab }
-import server/scenarios { TestClient, anonymous, checkpoint }
+import server/scenarios { TestClient, anonymous, checkpoint, wait }
 import ./account { mailed_code, signed_in }
 import ./main { play }
 import ./people
 import ./reset
 import ./roles { Role }
-import ./samples { march, open_cellar, roomy }
+import ./samples { march, open_cellar, request_for, roomy }
 import ./booking
 import ./batches
+import ./work
 
 // Returns someone whom the master has invited, and their account's id.
 pub fn invited(name: Str, role: Role = :farmer) -> (TestClient, Text) {
@@ -97,5 +98,51 @@ test "the master corrects a farm's name, and the farmer can't" with scenarios, t
     office.type("New name", "Ferme des Aravis")
     office.click("Save")
     expect ann.send(Server.account.me()).name == "Ferme des Aravis"
+  })
+}
+
+// ## Inviting an address again
+
+// Returns the code in the link that's mailed.
+fn invite_lac(master: TestClient, name: UserName) -> Text {
+  since = checkpoint()
+  master.send(Server.people.invite(name, "lac@example.com", :farmer))
+  mailed_code("lac", since)
+}
+
+test "an address can't be invited again as someone else, and its first link still works"
+    with scenarios {
+  play(() => {
+    (master, entry) = open_cellar(roomy)
+    code = invite_lac(master, "Ferme du Lac")
+    _ = master.send(request_for(id_of(master, "lac"), entry, 10, 1))
+
+    since = checkpoint()
+    for inviting in [
+      Server.people.invite("Paul", "lac@example.com", :hand),
+      Server.people.invite("Paul", "lac@example.com", :farmer),
+      Server.people.invite("Ferme du Lac", "lac@example.com", :hand),
+    ] {
+      expect master.send(inviting) fails e
+        and e.message == "That address already belongs to Ferme du Lac, who is a farmer."
+    }
+
+    wait(1m)
+    expect since.outgoing_calls("MAIL").is_empty()
+    expect master.send(Server.work.list(none)).jobs.map(it => copy it.farm)
+      == ["Ferme du Lac", "Ferme du Lac"]
+    anonymous().send(Server.reset.set_password(code, "a-password"))
+    expect signed_in("lac").send(Server.account.me()).role is :farmer
+  })
+}
+
+test "inviting an address again as the same farm only sends a new link" with scenarios {
+  play(() => {
+    master = signed_in("admin")
+    _ = invite_lac(master, "Ferme du Lac")
+    anonymous().send(Server.reset.set_password(invite_lac(master, "ferme du lac"), "a-password"))
+    expect signed_in("lac").send(Server.account.me()).role is :farmer
+    listed = master.send(Server.people.list()).filter(it => it.email == "lac@example.com")
+    expect listed.map(it => Text(it.name)) == ["Ferme du Lac"]
   })
 }
