@@ -65,6 +65,13 @@ Invitation is backend.Change {
   fn save(self, staff: Staff, edit db: State, edit tx: Tx) {
     claim if succeeds { staff.role >= Role.master.rank() }
 
+    // An account that's already there, which always has a name, keeps its name and its role.
+    claim every id: Text {
+      if (old db).names.row(id) is some(name) { db.names.row(id) == name }
+    }
+
+    claim before members.set_role(_, id, _, _, _) { (old db).names.row(id) is none }
+
     access.check_master(staff.role)
     member = password_reset.invite(edit tx, @email, members.as_staff(staff), database)
     members.set_role(edit tx, member.id, @role.rank(), members.as_staff(staff), database)
