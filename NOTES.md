@@ -4,8 +4,7 @@
 - **Should a recipe be refused if its care never comes due?** One that's washed every 7 days, with 5
   days of drying and 6 of ripening, is accepted and reads as washed, but never is.
 - **Should two farms be able to have one name?** They can, and the work lists then can't tell their
-  wheels apart. Inviting an address again before it has accepted also replaces its name and role, with
-  no warning.
+  wheels apart.
 
 ## Rules that must always hold
 Booking
@@ -31,6 +30,7 @@ People
    can't do any of that.
 10. The cellar master can do all that a hand can. Only the master sets the shelves and minutes,
     writes recipes, books or cancels for a farm, and manages accounts.
+11. An invitation never changes the name or the role of an account that's already there.
 
 ## Other rules
 - People join only by the master's invitation.
@@ -57,6 +57,10 @@ People
 - Work can be ticked on its day or any time later, never before, and any of the staff can untick it.
   If two tick the same job, the first keeps the credit. Today's list points to work from the last 7
   days that wasn't ticked.
+- Inviting an address again, with the same role and a name that reads alike, only sends a new link,
+  which ends the earlier one. Any other invitation to an address that has an account is refused with
+  that account's name and role, and so is any once it has accepted or while it's disabled. A refused
+  invitation sends no mail, and leaves the earlier link working.
 - An invitation can't be withdrawn once the farm has a batch. Disabling an account leaves its
   batches booked, and the master can't book more for it.
 - Only the master can rename an account.

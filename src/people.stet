@@ -4,8 +4,9 @@
 // Nothing here sets a password or an address, since whoever can do that can sign in as anyone, and
 // read what's private to them. People choose their own passwords, by a link that's mailed to them.
 import calls { Edit }
+import unicode
 import server/backend { After, Staff, Tx }
-import server/members
+import server/members { Member }
 import server/password_reset
 import ./access
 import ./account { UserName }
@@ -73,10 +74,25 @@ Invitation is backend.Change {
     claim before members.set_role(_, id, _, _, _) { (old db).names.row(id) is none }
 
     access.check_master(staff.role)
+    if tx.members.by_name(@email) is some(holder) { @check_is_repeat(db, holder) }
     member = password_reset.invite(edit tx, @email, members.as_staff(staff), database)
+    if db.names.has(member.id) { return }  // They only needed a new link.
+
     members.set_role(edit tx, member.id, @role.rank(), members.as_staff(staff), database)
-    db.names.put(member.id, @name)
+    db.names.insert(member.id, @name)
   }
+}
+
+// An address that has an account can only be invited as the same person, while they're awaited.
+fn Invitation.check_is_repeat(self, db: State, holder: Member) {
+  (name, role) = (account.name_of(db, holder.id), roles.with_rank(holder.role))
+  is_awaited = holder.invited and not holder.disabled
+  if is_awaited and role == @role and unicode.name_key(name) == unicode.name_key(@name) { return }
+
+  fail calls.invalid(
+    "That address already belongs to {name}, who is a {role.title.lower_ascii()}.",
+    field: "email",
+  )
 }
 
 // Removes someone who hasn't accepted, which ends their link and frees their address.

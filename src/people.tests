@@ -1,5 +1,5 @@
 import calls { Seen }
-import test_tabs { open_tab }
+import test_tabs { css, open_tab }
 import server/scenarios { TestClient, anonymous, checkpoint, wait }
 import ./account { mailed_code, signed_in }
 import ./main { play }
@@ -144,5 +144,30 @@ test "inviting an address again as the same farm only sends a new link" with sce
     expect signed_in("lac").send(Server.account.me()).role is :farmer
     listed = master.send(Server.people.list()).filter(it => it.email == "lac@example.com")
     expect listed.map(it => Text(it.name)) == ["Ferme du Lac"]
+  })
+}
+
+test "the form says whose an address is, however it's capitalized and whatever its account's state"
+    with scenarios, test_tabs {
+  play(() => {
+    master = signed_in("admin")
+    code = invite_lac(master, "Ferme du Lac")
+    (has_accepted, is_disabled, name) =
+      each((false, false, "Paul"), (true, false, "Ferme du Lac"), (false, true, "Ferme du Lac"))
+    if has_accepted {
+      anonymous().send(Server.reset.set_password(code, "a-password"))
+    }
+
+    if is_disabled {
+      master.send(Server.people.set_disabled(id_of(master, "lac"), true))
+    }
+
+    office = master.open_tab("/people")
+    office.click("Invite someone")
+    office.type("Name of the farm or person", name)
+    office.type("Email", "LAC@Example.com")
+    office.click("Send invitation")
+    expect office.texts(css("div:has(> label > [name=email]) .field-error"))
+      == ["That address already belongs to Ferme du Lac, who is a farmer."]
   })
 }
