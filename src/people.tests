@@ -1,6 +1,7 @@
 import calls { Seen }
+import tasks
 import test_tabs { css, open_tab }
-import server/scenarios { TestClient, anonymous, checkpoint, wait }
+import server/scenarios { TestClient, anonymous, checkpoint, start, wait }
 import ./account { mailed_code, signed_in }
 import ./main { play }
 import ./people
@@ -24,7 +25,7 @@ pub fn invited_as(full_name: Str, name: Str, role: Role) -> (TestClient, Text) {
   (signed_in(name), id_of(admin, name))
 }
 
-fn id_of(staff: TestClient, name: Str) -> Text {
+pub fn id_of(staff: TestClient, name: Str) -> Text {
   everyone = staff.send(Server.people.list())
   copy (everyone.first_where(it => it.email == "{name}@example.com") else panic("not listed")).id
 }
@@ -169,5 +170,84 @@ test "the form says whose an address is, however it's capitalized and whatever i
     office.click("Send invitation")
     expect office.texts(css("div:has(> label > [name=email]) .field-error"))
       == ["That address already belongs to Ferme du Lac, who is a farmer."]
+  })
+}
+
+// ## Names that read alike
+
+const name_is_taken = "There's already an account with that name."
+
+test "no invitation or rename takes a name that reads like another's, even a disabled account's"
+    with scenarios {
+  play(() => {
+    master = signed_in("admin")
+    ((_, lac_id), (_, hal_id)) = (invited_as("Ferme du Lac", "lac", :farmer), invited("hal", :hand))
+    master.send(Server.people.set_disabled(lac_id, true))
+
+    (before, since) = (master.send(Server.people.list()), checkpoint())
+    twins: List<UserName> = [" FERME  DU LAC ", "Ferme\u{a0}du\u{a0}Lac", "F\u{200b}erme du Lac"]
+    for twin in twins {
+      expect master.send(Server.people.invite(twin, "bo@example.com", :farmer)) fails e
+        and e.message == name_is_taken
+    }
+
+    expect master.send(Server.people.rename(hal_id, Edit.of("hal", "ferme du lac"))) fails e
+      and e.message == name_is_taken
+    wait(1m)
+    expect master.send(Server.people.list()) == before and since.outgoing_calls("MAIL").is_empty()
+
+    master.send(Server.people.invite("Fermé du Lac", "bo@example.com", :farmer))
+    expect master.send(Server.people.rename(lac_id, Edit.of("Ferme du Lac", "FERME DU LAC")))
+      == "FERME DU LAC"
+  })
+}
+
+test "both forms say that a name is taken beside that name" with scenarios, test_tabs {
+  play(() => {
+    master = signed_in("admin")
+    _ = invite_lac(master, "Ferme du Lac")
+    office = master.open_tab("/people")
+    office.click("Invite someone")
+    office.type("Name of the farm or person", "cellar master")
+    office.type("Email", "bo@example.com")
+    office.click("Send invitation")
+    expect office.texts(css("div:has(> label > [name=name]) .field-error")) == [name_is_taken]
+
+    office.click("Cancel")
+    office.click("Manage admin@example.com")
+    office.click("Rename")
+    office.type("New name", "ferme du lac")
+    office.click("Save")
+    expect office.has_text(css("form"), name_is_taken)
+  })
+}
+
+test "of two masters who invite one name at once, just one succeeds, until that's withdrawn"
+    with scenarios {
+  play(() => {
+    (masters, addressees) = ([signed_in("admin"), invited("max", :master).0], ["ann", "bo"])
+    invitations =
+      addressees.map(it => Server.people.invite("Les Aravis", "{it}@example.com", :farmer))
+    simulate(only: [], () => {
+      since = checkpoint()
+      replies = tasks.map_index(2, i => masters[i].post_call(invitations[i]))
+      (winner, loser) = if replies[0].status() == 200 { (0, 1) } else { (1, 0) }
+      expect replies[winner].status() == 200 and replies[loser].contains(name_is_taken)
+      wait(1m)
+      expect since.outgoing_calls("MAIL").size == 1
+
+      masters[loser].send(Server.people.withdraw(id_of(masters[loser], addressees[winner])))
+      masters[loser].send(invitations[loser])
+    })
+  })
+}
+
+test "a new ADMIN_EMAIL adds a master, though another has the name that they're given"
+    with scenarios {
+  play(() => {
+    start(["ADMIN_EMAIL=max@example.com"])
+    everyone = signed_in("max").send(Server.people.list())
+    expect everyone.size == 2
+      and everyone.all(it => it.name == "Cellar master" and it.role is :master)
   })
 }

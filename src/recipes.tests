@@ -70,6 +70,20 @@ test "an edit can keep a recipe's name, and can't take another's, even a retired
   })
 }
 
+test "spaces and unseen characters don't make a recipe's name its own, but an accent does" {
+  play(() => {
+    master = signed_in("admin")
+    _ = master.send(Server.recipes.add(Recipe { ..tomme, name: "Tomme de Savoie" }))
+    id = master.send(Server.recipes.add(tomme))
+    twin = Recipe { ..tomme, name: each("Tomme  de Savoie", "Tom\u{200b}me de Savoie") }
+    taken = "There's already a recipe with that name."
+    expect master.send(Server.recipes.add(twin)) fails e and e.message == taken
+    expect master.send(Server.recipes.update(id, Edit.of(tomme, twin))) fails e
+      and e.message == taken
+    _ = master.send(Server.recipes.add(Recipe { ..tomme, name: "Tômme de Savoie" }))
+  })
+}
+
 test "an edit doesn't overwrite one that was saved meanwhile" with test_tabs {
   play(() => {
     master = signed_in("admin")

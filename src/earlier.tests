@@ -1,0 +1,63 @@
+// Data that today's checks would refuse, as the server of commit 0da1f8c saved it in a scene, on
+// 25 February. Its cellar is roomy, and has:
+// - the farms ann@ and amy@, both named "ann", and ada@, who is invited as "Ann"
+// - the tomme, and a twin of it with a zero-width space in its name
+// - "Brique", with 5 days of drying and 6 of ripening, turned daily and washed every 7 days in both
+// - ten wheels of that from ann@, which arrive on 1 March
+import calls { Edit }
+import server/scenarios { TestClient, anonymous, checkpoint }
+import ../share/aging { Recipe }
+import ./account { mailed_code, signed_in }
+import ./main { play_on }
+import ./people { id_of }
+import ./recipes { Entry }
+import ./reset
+import ./samples { request }
+
+with scenarios
+
+const first_file: [u8] = embed "earlier_data/state.0"
+const second_file: [u8] = embed "earlier_data/state.1"
+
+// `scene` is given the master.
+fn play_on_earlier_data(scene: fn(TestClient)) {
+  files: [(Str, [u8])] = [("data/state.0", first_file), ("data/state.1", second_file)]
+  play_on(files, () => scene(signed_in("admin")))
+}
+
+fn entry_named(reader: TestClient, name: Str) -> Entry {
+  entries = reader.send(Server.recipes.list())
+  copy (entries.first_where(it => it.recipe.name == name) else panic("not listed"))
+}
+
+test "farms that have one name can both sign in and book, and either can be renamed" {
+  play_on_earlier_data(master => {
+    for farm in [signed_in("ann"), signed_in("amy")] {
+      expect farm.send(Server.account.me()).name == "ann"
+      _ = farm.send(request(entry_named(farm, "Brique"), 10, 2))
+    }
+
+    id = id_of(master, each("ann", "amy"))
+    expect master.send(Server.people.rename(id, Edit.of("ann", "ann"))) == "ann"
+    expect master.send(Server.people.rename(id, Edit.of("ann", "ANN"))) fails e
+      and e.message == "There's already an account with that name."
+    expect master.send(Server.people.rename(id, Edit.of("ann", "Bo"))) == "Bo"
+  })
+}
+
+test "an invitee who has another's name can be sent a new link" {
+  play_on_earlier_data(master => {
+    since = checkpoint()
+    master.send(Server.people.invite("ann", "ada@example.com", :farmer))
+    anonymous().send(Server.reset.set_password(mailed_code("ada", since), "a-password"))
+    expect signed_in("ada").send(Server.account.me()).name == "Ann"
+  })
+}
+
+test "recipes whose names read alike can still be edited" {
+  play_on_earlier_data(master => {
+    entry = entry_named(master, each("Tomme", "Tom\u{200b}me"))
+    edited = Recipe { ..entry.recipe, description: "A brown rind." }
+    expect master.send(Server.recipes.update(entry.id, Edit.of(entry.recipe, edited))) == edited
+  })
+}
