@@ -23,7 +23,7 @@ pub fn add_first_admin() {
     "ADMIN_PASSWORD",
     database,
     Role.master.rank(),
-    (draft, admin) => { draft.state.names.insert(admin.id, "Cellar master") },
+    (draft, admin) => { draft.state.names.insert(admin.id, account.admin_name) },
   )
 }
 

@@ -4,6 +4,7 @@ import unicode
 import server/backend { Staff, Tx, User }
 import ../share/aging { Recipe }
 import ./access
+import ./naming
 import ./state { Listing, State }
 
 pub data Entry { key id: Text, recipe: Recipe, is_offered: Bool }
@@ -58,7 +59,7 @@ pub fn is_name_free(db: State, id: Str, name: Str) -> Bool {
   // The rules and the mutations both call this, so only this claim would notice a mistake in it.
   claim result == every other_id: Text {
     if other_id != id and db.recipes.row(other_id) is some(other) {
-      unicode.name_key(other.recipe.name) != unicode.name_key(name)
+      not naming.read_alike(other.recipe.name, name)
     }
   }
 

@@ -3,6 +3,7 @@
 import server/private_rows { Private }
 import ../share/days { Day }
 import ../share/stays { Chore, Stay }
+import ./account
 import ./ledger { booked_on, capacity_on }
 import ./quota
 import ./recipes
@@ -30,6 +31,16 @@ pub fn promises_are_covered(before: State, after: State, today: Day) -> Bool {
 pub fn is_same_capacity(before: State, after: State) -> Bool {
   after.capacity == before.capacity
     and after.special_days.all_changes(before.special_days, (_, _, _) => false)
+}
+
+// Twins that are already saved can stay. ADMIN_EMAIL adds a master in a change of their own, and is
+// the way back into a cellar, so a name mustn't stop it.
+pub fn names_stay_distinct(before: State, after: State, user_id: Str) -> Bool {
+  after.names.all_changes(before.names, (id, old_name, new_name) => {
+    name = new_name else return true
+    is_new_admin = id == user_id and old_name is none and name == account.admin_name
+    old_name == name or is_new_admin or account.is_name_free(after, id, name)
+  })
 }
 
 pub fn recipes_stay_distinct(before: State, after: State) -> Bool {

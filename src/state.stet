@@ -108,6 +108,12 @@ pub State is saved_state.Stored {
     )
     proved require promises_hold
 
+    names_are_distinct = tx.keeps_rule(
+      "an account isn't given a name that reads like another's",
+      rules.names_stay_distinct(before, after, tx.user_id),
+    )
+    proved require names_are_distinct
+
     recipes_are_distinct = tx.keeps_rule(
       "a recipe is never deleted, or given another's name",
       rules.recipes_stay_distinct(before, after),

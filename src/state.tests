@@ -59,6 +59,24 @@ test "only the master renames anyone, or names someone else" {
   expect broken_in(named, 5, "ann", :farmer, db => db.names.remove("ann")) == rule
 }
 
+test "an account isn't given a name that reads like another's" {
+  rule = "an account isn't given a name that reads like another's"
+  var named = cellar()
+  named.names.put("ann", "Ann")
+  named.names.put("max", "Max")
+  expect broken_in(named, 5, "max", :master, db => db.names.put("ann", "ANN")) is none
+  expect broken_in(named, 5, "max", :master, db => db.names.put(each("bo", "max"), "A\u{ad}NN"))
+    == rule
+
+  // Only the change that ADMIN_EMAIL makes is let off.
+  named.names.put("admin", "Cellar master")
+  expect broken_in(named, 5, "bo", :master, db => db.names.put("bo", "Cellar master")) is none
+  expect broken_in(named, 5, "bo", :master, db => db.names.put("bo", "Ann")) == rule
+  for id in ["bo", "max"] {
+    expect broken_in(named, 5, "max", :master, db => db.names.put(id, "Cellar master")) == rule
+  }
+}
+
 test "only the master writes recipes" {
   id = each("tomme", "new")
   renamed = Listing { recipe: Recipe { ..tomme, name: "Brie" }, is_offered: true }
@@ -69,7 +87,11 @@ test "only the master writes recipes" {
 
 test "a recipe is never deleted, or given another's name" {
   (rule, id) = ("a recipe is never deleted, or given another's name", each("retired", "new"))
-  namesake = Listing { recipe: Recipe { ..tomme, name: " TOMME" }, is_offered: true }
+  namesake = Listing {
+    recipe: Recipe { ..tomme, name: each(" TOMME", "Tom\u{200b}me") },
+    is_offered: true,
+  }
+
   expect broken_by_master(db => db.recipes.put(id, namesake)) == rule
   expect broken_by_master(db => db.recipes.remove("retired")) == rule
 }

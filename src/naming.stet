@@ -1,0 +1,14 @@
+// When two names count as the same, for accounts and for recipes.
+import unicode
+
+// The soft hyphen, and the spaces and joiners that have no width.
+const unseen: [Str] = ["\u{ad}", "\u{200b}", "\u{200c}", "\u{200d}", "\u{2060}", "\u{feff}"]
+
+// Accents count. Case doesn't, and nor does the kind or the amount of space between words.
+pub fn read_alike(one: Str, other: Str) -> Bool { reading(one) == reading(other) }
+
+fn reading(name: Str) -> Text {
+  var seen = Text(name)
+  for mark in unseen { seen = seen.replace(mark, "") }
+  unicode.name_key(unicode.words(seen).join(" "))
+}
