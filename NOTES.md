@@ -3,8 +3,6 @@
 ## Open questions
 - **Should a recipe be refused if its care never comes due?** One that's washed every 7 days, with 5
   days of drying and 6 of ripening, is accepted and reads as washed, but never is.
-- **Should two farms be able to have one name?** They can, and the work lists then can't tell their
-  wheels apart.
 
 ## Rules that must always hold
 Booking
@@ -31,6 +29,8 @@ People
 10. The cellar master can do all that a hand can. Only the master sets the shelves and minutes,
     writes recipes, books or cancels for a farm, and manages accounts.
 11. An invitation never changes the name or the role of an account that's already there.
+12. No invitation or rename leaves an account with a name that reads like another's, even when two
+    masters act at once. That's whatever the other's role, and even if it's invited or disabled.
 
 ## Other rules
 - People join only by the master's invitation.
@@ -64,9 +64,14 @@ People
 - An invitation can't be withdrawn once the farm has a batch. Disabling an account leaves its
   batches booked, and the master can't book more for it.
 - Only the master can rename an account.
+- Names read alike if they're the same apart from case, white space at either end, and whether an
+  accented letter was typed as one character or two. U+00AD, U+200B to U+200D, U+2060 and U+FEFF are
+  dropped first, and each run of white space, no-break spaces included, is taken as one space.
+- Only a new or changed name is checked, so accounts and recipes that already have twins still work.
+- ADMIN_EMAIL always names the master that it adds "Cellar master", even if an account has that name.
 - Mail is only for invitations and passwords. A farm isn't mailed if the master cancels its batch.
-- A recipe is retired, never deleted, and no two have the same name. A farmer whose recipe is edited
-  while they're booking is asked to read it again.
+- A recipe is retired, never deleted, and isn't given a name that reads like another's. A farmer
+  whose recipe is edited while they're booking is asked to read it again.
 - Only the master sees a retired recipe, and editing one leaves it retired.
 - A special day's minutes replace those of the usual week. One that has passed can't be set or
   removed.

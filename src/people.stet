@@ -4,13 +4,13 @@
 // Nothing here sets a password or an address, since whoever can do that can sign in as anyone, and
 // read what's private to them. People choose their own passwords, by a link that's mailed to them.
 import calls { Edit }
-import unicode
 import server/backend { After, Staff, Tx }
 import server/members { Member }
 import server/password_reset
 import ./access
 import ./account { UserName }
 import ./account_mail
+import ./naming
 import ./roles
 import ./roles { Role }
 import ./state { database, State }
@@ -78,6 +78,7 @@ Invitation is backend.Change {
     member = password_reset.invite(edit tx, @email, members.as_staff(staff), database)
     if db.names.has(member.id) { return }  // They only needed a new link.
 
+    check_name_is_free(db, member.id, @name)
     members.set_role(edit tx, member.id, @role.rank(), members.as_staff(staff), database)
     db.names.insert(member.id, @name)
   }
@@ -87,7 +88,7 @@ Invitation is backend.Change {
 fn Invitation.check_is_repeat(self, db: State, holder: Member) {
   (name, role) = (account.name_of(db, holder.id), roles.with_rank(holder.role))
   is_awaited = holder.invited and not holder.disabled
-  if is_awaited and role == @role and unicode.name_key(name) == unicode.name_key(@name) { return }
+  if is_awaited and role == @role and naming.read_alike(name, @name) { return }
 
   fail calls.invalid(
     "That address already belongs to {name}, who is a {role.title.lower_ascii()}.",
@@ -115,9 +116,17 @@ export mutation rename(staff: Staff, edit db: State, id: Text, change: Edit<User
   claim if succeeds { staff.role >= Role.master.rank() }
 
   access.check_master(staff.role)
-  name = change.over(db.names.get(id) else fail calls.not_found("There's no such account."))
+  saved = db.names.get(id) else fail calls.not_found("There's no such account.")
+  name = change.over(saved)
+  if name != saved { check_name_is_free(db, id, name) }
   db.names.put(id, name)
   name
+}
+
+fn check_name_is_free(db: State, id: Str, name: Str) {
+  if not account.is_name_free(db, id, name) {
+    fail calls.invalid("There's already an account with that name.", field: "name")
+  }
 }
 
 export mutation set_role(staff: Staff, edit _db: State, edit tx: Tx, id: Text, role: Role) {

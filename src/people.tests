@@ -141,7 +141,12 @@ test "inviting an address again as the same farm only sends a new link" with sce
   play(() => {
     master = signed_in("admin")
     _ = invite_lac(master, "Ferme du Lac")
-    anonymous().send(Server.reset.set_password(invite_lac(master, "ferme du lac"), "a-password"))
+    anonymous().send(
+      Server.reset.set_password(
+        invite_lac(master, each("ferme du lac", "Ferme\u{a0} du L\u{200b}ac")),
+        "a-password",
+      )
+    )
     expect signed_in("lac").send(Server.account.me()).role is :farmer
     listed = master.send(Server.people.list()).filter(it => it.email == "lac@example.com")
     expect listed.map(it => Text(it.name)) == ["Ferme du Lac"]

@@ -38,7 +38,7 @@ export mutation add(staff: Staff, edit db: State, edit tx: Tx, recipe: Recipe) -
 export mutation update(staff: Staff, edit db: State, id: Text, change: Edit<Recipe>) -> Recipe {
   listing = access.listing_to_edit(db, staff.role, id)
   recipe = change.over(listing.recipe)
-  check_name_is_free(db, id, recipe.name)
+  if recipe.name != listing.recipe.name { check_name_is_free(db, id, recipe.name) }
   db.recipes.put(id, Listing { ..listing, recipe })
   recipe
 }
@@ -64,9 +64,7 @@ pub fn is_name_free(db: State, id: Str, name: Str) -> Bool {
   }
 
   for row in db.recipes.all() {
-    if row.key() != id and unicode.name_key(row.value().recipe.name) == unicode.name_key(name) {
-      return false
-    }
+    if row.key() != id and naming.read_alike(row.value().recipe.name, name) { return false }
   }
 
   true
