@@ -5,12 +5,14 @@
 // - "Brique", with 5 days of drying and 6 of ripening, turned daily and washed every 7 days in both
 // - ten wheels of that from ann@, which arrive on 1 March
 import calls { Edit }
+import test_tabs { css }
 import server/scenarios { TestClient, anonymous, checkpoint }
 import ../share/aging { Recipe }
 import ./account { mailed_code, signed_in }
 import ./main { play_on }
 import ./people { id_of }
-import ./recipes { Entry }
+import ./batches
+import ./recipes { Entry, errors_beside, washing_days }
 import ./reset
 import ./samples { request }
 
@@ -59,5 +61,43 @@ test "recipes whose names read alike can still be edited" {
     entry = entry_named(master, each("Tomme", "Tom\u{200b}me"))
     edited = Recipe { ..entry.recipe, description: "A brown rind." }
     expect master.send(Server.recipes.update(entry.id, Edit.of(entry.recipe, edited))) == edited
+  })
+}
+
+test "a recipe whose washing never comes due isn't described as washed, and nor is its batch"
+    with test_tabs {
+  play_on_earlier_data(master => {
+    (ann, id) = (signed_in("ann"), entry_named(master, "Brique").id)
+    described: List<Text> = ["Turned daily", "Turned daily", "2 shelf places, 30 s to turn"]
+    expect ann.open_tab("/recipes").texts(css(".card:first-child .method dd")) == described
+    expect ann.open_tab("/book?recipe={id}").texts(css(".method dd")) == described
+
+    tab = ann.open_tab("/batches")
+    tab.click("Brique #1")
+    expect tab.texts(css(".method dd")) == described
+    expect tab.texts(css(".stay-dates dd")) == ["1 Mar 2027", "6 Mar 2027", "12 Mar 2027"]
+    expect washing_days(master).is_empty()
+  })
+}
+
+test "such a recipe can be retired and offered again, but not edited until it's put right"
+    with test_tabs {
+  play_on_earlier_data(master => {
+    accepted = master.send(Server.batches.list())
+    tab = master.open_tab("/recipes")
+    tab.click("Retire Brique")
+    tab.click("Offer Brique")
+    tab.click("Edit Brique")
+    tab.type("Description", "An orange rind.")
+    for (room, days) in [("drying", 5), ("ripening", 6)] {
+      tab.click("Save recipe")
+      expect errors_beside(tab, "Wash every … days of {room}")
+        == ["This would never come due in {days} days in the {room} room."]
+      tab.type("Wash every … days of {room}", "{days}")
+    }
+
+    tab.click("Save recipe")
+    expect entry_named(signed_in("amy"), "Brique").recipe.description == "An orange rind."
+    expect master.send(Server.batches.list()) == accepted and washing_days(master).is_empty()
   })
 }

@@ -1,9 +1,11 @@
 import test_tabs { BrowserTab, css }
-import server/scenarios
+import server/scenarios { TestClient }
+import ../share/aging { Method, Stage }
 import ./account { joined, signed_in }
 import ./main { play }
 import ./people { invited }
-import ./samples { tomme }
+import ./samples { march, open_cellar, request, roomy, tomme }
+import ./work
 
 with scenarios
 
@@ -131,5 +133,67 @@ test "neither a farmer nor a hand can write recipes" {
         and e.kind is :forbidden
       expect client.send(Server.recipes.set_offered(id, false)) fails e and e.kind is :forbidden
     }
+  })
+}
+
+// ## Care that would never come due
+
+// The messages that are shown beside one of the editor's intervals.
+pub fn errors_beside(tab: BrowserTab, label: Str) -> List<Text> {
+  tab.texts(css("div:has(> label > [aria-label='{label}']) .field-error"))
+}
+
+test "washing that wouldn't come due is refused beside its field, in a new recipe or an edit"
+    with test_tabs {
+  play(() => {
+    (master, washing) = (open_cellar(roomy).0, "Wash every … days of ripening")
+    tab = master.open_tab("/recipes/new")
+    tab.type("Name", "Brique")
+    tab.type("Days of drying", "5")
+    tab.type("Turn every … days of drying", "1")
+    tab.type("Days of ripening", "6")
+    tab.type("Turn every … days of ripening", "1")
+    tab.type(washing, "7")
+    tab.click("Save recipe")
+    expect errors_beside(tab, washing)
+      == ["This would never come due in 6 days in the ripening room."]
+    expect master.send(Server.recipes.list()).size == 1
+
+    tab.type(washing, "6")
+    tab.click("Save recipe")
+    _ = joined("ann").send(request(master.send(Server.recipes.list())[0], 10, 1))
+    expect washing_days(master) == [11]
+
+    tab.click("Edit Brique")
+    tab.type("Days of ripening", "5")
+    tab.click("Save recipe")
+    expect errors_beside(tab, washing)
+      == ["This would never come due in 5 days in the ripening room."]
+    tab.type("Days of ripening", "6")
+    tab.type("Days of drying", "0")
+    tab.click("Save recipe")
+    expect master.send(Server.recipes.list())[0].recipe.method.drying
+      == Stage { days: 0, turn_every: 1, wash_every: none }
+  })
+}
+
+// The days of March whose work lists have any washing.
+pub fn washing_days(staff: TestClient) -> List<Int> {
+  List
+    .filled_by(31, i => i + 1)
+    .filter(day => staff.send(Server.work.list(march(day))).jobs.any(it => it.id.chore is :wash))
+}
+
+test "each of a recipe's four intervals is held to its own room's days" with test_tabs {
+  play(() => {
+    tab = signed_in("admin").open_tab("/recipes/new")
+    tab.type("Name", "Brique")
+    tab.type("Days of drying", "1")
+    tab.type("Days of ripening", "9")
+    (room, too_long, stay) = each(("drying", "2", "1 day"), ("ripening", "10", "9 days"))
+    label = "{each("Turn", "Wash")} every … days of {room}"
+    tab.type(label, too_long)
+    tab.click("Save recipe")
+    expect errors_beside(tab, label) == ["This would never come due in {stay} in the {room} room."]
   })
 }
