@@ -29,6 +29,10 @@ pub data Method {
 
 pub data Recipe { name: RecipeName, description: Note, method: Method }
 
+// Care that's given every 7 days is first due on the 7th day in the room. A `where` can't ask for
+// that, since recipes and batches were saved without it.
+pub fn Stage.comes_due(self, interval: Interval?) -> Bool { interval is some(n) and n <= @days }
+
 pub fn Method.days(self) -> Int { @drying.days + @ripening.days }
 
 pub fn Method.stage(self, room: Room) -> Stage {

@@ -137,6 +137,21 @@ pub proof fn care_follows_the_recipe(stay: Stay, day: Day) {
     == (is_in and stage.wash_every is some(n) and day_in_room % n == 0)
 }
 
+// Care that's said to come due in a room is a job there on some day, and no other care is.
+pub proof fn due_care_is_given(stay: Stay, room: Room, chore: Chore) {
+  require stay.canceled_from is none and chore.is_care()
+
+  spec stage = stay.recipe.method.stage(room)
+  spec interval = if chore is :turn { stage.turn_every } else { stage.wash_every }
+  claim stage.comes_due(interval)
+    == any day: Day { stay.room_on(day) == room and stay.has_chore(day, chore) }
+
+  if interval is some(n) and n <= stage.days {
+    spec first_due = n - 1 + if room is :drying { stay.arrival } else { stay.ripens_from() }
+    prove stay.room_on(first_due) == room and stay.has_chore(first_due, chore)
+  }
+}
+
 // Wheels never come in, change rooms or leave without a job on that day's list to say so.
 pub proof fn every_move_is_a_chore(stay: Stay, day: time.DayNumber) {
   spec was = stay.room_on(day - 1)

@@ -1,6 +1,7 @@
 // The tests behind `State.rules`. Each compares the State before a change with the State after it,
 // and reads only what the change touched.
 import server/private_rows { Private }
+import ../share/aging { Stage }
 import ../share/days { Day }
 import ../share/stays { Chore, Stay }
 import ./account
@@ -49,6 +50,22 @@ pub fn recipes_stay_distinct(before: State, after: State) -> Bool {
     old_listing?.recipe.name == listing.recipe.name
       or recipes.is_name_free(after, id, listing.recipe.name)
   })
+}
+
+// One that was saved before this rule can still be retired and offered.
+pub fn written_care_comes_due(before: State, after: State) -> Bool {
+  after.recipes.all_changes(before.recipes, (_, old_listing, new_listing) => {
+    listing = new_listing else return true
+    method = listing.recipe.method
+    old_listing?.recipe == listing.recipe
+      or (gives_its_care(method.drying) and gives_its_care(method.ripening))
+  })
+}
+
+fn gives_its_care(stage: Stage) -> Bool {
+  is_turned = stage.turn_every is none or stage.comes_due(stage.turn_every)
+  is_washed = stage.wash_every is none or stage.comes_due(stage.wash_every)
+  stage.days == 0 or (is_turned and is_washed)
 }
 
 pub fn new_batches_are_sound(before: State, after: State, today: Day) -> Bool {

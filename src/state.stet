@@ -120,6 +120,12 @@ pub State is saved_state.Stored {
     )
     proved require recipes_are_distinct
 
+    care_is_given = tx.keeps_rule(
+      "a new or edited recipe has no care that never comes due",
+      rules.written_care_comes_due(before, after),
+    )
+    proved require care_is_given
+
     booked_as_offered = tx.keeps_rule(
       "a new batch has a recipe as it's offered, and a date that hasn't passed",
       rules.new_batches_are_sound(before, after, today),

@@ -1,5 +1,6 @@
 // These tests break each rule in `State.rules` on purpose. The mutations never do, so nothing else
 // would notice if a rule were weakened or removed.
+import ../share/aging { Method, Stage }
 import ./ledger
 import ./samples { march, roomy, tomme }
 
@@ -94,6 +95,27 @@ test "a recipe is never deleted, or given another's name" {
 
   expect broken_by_master(db => db.recipes.put(id, namesake)) == rule
   expect broken_by_master(db => db.recipes.remove("retired")) == rule
+}
+
+test "a new or edited recipe has no care that never comes due" {
+  rule = "a new or edited recipe has no care that never comes due"
+  stage = each(
+    Stage { days: 6, turn_every: 7, wash_every: 6 },
+    Stage { days: 6, turn_every: none, wash_every: 7 },
+  )
+  method =
+    each(Method { ..tomme.method, drying: stage }, Method { ..tomme.method, ripening: stage })
+  brie = Listing { recipe: Recipe { ..tomme, name: "Brie", method }, is_offered: true }
+  for id in ["tomme", "new"] {
+    expect broken_by_master(db => db.recipes.put(id, brie)) == rule
+  }
+
+  var earlier = cellar()
+  earlier.recipes.put("brie", brie)
+  var changed = Listing { ..brie, is_offered: false }
+  expect broken_in(earlier, 5, "max", :master, db => db.recipes.put("brie", changed)) is none
+  changed.recipe.description = "A white rind."
+  expect broken_in(earlier, 5, "max", :master, db => db.recipes.put("brie", changed)) == rule
 }
 
 test "only the master sets the capacity" {
