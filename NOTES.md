@@ -1,8 +1,7 @@
 # Notes
 
 ## Open questions
-- **Should a recipe be refused if its care never comes due?** One that's washed every 7 days, with 5
-  days of drying and 6 of ripening, is accepted and reads as washed, but never is.
+None.
 
 ## Rules that must always hold
 Booking
@@ -41,6 +40,11 @@ People
   hold no shelf.
 - "Every 3 days" means on the 3rd, 6th and 9th day in that room, and so on. The count starts again
   in the ripening room.
+- A new or edited recipe is refused if a room's turning or washing interval is longer than its days
+  there, with a message beside that field. A room with 0 days isn't checked. A saved recipe that has
+  such an interval can still be booked, retired and offered again.
+- Wherever a recipe or a batch is described, care that never comes due is left out. So are a wheel's
+  seconds to turn or to wash, if that's never done in either room.
 - A batch's turning and its washing are each rounded up to whole minutes. Receiving, moving and
   handing over take no minutes.
 - An arrival can be from today to 365 days ahead.

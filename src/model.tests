@@ -107,11 +107,8 @@ fn take_step(edit model: Model, cast: Cast, step: Step) {
     :book(farm, extra_wheels, days_ahead) => book(edit model, cast, farm, extra_wheels, days_ahead)
     :cancel(by, batch) => if batch < model.plans.size { cancel(edit model, cast, by, batch) }
     :tick(batch) => if batch < model.plans.size { tick(edit model, cast, batch) }
-    :edit_recipe(drying_days, extra_ripening_days) => {
-      edited = recipe_of(drying_days, extra_ripening_days)
-      model.recipe =
-        cast.master.send(Server.recipes.update(cast.recipe_id, Edit.of(model.recipe, edited)))
-    }
+    :edit_recipe(drying_days, extra_ripening_days) =>
+      edit_recipe(edit model, cast, recipe_of(drying_days, extra_ripening_days))
     :set_shelves(drying, ripening) => {
       changed = Model { ..model, shelves: (2 * drying, 2 * ripening) }
       expect (set_capacity(cast.master, capacity_of(changed)) succeeds) == changed.has_room()
@@ -138,6 +135,18 @@ fn take_step(edit model: Model, cast: Cast, step: Step) {
 
 fn capacity_of(model: Model) -> Capacity {
   Capacity { drying: model.shelves.0, ripening: model.shelves.1, week: List.filled(7, 8) }
+}
+
+// One day of ripening has no 2nd day to wash on, so that's refused until the washing is cleared.
+fn edit_recipe(edit model: Model, cast: Cast, take edited: Recipe) {
+  if edited.method.ripening.days < 2 {
+    saving = Server.recipes.update(cast.recipe_id, Edit.of(model.recipe, edited))
+    expect cast.master.send(saving) fails e and e.field == "method.ripening.wash_every"
+    edited.method.ripening.wash_every = none
+  }
+
+  model.recipe =
+    cast.master.send(Server.recipes.update(cast.recipe_id, Edit.of(model.recipe, edited)))
 }
 
 fn book(edit model: Model, cast: Cast, farm: Farm, extra_wheels: Few, days_ahead: Few) {

@@ -1,4 +1,4 @@
-// A recipe's method, in words.
+// A recipe's method, in words. They leave out any care that never comes due.
 import ../../share/aging { Method, Room, Stage }
 
 pub view MethodSummary(method: Method) {
@@ -12,21 +12,28 @@ pub view MethodSummary(method: Method) {
     }
     <div>
       <dt>"Each wheel"</dt>
-      <dd>
-        "{method.places.with_noun("shelf place", "shelf places")}, "
-        "{method.turn_seconds} s to turn, {method.wash_seconds} s to wash"
-      </dd>
+      <dd>{wheel_text(method)}</dd>
     </div>
   </dl>
 }
 
 fn care_text(stage: Stage) -> Text {
-  match (stage.turn_every, stage.wash_every) {
+  turn_every = if stage.comes_due(stage.turn_every) { stage.turn_every } else { none }
+  wash_every = if stage.comes_due(stage.wash_every) { stage.wash_every } else { none }
+  match (turn_every, wash_every) {
     (some(turn), some(wash)) => "Turned {how_often(turn)}, washed {how_often(wash)}"
     (some(turn), none) => "Turned {how_often(turn)}"
     (none, some(wash)) => "Washed {how_often(wash)}"
     (none, none) => "Left to rest"
   }
+}
+
+fn wheel_text(method: Method) -> Text {
+  stages = [method.drying, method.ripening]
+  var text = method.places.with_noun("shelf place", "shelf places")
+  if stages.any(it => it.comes_due(it.turn_every)) { text.add(", {method.turn_seconds} s to turn") }
+  if stages.any(it => it.comes_due(it.wash_every)) { text.add(", {method.wash_seconds} s to wash") }
+  text
 }
 
 fn how_often(interval: Int) -> Text {

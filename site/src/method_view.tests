@@ -15,3 +15,9 @@ test "a room is described with just the care that its work lists have" (
   expect words.contains("turned") == is_given(method, room, :turn)
   expect words.contains("washed") == is_given(method, room, :wash)
 }
+
+test "a wheel's seconds are given just for the care that it gets" (method: Method) {
+  words = wheel_text(method)
+  expect words.contains("to turn") == Room.all.any(room => is_given(method, room, :turn))
+  expect words.contains("to wash") == Room.all.any(room => is_given(method, room, :wash))
+}
