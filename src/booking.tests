@@ -172,6 +172,18 @@ test "a farmer can book for every open date in one day, and can't add batches wi
   })
 }
 
+test "a farmer has all 400 batches again on the next day, and no more" {
+  set_time_limit(120s)
+  play(() => {
+    ((_, entry), ann) = (open_cellar(roomy), joined("ann"))
+    for today in [1, 2] {
+      for n in 0..400 { _ = ann.send(request(entry, 1, today + n % 100)) }
+      expect ann.send(request(entry, 1, 200)) fails e and e.message.contains("400 batches a day")
+      wait(24h)
+    }
+  })
+}
+
 // ## Through the page
 
 fn fill_in(tab: BrowserTab, wheels: Int, day_of_march: Int) {
