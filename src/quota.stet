@@ -11,6 +11,19 @@ pub fn used(db: State, user_id: Str, today: Day) -> Int {
 }
 
 pub fn count_new_batches(before: State, edit after: State, user_id: Str, today: Day) {
+  // New batches count against today and no other day, and against nobody else.
+  spec new_batches = (old after).batches.size() - before.batches.size()
+  claim if new_batches > 0 {
+    every day: Day {
+      used(after, user_id, day)
+        == if day == today { used(before, user_id, today) + new_batches } else { 0 }
+    }
+  } else {
+    identical(after.tallies, (old after).tallies)
+  }
+
+  claim after.tallies.differs_only_at((old after).tallies, user_id)
+
   added = after.batches.size() - before.batches.size()
   if added > 0 {
     after.tallies.put(user_id, Tally { day: today, batches: used(before, user_id, today) + added })
