@@ -40,6 +40,32 @@ test "a farmer sees their own batches, and where each has got to" with test_tabs
   })
 }
 
+// Dates that are spread out under the bar are read as marks on it, and its rooms are to scale.
+test "a stay's dates are a list, so that none seems to mark a place on its bar" with test_tabs {
+  play(() => {
+    ((master, entry), ann) = (open_cellar(roomy), joined("ann"))
+    var long = copy tomme
+    long.method.drying.days = 2
+    long.method.ripening.days = 100
+    _ = master.send(Server.recipes.update(entry.id, Edit.of(tomme, long)))
+    id = ann.send(request(Entry { ..entry, recipe: long }, 10, 1))
+
+    tab = ann.open_tab("/")
+    tab.resize(each(390, 1_280), 800)
+    for address in ["/batches", "/batches/{id}", "/book?recipe={entry.id}"] {
+      tab.visit(address)
+      if address.starts_with("/book") {
+        tab.type("Wheels", "10")
+        tab.type("Arrival", "2027-03-01")
+      }
+
+      expect tab.texts(css(".stay-dates dd")) == ["1 Mar 2027", "3 Mar 2027", "11 Jun 2027"]
+      dates = tab.bounding_boxes(css(".stay-dates dd"))
+      expect dates.all(it => it.x == dates[0].x) and dates[0].y < dates[1].y < dates[2].y
+    }
+  })
+}
+
 test "staff see every farm's batches, and another farmer can't tell that one exists"
     with test_tabs {
   play(() => {
