@@ -75,9 +75,10 @@ legend .swatch { margin-inline-end: .5rem }
 .stay-bar { display: flex; gap: 3px; height: .625rem }
 .stay-bar > span { flex-basis: 0; min-width: .625rem; border-radius: 1rem; overflow: hidden; background: color-mix(in srgb, var(--tone) 30%, transparent) }
 .stay-bar > span > span { display: block; height: 100%; background: var(--tone) }
-.stay-dates { display: flex; justify-content: space-between; gap: .75rem; margin: 0 }
-.stay-dates > :last-child { text-align: end }
+.stay-dates { display: grid; grid-template-columns: max-content max-content; gap: .125rem .75rem; margin: 0 }
+.stay-dates > div { display: grid; grid-template-columns: subgrid; grid-column: span 2; align-items: baseline }
 .stay-dates .swatch { margin-inline-end: .35em }
+.stay-dates > :last-child .swatch { box-shadow: inset 0 0 0 1px currentColor }
 .stay-dates dt { font-size: .8rem; color: var(--muted-foreground) }
 .stay-dates dd { margin: 0; font-weight: 500 }
 .batch-columns { --column-width: 18rem }

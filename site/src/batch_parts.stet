@@ -19,7 +19,8 @@ pub view ChoreIcon(chore: Chore) {
   }
 }
 
-// The stay as a bar, to scale, with its dates below. The days that have passed are filled in.
+// The stay as a bar, to scale, in which the days that have passed are filled in. Its dates are listed
+// one below another, since side by side they'd seem to mark places on it.
 pub view StayBar(stay: Stay, today: Day) {
   live method = stay.recipe.method
   live reached = min(today, stay.end())
@@ -42,7 +43,7 @@ pub view StayBar(stay: Stay, today: Day) {
           <dt><span class="swatch"></span>"Ripening"</dt><dd>{days.medium(stay.ripens_from())}</dd>
         </div>
       }
-      <div><dt>"Ready"</dt><dd>{days.medium(stay.ready())}</dd></div>
+      <div><dt><span class="swatch"></span>"Ready"</dt><dd>{days.medium(stay.ready())}</dd></div>
     </dl>
   </div>
 }
