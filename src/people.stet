@@ -78,7 +78,7 @@ Invitation is backend.Change {
     member = password_reset.invite(edit tx, @email, members.as_staff(staff), database)
     if db.names.has(member.id) { return }  // They only needed a new link.
 
-    check_name_is_free(db, member.id, @name)
+    check_name_is_free(db, member.id, @name, field: "name")
     members.set_role(edit tx, member.id, @role.rank(), members.as_staff(staff), database)
     db.names.insert(member.id, @name)
   }
@@ -123,9 +123,9 @@ export mutation rename(staff: Staff, edit db: State, id: Text, change: Edit<User
   name
 }
 
-fn check_name_is_free(db: State, id: Str, name: Str) {
+fn check_name_is_free(db: State, id: Str, name: Str, field: Str? = none) {
   if not account.is_name_free(db, id, name) {
-    fail calls.invalid("There's already an account with that name.", field: "name")
+    fail calls.invalid("There's already an account with that name.", field: field)
   }
 }
 

@@ -207,7 +207,8 @@ test "no invitation or rename takes a name that reads like another's, even a dis
   })
 }
 
-test "both forms say that a name is taken beside that name" with scenarios, test_tabs {
+test "the forms for inviting and for renaming both say that a name is taken"
+    with scenarios, test_tabs {
   play(() => {
     master = signed_in("admin")
     _ = invite_lac(master, "Ferme du Lac")
@@ -223,7 +224,7 @@ test "both forms say that a name is taken beside that name" with scenarios, test
     office.click("Rename")
     office.type("New name", "ferme du lac")
     office.click("Save")
-    expect office.has_text(css("form"), name_is_taken)
+    expect office.texts(css("form .form-error")) == [name_is_taken]
   })
 }
 
