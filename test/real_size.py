@@ -1,5 +1,5 @@
 #!/usr/bin/env python3
-"""Runs the built server with the longest recipe, a crowd that books at once, and years of batches."""
+"""Runs the built server with the longest recipe, a crowd that books at once, years of batches and many names."""
 import datetime
 import http.cookiejar
 import json
@@ -101,6 +101,21 @@ def fill_the_cellar():
     return first
 
 
+def take_many_names():
+    """Each new name is compared with every other, so these are as long and as odd as names can be."""
+    def name(number, length):
+        return f"{number:04}" + ("É\u200b\u00a0" * length)[: length - 4]
+
+    def invite(number, address):
+        return post("people/invite", name=name(number, 100), email=f"{address}@example.com", role="hand")[0]
+
+    assert timed("300 invitations", lambda: [invite(n, f"hand{n}") for n in range(300)]) == [200] * 300
+    with ThreadPoolExecutor(16) as crowd:
+        statuses = timed("16 of one name", lambda: list(crowd.map(lambda n: invite(300, f"twin{n}"), range(16))))
+    assert sorted(statuses) == [200] + [400] * 15, statuses
+    timed("300 recipes", lambda: [add_recipe(name(n, 60), 730) for n in range(300)])
+
+
 def check_the_cellar(first):
     assert len(timed("all batches", lambda: call("batches/list"))["batches"]) == 1010
     timed("a month", lambda: call("planning/month", date=date_of(first + 150)))
@@ -115,6 +130,7 @@ def main():
     server = start()
     try:
         first = fill_the_cellar()
+        take_many_names()
         server.kill()
         server.wait()
         server = timed("a restart", start)
