@@ -24,14 +24,17 @@ Open http://127.0.0.1:8081 and sign in with those, as the cellar master. A check
 - The form gives the most wheels that fit on a date, from which a farmer can work out the dates and sizes of others' bookings. With only two farms, that also shows whose they are.
 - One farm can book the whole cellar for a year ahead, and cancel on the arrival day. Its only limit is 400 batches a day.
 - The staff's Batches screen loads every batch that was ever booked, canceled ones too, so it gets slower over the years. A farm that books its 400 adds about 1.3 MB a day to it, until the master disables that account.
+- A name is refused if it differs from another only in case, in white space or in the six unseen characters that NOTES.md lists. Other look-alikes aren't caught, such as a Cyrillic "а" for a Latin "a", a curly apostrophe for a straight one, or any other unseen character. Twins that are already saved stay until the master renames one.
 
 ## What's proved
 For every change that the server can make, including those that are added later:
 - No booking takes any day over its shelf places or its minutes, and no cut in the capacity leaves today or a later day over them. What's booked on a day is exactly the sum of what the batches need on it.
 - A new batch has its recipe as it's offered at that moment, and a date that hasn't passed. After that it can only be canceled, once, from today or later. So no edit of a recipe changes it.
 - A cancellation leaves the earlier days as they were, and today too if any of today's work on that batch is ticked. Only the master cancels after the arrival day, or after a tick.
-- Only the master changes recipes or the capacity, or books or cancels for someone else. No recipe is deleted, or given a name that another has.
-- Only the master renames anyone, or adds batches that would take their tally for the day over 400. Keeping that tally is only tested.
+- Only the master changes recipes or the capacity, or books or cancels for someone else. No recipe is deleted.
+- No account or recipe is given a name that reads like another's, except that a new account may start as "Cellar master" in a change of its own, as ADMIN_EMAIL's does. Which names read alike is only tested.
+- A new or edited recipe has no turning or washing that never comes due, in a room where it has any days.
+- Only the master renames anyone, or adds batches that would take their tally for the day over 400. The function that keeps the tally adds just the new batches to today's, and starts afresh each day. That it runs on every change is only tested.
 - Only staff tick off work, and only a job that the batch has on a day that has come.
 
 For each call that the page makes:
@@ -42,10 +45,10 @@ For each call that the page makes:
 - **Phases.** A batch is listed as collected or canceled only if its handover is ticked, or it was canceled before it came.
 - **Work.** A day's list has every job that's due that day, and no other. Staff can tick or untick one on its day or any time later.
 - **Farmers see only their own batches.** A farmer's list has all of their own and no others, and only staff get a work list or the calendar. Other farms' batches and names make no difference to a farmer's replies or refusals, apart from the total room that they take on each day.
-- **Accounts.** Only the master lists, invites, renames, withdraws, disables or gives a role to anyone.
+- **Accounts.** Only the master lists, invites, renames, withdraws, disables or gives a role to anyone. An invitation never changes an account's name, and sets a role only for an account that has no name yet, which is a new one.
 
 For what those build on:
-- A batch needs a place for all of its wheels, in the right room, on each day of its recipe, and enough minutes for its care. Care that's given every 3 days is due on the 3rd, 6th and 9th day in that room. Every arrival, move and departure is a job.
+- A batch needs a place for all of its wheels, in the right room, on each day of its recipe, and enough minutes for its care. Care that's given every 3 days is due on the 3rd, 6th and 9th day in that room. Care comes due in a room exactly when its interval is no longer than the days there. Every arrival, move and departure is a job.
 - A day has its weekday's minutes, unless it's a special day.
 - Apart from the store's rules, just one function gives out a saved batch, and it does so only for that batch's farmer or for staff. Each batch's farm and leaving day are also in indexes that any query could read, so only a test would notice if a new one gave those away.
 
@@ -59,9 +62,12 @@ Each rule in `State.rules` is also checked before a change is saved, and a chang
 ## What's only tested
 - The date in Paris, the days of a month, and the words in which an offer or a refusal is put.
 - That a valid recipe, or a capacity that covers what's promised, is accepted and saved as it was typed. Who may read the settings and the retired recipes.
+- That an invitation or a rename with a free name is accepted, which repeated invitations are refused, and what mail is sent.
+- That a recipe's description leaves out care that never comes due.
+- That data from an earlier release still opens and works, with twin names and such a recipe in it. src/earlier.tests has that.
 - A job's wheels and minutes, the order of every list, the backlog, the rest of a batch's phase, and the calendar's figures.
 - That no route at all gives away other farms' batches, their number, or the work done on them. A farmer can tell how much room is left on each day, and so may work out what others have booked, but is never told by whom.
-- Changes that race: bookings against each other, against a cut in the shelves and against an edit of the recipe, and cancellations against ticks and each other. Each is tried in only 8 to 13 orders, and 32 bookings also race on the built server.
+- Changes that race: bookings against each other, against a cut in the shelves and against an edit of the recipe, and cancellations against ticks and each other. Each is tried in only 8 to 13 orders, and 32 bookings also race on the built server. So do 16 invitations with one name, and two masters race for a name in a scene.
 - Everything on the page, including screens that are out of date, lost replies and restarts.
 
 src/model.tests also compares the whole server with a plain model, over generated histories.
