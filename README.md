@@ -67,7 +67,7 @@ Each rule in `State.rules` is also checked before a change is saved, and a chang
 - That data from an earlier release still opens and works, with twin names and such a recipe in it. src/earlier.tests has that.
 - A job's wheels and minutes, the order of every list, the backlog, the rest of a batch's phase, and the calendar's figures.
 - That no route at all gives away other farms' batches, their number, or the work done on them. A farmer can tell how much room is left on each day, and so may work out what others have booked, but is never told by whom.
-- Changes that race: bookings against each other, against a cut in the shelves and against an edit of the recipe, and cancellations against ticks and each other. Each is tried in only 8 to 13 orders, and 32 bookings also race on the built server. So do 16 invitations with one name, and two masters race for a name in a scene.
+- Changes that race: bookings against each other, against a cut in the shelves and against an edit of the recipe, and cancellations against ticks and each other. Each is tried in only 8 to 14 orders, and 32 bookings also race on the built server. So do 16 invitations with one name, and two masters race for a name in a scene.
 - Everything on the page, including screens that are out of date, lost replies and restarts.
 
 src/model.tests also compares the whole server with a plain model, over generated histories.

@@ -19,8 +19,8 @@ pub view ChoreIcon(chore: Chore) {
   }
 }
 
-// The stay as a bar, to scale, in which the days that have passed are filled in. Its dates are listed
-// one below another, since side by side they'd seem to mark places on it.
+// The stay as a bar, to scale, in which the days that have passed are filled in. Its dates are
+// listed one below another, since side by side they'd seem to mark places on it.
 pub view StayBar(stay: Stay, today: Day) {
   live method = stay.recipe.method
   live reached = min(today, stay.end())
