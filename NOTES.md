@@ -1,7 +1,11 @@
 # Notes
 
 ## Open questions
-None.
+- Should a day that has passed say "Closed" by the usual week? The week may have changed since, and
+  earlier weeks aren't kept. So for now it says so only if it was a special day with 0 minutes.
+- A batch from before closed days were planned for can have its move on one. If it's canceled, and
+  its handover waits past that day, should the move go? For now it stays on the list, since the
+  shelves that the batch holds from then on are in the ripening room.
 
 ## Rules that must always hold
 Booking
@@ -18,7 +22,8 @@ Accepted batches
 6. A batch is accepted with its recipe as it is at that moment. Editing or retiring the recipe never
    changes the batch.
 7. An accepted batch is never edited or deleted. It can only be canceled, once, and that doesn't
-   change the days that have passed.
+   change the days that have passed. Opening or closing a day never changes its days, shelves or
+   work.
 
 People
 
@@ -30,6 +35,13 @@ People
 11. An invitation never changes the name or the role of an account that's already there.
 12. No invitation or rename leaves an account with a name that reads like another's, even when two
     masters act at once. That's whatever the other's role, and even if it's invited or disabled.
+
+Closed days
+
+13. No booking, cancellation or change of minutes puts a job on a closed day, even when a farmer
+    books just as the master closes it.
+14. Unless a batch is canceled, its wheels get at least their days in each room, and each turning
+    and washing on its day or within that room's leeway before it.
 
 ## Other rules
 - People join only by the master's invitation.
@@ -47,8 +59,28 @@ People
   seconds to turn or to wash, if that's never done in either room.
 - A batch's turning and its washing are each rounded up to whole minutes. Receiving, moving and
   handing over take no minutes.
+- A day is closed if it has 0 staff minutes, by the usual week or as a special day. The calendar and
+  the work list say "Closed". The booking form marks closed days apart from full ones, and gives
+  neither minutes nor reasons.
+- Each room of a recipe has a leeway of 0 to 14 days. A new recipe's form starts at 1, and a recipe
+  that was saved without one has 0.
+- A batch is planned once, by the days that are closed when it's accepted:
+  - It can't arrive on a closed day.
+  - Care that's due on a closed day is given on the last open day before it, and later care keeps
+    its dates. Turnings that land on one day are one job, with one turning's minutes, and so are
+    washings.
+  - A move or a handover that's due on a closed day waits for the next open day. The wheels keep
+    their shelves meanwhile, and no more care comes due. Ripening is counted from the real move.
+  - Care can't come earlier, and wheels can't leave a room later, by more than that room's leeway.
+- A batch that would arrive on a closed day, or need more leeway, is told that the cellar is closed,
+  before any lack of room. That names the arrival day, or else the day on which the first job that
+  can't be shifted is due.
+- Closing today or a later day is refused if any batch has a job on it, even one that's ticked or
+  takes no minutes. That names the first such day, and comes before any lack of shelves or minutes.
+- A batch from before closed days were planned for keeps its jobs on them. It doesn't block a change
+  that leaves such a day closed, but once the day is opened, it can't be closed again.
 - An arrival can be from today to 365 days ahead.
-- For a batch that doesn't fit, the form gives the most wheels that do on that date.
+- For a batch that only lacks room, the form gives the most wheels that fit on that date.
 - No farm has a share of the cellar. Room goes to whoever books it first.
 - A farmer can book up to 400 batches a day, counting any that they then cancel. The master has no
   such quota, and what they book for a farm doesn't count toward its own.
@@ -57,6 +89,9 @@ People
 - A cancellation frees the shelves and minutes from today, or from tomorrow if any of today's work on
   that batch is ticked. Wheels that are in the cellar are listed for handover on that day, and
   their batch shows as "Cut short", to the farm and to staff, until that handover is ticked.
+- If that handover would fall on a day that's closed when the batch is canceled, it waits for the
+  next open day, whatever the leeway, but never beyond the planned handover. The wheels keep their
+  shelves until then.
 - The staff's Batches screen loads every batch that was ever booked.
 - Work can be ticked on its day or any time later, never before, and any of the staff can untick it.
   If two tick the same job, the first keeps the credit. Today's list points to work from the last 7
