@@ -14,7 +14,7 @@ import ./people { id_of }
 import ./batches
 import ./recipes { Entry, errors_beside, washing_days }
 import ./reset
-import ./samples { request }
+import ./samples { booked_in_march, jobs_of, request }
 
 with scenarios
 
@@ -99,5 +99,33 @@ test "such a recipe can be retired and offered again, but not edited until it's 
     tab.click("Save recipe")
     expect entry_named(signed_in("amy"), "Brique").recipe.description == "An orange rind."
     expect master.send(Server.batches.list()) == accepted and washing_days(master).is_empty()
+  })
+}
+
+// ## From before closed days were planned for
+// The server of commit 2bc62d9 saved this in the same way. Its cellar is roomy, but has no minutes
+// on Sundays, and has:
+// - ten tommes from ann@, which arrive on 4 March, and are moved on Sunday the 7th
+// - ten wheels from bo@ that need no care, which arrive on Sunday the 21st and leave on the 28th
+
+const sundays_file: [u8] = embed "earlier_data/sundays.1"
+
+// `scene` is given the master, and the ids of those two batches.
+fn play_on_earlier_sundays(scene: fn(TestClient, Text, Text)) {
+  files: [(Str, [u8])] = [("data/state.0", first_file), ("data/state.1", sundays_file)]
+  play_on(files, () => {
+    master = signed_in("admin")
+    [anns, bos] = master.send(Server.batches.list()).batches else panic("two were booked")
+    scene(master, anns.id, bos.id)
+  })
+}
+
+const earlier_jobs = "receive 4, turn 4 5 6 8 10 12, move 7, wash 9 12, hand_over 13"
+
+test "an earlier batch keeps its jobs and its shelves, even on a day with no staff" {
+  play_on_earlier_sundays((master, anns, bos) => {
+    expect jobs_of(master, anns) == earlier_jobs
+    expect jobs_of(master, bos) == "receive 21, move 24, hand_over 28"
+    expect booked_in_march(master, :ripening) == [0, 0, 0, 0, 0, 0, 20, 20, 20, 20, 20, 20, 0, 0, 0]
   })
 }

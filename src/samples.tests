@@ -5,12 +5,14 @@ import server/scenarios { TestClient }
 import ../share/aging { Method, Recipe, Stage }
 import ../share/days
 import ../share/limits { Capacity }
+import ../share/loads { Resource }
 import ../share/stays { Chore, Wheels }
 import ./account { signed_in }
 import ./batches
 import ./booking
 import ./canceling
 import ./cellar
+import ./planning
 import ./recipes { Entry }
 import ./work { JobId }
 
@@ -73,4 +75,25 @@ pub fn canceling_of(reader: TestClient, batch_id: Text) -> ExportCall<()> {
 
 pub fn job(batch_id: Str, day_of_march: Int, chore: Chore) -> JobId {
   JobId { batch_id, day: days.of(march(day_of_march)), chore }
+}
+
+// The days of March on which a batch has each kind of job, as the work lists have them.
+pub fn jobs_of(staff: TestClient, batch_id: Str) -> Text {
+  jobs = List
+    .filled_by(31, i => i + 1)
+    .flat_map(day => staff.send(Server.work.list(march(day))).jobs)
+    .filter(it => it.id.batch_id == batch_id)
+
+  var kinds = List<Text>()
+  for chore in [Chore.receive, :turn, :move, :wash, :hand_over] {
+    dates = jobs.filter(it => it.id.chore == chore).map(it => Text("{days.to_date(it.id.day).day}"))
+    if not dates.is_empty() { kinds.push("{chore.name} {dates.join(" ")}") }
+  }
+
+  kinds.join(", ")
+}
+
+// What the calendar has booked on each of the first 15 days of March.
+pub fn booked_in_march(staff: TestClient, resource: Resource) -> List<Int> {
+  staff.send(Server.planning.month(march(1))).days[..15].map(it => it.usage[Int(resource)].booked)
 }
