@@ -7,6 +7,7 @@ pub type RecipeName = Text
 pub type Note = Text where it.char_count() <= 500, "Keep this to 500 characters."
 pub type Days = Int where 0 <= it <= 730, "Enter from 0 to 730 days."
 pub type Interval = Int where 1 <= it <= 365, "Enter from 1 to 365 days, or leave it blank."
+pub type Leeway = Int where 0 <= it <= 14, "Enter from 0 to 14 days."
 pub type Places = Int where 1 <= it <= 100, "Enter from 1 to 100 places."
 pub type Seconds = Int where 1 <= it <= 3_600, "Enter from 1 to 3,600 seconds."
 
@@ -15,8 +16,9 @@ pub table Room | title: Str {
   ripening     | "Ripening room"
 }
 
-// The time in one room. Care that has no interval is never given there.
-pub data Stage { days: Days, turn_every: Interval?, wash_every: Interval? }
+// The time in one room. Care that has no interval is never given there. To keep work off a closed
+// day, care can come up to `leeway` days early, and the wheels can leave up to that many late.
+pub data Stage { days: Days, turn_every: Interval?, wash_every: Interval?, leeway: Leeway = 0 }
 
 // The places and the seconds are for one wheel.
 pub data Method {

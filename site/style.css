@@ -57,6 +57,7 @@ fieldset[name=code] { display: contents }
 .method { display: grid; gap: .625rem }
 .method dt { font-size: inherit; font-weight: 600; color: var(--foreground) }
 .method dd { margin: 0; color: var(--muted-foreground) }
+.method .leeway { font-size: .875rem }
 .method > div { padding-inline-start: .75rem; border-inline-start: 3px solid var(--tone, var(--border)) }
 .editor { max-width: 46rem }
 .fields { display: grid; grid-template-columns: repeat(auto-fit, minmax(9rem, 1fr)); gap: 1rem; align-items: start }

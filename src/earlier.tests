@@ -68,7 +68,8 @@ test "a recipe whose washing never comes due isn't described as washed, and nor 
     with test_tabs {
   play_on_earlier_data(master => {
     (ann, id) = (signed_in("ann"), entry_named(master, "Brique").id)
-    described: List<Text> = ["Turned daily", "Turned daily", "2 shelf places, 30 s to turn"]
+    room: List<Text> = ["Turned daily", "No leeway around closed days"]
+    described = room + room + ["2 shelf places, 30 s to turn"]
     expect ann.open_tab("/recipes").texts(css(".card:first-child .method dd")) == described
     expect ann.open_tab("/book?recipe={id}").texts(css(".method dd")) == described
 

@@ -33,7 +33,9 @@ test "the master writes a recipe, and a farmer reads it" with test_tabs {
       == ["7 days in the drying room", "21 days in the ripening room", "Each wheel"]
     expect farm.texts(css(".method dd")) == [
       "Turned daily",
+      "Around closed days, care can come up to 1 day early, and the wheels can leave up to 1 day late",
       "Turned every 2 days, washed every 4 days",
+      "Around closed days, care can come up to 1 day early, and the wheels can leave up to 1 day late",
       "1 shelf place, 20 s to turn, 45 s to wash",
     ]
     expect not farm.is_visible("Edit Reblochon") and not farm.is_visible("New recipe")
@@ -173,7 +175,7 @@ test "washing that wouldn't come due is refused beside its field, in a new recip
     tab.type("Days of drying", "0")
     tab.click("Save recipe")
     expect master.send(Server.recipes.list())[0].recipe.method.drying
-      == Stage { days: 0, turn_every: 1, wash_every: none }
+      == Stage { days: 0, turn_every: 1, wash_every: none, leeway: 1 }
   })
 }
 
@@ -195,5 +197,33 @@ test "each of a recipe's four intervals is held to its own room's days" with tes
     tab.type(label, too_long)
     tab.click("Save recipe")
     expect errors_beside(tab, label) == ["This would never come due in {stay} in the {room} room."]
+  })
+}
+
+// ## Leeway
+
+test "a room's leeway starts at 1, and is refused beside its field unless it's from 0 to 14"
+    with test_tabs {
+  play(() => {
+    master = signed_in("admin")
+    tab = master.open_tab("/recipes/new")
+    type_reblochon(tab)
+    for room in ["drying", "ripening"] {
+      label = "Leeway in days of {room}"
+      expect tab.value(label) == "1"
+      for refused in ["15", "-1"] {
+        tab.type(label, refused)
+        tab.click("Save recipe")
+        expect errors_beside(tab, label) == ["Enter from 0 to 14 days."]
+      }
+
+      tab.type(label, if room == "drying" { "0" } else { "14" })
+    }
+
+    tab.click("Save recipe")
+    expect tab.texts(css(".leeway")) == [
+      "No leeway around closed days",
+      "Around closed days, care can come up to 14 days early, and the wheels can leave up to 14 days late",
+    ]
   })
 }

@@ -8,6 +8,7 @@ pub view MethodSummary(method: Method) {
       <div class="tone-{room.name}">
         <dt>"{stage.days.with_noun("day", "days")} in the {room.title.lower_ascii()}"</dt>
         <dd>{care_text(stage)}</dd>
+        <dd class="leeway">{leeway_text(stage)}</dd>
       </div>
     }
     <div>
@@ -26,6 +27,14 @@ fn care_text(stage: Stage) -> Text {
     (none, some(wash)) => "Washed {how_often(wash)}"
     (none, none) => "Left to rest"
   }
+}
+
+fn leeway_text(stage: Stage) -> Text {
+  if stage.leeway == 0 { return "No leeway around closed days" }
+  span = stage.leeway.with_noun("day", "days")
+  has_care = stage.comes_due(stage.turn_every) or stage.comes_due(stage.wash_every)
+  early = if has_care { "care can come up to {span} early, and " } else { "" }
+  "Around closed days, {early}the wheels can leave up to {span} late"
 }
 
 fn wheel_text(method: Method) -> Text {

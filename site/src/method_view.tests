@@ -21,3 +21,13 @@ test "a wheel's seconds are given just for the care that it gets" (method: Metho
   expect words.contains("to turn") == Room.all.any(room => is_given(method, room, :turn))
   expect words.contains("to wash") == Room.all.any(room => is_given(method, room, :wash))
 }
+
+test "a room's leeway is only said to bring care forward if there's some there" (
+  method: Method,
+  room: Room,
+) {
+  stage = method.stage(room)
+  has_care = is_given(method, room, :turn) or is_given(method, room, :wash)
+  expect leeway_text(stage).contains("early") == (stage.leeway > 0 and has_care)
+  expect leeway_text(stage).contains("late") == (stage.leeway > 0)
+}

@@ -8,6 +8,8 @@ import ./layout { Field, Shell }
 
 view NewRecipeScreen() at "/recipes/new" in Shell {
   var draft = Draft<Recipe>.blank().preset((edit new) => {
+    new.method.drying.leeway.set(1)
+    new.method.ripening.leeway.set(1)
     new.method.places.set(1)
     new.method.turn_seconds.set(20)
     new.method.wash_seconds.set(60)
@@ -91,6 +93,15 @@ view StageFields(room: Room, edit stage: Draft<Stage>) {
         placeholder="Never"
         value={edit @stage.wash_every}
       />
+      <Field
+        label="Leeway in days"
+        aria-label="Leeway in days of {room.name}"
+        inputmode="numeric"
+        value={edit @stage.leeway}
+      />
     </div>
+    <p class="muted">
+      "Around a closed day, care can come this many days early, and the wheels can leave this many late."
+    </p>
   </fieldset>
 }
