@@ -23,11 +23,12 @@ pub data Farm { key id: Text, name: Text }
 // ## What the claims below ask for
 // These have their own 365 and 400, so that a slip in a constant doesn't change them too.
 
-spec fn is_open(arrival: Day, first_open_day: Day) -> Bool {
-  first_open_day <= arrival <= first_open_day + 365
+spec fn is_in_window(arrival: Day, current_day: Day) -> Bool {
+  current_day <= arrival <= current_day + 365
 }
 
-// The stay that a request asks for, or none if its recipe isn't offered or its date isn't open.
+// The stay that a request asks for, or none unless its recipe is offered and its date is in the
+// booking window.
 spec fn asked_for(
   db: State,
   now: Moment,
@@ -36,7 +37,7 @@ spec fn asked_for(
   arrival: time.DayNumber,
 ) -> Stay? {
   listing = try db.recipes.row(recipe_id)
-  if not listing.is_offered or not is_open(arrival, today(now)) { return none }
+  if not listing.is_offered or not is_in_window(arrival, today(now)) { return none }
   Stay { recipe: listing.recipe, wheels, arrival }
 }
 
@@ -49,11 +50,11 @@ spec fn is_current(db: State, entry: Entry) -> Bool {
   db.recipes.row(entry.id) == Listing { recipe: entry.recipe, is_offered: entry.is_offered }
 }
 
-// The shortage that it names is real, its date is the earliest later one that's open and fits, and
-// its wheels are the most that fit on the date that was asked for.
-spec fn is_best_offer(db: State, stay: Stay, first_open_day: Day, offer: Offer) -> Bool {
+// The shortage that it names is real, its date is the earliest later one in the window that fits,
+// and its wheels are the most that fit on the date that was asked for.
+spec fn is_best_offer(db: State, stay: Stay, current_day: Day, offer: Offer) -> Bool {
   ledger.is_short(db, stay, offer.short_on, offer.short_of)
-    and ledger.is_next_arrival(db, stay, first_open_day + 365, offer.next_arrival)
+    and ledger.is_next_arrival(db, stay, current_day + 365, offer.next_arrival)
     and ledger.is_most_wheels(db, stay, offer.most_wheels)
 }
 
@@ -76,7 +77,7 @@ export query desk(user: User, now: Now) -> Desk {
   Desk { today: today(now), farms: farms.sorted_by(farm => unicode.name_key(farm.name)) }
 }
 
-pub type Verdict = fits | full(Offer) | closed(reason: Text)
+pub type Verdict = fits | full(Offer) | unavailable(reason: Text)
 
 // Says what `book` would, without booking.
 export query check_room(
@@ -89,16 +90,16 @@ export query check_room(
 ) -> Verdict {
   spec asked = asked_for(db, now, recipe_id, wheels, days.of(arrival))
   claim succeeds and match result {
-    :closed(_) => asked is none
+    :unavailable(_) => asked is none
     :fits => asked is some(wanted) and ledger.fits(db, wanted)
     :full(offer) => asked is some(wanted)
       and not ledger.fits(db, wanted)
       and is_best_offer(db, wanted, today(now), offer)
   }
 
-  listing = access.listing_to_book(db, recipe_id) catch e { return :closed(e.message) }
+  listing = access.listing_to_book(db, recipe_id) catch e { return :unavailable(e.message) }
   stay = Stay { recipe: listing.recipe, wheels, arrival: days.of(arrival) }
-  check_arrival(stay.arrival, today(now)) catch e { return :closed(e.message) }
+  check_arrival(stay.arrival, today(now)) catch e { return :unavailable(e.message) }
   :full(counteroffer(db, stay, today(now)) else return :fits)
 }
 
@@ -128,35 +129,35 @@ export query fitting_days(
   count = wheels else return FittingDays { days: none }
   listing = access.listing_to_book(db, recipe_id) catch _ { return FittingDays { days: none } }
   first = today(now)
-  open = days.of_month(date.year_month()).filter(day => first <= day <= first + booking_window)
-  stays = open.map(arrival => Stay { recipe: listing.recipe, wheels: count, arrival })
+  window = days.of_month(date.year_month()).filter(day => first <= day <= first + booking_window)
+  stays = window.map(arrival => Stay { recipe: listing.recipe, wheels: count, arrival })
   FittingDays {
     days: stays.filter(stay => ledger.first_shortage(db, stay) is none).map(stay => stay.arrival),
   }
 }
 
 // Returns none if the stay fits.
-fn counteroffer(db: State, stay: Stay, first_open_day: Day) -> Offer? {
+fn counteroffer(db: State, stay: Stay, current_day: Day) -> Offer? {
   claim (result is none) == ledger.fits(db, stay)
-  claim if result is some(offer) { is_best_offer(db, stay, first_open_day, offer) }
+  claim if result is some(offer) { is_best_offer(db, stay, current_day, offer) }
 
   shortage = try ledger.first_shortage(db, stay)
   Offer {
     short_of: shortage.resource,
     short_on: shortage.day,
-    next_arrival: ledger.next_arrival(db, stay, first_open_day + booking_window),
+    next_arrival: ledger.next_arrival(db, stay, current_day + booking_window),
     most_wheels: ledger.most_wheels(db, stay),
   }
 }
 
-fn check_arrival(arrival: Day, first_open_day: Day) {
-  claim succeeds == is_open(arrival, first_open_day)
+fn check_arrival(arrival: Day, current_day: Day) {
+  claim succeeds == is_in_window(arrival, current_day)
 
-  if arrival < first_open_day {
+  if arrival < current_day {
     fail calls.invalid("That date has passed.", field: "arrival")
   }
 
-  if arrival > first_open_day + booking_window {
+  if arrival > current_day + booking_window {
     fail calls.invalid("Batches can be booked up to a year ahead.", field: "arrival")
   }
 }
@@ -226,19 +227,17 @@ export mutation book(
   id
 }
 
-fn check_bookable(db: State, stay: Stay, first_open_day: Day) {
+fn check_bookable(db: State, stay: Stay, current_day: Day) {
   // The rules would all hold if every batch were refused, so this says exactly when one is taken.
-  claim succeeds == (is_open(stay.arrival, first_open_day) and ledger.fits(db, stay))
-  claim if is_open(stay.arrival, first_open_day) and fails e {
+  claim succeeds == (is_in_window(stay.arrival, current_day) and ledger.fits(db, stay))
+  claim if is_in_window(stay.arrival, current_day) and fails e {
     any offer: Offer {
-      is_best_offer(db, stay, first_open_day, offer) and e.message == refusal_with(offer)
+      is_best_offer(db, stay, current_day, offer) and e.message == refusal_with(offer)
     }
   }
 
-  check_arrival(stay.arrival, first_open_day)
-  if counteroffer(db, stay, first_open_day) is some(offer) {
-    fail calls.invalid(refusal_with(offer))
-  }
+  check_arrival(stay.arrival, current_day)
+  if counteroffer(db, stay, current_day) is some(offer) { fail calls.invalid(refusal_with(offer)) }
 }
 
 fn refusal_with(offer: Offer) -> Text {

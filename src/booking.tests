@@ -80,7 +80,7 @@ test "what the form says of a date is what a booking for it then does" {
       booking = request(entry, 1, day)
       match verdict {
         :fits => _ = ann.send(booking)
-        :closed(reason) => expect ann.send(booking) fails e and e.message == reason
+        :unavailable(reason) => expect ann.send(booking) fails e and e.message == reason
         :full(offer) => expect ann.send(booking) fails e
           and e.message == "This batch wasn't booked. {offer.reason()} {offer.suggestion()}"
       }
@@ -110,7 +110,7 @@ test "a recipe that's been edited or retired since it was read isn't booked" {
     expect ann.send(request(entry, 1, 3)) fails e and e.message.contains("has just been changed")
     master.send(Server.recipes.set_offered(entry.id, false))
     expect ann.send(request(entry, 1, 3)) fails e and e.message.contains("no longer offered")
-    expect ann.send(Server.booking.check_room(entry.id, 1, march(3))) is :closed(_)
+    expect ann.send(Server.booking.check_room(entry.id, 1, march(3))) is :unavailable(_)
     expect ann.send(Server.booking.fitting_days(entry.id, 1, march(3))).days is none
   })
 }

@@ -24,16 +24,16 @@ pub view ArrivalPicker(today: Day, recipe_id: Text, wheels: Wheels?, edit arriva
   <div class="card stack picker">
     <MonthGrid month={@month} first={today} last={@last} on.show={@month = value}>
       view cell(day) {
-        is_open = today <= day <= @last
+        is_in_window = today <= day <= @last
         fits = @fitting?.days.map(it => it.has(day))
         <button
           type="button"
           class="plain"
-          class.fits={is_open and fits == true}
-          class.full={is_open and fits == false}
-          aria-label="{days.long(day)}{if is_open and fits == false { ", no room" } else { "" }}"
+          class.fits={is_in_window and fits == true}
+          class.full={is_in_window and fits == false}
+          aria-label="{days.long(day)}{if is_in_window and fits == false { ", no room" } else { "" }}"
           aria-pressed={@arrival == days.to_date(day)}
-          disabled={not is_open}
+          disabled={not is_in_window}
           on.click={@arrival = days.to_date(day)}
         >
           "{days.to_date(day).day}"
@@ -64,7 +64,7 @@ pub view VerdictPanel(
   <div role="status">
     match @verdict {
       none => <p class="verdict muted">"Checking…"</p>
-      some(:closed(reason)) => <p class="verdict bad">{reason}</p>
+      some(:unavailable(reason)) => <p class="verdict bad">{reason}</p>
       some(:fits) => <div class="verdict good">
         <strong>"There's room on every day of the stay."</strong>
         <StayBar
