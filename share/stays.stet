@@ -1,11 +1,19 @@
 // A batch's stay: where its wheels are on each day, and what they need there. The bookings, the
 // work lists and the page's drawings all come from this.
 import time
-import ./aging { Interval, Recipe, Room }
+import ./aging { Leeway, Recipe, Room }
 import ./days { Day }
 import ./loads { Load }
 
 pub type Wheels = Int where 1 <= it <= 10_000, "Enter from 1 to 10,000 wheels."
+
+// How a stay's jobs were shifted to keep them off closed days. A wait is how many days the wheels
+// stay on in a room, after the recipe's days there.
+pub data Shifts {
+  drying_wait: Leeway = 0,
+  ripening_wait: Leeway = 0,
+  early_care: Map<Day, Day> = Map(),  // from the day that it's due to the day that it's given
+}
 
 // A stay that's been canceled needs nothing on the day `canceled_from`, or after it.
 pub data Stay {
@@ -13,6 +21,7 @@ pub data Stay {
   wheels: Wheels,
   arrival: time.DayNumber,
   canceled_from: Day? = none,
+  shifts: Shifts = Shifts {},
 }
 
 // In the order that they're done on one day, so that a shelf is cleared before it's needed.
@@ -43,10 +52,16 @@ pub fn Phase.is_over(self) -> Bool { self is :collected | :canceled }
 pub fn Stay.arriving_on(self, arrival: time.DayNumber) -> Stay { Stay { ..self, arrival } }
 
 // The first day that isn't spent drying.
-pub fn Stay.ripens_from(self) -> Day { @arrival + @recipe.method.drying.days }
+pub fn Stay.ripens_from(self) -> Day { @arrival + @recipe.method.drying.days + @shifts.drying_wait }
 
-// The day after the recipe's last.
-pub fn Stay.ready(self) -> Day { @ripens_from() + @recipe.method.ripening.days }
+// The day of the handover, unless it's canceled.
+pub fn Stay.ready(self) -> Day {
+  @ripens_from() + @recipe.method.ripening.days + @shifts.ripening_wait
+}
+
+pub fn Stay.first_day_in(self, room: Room) -> Day {
+  if room is :drying { @arrival } else { @ripens_from() }
+}
 
 // The morning on which the wheels leave. It's the arrival day if they never come.
 pub fn Stay.end(self) -> Day {
@@ -77,21 +92,31 @@ pub fn Stay.has_chore(self, day: Day, chore: Chore) -> Bool {
   match chore {
     :receive => day == @arrival and day < @end()
     :move => day == @ripens_from() and @arrival < day < @end()
-    :turn => @is_due(day, @recipe.method.drying.turn_every, @recipe.method.ripening.turn_every)
-    :wash => @is_due(day, @recipe.method.drying.wash_every, @recipe.method.ripening.wash_every)
+    :turn | :wash => @room_on(day) is some(room) and @is_given(room, day, chore)
     :hand_over => day == @end() and @arrival < day
   }
 }
 
-// Care that's given every 3 days is due on the 3rd day in a room, then on the 6th, and so on.
-fn Stay.is_due(self, day: Day, while_drying: Interval?, while_ripening: Interval?) -> Bool {
-  match @room_on(day) {
-    some(:drying) => while_drying is some(interval) and (day - @arrival + 1) % interval == 0
-    some(:ripening) =>
-      while_ripening is some(interval) and (day - @ripens_from() + 1) % interval == 0
-    none => false
+// Care that's given every 3 days is due on the 3rd day in a room, then on the 6th, and so on. None
+// comes due while the wheels wait to leave.
+pub fn Stay.is_due(self, room: Room, day: Day, chore: Chore) -> Bool {
+  stage = @recipe.method.stage(room)
+  interval = if chore is :turn { stage.turn_every } else { stage.wash_every }
+  first = @first_day_in(room)
+  first <= day < first + stage.days and interval is some(n) and (day - first + 1) % n == 0
+}
+
+// The day on which the care that's due on `due` is given.
+pub fn Stay.care_day(self, due: Day) -> Day { @shifts.early_care.get(due) else due }
+
+// It's one job, however many days' care has landed on this one.
+fn Stay.is_given(self, room: Room, day: Day, chore: Chore) -> Bool {
+  any due in day..=day + @recipe.method.stage(room).leeway {
+    @is_due(room, due, chore) and @care_day(due) == day
   }
 }
+
+pub fn Stay.has_job(self, day: Day) -> Bool { Chore.all.any(chore => @has_chore(day, chore)) }
 
 pub fn Stay.chores_on(self, day: Day) -> List<Chore> {
   claim every chore: Chore { result.has(chore) == @has_chore(day, chore) }

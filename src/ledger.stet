@@ -95,7 +95,7 @@ pub fn most_wheels(db: State, stay: Stay) -> Wheels? {
     invariant if not fits(db, stay) { not fits(db, Stay { ..stay, wheels: too_many }) }
 
     wheels = (enough_room_for + too_many) / 2
-    if first_shortage(db, Stay { ..stay, wheels }) is none {
+    if first_shortage(db, Stay { ..copy stay, wheels }) is none {
       enough_room_for = wheels
     } else {
       too_many = wheels

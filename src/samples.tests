@@ -2,7 +2,7 @@
 import calls { Edit, ExportCall, Seen }
 import time
 import server/scenarios { TestClient }
-import ../share/aging { Method, Recipe, Stage }
+import ../share/aging { Leeway, Method, Recipe, Stage }
 import ../share/days
 import ../share/limits { Capacity }
 import ../share/loads { Resource }
@@ -35,6 +35,16 @@ pub const tomme = Recipe {
 }
 
 pub const roomy = Capacity { drying: 1_000, ripening: 1_000, week: List.filled(7, 600) }
+
+// With these two, work can be kept off Sundays.
+pub const six_days = Capacity { ..roomy, week: [600, 600, 600, 600, 600, 600, 0] }
+
+pub fn tomme_with(drying_leeway: Leeway, ripening_leeway: Leeway) -> Recipe {
+  var recipe = copy tomme
+  recipe.method.drying.leeway = drying_leeway
+  recipe.method.ripening.leeway = ripening_leeway
+  recipe
+}
 
 // It carries on into other months, so `march(0)` is the day before a scene starts.
 pub fn march(day: Int) -> time.Date {
