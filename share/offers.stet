@@ -6,14 +6,18 @@ import ./stays { Wheels }
 // How many days ahead a batch can be booked.
 pub const booking_window = 365
 
-// `most_wheels` is for the date that was asked for, and `next_arrival` for all of the wheels.
-pub data Offer { short_of: Resource, short_on: Day, next_arrival: Day?, most_wheels: Wheels? }
+pub type Obstacle = closed | short_of(Resource)
+
+// `day` is the obstacle's. `most_wheels` is for the date that was asked for, and `next_arrival` for
+// all of the wheels.
+pub data Offer { obstacle: Obstacle, day: Day, next_arrival: Day?, most_wheels: Wheels? }
 
 pub fn Offer.reason(self) -> Text {
-  match @short_of {
-    :drying => "The drying room hasn't enough space on {days.long(@short_on)}."
-    :ripening => "The ripening room hasn't enough space on {days.long(@short_on)}."
-    :labor => "The staff haven't enough time on {days.long(@short_on)}."
+  match @obstacle {
+    :closed => "The cellar is closed on {days.long(@day)}."
+    :short_of(:drying) => "The drying room hasn't enough space on {days.long(@day)}."
+    :short_of(:ripening) => "The ripening room hasn't enough space on {days.long(@day)}."
+    :short_of(:labor) => "The staff haven't enough time on {days.long(@day)}."
   }
 }
 

@@ -49,8 +49,6 @@ pub table Phase | title: Str {
 
 pub fn Phase.is_over(self) -> Bool { self is :collected | :canceled }
 
-pub fn Stay.arriving_on(self, arrival: time.DayNumber) -> Stay { Stay { ..self, arrival } }
-
 // The first day that isn't spent drying.
 pub fn Stay.ripens_from(self) -> Day { @arrival + @recipe.method.drying.days + @shifts.drying_wait }
 

@@ -153,7 +153,9 @@ pub fn batches_staying_until(db: State, user: User, day: Day) -> List<OpenBatch>
 pub spec fn may_cancel(db: State, user: User, id: Text, today: Day) -> Bool {
   stored = db.batches.row(id) else return false
   stay = rules.opened(stored).stay
-  last_day = stay.arrival + stay.recipe.method.drying.days + stay.recipe.method.ripening.days - 1
+  waits = stay.shifts.drying_wait + stay.shifts.ripening_wait
+  last_day =
+    stay.arrival + stay.recipe.method.drying.days + stay.recipe.method.ripening.days + waits - 1
   if stay.canceled_from is not none { return false }
   if user.role >= Role.master.rank() { return today <= last_day }
   stored.owner == user.id and today <= stay.arrival and db.ticks.count_in(:under(id)) == 0

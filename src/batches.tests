@@ -134,7 +134,7 @@ test "the diary's legend names every mark that's in it" with test_tabs {
   })
 }
 
-fn days_marked(tab: BrowserTab, label: Str) -> List<Text> {
+pub fn days_marked(tab: BrowserTab, label: Str) -> List<Text> {
   tab.texts(css(".diary-day:has([aria-label='{label}'])"))
 }
 

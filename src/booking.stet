@@ -11,6 +11,7 @@ import ../share/stays { Stay, Wheels }
 import ./access
 import ./account
 import ./cellar_time { today }
+import ./closing
 import ./exactness
 import ./ledger
 import ./quota
@@ -38,7 +39,7 @@ spec fn asked_for(
 ) -> Stay? {
   listing = try db.recipes.row(recipe_id)
   if not listing.is_offered or not is_in_window(arrival, today(now)) { return none }
-  Stay { recipe: listing.recipe, wheels, arrival }
+  closing.plan(db, listing.recipe, wheels, arrival)
 }
 
 spec fn has_quota_left(db: State, user: User, day: Day) -> Bool {
@@ -50,12 +51,16 @@ spec fn is_current(db: State, entry: Entry) -> Bool {
   db.recipes.row(entry.id) == Listing { recipe: entry.recipe, is_offered: entry.is_offered }
 }
 
-// The shortage that it names is real, its date is the earliest later one in the window that fits,
-// and its wheels are the most that fit on the date that was asked for.
+// Its date is the earliest later one in the window that fits. If a job would fall on a closed day,
+// it names the first, and offers no wheels. Otherwise the shortage that it names is real, and its
+// wheels are the most that fit on the date that was asked for.
 spec fn is_best_offer(db: State, stay: Stay, current_day: Day, offer: Offer) -> Bool {
-  ledger.is_short(db, stay, offer.short_on, offer.short_of)
-    and ledger.is_next_arrival(db, stay, current_day + 365, offer.next_arrival)
-    and ledger.is_most_wheels(db, stay, offer.most_wheels)
+  ledger.is_next_arrival(db, stay, current_day + 365, offer.next_arrival) and match offer.obstacle {
+    :closed => closing.is_first_closed_job(db, stay, offer.day) and offer.most_wheels is none
+    :short_of(resource) => closing.avoids_closed_days(db, stay)
+      and ledger.is_short(db, stay, offer.day, resource)
+      and ledger.is_most_wheels(db, stay, offer.most_wheels)
+  }
 }
 
 // ## The form
@@ -77,7 +82,7 @@ export query desk(user: User, now: Now) -> Desk {
   Desk { today: today(now), farms: farms.sorted_by(farm => unicode.name_key(farm.name)) }
 }
 
-pub type Verdict = fits | full(Offer) | unavailable(reason: Text)
+pub type Verdict = fits(Stay) | refused(Offer) | unavailable(reason: Text)
 
 // Says what `book` would, without booking.
 export query check_room(
@@ -91,16 +96,16 @@ export query check_room(
   spec asked = asked_for(db, now, recipe_id, wheels, days.of(arrival))
   claim succeeds and match result {
     :unavailable(_) => asked is none
-    :fits => asked is some(wanted) and ledger.fits(db, wanted)
-    :full(offer) => asked is some(wanted)
+    :fits(shown) => asked is some(wanted) and ledger.fits(db, wanted) and identical(shown, wanted)
+    :refused(offer) => asked is some(wanted)
       and not ledger.fits(db, wanted)
       and is_best_offer(db, wanted, today(now), offer)
   }
 
   listing = access.listing_to_book(db, recipe_id) catch e { return :unavailable(e.message) }
-  stay = Stay { recipe: listing.recipe, wheels, arrival: days.of(arrival) }
-  check_arrival(stay.arrival, today(now)) catch e { return :unavailable(e.message) }
-  :full(counteroffer(db, stay, today(now)) else return :fits)
+  check_arrival(days.of(arrival), today(now)) catch e { return :unavailable(e.message) }
+  stay = closing.plan(db, listing.recipe, wheels, days.of(arrival))
+  :refused(counteroffer(db, stay, today(now)) else return :fits(stay))
 }
 
 // `days` is none until the form has enough in it to tell.
@@ -130,10 +135,8 @@ export query fitting_days(
   listing = access.listing_to_book(db, recipe_id) catch _ { return FittingDays { days: none } }
   first = today(now)
   window = days.of_month(date.year_month()).filter(day => first <= day <= first + booking_window)
-  stays = window.map(arrival => Stay { recipe: listing.recipe, wheels: count, arrival })
-  FittingDays {
-    days: stays.filter(stay => ledger.first_shortage(db, stay) is none).map(stay => stay.arrival),
-  }
+  stays = window.map(arrival => closing.plan(db, listing.recipe, count, arrival))
+  FittingDays { days: stays.filter(stay => ledger.can_take(db, stay)).map(stay => stay.arrival) }
 }
 
 // Returns none if the stay fits.
@@ -141,11 +144,17 @@ fn counteroffer(db: State, stay: Stay, current_day: Day) -> Offer? {
   claim (result is none) == ledger.fits(db, stay)
   claim if result is some(offer) { is_best_offer(db, stay, current_day, offer) }
 
+  last = current_day + booking_window
+  if closing.first_closed_job(db, stay) is some(day) {
+    next_arrival = ledger.next_arrival(db, stay, last)
+    return Offer { obstacle: :closed, day, next_arrival, most_wheels: none }
+  }
+
   shortage = try ledger.first_shortage(db, stay)
   Offer {
-    short_of: shortage.resource,
-    short_on: shortage.day,
-    next_arrival: ledger.next_arrival(db, stay, current_day + booking_window),
+    obstacle: :short_of(shortage.resource),
+    day: shortage.day,
+    next_arrival: ledger.next_arrival(db, stay, last),
     most_wheels: ledger.most_wheels(db, stay),
   }
 }
@@ -215,7 +224,7 @@ export mutation book(
     message: "The recipe has just been changed. Please read it again before you book.",
   )
 
-  stay = Stay { recipe: listing.recipe, wheels, arrival: days.of(arrival) }
+  stay = closing.plan(db, listing.recipe, wheels, days.of(arrival))
   check_bookable(db, stay, today(tx.now))
   ledger.reserve(edit db, stay)
   spec booked = stay

@@ -75,13 +75,13 @@ test "what the form says of a date is what a booking for it then does" {
     ] {
       verdict = ann.send(Server.booking.check_room(entry.id, 1, march(day)))
       marked = ann.send(Server.booking.fitting_days(entry.id, 1, march(day))).days else []
-      expect (verdict is :fits) == is_free and marked.has(days.of(march(day))) == is_free
+      expect (verdict is :fits(_)) == is_free and marked.has(days.of(march(day))) == is_free
 
       booking = request(entry, 1, day)
       match verdict {
-        :fits => _ = ann.send(booking)
+        :fits(_) => _ = ann.send(booking)
         :unavailable(reason) => expect ann.send(booking) fails e and e.message == reason
-        :full(offer) => expect ann.send(booking) fails e
+        :refused(offer) => expect ann.send(booking) fails e
           and e.message == "This batch wasn't booked. {offer.reason()} {offer.suggestion()}"
       }
     }
@@ -141,7 +141,7 @@ test "a disabled farm keeps its batches, and can't be booked for until it's enab
     master.send(Server.people.set_disabled(ann_id, true))
     expect master.send(request_for(ann_id, entry, 1, 3)) fails e and e.message == "Choose a farm."
     expect master.send(Server.booking.desk()).farms is some([])
-    expect master.send(Server.booking.check_room(entry.id, 2, march(3))) is :full(_)
+    expect master.send(Server.booking.check_room(entry.id, 2, march(3))) is :refused(_)
 
     master.send(Server.people.set_disabled(ann_id, false))
     _ = master.send(request_for(ann_id, entry, 1, 3))
@@ -186,7 +186,7 @@ test "a farmer has all 400 batches again on the next day, and no more" {
 
 // ## Through the page
 
-fn fill_in(tab: BrowserTab, wheels: Int, day_of_march: Int) {
+pub fn fill_in(tab: BrowserTab, wheels: Int, day_of_march: Int) {
   tab.click("Tomme")
   tab.type("Wheels", "{wheels}")
   tab.type("Arrival", "{march(day_of_march)}")

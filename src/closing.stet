@@ -51,8 +51,21 @@ fn day_for_care(db: State, stay: Stay, due: Day) -> Day {
   due
 }
 
-// The first closed day on which the stay has a job.
+pub spec fn avoids_closed_days(db: State, stay: Stay) -> Bool {
+  every day: Day { not (is_closed(db, day) and stay.has_job(day)) }
+}
+
+// `answer` is the first closed day on which the stay has a job.
+pub spec fn is_first_closed_job(db: State, stay: Stay, answer: Day) -> Bool {
+  is_closed(db, answer) and stay.has_job(answer) and every day: Day {
+    if day < answer { not (is_closed(db, day) and stay.has_job(day)) }
+  }
+}
+
 pub fn first_closed_job(db: State, stay: Stay) -> Day? {
+  claim (result is none) == avoids_closed_days(db, stay)
+  claim if result is some(day) { is_first_closed_job(db, stay, day) }
+
   for day in stay.arrival..=stay.end() {
     if is_closed(db, day) and stay.has_job(day) { return day }
   }

@@ -4,6 +4,7 @@ import time
 import ../share/days { Day }
 import ../share/loads { Load, Resource }
 import ../share/stays { Stay, Wheels }
+import ./closing
 import ./state { State }
 
 // A day on which there isn't enough of something.
@@ -27,7 +28,7 @@ pub fn capacity_on(db: State, day: Day) -> Load {
 }
 
 // There's room for the stay on every one of its days, beside all that's booked.
-pub spec fn fits(db: State, stay: Stay) -> Bool {
+pub spec fn has_room(db: State, stay: Stay) -> Bool {
   every day in stay.arrival..stay.end() {
     (booked, need, limit) = (booked_on(db, day), stay.need_on(day), capacity_on(db, day))
     booked.drying + need.drying <= limit.drying
@@ -44,7 +45,7 @@ pub spec fn is_short(db: State, stay: Stay, day: Day, resource: Resource) -> Boo
 }
 
 pub fn first_shortage(db: State, stay: Stay) -> Shortage? {
-  claim (result is none) == fits(db, stay)
+  claim (result is none) == has_room(db, stay)
   claim if result is some(found) { is_short(db, stay, found.day, found.resource) }
 
   for day in stay.arrival..stay.end() {
@@ -57,12 +58,22 @@ pub fn first_shortage(db: State, stay: Stay) -> Shortage? {
   none
 }
 
+pub spec fn fits(db: State, stay: Stay) -> Bool {
+  closing.avoids_closed_days(db, stay) and has_room(db, stay)
+}
+
+pub fn can_take(db: State, stay: Stay) -> Bool {
+  claim result == fits(db, stay)
+
+  closing.first_closed_job(db, stay) is none and first_shortage(db, stay) is none
+}
+
 // `answer` is the first day after the stay's arrival, and no later than `last`, on which it would
-// fit. It's none only if there's no such day.
+// fit if it were planned afresh. It's none only if there's no such day.
 pub spec fn is_next_arrival(db: State, stay: Stay, last: Day, answer: Day?) -> Bool {
   (if answer is some(found) { stay.arrival < found <= last }) and every day: time.DayNumber {
     if stay.arrival < day <= (answer else last) {
-      fits(db, stay.arriving_on(day)) == (answer == day)
+      fits(db, closing.plan(db, stay.recipe, stay.wheels, day)) == (answer == day)
     }
   }
 }
@@ -71,7 +82,7 @@ pub fn next_arrival(db: State, stay: Stay, last: time.DayNumber) -> Day? {
   claim is_next_arrival(db, stay, last, result)
 
   for day in stay.arrival + 1..=last {
-    if first_shortage(db, stay.arriving_on(day)) is none { return day }
+    if can_take(db, closing.plan(db, stay.recipe, stay.wheels, day)) { return day }
   }
 
   none
@@ -80,19 +91,19 @@ pub fn next_arrival(db: State, stay: Stay, last: time.DayNumber) -> Day? {
 // `answer` is the most wheels that fit on the stay's date. It's none only if not even one does.
 pub spec fn is_most_wheels(db: State, stay: Stay, answer: Wheels?) -> Bool {
   every wheels: Wheels {
-    fits(db, Stay { ..stay, wheels }) == (wheels <= (answer else 0))
+    has_room(db, Stay { ..stay, wheels }) == (wheels <= (answer else 0))
   }
 }
 
-// This is for a stay that doesn't fit. Fewer wheels never need more of anything, so the search can
+// This is for a stay that lacks room. Fewer wheels never need more of anything, so the search can
 // halve its range.
 pub fn most_wheels(db: State, stay: Stay) -> Wheels? {
-  claim if result is some(wheels) { fits(db, Stay { ..stay, wheels }) }
-  claim if not fits(db, stay) { is_most_wheels(db, stay, result) }
+  claim if result is some(wheels) { has_room(db, Stay { ..stay, wheels }) }
+  claim if not has_room(db, stay) { is_most_wheels(db, stay, result) }
 
   var enough_room_for = 0, too_many: Int = stay.wheels
   while too_many - enough_room_for > 1 {
-    invariant if not fits(db, stay) { not fits(db, Stay { ..stay, wheels: too_many }) }
+    invariant if not has_room(db, stay) { not has_room(db, Stay { ..stay, wheels: too_many }) }
 
     wheels = (enough_room_for + too_many) / 2
     if first_shortage(db, Stay { ..copy stay, wheels }) is none {
@@ -108,8 +119,8 @@ pub fn most_wheels(db: State, stay: Stay) -> Wheels? {
 
 proof fn fewer_wheels_fit_too(db: State, stay: Stay) {
   claim every fewer: Wheels, more: Wheels {
-    if fewer <= more and fits(db, Stay { ..stay, wheels: more }) {
-      fits(db, Stay { ..stay, wheels: fewer })
+    if fewer <= more and has_room(db, Stay { ..stay, wheels: more }) {
+      has_room(db, Stay { ..stay, wheels: fewer })
     }
   }
 }

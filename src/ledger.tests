@@ -1,6 +1,6 @@
 import ../share/aging { Method, Recipe, Stage }
 import ../share/limits { Capacity }
-import ./samples { roomy, tomme }
+import ./samples { roomy, tomme, tomme_with }
 import ./state { SpecialDay }
 
 const monday = 20_878  // 1 March 2027
@@ -36,10 +36,12 @@ test "too few minutes on a stay's very last day are enough to stop it" {
 }
 
 test "the next arrival keeps its work off a day with no staff" {
-  // A tomme's 4th day has no work, so it can arrive on a Thursday.
+  // Every arrival from Monday to Wednesday has care on the Sunday, and Thursday's has its move.
   db = cellar_with(Capacity { ..roomy, week: [60, 60, 60, 60, 60, 60, 0] }, [])
-  expect next_arrival(db, tommes(10, monday), monday + 365) == monday + 3
-  expect next_arrival(db, tommes(10, monday + 4), monday + 365) == monday + 10
+  expect next_arrival(db, tommes(10, monday), monday + 365) is none
+
+  flexible = Stay { ..tommes(10, monday + 5), recipe: tomme_with(1, 1) }
+  expect next_arrival(db, flexible, monday + 365) == monday + 7
 }
 
 // ## Against a slow model

@@ -41,7 +41,8 @@ test "the capacity is done just when a wheel that needs care could be booked" wi
     set_capacity(master, capacity)
     is_done = master.send(Server.opening.checklist())?.has_capacity
 
-    one_day = Stage { days: 1, turn_every: 1, wash_every: none }
+    // With one open day a week, the handover has to wait for the next.
+    one_day = Stage { days: 1, turn_every: 1, wash_every: none, leeway: 6 }
     skipped = Stage { ..one_day, days: 0 }
     var can_book = false
     for (drying, ripening) in [(one_day, skipped), (skipped, one_day)] {

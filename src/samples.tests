@@ -107,3 +107,16 @@ pub fn jobs_of(staff: TestClient, batch_id: Str) -> Text {
 pub fn booked_in_march(staff: TestClient, resource: Resource) -> List<Int> {
   staff.send(Server.planning.month(march(1))).days[..15].map(it => it.usage[Int(resource)].booked)
 }
+
+// The same as `open_cellar`, but it's closed on Sundays, and its tomme has a day's leeway in each
+// room.
+pub fn open_six_days() -> (TestClient, Entry) {
+  (master, entry) = open_cellar(six_days)
+  (master, with_leeway(master, entry, 1, 1))
+}
+
+// Edits the tomme's leeways, and returns its new entry.
+pub fn with_leeway(master: TestClient, entry: Entry, drying: Leeway, ripening: Leeway) -> Entry {
+  editing = Edit.of(entry.recipe, tomme_with(drying, ripening))
+  Entry { ..entry, recipe: master.send(Server.recipes.update(entry.id, editing)) }
+}

@@ -3,7 +3,7 @@
 import time
 import ../../share/days { Day }
 import ../../share/offers { Offer, booking_window }
-import ../../share/stays { Stay, Wheels }
+import ../../share/stays { Wheels }
 import ../../src/booking
 import ../../src/recipes { Entry }
 import ./batch_parts { StayBar }
@@ -65,14 +65,11 @@ pub view VerdictPanel(
     match @verdict {
       none => <p class="verdict muted">"Checking…"</p>
       some(:unavailable(reason)) => <p class="verdict bad">{reason}</p>
-      some(:fits) => <div class="verdict good">
+      some(:fits(stay)) => <div class="verdict good">
         <strong>"There's room on every day of the stay."</strong>
-        <StayBar
-          stay={Stay { recipe: entry.recipe, wheels, arrival: days.of(arrival) }}
-          today={today}
-        />
+        <StayBar stay={stay} today={today}/>
       </div>
-      some(:full(offer)) => <OfferPanel
+      some(:refused(offer)) => <OfferPanel
         offer={offer}
         on.move={on.move(value)}
         on.shrink={on.shrink(value)}

@@ -27,10 +27,14 @@ pub view StayBar(stay: Stay, today: Day) {
 
   <div class="stay">
     <div class="stay-bar" aria-hidden="true">
-      <Stretch tone="drying" length={@method.drying.days} passed={@reached - stay.arrival}/>
+      <Stretch
+        tone="drying"
+        length={stay.ripens_from() - stay.arrival}
+        passed={@reached - stay.arrival}
+      />
       <Stretch
         tone="ripening"
-        length={@method.ripening.days}
+        length={stay.ready() - stay.ripens_from()}
         passed={@reached - stay.ripens_from()}
       />
     </div>

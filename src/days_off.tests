@@ -1,0 +1,122 @@
+// A cellar that's closed on Sundays, as its people see it. The 7th and the 14th are Sundays.
+import test_tabs { BrowserTab, css }
+import server/scenarios { TestClient, wait }
+import ../share/limits { Capacity }
+import ../share/stays { Phase }
+import ./account { joined }
+import ./batches { days_marked }
+import ./booking { fill_in }
+import ./cellar
+import ./main { play }
+import ./samples {
+  booked_in_march, jobs_of, march, open_six_days, request, set_capacity, six_days, with_leeway,
+}
+
+with scenarios
+
+const from_the_first = "receive 1, turn 1 2 3 5 6 9, move 4, wash 6 9, hand_over 10"
+
+fn close(master: TestClient, day_of_march: Int) {
+  master.send(Server.cellar.set_special_days(march(day_of_march), none, 0, "A wedding"))
+}
+
+// ## Booking
+
+test "care that's due on a Sunday is given on the Saturday, and later care keeps its dates" {
+  play(() => {
+    (master, entry) = open_six_days()
+    expect jobs_of(master, joined("ann").send(request(entry, 10, 1))) == from_the_first
+    expect booked_in_march(master, :labor)[..10] == [5, 5, 5, 0, 5, 20, 0, 0, 20, 0]
+    expect booked_in_march(master, :ripening)[..10] == [0, 0, 0, 20, 20, 20, 20, 20, 20, 0]
+  })
+}
+
+test "a move and a handover wait for Monday, and the wheels keep their shelves" {
+  play(() => {
+    ((master, entry), ann) = (open_six_days(), joined("ann"))
+    first = ann.send(request(entry, 10, 4))
+    expect jobs_of(master, first)
+      == "receive 4, turn 4 5 6 9 11 13, move 8, wash 10 13, hand_over 15"
+    expect booked_in_march(master, :drying) == [0, 0, 0, 20, 20, 20, 20, 0, 0, 0, 0, 0, 0, 0, 0]
+    expect booked_in_march(master, :ripening)
+      == [0, 0, 0, 0, 0, 0, 0, 20, 20, 20, 20, 20, 20, 20, 0]
+
+    second = ann.send(request(entry, 10, 5))
+    expect jobs_of(master, second)
+      == "receive 5, turn 5 6 9 11 13, move 8, wash 10 13, hand_over 15"
+    expect booked_in_march(master, :labor)[5] == 5 + 5
+
+    for (days_on, phase) in [(6, Phase.drying), (1, :ripening), (6, :ripening), (1, :ready)] {
+      wait(24h * days_on)
+      expect master.send(Server.batches.detail(first)).batch.phase == phase
+    }
+  })
+}
+
+test "the form gives the plan's dates, and the batch's bar and diary follow them" with test_tabs {
+  play(() => {
+    _ = open_six_days()
+    tab = joined("ann").open_tab("/book")
+    fill_in(tab, 10, 4)
+    expect tab.texts(css(".stay-dates dd")) == ["4 Mar 2027", "8 Mar 2027", "15 Mar 2027"]
+    tab.click("Book this batch")
+    expect tab.texts(css(".stay-dates dd")) == ["4 Mar 2027", "8 Mar 2027", "15 Mar 2027"]
+    expect tab.count(css(".stay-bar > .tone-drying[style*='4']")) == 1
+    expect tab.count(css(".stay-bar > .tone-ripening[style*='7']")) == 1
+    expect tab.texts(css(".diary-day.tone-drying")) == ["4", "5", "6", "7"]
+    expect tab.texts(css(".diary-day.tone-ripening")) == ["8", "9", "10", "11", "12", "13", "14"]
+    expect days_marked(tab, "Turn") == ["4", "5", "6", "9", "11", "13"]
+    expect days_marked(tab, "Wash") == ["10", "13"]
+  })
+}
+
+// Even 10,000 wheels are told of the closed day, and not of the shelves.
+test "a batch that would arrive on a Sunday, or can't wait for Monday, is offered only a date"
+    with test_tabs {
+  play(() => {
+    ((master, usual), ann) = (open_six_days(), joined("ann"))
+    (arrival, leeway) = each((7, 1), (4, 0))
+    entry = with_leeway(master, usual, leeway, 1)
+    expect ann.send(request(entry, 10, arrival)) fails e
+      and e.message
+        == "This batch wasn't booked. The cellar is closed on Sunday 7 March 2027. The next arrival date that fits is Monday 8 March 2027."
+
+    tab = ann.open_tab("/book")
+    for (wheels, buttons) in [(10, "Arrive on 8 Mar instead"), (10_000, "")] {
+      fill_in(tab, wheels, arrival)
+      expect tab.is_visible("The cellar is closed on Sunday 7 March 2027.")
+      expect tab.texts(css(".verdict button")).join(", ") == buttons
+    }
+  })
+}
+
+test "care that's brought forward needs the minutes of the day that it lands on" with test_tabs {
+  play(() => {
+    ((master, entry), ann) = (open_six_days(), joined("ann"))
+    set_capacity(master, Capacity { ..six_days, week: [600, 600, 600, 600, 600, 19, 0] })
+    tab = ann.open_tab("/book")
+    fill_in(tab, 10, 1)
+    expect tab.is_visible("The staff haven't enough time on Saturday 6 March 2027.")
+    expect tab.texts(css(".verdict button"))
+      == ["Arrive on 3 Mar instead", "Keep the date, with 9 wheels"]
+    expect ann.send(request(entry, 10, 1)) fails e
+      and e.message.contains("time on Saturday 6 March")
+
+    set_capacity(master, Capacity { ..six_days, week: [600, 600, 600, 600, 600, 20, 0] })
+    _ = ann.send(request(entry, 10, 1))
+  })
+}
+
+test "two closed days in a row take two days' leeway" {
+  play(() => {
+    ((master, entry), ann) = (open_six_days(), joined("ann"))
+    close(master, 6)
+    expect ann.send(request(entry, 10, 1)) fails e
+      and e.message
+        == "This batch wasn't booked. The cellar is closed on Sunday 7 March 2027. The next arrival date that fits is Thursday 4 March 2027."
+
+    id = ann.send(request(with_leeway(master, entry, 1, 2), 10, 1))
+    expect jobs_of(master, id) == "receive 1, turn 1 2 3 5 9, move 4, wash 5 9, hand_over 10"
+    expect booked_in_march(master, :labor)[4] == 20
+  })
+}
