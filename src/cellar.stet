@@ -1,11 +1,12 @@
 // The master's settings: the shelves, the usual week, and the days that differ from it.
 import calls { Edit, Seen }
 import time
-import server/backend { Now, Staff, Tx }
+import server/backend { Now, Staff, Tx, User }
 import ../share/days { Day }
 import ../share/limits { Capacity, Minutes }
 import ./access
 import ./cellar_time { today }
+import ./closing
 import ./ledger
 import ./state { Reason, SpecialDay, State }
 
@@ -33,8 +34,9 @@ export mutation set_capacity(
   change: Edit<Capacity>,
 ) -> Capacity {
   access.check_master(staff.role)
+  before = copy db
   db.capacity = change.over(db.capacity)
-  check_promises_are_covered(db, today(tx.now))
+  check_change(before, db, staff, today(tx.now))
   db.capacity
 }
 
@@ -58,8 +60,9 @@ export mutation set_special_days(
     fail calls.invalid("Set up to {longest_run} days at a time.", field: "last")
   }
 
+  before = copy db
   for day in first_day..=last_day { db.special_days.put(day, SpecialDay { minutes, reason }) }
-  check_promises_are_covered(db, today(tx.now))
+  check_change(before, db, staff, today(tx.now))
 }
 
 export mutation remove_special_day(
@@ -73,11 +76,26 @@ export mutation remove_special_day(
   special = db.special_days.get(day) else return
   seen.check_unchanged(listed(day, special))
   if day < today(tx.now) { fail calls.invalid("That day has passed.") }
+  before = copy db
   db.special_days.remove(day)
-  check_promises_are_covered(db, today(tx.now))
+  check_change(before, db, staff, today(tx.now))
 }
 
 // Call this after an edit. A refusal then undoes it.
+fn check_change(before: State, after: State, staff: Staff, first_day: Day) {
+  check_no_job_is_stranded(before, after, User.of_staff(staff), first_day)
+  check_promises_are_covered(after, first_day)
+}
+
+// The ledger can't tell, since receiving, moving and handing over take no minutes.
+fn check_no_job_is_stranded(before: State, after: State, master: User, first_day: Day) {
+  stays = access.batches_staying_until(after, master, first_day).map(found => found.batch.stay)
+  day = closing.first_stranded_day(before, after, stays, first_day) else return
+  fail calls.invalid(
+    "The cellar can't close on {days.long(day)}, since accepted batches have work on it."
+  )
+}
+
 fn check_promises_are_covered(db: State, first_day: Day) {
   shortage = ledger.first_overbooked(db, first_day) else return
   promised = ledger.booked_on(db, shortage.day).amount(shortage.resource)

@@ -72,9 +72,11 @@ test "the capacity can be cut to what's promised, and no further" {
     expect master.send(Server.cellar.set_special_days(march(8), march(9), 19, "")) fails e
       and e.message == "Accepted batches already need 20 minutes of work on Tuesday 9 March 2027."
     expect master.send(Server.cellar.settings()).special_days.is_empty()
-    expect set_capacity(master, Capacity { ..roomy, week: [4, 20, 5, 0, 5, 15, 5] }) fails e
+
+    // Thursday's move takes no minutes, but the cellar has to be open for it.
+    expect set_capacity(master, Capacity { ..roomy, week: [4, 20, 5, 1, 5, 15, 5] }) fails e
       and e.message.contains("5 minutes of work on Monday 1 March")
-    set_capacity(master, Capacity { drying: 20, ripening: 20, week: [5, 20, 5, 0, 5, 15, 5] })
+    set_capacity(master, Capacity { drying: 20, ripening: 20, week: [5, 20, 5, 1, 5, 15, 5] })
   })
 }
 

@@ -72,3 +72,18 @@ pub fn first_closed_job(db: State, stay: Stay) -> Day? {
 
   none
 }
+
+// The day was open before a change, and is closed after it.
+pub fn is_being_closed(before: State, after: State, day: Day) -> Bool {
+  is_closed(after, day) and not is_closed(before, day)
+}
+
+// The first day, from `today` on, that a change closes although one of the stays has a job on it.
+pub fn first_stranded_day(before: State, after: State, stays: [Stay], today: Day) -> Day? {
+  last = try stays.map(stay => stay.end()).max()
+  for day in today..=last {
+    if is_being_closed(before, after, day) and stays.any(stay => stay.has_job(day)) { return day }
+  }
+
+  none
+}

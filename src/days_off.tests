@@ -1,4 +1,5 @@
 // A cellar that's closed on Sundays, as its people see it. The 7th and the 14th are Sundays.
+import calls { Seen }
 import test_tabs { BrowserTab, css }
 import server/scenarios { TestClient, wait }
 import ../share/limits { Capacity }
@@ -9,7 +10,8 @@ import ./booking { fill_in }
 import ./cellar
 import ./main { play }
 import ./samples {
-  booked_in_march, jobs_of, march, open_six_days, request, set_capacity, six_days, with_leeway,
+  booked_in_march, canceling_of, jobs_of, march, open_six_days, request, set_capacity, six_days,
+  with_leeway,
 }
 
 with scenarios
@@ -118,5 +120,64 @@ test "two closed days in a row take two days' leeway" {
     id = ann.send(request(with_leeway(master, entry, 1, 2), 10, 1))
     expect jobs_of(master, id) == "receive 1, turn 1 2 3 5 9, move 4, wash 5 9, hand_over 10"
     expect booked_in_march(master, :labor)[4] == 20
+  })
+}
+
+// ## Later changes
+
+pub fn cannot_close(date: Str) -> Text {
+  "The cellar can't close on {date} March 2027, since accepted batches have work on it."
+}
+
+test "a day can't be closed if a batch has a job on it, even one that takes no minutes" {
+  play(() => {
+    (master, entry) = open_six_days()
+    _ = joined("ann").send(request(entry, 10, 1))
+    settings = master.send(Server.cellar.settings())
+    expect close(master, 1) fails e and e.message == cannot_close("Monday 1")
+    expect close(master, 4) fails e and e.message == cannot_close("Thursday 4")
+    expect close(master, 10) fails e and e.message == cannot_close("Wednesday 10")
+    expect master.send(Server.cellar.set_special_days(march(4), march(12), 0, "")) fails e
+      and e.message == cannot_close("Thursday 4")
+    expect set_capacity(master, Capacity {
+      ..six_days,
+      week: [600, 600, 0, 600, 600, 600, 0],
+    }) fails e and e.message == cannot_close("Wednesday 3")
+
+    expect master.send(Server.cellar.settings()) == settings
+
+    close(master, 8)
+    close(master, 11)
+  })
+}
+
+test "a weekday can be closed once its jobs have passed, or have been canceled, but not on their day" {
+  play(() => {
+    ((master, entry), ann) = (open_six_days(), joined("ann"))
+    no_wednesdays = Capacity { ..six_days, week: [600, 600, 0, 600, 600, 600, 0] }
+    (_, later) = (ann.send(request(entry, 10, 1)), ann.send(request(entry, 10, 17)))
+    wait(24h * 9)
+    expect set_capacity(master, no_wednesdays) fails e and e.message == cannot_close("Wednesday 10")
+    wait(24h)
+    expect set_capacity(master, no_wednesdays) fails e and e.message == cannot_close("Wednesday 17")
+    ann.send(canceling_of(ann, later))
+    set_capacity(master, no_wednesdays)
+  })
+}
+
+test "opening a day or editing a leeway changes new batches, and no accepted one" {
+  play(() => {
+    ((master, entry), ann) = (open_six_days(), joined("ann"))
+    first = ann.send(request(entry, 10, 1))
+    close(master, 8)
+    master.send(Server.cellar.set_special_days(march(7), none, 600, ""))
+    strict = with_leeway(master, entry, 0, 0)
+    expect jobs_of(master, first) == from_the_first
+    expect jobs_of(master, ann.send(request(strict, 10, 1)))
+      == "receive 1, turn 1 2 3 5 7 9, move 4, wash 6 9, hand_over 10"
+
+    sunday = copy master.send(Server.cellar.settings()).special_days[0]
+    expect master.send(Server.cellar.remove_special_day(Seen.of(sunday))) fails e
+      and e.message == cannot_close("Sunday 7")
   })
 }

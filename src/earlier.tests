@@ -8,13 +8,18 @@ import calls { Edit }
 import test_tabs { css }
 import server/scenarios { TestClient, anonymous, checkpoint }
 import ../share/aging { Recipe }
+import ../share/limits { Capacity }
 import ./account { mailed_code, signed_in }
+import ./cellar
+import ./days_off { cannot_close }
 import ./main { play_on }
 import ./people { id_of }
 import ./batches
 import ./recipes { Entry, errors_beside, washing_days }
 import ./reset
-import ./samples { booked_in_march, jobs_of, request }
+import ./samples {
+  booked_in_march, jobs_of, march, request, set_capacity, six_days, tomme, with_leeway,
+}
 
 with scenarios
 
@@ -128,5 +133,29 @@ test "an earlier batch keeps its jobs and its shelves, even on a day with no sta
     expect jobs_of(master, anns) == earlier_jobs
     expect jobs_of(master, bos) == "receive 21, move 24, hand_over 28"
     expect booked_in_march(master, :ripening) == [0, 0, 0, 0, 0, 0, 20, 20, 20, 20, 20, 20, 0, 0, 0]
+  })
+}
+
+test "such a job doesn't block a change that leaves its day closed, but does one that closes it again" {
+  play_on_earlier_sundays((master, _, _) => {
+    set_capacity(master, Capacity { ..six_days, week: [500, 600, 600, 600, 600, 600, 0] })
+    master.send(Server.cellar.set_special_days(march(7), none, 0, "A wedding"))
+    master.send(Server.cellar.set_special_days(march(7), none, 60, ""))
+    expect master.send(Server.cellar.set_special_days(march(7), none, 0, "")) fails e
+      and e.message == cannot_close("Sunday 7")
+  })
+}
+
+test "an earlier recipe has no leeway, and giving it some leaves its batch as it was" {
+  play_on_earlier_sundays((master, anns, _) => {
+    (ann, entry) = (signed_in("ann"), entry_named(master, "Tomme"))
+    expect entry.recipe == tomme and tomme.method.drying.leeway + tomme.method.ripening.leeway == 0
+    expect ann.send(request(entry, 10, 4)) fails e
+      and e.message
+        == "This batch wasn't booked. The cellar is closed on Sunday 7 March 2027. No later date that's open for booking fits this many wheels."
+
+    expect jobs_of(master, ann.send(request(with_leeway(master, entry, 1, 1), 10, 4)))
+      == "receive 4, turn 4 5 6 9 11 13, move 8, wash 10 13, hand_over 15"
+    expect jobs_of(master, anns) == earlier_jobs
   })
 }
