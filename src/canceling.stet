@@ -7,6 +7,7 @@ import ../share/stays { Chore, Stay }
 import ./access { OpenBatch }
 import ./batches { ListedBatch }
 import ./cellar_time { today }
+import ./closing
 import ./exactness
 import ./ledger
 import ./rules
@@ -41,7 +42,8 @@ export mutation cancel(user: User, edit db: State, edit tx: Tx, seen: Seen<Liste
   seen.check_unchanged(batches.listed(db, found, day))
 
   // Minutes that have been spent today can't be given to another batch.
-  first_free_day = if was_worked_on(db, found, day) { day + 1 } else { day }
+  earliest = if was_worked_on(db, found, day) { day + 1 } else { day }
+  first_free_day = closing.leaving_day(db, found.batch.stay, earliest)
   spec accepted = found.batch.stay
   stay = Stay { ..found.batch.stay, canceled_from: first_free_day }
   ledger.release(edit db, found.batch.stay, first_free_day)

@@ -73,6 +73,17 @@ pub fn first_closed_job(db: State, stay: Stay) -> Day? {
   none
 }
 
+// The day from which a stay is canceled, if it could be from `earliest`. Wheels that have come in
+// wait for an open day, but no longer than they were to stay.
+pub fn leaving_day(db: State, stay: Stay, earliest: Day) -> Day {
+  if earliest <= stay.arrival { return earliest }
+  for day in earliest..stay.ready() {
+    if not is_closed(db, day) { return day }
+  }
+
+  stay.ready()
+}
+
 // The day was open before a change, and is closed after it.
 pub fn is_being_closed(before: State, after: State, day: Day) -> Bool {
   is_closed(after, day) and not is_closed(before, day)

@@ -9,10 +9,12 @@ import ./batches { days_marked }
 import ./booking { fill_in }
 import ./cellar
 import ./main { play }
+import ./people { invited }
 import ./samples {
-  booked_in_march, canceling_of, jobs_of, march, open_six_days, request, set_capacity, six_days,
-  with_leeway,
+  booked_in_march, canceling_of, job, jobs_of, march, open_six_days, request, set_capacity,
+  six_days, with_leeway,
 }
+import ./work
 
 with scenarios
 
@@ -179,5 +181,45 @@ test "opening a day or editing a leeway changes new batches, and no accepted one
     sunday = copy master.send(Server.cellar.settings()).special_days[0]
     expect master.send(Server.cellar.remove_special_day(Seen.of(sunday))) fails e
       and e.message == cannot_close("Sunday 7")
+  })
+}
+
+// ## Canceling
+
+test "a cancellation's handover waits for Monday, and its wheels keep their shelves" {
+  play(() => {
+    ((master, entry), (hal, _)) = (open_six_days(), invited("hal", :hand))
+    id = joined("ann").send(request(entry, 10, 1))
+    wait(24h * 5)
+    hal.send(Server.work.set_done(job(id, 6, :turn), true))
+    if each(false, true) { wait(24h) }
+    master.send(canceling_of(master, id))
+
+    expect jobs_of(master, id) == "receive 1, turn 1 2 3 5 6, move 4, wash 6, hand_over 8"
+    expect booked_in_march(master, :ripening)[..10] == [0, 0, 0, 20, 20, 20, 20, 0, 0, 0]
+    expect close(master, 8) fails e and e.message == cannot_close("Monday 8")
+  })
+}
+
+test "it waits whatever the leeway, by the days that are closed when it's canceled" with test_tabs {
+  play(() => {
+    ((master, entry), ann) = (open_six_days(), joined("ann"))
+    id = ann.send(request(entry, 10, 1))
+    close(master, 8)
+    wait(24h * 6)
+    master.send(canceling_of(master, id))
+    expect jobs_of(master, id).ends_with("wash 6, hand_over 9")
+    expect ann.open_tab("/batches").is_visible("10 wheels · collect them in 2 days")
+  })
+}
+
+test "the master can cancel while the wheels wait for their handover, which stays where it is" {
+  play(() => {
+    (master, entry) = open_six_days()
+    id = joined("ann").send(request(entry, 10, 4))
+    planned = jobs_of(master, id)
+    wait(24h * 13)
+    master.send(canceling_of(master, id))
+    expect jobs_of(master, id) == planned
   })
 }

@@ -6,7 +6,7 @@
 // - ten wheels of that from ann@, which arrive on 1 March
 import calls { Edit }
 import test_tabs { css }
-import server/scenarios { TestClient, anonymous, checkpoint }
+import server/scenarios { TestClient, anonymous, checkpoint, wait }
 import ../share/aging { Recipe }
 import ../share/limits { Capacity }
 import ./account { mailed_code, signed_in }
@@ -18,7 +18,8 @@ import ./batches
 import ./recipes { Entry, errors_beside, washing_days }
 import ./reset
 import ./samples {
-  booked_in_march, jobs_of, march, request, set_capacity, six_days, tomme, with_leeway,
+  booked_in_march, canceling_of, jobs_of, march, request, set_capacity, six_days, tomme,
+  with_leeway,
 }
 
 with scenarios
@@ -157,5 +158,34 @@ test "an earlier recipe has no leeway, and giving it some leaves its batch as it
     expect jobs_of(master, ann.send(request(with_leeway(master, entry, 1, 1), 10, 4)))
       == "receive 4, turn 4 5 6 9 11 13, move 8, wash 10 13, hand_over 15"
     expect jobs_of(master, anns) == earlier_jobs
+  })
+}
+
+test "an earlier batch that's canceled on the Sunday of its move keeps that job, and its shelves" {
+  play_on_earlier_sundays((master, anns, _) => {
+    wait(24h * 6)
+    master.send(canceling_of(master, anns))
+    expect jobs_of(master, anns) == "receive 4, turn 4 5 6, move 7, hand_over 8"
+    expect booked_in_march(master, :ripening)[..9] == [0, 0, 0, 0, 0, 0, 20, 0, 0]
+  })
+}
+
+test "one that's canceled on the Sunday that it was to arrive never comes" {
+  play_on_earlier_sundays((_, _, bos) => {
+    wait(24h * 20)
+    master = signed_in("admin")
+    master.send(canceling_of(master, bos))
+    expect jobs_of(master, bos) == ""
+    expect master.send(Server.batches.detail(bos)).batch.phase is :canceled
+  })
+}
+
+test "a cancellation's handover doesn't wait beyond the planned one, even if that's on a Sunday" {
+  play_on_earlier_sundays((_, _, bos) => {
+    wait(24h * 26)
+    master = signed_in("admin")
+    master.send(Server.cellar.set_special_days(march(27), none, 0, ""))
+    master.send(canceling_of(master, bos))
+    expect jobs_of(master, bos) == "receive 21, move 24, hand_over 28"
   })
 }
