@@ -61,7 +61,8 @@ Closed days
   handing over take no minutes.
 - A day is closed if it has 0 staff minutes, by the usual week or as a special day. The calendar and
   the work list say "Closed". The booking form marks closed days apart from full ones, and gives
-  neither minutes nor reasons.
+  neither minutes nor reasons. An open day from which a batch would need more leeway is marked like
+  a full one, and choosing it gives the real reason.
 - Each room of a recipe has a leeway of 0 to 14 days. A new recipe's form starts at 1, and a recipe
   that was saved without one has 0.
 - A batch is planned once, by the days that are closed when it's accepted:

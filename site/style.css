@@ -9,6 +9,7 @@
   --drying: light-dark(#d99a26, #e3b04f);
   --ripening: light-dark(#5c8a57, #82b07b);
   --labor: light-dark(#5b7fa8, #86a9d1);
+  --hatching: repeating-linear-gradient(135deg, light-dark(#00000014, #ffffff1a) 0 3px, transparent 3px 6px);
 }
 
 /* Each room, and the staff's time, has the same color on every screen. */
@@ -57,7 +58,6 @@ fieldset[name=code] { display: contents }
 .method { display: grid; gap: .625rem }
 .method dt { font-size: inherit; font-weight: 600; color: var(--foreground) }
 .method dd { margin: 0; color: var(--muted-foreground) }
-.method .leeway { font-size: .875rem }
 .method > div { padding-inline-start: .75rem; border-inline-start: 3px solid var(--tone, var(--border)) }
 .editor { max-width: 46rem }
 .fields { display: grid; grid-template-columns: repeat(auto-fit, minmax(9rem, 1fr)); gap: 1rem; align-items: start }
@@ -110,6 +110,8 @@ legend .swatch { margin-inline-end: .5rem }
 .picker .month-days button:disabled { opacity: .35 }
 .picker .month-days .fits { background: color-mix(in srgb, var(--ripening) 22%, transparent); font-weight: 600 }
 .picker .month-days .full { color: var(--muted-foreground); text-decoration: line-through }
+.picker .month-days .closed { color: var(--muted-foreground); background: var(--hatching) }
+.swatch.hatched { width: 1em; height: 1em; border: 1px solid var(--border); border-radius: 3px; background: var(--hatching) }
 .picker .month-days [aria-pressed=true] { outline: 2px solid var(--primary); outline-offset: -2px }
 .verdict { display: grid; gap: .625rem; padding: 1rem; border-radius: var(--radius); background: color-mix(in srgb, var(--tone, var(--muted)) 12%, transparent) }
 .verdict.good { --tone: var(--ripening) }
@@ -130,13 +132,16 @@ legend .swatch { margin-inline-end: .5rem }
 .job q { display: block; font-size: .875rem }
 .job.done strong { color: var(--muted-foreground); text-decoration: line-through }
 .backlog { display: flex; flex-wrap: wrap; gap: .25rem 1rem; max-width: none; margin-block-end: 1.5rem }
+.day-off { max-width: none; margin-block-end: 1.5rem }
 @media print { .screen-only, .shell > header { display: none } }
 
 /* The calendar */
 .day { display: grid; align-content: start; gap: 2px; padding: .4rem .5rem .5rem; border: 1px solid var(--border); border-radius: var(--radius); background: var(--card); color: inherit; text-decoration: none }
 .day:hover { border-color: var(--primary) }
 .day[aria-current] { border-color: var(--primary); box-shadow: inset 0 0 0 1px var(--primary) }
+.day.closed { border-style: dashed; background: var(--muted) }
 .day.past { background: var(--muted); border-color: transparent; color: var(--muted-foreground) }
+.day > strong { font-size: .72rem; text-align: center }
 .day-title { display: flex; align-items: baseline; justify-content: space-between; gap: .4rem; min-width: 0 }
 .day-title small { overflow: hidden; text-overflow: ellipsis; white-space: nowrap; font-size: .72rem; color: var(--primary-text) }
 .meter { display: grid; grid-template-columns: 1fr 4.6em; align-items: center; gap: .25rem; font-size: .72rem; line-height: 1.3 }

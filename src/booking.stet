@@ -109,9 +109,10 @@ export query check_room(
 }
 
 // `days` is none until the form has enough in it to tell.
-pub data FittingDays { days: List<Day>? }
+pub data FittingDays { days: List<Day>?, closed: List<Day> }
 
-// The days, in the same month as `date`, on which the batch could arrive.
+// The days, in the same month as `date`, on which the batch could arrive, and those that are
+// closed.
 export query fitting_days(
   _: User,
   db: State,
@@ -131,12 +132,26 @@ export query fitting_days(
       }
     }
 
-  count = wheels else return FittingDays { days: none }
-  listing = access.listing_to_book(db, recipe_id) catch _ { return FittingDays { days: none } }
+  claim succeeds and every day: Day {
+    result.closed.has(day)
+      == (days.of_month(date.year_month()).has(day)
+        and is_in_window(day, today(now))
+        and closing.is_closed(db, day))
+  }
+
   first = today(now)
   window = days.of_month(date.year_month()).filter(day => first <= day <= first + booking_window)
+  closed = window.filter(day => closing.is_closed(db, day))
+  count = wheels else return FittingDays { days: none, closed }
+  listing = access.listing_to_book(db, recipe_id) catch _ {
+    return FittingDays { days: none, closed }
+  }
+
   stays = window.map(arrival => closing.plan(db, listing.recipe, count, arrival))
-  FittingDays { days: stays.filter(stay => ledger.can_take(db, stay)).map(stay => stay.arrival) }
+  FittingDays {
+    days: stays.filter(stay => ledger.can_take(db, stay)).map(stay => stay.arrival),
+    closed,
+  }
 }
 
 // Returns none if the stay fits.

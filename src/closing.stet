@@ -8,6 +8,11 @@ import ./state { State }
 
 pub fn is_closed(db: State, day: Day) -> Bool { ledger.capacity_on(db, day).labor == 0 }
 
+// The usual week may have changed since a day passed, and its special day can't have.
+pub fn is_known_closed(db: State, day: Day, today: Day) -> Bool {
+  is_closed(db, day) and (day >= today or db.special_days.has(day))
+}
+
 // The stay that a batch would have if it were accepted now. A job that can't be shifted within its
 // room's leeway is left on the day that it's due, where `first_closed_job` finds it.
 pub fn plan(db: State, recipe: Recipe, wheels: Wheels, arrival: time.DayNumber) -> Stay {

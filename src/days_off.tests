@@ -10,6 +10,7 @@ import ./booking { fill_in }
 import ./cellar
 import ./main { play }
 import ./people { invited }
+import ./planning
 import ./samples {
   booked_in_march, canceling_of, job, jobs_of, march, open_six_days, request, set_capacity,
   six_days, with_leeway,
@@ -221,5 +222,58 @@ test "the master can cancel while the wheels wait for their handover, which stay
     wait(24h * 13)
     master.send(canceling_of(master, id))
     expect jobs_of(master, id) == planned
+  })
+}
+
+// ## What the screens say
+
+test "the form marks the days that fit by the plan, and closed days apart from full ones"
+    with test_tabs {
+  play(() => {
+    (master, entry) = open_six_days()
+    _ = with_leeway(master, entry, 0, 1)
+    close(master, 25)
+    tab = joined("ann").open_tab("/book")
+    tab.click("Tomme")
+    expect tab.texts(css(".closed")) == ["7", "14", "21", "25", "28"]
+    tab.type("Wheels", "10")
+    expect tab.texts(css(".closed")) == ["7", "14", "21", "25", "28"]
+    expect tab.texts(css(".fits"))[..7].join(" ") == "1 2 3 8 9 10 15"
+    expect tab.texts(css(".full"))[..7].join(" ") == "4 5 6 11 12 13 18"
+
+    tab.click("Thursday 25 March 2027, closed")
+    expect tab.is_visible("The cellar is closed on Thursday 25 March 2027.")
+    expect not tab.screen().contains("wedding")
+  })
+}
+
+test "the calendar and the work list say that a day is closed" with test_tabs {
+  play(() => {
+    ((master, entry), (hal, _)) = (open_six_days(), invited("hal", :hand))
+    _ = joined("ann").send(request(entry, 10, 1))
+    close(master, 8)
+    master.send(Server.cellar.set_special_days(march(14), none, 1, ""))
+    expect master.open_tab("/cellar").has_text(css("main"), "A day with 0 minutes is closed.")
+
+    tab = hal.open_tab("/calendar")
+    expect tab.texts(css(".day:has(strong) b")) == ["7", "8", "21", "28"]
+    expect tab.texts(css(".day[href$='03-07'] :is(.figure, strong)"))
+      == ["0/1000", "20/1000", "0/0", "Closed"]
+    tab.click(css(".day[href$='03-07']"))
+    expect tab.is_visible("Closed") and tab.is_visible("There's nothing to do on this day.")
+    tab.click("Previous day")
+    expect not tab.is_visible("Closed") and tab.texts(css(".stats dd"))[1] == "20 of 600"
+  })
+}
+
+test "a day that has passed isn't called closed by a week that was set since" {
+  play(() => {
+    (master, _) = open_six_days()
+    close(master, 1)
+    wait(48h)
+    set_capacity(master, Capacity { ..six_days, week: [600, 0, 0, 600, 600, 600, 0] })
+    expected: List<Bool> = [true, false, true, false]
+    expect master.send(Server.planning.month(none)).days[..4].map(it => it.is_closed) == expected
+    expect [1, 2, 3, 4].map(day => master.send(Server.work.list(march(day))).is_closed) == expected
   })
 }

@@ -129,11 +129,13 @@ fn play_on_earlier_sundays(scene: fn(TestClient, Text, Text)) {
 
 const earlier_jobs = "receive 4, turn 4 5 6 8 10 12, move 7, wash 9 12, hand_over 13"
 
-test "an earlier batch keeps its jobs and its shelves, even on a day with no staff" {
+test "an earlier batch keeps its jobs and its shelves, even on a closed day" with test_tabs {
   play_on_earlier_sundays((master, anns, bos) => {
     expect jobs_of(master, anns) == earlier_jobs
     expect jobs_of(master, bos) == "receive 21, move 24, hand_over 28"
     expect booked_in_march(master, :ripening) == [0, 0, 0, 0, 0, 0, 20, 20, 20, 20, 20, 20, 0, 0, 0]
+    tab = master.open_tab("/work?date=2027-03-07")
+    expect tab.is_visible("Closed") and tab.is_visible("Move 10 wheels into the ripening room")
   })
 }
 

@@ -6,6 +6,7 @@ import ../share/loads { Resource }
 import ./access
 import ./batches { ListedBatch }
 import ./cellar_time { today }
+import ./closing
 import ./ledger
 import ./roles { Role }
 import ./state { State }
@@ -13,7 +14,7 @@ import ./state { State }
 // `capacity` is none for a day that has passed, since the cellar may have changed since.
 pub data Usage { key resource: Resource, booked: Int, capacity: Int? }
 
-pub data PlannedDay { key day: Day, usage: List<Usage>, special_reason: Text? }
+pub data PlannedDay { key day: Day, usage: List<Usage>, is_closed: Bool, special_reason: Text? }
 
 pub data MonthPlan {
   today: Day,
@@ -37,20 +38,25 @@ export query month(user: User, db: State, now: Now, date: time.Date?) -> MonthPl
   MonthPlan {
     today: current,
     first_day: first,
-    days: days.of_month(shown).map(day => plan_for(db, day, has_passed: day < current)),
+    days: days.of_month(shown).map(day => plan_for(db, day, current)),
     batches: staying
       .map(found => batches.listed(db, found, current))
       .sorted_by(it => it.stay.arrival),
   }
 }
 
-fn plan_for(db: State, day: Day, has_passed: Bool) -> PlannedDay {
+fn plan_for(db: State, day: Day, current_day: Day) -> PlannedDay {
   (booked, capacity) = (ledger.booked_on(db, day), ledger.capacity_on(db, day))
   usage = Resource.all.map(resource => Usage {
     resource,
     booked: booked.amount(resource),
-    capacity: if has_passed { none } else { capacity.amount(resource) },
+    capacity: if day < current_day { none } else { capacity.amount(resource) },
   })
 
-  PlannedDay { day, usage, special_reason: db.special_days.get(day).map(it => Text(it.reason)) }
+  PlannedDay {
+    day,
+    usage,
+    is_closed: closing.is_known_closed(db, day, current_day),
+    special_reason: db.special_days.get(day).map(it => Text(it.reason)),
+  }
 }

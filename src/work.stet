@@ -9,6 +9,7 @@ import ../share/stays { Chore }
 import ./access { OpenBatch }
 import ./account
 import ./cellar_time { today }
+import ./closing
 import ./ledger
 import ./roles { Role }
 import ./rules
@@ -37,6 +38,7 @@ pub data WorkList {
   day: Day,
   today: Day,
   staff_minutes: Int?,  // none for a day that has passed, since the week may have changed since
+  is_closed: Bool,
   jobs: List<Job>,
   backlog: List<Backlog>,
 }
@@ -71,6 +73,7 @@ export query list(user: User, db: State, now: Now, date: time.Date?) -> WorkList
     day,
     today: today(now),
     staff_minutes: if day < today(now) { none } else { ledger.capacity_on(db, day).labor },
+    is_closed: closing.is_known_closed(db, day, today(now)),
     jobs: jobs_on(db, batches, day),
     backlog: if day == today(now) { backlog_before(db, batches, day) } else { [] },
   }

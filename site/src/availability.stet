@@ -26,12 +26,16 @@ pub view ArrivalPicker(today: Day, recipe_id: Text, wheels: Wheels?, edit arriva
       view cell(day) {
         is_in_window = today <= day <= @last
         fits = @fitting?.days.map(it => it.has(day))
+        is_closed = @fitting?.closed.has(day) == true
+        is_full = is_in_window and fits == false and not is_closed
+        remark = if is_closed { ", closed" } else if is_full { ", no room" } else { "" }
         <button
           type="button"
           class="plain"
           class.fits={is_in_window and fits == true}
-          class.full={is_in_window and fits == false}
-          aria-label="{days.long(day)}{if is_in_window and fits == false { ", no room" } else { "" }}"
+          class.full={is_full}
+          class.closed={is_closed}
+          aria-label="{days.long(day)}{remark}"
           aria-pressed={@arrival == days.to_date(day)}
           disabled={not is_in_window}
           on.click={@arrival = days.to_date(day)}
@@ -40,14 +44,15 @@ pub view ArrivalPicker(today: Day, recipe_id: Text, wheels: Wheels?, edit arriva
         </button>
       }
     </MonthGrid>
-    if wheels is none {
-      <p class="muted">"Enter a number of wheels to see which dates fit."</p>
-    } else {
-      <p class="legend">
+    <p class="legend">
+      if wheels is none {
+        <span>"Enter a number of wheels to see which dates fit."</span>
+      } else {
         <span class="tone-ripening"><span class="swatch"></span>"Fits"</span>
         <s>"No room"</s>
-      </p>
-    }
+      }
+      <span><span class="swatch hatched"></span>"Closed"</span>
+    </p>
   </div>
 }
 

@@ -46,9 +46,10 @@ view DayCell(planned: PlannedDay, today: Day) {
   <a
     class="day"
     class.past={planned.day < today}
+    class.closed={planned.is_closed}
     href="/work?date={days.to_date(planned.day)}"
     aria-current={if planned.day == today { "date" }}
-    aria-label="{days.long(planned.day)}. {planned.usage.map(in_words).join(". ")}"
+    aria-label="{days.long(planned.day)}. {if planned.is_closed { "Closed. " } else { "" }}{planned.usage.map(in_words).join(". ")}"
   >
     <span class="day-title">
       <b>"{days.to_date(planned.day).day}"</b>
@@ -59,6 +60,7 @@ view DayCell(planned: PlannedDay, today: Day) {
       }
     </span>
     for usage in planned.usage { <Meter usage={usage}/> }
+    if planned.is_closed { <strong>"Closed"</strong> }
   </a>
 }
 

@@ -21,7 +21,9 @@ view CellarScreen() at "/cellar" in Shell {
   <section class="editor">
     <hgroup>
       <h2>"Special days"</h2>
-      <p>"For a holiday, or a day with extra hands. These minutes replace the usual ones."</p>
+      <p>
+        "For a holiday, or a day with extra hands. These minutes replace the usual ones, and 0 closes the day."
+      </p>
     </hgroup>
     <SpecialDaysForm today={@settings.today}/>
     if @settings.special_days.is_empty() {
@@ -57,6 +59,9 @@ view CapacityForm(capacity: Capacity) {
     </fieldset>
     <fieldset>
       <legend>"Staff minutes for turning and washing"</legend>
+      <p class="muted">
+        "A day with 0 minutes is closed. New batches are planned around it, within their recipe's leeway. A day can't be closed once a batch has a job on it, so enter closed days early."
+      </p>
       <div class="fields week">
         for i, name in days.weekday_names key i {
           <Field label={name} inputmode="numeric" value={edit @draft.week[i]}/>

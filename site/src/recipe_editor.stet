@@ -101,7 +101,7 @@ view StageFields(room: Room, edit stage: Draft<Stage>) {
       />
     </div>
     <p class="muted">
-      "Around a closed day, care can come this many days early, and the wheels can leave this many late."
+      "Around a closed day, leeway lets care come early and the wheels leave late."
     </p>
   </fieldset>
 }

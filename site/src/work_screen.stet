@@ -23,6 +23,7 @@ view WorkScreen(date: time.Date? = none) at "/work" in Shell {
     </hgroup>
     <DayButtons day={@list.day} today={@list.today}/>
   </header>
+  if @list.is_closed { <p class="alert day-off"><strong>"Closed"</strong></p> }
   if not @list.backlog.is_empty() { <BacklogAlert backlog={@list.backlog}/> }
   if @list.jobs.is_empty() {
     <p class="empty">"There's nothing to do on this day."</p>
