@@ -1,10 +1,11 @@
 // The whole server against a plain model, over generated histories. The model is written from
 // NOTES.md. It keeps no totals, and calls none of the code that decides.
-import calls { Edit, Seen }
+import calls { CallError, Edit, Seen }
 import server/scenarios { TestClient, kill, start, wait }
 import ../share/aging { Method, Recipe, Stage }
 import ../share/days
-import ../share/limits { Capacity }
+import ../share/limits { Capacity, Week }
+import ../share/stays { Chore }
 import ./batches
 import ./cellar
 import ./main { play }
@@ -22,9 +23,11 @@ type Step =
   | book(farm: Farm, extra_wheels: Few, days_ahead: Few)
   | cancel(by: Farm?, batch: Few)  // The master cancels if no farm does.
   | tick(batch: Few)
-  | edit_recipe(drying_days: Few, extra_ripening_days: Few)
+  | edit_recipe(drying_days: Few, extra_ripening_days: Few, leeways: (Few, Few))
   | set_shelves(drying: Few, ripening: Few)
   | set_minutes(days_ahead: Few, minutes: Few)
+  | close_weekday(days_ahead: Few?)  // This opens the other weekdays.
+  | remove_special_day(days_ahead: Few)
   | next_day
   | restart
 
@@ -32,9 +35,15 @@ type History = List<Step> where it.size <= 20
 
 // A wheel takes a place, and a minute to turn on each day of drying. It takes 2 to wash on every
 // 2nd day of ripening.
-fn recipe_of(drying_days: Few, extra_ripening_days: Few) -> Recipe {
-  drying = Stage { days: drying_days, turn_every: 1, wash_every: none }
-  ripening = Stage { days: extra_ripening_days + 1, turn_every: none, wash_every: 2 }
+fn recipe_of(drying_days: Few, extra_ripening_days: Few, leeways: (Few, Few)) -> Recipe {
+  drying = Stage { days: drying_days, turn_every: 1, wash_every: none, leeway: leeways.0 }
+  ripening = Stage {
+    days: extra_ripening_days + 1,
+    turn_every: none,
+    wash_every: 2,
+    leeway: leeways.1,
+  }
+
   Recipe {
     ..tomme,
     method: Method { drying, ripening, places: 1, turn_seconds: 60, wash_seconds: 120 },
@@ -45,35 +54,76 @@ fn recipe_of(drying_days: Few, extra_ripening_days: Few) -> Recipe {
 // Its days are those of March. An amount is a list of the drying places, the ripening places and
 // the minutes.
 
-const horizon = 50  // No history reaches this day.
+const horizon = 60  // No history reaches this day.
 
 data Plan {
   id: Text = "",
   farm: Farm,
   wheels: Int,
   arrival: Int,
-  drying_days: Int,
-  ripening_days: Int,
+  ripens_from: Int,
+  ready: Int,
+  care: Set<(Int, Chore)>,
   canceled_from: Int? = none,
   ticked_on: Int? = none,  // the latest day
 }
 
-fn Plan.need(self, day: Int) -> [Int; 3] {
-  ripening_day = day - @arrival - @drying_days + 1
-  if day < @arrival or ripening_day > @ripening_days or day >= (@canceled_from else horizon) {
-    return [0, 0, 0]
-  }
+data Closed { day: Int }
 
-  if ripening_day < 1 { return [@wheels, 0, @wheels] }
-  [0, @wheels, if ripening_day % 2 == 0 { 2 * @wheels } else { 0 }]
+fn Plan.jobs(self, day: Int) -> List<Chore> {
+  end = @canceled_from else @ready
+  if day == end and @arrival < end { return [:hand_over] }
+  if day >= end { return [] }
+  Chore.all.filter(chore => match chore {
+    :receive => day == @arrival
+    :move => day == @ripens_from and day != @arrival
+    else => @care.has((day, chore))
+  })
 }
 
+fn Plan.need(self, day: Int) -> [Int; 3] {
+  if day < @arrival or day >= (@canceled_from else @ready) { return [0, 0, 0] }
+  if day < @ripens_from {
+    return [@wheels, 0, if @care.has((day, :turn)) { @wheels } else { 0 }]
+  }
+
+  [0, @wheels, if @care.has((day, :wash)) { 2 * @wheels } else { 0 }]
+}
+
+// It starts with Fridays closed, and a day's leeway.
 data Model {
   today: Int = 1,
-  recipe: Recipe = recipe_of(1, 1),
+  recipe: Recipe = recipe_of(1, 1, (1, 1)),
   shelves: (Int, Int) = (4, 6),
-  minutes: List<Int> = List.filled(horizon, 8),
+  closed_weekday: Int? = 4,  // from 0 for Monday
+  special_days: Map<Int, Int> = Map(),
   plans: List<Plan> = [],
+}
+
+fn Model.minutes(self, day: Int) -> Int {
+  @special_days.get(day) else if @closed_weekday == (day - 1) % 7 { 0 } else { 8 }
+}
+
+// The nearest open day, going from `due` by `step`.
+fn Model.shifted(self, due: Int, step: Int, leeway: Int) -> Int {
+  var day = due
+  while @minutes(day) == 0 { day += step }
+  if (day - due).abs() > leeway { fail Closed { day: due } }
+  day
+}
+
+fn Model.plan(self, farm: Farm, wheels: Int, arrival: Int) -> Plan {
+  if @minutes(arrival) == 0 { fail Closed { day: arrival } }
+  (drying, ripening) = (@recipe.method.drying, @recipe.method.ripening)
+  var care = Set<(Int, Chore)>()
+  for i in 0..drying.days { care.add((@shifted(arrival + i, -1, drying.leeway), :turn)) }
+  ripens_from = @shifted(arrival + drying.days, 1, drying.leeway)
+  for i in 1..ripening.days by 2 {
+    care.add((@shifted(ripens_from + i, -1, ripening.leeway), :wash))
+  }
+
+  ready = @shifted(ripens_from + ripening.days, 1, ripening.leeway)
+  Plan { farm, wheels, arrival, ripens_from, ready, care }
 }
 
 fn Model.booked(self, day: Int) -> List<Int> {
@@ -83,18 +133,24 @@ fn Model.booked(self, day: Int) -> List<Int> {
 fn Model.has_room(self) -> Bool {
   every day in @today..horizon {
     booked = @booked(day)
-    booked[0] <= @shelves.0 and booked[1] <= @shelves.1 and booked[2] <= @minutes[day]
+    booked[0] <= @shelves.0 and booked[1] <= @shelves.1 and booked[2] <= @minutes(day)
   }
 }
 
-fn Model.with_plan(self, plan: Plan) -> Model { Model { ..self, plans: @plans + [plan] } }
+fn Model.fits(self, farm: Farm, wheels: Int, arrival: Int) -> Bool {
+  plan = @plan(farm, wheels, arrival) catch _ { return false }
+  Model { ..self, plans: @plans + [plan] }.has_room()
+}
+
+fn Model.first_closed_job(self) -> Int? {
+  List
+    .filled_by(horizon - @today, i => @today + i)
+    .first_where(day => @minutes(day) == 0 and @plans.any(plan => not plan.jobs(day).is_empty()))
+}
 
 fn Model.may_cancel(self, by: Farm?, plan: Plan) -> Bool {
   if plan.canceled_from is not none { return false }
-  if by is none {
-    return @today < plan.arrival + plan.drying_days + plan.ripening_days
-  }
-
+  if by is none { return @today < plan.ready }
   by == plan.farm and @today <= plan.arrival and plan.ticked_on is none
 }
 
@@ -107,20 +163,34 @@ fn take_step(edit model: Model, cast: Cast, step: Step) {
     :book(farm, extra_wheels, days_ahead) => book(edit model, cast, farm, extra_wheels, days_ahead)
     :cancel(by, batch) => if batch < model.plans.size { cancel(edit model, cast, by, batch) }
     :tick(batch) => if batch < model.plans.size { tick(edit model, cast, batch) }
-    :edit_recipe(drying_days, extra_ripening_days) =>
-      edit_recipe(edit model, cast, recipe_of(drying_days, extra_ripening_days))
+    :edit_recipe(drying_days, extra_ripening_days, leeways) =>
+      edit_recipe(edit model, cast, recipe_of(drying_days, extra_ripening_days, leeways))
     :set_shelves(drying, ripening) => {
       changed = Model { ..model, shelves: (2 * drying, 2 * ripening) }
-      expect (set_capacity(cast.master, capacity_of(changed)) succeeds) == changed.has_room()
-      if changed.has_room() { model = changed }
+      change(edit model, changed, () => set_capacity(cast.master, capacity_of(changed)))
     }
     :set_minutes(days_ahead, minutes) => {
       var changed = copy model
-      changed.minutes[model.today + days_ahead] = 3 * minutes
+      changed.special_days[model.today + days_ahead] = 3 * minutes
       setting =
         Server.cellar.set_special_days(march(model.today + days_ahead), none, 3 * minutes, "")
-      expect (cast.master.send(setting) succeeds) == changed.has_room()
-      if changed.has_room() { model = changed }
+      change(edit model, changed, () => cast.master.send(setting))
+    }
+    :close_weekday(days_ahead) => {
+      changed = Model { ..model, closed_weekday: days_ahead.map(n => (model.today - 1 + n) % 7) }
+      change(edit model, changed, () => set_capacity(cast.master, capacity_of(changed)))
+    }
+    :remove_special_day(days_ahead) => {
+      listed = cast.master.send(Server.cellar.settings()).special_days
+      special =
+        listed.first_where(it => it.day == days.of(march(model.today + days_ahead))) else return
+      var changed = copy model
+      _ = changed.special_days.swap_remove(model.today + days_ahead)
+      change(
+        edit model,
+        changed,
+        () => cast.master.send(Server.cellar.remove_special_day(Seen.of(special))),
+      )
     }
     :next_day => {
       wait(24h)
@@ -133,8 +203,23 @@ fn take_step(edit model: Model, cast: Cast, step: Step) {
   }
 }
 
+// `save` has the server make the change to the capacity that `changed` has.
+fn change(edit model: Model, changed: Model, save: fn() fails CallError) {
+  if changed.first_closed_job() is some(day) {
+    expect save() fails e and e.message.contains("close on {in_words(day)}")
+  } else if changed.has_room() {
+    save()
+    model = changed
+  } else {
+    expect save() fails e and e.message.contains("already need")
+  }
+}
+
+fn in_words(day: Int) -> Text { days.long(days.of(march(day))) }
+
 fn capacity_of(model: Model) -> Capacity {
-  Capacity { drying: model.shelves.0, ripening: model.shelves.1, week: List.filled(7, 8) }
+  week: Week = List.filled_by(7, i => if model.closed_weekday == i { 0 } else { 8 })
+  Capacity { drying: model.shelves.0, ripening: model.shelves.1, week }
 }
 
 // One day of ripening has no 2nd day to wash on, so that's refused until the washing is cleared.
@@ -150,43 +235,39 @@ fn edit_recipe(edit model: Model, cast: Cast, take edited: Recipe) {
 }
 
 fn book(edit model: Model, cast: Cast, farm: Farm, extra_wheels: Few, days_ahead: Few) {
-  (method, arrival) = (model.recipe.method, model.today + days_ahead)
-  plan = Plan {
-    farm,
-    wheels: extra_wheels + 1,
-    arrival,
-    drying_days: method.drying.days,
-    ripening_days: method.ripening.days,
-  }
-
+  (wheels, arrival) = (extra_wheels + 1, model.today + days_ahead)
   entry = Entry { id: cast.recipe_id, recipe: model.recipe, is_offered: true }
-  booking = request(entry, extra_wheels + 1, arrival)
-  if model.with_plan(plan).has_room() {
-    model.plans.push(Plan { ..plan, id: cast.farmers[Int(farm)].send(booking) })
+  booking = request(entry, wheels, arrival)
+  if model.fits(farm, wheels, arrival) {
+    model.plans.push(Plan {
+      ..model.plan(farm, wheels, arrival),
+      id: cast.farmers[Int(farm)].send(booking),
+    })
+
     return
   }
 
-  // Nothing is booked or set beyond the next 10 days, so a batch that fits at all fits by the 11th.
-  next = List
-    .filled_by(11, i => arrival + 1 + i)
-    .first_where(day => model.with_plan(Plan { ..plan, arrival: day }).has_room())
-  suggestion = if next is some(day) {
-    "{days.long(days.of(march(day)))}."
-  } else {
-    "fits this many wheels."
+  // Nothing is booked or set beyond the next 16 days, and from then on every week is the same.
+  next = List.filled_by(24, i => arrival + 1 + i).first_where(day => model.fits(farm, wheels, day))
+  suggestion = if next is some(day) { "{in_words(day)}." } else { "fits this many wheels." }
+  var reason: Text = " enough "
+  _ = model.plan(farm, wheels, arrival) catch closed {
+    reason = "closed on {in_words(closed.day)}."
   }
 
-  expect cast.farmers[Int(farm)].send(booking) fails e and e.message.ends_with(suggestion)
+  expect cast.farmers[Int(farm)].send(booking) fails e
+    and e.message.contains(reason)
+    and e.message.ends_with(suggestion)
 }
 
 fn cancel(edit model: Model, cast: Cast, by: Farm?, batch: Int) {
   plan = copy model.plans[batch]
   client = if by is some(farm) { cast.farmers[Int(farm)] } else { cast.master }
   expect (client.send(canceling_of(cast.master, plan.id)) succeeds) == model.may_cancel(by, plan)
-  if model.may_cancel(by, plan) {
-    model.plans[batch].canceled_from = model.today
-      + if plan.ticked_on == model.today { 1 } else { 0 }
-  }
+  if not model.may_cancel(by, plan) { return }
+  var day = model.today + if plan.ticked_on == model.today { 1 } else { 0 }
+  while plan.arrival < day < plan.ready and model.minutes(day) == 0 { day += 1 }
+  model.plans[batch].canceled_from = day
 }
 
 // Ticks the batch's first job of the day, of whatever kind.
@@ -198,22 +279,23 @@ fn tick(edit model: Model, cast: Cast, batch: Int) {
 }
 
 fn expect_agreement(model: Model, cast: Cast) {
+  expect model.first_closed_job() is none
   for i, planned in cast.master.send(Server.planning.month(none)).days {
     expect planned.usage.map(it => it.booked) == model.booked(i + 1)
   }
 
   jobs = cast.master.send(Server.work.list(none)).jobs
   for plan in model.plans {
-    expect jobs.filter(it => it.id.batch_id == plan.id).sum(it => it.minutes)
-      == plan.need(model.today)[2]
+    listed = jobs.filter(it => it.id.batch_id == plan.id)
+    expect listed.map(it => it.id.chore) == plan.jobs(model.today)
+    expect listed.sum(it => it.minutes) == plan.need(model.today)[2]
   }
 
   for farm in Farm.all {
     own = model.plans.filter(plan => plan.farm == farm)
     shown = cast.farmers[Int(farm)].send(Server.batches.list()).batches.sorted_by(it => it.number)
     expect shown.map(it => copy it.id) == own.map(plan => copy plan.id)
-    expect shown.map(it => it.stay.ready() - days.of(march(0)))
-      == own.map(plan => plan.arrival + plan.drying_days + plan.ripening_days)
+    expect shown.map(it => it.stay.ready() - days.of(march(0))) == own.map(plan => plan.ready)
   }
 }
 

@@ -2,7 +2,7 @@
 // what has to follow from that. The master sends them all, since a shorter run gets more orders.
 import calls { Edit }
 import tasks
-import server/scenarios { Reply, TestClient }
+import server/scenarios { Reply, TestClient, wait }
 import ../share/aging { Method, Recipe }
 import ../share/days
 import ../share/limits { Capacity }
@@ -13,7 +13,7 @@ import ./main { play }
 import ./people
 import ./planning
 import ./recipes { Entry }
-import ./samples { canceling_of, job, march, open_cellar, request_for, roomy, tomme }
+import ./samples { canceling_of, job, march, open_cellar, request_for, roomy, tomme, with_leeway }
 import ./work
 
 with scenarios
@@ -98,5 +98,42 @@ test "two cancellations of one batch free its room once" {
       race(() => master.post_call(canceling), () => master.post_call(canceling))
     expect is_first_done != is_second_done
     expect ripening_on(master, 9) == 8
+  })
+}
+
+test "of a booking and the closing of a day that it needs, just one is accepted" {
+  // The tomme has no leeway. It's moved on the 6th, which takes no minutes.
+  in_many_orders((master, entry, farm) => {
+    closing = Server.cellar.set_special_days(march(6), none, 0, "")
+    (is_booked, is_closed) =
+      race(() => master.post_call(request_for(farm, entry, 10, 3)), () => master.post_call(closing))
+    expect is_booked != is_closed
+    list = master.send(Server.work.list(march(6)))
+    expect list.is_closed == is_closed and list.jobs.size == if is_booked { 1 } else { 0 }
+  })
+}
+
+test "a booking that has leeway either keeps the day open, or is planned around it" {
+  in_many_orders((master, strict, farm) => {
+    booking = request_for(farm, with_leeway(master, strict, 1, 1), 10, 3)
+    closing = Server.cellar.set_special_days(march(6), none, 0, "")
+    (is_booked, is_closed) = race(() => master.post_call(booking), () => master.post_call(closing))
+    expect is_booked
+    expect master.send(Server.batches.list()).batches[0].stay.ripens_from()
+      == days.of(march(if is_closed { 7 } else { 6 }))
+  })
+}
+
+test "a cancellation either keeps its handover's day open, or waits for the next" {
+  in_many_orders((master, entry, farm) => {
+    id = master.send(request_for(farm, entry, 10, 1))
+    wait(24h * 7)  // The batch has no job on the 8th.
+    canceling = canceling_of(master, id)
+    closing = Server.cellar.set_special_days(march(8), none, 0, "")
+    (is_canceled, is_closed) =
+      race(() => master.post_call(canceling), () => master.post_call(closing))
+    expect is_canceled
+    expect master.send(Server.batches.detail(id)).batch.stay.end()
+      == days.of(march(if is_closed { 9 } else { 8 }))
   })
 }
