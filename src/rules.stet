@@ -5,6 +5,7 @@ import ../share/aging { Stage }
 import ../share/days { Day }
 import ../share/stays { Chore, Stay }
 import ./account
+import ./closing
 import ./ledger { booked_on, capacity_on }
 import ./quota
 import ./recipes
@@ -79,6 +80,35 @@ pub fn new_batches_are_sound(before: State, after: State, today: Day) -> Bool {
       and batch.stay.arrival >= today
       and batch.stay.canceled_from is none
   })
+}
+
+pub fn new_batches_are_planned(before: State, after: State) -> Bool {
+  after.batches.all_changes(before.batches, (_, old_row, new_row) => {
+    if old_row is not none { return true }
+    stored = new_row else return true
+    stay = opened(stored).stay
+    stay == closing.plan(before, stay.recipe, stay.wheels, stay.arrival)
+  })
+}
+
+// A batch from before closed days were planned for keeps the jobs that it already has on them.
+pub fn new_jobs_are_on_open_days(before: State, after: State) -> Bool {
+  after.batches.all_changes(before.batches, (_, old_row, new_row) => {
+    stored = new_row else return true
+    stay = opened(stored).stay
+    every day in stay.arrival..=stay.end() {
+      not closing.is_closed(after, day) or stay.chores_on(day).all(chore => {
+        old_row is some(accepted) and opened(accepted).stay.has_chore(day, chore)
+      })
+    }
+  })
+}
+
+pub fn days_with_jobs_stay_open(before: State, after: State, today: Day) -> Bool {
+  if is_same_capacity(before, after) { return true }
+  rows = after.batches.all_by(it => it.end).from(today).values()
+  stays = rows.map(stored => copy opened(stored).stay)
+  closing.first_stranded_day(before, after, stays, today) is none
 }
 
 pub fn new_batches_are_in_quota(before: State, after: State, user_id: Str, today: Day) -> Bool {

@@ -138,6 +138,24 @@ pub State is saved_state.Stored {
     )
     proved require batches_stand
 
+    planned_as_closed = tx.keeps_rule(
+      "a new batch is planned by the days that are closed",
+      rules.new_batches_are_planned(before, after),
+    )
+    proved require planned_as_closed
+
+    jobs_on_open_days = tx.keeps_rule(
+      "no booking or cancellation puts a job on a closed day",
+      rules.new_jobs_are_on_open_days(before, after),
+    )
+    proved require jobs_on_open_days
+
+    no_job_stranded = tx.keeps_rule(
+      "a day isn't closed while a batch has a job on it",
+      rules.days_with_jobs_stay_open(before, after, today),
+    )
+    proved require no_job_stranded
+
     work_stands = tx.keeps_rule(
       "a cancellation leaves today's work if any of it is done",
       rules.done_work_stands(before, after, today),

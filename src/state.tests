@@ -1,8 +1,11 @@
 // These tests break each rule in `State.rules` on purpose. The mutations never do, so nothing else
 // would notice if a rule were weakened or removed.
 import ../share/aging { Method, Stage }
+import ../share/stays { Shifts }
 import ./ledger
 import ./samples { march, roomy, tomme }
+
+const closed = SpecialDay { minutes: 0, reason: "" }
 
 fn day(of_march: Int) -> Day { days.of(march(of_march)) }
 
@@ -143,8 +146,7 @@ test "the ledger has just what the batches need" {
 }
 
 test "the capacity isn't cut below what's promised" {
-  (rule, closed) =
-    ("the capacity isn't cut below what's promised", SpecialDay { minutes: 0, reason: "" })
+  rule = "the capacity isn't cut below what's promised"
   expect broken_by_master(db => db.capacity.ripening = 20) is none
   expect broken_by_master(db => db.capacity.ripening = 19) == rule
   expect broken_by_master(db => db.special_days.put(day(4), closed)) is none
@@ -186,6 +188,41 @@ fn cancel_from(edit db: State, day_of_march: Int) {
   ledger.release(edit db, batch.stay, day(day_of_march))
   batch.stay.canceled_from = day(day_of_march)
   db.batches.put("1", Private("ann", batch))
+}
+
+test "a new batch is planned by the days that are closed" {
+  var idling = batch_on(20)
+  idling.stay.shifts = each(
+    Shifts { drying_wait: 1 },
+    Shifts { ripening_wait: 1 },
+    Shifts { early_care: Map.of([21], it => (day(it), day(20))) },
+  )
+  expect broken_by_master(db => book(edit db, "2", "bo", idling))
+    == "a new batch is planned by the days that are closed"
+}
+
+test "no booking or cancellation puts a job on a closed day" {
+  // Ann's batch has no job on the 10th, and one from the 20th is moved on the 23rd, and leaves on
+  // the 29th.
+  rule = "no booking or cancellation puts a job on a closed day"
+  var closing = cellar()
+  for of_march in [10, each(23, 29)] { closing.special_days.put(day(of_march), closed) }
+  expect broken_in(closing, 5, "max", :master, db => book(edit db, "2", "bo", batch_on(20))) == rule
+  expect broken_in(closing, 5, "max", :master, db => cancel_from(edit db, 10)) == rule
+  expect broken_in(closing, 5, "max", :master, db => cancel_from(edit db, 11)) is none
+}
+
+test "a day isn't closed while a batch has a job on it" {
+  // Ann's batch is moved on Saturday the 6th, and leaves on the 12th.
+  rule = "a day isn't closed while a batch has a job on it"
+  expect broken_by_master(db => db.special_days.put(day(13), closed)) is none
+  expect broken_by_master(db => db.special_days.put(day(each(6, 12)), closed)) == rule
+  expect broken_by_master(db => db.capacity.week[5] = 0) == rule
+  expect broken_in(cellar(), 12, "max", :master, db => db.special_days.put(day(12), closed)) == rule
+
+  var earlier = cellar()
+  earlier.capacity.week[5] = 0
+  expect broken_in(earlier, 5, "max", :master, db => db.special_days.put(day(6), closed)) is none
 }
 
 fn tick(edit db: State, id: Str, of_march: Int, chore_name: Str) {
