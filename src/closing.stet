@@ -37,6 +37,8 @@ fn wait_after(db: State, first: Day, stage: Stage) -> Leeway {
 
 fn early_care(db: State, stay: Stay) -> Map<Day, Day> {
   var early = Map<Day, Day>()
+  method = stay.recipe.method
+  if method.drying.leeway == 0 and method.ripening.leeway == 0 { return early }
   for due in stay.arrival..stay.ready() {
     day = day_for_care(db, stay, due)
     if day != due { early[due] = day }

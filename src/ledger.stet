@@ -65,7 +65,7 @@ pub spec fn fits(db: State, stay: Stay) -> Bool {
 pub fn can_take(db: State, stay: Stay) -> Bool {
   claim result == fits(db, stay)
 
-  closing.first_closed_job(db, stay) is none and first_shortage(db, stay) is none
+  first_shortage(db, stay) is none and closing.first_closed_job(db, stay) is none
 }
 
 // `answer` is the first day after the stay's arrival, and no later than `last`, on which it would

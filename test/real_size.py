@@ -1,5 +1,5 @@
 #!/usr/bin/env python3
-"""Runs the built server with the longest recipe, a crowd that books at once, years of batches and many names."""
+"""Runs the built server with the longest recipe, closed days, a crowd, years of batches and many names."""
 import datetime
 import http.cookiejar
 import json
@@ -52,14 +52,14 @@ def date_of(day):
     return (datetime.date(1970, 1, 1) + datetime.timedelta(days=day)).isoformat()
 
 
-def set_capacity(places):
+def set_capacity(places, week=(100_000,) * 7):
     was = call("cellar/settings")["capacity"]
-    now = {"drying": places, "ripening": places, "week": [100_000] * 7}
+    now = {"drying": places, "ripening": places, "week": week}
     call("cellar/set_capacity", change={"was": was, "now": now})
 
 
-def add_recipe(title, days_in_each_room):
-    stage = {"days": days_in_each_room, "turn_every": 1, "wash_every": 1}
+def add_recipe(title, days_in_each_room, leeway=0):
+    stage = {"days": days_in_each_room, "turn_every": 1, "wash_every": 1, "leeway": leeway}
     method = {"drying": stage, "ripening": stage, "places": 1, "turn_seconds": 1, "wash_seconds": 1}
     recipe = {"name": title, "description": "x" * 500, "method": method}
     return {"id": call("recipes/add", recipe=recipe), "recipe": recipe, "is_offered": True}
@@ -70,6 +70,33 @@ def timed(what, action):
     result = action()
     print(f"{what}: {time.monotonic() - began:.2f} s")
     return result
+
+
+def open_one_day_a_week(book, first):
+    """Six days' care in seven is shifted, which makes the largest plan. It's all canceled afterward."""
+    week = [100_000 if weekday == (first + 3) % 7 else 0 for weekday in range(7)]
+    set_capacity(1_000_000, week)
+    entry = add_recipe("Patient", 730, leeway=14)
+    replies = timed("100 of the largest plans", lambda: [book(entry, 1, first) for _ in range(100)])
+    assert all(status == 200 for status, _ in replies), replies
+    asked = {"recipe_id": entry["id"], "wheels": 1, "date": date_of(first)}
+    assert first in timed("a month of them", lambda: call("booking/fitting_days", **asked))["days"]
+    timed("a change of shelves", lambda: set_capacity(999_999, week))
+
+    # Each room's 730 days are stretched to 735, which is 105 weeks.
+    closing = {"first": date_of(first + 1470), "minutes": 0, "reason": ""}
+    status, refusal = timed("a late closing", lambda: post("cellar/set_special_days", **closing))
+    assert status == 400 and "can't close" in refusal["message"], refusal
+
+    # Every later arrival is planned in full before it's found to lack minutes.
+    call("cellar/set_special_days", first=date_of(first + 1456), minutes=200, reason="")
+    status, refusal = timed("the longest search with plans", lambda: book(entry, 1, first))
+    assert status == 400 and "No later date" in refusal["message"], refusal
+
+    batches = timed("listing them", lambda: call("batches/list"))["batches"]
+    print(f"each is listed in {len(json.dumps(batches[0], separators=(',', ':')))} bytes")
+    timed("canceling them", lambda: [call("canceling/cancel", seen=batch) for batch in batches])
+    call("cellar/set_special_days", first=date_of(first + 1456), minutes=100_000, reason="")
 
 
 def fill_the_cellar():
@@ -83,6 +110,7 @@ def fill_the_cellar():
         arrival = date_of(day)
         return post("booking/book", seen=entry, wheels=wheels, arrival=arrival, note="", for_farm=farm)
 
+    open_one_day_a_week(book, first)
     set_capacity(100)
     longest = add_recipe("Longest", 730)
     with ThreadPoolExecutor(16) as crowd:
@@ -98,6 +126,7 @@ def fill_the_cellar():
     usual = add_recipe("Usual", 30)
     replies = timed("1,000 batches", lambda: [book(usual, 50, first + n % 300) for n in range(1000)])
     assert all(status == 200 for status, _ in replies)
+    timed("a change of minutes", lambda: set_capacity(1_000_000, [99_999] * 7))
     return first
 
 
@@ -117,7 +146,7 @@ def take_many_names():
 
 
 def check_the_cellar(first):
-    assert len(timed("all batches", lambda: call("batches/list"))["batches"]) == 1010
+    assert len(timed("all batches", lambda: call("batches/list"))["batches"]) == 100 + 1010
     timed("a month", lambda: call("planning/month", date=date_of(first + 150)))
 
     # The ten long batches are in, with 4 usual ones for each of the 60 days up to this one. Each is
