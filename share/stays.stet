@@ -114,7 +114,11 @@ fn Stay.is_given(self, room: Room, day: Day, chore: Chore) -> Bool {
   }
 }
 
-pub fn Stay.has_job(self, day: Day) -> Bool { Chore.all.any(chore => @has_chore(day, chore)) }
+pub fn Stay.has_job(self, day: Day) -> Bool {
+  claim result == any chore: Chore { @has_chore(day, chore) }
+
+  Chore.all.any(chore => @has_chore(day, chore))
+}
 
 pub fn Stay.chores_on(self, day: Day) -> List<Chore> {
   claim every chore: Chore { result.has(chore) == @has_chore(day, chore) }
@@ -144,25 +148,62 @@ pub fn Stay.need_on(self, day: Day) -> Load {
   }
 }
 
+// No job is shifted by more than its room's leeway, and none into a room that it isn't for.
+pub spec fn is_within_leeway(stay: Stay) -> Bool {
+  opaque
+
+  every room: Room {
+    (stage, first) = (stay.recipe.method.stage(room), stay.first_day_in(room))
+    wait = if room is :drying { stay.shifts.drying_wait } else { stay.shifts.ripening_wait }
+    wait <= stage.leeway and (stage.days > 0 or wait == 0) and every due: Day {
+      if first <= due < first + stage.days {
+        max(first, due - stage.leeway) <= stay.care_day(due) <= due
+      }
+    }
+  }
+}
+
 // "Every 3 days" means on the 3rd, 6th and 9th day in a room, and each room has its own count.
-pub proof fn care_follows_the_recipe(stay: Stay, day: Day) {
-  require stay.canceled_from is none
+pub spec fn recipe_calls_for(stay: Stay, day: Day, chore: Chore) -> Bool {
+  method = stay.recipe.method
+  days_drying = method.drying.days + stay.shifts.drying_wait
+  is_drying = day - stay.arrival < days_drying
+  stage = if is_drying { method.drying } else { method.ripening }
+  day_in_room = day - stay.arrival + 1 - if is_drying { 0 } else { days_drying }
+  1 <= day_in_room <= stage.days and match chore {
+    :turn => stage.turn_every is some(n) and day_in_room % n == 0
+    :wash => stage.wash_every is some(n) and day_in_room % n == 0
+    else => false
+  }
+}
 
-  spec method = stay.recipe.method
-  spec is_drying = day - stay.arrival < method.drying.days
-  spec stage = if is_drying { method.drying } else { method.ripening }
-  spec day_in_room = day - stay.arrival + 1 - if is_drying { 0 } else { method.drying.days }
-  spec is_in = 1 <= day_in_room <= stage.days
+// Care is a job on just the days that the recipe calls for it, or that those were shifted to.
+pub proof fn care_follows_the_recipe(stay: Stay, day: Day, chore: Chore) {
+  require stay.canceled_from is none and is_within_leeway(stay) and chore.is_care()
 
-  claim stay.has_chore(day, :turn)
-    == (is_in and stage.turn_every is some(n) and day_in_room % n == 0)
-  claim stay.has_chore(day, :wash)
-    == (is_in and stage.wash_every is some(n) and day_in_room % n == 0)
+  claim stay.has_chore(day, chore) == any due: Day {
+    recipe_calls_for(stay, due, chore) and stay.care_day(due) == day
+  }
+}
+
+// However a stay is shifted, its wheels get their days in each room, and at most its leeway more.
+// Each turning and washing is given there, on its day or within the leeway before it.
+pub proof fn wheels_get_their_days_and_care(stay: Stay, room: Room, due: Day, chore: Chore) {
+  require stay.canceled_from is none and is_within_leeway(stay)
+
+  spec stage = stay.recipe.method.stage(room)
+  spec day_in_room = due - stay.first_day_in(room) + 1
+  claim if 1 <= day_in_room <= stage.days { stay.room_on(due) == room }
+  claim if stay.room_on(due) == room { 1 <= day_in_room <= stage.days + stage.leeway }
+  claim if stay.room_on(due) == room and recipe_calls_for(stay, due, chore) {
+    day = stay.care_day(due)
+    due - stage.leeway <= day <= due and stay.room_on(day) == room and stay.has_chore(day, chore)
+  }
 }
 
 // Care that's said to come due in a room is a job there on some day, and no other care is.
 pub proof fn due_care_is_given(stay: Stay, room: Room, chore: Chore) {
-  require stay.canceled_from is none and chore.is_care()
+  require stay.canceled_from is none and is_within_leeway(stay) and chore.is_care()
 
   spec stage = stay.recipe.method.stage(room)
   spec interval = if chore is :turn { stage.turn_every } else { stage.wash_every }
@@ -170,8 +211,8 @@ pub proof fn due_care_is_given(stay: Stay, room: Room, chore: Chore) {
     == any day: Day { stay.room_on(day) == room and stay.has_chore(day, chore) }
 
   if interval is some(n) and n <= stage.days {
-    spec first_due = n - 1 + if room is :drying { stay.arrival } else { stay.ripens_from() }
-    prove stay.room_on(first_due) == room and stay.has_chore(first_due, chore)
+    spec first_given = stay.care_day(stay.first_day_in(room) + n - 1)
+    prove stay.room_on(first_given) == room and stay.has_chore(first_given, chore)
   }
 }
 
@@ -201,12 +242,13 @@ pub proof fn wheels_are_provided_for(stay: Stay, day: Day) {
   spec method = stay.recipe.method
   spec need = stay.need_on(day)
   spec age = day - stay.arrival
+  spec days_drying = method.drying.days + stay.shifts.drying_wait
+  spec days_ripening = method.ripening.days + stay.shifts.ripening_wait
   spec places = stay.wheels * method.places
   spec turning = if stay.has_chore(day, :turn) { stay.wheels * method.turn_seconds } else { 0 }
   spec washing = if stay.has_chore(day, :wash) { stay.wheels * method.wash_seconds } else { 0 }
 
-  claim need.drying == if 0 <= age < method.drying.days { places } else { 0 }
-  claim need.ripening
-    == if 0 <= age - method.drying.days < method.ripening.days { places } else { 0 }
+  claim need.drying == if 0 <= age < days_drying { places } else { 0 }
+  claim need.ripening == if 0 <= age - days_drying < days_ripening { places } else { 0 }
   claim turning + washing <= need.labor * 60 < turning + washing + 120
 }

@@ -55,7 +55,8 @@ fn phase_of(db: State, found: OpenBatch, day: Day) -> Phase {
 export query list(user: User, db: State, now: Now) -> BatchList {
   // It has only batches that the user may see, and all of them.
   claim succeeds and every shown in result.batches {
-    access.visible(db, user, shown.id) is some(found) and shown == listed(db, found, today(now))
+    access.visible(db, user, shown.id) is some(found)
+      and identical(shown, listed(db, found, today(now)))
   }
 
   claim succeeds and every id: Text {

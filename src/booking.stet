@@ -215,12 +215,15 @@ export mutation book(
     (old db).batches.row(result) is none
       and db.batches.differs_only_at((old db).batches, result)
       and asked is some(wanted)
-      and db.batches.row(result) == Private(farm, Batch {
-        number: next_number,
-        recipe_id: seen.value.id,
-        stay: wanted,
-        note,
-      })
+      and identical(
+        db.batches.row(result),
+        some(Private(farm, Batch {
+          number: next_number,
+          recipe_id: seen.value.id,
+          stay: wanted,
+          note,
+        })),
+      )
   }
 
   // One that doesn't fit is refused with the best offer.

@@ -24,14 +24,22 @@ export mutation cancel(user: User, edit db: State, edit tx: Tx, seen: Seen<Liste
     succeeds == (seen.value == batches.listed(old db, access.batch(old db, user, id), current_day))
   }
 
-  // It's freed from today, or from tomorrow if any of today's work on it is ticked. Nothing else
-  // about it changes, and nor does any other batch.
+  // It's freed from today, or from tomorrow if any of today's work on it is ticked, unless its
+  // handover has to wait for an open day. Nothing else about it changes, and nor does any other
+  // batch.
   claim if succeeds {
     is_begun = has_ticks_on(old db, id, current_day)
     db.batches.differs_only_at((old db).batches, id)
       and (old db).batches.row(id) is some(stored)
       and db.batches.row(id) is some(saved)
-      and is_canceled_from(stored, saved, if is_begun { current_day + 1 } else { current_day })
+      and rules.opened(saved).stay.canceled_from is some(from)
+      and is_canceled_from(stored, saved, from)
+      and closing.is_leaving_day(
+        old db,
+        rules.opened(stored).stay,
+        if is_begun { current_day + 1 } else { current_day },
+        from,
+      )
   }
 
   claim if succeeds and exactness.holds(old db) { exactness.holds(db) }

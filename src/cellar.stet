@@ -8,6 +8,8 @@ import ./access
 import ./cellar_time { today }
 import ./closing
 import ./ledger
+import ./roles { Role }
+import ./rules
 import ./state { Reason, SpecialDay, State }
 
 // The most special days that can be set at once, so that a slip in the year doesn't add hundreds.
@@ -89,6 +91,17 @@ fn check_change(before: State, after: State, staff: Staff, first_day: Day) {
 
 // The ledger can't tell, since receiving, moving and handing over take no minutes.
 fn check_no_job_is_stranded(before: State, after: State, master: User, first_day: Day) {
+  // The rules would hold if no day could ever be closed, so this says exactly when one can.
+  claim if master.role >= Role.hand.rank() {
+    succeeds == every id: Text, day: Day {
+      if day >= first_day
+          and closing.is_being_closed(before, after, day)
+          and after.batches.row(id) is some(stored) {
+        not rules.opened(stored).stay.has_job(day)
+      }
+    }
+  }
+
   stays = access.batches_staying_until(after, master, first_day).map(found => found.batch.stay)
   day = closing.first_stranded_day(before, after, stays, first_day) else return
   fail calls.invalid(

@@ -1,4 +1,4 @@
-import ../share/aging { Method }
+import ../share/aging { Method, Stage }
 import ../share/stays { Chore }
 import ./samples { march, roomy, six_days, tomme, tomme_with }
 import ./state { SpecialDay }

@@ -96,12 +96,22 @@ pub fn new_jobs_are_on_open_days(before: State, after: State) -> Bool {
   after.batches.all_changes(before.batches, (_, old_row, new_row) => {
     stored = new_row else return true
     stay = opened(stored).stay
-    every day in stay.arrival..=stay.end() {
-      not closing.is_closed(after, day) or stay.chores_on(day).all(chore => {
-        old_row is some(accepted) and opened(accepted).stay.has_chore(day, chore)
-      })
-    }
+    accepted = old_row else return closing.first_closed_job(after, stay) is none
+    keeps_new_jobs_off_closed_days(after, opened(accepted).stay, stay)
   })
+}
+
+fn keeps_new_jobs_off_closed_days(db: State, accepted: Stay, changed: Stay) -> Bool {
+  claim result == every day: Day, chore: Chore {
+    if closing.is_closed(db, day) and changed.has_chore(day, chore) {
+      accepted.has_chore(day, chore)
+    }
+  }
+
+  every day in changed.arrival..=changed.end() {
+    not closing.is_closed(db, day)
+      or changed.chores_on(day).all(chore => accepted.has_chore(day, chore))
+  }
 }
 
 pub fn days_with_jobs_stay_open(before: State, after: State, today: Day) -> Bool {
