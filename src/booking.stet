@@ -17,6 +17,7 @@ import ./ledger
 import ./quota
 import ./recipes { Entry }
 import ./roles { Role }
+import ./rules
 import ./state { Batch, Listing, State, database }
 
 pub data Farm { key id: Text, name: Text }
@@ -147,11 +148,8 @@ export query fitting_days(
     return FittingDays { days: none, closed }
   }
 
-  stays = window.map(arrival => closing.plan(db, listing.recipe, count, arrival))
-  FittingDays {
-    days: stays.filter(stay => ledger.can_take(db, stay)).map(stay => stay.arrival),
-    closed,
-  }
+  fitting = window.filter(day => ledger.can_take(db, closing.plan(db, listing.recipe, count, day)))
+  FittingDays { days: fitting, closed }
 }
 
 // Returns none if the stay fits.
@@ -224,6 +222,12 @@ export mutation book(
           note,
         })),
       )
+  }
+
+  // The store's rule says this too, but its proof often gets lost in the plan without it.
+  claim if succeeds {
+    db.batches.row(result) is some(stored)
+      and rules.is_sound(old db, rules.opened(stored), today(old tx.now))
   }
 
   // One that doesn't fit is refused with the best offer.

@@ -73,13 +73,16 @@ pub fn new_batches_are_sound(before: State, after: State, today: Day) -> Bool {
   after.batches.all_changes(before.batches, (_, old_row, new_row) => {
     if old_row is not none { return true }
     stored = new_row else return true
-    batch = opened(stored)
-    before.recipes.get(batch.recipe_id) is some(listing)
-      and listing.is_offered
-      and batch.stay.recipe == listing.recipe
-      and batch.stay.arrival >= today
-      and batch.stay.canceled_from is none
+    is_sound(before, opened(stored), today)
   })
+}
+
+pub fn is_sound(db: State, batch: Batch, today: Day) -> Bool {
+  db.recipes.get(batch.recipe_id) is some(listing)
+    and listing.is_offered
+    and batch.stay.recipe == listing.recipe
+    and batch.stay.arrival >= today
+    and batch.stay.canceled_from is none
 }
 
 pub fn new_batches_are_planned(before: State, after: State) -> Bool {
