@@ -6,6 +6,7 @@ import ../share/aging { Note, Recipe }
 import ../share/limits { Capacity }
 import ./account { joined, signed_in }
 import ./booking
+import ./cellar
 import ./main { play }
 import ./people { invited }
 import ./recipes { Entry }
@@ -132,6 +133,22 @@ test "a farmer can't tell how many batches there are, or that one was canceled o
     )
     _ = master.send(Server.recipes.add(Recipe { ..tomme, name: "Brie" }))
     ask_about_room(bo, entry)
+  })
+}
+
+test "a farmer can't tell why a day is closed" with scenarios {
+  set_time_limit(5m)
+  two_worlds.run(play, worlds => {
+    ((master, entry), bo) = (open_cellar(roomy), joined("bo"))
+    _ = worlds.secretly_either(
+      owner: master,
+      outsiders: [copy bo, anonymous()],
+      () => master.post_call(Server.cellar.set_special_days(march(10), none, 0, "A wedding")),
+      () => master.post_call(Server.cellar.set_special_days(march(10), none, 0, "A funeral")),
+    )
+    ask_about_room(bo, entry)
+    _ = bo.send(Server.booking.check_room(entry.id, 1, march(10)))
+    _ = bo.post_call(request(entry, 1, 10))
   })
 }
 

@@ -2,7 +2,7 @@
 // what has to follow from that. The master sends them all, since a shorter run gets more orders.
 import calls { Edit }
 import tasks
-import server/scenarios { Reply, TestClient, wait }
+import server/scenarios { Reply, TestClient, move_clock }
 import ../share/aging { Method, Recipe }
 import ../share/days
 import ../share/limits { Capacity }
@@ -127,7 +127,7 @@ test "a booking that has leeway either keeps the day open, or is planned around 
 test "a cancellation either keeps its handover's day open, or waits for the next" {
   in_many_orders((master, entry, farm) => {
     id = master.send(request_for(farm, entry, 10, 1))
-    wait(24h * 7)  // The batch has no job on the 8th.
+    move_clock(24h * 7)  // The batch has no job on the 8th.
     canceling = canceling_of(master, id)
     closing = Server.cellar.set_special_days(march(8), none, 0, "")
     (is_canceled, is_closed) =
