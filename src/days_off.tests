@@ -208,7 +208,10 @@ test "it waits whatever the leeway, by the days that are closed when it's cancel
     id = ann.send(request(entry, 10, 1))
     close(master, 8)
     wait(24h * 6)
-    master.send(canceling_of(master, id))
+    office = master.open_tab("/batches/{id}")
+    office.click("Cancel batch")
+    office.click("Yes, cancel it")
+    expect office.is_visible("This stay was cut short, to end on Tuesday 9 March 2027.")
     expect jobs_of(master, id).ends_with("wash 6, hand_over 9")
     expect ann.open_tab("/batches").is_visible("10 wheels · collect them in 2 days")
   })
