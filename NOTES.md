@@ -1,16 +1,16 @@
 # Notes
 
 ## Open questions
-- Should a day that has passed say "Closed" by the usual week? The week may have changed since, and
-  earlier weeks aren't kept. So for now it says so only if it was a special day with 0 minutes.
-- A batch from before closed days were planned for can have its move on one. If it's canceled, and
-  its handover waits past that day, should the move go? For now it stays on the list, since the
-  shelves that the batch holds from then on are in the ripening room.
+- Should a farm be able to raise its wheels when there's no room for them? The ticket allows any
+  number up to 10,000 and doesn't mention room, but that would break rule 1. So for now it's refused,
+  for the master too, and the batch stays as it was.
+- Is an account that has gone from farmer to hand still its batches' farmer? For now it can't change
+  their wheels, since no hand can, although it can still cancel them until they're in.
 
 ## Rules that must always hold
 Booking
 1. A batch is accepted only if there's shelf space and staff time for it on every day of its stay,
-   even when two farmers book at once.
+   even when two farmers book at once. The same goes for raising its wheels.
 2. What's reserved on a day is exactly what the accepted batches need on that day.
 3. A batch that fits is accepted, up to a farmer's daily quota. One that doesn't is offered the next
    arrival date that fits.
@@ -21,9 +21,9 @@ Accepted batches
 
 6. A batch is accepted with its recipe as it is at that moment. Editing or retiring the recipe never
    changes the batch.
-7. An accepted batch is never edited or deleted. It can only be canceled, once, and that doesn't
-   change the days that have passed. Opening or closing a day never changes its days, shelves or
-   work.
+7. An accepted batch is never deleted. It can only have its wheels changed, or be canceled, once, and
+   neither changes the days that have passed. Opening or closing a day never changes its days,
+   shelves or work.
 
 People
 
@@ -42,6 +42,11 @@ Closed days
     books just as the master closes it.
 14. Unless a batch is canceled, its wheels get at least their days in each room, and each turning
     and washing on its day or within that room's leeway before it.
+
+Changing the wheels
+
+15. Changing the wheels changes nothing else about that batch, and no other batch.
+16. Only its farmer or the master changes a batch's wheels, and never once they're in.
 
 ## Other rules
 - People join only by the master's invitation.
@@ -63,6 +68,7 @@ Closed days
   the work list say "Closed". The booking form marks closed days apart from full ones, and gives
   neither minutes nor reasons. An open day from which a batch would need more leeway is marked like
   a full one, and choosing it gives the real reason.
+- A day that has passed says "Closed" only if it was a special day with 0 minutes.
 - Each room of a recipe has a leeway of 0 to 14 days. A new recipe's form starts at 1, and a recipe
   that was saved without one has 0.
 - A batch is planned once, by the days that are closed when it's accepted:
@@ -85,14 +91,21 @@ Closed days
 - No farm has a share of the cellar. Room goes to whoever books it first.
 - A farmer can book up to 400 batches a day, counting any that they then cancel. The master has no
   such quota, and what they book for a farm doesn't count toward its own.
-- A farmer can cancel until the wheels are in: through the arrival day, if no work on the batch has
-  been ticked. The master can cancel until the batch is ready.
+- A batch's wheels are in once its arrival day is over, or while any work on it is ticked.
+- Until then, unless it's canceled, its wheels can be changed to any number from 1 to 10,000. Its
+  places and minutes follow, by its recipe as accepted and on the days that it already has. A change
+  doesn't count toward the 400, no history is kept, and saving the same number changes nothing.
+- A lower number is always accepted. A higher one that lacks room is told of the first day that's
+  short, and of the most wheels that fit. It isn't offered another date.
+- A change is refused if the batch's number of wheels is no longer the one that the person began from.
+- The master can change the wheels of a disabled farm's batch.
+- A farmer can cancel until the wheels are in. The master can cancel until the batch is ready.
 - A cancellation frees the shelves and minutes from today, or from tomorrow if any of today's work on
   that batch is ticked. Wheels that are in the cellar are listed for handover on that day, and
   their batch shows as "Cut short", to the farm and to staff, until that handover is ticked.
 - If that handover would fall on a day that's closed when the batch is canceled, it waits for the
   next open day, whatever the leeway, but never beyond the planned handover. The wheels keep their
-  shelves until then.
+  shelves until then. A batch from before closed days were planned for keeps its move meanwhile.
 - The staff's Batches screen loads every batch that was ever booked.
 - Work can be ticked on its day or any time later, never before, and any of the staff can untick it.
   If two tick the same job, the first keeps the credit. Today's list points to work from the last 7
