@@ -133,8 +133,16 @@ pub fn accepted_batches_stand(before: State, after: State, today: Day) -> Bool {
   after.batches.all_changes(before.batches, (_, old_row, new_row) => {
     accepted = old_row else return true
     changed = new_row else return false
-    changed.owner == accepted.owner and is_just_canceled(opened(accepted), opened(changed), today)
+    changed.owner == accepted.owner
+      and (is_just_canceled(opened(accepted), opened(changed), today)
+        or is_just_recounted(opened(accepted), opened(changed)))
   })
+}
+
+fn is_just_recounted(accepted: Batch, changed: Batch) -> Bool {
+  wheels = changed.stay.wheels
+  wheels != accepted.stay.wheels
+    and changed == Batch { ..accepted, stay: Stay { ..accepted.stay, wheels } }
 }
 
 fn is_just_canceled(accepted: Batch, changed: Batch, today: Day) -> Bool {
@@ -142,6 +150,17 @@ fn is_just_canceled(accepted: Batch, changed: Batch, today: Day) -> Bool {
   accepted.stay.canceled_from is none
     and canceled_from >= today
     and changed == Batch { ..accepted, stay: Stay { ..accepted.stay, canceled_from } }
+}
+
+// This binds the master too.
+pub fn only_awaited_wheels_change(before: State, after: State, today: Day) -> Bool {
+  after.batches.all_changes(before.batches, (id, old_row, new_row) => {
+    accepted = old_row else return true
+    changed = new_row else return true
+    stay = opened(accepted).stay
+    opened(changed).stay.wheels == stay.wheels
+      or (stay.canceled_from is none and today <= stay.arrival and before.ticks.count_under(id) == 0)
+  })
 }
 
 // Otherwise a ticked job would drop off the list, and its minutes would be given out again.

@@ -133,10 +133,16 @@ pub State is saved_state.Stored {
     proved require booked_as_offered
 
     batches_stand = tx.keeps_rule(
-      "an accepted batch can only be canceled",
+      "an accepted batch can only be canceled, or have its wheels changed",
       rules.accepted_batches_stand(before, after, today),
     )
     proved require batches_stand
+
+    recounted_in_time = tx.keeps_rule(
+      "wheels aren't changed once they're in, or once their batch is canceled",
+      rules.only_awaited_wheels_change(before, after, today),
+    )
+    proved require recounted_in_time
 
     planned_as_closed = tx.keeps_rule(
       "a new batch is planned by the days that are closed",
@@ -193,8 +199,10 @@ pub State is saved_state.Stored {
     proved require capacity_is_safe
 
     own_batches = batches.all_changes(before.batches, (_, _, row) => row?.owner == tx.user_id)
-    batches_are_safe =
-      tx.keeps_rule("only the master books or cancels for someone else", own_batches or is_master)
+    batches_are_safe = tx.keeps_rule(
+      "only the master books, changes or cancels for someone else",
+      own_batches or is_master,
+    )
     proved require batches_are_safe
 
     within_quota = tx.keeps_rule(

@@ -135,6 +135,11 @@ test "nothing is booked beyond a day's capacity" {
     book(edit db, "2", "bo", batch_on(5))
     book(edit db, "3", "cy", batch_on(8))
   }) == "nothing is booked beyond a day's capacity"
+
+  var raised = recounted()
+  raised.stay.wheels = 21
+  expect broken_in(cellar(), 3, "max", :master, db => replace_with(edit db, raised))
+    == "nothing is booked beyond a day's capacity"
 }
 
 test "the ledger has just what the batches need" {
@@ -165,16 +170,16 @@ test "a new batch has a recipe as it's offered, and a date that hasn't passed" {
     == "a new batch has a recipe as it's offered, and a date that hasn't passed"
 }
 
-test "an accepted batch can only be canceled" {
+test "an accepted batch can only be canceled, or have its wheels changed" {
   accepted = batch_on(3)
   renamed = Stay { ..accepted.stay, recipe: Recipe { ..tomme, name: "Brie" } }
   changed = each(Private("ann", Batch { ..accepted, stay: renamed }), Private("bo", accepted))
   expect broken_by_master(db => db.batches.put("1", changed))
-    == "an accepted batch can only be canceled"
+    == "an accepted batch can only be canceled, or have its wheels changed"
 }
 
 test "a cancellation can't reach into the past, or delete the batch" {
-  rule = "an accepted batch can only be canceled"
+  rule = "an accepted batch can only be canceled, or have its wheels changed"
   expect broken_by_master(db => cancel_from(edit db, 5)) is none
   expect broken_by_master(db => cancel_from(edit db, 4)) == rule
   expect broken_by_master(db => {
@@ -188,6 +193,51 @@ fn cancel_from(edit db: State, day_of_march: Int) {
   ledger.release(edit db, batch.stay, day(day_of_march))
   batch.stay.canceled_from = day(day_of_march)
   db.batches.put("1", Private("ann", batch))
+}
+
+// Ann's batch, with 9 wheels in place of its 10.
+fn recounted() -> Batch {
+  Batch { ..batch_on(3), stay: Stay { ..batch_on(3).stay, wheels: 9 } }
+}
+
+// Saves `changed` in place of Ann's batch, and keeps the ledger exact.
+fn replace_with(edit db: State, changed: Batch) {
+  stay = copy rules.opened(db.batches.get("1") else panic("it's booked")).stay
+  ledger.release(edit db, stay, stay.arrival)
+  book(edit db, "1", "ann", changed)
+}
+
+test "changing the wheels changes nothing else about a batch" {
+  good = recounted()
+  bad = each(
+    Batch { ..good, number: 2 },
+    Batch { ..good, note: "Raw milk" },
+    Batch { ..good, recipe_id: "retired" },
+    Batch { ..good, stay: Stay { ..good.stay, arrival: day(4) } },
+    Batch { ..good, stay: Stay { ..good.stay, canceled_from: day(4) } },
+    Batch { ..good, stay: Stay { ..good.stay, shifts: Shifts { drying_wait: 1 } } },
+    Batch { ..good, stay: Stay { ..good.stay, recipe: Recipe { ..tomme, name: "Brie" } } },
+  )
+  expect broken_in(cellar(), 3, "max", :master, db => replace_with(edit db, good)) is none
+  expect broken_in(cellar(), 3, "max", :master, db => replace_with(edit db, bad))
+    == "an accepted batch can only be canceled, or have its wheels changed"
+}
+
+test "wheels aren't changed once they're in, or once their batch is canceled" {
+  rule = "wheels aren't changed once they're in, or once their batch is canceled"
+  (user_id, role) = each(("ann", Role.farmer), ("max", Role.master))
+  var changed = recounted()
+  expect broken_in(cellar(), 3, user_id, role, db => replace_with(edit db, changed)) is none
+  expect broken_in(cellar(), 4, user_id, role, db => replace_with(edit db, changed)) == rule
+
+  var received = cellar()
+  tick(edit received, "1", 3, each("receive", "turn"))
+  expect broken_in(received, 3, user_id, role, db => replace_with(edit db, changed)) == rule
+
+  var canceled = cellar()
+  cancel_from(edit canceled, 2)
+  changed.stay.canceled_from = day(2)
+  expect broken_in(canceled, 2, user_id, role, db => replace_with(edit db, changed)) == rule
 }
 
 test "a new batch is planned by the days that are closed" {
@@ -255,12 +305,19 @@ test "only a job that's on a list is ticked, and not before its day" {
     == "only a job that's on a list is ticked, and not before its day"
 }
 
-test "only the master books or cancels for someone else" {
+test "only the master books, changes or cancels for someone else" {
   expect broken_by("bo", :farmer, db => book(edit db, "2", "bo", batch_on(5))) is none
   expect broken_by("bo", each(:farmer, :hand), db => book(edit db, "2", "ann", batch_on(5)))
-    == "only the master books or cancels for someone else"
+    == "only the master books, changes or cancels for someone else"
+  expect broken_in(
+    cellar(),
+    3,
+    "bo",
+    each(:farmer, :hand),
+    db => replace_with(edit db, recounted()),
+  ) == "only the master books, changes or cancels for someone else"
   expect broken_by("bo", :farmer, db => cancel_from(edit db, 5))
-    == "only the master books or cancels for someone else"
+    == "only the master books, changes or cancels for someone else"
 }
 
 test "only the master books more than a day's quota of batches" {
