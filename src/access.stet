@@ -175,9 +175,32 @@ pub fn cancel_refusal(db: State, user: User, found: OpenBatch, today: Day) -> St
     return "Only its farmer or the cellar master can cancel a batch."
   }
 
-  if today > stay.arrival or db.ticks.count_under(found.id) > 0 {
+  if are_wheels_in(db, found, today) {
     return "These wheels are already in the cellar. Ask the cellar master to take them out."
   }
 
   none
+}
+
+// Returns why the user may not change this batch's wheels, or none if they may. The batch's screen
+// asks this too.
+pub fn recount_refusal(db: State, user: User, found: OpenBatch, today: Day) -> Str? {
+  is_its_farmer = found.farm_id == user.id and not is_staff(user.role)
+  if not is_its_farmer and not is_master(user.role) {
+    return "Only its farmer or the cellar master can change a batch's wheels."
+  }
+
+  if found.batch.stay.canceled_from is not none {
+    return "This batch has been canceled, so its wheels can't be changed."
+  }
+
+  if are_wheels_in(db, found, today) {
+    return "These wheels are already in the cellar, so their number can't be changed."
+  }
+
+  none
+}
+
+fn are_wheels_in(db: State, found: OpenBatch, today: Day) -> Bool {
+  today > found.batch.stay.arrival or db.ticks.count_under(found.id) > 0
 }

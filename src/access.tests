@@ -10,7 +10,9 @@ import ./cellar
 import ./main { play }
 import ./people { invited }
 import ./recipes { Entry }
-import ./samples { canceling_of, job, march, open_cellar, request, request_for, roomy, tomme }
+import ./samples {
+  canceling_of, job, march, open_cellar, recount, request, request_for, roomy, tomme,
+}
 import ./work
 import ./batches
 import ./canceling
@@ -53,7 +55,8 @@ fn set_up_users(name: Str) -> Customer {
 
   entry = copy farmer.send(Server.recipes.list())[0]
   note = Note.of("From {name}") else panic("that's short")
-  _ = farmer.send(Server.booking.book(Seen.of(entry), 10, march(3), note, none))
+  awaited = farmer.send(Server.booking.book(Seen.of(entry), 10, march(3), note, none))
+  farmer.send(recount(awaited, 10, 9))
   arrived = farmer.send(request(entry, 10, 1))
   for is_done in [false, true] {
     hand.send(Server.work.set_done(job(arrived, 1, :receive), is_done))
@@ -69,7 +72,7 @@ fn set_up_users(name: Str) -> Customer {
     refused: [
       (signed_out, "/_calls/account/me"),
       (copy hand, only_for_masters),
-      (hand, "/_calls/booking/book /_calls/canceling/*"),
+      (hand, "/_calls/booking/book /_calls/canceling/* /_calls/recounting/*"),
     ],
     leavers: [(leaver, master.new_call(Server.people.set_disabled(leaver_id, true)))],
   }
@@ -158,7 +161,8 @@ fn book_for(master: TestClient, farm_id: Text, entry: Entry, note: Note) -> Repl
 
 // These have too many inputs for two_worlds to find the calls that touch another farm's days.
 fn ask_about_room(farmer: TestClient, entry: Entry) {
-  _ = farmer.send(request(entry, 1, 3))
+  id = farmer.send(request(entry, 1, 3))
+  _ = farmer.post_call(recount(id, 1, 10_000))
   _ = farmer.send(Server.booking.check_room(entry.id, 499, march(3)))
   _ = farmer.send(Server.booking.fitting_days(entry.id, 499, march(3)))
   _ = farmer.post_call(request(entry, 499, 3))

@@ -17,6 +17,7 @@ pub data BatchDetail {
   batch: ListedBatch,
   done: List<DoneChore>,
   is_recipe_changed: Bool,
+  may_change_wheels: Bool,
   may_cancel: Bool,
   may_hand_over: Bool,
 }
@@ -90,6 +91,7 @@ export query detail(user: User, db: State, now: Now, id: Text) -> BatchDetail {
     batch: listed(db, found, day),
     done: done_chores(db, found),
     is_recipe_changed: current_method != found.batch.stay.recipe.method,
+    may_change_wheels: access.recount_refusal(db, user, found, day) is none,
     may_cancel: access.cancel_refusal(db, user, found, day) is none,
     may_hand_over: access.is_staff(user.role) and is_waiting,
   }

@@ -18,7 +18,7 @@ import ./batches
 import ./recipes { Entry, errors_beside, washing_days }
 import ./reset
 import ./samples {
-  booked_in_march, canceling_of, jobs_of, march, request, set_capacity, six_days, tomme,
+  booked_in_march, canceling_of, jobs_of, march, recount, request, set_capacity, six_days, tomme,
   with_leeway,
 }
 
@@ -136,6 +136,15 @@ test "an earlier batch keeps its jobs and its shelves, even on a closed day" wit
     expect booked_in_march(master, :ripening) == [0, 0, 0, 0, 0, 0, 20, 20, 20, 20, 20, 20, 0, 0, 0]
     tab = master.open_tab("/work?date=2027-03-07")
     expect tab.is_visible("Closed") and tab.is_visible("Move 10 wheels into the ripening room")
+  })
+}
+
+test "an earlier batch keeps those days when its wheels are changed" {
+  play_on_earlier_sundays((master, anns, _) => {
+    signed_in("ann").send(recount(anns, 10, 12))
+    expect jobs_of(master, anns) == earlier_jobs
+    expect booked_in_march(master, :ripening) == [0, 0, 0, 0, 0, 0, 24, 24, 24, 24, 24, 24, 0, 0, 0]
+    expect booked_in_march(master, :labor)[11] == 24
   })
 }
 

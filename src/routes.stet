@@ -11,6 +11,7 @@ import ./opening
 import ./people
 import ./planning
 import ./recipes
+import ./recounting
 import ./reset
 import ./state { database }
 import ./work
@@ -33,6 +34,7 @@ pub fn add(edit router: backend.Router) {
   people.add_routes(edit router)
   planning.add_routes(edit router)
   recipes.add_routes(edit router)
+  recounting.add_routes(edit router)
   reset.add_routes(edit router)
   work.add_routes(edit router)
   backend.add_sign_out(edit router, database)

@@ -159,7 +159,9 @@ pub fn only_awaited_wheels_change(before: State, after: State, today: Day) -> Bo
     changed = new_row else return true
     stay = opened(accepted).stay
     opened(changed).stay.wheels == stay.wheels
-      or (stay.canceled_from is none and today <= stay.arrival and before.ticks.count_under(id) == 0)
+      or (stay.canceled_from is none
+        and today <= stay.arrival
+        and before.ticks.count_under(id) == 0)
   })
 }
 

@@ -14,6 +14,7 @@ import ./canceling
 import ./cellar
 import ./planning
 import ./recipes { Entry }
+import ./recounting { Count }
 import ./work { JobId }
 
 // Ten wheels of this take 20 places, and these minutes on each day of their stay:
@@ -81,6 +82,11 @@ pub fn request_for(
 // The call that cancels a batch, as `reader` sees it now.
 pub fn canceling_of(reader: TestClient, batch_id: Text) -> ExportCall<()> {
   Server.canceling.cancel(Seen.of(reader.send(Server.batches.detail(batch_id)).batch))
+}
+
+// The call that changes a batch's wheels, from someone who saw that it had `seen`.
+pub fn recount(batch_id: Str, seen: Wheels, wheels: Wheels) -> ExportCall<()> {
+  Server.recounting.change_wheels(Seen.of(Count { batch_id, wheels: seen }), wheels)
 }
 
 pub fn job(batch_id: Str, day_of_march: Int, chore: Chore) -> JobId {

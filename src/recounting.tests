@@ -1,0 +1,211 @@
+// Ann's ten tommes arrive on Thursday the 4th, in a cellar that's closed on Sundays.
+import calls { Edit }
+import server/scenarios { TestClient, kill, start, wait }
+import ../share/limits { Capacity }
+import ../share/stays { Chore }
+import ./account { joined, signed_in }
+import ./batches
+import ./booking
+import ./cellar
+import ./main { play }
+import ./people { id_of, invited }
+import ./planning
+import ./recipes { Entry }
+import ./samples {
+  booked_in_march, canceling_of, job, jobs_of, march, open_six_days, recount, request, set_capacity,
+  six_days,
+}
+import ./work
+
+with scenarios
+
+const planned_jobs = "receive 4, turn 4 5 6 9 11 13, move 8, wash 10 13, hand_over 15"
+const already_in = "These wheels are already in the cellar, so their number can't be changed."
+
+// `scene` is given the master, the tomme's entry, Ann, and her batch's id.
+fn play_with_batch(scene: fn(TestClient, Entry, TestClient, Text)) {
+  play(() => {
+    ((master, entry), ann) = (open_six_days(), joined("ann"))
+    id = ann.send(Server.booking.book(Seen.of(entry), 10, march(4), "Raw milk", none))
+    scene(master, entry, ann, id)
+  })
+}
+
+fn wheels_in(reader: TestClient, id: Text) -> Wheels {
+  reader.send(Server.batches.detail(id)).batch.stay.wheels
+}
+
+fn is_offered_to(reader: TestClient, id: Text) -> Bool {
+  reader.send(Server.batches.detail(id)).may_change_wheels
+}
+
+test "the shelves and minutes follow the new number on every day, and nothing else changes" {
+  play_with_batch((master, _, ann, id) => {
+    var expected = ann.send(Server.batches.list())
+    ann.send(recount(id, 10, 13))
+    if each(false, true) {
+      kill()
+      start([])
+    }
+
+    expected.batches[0].stay.wheels = 13
+    expect ann.send(Server.batches.list()) == expected
+    expect jobs_of(master, id) == planned_jobs
+    expect booked_in_march(master, :drying) == [0, 0, 0, 26, 26, 26, 26, 0, 0, 0, 0, 0, 0, 0, 0]
+    expect booked_in_march(master, :ripening)
+      == [0, 0, 0, 0, 0, 0, 0, 26, 26, 26, 26, 26, 26, 26, 0]
+    expect booked_in_march(master, :labor) == [0, 0, 0, 7, 7, 7, 0, 0, 7, 20, 7, 0, 27, 0, 0]
+  })
+}
+
+test "a lower number frees room for another farm" {
+  play_with_batch((master, entry, ann, id) => {
+    set_capacity(master, Capacity { ..six_days, drying: 30 })
+    bo = joined("bo")
+    expect bo.send(request(entry, 10, 4)) fails e and e.message.contains("hasn't enough space")
+    ann.send(recount(id, 10, 5))
+    _ = bo.send(request(entry, 10, 4))
+    expect booked_in_march(master, :drying)[3] == 30
+    expect booked_in_march(master, :labor)[3] == 8 and booked_in_march(master, :labor)[12] == 31
+  })
+}
+
+test "a higher number needs room on every day, but only for the wheels that it adds" {
+  // Beside Bo's 5 wheels, each of these has room for just 15 of Ann's.
+  (capacity, reason) = each(
+    (Capacity { ..six_days, drying: 40 }, "The drying room hasn't enough space on Thursday 4"),
+    (Capacity { ..six_days, ripening: 40 }, "The ripening room hasn't enough space on Monday 8"),
+    (
+      Capacity { ..six_days, week: [600, 600, 600, 600, 600, 42, 0] },
+      "The staff haven't enough time on Saturday 13",
+    ),
+  )
+  play_with_batch((master, entry, ann, id) => {
+    bos = joined("bo").send(request(entry, 5, 4))
+    set_capacity(master, capacity)
+    month = master.send(Server.planning.month(none))
+    for client in [copy ann, copy master] {
+      expect client.send(recount(id, 10, 16)) fails e
+        and e.field == "wheels"
+        and e.message == "{reason} March 2027. This batch can have up to 15 wheels."
+    }
+
+    expect master.send(Server.planning.month(none)) == month
+    ann.send(recount(id, 10, 15))
+    expect wheels_in(ann, id) == 15 and wheels_in(master, bos) == 5
+  })
+}
+
+test "a batch keeps its recipe and its days, although the recipe and the closed days have changed" {
+  play_with_batch((master, entry, ann, id) => {
+    var edited = copy entry.recipe
+    edited.method.places = 4
+    _ = master.send(Server.recipes.update(entry.id, Edit.of(entry.recipe, edited)))
+    master.send(Server.recipes.set_offered(entry.id, false))
+    master.send(Server.cellar.set_special_days(march(7), none, 600, ""))
+
+    ann.send(recount(id, 10, 12))
+    expect jobs_of(master, id) == planned_jobs
+    expect booked_in_march(master, :drying)[..8] == [0, 0, 0, 24, 24, 24, 24, 0]
+    expect booked_in_march(master, :labor) == [0, 0, 0, 6, 6, 6, 0, 0, 6, 18, 6, 0, 24, 0, 0]
+  })
+}
+
+test "the number can be changed through the arrival day, while no work is ticked" {
+  chore = each(Chore.receive, Chore.turn)
+  play_with_batch((master, _, ann, id) => {
+    (hal, _) = invited("hal", :hand)
+    wait(72h)
+    ann.send(recount(id, 10, 9))
+    hal.send(Server.work.set_done(job(id, 4, chore), true))
+    for client in [copy ann, copy master] { expect_wheels_are_in(client, id, 9) }
+
+    hal.send(Server.work.set_done(job(id, 4, chore), false))
+    wait(13h)  // It's now the last hour of the 4th in Paris.
+    expect is_offered_to(ann, id) and is_offered_to(master, id)
+    master.send(recount(id, 9, 8))
+    wait(1h)
+    for client in [copy ann, copy master] { expect_wheels_are_in(client, id, 8) }
+  })
+}
+
+fn expect_wheels_are_in(client: TestClient, id: Text, wheels: Wheels) {
+  expect not is_offered_to(client, id)
+  for wanted in [wheels, 7] {
+    expect client.send(recount(id, wheels, wanted)) fails e and e.message == already_in
+  }
+
+  expect wheels_in(client, id) == wheels
+}
+
+test "a hand is refused, and another farmer can't tell that the batch exists" {
+  play_with_batch((_, _, ann, id) => {
+    ((hal, _), bo) = (invited("hal", :hand), joined("bo"))
+    expect not is_offered_to(hal, id)
+    expect hal.send(recount(id, 10, 9)) fails e
+      and e.message == "Only its farmer or the cellar master can change a batch's wheels."
+    for (batch_id, seen) in [(copy id, 10), (copy id, 11), (Text("missing"), 10)] {
+      expect bo.send(recount(batch_id, seen, 9)) fails e
+        and e.kind is :not_found
+        and e.message == "There's no such batch."
+    }
+
+    expect wheels_in(ann, id) == 10
+  })
+}
+
+test "a farmer who has become a hand is refused too" {
+  play_with_batch((master, _, _, id) => {
+    master.send(Server.people.set_role(id_of(master, "ann"), :hand))
+    expect signed_in("ann").send(recount(id, 10, 9)) fails e and e.kind is :forbidden
+  })
+}
+
+test "the master can change a disabled farm's wheels" {
+  play_with_batch((master, _, _, id) => {
+    master.send(Server.people.set_disabled(id_of(master, "ann"), true))
+    master.send(recount(id, 10, 11))
+    expect wheels_in(master, id) == 11
+  })
+}
+
+test "the same number changes nothing" {
+  play_with_batch((master, _, ann, id) => {
+    month = master.send(Server.planning.month(none))
+    ann.send(recount(id, 10, 10))
+    expect master.send(Server.planning.month(none)) == month
+  })
+}
+
+test "a change isn't one of a farm's 400 batches, and can be made after them" {
+  set_time_limit(120s)
+  play_with_batch((_, entry, ann, id) => {
+    ann.send(recount(id, 10, 11))
+    ann.send(recount(id, 11, 10))
+    for n in 1..400 { _ = ann.send(request(entry, 1, 4 + 7 * (n % 50))) }
+    expect ann.send(request(entry, 1, 4)) fails e and e.message.contains("400 batches a day")
+    ann.send(recount(id, 10, 9))
+    expect wheels_in(ann, id) == 9
+  })
+}
+
+test "a change that began from another number is refused, and so is one after a cancellation" {
+  play_with_batch((master, _, ann, id) => {
+    stale_canceling = canceling_of(ann, id)
+    master.send(recount(id, 10, 8))
+    expect ann.send(recount(id, 10, each(12, 10, 8))) fails e and e.code == "changed_elsewhere"
+    expect ann.send(stale_canceling) fails e and e.code == "changed_elsewhere"
+    expect wheels_in(ann, id) == 8
+
+    ann.send(recount(id, 8, 12))
+    ann.send(canceling_of(ann, id))
+    for client in [copy ann, copy master] {
+      expect not is_offered_to(client, id)
+      expect client.send(recount(id, 12, 9)) fails e
+        and e.message == "This batch has been canceled, so its wheels can't be changed."
+    }
+
+    month = master.send(Server.planning.month(none))
+    expect month.days.all(day => day.usage.all(it => it.booked == 0))
+  })
+}
