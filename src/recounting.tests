@@ -1,6 +1,7 @@
 // Ann's ten tommes arrive on Thursday the 4th, in a cellar that's closed on Sundays.
 import calls { Edit }
-import server/scenarios { TestClient, kill, start, wait }
+import test_tabs { BrowserTab, css }
+import server/scenarios { TestClient, becomes_true, kill, start, wait }
 import ../share/limits { Capacity }
 import ../share/stays { Chore }
 import ./account { joined, signed_in }
@@ -207,5 +208,157 @@ test "a change that began from another number is refused, and so is one after a 
 
     month = master.send(Server.planning.month(none))
     expect month.days.all(day => day.usage.all(it => it.booked == 0))
+  })
+}
+
+// ## Through the page
+
+fn begin_change(client: TestClient, id: Str) -> BrowserTab {
+  tab = client.open_tab("/batches/{id}")
+  tab.click("Change wheels")
+  tab
+}
+
+fn save(tab: BrowserTab, typed: Str) {
+  tab.type("Wheels", typed)
+  tab.click("Save")
+}
+
+test "a farmer changes the number on the batch's screen, and every screen follows" with test_tabs {
+  play_with_batch((master, _, ann, id) => {
+    work = master.open_tab("/work?date=2027-03-04")
+    tab = begin_change(ann, id)
+    expect tab.value("Wheels") == "10"
+    save(tab, "13")
+    expect tab.count(css("dialog")) == 0
+    expect tab.texts(css("hgroup > *")) == ["Tomme #1", "13 wheels from ann"]
+    expect tab.is_visible("Raw milk")
+    tab.click("My batches")
+    expect tab.texts(css(".cards p")) == ["13 wheels · bring them in 3 days"]
+
+    expect becomes_true(10s, () => work.is_visible("Receive 13 wheels into the drying room"))
+    work.visit("/work?date=2027-03-13")
+    expect work.texts(css(".job strong")) == ["Turn 13 wheels", "Wash 13 wheels"]
+    expect work.texts(css(".job .number")) == ["7 min", "20 min"]
+    work.visit("/calendar")
+    expect work.texts(css(".lane-name small")) == ["ann · 13 wheels"]
+    expect work.texts(css("a[href$='03-04'] .figure")) == ["26/1000", "0/1000", "7/600"]
+  })
+}
+
+test "a number that's out of range or lacks room is refused beside the field" with test_tabs {
+  play_with_batch((_, _, ann, id) => {
+    tab = begin_change(ann, id)
+    for typed in ["0", "10001"] {
+      save(tab, typed)
+      expect tab.texts(css("label + .field-error")) == ["Enter from 1 to 10,000 wheels."]
+    }
+
+    save(tab, "10000")
+    expect tab.texts(css("label + .field-error")) == [
+      "The drying room hasn't enough space on Thursday 4 March 2027. This batch can have up to 300 wheels.",
+    ]
+    save(tab, "10")
+    expect tab.count(css("dialog")) == 0 and wheels_in(ann, id) == 10
+  })
+}
+
+test "leaving the dialog changes nothing, and it starts from the present number again"
+    with test_tabs {
+  play_with_batch((_, _, ann, id) => {
+    tab = begin_change(ann, id)
+    tab.type("Wheels", "13")
+    wait(5s)
+    match each("cancel", "escape", "reload") {
+      "cancel" => tab.click("Cancel")
+      "escape" => tab.press("escape")
+      else => tab.reload()
+    }
+
+    tab.click("Change wheels")
+    expect tab.value("Wheels") == "10" and wheels_in(ann, id) == 10
+  })
+}
+
+test "a change is refused if the master saved one meanwhile, whether or not the page has heard"
+    with test_tabs {
+  (is_typed_first, has_heard) = (each(true, false), each(true, false))
+  play_with_batch((master, _, ann, id) => {
+    tab = begin_change(ann, id)
+    if is_typed_first { tab.type("Wheels", "12") }
+    if not has_heard { tab.set_network(:offline) }
+    master.send(recount(id, 10, 8))
+    if has_heard {
+      expect becomes_true(10s, () => tab.is_visible("8 wheels from ann"))
+    }
+
+    if not is_typed_first { tab.type("Wheels", "12") }
+    tab.set_network(:ok)
+    tab.click("Save")
+    expect tab.has_text(css(".form-error"), "changed") and wheels_in(ann, id) == 8
+
+    tab.click("Cancel")
+    tab.click("Change wheels")
+    expect tab.value("Wheels") == "8"
+    save(tab, "12")
+    tab.click("Cancel batch")
+    tab.click("Yes, cancel it")
+    expect tab.is_visible("Canceled") and tab.is_visible("12 wheels from ann")
+    expect not tab.is_visible("Change wheels")
+  })
+}
+
+test "someone else's change stops a cancellation once, but not a change that's begun after it"
+    with test_tabs {
+  play_with_batch((master, _, ann, id) => {
+    tab = ann.open_tab("/batches/{id}")
+    master.send(recount(id, 10, 8))
+    expect becomes_true(10s, () => tab.is_visible("8 wheels from ann"))
+    tab.click("Change wheels")
+    save(tab, "9")
+    expect wheels_in(ann, id) == 9
+
+    master.send(recount(id, 9, 7))
+    expect becomes_true(10s, () => tab.is_visible("7 wheels from ann"))
+    for phase in ["Expected", "Canceled"] {
+      tab.click("Cancel batch")
+      tab.click("Yes, cancel it")
+      expect tab.is_visible(phase)
+    }
+  })
+}
+
+test "the change isn't offered to a hand, or once the wheels are in, and an open dialog says why"
+    with test_tabs {
+  play_with_batch((master, _, ann, id) => {
+    (hal, _) = invited("hal", :hand)
+    wait(72h)
+    hals = hal.open_tab("/batches/{id}")
+    expect hals.is_visible("Tomme #1") and not hals.is_visible("Change wheels")
+
+    (farm, office) = (begin_change(ann, id), master.open_tab("/batches/{id}"))
+    hal.send(Server.work.set_done(job(id, 4, :receive), true))
+    expect becomes_true(10s, () => not office.is_visible("Change wheels"))
+    save(farm, "9")
+    expect farm.texts(css(".form-error")) == [already_in]
+    farm.click("Cancel")
+    expect not farm.is_visible("Change wheels")
+
+    hal.send(Server.work.set_done(job(id, 4, :receive), false))
+    expect becomes_true(10s, () => office.is_visible("Change wheels"))
+    office.click("Change wheels")
+    save(office, "8")
+    expect becomes_true(10s, () => farm.is_visible("8 wheels from ann"))
+  })
+}
+
+test "a change whose reply is lost is saved, and isn't taken for someone else's" with test_tabs {
+  play_with_batch((master, _, ann, id) => {
+    tab = begin_change(ann, id)
+    tab.set_network(:lost_reply(1))
+    save(tab, "13")
+    wait(1m)
+    expect tab.count(css("dialog")) == 0 and tab.is_visible("13 wheels from ann")
+    expect booked_in_march(master, :drying)[3] == 26
   })
 }

@@ -9,11 +9,14 @@ import ./batch_parts { PhaseBadge, StayBar, wheels_of }
 import ./diary { Diary }
 import ./layout { Shell }
 import ./method_view { MethodSummary }
+import ./wheels_dialog { WheelsDialog }
 
 view BatchScreen(id: Text) at "/batches/{id}" in Shell {
   live detail = await Server.batches.detail(id)
   live batch = @detail.batch
   live title = "{@batch.stay.recipe.name} #{@batch.number}"
+  var is_changing_wheels = false
+  var own_changes = 0
 
   <title>{@title}</title>
   <header>
@@ -24,7 +27,11 @@ view BatchScreen(id: Text) at "/batches/{id}" in Shell {
     <div class="row">
       <PhaseBadge phase={@batch.phase}/>
       if @detail.may_hand_over { <HandOverButton batch={@batch}/> }
-      if @detail.may_cancel { <CancelButton batch={@batch}/> }
+      if @detail.may_change_wheels {
+        <button on.click={@is_changing_wheels = true}>"Change wheels"</button>
+      }
+      // The key keeps it from warning of a change that the person has since saved over.
+      if @detail.may_cancel { <CancelButton key={@own_changes} batch={@batch}/> }
     </div>
   </header>
   if @batch.stay.phase_on(@detail.today) is :cut_short {
@@ -47,6 +54,8 @@ view BatchScreen(id: Text) at "/batches/{id}" in Shell {
       }
     </section>
   </div>
+  // It stays open if the wheels come in meanwhile, so that the person is told why it's too late.
+  if @is_changing_wheels { <WheelsDialog batch={@batch} on.save={@own_changes += 1} on.close={@is_changing_wheels = false}/> }
 }
 
 view HandOverButton(batch: ListedBatch) {
