@@ -12,7 +12,7 @@ import ./main { play }
 import ./people { invited }
 import ./planning
 import ./recipes { Entry }
-import ./samples { canceling_of, job, march, open_cellar, request, set_capacity, tomme }
+import ./samples { canceling_of, job, march, open_cellar, recount, request, set_capacity, tomme }
 import ./work
 
 // The numbers are small, so that steps often want the same day or the same batch.
@@ -22,6 +22,7 @@ type Farm = ann | bo
 type Step =
   | book(farm: Farm, extra_wheels: Few, days_ahead: Few)
   | cancel(by: Farm?, batch: Few)  // The master cancels if no farm does.
+  | recount(by: Farm?, batch: Few, extra_wheels: Few)
   | tick(batch: Few)
   | edit_recipe(drying_days: Few, extra_ripening_days: Few, leeways: (Few, Few))
   | set_shelves(drying: Few, ripening: Few)
@@ -142,6 +143,12 @@ fn Model.fits(self, farm: Farm, wheels: Int, arrival: Int) -> Bool {
   Model { ..self, plans: @plans + [plan] }.has_room()
 }
 
+fn Model.with_wheels(self, batch: Int, wheels: Int) -> Model {
+  var changed = copy self
+  changed.plans[batch].wheels = wheels
+  changed
+}
+
 fn Model.first_closed_job(self) -> Int? {
   List
     .filled_by(horizon - @today, i => @today + i)
@@ -154,6 +161,11 @@ fn Model.may_cancel(self, by: Farm?, plan: Plan) -> Bool {
   by == plan.farm and @today <= plan.arrival and plan.ticked_on is none
 }
 
+fn Model.may_recount(self, by: Farm?, plan: Plan) -> Bool {
+  is_awaited = plan.canceled_from is none and @today <= plan.arrival and plan.ticked_on is none
+  is_awaited and (by is none or by == plan.farm)
+}
+
 // ## Taking each step in both
 
 data Cast { master: TestClient, farmers: List<TestClient>, recipe_id: Text }
@@ -162,6 +174,8 @@ fn take_step(edit model: Model, cast: Cast, step: Step) {
   match step {
     :book(farm, extra_wheels, days_ahead) => book(edit model, cast, farm, extra_wheels, days_ahead)
     :cancel(by, batch) => if batch < model.plans.size { cancel(edit model, cast, by, batch) }
+    :recount(by, batch, extra_wheels) =>
+      change_wheels(edit model, cast, by, batch % model.plans.size, extra_wheels)
     :tick(batch) => if batch < model.plans.size { tick(edit model, cast, batch) }
     :edit_recipe(drying_days, extra_ripening_days, leeways) =>
       edit_recipe(edit model, cast, recipe_of(drying_days, extra_ripening_days, leeways))
@@ -270,6 +284,21 @@ fn cancel(edit model: Model, cast: Cast, by: Farm?, batch: Int) {
   model.plans[batch].canceled_from = day
 }
 
+fn change_wheels(edit model: Model, cast: Cast, by: Farm?, batch: Int, extra_wheels: Few) {
+  plan = copy model.plans[batch]
+  client = if by is some(farm) { cast.farmers[Int(farm)] } else { cast.master }
+  changing = recount(plan.id, plan.wheels, extra_wheels + 1)
+  if not model.may_recount(by, plan) {
+    expect client.send(changing) fails e and e.kind is :forbidden | :not_found
+  } else if model.with_wheels(batch, extra_wheels + 1).has_room() {
+    client.send(changing)
+    model.plans[batch].wheels = extra_wheels + 1
+  } else {
+    most = [1, 2, 3].count(wheels => model.with_wheels(batch, wheels).has_room())
+    expect client.send(changing) fails e and e.message.contains("up to {most} wheel")
+  }
+}
+
 // Ticks the batch's first job of the day, of whatever kind.
 fn tick(edit model: Model, cast: Cast, batch: Int) {
   jobs = cast.master.send(Server.work.list(none)).jobs
@@ -295,6 +324,7 @@ fn expect_agreement(model: Model, cast: Cast) {
     own = model.plans.filter(plan => plan.farm == farm)
     shown = cast.farmers[Int(farm)].send(Server.batches.list()).batches.sorted_by(it => it.number)
     expect shown.map(it => copy it.id) == own.map(plan => copy plan.id)
+    expect shown.map(it => Int(it.stay.wheels)) == own.map(plan => plan.wheels)
     expect shown.map(it => it.stay.ready() - days.of(march(0))) == own.map(plan => plan.ready)
   }
 }

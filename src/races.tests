@@ -13,7 +13,9 @@ import ./main { play }
 import ./people
 import ./planning
 import ./recipes { Entry }
-import ./samples { canceling_of, job, march, open_cellar, request_for, roomy, tomme, with_leeway }
+import ./samples {
+  canceling_of, job, march, open_cellar, recount, request_for, roomy, tomme, with_leeway,
+}
 import ./work
 
 with scenarios
@@ -135,5 +137,59 @@ test "a cancellation either keeps its handover's day open, or waits for the next
     expect is_canceled
     expect master.send(Server.batches.detail(id)).batch.stay.end()
       == days.of(march(if is_closed { 9 } else { 8 }))
+  })
+}
+
+// ## Changing the wheels
+
+test "of a higher number and anything else that wants the last places, just one gets them" {
+  rival = each("booking", "change", "cut")
+  in_many_orders((master, entry, farm) => {
+    (id, other) =
+      (master.send(request_for(farm, entry, 4, 3)), master.send(request_for(farm, entry, 4, 3)))
+    cutting = Server.cellar.set_capacity(Edit.of(tight, Capacity { ..tight, ripening: 19 }))
+    (is_raised, is_rival_in) = race(
+      () => master.post_call(recount(id, 4, 6)),
+      () => match rival {
+        "booking" => master.post_call(request_for(farm, entry, 1, 3))
+        "change" => master.post_call(recount(other, 4, 5))
+        else => master.post_call(cutting)
+      },
+    )
+    expect is_raised != is_rival_in
+    expect ripening_on(master, 9) == if is_raised { 20 } else if rival == "cut" { 16 } else { 18 }
+  })
+}
+
+test "of two changes that began from the same number, just one is saved" {
+  in_many_orders((master, entry, farm) => {
+    id = master.send(request_for(farm, entry, 6, 3))
+    (is_lowered, is_raised) =
+      race(() => master.post_call(recount(id, 6, 5)), () => master.post_call(recount(id, 6, 8)))
+    expect is_lowered != is_raised
+    expect ripening_on(master, 9) == if is_lowered { 10 } else { 16 }
+  })
+}
+
+test "of a change and a cancellation, just one is accepted" {
+  in_many_orders((master, entry, farm) => {
+    id = master.send(request_for(farm, entry, 6, 3))
+    canceling = canceling_of(master, id)
+    (is_changed, is_canceled) =
+      race(() => master.post_call(recount(id, 6, 8)), () => master.post_call(canceling))
+    expect is_changed != is_canceled
+    expect ripening_on(master, 9) == if is_changed { 16 } else { 0 }
+  })
+}
+
+test "a change that races the receiving either comes before it, or is refused" {
+  in_many_orders((master, entry, farm) => {
+    id = master.send(request_for(farm, entry, 6, 1))
+    (is_changed, is_ticked) = race(
+      () => master.post_call(recount(id, 6, 8)),
+      () => master.post_call(Server.work.set_done(job(id, 1, :receive), true)),
+    )
+    expect is_ticked
+    expect ripening_on(master, 9) == if is_changed { 16 } else { 12 }
   })
 }
