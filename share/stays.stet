@@ -235,6 +235,14 @@ pub proof fn canceling_leaves_the_past(stay: Stay, canceled_from: Day, day: Day,
   claim if day < canceled_from { canceled.has_chore(day, chore) == stay.has_chore(day, chore) }
 }
 
+// Changing the wheels moves no job and no day in a room, and fewer never need more of anything.
+pub proof fn recounting_keeps_the_days(stay: Stay, wheels: Wheels, day: Day, chore: Chore) {
+  spec changed = Stay { ..stay, wheels }
+  claim changed.room_on(day) == stay.room_on(day)
+  claim changed.has_chore(day, chore) == stay.has_chore(day, chore)
+  claim if wheels <= stay.wheels { changed.need_on(day).is_within(stay.need_on(day)) }
+}
+
 // A farmer's wheels are never left without a shelf, or without the time to care for them.
 pub proof fn wheels_are_provided_for(stay: Stay, day: Day) {
   require stay.canceled_from is none

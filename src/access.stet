@@ -182,6 +182,16 @@ pub fn cancel_refusal(db: State, user: User, found: OpenBatch, today: Day) -> St
   none
 }
 
+// Its farmer and the master can change a batch's wheels until they're in, unless it's canceled.
+pub spec fn may_recount(db: State, user: User, id: Text, today: Day) -> Bool {
+  stored = db.batches.row(id) else return false
+  stay = rules.opened(stored).stay
+  (user.role >= Role.master.rank() or (user.role < Role.hand.rank() and stored.owner == user.id))
+    and stay.canceled_from is none
+    and today <= stay.arrival
+    and db.ticks.count_in(:under(id)) == 0
+}
+
 // Returns why the user may not change this batch's wheels, or none if they may. The batch's screen
 // asks this too.
 pub fn recount_refusal(db: State, user: User, found: OpenBatch, today: Day) -> Str? {

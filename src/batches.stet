@@ -83,6 +83,11 @@ export query detail(user: User, db: State, now: Now, id: Text) -> BatchDetail {
     result.may_cancel == access.may_cancel(db, user, id, today(now))
   }
 
+  // It offers to change the wheels just when `change_wheels` would let the user.
+  claim if succeeds {
+    result.may_change_wheels == access.may_recount(db, user, id, today(now))
+  }
+
   (found, day) = (access.batch(db, user, id), today(now))
   current_method = db.recipes.get(found.batch.recipe_id)?.recipe.method
   is_waiting = day >= found.batch.stay.end() and not phase_of(db, found, day).is_over()

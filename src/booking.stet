@@ -59,8 +59,8 @@ spec fn is_best_offer(db: State, stay: Stay, current_day: Day, offer: Offer) -> 
   ledger.is_next_arrival(db, stay, current_day + 365, offer.next_arrival) and match offer.obstacle {
     :closed => closing.is_first_closed_job(db, stay, offer.day) and offer.most_wheels is none
     :short_of(resource) => closing.avoids_closed_days(db, stay)
-      and ledger.is_short(db, stay, offer.day, resource)
-      and ledger.is_most_wheels(db, stay, offer.most_wheels)
+      and ledger.is_short(db, stay, offer.day, resource, none)
+      and ledger.is_most_wheels(db, stay, offer.most_wheels, none)
   }
 }
 

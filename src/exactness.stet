@@ -49,7 +49,8 @@ fn total_adds_up(before: State, after: State, day: Day, resource: Resource) -> B
 }
 
 // ## Proofs
-// Only a booking and a cancellation touch the ledger, and each ends by using its lemma.
+// Only a booking, a change of wheels and a cancellation touch the ledger, and each ends by using
+// its lemma.
 
 pub proof fn holds_at_first() { claim holds(State {}) }
 
@@ -58,6 +59,16 @@ pub proof fn survives_booking(before: State, after: State, id: Text, stay: Stay)
   require before.batches.row(id) is none and has_stay(after, id, stay)
   require every day: Day {
     booked_on(after, day) == booked_on(before, day).plus(stay.need_on(day))
+  }
+
+  claim if holds(before) { holds(after) }
+}
+
+pub proof fn survives_recounting(before: State, after: State, id: Text, was: Stay, now: Stay) {
+  require after.batches.differs_only_at(before.batches, id)
+  require has_stay(before, id, was) and has_stay(after, id, now)
+  require every day: Day {
+    booked_on(after, day) == booked_on(before, day).minus(was.need_on(day)).plus(now.need_on(day))
   }
 
   claim if holds(before) { holds(after) }

@@ -27,29 +27,39 @@ pub fn capacity_on(db: State, day: Day) -> Load {
   Load { drying: db.capacity.drying, ripening: db.capacity.ripening, labor: minutes }
 }
 
-// There's room for the stay on every one of its days, beside all that's booked.
-pub spec fn has_room(db: State, stay: Stay) -> Bool {
+// There's room for the stay on every one of its days, beside all that's booked. If it's
+// `replacing` an accepted stay, it can use that one's room too.
+pub spec fn has_room(db: State, stay: Stay, replacing: Stay?) -> Bool {
   every day in stay.arrival..stay.end() {
     (booked, need, limit) = (booked_on(db, day), stay.need_on(day), capacity_on(db, day))
-    booked.drying + need.drying <= limit.drying
-      and booked.ripening + need.ripening <= limit.ripening
-      and booked.labor + need.labor <= limit.labor
+    freed = replacing?.need_on(day) else Load {}
+    booked.drying + need.drying <= limit.drying + freed.drying
+      and booked.ripening + need.ripening <= limit.ripening + freed.ripening
+      and booked.labor + need.labor <= limit.labor + freed.labor
   }
 }
 
 // There isn't enough of `resource` for the stay on `day`, which is one of its days.
-pub spec fn is_short(db: State, stay: Stay, day: Day, resource: Resource) -> Bool {
+pub spec fn is_short(
+  db: State,
+  stay: Stay,
+  day: Day,
+  resource: Resource,
+  replacing: Stay?,
+) -> Bool {
+  freed = replacing?.need_on(day) else Load {}
   stay.arrival <= day < stay.end()
     and booked_on(db, day).amount(resource) + stay.need_on(day).amount(resource)
-      > capacity_on(db, day).amount(resource)
+      > capacity_on(db, day).amount(resource) + freed.amount(resource)
 }
 
-pub fn first_shortage(db: State, stay: Stay) -> Shortage? {
-  claim (result is none) == has_room(db, stay)
-  claim if result is some(found) { is_short(db, stay, found.day, found.resource) }
+pub fn first_shortage(db: State, stay: Stay, replacing: Stay? = none) -> Shortage? {
+  claim (result is none) == has_room(db, stay, replacing)
+  claim if result is some(found) { is_short(db, stay, found.day, found.resource, replacing) }
 
   for day in stay.arrival..stay.end() {
-    wanted = booked_on(db, day).plus(stay.need_on(day))
+    var wanted = booked_on(db, day).plus(stay.need_on(day))
+    if replacing is some(accepted) { wanted = wanted.minus(accepted.need_on(day)) }
     if wanted.excess_over(capacity_on(db, day)) is some(resource) {
       return Shortage { day, resource }
     }
@@ -59,7 +69,7 @@ pub fn first_shortage(db: State, stay: Stay) -> Shortage? {
 }
 
 pub spec fn fits(db: State, stay: Stay) -> Bool {
-  closing.avoids_closed_days(db, stay) and has_room(db, stay)
+  closing.avoids_closed_days(db, stay) and has_room(db, stay, none)
 }
 
 pub fn can_take(db: State, stay: Stay) -> Bool {
@@ -89,38 +99,40 @@ pub fn next_arrival(db: State, stay: Stay, last: time.DayNumber) -> Day? {
 }
 
 // `answer` is the most wheels that fit on the stay's date. It's none only if not even one does.
-pub spec fn is_most_wheels(db: State, stay: Stay, answer: Wheels?) -> Bool {
+pub spec fn is_most_wheels(db: State, stay: Stay, answer: Wheels?, replacing: Stay?) -> Bool {
   every wheels: Wheels {
-    has_room(db, Stay { ..stay, wheels }) == (wheels <= (answer else 0))
+    has_room(db, Stay { ..stay, wheels }, replacing) == (wheels <= (answer else 0))
   }
 }
 
 // This is for a stay that lacks room. Fewer wheels never need more of anything, so the search can
 // halve its range.
-pub fn most_wheels(db: State, stay: Stay) -> Wheels? {
-  claim if result is some(wheels) { has_room(db, Stay { ..stay, wheels }) }
-  claim if not has_room(db, stay) { is_most_wheels(db, stay, result) }
+pub fn most_wheels(db: State, stay: Stay, replacing: Stay? = none) -> Wheels? {
+  claim if result is some(wheels) { has_room(db, Stay { ..stay, wheels }, replacing) }
+  claim if not has_room(db, stay, replacing) { is_most_wheels(db, stay, result, replacing) }
 
   var enough_room_for = 0, too_many: Int = stay.wheels
   while too_many - enough_room_for > 1 {
-    invariant if not has_room(db, stay) { not has_room(db, Stay { ..stay, wheels: too_many }) }
+    invariant if not has_room(db, stay, replacing) {
+      not has_room(db, Stay { ..stay, wheels: too_many }, replacing)
+    }
 
     wheels = (enough_room_for + too_many) / 2
-    if first_shortage(db, Stay { ..copy stay, wheels }) is none {
+    if first_shortage(db, Stay { ..copy stay, wheels }, replacing) is none {
       enough_room_for = wheels
     } else {
       too_many = wheels
     }
   }
 
-  proof fewer_wheels_fit_too(db, stay)
+  proof fewer_wheels_fit_too(db, stay, replacing)
   Wheels.of(enough_room_for)
 }
 
-proof fn fewer_wheels_fit_too(db: State, stay: Stay) {
+proof fn fewer_wheels_fit_too(db: State, stay: Stay, replacing: Stay?) {
   claim every fewer: Wheels, more: Wheels {
-    if fewer <= more and has_room(db, Stay { ..stay, wheels: more }) {
-      has_room(db, Stay { ..stay, wheels: fewer })
+    if fewer <= more and has_room(db, Stay { ..stay, wheels: more }, replacing) {
+      has_room(db, Stay { ..stay, wheels: fewer }, replacing)
     }
   }
 }

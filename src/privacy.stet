@@ -12,6 +12,7 @@ import ./booking
 import ./canceling
 import ./planning
 import ./recipes { Entry }
+import ./recounting { Count }
 import ./roles { Role }
 import ./state { State }
 import ./work { JobId }
@@ -122,4 +123,22 @@ fn reply_to(edit db: State, farmer: User, edit tx: Tx, mutation: Mutation) -> Te
   }
 
   none
+}
+
+// As a case of `Mutation`, this would make that proof too long.
+pub fn recounts_agree(
+  edit one: State,
+  edit other: State,
+  farmer: User,
+  edit tx: Tx,
+  edit same_tx: Tx,
+  seen: Seen<Count>,
+  wheels: Wheels,
+) -> ProofOnly<Bool> fails nothing {
+  proved require look_alike(one, other, farmer) and identical(tx, same_tx)
+  claim result
+
+  first = outcome(() => recounting.change_wheels(farmer, edit one, edit tx, seen, wheels))
+  second = outcome(() => recounting.change_wheels(farmer, edit other, edit same_tx, seen, wheels))
+  proof_only(identical(first, second))
 }

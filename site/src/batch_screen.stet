@@ -54,8 +54,15 @@ view BatchScreen(id: Text) at "/batches/{id}" in Shell {
       }
     </section>
   </div>
+
   // It stays open if the wheels come in meanwhile, so that the person is told why it's too late.
-  if @is_changing_wheels { <WheelsDialog batch={@batch} on.save={@own_changes += 1} on.close={@is_changing_wheels = false}/> }
+  if @is_changing_wheels {
+    <WheelsDialog
+      batch={@batch}
+      on.save={@own_changes += 1}
+      on.close={@is_changing_wheels = false}
+    />
+  }
 }
 
 view HandOverButton(batch: ListedBatch) {
