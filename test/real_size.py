@@ -72,6 +72,10 @@ def timed(what, action):
     return result
 
 
+def change_wheels(batch_id, seen, wheels):
+    return post("recounting/change_wheels", seen={"batch_id": batch_id, "wheels": seen}, wheels=wheels)
+
+
 def open_one_day_a_week(book, first):
     """Six days' care in seven is shifted, which makes the largest plan. It's all canceled afterward."""
     week = [100_000 if weekday == (first + 3) % 7 else 0 for weekday in range(7)]
@@ -83,6 +87,12 @@ def open_one_day_a_week(book, first):
     assert first in timed("a month of them", lambda: call("booking/fitting_days", **asked))["days"]
     timed("a change of shelves", lambda: set_capacity(999_999, week))
 
+    status, _ = timed("1 wheel to 10,000", lambda: change_wheels(replies[0][1], 1, 10_000))
+    assert status == 200
+    for wheels in [0, 10_001]:
+        assert change_wheels(replies[0][1], 10_000, wheels)[0] == 400
+    assert timed("and back", lambda: change_wheels(replies[0][1], 10_000, 1))[0] == 200
+
     # Each room's 730 days are stretched to 735, which is 105 weeks.
     closing = {"first": date_of(first + 1470), "minutes": 0, "reason": ""}
     status, refusal = timed("a late closing", lambda: post("cellar/set_special_days", **closing))
@@ -92,6 +102,10 @@ def open_one_day_a_week(book, first):
     call("cellar/set_special_days", first=date_of(first + 1456), minutes=200, reason="")
     status, refusal = timed("the longest search with plans", lambda: book(entry, 1, first))
     assert status == 400 and "No later date" in refusal["message"], refusal
+
+    # Each number that's tried is checked as far as that day, where a minute cares for 60 wheels.
+    status, refusal = timed("the longest refused change", lambda: change_wheels(replies[0][1], 1, 10_000))
+    assert status == 400 and "up to 60 wheels" in refusal["message"], refusal
 
     batches = timed("listing them", lambda: call("batches/list"))["batches"]
     print(f"each is listed in {len(json.dumps(batches[0], separators=(',', ':')))} bytes")
@@ -116,6 +130,13 @@ def fill_the_cellar():
     with ThreadPoolExecutor(16) as crowd:
         replies = timed("32 at once", lambda: list(crowd.map(lambda _: book(longest, 10, first), range(32))))
     assert sorted(status for status, _ in replies) == [200] * 10 + [400] * 22, replies
+
+    # With 10 more places, just 5 of those batches can have 2 more wheels.
+    set_capacity(110)
+    accepted = [batch_id for status, batch_id in replies if status == 200]
+    with ThreadPoolExecutor(10) as crowd:
+        replies = timed("10 changes at once", lambda: list(crowd.map(lambda it: change_wheels(it, 10, 12), accepted)))
+    assert sorted(status for status, _ in replies) == [200] * 5 + [400] * 5, replies
 
     # A late shortage makes the search for another date read the most days.
     set_capacity(1_000_000)
