@@ -2,7 +2,7 @@
 
 A calendar for a cellar that ages cheese for several farms. It reserves both the shelf space and the daily turning and washing that each batch will need.
 
-- **Farmers** choose a recipe, a number of wheels and an arrival date. The batch is confirmed, or they're offered the next date that fits. They follow their own batches, and see nobody else's.
+- **Farmers** choose a recipe, a number of wheels and an arrival date. The batch is confirmed, or they're offered the next date that fits. They can correct the number of wheels until those are in. They follow their own batches, and see nobody else's.
 - **Cellar hands** get each day's work list, to tick off or print, and a calendar of how full the cellar is.
 - **The cellar master** also sets the shelves and the staff's minutes, writes the recipes, and invites everyone. A master can demote or disable any other.
 
@@ -25,15 +25,17 @@ Open http://127.0.0.1:8081 and sign in with those, as the cellar master. A check
 - Closed days need entering before batches are booked across them. An accepted batch is never planned again, so a day on which one has a job can't be closed. A long recipe reaches well beyond the year that's open for booking.
 - Recipes from before closed days have no leeway until the master gives them some, and batches from then keep any jobs that they have on closed days.
 - Receiving, moving and handing over take no minutes, so any number of them fit on a day that has even one.
-- The form gives the most wheels that fit on a date, from which a farmer can work out the dates and sizes of others' bookings. With only two farms, that also shows whose they are.
-- One farm can book the whole cellar for a year ahead, and cancel on the arrival day. Its only limit is 400 batches a day.
+- The form gives the most wheels that fit on a date, and so does a change of wheels that lacks room. From that, a farmer can work out the dates and sizes of others' bookings. With only two farms, that also shows whose they are.
+- One farm can book the whole cellar for a year ahead, and cancel or lower its wheels on the arrival day. Its only limit is 400 batches a day.
+- Changes of wheels have no history, so the server can't tell a number that was changed and changed back from one that wasn't. A work list that's already printed keeps the old number.
 - The staff's Batches screen loads every batch that was ever booked, canceled ones too, so it gets slower over the years. A farm that books its 400 adds about 1.3 MB a day to it, until the master disables that account. Each day of care that's brought forward adds 14 bytes to its batch, which comes to 18 KB for the longest recipe in a cellar that opens one day a week.
 - A name is refused if it differs from another only in case, in white space or in the six unseen characters that NOTES.md lists. Other look-alikes aren't caught, such as a Cyrillic "а" for a Latin "a", a curly apostrophe for a straight one, or any other unseen character. Twins that are already saved stay until the master renames one.
 
 ## What's proved
 For every change that the server can make, including those that are added later:
-- No booking takes any day over its shelf places or its minutes, and no cut in the capacity leaves today or a later day over them. What's booked on a day is exactly the sum of what the batches need on it.
-- A new batch has its recipe as it's offered at that moment, and a date that hasn't passed. After that it can only be canceled, once, from today or later. So no edit of a recipe, and no opening or closing of a day, changes it.
+- No booking or change of wheels takes any day over its shelf places or its minutes, and no cut in the capacity leaves today or a later day over them. What's booked on a day is exactly the sum of what the batches need on it.
+- A new batch has its recipe as it's offered at that moment, and a date that hasn't passed. After that it can only have its wheels changed, or be canceled, once, from today or later. So no edit of a recipe, and no opening or closing of a day, changes it.
+- A change of wheels changes nothing else about that batch. Only the account that it belongs to or the master makes one, and never after the arrival day, while any of its work is ticked, or once it's canceled.
 - A new batch is planned by the days that are closed at that moment. No booking or cancellation puts a job on a closed day, and no change closes today or a later day while a batch has a job on it.
 - A cancellation leaves the earlier days as they were, and today too if any of today's work on that batch is ticked. Only the master cancels after the arrival day, or after a tick.
 - Only the master changes recipes or the capacity, or books or cancels for someone else. No recipe is deleted.
@@ -46,6 +48,7 @@ For each call that the page makes:
 - **Booking.** A batch is accepted exactly when its date is in the booking window, its plan has no job on a closed day and has room on every day, its recipe is offered and as it was read, and it's asked for by its farmer within the day's 400, or by the master for a farm that isn't disabled. What's saved is one new batch, with the farm, recipe, wheels, date and note that were asked for, and that plan.
 - **The offer.** A batch that's refused only because it doesn't fit is offered the earliest later date in the window that does, and none only if there's none. If its plan has a job on a closed day, it's told of the first, and is offered no fewer wheels. Otherwise the shortage that it's told of is real, and the form is also given the most wheels that fit on that date.
 - **The form.** Its verdict and its marked days follow the same test of recipe, date, closed days and room as the booking does, and it's given the same plan. The days that it's told are closed are just the closed ones in the window.
+- **Changing the wheels.** A change is accepted exactly when it's from the batch's farmer or the master, the wheels aren't in, the batch isn't canceled, it began from the present number, and a higher number has room on every day. The screen is told just who may and when. If only room is lacking, the shortage that's named is real, and the most wheels that fit are given. No other batch changes, and the same number changes nothing.
 - **Canceling.** The master can cancel until the batch is ready, and its farmer until the wheels are in, provided that their screen is up to date. The screen is told just that. The batch is freed from today, or from tomorrow if today's work on it has begun. If its wheels are in and that day is closed, it's freed from the next open day, or from its planned handover if that's sooner.
 - **Phases.** A batch is listed as collected or canceled only if its handover is ticked, or it was canceled before it came.
 - **Work.** A day's list has every job that's due that day, and no other. Staff can tick or untick one on its day or any time later.
@@ -56,6 +59,7 @@ For what those build on:
 - A plan puts a move or a handover on the first open day from when it's due, and care on the last open day up to then, within that room's leeway. It leaves a job on a closed day only if that's the arrival, or if the leeway reaches no open day.
 - Unless it's canceled, a planned batch gets its days in each room, and at most that room's leeway more. It gets each turning and washing in the right room, on its day or within the leeway before it, and no other.
 - A batch needs a place for all of its wheels, in the right room, on each day of its recipe and each day that it waits, and enough minutes for its care. Care that's given every 3 days is due on the 3rd, 6th and 9th day in that room. Care comes due in a room exactly when its interval is no longer than the days there. Every arrival, move and departure is a job.
+- A different number of wheels has the same jobs and rooms on the same days, and fewer never need more of anything.
 - A day has its weekday's minutes, unless it's a special day, and is closed exactly when those are 0.
 - Apart from the store's rules, just one function gives out a saved batch, and it does so only for that batch's farmer or for staff. Each batch's farm and leaving day are also in indexes that any query could read, so only a test would notice if a new one gave those away.
 
@@ -76,7 +80,7 @@ Each rule in `State.rules` is also checked before a change is saved, and a chang
 - That data from an earlier release still opens and works, with twin names, such a recipe, and jobs on Sundays in it. src/earlier.tests has that.
 - A job's wheels and minutes, the order of every list, the backlog, the rest of a batch's phase, and the calendar's figures.
 - That no route at all gives away other farms' batches, their number, or the work done on them. A farmer can tell how much room is left on each day, and so may work out what others have booked, but is never told by whom.
-- Changes that race: bookings against each other, against a cut in the shelves and against an edit of the recipe, cancellations against ticks and each other, and both against closing a day. Each is tried in only 8 to 14 orders, and 32 bookings also race on the built server. So do 16 invitations with one name, and two masters race for a name in a scene.
+- Changes that race: bookings against each other, against a cut in the shelves and against an edit of the recipe, cancellations against ticks and each other, and both against closing a day. A change of wheels races a booking, a cut, a tick, a cancellation and another change. Each is tried in only 8 to 14 orders, and 32 bookings also race on the built server. So do 10 changes of wheels and 16 invitations with one name, and two masters race for a name in a scene.
 - Everything on the page, including screens that are out of date, lost replies and restarts.
 
 src/model.tests also compares the whole server with a plain model, over generated histories, and src/closing.tests does the same for a single plan.
