@@ -83,6 +83,8 @@ export mutation change_wheels(
   ledger.release(edit db, accepted, accepted.arrival)
   ledger.reserve(edit db, stay)
   db.batches.put(found.id, Private(found.farm_id, Batch { ..found.batch, stay }))
+
+  // The claim about the saved batch isn't proved in time without this step.
   prove (old db).batches.row(id) is some(stored)
     and db.batches.row(id) is some(saved)
     and is_recounted(stored, saved, wheels)
