@@ -48,7 +48,7 @@ For each call that the page makes:
 - **Booking.** A batch is accepted exactly when its date is in the booking window, its plan has no job on a closed day and has room on every day, its recipe is offered and as it was read, and it's asked for by its farmer within the day's 400, or by the master for a farm that isn't disabled. What's saved is one new batch, with the farm, recipe, wheels, date and note that were asked for, and that plan.
 - **The offer.** A batch that's refused only because it doesn't fit is offered the earliest later date in the window that does, and none only if there's none. If its plan has a job on a closed day, it's told of the first, and is offered no fewer wheels. Otherwise the shortage that it's told of is real, and the form is also given the most wheels that fit on that date.
 - **The form.** Its verdict and its marked days follow the same test of recipe, date, closed days and room as the booking does, and it's given the same plan. The days that it's told are closed are just the closed ones in the window.
-- **Changing the wheels.** A change is accepted exactly when it's from the batch's farmer or the master, the wheels aren't in, the batch isn't canceled, it began from the present number, and a higher number has room on every day. The screen is told just who may and when. If only room is lacking, the shortage that's named is real, and the most wheels that fit are given. No other batch changes, and the same number changes nothing.
+- **Changing the wheels.** A change is accepted exactly when it's from the batch's farmer or the master, the wheels aren't in, the batch isn't canceled, it began from the present number, and a higher number has room on every day. The screen is told to offer it by the same test of person, day, ticks and cancellation. If only room is lacking, the shortage that's named is real, and the most wheels that fit are given. No other batch changes, and the same number changes nothing.
 - **Canceling.** The master can cancel until the batch is ready, and its farmer until the wheels are in, provided that their screen is up to date. The screen is told just that. The batch is freed from today, or from tomorrow if today's work on it has begun. If its wheels are in and that day is closed, it's freed from the next open day, or from its planned handover if that's sooner.
 - **Phases.** A batch is listed as collected or canceled only if its handover is ticked, or it was canceled before it came.
 - **Work.** A day's list has every job that's due that day, and no other. Staff can tick or untick one on its day or any time later.
