@@ -32,40 +32,44 @@ Open http://127.0.0.1:8081 and sign in with those, as the cellar master. A check
 - A name is refused if it differs from another only in case, in white space or in the six unseen characters that NOTES.md lists. Other look-alikes aren't caught, such as a Cyrillic "а" for a Latin "a", a curly apostrophe for a straight one, or any other unseen character. Twins that are already saved stay until the master renames one.
 
 ## What's proved
+A batch's wheels are *in* once its arrival day is over, or while any work on it is ticked. The app can't know that they've been delivered before that.
+
 For every change that the server can make, including those that are added later:
 - No booking or change of wheels takes any day over its shelf places or its minutes, and no cut in the capacity leaves today or a later day over them. What's booked on a day is exactly the sum of what the batches need on it.
 - A new batch has its recipe as it's offered at that moment, and a date that hasn't passed. After that it can only have its wheels changed, or be canceled, once, from today or later. So no edit of a recipe, and no opening or closing of a day, changes it.
-- A change of wheels changes nothing else about that batch. Only the account that it belongs to or the master makes one, and never after the arrival day, while any of its work is ticked, or once it's canceled.
+- A change of wheels changes nothing else about that batch. Only the account that it belongs to or the master makes one, and never once the wheels are in or the batch is canceled.
 - A new batch is planned by the days that are closed at that moment. No booking or cancellation puts a job on a closed day, and no change closes today or a later day while a batch has a job on it.
-- A cancellation leaves the earlier days as they were, and today too if any of today's work on that batch is ticked. Only the master cancels after the arrival day, or after a tick.
-- Only the master changes recipes or the capacity, or books or cancels for someone else. No recipe is deleted.
-- No account or recipe is given a name that reads like another's, except that a new account may start as "Cellar master" in a change of its own, as ADMIN_EMAIL's does. Which names read alike is only tested.
+- A cancellation leaves the shelves and jobs of earlier days as they were, and today's too if any of today's work on that batch is ticked. Only the master cancels once the wheels are in.
+- Only the master changes recipes or the capacity, renames anyone, or books or cancels for someone else. No recipe is deleted.
+- No account or recipe is given a name that reads like another's, except that a new account may start as "Cellar master", as ADMIN_EMAIL's does. Which names read alike is only tested.
 - A new or edited recipe has no turning or washing that never comes due, in a room where it has any days.
-- Only the master renames anyone, or adds batches that would take their tally for the day over 400. The function that keeps the tally adds just the new batches to today's, and starts afresh each day. That it runs on every change is only tested.
+- A farmer can't book once their count for the day has reached 400 batches. The count starts afresh each day. That every booking is counted is only tested.
 - Only staff tick off work, and only a job that the batch has on a day that has come.
 
 For each call that the page makes:
-- **Booking.** A batch is accepted exactly when its date is in the booking window, its plan has no job on a closed day and has room on every day, its recipe is offered and as it was read, and it's asked for by its farmer within the day's 400, or by the master for a farm that isn't disabled. What's saved is one new batch, with the farm, recipe, wheels, date and note that were asked for, and that plan.
-- **The offer.** A batch that's refused only because it doesn't fit is offered the earliest later date in the window that does, and none only if there's none. If its plan has a job on a closed day, it's told of the first, and is offered no fewer wheels. Otherwise the shortage that it's told of is real, and the form is also given the most wheels that fit on that date.
-- **The form.** Its verdict and its marked days follow the same test of recipe, date, closed days and room as the booking does, and it's given the same plan. The days that it's told are closed are just the closed ones in the window.
-- **Changing the wheels.** A change is accepted exactly when it's from the batch's farmer or the master, the wheels aren't in, the batch isn't canceled, it began from the present number, and a higher number has room on every day. The screen is told to offer it by the same test of person, day, ticks and cancellation. If only room is lacking, the shortage that's named is real, and the most wheels that fit are given. No other batch changes, and the same number changes nothing.
-- **Canceling.** The master can cancel until the batch is ready, and its farmer until the wheels are in, provided that their screen is up to date. The screen is told just that. The batch is freed from today, or from tomorrow if today's work on it has begun. If its wheels are in and that day is closed, it's freed from the next open day, or from its planned handover if that's sooner.
-- **Phases.** A batch is listed as collected or canceled only if its handover is ticked, or it was canceled before it came.
+- **Booking.** A batch *fits* if its plan has no job on a closed day, and has room on every day. It's accepted exactly when it fits, its date is from today to 365 days ahead, its recipe is offered and hasn't changed since it was read, and the person may book it. A farmer may for their own farm, within the day's 400, and the master may for any farm that isn't disabled. What's saved is one new batch, with that plan and with the farm, recipe, wheels, date and note that were asked for.
+- **The offer.** A batch that's refused only because it doesn't fit is offered the earliest later date that fits, if any within those 365 days does. If a closed day stops it, it's told of the first. Otherwise it's told of a real shortage, and the form is given the most wheels that fit on that date.
+- **The form.** It tests the recipe, the date, closed days and room just as the booking does, both for the chosen date and for the days that it marks, and it's given the same plan. Among the dates that can be asked for, it's told exactly which are closed.
+- **Changing the wheels.** A change is accepted exactly when it's from the batch's farmer or the master, the wheels aren't in, the batch isn't canceled, it began from the present number, and a higher number has room on every day. The screen is told to offer it exactly when the first three of those hold. If only room is lacking, the person is told of a real shortage, and of the most wheels that fit. No other batch changes, and the same number changes nothing.
+- **Canceling.** The master can cancel until the batch is ready, and its farmer until the wheels are in, provided that their screen is up to date. The screen is told to offer it at just those times. The batch is freed from today, or from tomorrow if today's work on it has begun. If its wheels are in and that day is closed, it's freed from the next open day, or from its planned handover if that's sooner.
+- **Status.** A batch is listed as collected or canceled only if its handover is ticked, or it was canceled before its wheels were in.
 - **Work.** A day's list has every job that's due that day, and no other. Staff can tick or untick one on its day or any time later.
 - **Farmers see only their own batches.** A farmer's list has all of their own and no others, and only staff get a work list or the calendar. Other farms' batches and names make no difference to a farmer's replies or refusals, apart from the total room that they take on each day.
-- **Accounts.** Only the master lists, invites, renames, withdraws, disables or gives a role to anyone. An invitation never changes an account's name, and sets a role only for an account that has no name yet, which is a new one.
+- **Accounts.** Only the master lists, invites, renames, withdraws, disables or gives a role to anyone. An invitation never changes the name or the role of an account that has a name. That every account gets one is only tested.
 
-For what those build on:
-- A plan puts a move or a handover on the first open day from when it's due, and care on the last open day up to then, within that room's leeway. It leaves a job on a closed day only if that's the arrival, or if the leeway reaches no open day.
-- Unless it's canceled, a planned batch gets its days in each room, and at most that room's leeway more. It gets each turning and washing in the right room, on its day or within the leeway before it, and no other.
-- A batch needs a place for all of its wheels, in the right room, on each day of its recipe and each day that it waits, and enough minutes for its care. Care that's given every 3 days is due on the 3rd, 6th and 9th day in that room. Care comes due in a room exactly when its interval is no longer than the days there. Every arrival, move and departure is a job.
+For the plan of a batch's stay:
+- A move or a handover goes on the first open day from when it's due, and care on the last open day up to then, within that room's leeway. A job is left on a closed day, which gets the batch refused, only if it's the arrival or if the leeway reaches no open day.
+- Unless it's canceled, a batch gets its days in each room, and at most that room's leeway more. It gets each turning and washing in the right room, on its day or within the leeway before it, and no other. Turnings that land on one day are given as one, and so are washings.
+- A batch needs a place for all of its wheels, in the right room, on each day of its recipe and each day that it waits, and enough minutes for its care. Every arrival, move and departure is a job.
+- Care that's given every 3 days is due on the 3rd, 6th and 9th day in that room. It comes due at all only if its interval is no longer than the days there.
 - A different number of wheels has the same jobs and rooms on the same days, and fewer never need more of anything.
 - A day has its weekday's minutes, unless it's a special day, and is closed exactly when those are 0.
-- Apart from the store's rules, just one function gives out a saved batch, and it does so only for that batch's farmer or for staff. Each batch's farm and leaving day are also in indexes that any query could read, so only a test would notice if a new one gave those away.
 
-The proofs rely on Stet's store, which makes one change at a time, and on its sign-in to say who is calling. They start from a cellar with no data, and say nothing of a call that panics. They stop at what the server returns, and don't cover the page.
-
-The proof that other farms make no difference covers the calls that src/privacy.stet lists, so a new call has to be added there. It leaves out the order of a farmer's list, the ticks on other farms' batches, and `desk` and `checklist`, which read the accounts. Those are only tested. Nothing checks what could be learned from timing, as from when a page refreshes itself.
+Where the proofs stop:
+- **Who is calling.** They rely on Stet's sign-in for that, and take each account's role as it's saved. That an account gets the role that the master chose is only tested. That nobody can sign up is neither proved nor tested: it's a switch in share/joining.stet, and the tests pass either way.
+- **What's shown.** They say which batches and jobs a reply has. That it gives their farm, wheels, dates, minutes and ticks correctly is only tested, and so is the whole page.
+- **Saved data.** They rely on Stet's store, which makes one change at a time. They start from an empty cellar, so they don't vouch for data from an earlier release, and they say nothing of a call that crashes.
+- **Privacy.** The proof that other farms make no difference covers the calls that src/privacy.stet lists, so a new call has to be added there. It leaves out the order of a farmer's list, the ticks on other farms' batches, and the calls for the form's list of farms and the master's checklist. Those are only tested. Every call has to open a batch through one function, which lets in only its farmer and staff. But a new call could still give away a batch's farm, leaving day or ticks, and only a test would notice. Nothing checks what could be learned from timing, as from when a page refreshes itself.
 
 ## What's checked as it runs
 Each rule in `State.rules` is also checked before a change is saved, and a change that broke one would be refused.
@@ -74,11 +78,12 @@ Each rule in `State.rules` is also checked before a change is saved, and a chang
 - The date in Paris, the days of a month, and the words in which an offer or a refusal is put.
 - That a valid recipe, or a capacity that covers what's promised, is accepted and saved as it was typed. Who may read the settings and the retired recipes.
 - That an invitation or a rename with a free name is accepted, which repeated invitations are refused, and what mail is sent.
+- That the shortage which a refusal names is on the first day that's short.
 - That a refusal to close names the first day with a job. The search that finds that day is proved, and so is that this check refuses no other change.
 - Which days the calendar and the work list call closed, and that a farmer isn't told why.
 - That a recipe's description gives its leeway, and leaves out care that never comes due.
 - That data from an earlier release still opens and works, with twin names, such a recipe, and jobs on Sundays in it. src/earlier.tests has that.
-- A job's wheels and minutes, the order of every list, the backlog, the rest of a batch's phase, and the calendar's figures.
+- The order of every list, the backlog, a batch's other statuses, and the calendar's figures.
 - That no route at all gives away other farms' batches, their number, or the work done on them. A farmer can tell how much room is left on each day, and so may work out what others have booked, but is never told by whom.
 - Changes that race: bookings against each other, against a cut in the shelves and against an edit of the recipe, cancellations against ticks and each other, and both against closing a day. A change of wheels races a booking, a cut, a tick, a cancellation and another change. Each is tried in only 8 to 14 orders, and 32 bookings also race on the built server. So do 10 changes of wheels and 16 invitations with one name, and two masters race for a name in a scene.
 - Everything on the page, including screens that are out of date, lost replies and restarts.
