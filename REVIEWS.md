@@ -30,3 +30,36 @@ Each was seen in the program. None breaks a rule in NOTES.md, but each could hur
 9. **A farmer who is made a hand can still cancel their batches,** though not change their wheels. This is the second open question in NOTES.md.
 10. **Some look-alike names pass.** "Tomme" was accepted again with a Cyrillic "о", and again with U+200E after it. So was a name of just a soft hyphen, which shows as nothing.
 11. **A batch that's cut short keeps its planned date under "Ready" in the staff's table.** One that was to be handed over on the 5th showed "15 Mar 2027". Its own screen gives both dates.
+
+## 9 January 2027, a second look at the same code (12ad514)
+Two minor bugs, both in how the page is drawn. Nothing that was tried lost a saved change, or saved a wrong one. The bug and the gaps above still stand, and aren't repeated.
+
+### What was tried
+- **Mail, through an SMTP relay.** Odd addresses, a refused one, and 150 invitations in a row. A kill while the relay was down. Links after a change of role, a disabling, a new password and a week.
+- **Starting and stopping.** ADMIN_EMAIL set to a farmer's address, an invitee's and a disabled master's. A data folder behind a link, and a missing one with DATA_THERE. Six kills while eight callers were booking lost none of 8,786 confirmed batches, and repeated no number.
+- **Layout, in Chromium.** Nine screens at five widths from 320 to 1,280 px, with long names. A work list of four pages, printed in the light and the dark theme. Searching and sorting the staff's table.
+- **Forms.** A French browser, where "1,000" is refused and not read as 1. Half-typed and impossible dates. A farm that's renamed or made a hand while the master is booking for it.
+- **Ticks.** Before the script has loaded, quickly on and off on a slow connection, and through a 45 s outage. 900 jobs on one list, with 12 booking forms open on a long recipe.
+- **Sessions.** Back after signing out on a shared device, a hand demoted with the list open, and a session that ends halfway through a booking.
+- **Not tried: backup and restore.** `stet release` passed, but this machine lacks the tools for `--verify` and for `stet deploy docker`, which makes out/backup.
+
+### Bugs
+1. **In a large cellar, the calendar hides the last digits of the capacity, so a day reads as overbooked.** It's minor: the bar beside the figure is right, and so are the bookings.
+   - Input: the built server, and Chromium at 1,440 px wide. Give the ripening room 150,000 places, of the 1,000,000 allowed. Book six batches of 3,000 wheels at 6 places each, and open /calendar on a month when they're all ripening.
+   - Right answer: "108000/150000", since the screen says that it shows "What's booked, out of what there is".
+   - What it did: Monday to Saturday read **"108000/1500"**, with no sign that anything is cut off. Only Sundays showed it all. "1334/150000" and "12000/20000" already run into the next day's edge.
+2. **A recipe's description loses its line breaks, and a long link in it runs off the screen.** It's cosmetic: the text is saved as typed.
+   - Input: a description with the lines `Line one.`, `- brine` and `- marc`, and then a link that ends in `that/goes/on/and/on/fiche_technique_epoisses_de_bourgogne_2027_version_finale.pdf`. Open /recipes.
+   - Right answer: those lines, inside the card, as a batch's note keeps its lines.
+   - What it did: it showed "Line one. - brine - marc" as one line. The link ran out of its card, and made the page 630 px wide on a 390 px phone, and 1,374 px in a 1,280 px window.
+
+### For the owner to decide
+Each was seen in the program. None breaks a rule in NOTES.md, but each could hurt someone.
+1. **A disabled master's invitations still work.** One invited a second address as a master, and was then disabled. The link still set a password, and that account signed in as a master. People lists it as "Invited" until then, but doesn't say by whom, so someone who is leaving can keep a way in for a week.
+2. **A batch that never arrives is treated as cheese in the cellar.** Ann never brought hers on the 4th, and nothing was ticked. On the 5th she was told "These wheels are already in the cellar". The master canceled one, which listed "Hand over 10 wheels" and told her that they were "waiting to be collected". The only way to clear that is to tick a handover that never happened. Her other became "Ready" on the 13th.
+3. **On the arrival day, the farmer isn't told to bring the wheels.** Before anything is received, her card says "Drying" and "ready in 9 days", and "Wheels expected" is 0.
+4. **The master isn't told when an invitation can't be sent.** The relay refused an address, and the page said "The invitation is on its way." Only the server's log says otherwise. An invitation that has expired also still shows as just "Invited".
+5. **One press makes a farmer a cellar master, with no question.** "Make cellar master" is next to "Disable account" in the menu. Until it's undone, that farm can see every other's batches, and disable the master.
+6. **A batch doesn't show its recipe's description.** If the master writes how to wash it there, and then retires the recipe, hands can't read that anywhere, although they still have its batches to care for.
+7. **A batch can be booked for today at any hour.** At ten to midnight, one was confirmed with its receiving and a turning due that day. Fifteen minutes later the farmer couldn't cancel it.
+8. **On a tablet or a phone, the calendar has no figures.** At 1,024 px there are only bars, with no mark for 90%, and every day that has passed is the same three dots.
