@@ -1,0 +1,159 @@
+// A master can invite a spare address of their own, so staff invitations mustn't outlast them.
+import tasks
+import test_tabs { css }
+import server/scenarios { TestClient, anonymous, checkpoint, kill, set_peer, start, wait }
+import ./account { mailed_code, signed_in }
+import ./main { play }
+import ./people { id_of, invited }
+import ./reset
+import ./roles { Role }
+
+with scenarios
+
+// Returns the code in the link that's mailed.
+fn invite(master: TestClient, name: Str, role: Role) -> Text {
+  since = checkpoint()
+  master.send(Server.people.invite(name, "{name}@example.com", role))
+  mailed_code(name, since)
+}
+
+fn is_accepted(code: Text) -> Bool {
+  anonymous().send(Server.reset.set_password(code, "a-password")) catch e {
+    expect e.code == "bad-link"
+    return false
+  }
+
+  true
+}
+
+fn disabled_names(master: TestClient) -> List<Text> {
+  master.send(Server.people.list()).filter(it => it.is_disabled).map(it => Text(it.name))
+}
+
+// `scene` is given the first master, Marc's id, and the codes of Spare, Hal, Ida and the farmer Cy.
+fn play_with_invitations(scene: fn(TestClient, Text, Map<Text, Text>)) {
+  play(() => {
+    (master, (marc, marc_id)) = (signed_in("admin"), invited("marc", :master))
+    var codes = Map<Text, Text>()
+    codes["spare"] = invite(marc, "spare", :master)
+    codes["hal"] = invite(marc, "hal", :hand)
+    codes["cy"] = invite(marc, "cy", :farmer)
+    codes["ida"] = invite(master, "ida", :hand)
+    scene(master, marc_id, codes)
+  })
+}
+
+test "when a master is disabled or demoted, so is every invitation to the staff" with test_tabs {
+  choice = each("Disable account", "Make cellar hand", "Make farmer")
+  play_with_invitations((master, _, codes) => {
+    ((jo, _), office) = (invited("jo", :hand), master.open_tab("/people"))
+    office.click("Manage marc@example.com")
+    office.click(choice)
+    expect office.texts(css("li:has(.badge.warning):has(.badge.danger) small")) == [
+      "Cellar master · spare@example.com",
+      "Cellar hand · hal@example.com",
+      "Cellar hand · ida@example.com",
+    ]
+    office.close()
+
+    for _ in 0..2 {
+      wait(15m)  // A new link isn't sent within ten minutes of the last.
+      since = checkpoint()
+      for name in ["spare", "hal", "ida"] {
+        expect not is_accepted(codes[name])
+        anonymous().send(Server.reset.send_link("{name}@example.com"))
+      }
+
+      wait(1m)
+      expect since.outgoing_calls("MAIL").is_empty()
+      kill()
+      start([])
+    }
+
+    expect is_accepted(codes["cy"]) and signed_in("cy").send(Server.account.me()).role is :farmer
+    expect jo.send(Server.account.me()).role is :hand
+  })
+}
+
+test "they stay disabled when that master is enabled, and each can be enabled and invited again" {
+  play_with_invitations((master, marc_id, codes) => {
+    for is_disabled in [true, false] {
+      master.send(Server.people.set_disabled(marc_id, is_disabled))
+    }
+
+    expect disabled_names(master) == ["spare", "hal", "ida"]
+    master.send(Server.people.set_disabled(id_of(master, "ida"), false))
+    expect not is_accepted(codes["ida"])
+    expect is_accepted(invite(master, "ida", :hand))
+    expect signed_in("ida").send(Server.account.me()).role is :hand
+  })
+}
+
+test "disabling a hand, a farmer, or a master who is still only invited disables nobody else" {
+  play_with_invitations((master, marc_id, codes) => {
+    for id in [invited("jo", :hand).1, invited("ann").1, id_of(master, "spare")] {
+      master.send(Server.people.set_disabled(id, true))
+    }
+
+    master.send(Server.people.set_role(marc_id, :master))
+    expect disabled_names(master) == ["spare", "jo", "ann"]
+    expect is_accepted(codes["hal"]) and is_accepted(codes["ida"])
+  })
+}
+
+test "an invitation whose mail was still waiting for the relay is never sent" {
+  play(() => {
+    (master, (marc, marc_id)) = (signed_in("admin"), invited("marc", :master))
+    set_peer("smtp", :down)
+    marc.send(Server.people.invite("spare", "spare@example.com", :master))
+    wait(1m)
+    master.send(Server.people.set_disabled(marc_id, true))
+
+    since = checkpoint()
+    set_peer("smtp", :ok)
+    wait(2h)
+    expect since.outgoing_calls("MAIL").is_empty()
+  })
+}
+
+test "an invitation that races its master's removal is refused, or ends up disabled" {
+  is_demoted = each(false, true)
+  play(() => {
+    (master, (marc, marc_id)) = (signed_in("admin"), invited("marc", :master))
+    inviting = Server.people.invite("spare", "spare@example.com", :master)
+    removing = if is_demoted {
+      Server.people.set_role(marc_id, :hand)
+    } else {
+      Server.people.set_disabled(marc_id, true)
+    }
+
+    simulate(only: [], () => {
+      replies = tasks.map_index(2, i => {
+        if i == 0 { marc.post_call(inviting) } else { master.post_call(removing) }
+      })
+
+      expect replies[0].status() is 200 | 401 | 403 and replies[1].status() == 200
+      spares = master.send(Server.people.list()).filter(it => it.name == "spare")
+      expect spares.size == if replies[0].status() == 200 { 1 } else { 0 }
+      expect spares.all(it => it.is_disabled)
+    })
+  })
+}
+
+test "a link that races its master's removal is either used before it, or refused" {
+  play(() => {
+    (master, (marc, marc_id)) = (signed_in("admin"), invited("marc", :master))
+    accepting = Server.reset.set_password(invite(marc, "spare", :master), "a-password")
+    removing = Server.people.set_disabled(marc_id, true)
+    simulate(only: [], () => {
+      replies = tasks.map_index(2, i => {
+        if i == 0 { anonymous().post_call(accepting) } else { master.post_call(removing) }
+      })
+
+      expect replies[0].status() is 200 | 400 and replies[1].status() == 200
+      is_in = replies[0].status() == 200
+      spare = copy master.send(Server.people.list())[2]
+      expect spare.is_invited != is_in and spare.is_disabled != is_in
+    })
+  })
+}
