@@ -157,3 +157,64 @@ test "a link that races its master's removal is either used before it, or refuse
     })
   })
 }
+
+// ## Every change to every kind of account
+
+data Standing { role: Role, is_invited: Bool, is_disabled: Bool }
+
+// Those who have accepted come first, so that setting them up doesn't touch those who haven't.
+const standings: List<Standing> = [false, true].flat_map(is_invited => {
+  Role.all.flat_map(role => {
+    [false, true].map(is_disabled => Standing { role, is_invited, is_disabled })
+  })
+})
+
+// Returns the code in their link.
+fn add_account(master: TestClient, name: Str, standing: Standing) -> Text {
+  code = invite(master, name, standing.role)
+  if not standing.is_invited { expect is_accepted(code) }
+  if standing.is_disabled {
+    master.send(Server.people.set_disabled(id_of(master, name), true))
+  }
+
+  code
+}
+
+test "whatever is done to an account, others change just if it's a master's who accepted and now goes" {
+  set_time_limit(5m)
+  (at, new_role) = (each(0..12), each<Role?>(none, :farmer, :hand, :master))
+  was = standings[at]
+  is_disabled = if new_role is none { each(false, true) } else { was.is_disabled }
+  now = Standing { ..was, role: new_role else was.role, is_disabled }
+
+  // The account that's changed has a twin, so that there's another of every kind.
+  before = standings[..=at] + standings[at..]
+  has_gone = now.role != was.role or (now.is_disabled and not was.is_disabled)
+  ends_invitations = was.role is :master and not was.is_invited and has_gone
+  var expected = before.map(it => Standing {
+    ..it,
+    is_disabled: it.is_disabled or (ends_invitations and it.is_invited and it.role is not :farmer),
+  })
+
+  expected[at] = now
+
+  play(() => {
+    master = signed_in("admin")
+    codes = List.filled_by(before.size, i => add_account(master, "person{i}", before[i]))
+    id = id_of(master, "person{at}")
+    if new_role is some(role) {
+      master.send(Server.people.set_role(id, role))
+    } else {
+      master.send(Server.people.set_disabled(id, is_disabled))
+    }
+
+    listed = master.send(Server.people.list())[1..]
+      .map(it => Standing { role: it.role, is_invited: it.is_invited, is_disabled: it.is_disabled })
+
+    expect listed == expected
+    for i, it in expected {
+      expect is_accepted(codes[i])
+        == (it.is_invited and not it.is_disabled and not before[i].is_disabled)
+    }
+  })
+}

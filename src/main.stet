@@ -10,6 +10,7 @@ import server/compression
 import server/config
 import server/earlier_pages
 import server/http
+import server/members
 import server/private_rows
 import server/saved_state
 import ./access
@@ -21,6 +22,11 @@ import ./state { database }
 // Apart from the rules, which send nothing to anyone, only access.open_batch can look inside a
 // batch.
 claim never uses private_rows.read_as except [access.open_batch, state.State.rules]
+
+// When a master goes, so must the invitations to the staff. The rules can't see accounts, so only
+// these may disable one or change its role, and former_masters.tests tries them on every kind.
+claim never uses members.disable except [people.set_disabled]
+claim never uses members.set_role except [people.set_role, people.Invitation.save]
 
 fn main() {
   system.private_file_modes()  // so that this machine's other users can't read what it saves
