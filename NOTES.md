@@ -48,6 +48,11 @@ Changing the wheels
 15. Changing the wheels changes nothing else about that batch, and no other batch.
 16. Only its farmer or the master changes a batch's wheels, and never once they're in.
 
+A master who goes
+
+17. Once a master who has accepted is disabled or demoted, no earlier invitation lets anyone in as
+    staff, unless a master changes that account afterward.
+
 ## Other rules
 - People join only by the master's invitation.
 - "Today" is the date in Paris.
@@ -116,6 +121,10 @@ Changing the wheels
   invitation sends no mail, and leaves the earlier link working.
 - An invitation can't be withdrawn once the farm has a batch. Disabling an account leaves its
   batches booked, and the master can't book more for it.
+- When a master who has accepted is disabled or given another role, every hand or master who is still
+  only invited is disabled at that moment, whoever invited them. Invited farmers and accepted accounts
+  are left alone. Enabling that master doesn't enable them, and enabling one of them doesn't bring
+  back their link. Disabling a master who is already disabled changes nothing.
 - Only the master can rename an account.
 - Names read alike if they're the same apart from case, white space at either end, and whether an
   accented letter was typed as one character or two. U+00AD, U+200B to U+200D, U+2060 and U+FEFF are

@@ -6,6 +6,8 @@ A calendar for a cellar that ages cheese for several farms. It reserves both the
 - **Cellar hands** get each day's work list, to tick off or print, and a calendar of how full the cellar is.
 - **The cellar master** also sets the shelves and the staff's minutes, writes the recipes, and invites everyone. A master can demote or disable any other.
 
+**When a master leaves, check People for accepted accounts that you don't know.** Disabling or demoting a master also disables every hand or master who is still only invited. Enable those that you still want, and invite them again. But an account that has already accepted is left alone, and could be a spare address of the master who left.
+
 A day with 0 staff minutes is closed. A new batch is planned around closed days, within its recipe's leeway: care comes early, and a move or a handover waits.
 
 [NOTES.md](NOTES.md) has the rules.
@@ -78,6 +80,7 @@ Each rule in `State.rules` is also checked before a change is saved, and a chang
 - The date in Paris, the days of a month, and the words in which an offer or a refusal is put.
 - That a valid recipe, or a capacity that covers what's promised, is accepted and saved as it was typed. Who may read the settings and the retired recipes.
 - That an invitation or a rename with a free name is accepted, which repeated invitations are refused, and what mail is sent.
+- That the invited staff, and nobody else, are disabled when a master goes, and that their links then stop working. Every change of role or access is tried on every kind of account, and the compiler checks that no other call can disable an account or change its role, apart from an invitation giving a new one its first.
 - That the shortage which a refusal names is on the first day that's short.
 - That a refusal to close names the first day with a job. The search that finds that day is proved, and so is that this check refuses no other change.
 - Which days the calendar and the work list call closed, and that a farmer isn't told why.
@@ -85,7 +88,7 @@ Each rule in `State.rules` is also checked before a change is saved, and a chang
 - That data from an earlier release still opens and works, with twin names, such a recipe, and jobs on Sundays in it. src/earlier.tests has that.
 - The order of every list, the backlog, a batch's other statuses, and the calendar's figures.
 - That no route at all gives away other farms' batches, their number, or the work done on them. A farmer can tell how much room is left on each day, and so may work out what others have booked, but is never told by whom.
-- Changes that race: bookings against each other, against a cut in the shelves and against an edit of the recipe, cancellations against ticks and each other, and both against closing a day. A change of wheels races a booking, a cut, a tick, a cancellation and another change. Each is tried in only 8 to 14 orders, and 32 bookings also race on the built server. So do 10 changes of wheels and 16 invitations with one name, and two masters race for a name in a scene.
+- Changes that race: bookings against each other, against a cut in the shelves and against an edit of the recipe, cancellations against ticks and each other, and both against closing a day. A change of wheels races a booking, a cut, a tick, a cancellation and another change. A master's removal races their invitation, and the use of its link. Each is tried in only 8 to 14 orders, and 32 bookings also race on the built server. So do 10 changes of wheels and 16 invitations with one name, and two masters race for a name in a scene.
 - Everything on the page, including screens that are out of date, lost replies and restarts.
 
 src/model.tests also compares the whole server with a plain model, over generated histories, and src/closing.tests does the same for a single plan.
@@ -96,7 +99,7 @@ Start at share/stays.stet, which says what a batch needs on each day, src/closin
 The page uses Stet's look, data table, dialogs, menus, toasts, tooltips, avatars and icons. The month grids and the timeline are drawn by hand, since they're calendars and not rows to sort. The work list is a plain list, because its order is the order of the work. Farms and recipes are few enough to pick from a select and from buttons, so there's no combobox.
 
 ## Putting it online
-Stet's pages are experimental. A release from before closed days can't open this one's data, so take a backup before you upgrade.
+Stet's pages are experimental. A release from before closed days can't open this one's data, so take a backup before you upgrade. An upgrade doesn't disable anyone, so if a master left in the week before it, check People for invitations too.
 
 For a hosting service, run `stet release --verify --target x86_64-linux-gnu` and then `stet deploy docker`, which adds a Dockerfile and out/backup. Ship everything in out/, and give it these settings. `stet doc DEPLOY BACKUPS` has the rest.
 - HOST=0.0.0.0 serves other machines, and PORT is 8080 by default. HOSTS lists the names that people call it by, separated by commas, such as cellar.example.com or a router's nas.lan or nas.fritz.box. The server refuses any other, apart from an address or a local name such as localhost.

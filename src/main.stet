@@ -25,7 +25,7 @@ claim never uses private_rows.read_as except [access.open_batch, state.State.rul
 
 // When a master goes, so must the invitations to the staff. The rules can't see accounts, so only
 // these may disable one or change its role, and former_masters.tests tries them on every kind.
-claim never uses members.disable except [people.set_disabled]
+claim never uses members.disable except [people.set_disabled, people.disable_invited_staff]
 claim never uses members.set_role except [people.set_role, people.Invitation.save]
 
 fn main() {

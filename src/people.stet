@@ -133,7 +133,9 @@ export mutation set_role(staff: Staff, edit _db: State, edit tx: Tx, id: Text, r
   claim if succeeds { staff.role >= Role.master.rank() }
 
   access.check_master(staff.role)
+  is_demoted = accepted_master(tx, id) is not none and role is not :master
   members.set_role(edit tx, id, role.rank(), members.as_staff(staff), database)
+  if is_demoted { disable_invited_staff(staff, edit tx) }
 }
 
 // For someone who has left. They're signed out and can't sign in, and their rows stay.
@@ -148,8 +150,25 @@ export mutation set_disabled(
 
   access.check_master(staff.role)
   if is_disabled {
+    is_master_leaving = accepted_master(tx, id) is some(master) and not master.disabled
     members.disable(edit tx, id, members.as_staff(staff), database)
+    if is_master_leaving { disable_invited_staff(staff, edit tx) }
   } else {
     members.enable(edit tx, id, members.as_staff(staff), database)
+  }
+}
+
+fn accepted_master(tx: Tx, id: Str) -> Member? {
+  member = try tx.members.get(id)
+  if access.is_master(member.role) and not member.invited { member } else { none }
+}
+
+// Any of these could be a spare address of the master who is going. That's whoever invited them,
+// since a master can also give an invitee a role.
+fn disable_invited_staff(staff: Staff, edit tx: Tx) {
+  for member in tx.members.list().items {
+    if member.invited and access.is_staff(member.role) and not member.disabled {
+      members.disable(edit tx, member.id, members.as_staff(staff), database)
+    }
   }
 }
