@@ -362,3 +362,61 @@ test "a change whose reply is lost is saved, and isn't taken for someone else's"
     expect booked_in_march(master, :drying)[3] == 26
   })
 }
+
+// ## Ticks from a list that's out of date
+
+const receiving = "Receive Tomme #1 from ann"
+
+fn refusal_at(wheels: Str) -> Text { "Tomme #1 from ann now has {wheels}, so this wasn't ticked." }
+
+// It's offline, so it goes on saying 10 wheels, and a tick waits to be sent.
+fn stale_list(hand: TestClient) -> BrowserTab {
+  tab = hand.open_tab("/work")
+  expect tab.is_visible("Receive 10 wheels into the drying room")
+  tab.set_network(:offline)
+  tab
+}
+
+fn tick_and_reconnect(tab: BrowserTab, label: Str) {
+  expect tab.is_visible("Receive 10 wheels into the drying room")
+  tab.click(label)
+  tab.set_network(:ok)
+  wait(5s)
+}
+
+fn credits(staff: TestClient) -> List<Text> {
+  staff.send(Server.work.list(none)).jobs.filter_map(it => it.done_by)
+}
+
+test "a tick from a list that has another number of wheels is refused, and is told the present one"
+    with test_tabs {
+  label = each(receiving, "Turn Tomme #1 from ann")
+  play_with_batch((master, _, ann, id) => {
+    hands = [invited("hal", :hand).0, invited("ida", :hand).0]
+    wait(72h)
+    (hal, ida) = (stale_list(hands[0]), stale_list(hands[1]))
+    ann.send(recount(id, 10, 300))
+    tick_and_reconnect(hal, label)
+    expect credits(master).is_empty() and not hal.is_checked(label)
+    expect hal.is_visible(refusal_at("300 wheels"))
+
+    ann.send(recount(id, 300, 9))
+    expect becomes_true(1m, () => hal.is_visible("Receive 9 wheels into the drying room"))
+    hal.click(label)
+    expect credits(master) == ["hal"]
+    tick_and_reconnect(ida, label)
+    expect ida.is_visible(refusal_at("9 wheels")) and credits(master) == ["hal"]
+  })
+}
+
+test "a tick is accepted if the number was changed and changed back" with test_tabs {
+  play_with_batch((master, _, ann, id) => {
+    (hand, _) = invited("hal", :hand)
+    wait(72h)
+    hal = stale_list(hand)
+    ann.send(recount(id, 10, 300))
+    ann.send(recount(id, 300, 10))
+    tick_and_reconnect(hal, receiving)
+    expect credits(master) == ["hal"]
+  })
+}
