@@ -59,7 +59,7 @@ fn set_up_users(name: Str) -> Customer {
   farmer.send(recount(awaited, 10, 9))
   arrived = farmer.send(request(entry, 10, 1))
   for is_done in [false, true] {
-    hand.send(Server.work.set_done(job(arrived, 1, :receive), is_done))
+    hand.send(Server.work.set_done(job(arrived, 1, :receive), 10, is_done))
   }
 
   unwanted = farmer.send(Server.batches.detail(farmer.send(request(entry, 10, 5)))).batch
@@ -130,7 +130,7 @@ test "a farmer can't tell how many batches there are, or that one was canceled o
       () => {
         master.send(canceling_of(master, master.send(request_for(ann_id, entry, 7, 2))))
         arrived = master.send(request_for(ann_id, entry, 10, 1))
-        master.send(Server.work.set_done(job(arrived, 1, :receive), true))
+        master.send(Server.work.set_done(job(arrived, 1, :receive), 10, true))
         master.post_call(request_for(cy_id, entry, 10, 1))
       },
     )

@@ -109,8 +109,8 @@ test "a farmer's diary has the work that's planned, and what's been done" with t
     ((master, entry), ann) = (open_cellar(roomy), joined("ann"))
     (id, other) = (ann.send(request(entry, 10, 1)), ann.send(request(entry, 10, 1)))
     wait(24h)
-    master.send(Server.work.set_done(job(id, 2, :turn), true))
-    master.send(Server.work.set_done(job(other, 1, :turn), true))
+    master.send(Server.work.set_done(job(id, 2, :turn), 10, true))
+    master.send(Server.work.set_done(job(other, 1, :turn), 10, true))
 
     tab = ann.open_tab("/batches/{id}")
     expect tab.texts(css(".diary-day.tone-drying")) == ["1", "2", "3"]

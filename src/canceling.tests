@@ -56,7 +56,7 @@ test "once the wheels are in, only the master can cancel" {
     id = ann.send(request(entry, 10, 1))
     expect ann.send(Server.batches.detail(id)).may_cancel
     if each(true, false) {
-      master.send(Server.work.set_done(job(id, 1, :receive), true))
+      master.send(Server.work.set_done(job(id, 1, :receive), 10, true))
     } else {
       wait(24h)
     }
@@ -72,7 +72,10 @@ test "a batch that's cut short leaves today, or tomorrow if today's work has beg
     ((master, entry), ann, is_begun) = (open_cellar(tight), joined("ann"), each(true, false))
     id = ann.send(request(entry, 10, 1))
     wait(24h)
-    if is_begun { master.send(Server.work.set_done(job(id, 2, :turn), true)) }
+    if is_begun {
+      master.send(Server.work.set_done(job(id, 2, :turn), 10, true))
+    }
+
     master.send(canceling_of(master, id))
 
     chores = [1, 2, 3].map(day => {
@@ -95,7 +98,7 @@ test "any of today's work keeps the room until tomorrow, and yesterday's doesn't
     (master, entry) = open_cellar(tight)
     id = joined("ann").send(request(entry, 10, 1))
     wait(24h * (day - 1))
-    master.send(Server.work.set_done(job(id, day, chore), true))
+    master.send(Server.work.set_done(job(id, day, chore), 10, true))
     if is_a_day_later { wait(24h) }
     master.send(canceling_of(master, id))
 
@@ -132,7 +135,7 @@ test "wheels that are cut short stay on the farm's screen, and the staff's, unti
     ((master, entry), ann) = (open_cellar(tight), joined("ann"))
     id = ann.send(request(entry, 10, 1))
     wait(24h)
-    master.send(Server.work.set_done(job(id, 2, :turn), true))
+    master.send(Server.work.set_done(job(id, 2, :turn), 10, true))
     master.send(canceling_of(master, id))
 
     farm = ann.open_tab("/batches")
@@ -160,7 +163,7 @@ test "a batch that's cut short is still canceled once it has been handed over" {
     id = joined("ann").send(request(entry, 10, 1))
     wait(24h)
     master.send(canceling_of(master, id))
-    master.send(Server.work.set_done(job(id, 2, :hand_over), true))
+    master.send(Server.work.set_done(job(id, 2, :hand_over), 10, true))
     expect master.send(Server.batches.detail(id)).batch.phase is :canceled
   })
 }

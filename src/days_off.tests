@@ -192,7 +192,7 @@ test "a cancellation's handover waits for Monday, and its wheels keep their shel
     ((master, entry), (hal, _)) = (open_six_days(), invited("hal", :hand))
     id = joined("ann").send(request(entry, 10, 1))
     wait(24h * 5)
-    hal.send(Server.work.set_done(job(id, 6, :turn), true))
+    hal.send(Server.work.set_done(job(id, 6, :turn), 10, true))
     if each(false, true) { wait(24h) }
     master.send(canceling_of(master, id))
 

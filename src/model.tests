@@ -23,7 +23,7 @@ type Step =
   | book(farm: Farm, extra_wheels: Few, days_ahead: Few)
   | cancel(by: Farm?, batch: Few)  // The master cancels if no farm does.
   | recount(by: Farm?, batch: Few, extra_wheels: Few)
-  | tick(batch: Few)
+  | tick(batch: Few, seen_extra_wheels: Few?)  // With none, the list is up to date.
   | edit_recipe(drying_days: Few, extra_ripening_days: Few, leeways: (Few, Few))
   | set_shelves(drying: Few, ripening: Few)
   | set_minutes(days_ahead: Few, minutes: Few)
@@ -176,7 +176,7 @@ fn take_step(edit model: Model, cast: Cast, step: Step) {
     :cancel(by, batch) => if batch < model.plans.size { cancel(edit model, cast, by, batch) }
     :recount(by, batch, extra_wheels) =>
       change_wheels(edit model, cast, by, batch % model.plans.size, extra_wheels)
-    :tick(batch) => if batch < model.plans.size { tick(edit model, cast, batch) }
+    :tick(batch, seen) => if batch < model.plans.size { tick(edit model, cast, batch, seen) }
     :edit_recipe(drying_days, extra_ripening_days, leeways) =>
       edit_recipe(edit model, cast, recipe_of(drying_days, extra_ripening_days, leeways))
     :set_shelves(drying, ripening) => {
@@ -300,11 +300,18 @@ fn change_wheels(edit model: Model, cast: Cast, by: Farm?, batch: Int, extra_whe
 }
 
 // Ticks the batch's first job of the day, of whatever kind.
-fn tick(edit model: Model, cast: Cast, batch: Int) {
+fn tick(edit model: Model, cast: Cast, batch: Int, seen_extra_wheels: Few?) {
   jobs = cast.master.send(Server.work.list(none)).jobs
   first = jobs.first_where(it => it.id.batch_id == model.plans[batch].id) else return
-  cast.master.send(Server.work.set_done(first.id, true))
-  model.plans[batch].ticked_on = model.today
+  wheels = model.plans[batch].wheels
+  seen = if seen_extra_wheels is some(extra) { extra + 1 } else { wheels }
+  ticking = Server.work.set_done(first.id, seen, true)
+  if seen == wheels {
+    cast.master.send(ticking)
+    model.plans[batch].ticked_on = model.today
+  } else {
+    expect cast.master.send(ticking) fails e and e.message.contains("now has {wheels} wheel")
+  }
 }
 
 fn expect_agreement(model: Model, cast: Cast) {

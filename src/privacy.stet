@@ -96,7 +96,7 @@ pub fn lists_agree(one: State, other: State, farmer: User, now: Now) -> ProofOnl
 pub type Mutation =
   | book(seen: Seen<Entry>, wheels: Wheels, arrival: time.Date, note: Note, for_farm: Text?)
   | cancel(seen: Seen<ListedBatch>)
-  | set_done(job: JobId, is_done: Bool)
+  | set_done(job: JobId, seen_wheels: Wheels, is_done: Bool)
 
 pub fn mutations_agree(
   edit one: State,
@@ -119,7 +119,7 @@ fn reply_to(edit db: State, farmer: User, edit tx: Tx, mutation: Mutation) -> Te
     :book(seen, wheels, arrival, note, for_farm) =>
       return booking.book(farmer, edit db, edit tx, seen, wheels, arrival, note, for_farm)
     :cancel(seen) => canceling.cancel(farmer, edit db, edit tx, seen)
-    :set_done(job, is_done) => work.set_done(farmer, edit db, edit tx, job, is_done)
+    :set_done(job, wheels, is_done) => work.set_done(farmer, edit db, edit tx, job, wheels, is_done)
   }
 
   none

@@ -83,7 +83,7 @@ test "a tick that races a cancellation either keeps the wheels for the day, or i
     id = master.send(request_for(farm, entry, 10, 1))
     canceling = canceling_of(master, id)
     (is_ticked, is_canceled) = race(
-      () => master.post_call(Server.work.set_done(job(id, 1, :receive), true)),
+      () => master.post_call(Server.work.set_done(job(id, 1, :receive), 10, true)),
       () => master.post_call(canceling),
     )
     expect is_canceled
@@ -182,14 +182,14 @@ test "of a change and a cancellation, just one is accepted" {
   })
 }
 
-test "a change that races the receiving either comes before it, or is refused" {
+test "of a change and the receiving of the number that it began from, just one is accepted" {
   in_many_orders((master, entry, farm) => {
     id = master.send(request_for(farm, entry, 6, 1))
     (is_changed, is_ticked) = race(
       () => master.post_call(recount(id, 6, 8)),
-      () => master.post_call(Server.work.set_done(job(id, 1, :receive), true)),
+      () => master.post_call(Server.work.set_done(job(id, 1, :receive), 6, true)),
     )
-    expect is_ticked
+    expect is_changed != is_ticked
     expect ripening_on(master, 9) == if is_changed { 16 } else { 12 }
   })
 }

@@ -118,10 +118,10 @@ test "the number can be changed through the arrival day, while no work is ticked
     (hal, _) = invited("hal", :hand)
     wait(72h)
     ann.send(recount(id, 10, 9))
-    hal.send(Server.work.set_done(job(id, 4, chore), true))
+    hal.send(Server.work.set_done(job(id, 4, chore), 9, true))
     for client in [copy ann, copy master] { expect_wheels_are_in(client, id, 9) }
 
-    hal.send(Server.work.set_done(job(id, 4, chore), false))
+    hal.send(Server.work.set_done(job(id, 4, chore), 9, false))
     wait(13h)  // It's now the last hour of the 4th in Paris.
     expect is_offered_to(ann, id) and is_offered_to(master, id)
     master.send(recount(id, 9, 8))
@@ -337,14 +337,14 @@ test "the change isn't offered to a hand, or once the wheels are in, and an open
     expect hals.is_visible("Tomme #1") and not hals.is_visible("Change wheels")
 
     (farm, office) = (begin_change(ann, id), master.open_tab("/batches/{id}"))
-    hal.send(Server.work.set_done(job(id, 4, :receive), true))
+    hal.send(Server.work.set_done(job(id, 4, :receive), 10, true))
     expect becomes_true(10s, () => not office.is_visible("Change wheels"))
     save(farm, "9")
     expect farm.texts(css(".form-error")) == [already_in]
     farm.click("Cancel")
     expect not farm.is_visible("Change wheels")
 
-    hal.send(Server.work.set_done(job(id, 4, :receive), false))
+    hal.send(Server.work.set_done(job(id, 4, :receive), 10, false))
     expect becomes_true(10s, () => office.is_visible("Change wheels"))
     office.click("Change wheels")
     save(office, "8")
@@ -406,6 +406,16 @@ test "a tick from a list that has another number of wheels is refused, and is to
     expect credits(master) == ["hal"]
     tick_and_reconnect(ida, label)
     expect ida.is_visible(refusal_at("9 wheels")) and credits(master) == ["hal"]
+  })
+}
+
+test "a list that has another number can still untick" {
+  play_with_batch((master, _, ann, id) => {
+    wait(72h)
+    ann.send(recount(id, 10, 9))
+    master.send(Server.work.set_done(job(id, 4, :receive), 9, true))
+    master.send(Server.work.set_done(job(id, 4, :receive), 10, false))
+    expect credits(master).is_empty()
   })
 }
 

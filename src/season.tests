@@ -80,7 +80,7 @@ pub fn busy_cellar() -> Cast {
 
   for _ in 1..12 {
     for job in hand.send(Server.work.list(none)).jobs {
-      hand.send(Server.work.set_done(job.id, true))
+      hand.send(Server.work.set_done(job.id, job.wheels, true))
     }
 
     wait(24h)

@@ -5,7 +5,7 @@ import unicode
 import server/backend { Now, Tx, User }
 import ../share/aging { Room }
 import ../share/days { Day }
-import ../share/stays { Chore }
+import ../share/stays { Chore, Wheels }
 import ./access { OpenBatch }
 import ./account
 import ./cellar_time { today }
@@ -25,7 +25,7 @@ pub data Job {
   id: JobId,
   batch: Text,
   farm: Text,
-  wheels: Int,
+  wheels: Wheels,
   room: Room?,
   minutes: Int,
   note: Text,
@@ -46,6 +46,10 @@ pub data WorkList {
 spec fn is_job(db: State, id: JobId) -> Bool {
   db.batches.row(id.batch_id) is some(stored)
     and rules.opened(stored).stay.has_chore(id.day, id.chore)
+}
+
+spec fn wheels_of(db: State, id: JobId) -> Wheels? {
+  db.batches.row(id.batch_id).map(stored => rules.opened(stored).stay.wheels)
 }
 
 // With no date, it's today's.
@@ -126,10 +130,29 @@ pub fn tick_for(db: State, found: OpenBatch, day: Day, chore: Chore) -> Tick? {
 }
 
 // If two hands tick the same job, the first keeps the credit.
-export mutation set_done(user: User, edit db: State, edit tx: Tx, job: JobId, is_done: Bool) {
-  // Staff can tick or untick any job whose day has come, however long ago that was.
+export mutation set_done(
+  user: User,
+  edit db: State,
+  edit tx: Tx,
+  job: JobId,
+  seen_wheels: Wheels,
+  is_done: Bool,
+) {
+  // Staff can tick or untick any job whose day has come, however long ago that was. Only a tick
+  // needs them to have seen the batch's present number of wheels.
   claim succeeds
-    == (user.role >= Role.hand.rank() and job.day <= today(old tx.now) and is_job(old db, job))
+    == (user.role >= Role.hand.rank()
+      and job.day <= today(old tx.now)
+      and is_job(old db, job)
+      and (not is_done or wheels_of(old db, job) == seen_wheels))
+
+  // Nobody signs for wheels that they didn't see, on this job or any other.
+  claim every id: JobId {
+    key = (id.batch_id, id.day, id.chore.name)
+    if db.ticks.row(key) is not none and (old db).ticks.row(key) is none {
+      wheels_of(db, id) == seen_wheels
+    }
+  }
 
   // Only that job's tick changes, and one that was there already is kept as it was.
   claim if succeeds {

@@ -75,7 +75,7 @@ test "today's list points to earlier work that wasn't ticked, which still can be
   play(() => {
     ((_, entry), hal) = (open_cellar(roomy), hand("hal"))
     id = joined("ann").send(request(entry, 10, 1))
-    hal.send(Server.work.set_done(job(id, 1, :receive), true))
+    hal.send(Server.work.set_done(job(id, 1, :receive), 10, true))
     wait(48h)
     tab = hal.open_tab("/work")
     expect tab.texts(css(".backlog a")) == ["1 job on 1 Mar", "1 job on 2 Mar"]
@@ -93,7 +93,7 @@ test "two hands can tick one job at once, and it's done once" {
     simulate(only: [], () => {
       ((_, entry), hands) = (open_cellar(roomy), [hand("hal"), hand("ida")])
       id = joined("ann").send(request(entry, 10, 1))
-      ticking = Server.work.set_done(job(id, 1, :turn), true)
+      ticking = Server.work.set_done(job(id, 1, :turn), 10, true)
       replies = tasks.map_index(2, i => hands[i].post_call(ticking))
       expect replies.all(reply => reply.status() == 200)
       expect hands[0].send(Server.work.list(none)).jobs.count(it => it.done_by is not none) == 1
@@ -106,10 +106,11 @@ test "only staff see the list or tick it, and only work that's due can be ticked
     ((_, entry), ann, hal) = (open_cellar(roomy), joined("ann"), hand("hal"))
     id = ann.send(request(entry, 10, 1))
     expect ann.send(Server.work.list(none)) fails e and e.kind is :forbidden
-    expect ann.send(Server.work.set_done(job(id, 1, :turn), true)) fails e and e.kind is :forbidden
-    expect hal.send(Server.work.set_done(job(id, 2, :turn), true)) fails e
+    expect ann.send(Server.work.set_done(job(id, 1, :turn), 10, true)) fails e
+      and e.kind is :forbidden
+    expect hal.send(Server.work.set_done(job(id, 2, :turn), 10, true)) fails e
       and e.message == "Work can't be ticked off before its day."
-    expect hal.send(Server.work.set_done(job(id, 1, :wash), true)) fails e
+    expect hal.send(Server.work.set_done(job(id, 1, :wash), 10, true)) fails e
       and e.message == "That job is no longer on the list."
   })
 }
@@ -145,7 +146,7 @@ test "work can be ticked and unticked however late, as when wheels are left for 
     wait(24h * each(17, 400))
     hal = signed_in("hal")
     for is_done in [true, false] {
-      hal.send(Server.work.set_done(job(id, 10, :hand_over), is_done))
+      hal.send(Server.work.set_done(job(id, 10, :hand_over), 10, is_done))
       expect hal.send(Server.batches.detail(id)).batch.phase
         == if is_done { Phase.collected } else { Phase.ready }
     }
@@ -156,7 +157,7 @@ test "the first hand to tick a job keeps the credit" {
   play(() => {
     ((_, entry), hal, ida) = (open_cellar(roomy), hand("hal"), hand("ida"))
     ticking =
-      Server.work.set_done(job(joined("ann").send(request(entry, 10, 1)), 1, :receive), true)
+      Server.work.set_done(job(joined("ann").send(request(entry, 10, 1)), 1, :receive), 10, true)
     hal.send(ticking)
     ida.send(ticking)
     expect ida.send(Server.work.list(none)).jobs[0].done_by == "hal"

@@ -68,7 +68,7 @@ view BatchScreen(id: Text) at "/batches/{id}" in Shell {
 view HandOverButton(batch: ListedBatch) {
   live job = JobId { batch_id: batch.id, day: batch.stay.end(), chore: :hand_over }
 
-  <button class="primary" on.click={await Server.work.set_done(@job, true)}>
+  <button class="primary" on.click={await Server.work.set_done(@job, batch.stay.wheels, true)}>
     "Mark as collected"
   </button>
 }

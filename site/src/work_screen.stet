@@ -129,7 +129,7 @@ view JobRow(job: Job, may_tick: Bool) {
       aria-label="{job.id.chore.title} {job.batch} from {job.farm}"
       checked={@is_done}
       disabled={not may_tick}
-      on.change={Server.work.set_done(job.id, checked)}
+      on.change={Server.work.set_done(job.id, job.wheels, checked)}
     />
     <div>
       <strong><ChoreIcon chore={job.id.chore}/>{instruction(job)}</strong>
