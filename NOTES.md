@@ -47,10 +47,11 @@ Changing the wheels
 
 15. Changing the wheels changes nothing else about that batch, and no other batch.
 16. Only its farmer or the master changes a batch's wheels, and never once they're in.
+17. Work is never ticked for a number of wheels other than the one that the person saw.
 
 A master who goes
 
-17. Once a master who has accepted is disabled or demoted, no earlier invitation lets anyone in as
+18. Once a master who has accepted is disabled or demoted, no earlier invitation lets anyone in as
     staff, unless a master changes that account afterward.
 
 ## Other rules
@@ -115,6 +116,9 @@ A master who goes
 - Work can be ticked on its day or any time later, never before, and any of the staff can untick it.
   If two tick the same job, the first keeps the credit. Today's list points to work from the last 7
   days that wasn't ticked.
+- A tick is refused, and changes nothing, if the batch's number of wheels differs from the one on the
+  screen that it came from, even if the job is already ticked. The person is told the present number.
+  Unticking isn't checked, and a number that was changed and changed back counts as the same.
 - Inviting an address again, with the same role and a name that reads alike, only sends a new link,
   which ends the earlier one. Any other invitation to an address that has an account is refused with
   that account's name and role, and so is any once it has accepted or while it's disabled. A refused

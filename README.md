@@ -29,7 +29,8 @@ Open http://127.0.0.1:8081 and sign in with those, as the cellar master. A check
 - Receiving, moving and handing over take no minutes, so any number of them fit on a day that has even one.
 - The form gives the most wheels that fit on a date, and so does a change of wheels that lacks room. From that, a farmer can work out the dates and sizes of others' bookings. With only two farms, that also shows whose they are.
 - One farm can book the whole cellar for a year ahead, and cancel or lower its wheels on the arrival day. Its only limit is 400 batches a day.
-- Changes of wheels have no history, so the server can't tell a number that was changed and changed back from one that wasn't. A work list that's already printed keeps the old number.
+- Changes of wheels have no history, so the server can't tell a number that was changed and changed back from one that wasn't.
+- A tick is checked against the number of wheels on the screen that it came from. A printed list can't be checked in this way: it keeps the old number, and a tick that's copied from it to a fresh screen signs for the new one. So compare the two before ticking.
 - The staff's Batches screen loads every batch that was ever booked, canceled ones too, so it gets slower over the years. A farm that books its 400 adds about 1.3 MB a day to it, until the master disables that account. Each day of care that's brought forward adds 14 bytes to its batch, which comes to 18 KB for the longest recipe in a cellar that opens one day a week.
 - A name is refused if it differs from another only in case, in white space or in the six unseen characters that NOTES.md lists. Other look-alikes aren't caught, such as a Cyrillic "а" for a Latin "a", a curly apostrophe for a straight one, or any other unseen character. Twins that are already saved stay until the master renames one.
 
@@ -55,7 +56,7 @@ For each call that the page makes:
 - **Changing the wheels.** A change is accepted exactly when it's from the batch's farmer or the master, the wheels aren't in, the batch isn't canceled, it began from the present number, and a higher number has room on every day. The screen is told to offer it exactly when the first three of those hold. If only room is lacking, the person is told of a real shortage, and of the most wheels that fit. No other batch changes, and the same number changes nothing.
 - **Canceling.** The master can cancel until the batch is ready, and its farmer until the wheels are in, provided that their screen is up to date. The screen is told to offer it at just those times. The batch is freed from today, or from tomorrow if today's work on it has begun. If its wheels are in and that day is closed, it's freed from the next open day, or from its planned handover if that's sooner.
 - **Status.** A batch is listed as collected or canceled only if its handover is ticked, or it was canceled before its wheels were in.
-- **Work.** A day's list has every job that's due that day, and no other. Staff can tick or untick one on its day or any time later.
+- **Work.** A day's list has every job that's due that day, and no other. Staff can tick or untick one on its day or any time later, except that a tick is refused unless it comes with the batch's present number of wheels. That the page sends the number that it shows, and that a refusal gives the present one, are only tested.
 - **Farmers see only their own batches.** A farmer's list has all of their own and no others, and only staff get a work list or the calendar. Other farms' batches and names make no difference to a farmer's replies or refusals, apart from the total room that they take on each day.
 - **Accounts.** Only the master lists, invites, renames, withdraws, disables or gives a role to anyone. An invitation never changes the name or the role of an account that has a name. That every account gets one is only tested.
 

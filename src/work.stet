@@ -172,6 +172,13 @@ export mutation set_done(
     fail calls.invalid("Work can't be ticked off before its day.")
   }
 
+  if is_done and seen_wheels != found.batch.stay.wheels {
+    current = job_for(db, found, job.day, job.chore)
+    fail calls.invalid(
+      "{current.batch} from {current.farm} now has {current.wheels.with_noun("wheel", "wheels")}, so this wasn't ticked."
+    )
+  }
+
   place = (copy job.batch_id, job.day, Text(job.chore.name))
   if not is_done {
     db.ticks.remove(place)
