@@ -1,9 +1,10 @@
 import test_tabs { css }
-import server/scenarios { wait }
+import server/scenarios { TestClient, wait }
 import ./account { joined, signed_in }
 import ./main { play }
 import ./people { invited }
-import ./samples { march, open_cellar, request, roomy, set_capacity }
+import ./planning
+import ./samples { march, open_cellar, request, roomy, set_capacity, six_days }
 
 with scenarios
 
@@ -132,5 +133,47 @@ test "a screen that's out of date can't undo a change to the capacity or to a sp
     expect master.send(Server.cellar.set_capacity(editing)) fails _
     expect master.send(Server.cellar.remove_special_day(Seen.of(stale.special_days[0]))) fails _
     expect master.send(Server.cellar.settings()) == current
+  })
+}
+
+// ## Runs over a holiday
+
+fn minutes_from_18th(master: TestClient) -> List<Int> {
+  master.send(Server.planning.month(none)).days[17..29].filter_map(it => it.usage[2].capacity)
+}
+
+// It's closed from Saturday the 20th to Monday the 22nd.
+fn cellar_with_holiday() -> TestClient {
+  (master, _) = open_cellar(six_days)
+  master.send(Server.cellar.set_special_days(march(20), march(22), 0, "Holiday"))
+  master
+}
+
+test "a run with minutes is refused whole if it includes a holiday, and names its first day"
+    with test_tabs {
+  play(() => {
+    master = cellar_with_holiday()
+    tab = master.open_tab("/cellar")
+    tab.type("First day", "2027-03-18")
+    tab.type("Last day, if several", "2027-03-25")
+    tab.type("Minutes a day", "900")
+    tab.click("Set special days")
+    expect minutes_from_18th(master) == [600, 600, 0, 0, 0, 600, 600, 600, 600, 600, 0, 600]
+    expect tab.texts(css("li small")) == ["Holiday", "Holiday", "Holiday"]
+    expect tab.texts(css(".form-error")) == [
+      "Saturday 20 March 2027 is closed as a special day. To open it, remove it or set it alone.",
+    ]
+  })
+}
+
+test "a holiday's day can be opened alone, and a run can open a day that's only usually closed" {
+  play(() => {
+    master = cellar_with_holiday()
+    master.send(Server.cellar.set_special_days(march(22), each(none, some(march(22))), 900, ""))
+    expect minutes_from_18th(master) == [600, 600, 0, 0, 900, 600, 600, 600, 600, 600, 0, 600]
+    master.send(Server.cellar.set_special_days(march(22), march(29), 900, ""))
+    expect minutes_from_18th(master) == [600, 600, 0, 0, 900, 900, 900, 900, 900, 900, 900, 900]
+    master.send(Server.cellar.set_special_days(march(18), march(25), 0, ""))
+    expect minutes_from_18th(master) == [0, 0, 0, 0, 0, 0, 0, 0, 900, 900, 900, 900]
   })
 }
