@@ -63,8 +63,25 @@ export mutation set_special_days(
   }
 
   before = copy db
-  for day in first_day..=last_day { db.special_days.put(day, SpecialDay { minutes, reason }) }
+  set_run(edit db, first_day, last_day, SpecialDay { minutes, reason })
   check_change(before, db, staff, today(tx.now))
+}
+
+fn set_run(edit db: State, first_day: Day, last_day: Day, special: SpecialDay) {
+  // A run is refused just if it would open a holiday. The rules can't tell that, since they only
+  // see the days that change, and would hold if every run were refused.
+  claim fails
+    == (last_day > first_day
+      and special.minutes > 0
+      and any day in first_day..=last_day { (old db).special_days.row(day)?.minutes == 0 })
+
+  claim identical(db, State { ..old db, special_days: db.special_days })
+  claim every day: Day {
+    is_set = succeeds and first_day <= day <= last_day
+    db.special_days.row(day) == if is_set { some(special) } else { (old db).special_days.row(day) }
+  }
+
+  for day in first_day..=last_day { db.special_days.put(day, special) }
 }
 
 export mutation remove_special_day(

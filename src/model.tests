@@ -4,7 +4,7 @@ import calls { CallError, Edit, Seen }
 import server/scenarios { TestClient, kill, start, wait }
 import ../share/aging { Method, Recipe, Stage }
 import ../share/days
-import ../share/limits { Capacity, Week }
+import ../share/limits { Capacity, Minutes, Week }
 import ../share/stays { Chore }
 import ./batches
 import ./cellar
@@ -26,7 +26,7 @@ type Step =
   | tick(batch: Few, seen_extra_wheels: Few?)  // With none, the list is up to date.
   | edit_recipe(drying_days: Few, extra_ripening_days: Few, leeways: (Few, Few))
   | set_shelves(drying: Few, ripening: Few)
-  | set_minutes(days_ahead: Few, minutes: Few)
+  | set_minutes(days_ahead: Few, extra_days: Few, minutes: Few)
   | close_weekday(days_ahead: Few?)  // This opens the other weekdays.
   | remove_special_day(days_ahead: Few)
   | next_day
@@ -183,13 +183,8 @@ fn take_step(edit model: Model, cast: Cast, step: Step) {
       changed = Model { ..model, shelves: (2 * drying, 2 * ripening) }
       change(edit model, changed, () => set_capacity(cast.master, capacity_of(changed)))
     }
-    :set_minutes(days_ahead, minutes) => {
-      var changed = copy model
-      changed.special_days[model.today + days_ahead] = 3 * minutes
-      setting =
-        Server.cellar.set_special_days(march(model.today + days_ahead), none, 3 * minutes, "")
-      change(edit model, changed, () => cast.master.send(setting))
-    }
+    :set_minutes(days_ahead, extra_days, minutes) =>
+      set_minutes(edit model, cast, model.today + days_ahead, extra_days, 3 * minutes)
     :close_weekday(days_ahead) => {
       changed = Model { ..model, closed_weekday: days_ahead.map(n => (model.today - 1 + n) % 7) }
       change(edit model, changed, () => set_capacity(cast.master, capacity_of(changed)))
@@ -227,6 +222,20 @@ fn change(edit model: Model, changed: Model, save: fn() fails CallError) {
   } else {
     expect save() fails e and e.message.contains("already need")
   }
+}
+
+fn set_minutes(edit model: Model, cast: Cast, first: Int, extra_days: Few, minutes: Minutes) {
+  run = List.filled_by(extra_days + 1, i => first + i)
+  setting = Server.cellar.set_special_days(march(first), march(first + extra_days), minutes, "")
+  holiday = run.first_where(day => model.special_days.get(day) == 0)
+  if run.size >= 2 and minutes > 0 and holiday is some(day) {
+    expect cast.master.send(setting) fails e and e.message.starts_with("{in_words(day)} is closed")
+    return
+  }
+
+  var changed = copy model
+  for day in run { changed.special_days[day] = minutes }
+  change(edit model, changed, () => cast.master.send(setting))
 }
 
 fn in_words(day: Int) -> Text { days.long(days.of(march(day))) }
@@ -318,6 +327,7 @@ fn expect_agreement(model: Model, cast: Cast) {
   expect model.first_closed_job() is none
   for i, planned in cast.master.send(Server.planning.month(none)).days {
     expect planned.usage.map(it => it.booked) == model.booked(i + 1)
+    if i + 1 >= model.today { expect planned.usage[2].capacity == model.minutes(i + 1) }
   }
 
   jobs = cast.master.send(Server.work.list(none)).jobs

@@ -124,6 +124,15 @@ pub fn days_with_jobs_stay_open(before: State, after: State, today: Day) -> Bool
   closing.first_stranded_day(before, after, stays, today) is none
 }
 
+// A holiday is a special day with 0 minutes. Removing one counts as opening it.
+pub fn holidays_open_alone(before: State, after: State) -> Bool {
+  after.special_days.all_changes(before.special_days, (day, was, now) => {
+    was?.minutes != 0
+      or now?.minutes == 0
+      or after.special_days.all_changes(before.special_days, (other, _, _) => other == day)
+  })
+}
+
 pub fn new_batches_are_in_quota(before: State, after: State, user_id: Str, today: Day) -> Bool {
   added = after.batches.size() - before.batches.size()
   added <= 0 or added <= quota.batches_a_day - quota.used(before, user_id, today)

@@ -162,6 +162,12 @@ pub State is saved_state.Stored {
     )
     proved require no_job_stranded
 
+    holidays_stand = tx.keeps_rule(
+      "a day that's closed as a special day is only opened alone",
+      rules.holidays_open_alone(before, after),
+    )
+    proved require holidays_stand
+
     work_stands = tx.keeps_rule(
       "a cancellation leaves today's work if any of it is done",
       rules.done_work_stands(before, after, today),

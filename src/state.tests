@@ -275,6 +275,21 @@ test "a day isn't closed while a batch has a job on it" {
   expect broken_in(earlier, 5, "max", :master, db => db.special_days.put(day(6), closed)) is none
 }
 
+test "a day that's closed as a special day is only opened alone" {
+  rule = "a day that's closed as a special day is only opened alone"
+  busy = SpecialDay { minutes: 900, reason: "" }
+  var holiday = cellar()
+  for of_march in [20, 21] { holiday.special_days.put(day(of_march), closed) }
+  expect broken_in(holiday, 5, "max", :master, db => db.special_days.put(day(20), busy)) is none
+  expect broken_in(holiday, 5, "max", :master, db => db.special_days.remove(day(20))) is none
+
+  (is_removed, other) = (each(false, true), each(19, 21))
+  expect broken_in(holiday, 5, "max", :master, db => {
+    if is_removed { db.special_days.remove(day(20)) } else { db.special_days.put(day(20), busy) }
+    db.special_days.put(day(other), busy)
+  }) == rule
+}
+
 fn tick(edit db: State, id: Str, of_march: Int, chore_name: Str) {
   db.ticks.put((id, day(of_march), chore_name), Tick { user_id: "max", at: Moment.epoch() })
 }
