@@ -42,16 +42,17 @@ Closed days
     books just as the master closes it.
 14. Unless a batch is canceled, its wheels get at least their days in each room, and each turning
     and washing on its day or within that room's leeway before it.
+15. A day that's closed as a special day opens only when the master sets or removes that day alone.
 
 Changing the wheels
 
-15. Changing the wheels changes nothing else about that batch, and no other batch.
-16. Only its farmer or the master changes a batch's wheels, and never once they're in.
-17. Work is never ticked for a number of wheels other than the one that the person saw.
+16. Changing the wheels changes nothing else about that batch, and no other batch.
+17. Only its farmer or the master changes a batch's wheels, and never once they're in.
+18. Work is never ticked for a number of wheels other than the one that the person saw.
 
 A master who goes
 
-18. Once a master who has accepted is disabled or demoted, no earlier invitation lets anyone in as
+19. Once a master who has accepted is disabled or demoted, no earlier invitation lets anyone in as
     staff, unless a master changes that account afterward.
 
 ## Other rules
@@ -141,5 +142,8 @@ A master who goes
 - Only the master sees a retired recipe, and editing one leaves it retired.
 - A special day's minutes replace those of the usual week. One that has passed can't be set or
   removed.
+- A run of two or more days with more than 0 minutes is refused whole if it includes a special day
+  with 0 minutes. That names the first such day, and comes before any lack of minutes. A run can open
+  a day that's only closed by the usual week, and a run with 0 minutes replaces the reasons inside it.
 - The master starts on a checklist unless there are shelves in some room, minutes on some day of the
   usual week, a recipe, and a farm that isn't disabled.

@@ -42,6 +42,7 @@ For every change that the server can make, including those that are added later:
 - A new batch has its recipe as it's offered at that moment, and a date that hasn't passed. After that it can only have its wheels changed, or be canceled, once, from today or later. So no edit of a recipe, and no opening or closing of a day, changes it.
 - A change of wheels changes nothing else about that batch. Only the account that it belongs to or the master makes one, and never once the wheels are in or the batch is canceled.
 - A new batch is planned by the days that are closed at that moment. No booking or cancellation puts a job on a closed day, and no change closes today or a later day while a batch has a job on it.
+- A change that opens or removes a special day with 0 minutes changes no other special day.
 - A cancellation leaves the shelves and jobs of earlier days as they were, and today's too if any of today's work on that batch is ticked. Only the master cancels once the wheels are in.
 - Only the master changes recipes or the capacity, renames anyone, or books or cancels for someone else. No recipe is deleted.
 - No account or recipe is given a name that reads like another's, except that a new account may start as "Cellar master", as ADMIN_EMAIL's does. Which names read alike is only tested.
@@ -55,6 +56,7 @@ For each call that the page makes:
 - **The form.** It tests the recipe, the date, closed days and room just as the booking does, both for the chosen date and for the days that it marks, and it's given the same plan. Among the dates that can be asked for, it's told exactly which are closed.
 - **Changing the wheels.** A change is accepted exactly when it's from the batch's farmer or the master, the wheels aren't in, the batch isn't canceled, it began from the present number, and a higher number has room on every day. The screen is told to offer it exactly when the first three of those hold. If only room is lacking, the person is told of a real shortage, and of the most wheels that fit. No other batch changes, and the same number changes nothing.
 - **Canceling.** The master can cancel until the batch is ready, and its farmer until the wheels are in, provided that their screen is up to date. The screen is told to offer it at just those times. The batch is freed from today, or from tomorrow if today's work on it has begun. If its wheels are in and that day is closed, it's freed from the next open day, or from its planned handover if that's sooner.
+- **Special days.** A run of two or more days with minutes is refused if it includes a special day with 0, and no other run is refused for that reason. Which day the refusal names is only tested.
 - **Status.** A batch is listed as collected or canceled only if its handover is ticked, or it was canceled before its wheels were in.
 - **Work.** A day's list has every job that's due that day, and no other. Staff can tick or untick one on its day or any time later, except that a tick is refused unless it comes with the batch's present number of wheels. That the page sends the number that it shows, and that a refusal gives the present one, are only tested.
 - **Farmers see only their own batches.** A farmer's list has all of their own and no others, and only staff get a work list or the calendar. Other farms' batches and names make no difference to a farmer's replies or refusals, apart from the total room that they take on each day.
@@ -89,7 +91,7 @@ Each rule in `State.rules` is also checked before a change is saved, and a chang
 - That data from an earlier release still opens and works, with twin names, such a recipe, and jobs on Sundays in it. src/earlier.tests has that.
 - The order of every list, the backlog, a batch's other statuses, and the calendar's figures.
 - That no route at all gives away other farms' batches, their number, or the work done on them. A farmer can tell how much room is left on each day, and so may work out what others have booked, but is never told by whom.
-- Changes that race: bookings against each other, against a cut in the shelves and against an edit of the recipe, cancellations against ticks and each other, and both against closing a day. A change of wheels races a booking, a cut, a tick, a cancellation and another change. A master's removal races their invitation, and the use of its link. Each is tried in only 8 to 14 orders, and 32 bookings also race on the built server. So do 10 changes of wheels and 16 invitations with one name, and two masters race for a name in a scene.
+- Changes that race: bookings against each other, against a cut in the shelves and against an edit of the recipe, cancellations against ticks and each other, and both against closing a day, as is a run of special days. A change of wheels races a booking, a cut, a tick, a cancellation and another change. A master's removal races their invitation, and the use of its link. Each is tried in only 8 to 14 orders, and 32 bookings also race on the built server. So do 10 changes of wheels and 16 invitations with one name, and two masters race for a name in a scene.
 - Everything on the page, including screens that are out of date, lost replies and restarts.
 
 src/model.tests also compares the whole server with a plain model, over generated histories, and src/closing.tests does the same for a single plan.

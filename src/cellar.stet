@@ -81,7 +81,18 @@ fn set_run(edit db: State, first_day: Day, last_day: Day, special: SpecialDay) {
     db.special_days.row(day) == if is_set { some(special) } else { (old db).special_days.row(day) }
   }
 
+  if last_day > first_day and special.minutes > 0 { check_no_holiday(db, first_day, last_day) }
   for day in first_day..=last_day { db.special_days.put(day, special) }
+}
+
+fn check_no_holiday(db: State, first_day: Day, last_day: Day) {
+  for day in first_day..=last_day {
+    if db.special_days.get(day)?.minutes == 0 {
+      fail calls.invalid(
+        "{days.long(day)} is closed as a special day. To open it, remove it or set it alone."
+      )
+    }
+  }
 }
 
 export mutation remove_special_day(

@@ -140,6 +140,18 @@ test "a cancellation either keeps its handover's day open, or waits for the next
   })
 }
 
+test "a holiday stays closed, whether a run around it comes just before it or just after" {
+  in_many_orders((master, _, _) => {
+    (is_closed, is_run_set) = race(
+      () => master.post_call(Server.cellar.set_special_days(march(20), none, 0, "Holiday")),
+      () => master.post_call(Server.cellar.set_special_days(march(19), march(21), 900, "")),
+    )
+    expect is_closed
+    expect master.send(Server.cellar.settings()).special_days.map(it => it.minutes)
+      == if is_run_set { [900, 0, 900] } else { [0] }
+  })
+}
+
 // ## Changing the wheels
 
 test "of a higher number and anything else that wants the last places, just one gets them" {
