@@ -7,7 +7,9 @@ import ../share/stays { Wheels }
 import ./account { joined }
 import ./main { play }
 import ./people { invited }
-import ./samples { job, open_cellar, request, roomy, tomme }
+import ./samples {
+  booked_in_march, canceling_of, job, open_cellar, open_six_days, request, roomy, tomme,
+}
 import ./recipes { Entry }
 
 with scenarios
@@ -150,5 +152,67 @@ test "a batch is ready until staff mark it as collected" with test_tabs {
     master.open_tab("/batches/{id}").click("Mark as collected")
     expect ann.open_tab("/batches").texts(css("tbody .phase")) == ["Collected"]
     expect not master.send(Server.batches.detail(id)).may_hand_over
+  })
+}
+
+// ## The arrival day
+
+test "a batch is expected on its arrival day until its work is ticked, and the farmer is told to bring it"
+    with test_tabs {
+  play(() => {
+    ((_, entry), ann, (hal, _)) = (open_six_days(), joined("ann"), invited("hal", :hand))
+    id = ann.send(request(entry, 10, 4))
+    wait(72h)
+    for (is_done, status, next, totals) in [
+      (false, "Expected", "bring them today", "10 0 0 0"),
+      (true, "Drying", "ready in 11 days", "0 10 0 0"),
+      (false, "Expected", "bring them today", "10 0 0 0"),
+    ] {
+      hal.send(Server.work.set_done(job(id, 4, :receive), 10, is_done))
+      (farm, office) = (ann.open_tab("/batches"), hal.open_tab("/batches"))
+      expect farm.texts(css(".cards .phase")) == [status]
+      expect farm.texts(css(".cards p")) == ["10 wheels · {next}"]
+      expect office.texts(css("tbody .phase")) == [status]
+      for tab in [farm, office] {
+        expect tab.texts(css(".stats dd")).join(" ") == totals
+        tab.click("Tomme #1")
+        expect tab.texts(css(".phase")) == [status]
+        tab.close()
+      }
+
+      expect booked_in_march(hal, :drying)[3] == 20 and booked_in_march(hal, :labor)[3] == 5
+    }
+
+    wait(24h)
+    farm = ann.open_tab("/batches")
+    expect farm.texts(css(".cards .phase")) == ["Drying"]
+    expect farm.texts(css(".cards p")) == ["10 wheels · ready in 10 days"]
+  })
+}
+
+test "a batch with no drying days is expected too, until any of its work is ticked" {
+  play(() => {
+    (master, entry) = open_six_days()
+    var recipe = copy entry.recipe
+    recipe.method.drying.days = 0
+    recipe.method.ripening.turn_every = 1
+    _ = master.send(Server.recipes.update(entry.id, Edit.of(entry.recipe, recipe)))
+    id = joined("ann").send(request(Entry { ..entry, recipe }, 10, 4))
+    wait(72h)
+    expect master.send(Server.batches.detail(id)).batch.phase is :expected
+    master.send(Server.work.set_done(job(id, 4, each(:receive, :turn)), 10, true))
+    expect master.send(Server.batches.detail(id)).batch.phase is :ripening
+  })
+}
+
+test "a batch that's cut short on its arrival day stays so when its receiving is unticked" {
+  play(() => {
+    (master, entry) = open_six_days()
+    id = joined("ann").send(request(entry, 10, 4))
+    wait(72h)
+    master.send(Server.work.set_done(job(id, 4, :receive), 10, true))
+    master.send(canceling_of(master, id))
+    master.send(Server.work.set_done(job(id, 4, :receive), 10, false))
+    expect master.send(Server.batches.detail(id)).batch.phase is :cut_short
   })
 }
