@@ -32,6 +32,11 @@ pub fn listed(db: State, found: OpenBatch, day: Day) -> ListedBatch {
   claim if result.phase.is_over() { never_came or is_handed_over }
   claim if never_came or (is_handed_over and day >= stay.end()) { result.phase.is_over() }
 
+  // Nor does any say that wheels are in the cellar while they may still be at the farm.
+  spec is_awaited =
+    day < stay.arrival or (day == stay.arrival and db.ticks.count_in(:under(found.id)) == 0)
+  claim (result.phase is :expected) == (stay.canceled_from is none and is_awaited)
+
   ListedBatch {
     id: found.id,
     farm: account.name_of(db, found.farm_id),

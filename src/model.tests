@@ -161,9 +161,12 @@ fn Model.may_cancel(self, by: Farm?, plan: Plan) -> Bool {
   by == plan.farm and @today <= plan.arrival and plan.ticked_on is none
 }
 
+fn Model.is_expected(self, plan: Plan) -> Bool {
+  plan.canceled_from is none and @today <= plan.arrival and plan.ticked_on is none
+}
+
 fn Model.may_recount(self, by: Farm?, plan: Plan) -> Bool {
-  is_awaited = plan.canceled_from is none and @today <= plan.arrival and plan.ticked_on is none
-  is_awaited and (by is none or by == plan.farm)
+  @is_expected(plan) and (by is none or by == plan.farm)
 }
 
 // ## Taking each step in both
@@ -343,6 +346,7 @@ fn expect_agreement(model: Model, cast: Cast) {
     expect shown.map(it => copy it.id) == own.map(plan => copy plan.id)
     expect shown.map(it => Int(it.stay.wheels)) == own.map(plan => plan.wheels)
     expect shown.map(it => it.stay.ready() - days.of(march(0))) == own.map(plan => plan.ready)
+    expect shown.map(it => it.phase is :expected) == own.map(plan => model.is_expected(plan))
   }
 }
 
