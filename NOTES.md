@@ -99,6 +99,9 @@ A master who goes
 - A farmer can book up to 400 batches a day, counting any that they then cancel. The master has no
   such quota, and what they book for a farm doesn't count toward its own.
 - A batch's wheels are in once its arrival day is over, or while any work on it is ticked.
+- Until then, unless it's canceled, it's "Expected" wherever its status is shown or counted, for the
+  farm and for staff. On the arrival day its card says "bring them today". Its shelves, minutes and
+  jobs still go by its dates.
 - Until then, unless it's canceled, its wheels can be changed to any number from 1 to 10,000. Its
   places and minutes follow, by its recipe as accepted and on the days that it already has. A change
   doesn't count toward the 400, no history is kept, and saving the same number changes nothing.
@@ -107,6 +110,7 @@ A master who goes
 - A change is refused if the batch's number of wheels is no longer the one that the person began from.
 - The master can change the wheels of a disabled farm's batch.
 - A farmer can cancel until the wheels are in. The master can cancel until the batch is ready.
+  From a screen that still says "Expected" after the wheels have come in, that's refused as out of date.
 - A cancellation frees the shelves and minutes from today, or from tomorrow if any of today's work on
   that batch is ticked. Wheels that are in the cellar are listed for handover on that day, and
   their batch shows as "Cut short", to the farm and to staff, until that handover is ticked.

@@ -57,7 +57,7 @@ For each call that the page makes:
 - **Changing the wheels.** A change is accepted exactly when it's from the batch's farmer or the master, the wheels aren't in, the batch isn't canceled, it began from the present number, and a higher number has room on every day. The screen is told to offer it exactly when the first three of those hold. If only room is lacking, the person is told of a real shortage, and of the most wheels that fit. No other batch changes, and the same number changes nothing.
 - **Canceling.** The master can cancel until the batch is ready, and its farmer until the wheels are in, provided that their screen is up to date. The screen is told to offer it at just those times. The batch is freed from today, or from tomorrow if today's work on it has begun. If its wheels are in and that day is closed, it's freed from the next open day, or from its planned handover if that's sooner.
 - **Special days.** A run of two or more days with minutes is refused if it includes a special day with 0, and no other run is refused for that reason. Which day the refusal names is only tested.
-- **Status.** A batch is listed as collected or canceled only if its handover is ticked, or it was canceled before its wheels were in.
+- **Status.** A batch that isn't canceled is listed as expected before its arrival day, and on that day exactly while none of its work is ticked. No other is. A batch is listed as collected or canceled only if its handover is ticked, or it was canceled before its wheels were in.
 - **Work.** A day's list has every job that's due that day, and no other. Staff can tick or untick one on its day or any time later, except that a tick is refused unless it comes with the batch's present number of wheels. That the page sends the number that it shows, and that a refusal gives the present one, are only tested.
 - **Farmers see only their own batches.** A farmer's list has all of their own and no others, and only staff get a work list or the calendar. Other farms' batches and names make no difference to a farmer's replies or refusals, apart from the total room that they take on each day.
 - **Accounts.** Only the master lists, invites, renames, withdraws, disables or gives a role to anyone. An invitation never changes the name or the role of an account that has a name. That every account gets one is only tested.

@@ -74,6 +74,7 @@ pub fn Stay.room_on(self, day: Day) -> Room? {
   if day < @ripens_from() { :drying } else { :ripening }
 }
 
+// This goes by the dates alone. A batch's status also depends on its ticks, as in batches.stet.
 pub fn Stay.phase_on(self, day: Day) -> Phase {
   if @canceled_from is not none {
     return if @end() > @arrival { :cut_short } else { :canceled }

@@ -211,6 +211,6 @@ pub fn recount_refusal(db: State, user: User, found: OpenBatch, today: Day) -> S
   none
 }
 
-fn are_wheels_in(db: State, found: OpenBatch, today: Day) -> Bool {
+pub fn are_wheels_in(db: State, found: OpenBatch, today: Day) -> Bool {
   today > found.batch.stay.arrival or db.ticks.count_under(found.id) > 0
 }

@@ -51,6 +51,7 @@ fn phase_of(db: State, found: OpenBatch, day: Day) -> Phase {
   phase = found.batch.stay.phase_on(day)
   is_handed_over = work.tick_for(db, found, found.batch.stay.end(), :hand_over) is not none
   match phase {
+    :drying | :ripening if not access.are_wheels_in(db, found, day) => :expected
     :ready if is_handed_over => :collected
     :cut_short if is_handed_over => :canceled
     else => phase

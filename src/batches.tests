@@ -26,14 +26,14 @@ test "a farmer sees their own batches, and where each has got to" with test_tabs
     wait(96h)
     tab = ann.open_tab("/")
     expect tab.texts(css(".cards h2")) == ["Tomme #2", "Tomme #3", "Tomme #4", "Tomme #1"]
-    expect tab.texts(css(".cards .phase")) == ["Ripening", "Drying", "Drying", "Expected"]
+    expect tab.texts(css(".cards .phase")) == ["Ripening", "Drying", "Expected", "Expected"]
     expect tab.texts(css(".cards p")) == [
       "10 wheels · ready in 5 days",
       "20 wheels · ready in 8 days",
-      "7 wheels · ready in 9 days",
+      "7 wheels · bring them today",
       "1 wheel · bring them tomorrow",
     ]
-    expect tab.texts(css(".stats dd")) == ["1", "27", "10", "0"]
+    expect tab.texts(css(".stats dd")) == ["8", "20", "10", "0"]
 
     tab.click("Tomme #2")
     expect tab.texts(css(".stay-dates dd")) == ["1 Mar 2027", "4 Mar 2027", "10 Mar 2027"]
@@ -73,8 +73,9 @@ test "staff see every farm's batches, and another farmer can't tell that one exi
   play(() => {
     ((_, entry), ann, bo) = (open_cellar(roomy), joined("ann"), joined("bo"))
     anns = ann.send(request(entry, 10, 3))
-    _ = bo.send(request(entry, 4, 1))
-    tab = invited("hal", :hand).0.open_tab("/batches")
+    (bos, (hal, _)) = (bo.send(request(entry, 4, 1)), invited("hal", :hand))
+    hal.send(Server.work.set_done(job(bos, 1, :receive), 4, true))
+    tab = hal.open_tab("/batches")
     expect tab.texts(css("tbody td")) == [
       "Tomme #1", "bo", "Drying", "4", "1 Mar 2027", "10 Mar 2027",
       "Tomme #1", "ann", "Expected", "10", "3 Mar 2027", "12 Mar 2027",

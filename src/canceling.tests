@@ -174,7 +174,13 @@ test "a master whose screen still says Expected can't cancel wheels that have si
     id = joined("ann").send(request(entry, 10, 2))
     stale = canceling_of(master, id)
     wait(24h)
-    expect master.send(stale) fails _
+    if each(true, false) {
+      master.send(Server.work.set_done(job(id, 2, :receive), 10, true))
+    } else {
+      wait(24h)
+    }
+
+    expect master.send(stale) fails e and e.code == "changed_elsewhere"
     master.send(canceling_of(master, id))
   })
 }

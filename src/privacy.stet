@@ -87,6 +87,12 @@ pub fn lists_agree(one: State, other: State, farmer: User, now: Now) -> ProofOnl
   claim succeeds and result
 
   (first, second) = (batches.list(farmer, one, now), batches.list(farmer, other, now))
+
+  // The claim isn't proved without this step, since a batch's status counts its ticks.
+  prove every shown in first.batches, twin in second.batches {
+    if shown.id == twin.id { identical(shown, twin) }
+  }
+
   proof_only(
     identical(second, BatchList { ..first, batches: second.batches })
       and every shown: ListedBatch { first.batches.has(shown) == second.batches.has(shown) }

@@ -6,6 +6,7 @@ import server/scenarios { Reply, TestClient, move_clock }
 import ../share/aging { Method, Recipe }
 import ../share/days
 import ../share/limits { Capacity }
+import ../share/stays { Phase }
 import ./batches
 import ./booking
 import ./cellar
@@ -81,14 +82,29 @@ test "a booking that races an edit of its recipe gets the one that was read, or 
 test "a tick that races a cancellation either keeps the wheels for the day, or is refused" {
   in_many_orders((master, entry, farm) => {
     id = master.send(request_for(farm, entry, 10, 1))
+    move_clock(24h)
+    canceling = canceling_of(master, id)
+    (is_ticked, is_canceled) = race(
+      () => master.post_call(Server.work.set_done(job(id, 2, :turn), 10, true)),
+      () => master.post_call(canceling),
+    )
+    expect is_canceled
+    expect master.send(Server.batches.detail(id)).batch.stay.end()
+      == days.of(march(if is_ticked { 3 } else { 2 }))
+  })
+}
+
+test "of the receiving and a cancellation from a screen that says Expected, just one is accepted" {
+  in_many_orders((master, entry, farm) => {
+    id = master.send(request_for(farm, entry, 10, 1))
     canceling = canceling_of(master, id)
     (is_ticked, is_canceled) = race(
       () => master.post_call(Server.work.set_done(job(id, 1, :receive), 10, true)),
       () => master.post_call(canceling),
     )
-    expect is_canceled
-    expect master.send(Server.batches.detail(id)).batch.stay.end()
-      == days.of(march(if is_ticked { 2 } else { 1 }))
+    expect is_ticked != is_canceled
+    expect master.send(Server.batches.detail(id)).batch.phase
+      == if is_ticked { Phase.drying } else { Phase.canceled }
   })
 }
 

@@ -76,5 +76,9 @@ fn what_comes_next(batch: ListedBatch, today: Day) -> Text {
 }
 
 fn days_from_now(count: Int) -> Text {
-  if count == 1 { "tomorrow" } else { "in {count} days" }
+  match count {
+    0 => "today"
+    1 => "tomorrow"
+    else => "in {count} days"
+  }
 }
