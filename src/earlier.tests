@@ -200,3 +200,48 @@ test "a cancellation's handover doesn't wait beyond the planned one, even if tha
     expect jobs_of(master, bos) == "receive 21, move 24, hand_over 28"
   })
 }
+
+// ## From before a name needed a letter or a digit
+// The server of commit 26aa986 saved this in the same way. Its cellar is roomy, and has:
+// - the farm ann@, whose name is a soft hyphen, and bo@, who is invited as "--"
+// - the tomme, and a copy of it whose name is a soft hyphen
+
+const unseen_file: [u8] = embed "earlier_data/unseen.0"
+
+// `scene` is given the master.
+fn play_on_unseen_names(scene: fn(TestClient)) {
+  files: [(Str, [u8])] = [("data/state.0", unseen_file), ("data/state.1", first_file)]
+  play_on(files, () => scene(signed_in("admin")))
+}
+
+test "a farm whose name shows as nothing can still sign in, book and be renamed" {
+  play_on_unseen_names(master => {
+    (ann, id) = (signed_in("ann"), id_of(master, "ann"))
+    _ = ann.send(request(entry_named(ann, "Tomme"), 10, 4))
+    expect master.send(Server.people.rename(id, Edit.of("\u{ad}", "\u{ad}"))) == "\u{ad}"
+    _ = master.send(Server.people.rename(id, Edit.of("\u{ad}", "Ann")))
+    expect master.send(Server.batches.list()).batches[0].farm == "Ann"
+  })
+}
+
+test "an invitee whose name has no letter can be sent a new link" {
+  play_on_unseen_names(master => {
+    since = checkpoint()
+    master.send(Server.people.invite("--", "bo@example.com", :farmer))
+    anonymous().send(Server.reset.set_password(mailed_code("bo", since), "a-password"))
+    expect signed_in("bo").send(Server.account.me()).name == "--"
+  })
+}
+
+test "a recipe whose name shows as nothing can still be booked, edited and retired" with test_tabs {
+  play_on_unseen_names(master => {
+    entry = entry_named(master, "\u{ad}")
+    _ = signed_in("ann").send(request(entry, 10, 4))
+    tab = master.open_tab("/recipes/{entry.id}/edit")
+    tab.type("Days of drying", "4")
+    tab.click("Save recipe")
+    master.send(Server.recipes.set_offered(entry.id, false))
+    saved = entry_named(master, "\u{ad}")
+    expect saved.recipe.method.drying.days == 4 and not saved.is_offered
+  })
+}

@@ -257,3 +257,41 @@ test "a new ADMIN_EMAIL adds a master, though another has the name that they're 
       and everyone.all(it => it.name == "Cellar master" and it.role is :master)
   })
 }
+
+// ## Names that show as nothing
+
+pub const needs_a_letter = "Put at least one letter or digit in the name."
+
+test "an invitation and a rename need a letter or a digit, and say so beside the field"
+    with scenarios, test_tabs {
+  name = each("\u{ad}", "\u{200e}", "\u{ad} \u{200b}", "--")
+  play(() => {
+    master = signed_in("admin")
+    (before, since, office) =
+      (master.send(Server.people.list()), checkpoint(), master.open_tab("/people"))
+    office.click("Invite someone")
+    office.type("Name of the farm or person", name)
+    office.type("Email", "bo@example.com")
+    office.click("Send invitation")
+    expect office.texts(css("div:has(> label > [name=name]) .field-error")) == [needs_a_letter]
+
+    office.click("Cancel")
+    office.click("Manage admin@example.com")
+    office.click("Rename")
+    office.type("New name", name)
+    office.click("Save")
+    expect office.texts(css("label + .field-error")) == [needs_a_letter]
+    wait(1m)
+    expect master.send(Server.people.list()) == before and since.outgoing_calls("MAIL").is_empty()
+  })
+}
+
+test "one letter or digit is enough for an account, in any alphabet" with scenarios {
+  name = each<UserName>("Ö", "7", "Ферма")
+  play(() => {
+    (master, (bo, id)) = (signed_in("admin"), invited_as(name, "bo", :farmer))
+    expect bo.send(Server.account.me()).name == name
+    _ = master.send(Server.people.rename(id, Edit.of(name, "Bo")))
+    expect master.send(Server.people.rename(id, Edit.of("Bo", name))) == name
+  })
+}

@@ -3,7 +3,7 @@ import server/scenarios { TestClient }
 import ../share/aging { Method, Stage }
 import ./account { joined, signed_in }
 import ./main { play }
-import ./people { invited }
+import ./people { invited, needs_a_letter }
 import ./samples { march, open_cellar, request, roomy, tomme }
 import ./work
 
@@ -225,5 +225,32 @@ test "a room's leeway starts at 1, and is refused beside its field unless it's f
       "No leeway around closed days",
       "Around closed days, care can come up to 14 days early, and the wheels can leave up to 14 days late",
     ]
+  })
+}
+
+test "a new or renamed recipe needs a letter or a digit, and says so beside the field"
+    with test_tabs {
+  name = each("\u{ad}", "\u{200e}", "\u{ad} \u{200b}", "--")
+  play(() => {
+    (master, entry) = open_cellar(roomy)
+    for address in ["/recipes/new", "/recipes/{entry.id}/edit"] {
+      tab = master.open_tab(address)
+      type_reblochon(tab)
+      tab.type("Name", name)
+      tab.click("Save recipe")
+      expect tab.texts(css("form > div:first-of-type .field-error")) == [needs_a_letter]
+    }
+
+    expect master.send(Server.recipes.list()) == [entry]
+  })
+}
+
+test "one letter or digit is enough for a recipe, in any alphabet" {
+  recipe = Recipe { ..tomme, name: each("Ö", "7", "Ферма") }
+  play(() => {
+    master = signed_in("admin")
+    id = master.send(Server.recipes.add(recipe))
+    _ = master.send(Server.recipes.update(id, Edit.of(recipe, tomme)))
+    expect master.send(Server.recipes.update(id, Edit.of(tomme, recipe))) == recipe
   })
 }
