@@ -1,8 +1,19 @@
-// When two names count as the same, for accounts and for recipes.
+// What counts as a name, and when two count as the same, for accounts and for recipes.
 import unicode
 
 // The soft hyphen, and the spaces and joiners that have no width.
 const unseen: [Str] = ["\u{ad}", "\u{200b}", "\u{200c}", "\u{200d}", "\u{2060}", "\u{feff}"]
+
+// In any alphabet. Unicode counts the Hangul fillers as letters, but they show as nothing.
+pub fn has_letter_or_digit(name: Str) -> Bool {
+  for c in name.chars {
+    if (unicode.is_letter(c) or unicode.is_digit(c)) and not unicode.is_default_ignorable(c) {
+      return true
+    }
+  }
+
+  false
+}
 
 // Accents count. Case doesn't, and nor does the kind or the amount of space between words.
 pub fn read_alike(one: Str, other: Str) -> Bool { reading(one) == reading(other) }

@@ -42,3 +42,29 @@ test "whatever is inside a name counts just if it's seen" {
     }
   }
 }
+
+test "a name needs a letter or a digit, whatever else it has" (glyphs: List<Glyph>) {
+  expect has_letter_or_digit(as_typed(glyphs)) == glyphs.any(it => it.read_as is "e" | "é")
+}
+
+test "any alphabet will do" {
+  for name in ["Ö", "7", "Ф", "λ", "ش", "٧", "牧", "목", "क", "𐐀"] {
+    expect has_letter_or_digit(name)
+  }
+}
+
+test "marks, symbols and whatever shows as nothing won't" {
+  marks = [
+    "\u{301}",
+    "\u{200e}",
+    "\u{202e}",
+    "\u{fe0f}",
+    "\u{e0041}",
+    "\u{0}",
+    "\u{2800}",
+    "🧀",
+    "?",
+  ]
+  hangul_fillers = ["\u{115f}", "\u{1160}", "\u{3164}", "\u{ffa0}"]
+  for name in marks[..] + hangul_fillers { expect not has_letter_or_digit(name) }
+}

@@ -7,6 +7,7 @@ import ../share/stays { Chore, Stay }
 import ./account
 import ./closing
 import ./ledger { booked_on, capacity_on }
+import ./naming
 import ./quota
 import ./recipes
 import ./state { Batch, State }
@@ -51,6 +52,12 @@ pub fn recipes_stay_distinct(before: State, after: State) -> Bool {
     old_listing?.recipe.name == listing.recipe.name
       or recipes.is_name_free(after, id, listing.recipe.name)
   })
+}
+
+// A `where` can't ask for this, since names were saved without it.
+pub fn new_names_can_be_read(before: State, after: State) -> Bool {
+  after.names.all_new_values(before.names, name => copy name, name => naming.has_letter_or_digit(name))
+    and after.recipes.all_new_values(before.recipes, it => copy it.recipe.name, name => naming.has_letter_or_digit(name))
 }
 
 // One that was saved before this rule can still be retired and offered.

@@ -120,6 +120,12 @@ pub State is saved_state.Stored {
     )
     proved require recipes_are_distinct
 
+    names_can_be_read = tx.keeps_rule(
+      "a new or changed name has a letter or a digit",
+      rules.new_names_can_be_read(before, after),
+    )
+    proved require names_can_be_read
+
     care_is_given = tx.keeps_rule(
       "a new or edited recipe has no care that never comes due",
       rules.written_care_comes_due(before, after),

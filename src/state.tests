@@ -100,6 +100,24 @@ test "a recipe is never deleted, or given another's name" {
   expect broken_by_master(db => db.recipes.remove("retired")) == rule
 }
 
+test "a new or changed name has a letter or a digit" {
+  rule = "a new or changed name has a letter or a digit"
+  unseen = Listing { recipe: Recipe { ..tomme, name: "\u{ad}" }, is_offered: true }
+  var named = cellar()
+  named.names.put("ann", "Ann")
+  for id in ["ann", "new"] {
+    expect broken_in(named, 5, "max", :master, db => db.names.put(id, "\u{ad}")) == rule
+  }
+
+  for id in ["tomme", "new"] {
+    expect broken_by_master(db => db.recipes.put(id, unseen)) == rule
+  }
+
+  named.recipes.put("earlier", unseen)
+  retired = Listing { ..unseen, is_offered: false }
+  expect broken_in(named, 5, "max", :master, db => db.recipes.put("earlier", retired)) is none
+}
+
 test "a new or edited recipe has no care that never comes due" {
   rule = "a new or edited recipe has no care that never comes due"
   stage = each(
