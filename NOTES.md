@@ -138,7 +138,11 @@ A master who goes
 - Names read alike if they're the same apart from case, white space at either end, and whether an
   accented letter was typed as one character or two. U+00AD, U+200B to U+200D, U+2060 and U+FEFF are
   dropped first, and each run of white space, no-break spaces included, is taken as one space.
-- Only a new or changed name is checked, so accounts and recipes that already have twins still work.
+- An account's or a recipe's name needs at least one letter or digit, in any alphabet, or it's refused
+  beside the field. The Hangul fillers U+115F, U+1160, U+3164 and U+FFA0 don't count, since they show
+  as nothing.
+- Only a new or changed name is checked, so accounts and recipes that already have twins, or have no
+  letter or digit, still work.
 - ADMIN_EMAIL always names the master that it adds "Cellar master", even if an account has that name.
 - Mail is only for invitations and passwords. A farm isn't mailed if the master cancels its batch.
 - A recipe is retired, never deleted, and isn't given a name that reads like another's. A farmer

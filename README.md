@@ -33,6 +33,7 @@ Open http://127.0.0.1:8081 and sign in with those, as the cellar master. A check
 - A tick is checked against the number of wheels on the screen that it came from. A printed list can't be checked in this way: it keeps the old number, and a tick that's copied from it to a fresh screen signs for the new one. So compare the two before ticking.
 - The staff's Batches screen loads every batch that was ever booked, canceled ones too, so it gets slower over the years. A farm that books its 400 adds about 1.3 MB a day to it, until the master disables that account. Each day of care that's brought forward adds 14 bytes to its batch, which comes to 18 KB for the longest recipe in a cellar that opens one day a week.
 - A name is refused if it differs from another only in case, in white space or in the six unseen characters that NOTES.md lists. Other look-alikes aren't caught, such as a Cyrillic "а" for a Latin "a", a curly apostrophe for a straight one, or any other unseen character. Twins that are already saved stay until the master renames one.
+- A new or changed name needs one letter or digit, and nothing more is asked of it. So that doesn't catch unseen characters beside a letter, a letter that's tiny or looks like punctuation, such as "ʼ", or one that a device has no font for. A name that already shows as nothing stays until the master changes it.
 
 ## What's proved
 A batch's wheels are *in* once its arrival day is over, or while any work on it is ticked. The app can't know that they've been delivered before that.
@@ -46,6 +47,7 @@ For every change that the server can make, including those that are added later:
 - A cancellation leaves the shelves and jobs of earlier days as they were, and today's too if any of today's work on that batch is ticked. Only the master cancels once the wheels are in.
 - Only the master changes recipes or the capacity, renames anyone, or books or cancels for someone else. No recipe is deleted.
 - No account or recipe is given a name that reads like another's, except that a new account may start as "Cellar master", as ADMIN_EMAIL's does. Which names read alike is only tested.
+- No account or recipe is given a name that has no letter or digit. Which characters count as those is only tested.
 - A new or edited recipe has no turning or washing that never comes due, in a room where it has any days.
 - A farmer can't book once their count for the day has reached 400 batches. The count starts afresh each day. That every booking is counted is only tested.
 - Only staff tick off work, and only a job that the batch has on a day that has come.
@@ -88,7 +90,7 @@ Each rule in `State.rules` is also checked before a change is saved, and a chang
 - That a refusal to close names the first day with a job. The search that finds that day is proved, and so is that this check refuses no other change.
 - Which days the calendar and the work list call closed, and that a farmer isn't told why.
 - That a recipe's description gives its leeway, and leaves out care that never comes due.
-- That data from an earlier release still opens and works, with twin names, such a recipe, and jobs on Sundays in it. src/earlier.tests has that.
+- That data from an earlier release still opens and works, with twin names, names that show as nothing, such a recipe, and jobs on Sundays in it. src/earlier.tests has that.
 - The order of every list, the backlog, a batch's other statuses, and the calendar's figures.
 - That no route at all gives away other farms' batches, their number, or the work done on them. A farmer can tell how much room is left on each day, and so may work out what others have booked, but is never told by whom.
 - Changes that race: bookings against each other, against a cut in the shelves and against an edit of the recipe, cancellations against ticks and each other, and both against closing a day, as is a run of special days. A change of wheels races a booking, a cut, a tick, a cancellation and another change. A master's removal races their invitation, and the use of its link. Each is tried in only 8 to 14 orders, and 32 bookings also race on the built server. So do 10 changes of wheels and 16 invitations with one name, and two masters race for a name in a scene.

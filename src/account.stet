@@ -54,6 +54,10 @@ export mutation join(
   if not anyone_may_join { fail calls.forbidden("You need an invitation to join.") }
   account_mail.check_can_send()
   backend.sign_up_with_code(edit session, email, password, code, database, (draft, user) => {
+    if not naming.has_letter_or_digit(name) {
+      fail error.bad_request("A name needs a letter or a digit.")
+    }
+
     if not is_name_free(draft.state, user.id, name) { fail error.conflict("That name is taken.") }
     draft.state.names.insert(user.id, name)
   })

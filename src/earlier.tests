@@ -13,7 +13,7 @@ import ./account { mailed_code, signed_in }
 import ./cellar
 import ./days_off { cannot_close }
 import ./main { play_on }
-import ./people { id_of }
+import ./people { id_of, renaming }
 import ./batches
 import ./recipes { Entry, errors_beside, washing_days }
 import ./reset
@@ -46,10 +46,10 @@ test "farms that have one name can both sign in and book, and either can be rena
     }
 
     id = id_of(master, each("ann", "amy"))
-    expect master.send(Server.people.rename(id, Edit.of("ann", "ann"))) == "ann"
-    expect master.send(Server.people.rename(id, Edit.of("ann", "ANN"))) fails e
+    expect master.send(renaming(id, "ann", "ann")).name == "ann"
+    expect master.send(renaming(id, "ann", "ANN")) fails e
       and e.message == "There's already an account with that name."
-    expect master.send(Server.people.rename(id, Edit.of("ann", "Bo"))) == "Bo"
+    expect master.send(renaming(id, "ann", "Bo")).name == "Bo"
   })
 }
 
@@ -218,8 +218,8 @@ test "a farm whose name shows as nothing can still sign in, book and be renamed"
   play_on_unseen_names(master => {
     (ann, id) = (signed_in("ann"), id_of(master, "ann"))
     _ = ann.send(request(entry_named(ann, "Tomme"), 10, 4))
-    expect master.send(Server.people.rename(id, Edit.of("\u{ad}", "\u{ad}"))) == "\u{ad}"
-    _ = master.send(Server.people.rename(id, Edit.of("\u{ad}", "Ann")))
+    expect master.send(renaming(id, "\u{ad}", "\u{ad}")).name == "\u{ad}"
+    _ = master.send(renaming(id, "\u{ad}", "Ann"))
     expect master.send(Server.batches.list()).batches[0].farm == "Ann"
   })
 }

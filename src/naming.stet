@@ -1,4 +1,5 @@
 // What counts as a name, and when two count as the same, for accounts and for recipes.
+import calls
 import unicode
 
 // The soft hyphen, and the spaces and joiners that have no width.
@@ -13,6 +14,15 @@ pub fn has_letter_or_digit(name: Str) -> Bool {
   }
 
   false
+}
+
+pub fn check_has_letter_or_digit(name: Str) {
+  // The rules would hold if every name were refused, so this says exactly when one is.
+  claim succeeds == has_letter_or_digit(name)
+
+  if not has_letter_or_digit(name) {
+    fail calls.invalid("Put at least one letter or digit in the name.", field: "name")
+  }
 }
 
 // Accents count. Case doesn't, and nor does the kind or the amount of space between words.

@@ -78,6 +78,7 @@ Invitation is backend.Change {
     member = password_reset.invite(edit tx, @email, members.as_staff(staff), database)
     if db.names.has(member.id) { return }  // They only needed a new link.
 
+    naming.check_has_letter_or_digit(@name)
     check_name_is_free(db, member.id, @name, field: "name")
     members.set_role(edit tx, member.id, @role.rank(), members.as_staff(staff), database)
     db.names.insert(member.id, @name)
@@ -111,16 +112,23 @@ export mutation withdraw(staff: Staff, edit db: State, edit tx: Tx, id: Text) {
   db.names.remove(id)
 }
 
+// It's a record so that a refusal can name its field, and be shown beside that.
+pub data Profile { name: UserName }
+
 // Only the master does this, since a farm's name is how staff tell whose wheels are whose.
-export mutation rename(staff: Staff, edit db: State, id: Text, change: Edit<UserName>) -> UserName {
+export mutation rename(staff: Staff, edit db: State, id: Text, change: Edit<Profile>) -> Profile {
   claim if succeeds { staff.role >= Role.master.rank() }
 
   access.check_master(staff.role)
   saved = db.names.get(id) else fail calls.not_found("There's no such account.")
-  name = change.over(saved)
-  if name != saved { check_name_is_free(db, id, name) }
+  name = change.over(Profile { name: saved }).name
+  if name != saved {
+    naming.check_has_letter_or_digit(name)
+    check_name_is_free(db, id, name)
+  }
+
   db.names.put(id, name)
-  name
+  Profile { name }
 }
 
 fn check_name_is_free(db: State, id: Str, name: Str, field: Str? = none) {

@@ -1,4 +1,4 @@
-import calls { Seen }
+import calls { ExportCall, Seen }
 import tasks
 import test_tabs { css, open_tab }
 import server/scenarios { TestClient, anonymous, checkpoint, start, wait }
@@ -28,6 +28,10 @@ pub fn invited_as(full_name: Str, name: Str, role: Role) -> (TestClient, Text) {
 pub fn id_of(staff: TestClient, name: Str) -> Text {
   everyone = staff.send(Server.people.list())
   copy (everyone.first_where(it => it.email == "{name}@example.com") else panic("not listed")).id
+}
+
+pub fn renaming(id: Text, was: UserName, name: UserName) -> ExportCall<Profile> {
+  Server.people.rename(id, Edit.of(Profile { name: was }, Profile { name }))
 }
 
 test "the master invites a hand, makes them a master, and disables them" with scenarios, test_tabs {
@@ -84,16 +88,14 @@ test "a farm that the master has booked for keeps its name, though it never sign
     expect master.send(Server.people.withdraw(ann_id)) fails e and e.message.contains("has batches")
     expect master.send(Server.batches.list()).batches[0].farm == "ann"
     master.send(Server.people.withdraw(bo_id))
-    expect master.send(Server.people.rename(bo_id, Edit.of("bo", "cy"))) fails e
-      and e.kind is :not_found
+    expect master.send(renaming(bo_id, "bo", "cy")) fails e and e.kind is :not_found
   })
 }
 
 test "the master corrects a farm's name, and the farmer can't" with scenarios, test_tabs {
   play(() => {
     ((ann, ann_id), office) = (invited("ann"), signed_in("admin").open_tab("/people"))
-    expect ann.send(Server.people.rename(ann_id, Edit.of("ann", "bo"))) fails e
-      and e.kind is :forbidden
+    expect ann.send(renaming(ann_id, "ann", "bo")) fails e and e.kind is :forbidden
     office.click("Manage ann@example.com")
     office.click("Rename")
     office.type("New name", "Ferme des Aravis")
@@ -196,14 +198,13 @@ test "no invitation or rename takes a name that reads like another's, even a dis
         and e.message == name_is_taken
     }
 
-    expect master.send(Server.people.rename(hal_id, Edit.of("hal", "ferme du lac"))) fails e
+    expect master.send(renaming(hal_id, "hal", "ferme du lac")) fails e
       and e.message == name_is_taken
     wait(1m)
     expect master.send(Server.people.list()) == before and since.outgoing_calls("MAIL").is_empty()
 
     master.send(Server.people.invite("Fermé du Lac", "bo@example.com", :farmer))
-    expect master.send(Server.people.rename(lac_id, Edit.of("Ferme du Lac", "FERME DU LAC")))
-      == "FERME DU LAC"
+    expect master.send(renaming(lac_id, "Ferme du Lac", "FERME DU LAC")).name == "FERME DU LAC"
   })
 }
 
@@ -291,7 +292,7 @@ test "one letter or digit is enough for an account, in any alphabet" with scenar
   play(() => {
     (master, (bo, id)) = (signed_in("admin"), invited_as(name, "bo", :farmer))
     expect bo.send(Server.account.me()).name == name
-    _ = master.send(Server.people.rename(id, Edit.of(name, "Bo")))
-    expect master.send(Server.people.rename(id, Edit.of("Bo", name))) == name
+    _ = master.send(renaming(id, name, "Bo"))
+    expect master.send(renaming(id, "Bo", name)).name == name
   })
 }

@@ -30,7 +30,7 @@ export query to_edit(staff: Staff, db: State, id: Text) -> Entry {
 export mutation add(staff: Staff, edit db: State, edit tx: Tx, recipe: Recipe) -> Text {
   access.check_master(staff.role)
   id = tx.new_id()
-  check_name_is_free(db, id, recipe.name)
+  check_new_name(db, id, recipe.name)
   check_care_comes_due(recipe.method)
   db.recipes.insert(id, Listing { recipe, is_offered: true })
   id
@@ -39,7 +39,7 @@ export mutation add(staff: Staff, edit db: State, edit tx: Tx, recipe: Recipe) -
 export mutation update(staff: Staff, edit db: State, id: Text, change: Edit<Recipe>) -> Recipe {
   listing = access.listing_to_edit(db, staff.role, id)
   recipe = change.over(listing.recipe)
-  if recipe.name != listing.recipe.name { check_name_is_free(db, id, recipe.name) }
+  if recipe.name != listing.recipe.name { check_new_name(db, id, recipe.name) }
   check_care_comes_due(recipe.method)
   db.recipes.put(id, Listing { ..listing, recipe })
   recipe
@@ -77,7 +77,8 @@ fn care_problems(room: Room, stage: Stage) -> List<CallError> {
   problems
 }
 
-fn check_name_is_free(db: State, id: Str, name: Str) {
+fn check_new_name(db: State, id: Str, name: Str) {
+  naming.check_has_letter_or_digit(name)
   if not is_name_free(db, id, name) {
     fail calls.invalid("There's already a recipe with that name.", field: "name")
   }

@@ -56,8 +56,16 @@ pub fn recipes_stay_distinct(before: State, after: State) -> Bool {
 
 // A `where` can't ask for this, since names were saved without it.
 pub fn new_names_can_be_read(before: State, after: State) -> Bool {
-  after.names.all_new_values(before.names, name => copy name, name => naming.has_letter_or_digit(name))
-    and after.recipes.all_new_values(before.recipes, it => copy it.recipe.name, name => naming.has_letter_or_digit(name))
+  after.names.all_new_values(
+    before.names,
+    name => copy name,
+    name => naming.has_letter_or_digit(name),
+  )
+    and after.recipes.all_new_values(
+      before.recipes,
+      it => copy it.recipe.name,
+      name => naming.has_letter_or_digit(name),
+    )
 }
 
 // One that was saved before this rule can still be retired and offered.

@@ -5,7 +5,7 @@ import icons { Icon }
 import widgets/dialog
 import widgets/menus { Menu, MenuItem }
 import widgets/toasts
-import ../../src/people { Person }
+import ../../src/people { Person, Profile }
 import ../../src/roles { Role }
 import ./layout { Field, Shell }
 
@@ -89,7 +89,7 @@ view AccessItems(person: Person) {
 }
 
 view RenameDialog(person: Person, on.close) {
-  var draft = Draft.of(person.name)
+  var draft = Draft.of(Profile { name: person.name })
 
   <dialog.Dialog aria-label="Rename {person.email}" on.close={on.close()}>
     <form
@@ -100,7 +100,7 @@ view RenameDialog(person: Person, on.close) {
         await on.close()
       }
     >
-      <Field label="New name" value={edit @draft} required autofocus/>
+      <Field label="New name" value={edit @draft.name} required autofocus/>
       <footer>
         <button type="button" on.click={on.close()}>"Cancel"</button>
         <button class="primary">"Save"</button>
