@@ -1,11 +1,7 @@
 # Notes
 
 ## Open questions
-- Should a farm be able to raise its wheels when there's no room for them? The ticket allows any
-  number up to 10,000 and doesn't mention room, but that would break rule 1. So for now it's refused,
-  for the master too, and the batch stays as it was.
-- Is an account that has gone from farmer to hand still its batches' farmer? For now it can't change
-  their wheels, since no hand can, although it can still cancel them until they're in.
+None.
 
 ## Rules that must always hold
 Booking
@@ -105,10 +101,12 @@ A master who goes
 - Until then, unless it's canceled, its wheels can be changed to any number from 1 to 10,000. Its
   places and minutes follow, by its recipe as accepted and on the days that it already has. A change
   doesn't count toward the 400, no history is kept, and saving the same number changes nothing.
-- A lower number is always accepted. A higher one that lacks room is told of the first day that's
-  short, and of the most wheels that fit. It isn't offered another date.
+- A lower number is always accepted. A higher one that lacks room is refused, for the master too, and
+  is told of the first day that's short, and of the most wheels that fit. It isn't offered another date.
 - A change is refused if the batch's number of wheels is no longer the one that the person began from.
 - The master can change the wheels of a disabled farm's batch.
+- A farmer who has become a hand can't change their batches' wheels, and can still cancel them until
+  they're in.
 - A farmer can cancel until the wheels are in. The master can cancel until the batch is ready.
   From a screen that still says "Expected" after the wheels have come in, that's refused as out of date.
 - A cancellation frees the shelves and minutes from today, or from tomorrow if any of today's work on

@@ -155,10 +155,12 @@ test "a hand is refused, and another farmer can't tell that the batch exists" {
   })
 }
 
-test "a farmer who has become a hand is refused too" {
+test "a farmer who has become a hand is refused too, and can still cancel" {
   play_with_batch((master, _, _, id) => {
     master.send(Server.people.set_role(id_of(master, "ann"), :hand))
-    expect signed_in("ann").send(recount(id, 10, 9)) fails e and e.kind is :forbidden
+    ann = signed_in("ann")
+    expect ann.send(recount(id, 10, 9)) fails e and e.kind is :forbidden
+    ann.send(canceling_of(ann, id))
   })
 }
 
