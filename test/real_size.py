@@ -12,6 +12,7 @@ from concurrent.futures import ThreadPoolExecutor
 
 URL = os.environ["URL"]
 EMAIL, PASSWORD = "master@example.com", "a-long-password"
+SECOND_EMAIL = "second@example.com"
 browser = urllib.request.build_opener(
     urllib.request.ProxyHandler({}),
     urllib.request.HTTPCookieProcessor(http.cookiejar.CookieJar()),
@@ -35,8 +36,8 @@ def call(export, **arguments):
     return body
 
 
-def start():
-    settings = {**os.environ, "ADMIN_EMAIL": EMAIL, "ADMIN_PASSWORD": PASSWORD, "SMTP": "log"}
+def start(admin=EMAIL):
+    settings = {**os.environ, "ADMIN_EMAIL": admin, "ADMIN_PASSWORD": PASSWORD, "SMTP": "log"}
     server = subprocess.Popen([os.environ["PROGRAM"]], env=settings, stderr=subprocess.DEVNULL)
     for _ in range(300):
         try:
@@ -176,6 +177,27 @@ def check_the_cellar(first):
     assert sum(job["minutes"] for job in work["jobs"]) == (10 + 4 * 60) * 2
 
 
+def set_the_longest_runs(first):
+    def set_run(start, length, minutes):
+        run = {"first": date_of(start), "last": date_of(start + length - 1), "minutes": minutes, "reason": "x" * 60}
+        return post("cellar/set_special_days", **run)
+
+    # Every batch has left by then.
+    later = first + 1500
+    assert timed("closing 92 days", lambda: set_run(later, 92, 0))[0] == 200
+    status, refusal = timed("a run that ends on the first", lambda: set_run(later - 91, 92, 100_000))
+    assert status == 400 and "is closed as a special day" in refusal["message"], refusal
+    assert timed("92 days with batches", lambda: set_run(first, 92, 100_000))[0] == 200
+
+
+def disable_a_master():
+    """The 301 hands who are still only invited go with them, and the invited farm stays."""
+    leaver = next(person for person in call("people/list") if person["email"] == SECOND_EMAIL)
+    timed("disabling a master", lambda: call("people/set_disabled", id=leaver["id"], is_disabled=True))
+    disabled = [person["role"] for person in call("people/list") if person["is_disabled"]]
+    assert disabled == ["hand"] * 301 + ["master"], disabled
+
+
 def main():
     server = start()
     try:
@@ -183,8 +205,10 @@ def main():
         take_many_names()
         server.kill()
         server.wait()
-        server = timed("a restart", start)
+        server = timed("a restart", lambda: start(SECOND_EMAIL))
         check_the_cellar(first)
+        set_the_longest_runs(first)
+        disable_a_master()
     finally:
         server.kill()
         server.wait()
