@@ -58,7 +58,7 @@ For each call that the page makes:
 - **The form.** It tests the recipe, the date, closed days and room just as the booking does, both for the chosen date and for the days that it marks, and it's given the same plan. Among the dates that can be asked for, it's told exactly which are closed.
 - **Changing the wheels.** A change is accepted exactly when it's from the batch's farmer or the master, the wheels aren't in, the batch isn't canceled, it began from the present number, and a higher number has room on every day. The screen is told to offer it exactly when the first three of those hold. If only room is lacking, the person is told of a real shortage, and of the most wheels that fit. No other batch changes, and the same number changes nothing.
 - **Canceling.** The master can cancel until the batch is ready, and its farmer until the wheels are in, provided that their screen is up to date. The screen is told to offer it at just those times. The batch is freed from today, or from tomorrow if today's work on it has begun. If its wheels are in and that day is closed, it's freed from the next open day, or from its planned handover if that's sooner.
-- **Special days.** A run of two or more days with minutes is refused if it includes a special day with 0, and no other run is refused for that reason. Which day the refusal names is only tested.
+- **Special days.** A run of two or more days with minutes is refused if it includes a special day with 0, and no other run is refused for that reason. That the run has the days that were typed, and which day the refusal names, are only tested.
 - **Status.** A batch that isn't canceled is listed as expected before its arrival day, and on that day exactly while none of its work is ticked. No other is. A batch is listed as collected or canceled only if its handover is ticked, or it was canceled before its wheels were in.
 - **Work.** A day's list has every job that's due that day, and no other. Staff can tick or untick one on its day or any time later, except that a tick is refused unless it comes with the batch's present number of wheels. That the page sends the number that it shows, and that a refusal gives the present one, are only tested.
 - **Farmers see only their own batches.** A farmer's list has all of their own and no others, and only staff get a work list or the calendar. Other farms' batches and names make no difference to a farmer's replies or refusals, apart from the total room that they take on each day.
@@ -84,7 +84,7 @@ Each rule in `State.rules` is also checked before a change is saved, and a chang
 ## What's only tested
 - The date in Paris, the days of a month, and the words in which an offer or a refusal is put.
 - That a valid recipe, or a capacity that covers what's promised, is accepted and saved as it was typed. Who may read the settings and the retired recipes.
-- That an invitation or a rename with a free name is accepted, which repeated invitations are refused, and what mail is sent.
+- That an invitation or a rename is accepted if its name is free and has a letter or a digit, which repeated invitations are refused, and what mail is sent.
 - That the invited staff, and nobody else, are disabled when a master goes, and that their links then stop working. Every change of role or access is tried on every kind of account, and the compiler checks that no other call can disable an account or change its role, apart from an invitation giving a new one its first.
 - That the shortage which a refusal names is on the first day that's short.
 - That a refusal to close names the first day with a job. The search that finds that day is proved, and so is that this check refuses no other change.
@@ -93,7 +93,7 @@ Each rule in `State.rules` is also checked before a change is saved, and a chang
 - That data from an earlier release still opens and works, with twin names, names that show as nothing, such a recipe, and jobs on Sundays in it. src/earlier.tests has that.
 - The order of every list, the backlog, a batch's other statuses, and the calendar's figures.
 - That no route at all gives away other farms' batches, their number, or the work done on them. A farmer can tell how much room is left on each day, and so may work out what others have booked, but is never told by whom.
-- Changes that race: bookings against each other, against a cut in the shelves and against an edit of the recipe, cancellations against ticks and each other, and both against closing a day, as is a run of special days. A change of wheels races a booking, a cut, a tick, a cancellation and another change. A master's removal races their invitation, and the use of its link. Each is tried in only 8 to 14 orders, and 32 bookings also race on the built server. So do 10 changes of wheels and 16 invitations with one name, and two masters race for a name in a scene.
+- Changes that race: bookings against each other, against a cut in the shelves and against an edit of the recipe, cancellations against ticks and each other, and both against closing a day. A run of special days races the closing of a day inside it. A change of wheels races a booking, a cut, a tick, a cancellation and another change. A master's removal races their invitation, and the use of its link. Each is tried in only 8 to 14 orders, and 32 bookings also race on the built server. So do 10 changes of wheels and 16 invitations with one name, and two masters race for a name in a scene.
 - Everything on the page, including screens that are out of date, lost replies and restarts.
 
 src/model.tests also compares the whole server with a plain model, over generated histories, and src/closing.tests does the same for a single plan.
