@@ -93,7 +93,7 @@ Each rule in `State.rules` is also checked before a change is saved, and a chang
 - That data from an earlier release still opens and works, with twin names, names that show as nothing, such a recipe, and jobs on Sundays in it. src/earlier.tests has that.
 - The order of every list, the backlog, a batch's other statuses, and the calendar's figures.
 - That no route at all gives away other farms' batches, their number, or the work done on them. A farmer can tell how much room is left on each day, and so may work out what others have booked, but is never told by whom.
-- Changes that race: bookings against each other, against a cut in the shelves and against an edit of the recipe, cancellations against ticks and each other, and both against closing a day. A run of special days races the closing of a day inside it. A change of wheels races a booking, a cut, a tick, a cancellation and another change. A master's removal races their invitation, and the use of its link. Each is tried in only 8 to 14 orders, and 32 bookings also race on the built server. So do 10 changes of wheels and 16 invitations with one name, and two masters race for a name in a scene.
+- Changes that race: bookings against each other, against a cut in the shelves and against an edit of the recipe, cancellations against ticks and each other, and both against closing a day. A run of special days races the closing of a day inside it. A change of wheels races a booking, a cut, a tick, a cancellation and another change. A master's removal races their invitation, and the use of its link. Most are tried in only 8 to 14 orders, and 32 bookings also race on the built server. So do 10 changes of wheels and 16 invitations with one name, and two masters race for a name in a scene.
 - Everything on the page, including screens that are out of date, lost replies and restarts.
 
 src/model.tests also compares the whole server with a plain model, over generated histories, and src/closing.tests does the same for a single plan.
