@@ -4,18 +4,18 @@ import server/scenarios { Reply, TestClient, anonymous }
 import server/two_worlds
 import ../share/aging { Note, Recipe }
 import ../share/limits { Capacity }
-import ./account { joined, signed_in }
+import ./batches
 import ./booking
+import ./canceling
 import ./cellar
-import ./main { play }
-import ./people { invited }
-import ./recipes { Entry }
-import ./samples {
+import ./helpers/samples {
   canceling_of, job, march, open_cellar, recount, request, request_for, roomy, tomme,
 }
+import ./helpers/users { new_farmer, new_hand, new_user, signed_in }
+import ./main { play }
+import ./people
+import ./recipes { Entry }
 import ./work
-import ./batches
-import ./canceling
 
 // This fails if a farmer can see or change what's another's, or use what's only for staff. It finds
 // each export by itself. What the app is meant to share is listed here.
@@ -49,9 +49,9 @@ const only_for_masters = """
 // This is called for each of two farmers, on one server. If the test can't make an export work, it
 // prints a line to add here.
 fn set_up_users(name: Str) -> Customer {
-  (farmer, signed_out, master) = (joined(name), joined("old-{name}"), signed_in("admin"))
+  (farmer, signed_out, master) = (new_farmer(name), new_farmer("old-{name}"), signed_in("admin"))
   expect signed_out.post("/_calls/sign_out", "").status() == 204
-  ((hand, _), (leaver, leaver_id)) = (invited("hand-{name}", :hand), invited("left-{name}", :hand))
+  (hand, (leaver, leaver_id)) = (new_hand("hand-{name}"), new_user("left-{name}", :hand))
 
   entry = copy farmer.send(Server.recipes.list())[0]
   note = Note.of("From {name}") else panic("that's short")
@@ -84,7 +84,7 @@ fn set_up_users(name: Str) -> Customer {
 test "only the master can tell what a farmer's email address is" with scenarios {
   set_time_limit(5m)
   two_worlds.run(play, worlds => {
-    ((master, entry), bo) = (open_cellar(roomy), joined("bo"))
+    ((master, entry), bo) = (open_cellar(roomy), new_farmer("bo"))
     _ = worlds.secretly_either(
       owner: master,
       outsiders: [copy bo, anonymous()],
@@ -101,8 +101,8 @@ test "a farmer can't tell whose batch takes the room, of which recipe, or with w
     with scenarios {
   set_time_limit(5m)
   two_worlds.run(play, worlds => {
-    ((master, entry), bo) = (open_cellar(roomy), joined("bo"))
-    ((_, ann_id), (_, cy_id)) = (invited("ann"), invited("cy"))
+    ((master, entry), bo) = (open_cellar(roomy), new_farmer("bo"))
+    ((_, ann_id), (_, cy_id)) = (new_user("ann"), new_user("cy"))
     twin = Recipe { ..tomme, name: "Twin" }
     twin_entry = Entry { id: master.send(Server.recipes.add(twin)), recipe: twin, is_offered: true }
     _ = worlds.secretly_either(
@@ -121,8 +121,8 @@ test "a farmer can't tell how many batches there are, or that one was canceled o
     with scenarios {
   set_time_limit(5m)
   two_worlds.run(play, worlds => {
-    ((master, entry), bo) = (open_cellar(roomy), joined("bo"))
-    ((_, ann_id), (_, cy_id)) = (invited("ann"), invited("cy"))
+    ((master, entry), bo) = (open_cellar(roomy), new_farmer("bo"))
+    ((_, ann_id), (_, cy_id)) = (new_user("ann"), new_user("cy"))
     _ = worlds.secretly_either(
       owner: master,
       outsiders: [copy bo, anonymous()],
@@ -142,7 +142,7 @@ test "a farmer can't tell how many batches there are, or that one was canceled o
 test "a farmer can't tell why a day is closed" with scenarios {
   set_time_limit(5m)
   two_worlds.run(play, worlds => {
-    ((master, entry), bo) = (open_cellar(roomy), joined("bo"))
+    ((master, entry), bo) = (open_cellar(roomy), new_farmer("bo"))
     _ = worlds.secretly_either(
       owner: master,
       outsiders: [copy bo, anonymous()],

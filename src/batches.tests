@@ -4,19 +4,18 @@ import server/scenarios { wait }
 import ../share/aging { Method, Recipe, Stage }
 import ../share/limits { Capacity }
 import ../share/stays { Wheels }
-import ./account { joined }
-import ./main { play }
-import ./people { invited }
-import ./samples {
+import ./helpers/samples {
   booked_in_march, canceling_of, job, open_cellar, open_six_days, request, roomy, tomme,
 }
+import ./helpers/users { new_farmer, new_hand }
+import ./main { play }
 import ./recipes { Entry }
 
 with scenarios
 
 test "a farmer sees their own batches, and where each has got to" with test_tabs {
   play(() => {
-    ((_, entry), ann, bo) = (open_cellar(roomy), joined("ann"), joined("bo"))
+    ((_, entry), ann, bo) = (open_cellar(roomy), new_farmer("ann"), new_farmer("bo"))
     expect ann.open_tab("/").is_visible("You have no cheese in the cellar, and none on its way.")
     _ = bo.send(request(entry, 50, 2))
     for (wheels, day) in [(1, 6), (10, 1), (20, 4), (7, 5)] {
@@ -45,7 +44,7 @@ test "a farmer sees their own batches, and where each has got to" with test_tabs
 // Dates that are spread out under the bar are read as marks on it, and its rooms are to scale.
 test "a stay's dates are a list, so that none seems to mark a place on its bar" with test_tabs {
   play(() => {
-    ((master, entry), ann) = (open_cellar(roomy), joined("ann"))
+    ((master, entry), ann) = (open_cellar(roomy), new_farmer("ann"))
     var long = copy tomme
     long.method.drying.days = 2
     long.method.ripening.days = 100
@@ -71,9 +70,9 @@ test "a stay's dates are a list, so that none seems to mark a place on its bar" 
 test "staff see every farm's batches, and another farmer can't tell that one exists"
     with test_tabs {
   play(() => {
-    ((_, entry), ann, bo) = (open_cellar(roomy), joined("ann"), joined("bo"))
+    ((_, entry), ann, bo) = (open_cellar(roomy), new_farmer("ann"), new_farmer("bo"))
     anns = ann.send(request(entry, 10, 3))
-    (bos, (hal, _)) = (bo.send(request(entry, 4, 1)), invited("hal", :hand))
+    (bos, hal) = (bo.send(request(entry, 4, 1)), new_hand("hal"))
     hal.send(Server.work.set_done(job(bos, 1, :receive), 4, true))
     tab = hal.open_tab("/batches")
     expect tab.texts(css("tbody td")) == [
@@ -89,7 +88,7 @@ test "staff see every farm's batches, and another farmer can't tell that one exi
 test "editing or retiring a recipe changes neither an accepted batch nor its shelves"
     with test_tabs {
   play(() => {
-    ((master, entry), ann) = (open_cellar(Capacity { ..roomy, drying: 20 }), joined("ann"))
+    ((master, entry), ann) = (open_cellar(Capacity { ..roomy, drying: 20 }), new_farmer("ann"))
     id = ann.send(request(entry, 10, 3))
     accepted = ann.send(Server.batches.list())
     expect not ann.send(Server.batches.detail(id)).is_recipe_changed
@@ -109,7 +108,7 @@ test "editing or retiring a recipe changes neither an accepted batch nor its she
 
 test "a farmer's diary has the work that's planned, and what's been done" with test_tabs {
   play(() => {
-    ((master, entry), ann) = (open_cellar(roomy), joined("ann"))
+    ((master, entry), ann) = (open_cellar(roomy), new_farmer("ann"))
     (id, other) = (ann.send(request(entry, 10, 1)), ann.send(request(entry, 10, 1)))
     wait(24h)
     master.send(Server.work.set_done(job(id, 2, :turn), 10, true))
@@ -128,7 +127,7 @@ test "a farmer's diary has the work that's planned, and what's been done" with t
 // A mark's own tooltip needs a pointer, since a mark can't take the focus.
 test "the diary's legend names every mark that's in it" with test_tabs {
   play(() => {
-    ((_, entry), ann) = (open_cellar(roomy), joined("ann"))
+    ((_, entry), ann) = (open_cellar(roomy), new_farmer("ann"))
     tab = ann.open_tab("/batches/{ann.send(request(entry, 10, 1))}")
     for chore in Chore.all {
       expect not days_marked(tab, chore.title).is_empty()
@@ -143,7 +142,7 @@ pub fn days_marked(tab: BrowserTab, label: Str) -> List<Text> {
 
 test "a batch is ready until staff mark it as collected" with test_tabs {
   play(() => {
-    ((master, entry), ann) = (open_cellar(roomy), joined("ann"))
+    ((master, entry), ann) = (open_cellar(roomy), new_farmer("ann"))
     id = ann.send(request(entry, 10, 1))
     expect not master.send(Server.batches.detail(id)).may_hand_over
     wait(264h)
@@ -161,7 +160,7 @@ test "a batch is ready until staff mark it as collected" with test_tabs {
 test "a batch is expected on its arrival day until its work is ticked, and the farmer is told to bring it"
     with test_tabs {
   play(() => {
-    ((_, entry), ann, (hal, _)) = (open_six_days(), joined("ann"), invited("hal", :hand))
+    ((_, entry), ann, hal) = (open_six_days(), new_farmer("ann"), new_hand("hal"))
     id = ann.send(request(entry, 10, 4))
     wait(72h)
     for (is_done, status, next, totals) in [
@@ -198,7 +197,7 @@ test "a batch with no drying days is expected too, until any of its work is tick
     recipe.method.drying.days = 0
     recipe.method.ripening.turn_every = 1
     _ = master.send(Server.recipes.update(entry.id, Edit.of(entry.recipe, recipe)))
-    id = joined("ann").send(request(Entry { ..entry, recipe }, 10, 4))
+    id = new_farmer("ann").send(request(Entry { ..entry, recipe }, 10, 4))
     wait(72h)
     expect master.send(Server.batches.detail(id)).batch.phase is :expected
     master.send(Server.work.set_done(job(id, 4, each(:receive, :turn)), 10, true))
@@ -209,7 +208,7 @@ test "a batch with no drying days is expected too, until any of its work is tick
 test "a batch that's cut short on its arrival day stays so when its receiving is unticked" {
   play(() => {
     (master, entry) = open_six_days()
-    id = joined("ann").send(request(entry, 10, 4))
+    id = new_farmer("ann").send(request(entry, 10, 4))
     wait(72h)
     master.send(Server.work.set_done(job(id, 4, :receive), 10, true))
     master.send(canceling_of(master, id))

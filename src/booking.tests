@@ -4,11 +4,11 @@ import test_tabs { BrowserTab, css }
 import server/scenarios { anonymous, kill, start, wait }
 import ../share/aging { Recipe }
 import ../share/limits { Capacity }
-import ./account { joined }
-import ./main { play }
-import ./people { invited }
-import ./samples { canceling_of, march, open_cellar, request, request_for, roomy, tomme }
 import ./batches
+import ./helpers/samples { canceling_of, march, open_cellar, request, request_for, roomy, tomme }
+import ./helpers/users { new_farmer, new_hand, new_user }
+import ./main { play }
+import ./people
 
 with scenarios
 
@@ -17,7 +17,7 @@ const tight = Capacity { ..roomy, ripening: 20 }
 
 test "a batch that doesn't fit is told why, and the date that's suggested is accepted" {
   play(() => {
-    ((_, entry), ann, bo) = (open_cellar(tight), joined("ann"), joined("bo"))
+    ((_, entry), ann, bo) = (open_cellar(tight), new_farmer("ann"), new_farmer("bo"))
     _ = ann.send(request(entry, 10, 3))
     expect bo.send(request(entry, 1, 2)) fails e
       and e.message
@@ -31,7 +31,7 @@ test "five farmers race for room for two batches, and exactly two get it" {
   play(() => {
     simulate(only: [], () => {
       (_, entry) = open_cellar(tight)
-      farmers = ["ann", "bo", "cy", "di", "ed"].map(name => joined(name))
+      farmers = ["ann", "bo", "cy", "di", "ed"].map(name => new_farmer(name))
       replies = tasks.map_index(farmers.size, i => farmers[i].post_call(request(entry, 5, 3)))
       expect replies.count(reply => reply.status() == 200) == 2
       expect replies.count(reply => reply.contains("fits is Tuesday 9 March 2027")) == 3
@@ -41,7 +41,7 @@ test "five farmers race for room for two batches, and exactly two get it" {
 
 test "a booking is made once and kept, even if it's sent again after the server is killed" {
   play(() => {
-    ((_, entry), ann) = (open_cellar(tight), joined("ann"))
+    ((_, entry), ann) = (open_cellar(tight), new_farmer("ann"))
     same_call = ann.with_header("idempotency-key", "k1")
     id = same_call.send(request(entry, 5, 3))
     kill()
@@ -54,7 +54,7 @@ test "a booking is made once and kept, even if it's sent again after the server 
 
 test "an arrival is from today, as it is in Paris, to 365 days ahead" {
   play(() => {
-    ((_, entry), ann) = (open_cellar(roomy), joined("ann"))
+    ((_, entry), ann) = (open_cellar(roomy), new_farmer("ann"))
     expect ann.send(request(entry, 1, 0)) fails e and e.message == "That date has passed."
     expect ann.send(request(entry, 1, 367)) fails e and e.message.contains("up to a year ahead")
     _ = ann.send(request(entry, 1, 366))
@@ -67,8 +67,8 @@ test "an arrival is from today, as it is in Paris, to 365 days ahead" {
 // The days are around each end of the window, and around those that another farm has filled.
 test "what the form says of a date is what a booking for it then does" {
   play(() => {
-    ((_, entry), ann) = (open_cellar(tight), joined("ann"))
-    _ = joined("bo").send(request(entry, 10, 8))
+    ((_, entry), ann) = (open_cellar(tight), new_farmer("ann"))
+    _ = new_farmer("bo").send(request(entry, 10, 8))
     for (day, is_free) in [
       (0, false), (1, true), (2, true), (3, false), (13, false), (14, true), (366, true),
       (367, false),
@@ -90,7 +90,7 @@ test "what the form says of a date is what a booking for it then does" {
 
 test "the last date that's open can be suggested, and none after it" {
   play(() => {
-    ((_, entry), ann, last_open) = (open_cellar(tight), joined("ann"), 366)
+    ((_, entry), ann, last_open) = (open_cellar(tight), new_farmer("ann"), 366)
     is_in_time = each(true, false)
     day = if is_in_time { last_open - 6 } else { last_open - 5 }
     _ = ann.send(request(entry, 10, day))
@@ -101,7 +101,7 @@ test "the last date that's open can be suggested, and none after it" {
 
 test "a recipe that's been edited or retired since it was read isn't booked" {
   play(() => {
-    ((master, entry), ann) = (open_cellar(roomy), joined("ann"))
+    ((master, entry), ann) = (open_cellar(roomy), new_farmer("ann"))
     _ = master.send(Server.recipes.update(entry.id, Edit.of(tomme, Recipe {
       ..tomme,
       name: "Brie",
@@ -118,7 +118,7 @@ test "a recipe that's been edited or retired since it was read isn't booked" {
 test "only the master books for someone else, and only for a farm" {
   play(() => {
     (master, entry) = open_cellar(roomy)
-    ((_, ann_id), bo, (hal, hal_id)) = (invited("ann"), joined("bo"), invited("hal", :hand))
+    ((_, ann_id), bo, (hal, hal_id)) = (new_user("ann"), new_farmer("bo"), new_user("hal", :hand))
     for_ann = Server.booking.book(Seen.of(entry), 1, march(3), "", ann_id)
     expect bo.send(for_ann) fails e and e.kind is :forbidden
     expect hal.send(for_ann) fails e and e.kind is :forbidden
@@ -136,7 +136,7 @@ test "only the master books for someone else, and only for a farm" {
 
 test "a disabled farm keeps its batches, and can't be booked for until it's enabled" {
   play(() => {
-    ((master, entry), (_, ann_id)) = (open_cellar(tight), invited("ann"))
+    ((master, entry), (_, ann_id)) = (open_cellar(tight), new_user("ann"))
     _ = master.send(request_for(ann_id, entry, 9, 3))
     master.send(Server.people.set_disabled(ann_id, true))
     expect master.send(request_for(ann_id, entry, 1, 3)) fails e and e.message == "Choose a farm."
@@ -153,7 +153,7 @@ test "a disabled farm keeps its batches, and can't be booked for until it's enab
 test "a farmer can book for every open date in one day, and can't add batches without end" {
   set_time_limit(120s)
   play(() => {
-    ((master, entry), (ann, ann_id)) = (open_cellar(roomy), invited("ann"))
+    ((master, entry), (ann, ann_id)) = (open_cellar(roomy), new_user("ann"))
     for day in 1..=366 { _ = ann.send(request(entry, 1, day)) }
     for _ in 367..400 { ann.send(canceling_of(ann, ann.send(request(entry, 1, 3)))) }
 
@@ -165,7 +165,7 @@ test "a farmer can book for every open date in one day, and can't add batches wi
       and e.message
         == "A farm can book up to 400 batches a day. Try again tomorrow, or ask the cellar master."
 
-    _ = joined("bo").send(request(entry, 1, 3))
+    _ = new_farmer("bo").send(request(entry, 1, 3))
     _ = master.send(request_for(ann_id, entry, 1, 3))
     wait(14h)  // It's now just after midnight in Paris.
     _ = ann.send(request(entry, 1, 3))
@@ -175,7 +175,7 @@ test "a farmer can book for every open date in one day, and can't add batches wi
 test "a farmer has all 400 batches again on the next day, and no more" {
   set_time_limit(120s)
   play(() => {
-    ((_, entry), ann) = (open_cellar(roomy), joined("ann"))
+    ((_, entry), ann) = (open_cellar(roomy), new_farmer("ann"))
     for today in [1, 2] {
       for n in 0..400 { _ = ann.send(request(entry, 1, today + n % 100)) }
       expect ann.send(request(entry, 1, 200)) fails e and e.message.contains("400 batches a day")
@@ -195,8 +195,8 @@ pub fn fill_in(tab: BrowserTab, wheels: Int, day_of_march: Int) {
 test "a farmer sees which dates fit, takes the suggested one, and is confirmed" with test_tabs {
   play(() => {
     (_, entry) = open_cellar(tight)
-    _ = joined("bo").send(request(entry, 7, 10))
-    tab = joined("ann").open_tab("/recipes")
+    _ = new_farmer("bo").send(request(entry, 7, 10))
+    tab = new_farmer("ann").open_tab("/recipes")
     tab.click("Book Tomme")
     tab.type("Wheels", "5")
     expect tab.texts(css(".full")) == List.filled_by(11, i => Text("{i + 5}"))
@@ -216,7 +216,7 @@ test "a farmer sees which dates fit, takes the suggested one, and is confirmed" 
 test "a farmer can keep their date by bringing fewer wheels" with test_tabs {
   play(() => {
     _ = open_cellar(tight)
-    tab = joined("ann").open_tab("/book")
+    tab = new_farmer("ann").open_tab("/book")
     fill_in(tab, 25, 3)
     expect tab.is_visible("No later date that's open for booking fits this many wheels.")
     tab.click("Keep the date, with 10 wheels")
@@ -227,7 +227,7 @@ test "a farmer can keep their date by bringing fewer wheels" with test_tabs {
 test "of two farmers who both see room, the slower is offered the next date" with test_tabs {
   play(() => {
     _ = open_cellar(tight)
-    (ann, bo) = (joined("ann").open_tab("/book"), joined("bo").open_tab("/book"))
+    (ann, bo) = (new_farmer("ann").open_tab("/book"), new_farmer("bo").open_tab("/book"))
     fill_in(ann, 6, 3)
     fill_in(bo, 6, 3)
     bo.set_network(:late_request(2s))
@@ -242,7 +242,7 @@ test "of two farmers who both see room, the slower is offered the next date" wit
 
 test "a batch is booked once, whatever the network does" with test_tabs {
   play(() => {
-    (_, ann) = (open_cellar(roomy), joined("ann"))
+    (_, ann) = (open_cellar(roomy), new_farmer("ann"))
     tab = ann.open_tab("/book")
     fill_in(tab, 6, 3)
     tab.set_network(each(:lost_request(1), :lost_reply(1), :repeat(5s)))
@@ -254,7 +254,7 @@ test "a batch is booked once, whatever the network does" with test_tabs {
 
 test "a farmer is stopped once if the recipe changes while they fill in the form" with test_tabs {
   play(() => {
-    ((master, entry), ann) = (open_cellar(roomy), joined("ann"))
+    ((master, entry), ann) = (open_cellar(roomy), new_farmer("ann"))
     tab = ann.open_tab("/book")
     fill_in(tab, 6, 3)
     var longer = copy tomme
@@ -271,7 +271,7 @@ test "a farmer is stopped once if the recipe changes while they fill in the form
 
 test "mistakes in the form are explained" with test_tabs {
   play(() => {
-    (_, ann) = (open_cellar(roomy), joined("ann"))
+    (_, ann) = (open_cellar(roomy), new_farmer("ann"))
     tab = ann.open_tab("/book")
     fill_in(tab, 6, 0)
     expect tab.is_visible("That date has passed.")
@@ -289,7 +289,7 @@ test "mistakes in the form are explained" with test_tabs {
 test "the most wheels that the form takes are booked in full" with test_tabs {
   play(() => {
     _ = open_cellar(Capacity { drying: 20_000, ripening: 20_000, week: List.filled(7, 20_000) })
-    ann = joined("ann")
+    ann = new_farmer("ann")
     tab = ann.open_tab("/book")
     fill_in(tab, 10_000, 3)
     tab.click("Book this batch")
@@ -299,7 +299,7 @@ test "the most wheels that the form takes are booked in full" with test_tabs {
 
 test "the master books for a farmer who has phoned" with test_tabs {
   play(() => {
-    ((master, _), ann, _) = (open_cellar(roomy), joined("ann"), invited("hal", :hand))
+    ((master, _), ann, _) = (open_cellar(roomy), new_farmer("ann"), new_hand("hal"))
     tab = master.open_tab("/book")
     fill_in(tab, 6, 3)
     tab.click("Book this batch")

@@ -1,10 +1,9 @@
 import test_tabs { css }
 import server/scenarios { wait }
 import ../share/limits { Capacity }
-import ./account { joined }
+import ./helpers/samples { canceling_of, job, march, open_cellar, request, roomy }
+import ./helpers/users { new_farmer, new_hand }
 import ./main { play }
-import ./people { invited }
-import ./samples { canceling_of, job, march, open_cellar, request, roomy }
 import ./planning
 
 with scenarios
@@ -13,7 +12,7 @@ const tight = Capacity { ..roomy, drying: 20, ripening: 20 }
 
 test "a farmer cancels a batch, and another gets its room" with test_tabs {
   play(() => {
-    ((_, entry), ann, bo) = (open_cellar(tight), joined("ann"), joined("bo"))
+    ((_, entry), ann, bo) = (open_cellar(tight), new_farmer("ann"), new_farmer("bo"))
     tab = ann.open_tab("/batches/{ann.send(request(entry, 10, 3))}")
     expect bo.send(request(entry, 10, 3)) fails _
     tab.click("Cancel batch")
@@ -30,7 +29,7 @@ test "a farmer cancels a batch, and another gets its room" with test_tabs {
 
 test "canceling twice frees the room only once" {
   play(() => {
-    ((master, entry), ann) = (open_cellar(tight), joined("ann"))
+    ((master, entry), ann) = (open_cellar(tight), new_farmer("ann"))
     (id, _) = (ann.send(request(entry, 5, 3)), ann.send(request(entry, 5, 3)))
     stale = canceling_of(master, id)
     ann.send(canceling_of(ann, id))
@@ -42,9 +41,9 @@ test "canceling twice frees the room only once" {
 
 test "neither another farmer nor a hand can cancel a batch" {
   play(() => {
-    ((_, entry), ann, (hal, _)) = (open_cellar(tight), joined("ann"), invited("hal", :hand))
+    ((_, entry), ann, hal) = (open_cellar(tight), new_farmer("ann"), new_hand("hal"))
     id = ann.send(request(entry, 5, 3))
-    expect joined("bo").send(canceling_of(ann, id)) fails e and e.kind is :not_found
+    expect new_farmer("bo").send(canceling_of(ann, id)) fails e and e.kind is :not_found
     expect hal.send(canceling_of(ann, id)) fails e and e.kind is :forbidden
     expect not hal.send(Server.batches.detail(id)).may_cancel
   })
@@ -52,7 +51,7 @@ test "neither another farmer nor a hand can cancel a batch" {
 
 test "once the wheels are in, only the master can cancel" {
   play(() => {
-    ((master, entry), ann) = (open_cellar(tight), joined("ann"))
+    ((master, entry), ann) = (open_cellar(tight), new_farmer("ann"))
     id = ann.send(request(entry, 10, 1))
     expect ann.send(Server.batches.detail(id)).may_cancel
     if each(true, false) {
@@ -69,7 +68,7 @@ test "once the wheels are in, only the master can cancel" {
 
 test "a batch that's cut short leaves today, or tomorrow if today's work has begun" {
   play(() => {
-    ((master, entry), ann, is_begun) = (open_cellar(tight), joined("ann"), each(true, false))
+    ((master, entry), ann, is_begun) = (open_cellar(tight), new_farmer("ann"), each(true, false))
     id = ann.send(request(entry, 10, 1))
     wait(24h)
     if is_begun {
@@ -96,7 +95,7 @@ test "any of today's work keeps the room until tomorrow, and yesterday's doesn't
   is_a_day_later = each(false, true)
   play(() => {
     (master, entry) = open_cellar(tight)
-    id = joined("ann").send(request(entry, 10, 1))
+    id = new_farmer("ann").send(request(entry, 10, 1))
     wait(24h * (day - 1))
     master.send(Server.work.set_done(job(id, day, chore), 10, true))
     if is_a_day_later { wait(24h) }
@@ -112,7 +111,7 @@ test "any of today's work keeps the room until tomorrow, and yesterday's doesn't
 test "the master can cancel on a stay's last day" {
   play(() => {
     (master, entry) = open_cellar(tight)
-    id = joined("ann").send(request(entry, 10, 1))
+    id = new_farmer("ann").send(request(entry, 10, 1))
     wait(192h)
     expect master.send(Server.batches.detail(id)).may_cancel
     master.send(canceling_of(master, id))
@@ -123,7 +122,7 @@ test "the master can cancel on a stay's last day" {
 test "a batch that has finished aging can't be canceled" {
   play(() => {
     (master, entry) = open_cellar(tight)
-    id = joined("ann").send(request(entry, 10, 1))
+    id = new_farmer("ann").send(request(entry, 10, 1))
     wait(216h)
     expect master.send(canceling_of(master, id)) fails e and e.message.contains("finished aging")
   })
@@ -132,7 +131,7 @@ test "a batch that has finished aging can't be canceled" {
 test "wheels that are cut short stay on the farm's screen, and the staff's, until they're collected"
     with test_tabs {
   play(() => {
-    ((master, entry), ann) = (open_cellar(tight), joined("ann"))
+    ((master, entry), ann) = (open_cellar(tight), new_farmer("ann"))
     id = ann.send(request(entry, 10, 1))
     wait(24h)
     master.send(Server.work.set_done(job(id, 2, :turn), 10, true))
@@ -160,7 +159,7 @@ test "wheels that are cut short stay on the farm's screen, and the staff's, unti
 test "a batch that's cut short is still canceled once it has been handed over" {
   play(() => {
     (master, entry) = open_cellar(tight)
-    id = joined("ann").send(request(entry, 10, 1))
+    id = new_farmer("ann").send(request(entry, 10, 1))
     wait(24h)
     master.send(canceling_of(master, id))
     master.send(Server.work.set_done(job(id, 2, :hand_over), 10, true))
@@ -171,7 +170,7 @@ test "a batch that's cut short is still canceled once it has been handed over" {
 test "a master whose screen still says Expected can't cancel wheels that have since come in" {
   play(() => {
     (master, entry) = open_cellar(tight)
-    id = joined("ann").send(request(entry, 10, 2))
+    id = new_farmer("ann").send(request(entry, 10, 2))
     stale = canceling_of(master, id)
     wait(24h)
     if each(true, false) {

@@ -1,10 +1,9 @@
 import test_tabs { css }
 import server/scenarios { TestClient, wait }
-import ./account { joined, signed_in }
+import ./helpers/samples { march, open_cellar, request, roomy, set_capacity, six_days }
+import ./helpers/users { new_farmer, new_hand, signed_in }
 import ./main { play }
-import ./people { invited }
 import ./planning
-import ./samples { march, open_cellar, request, roomy, set_capacity, six_days }
 
 with scenarios
 
@@ -53,7 +52,7 @@ test "special days can't be past, backward or endless" {
 
 test "neither a farmer nor a hand can see or change the capacity" {
   play(() => {
-    for client in [joined("ann"), invited("hal", :hand).0] {
+    for client in [new_farmer("ann"), new_hand("hal")] {
       expect client.send(Server.cellar.settings()) fails e and e.kind is :forbidden
       expect client.send(Server.cellar.set_capacity(Edit.of(limits.no_capacity, roomy))) fails e
         and e.kind is :forbidden
@@ -66,7 +65,7 @@ test "neither a farmer nor a hand can see or change the capacity" {
 test "the capacity can be cut to what's promised, and no further" {
   play(() => {
     (master, entry) = open_cellar(roomy)
-    _ = joined("ann").send(request(entry, 10, 1))
+    _ = new_farmer("ann").send(request(entry, 10, 1))
     expect set_capacity(master, Capacity { ..roomy, ripening: 19 }) fails e
       and e.message
         == "Accepted batches already need 20 places in the ripening room on Thursday 4 March 2027."
@@ -85,7 +84,7 @@ test "extra minutes that a batch relies on can't be removed" {
   play(() => {
     (master, entry) = open_cellar(Capacity { ..roomy, week: List.filled(7, 15) })
     master.send(Server.cellar.set_special_days(march(9), none, 20, "An apprentice"))
-    _ = joined("ann").send(request(entry, 10, 1))
+    _ = new_farmer("ann").send(request(entry, 10, 1))
     special = copy master.send(Server.cellar.settings()).special_days[0]
     expect master.send(Server.cellar.remove_special_day(Seen.of(special))) fails e
       and e.message.contains("20 minutes of work on Tuesday 9 March")
@@ -95,7 +94,7 @@ test "extra minutes that a batch relies on can't be removed" {
 test "days that have passed don't hold the capacity up" {
   play(() => {
     (master, entry) = open_cellar(roomy)
-    _ = joined("ann").send(request(entry, 10, 1))
+    _ = new_farmer("ann").send(request(entry, 10, 1))
     wait(48h)
     expect set_capacity(master, Capacity { ..roomy, drying: 0 }) fails _
     wait(24h)
@@ -106,7 +105,7 @@ test "days that have passed don't hold the capacity up" {
 test "today's special day can be removed, however full yesterday was, and yesterday's can't" {
   play(() => {
     (master, entry) = open_cellar(roomy)
-    _ = joined("ann").send(request(entry, 10, 1))  // It dries until the 3rd.
+    _ = new_farmer("ann").send(request(entry, 10, 1))  // It dries until the 3rd.
     master.send(Server.cellar.set_special_days(march(3), march(4), 30, ""))
     [third, fourth] = master.send(Server.cellar.settings()).special_days else panic("two were set")
     wait(72h)

@@ -1,6 +1,6 @@
 import ../share/aging { Method, Stage }
 import ../share/stays { Chore }
-import ./samples { march, roomy, six_days, tomme, tomme_with }
+import ./helpers/samples { march, roomy, six_days, tomme, tomme_with }
 import ./state { SpecialDay }
 
 fn day_of(of_march: Int) -> Day { days.of(march(of_march)) }

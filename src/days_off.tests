@@ -4,17 +4,16 @@ import test_tabs { BrowserTab, css }
 import server/scenarios { TestClient, wait }
 import ../share/limits { Capacity }
 import ../share/stays { Phase }
-import ./account { joined }
 import ./batches { days_marked }
 import ./booking { fill_in }
 import ./cellar
-import ./main { play }
-import ./people { invited }
-import ./planning
-import ./samples {
+import ./helpers/samples {
   booked_in_march, canceling_of, job, jobs_of, march, open_six_days, request, set_capacity,
   six_days, with_leeway,
 }
+import ./helpers/users { new_farmer, new_hand }
+import ./main { play }
+import ./planning
 import ./work
 
 with scenarios
@@ -30,7 +29,7 @@ fn close(master: TestClient, day_of_march: Int) {
 test "care that's due on a Sunday is given on the Saturday, and later care keeps its dates" {
   play(() => {
     (master, entry) = open_six_days()
-    expect jobs_of(master, joined("ann").send(request(entry, 10, 1))) == from_the_first
+    expect jobs_of(master, new_farmer("ann").send(request(entry, 10, 1))) == from_the_first
     expect booked_in_march(master, :labor)[..10] == [5, 5, 5, 0, 5, 20, 0, 0, 20, 0]
     expect booked_in_march(master, :ripening)[..10] == [0, 0, 0, 20, 20, 20, 20, 20, 20, 0]
   })
@@ -38,7 +37,7 @@ test "care that's due on a Sunday is given on the Saturday, and later care keeps
 
 test "a move and a handover wait for Monday, and the wheels keep their shelves" {
   play(() => {
-    ((master, entry), ann) = (open_six_days(), joined("ann"))
+    ((master, entry), ann) = (open_six_days(), new_farmer("ann"))
     first = ann.send(request(entry, 10, 4))
     expect jobs_of(master, first)
       == "receive 4, turn 4 5 6 9 11 13, move 8, wash 10 13, hand_over 15"
@@ -61,7 +60,7 @@ test "a move and a handover wait for Monday, and the wheels keep their shelves" 
 test "the form gives the plan's dates, and the batch's bar and diary follow them" with test_tabs {
   play(() => {
     _ = open_six_days()
-    tab = joined("ann").open_tab("/book")
+    tab = new_farmer("ann").open_tab("/book")
     fill_in(tab, 10, 4)
     expect tab.texts(css(".stay-dates dd")) == ["4 Mar 2027", "8 Mar 2027", "15 Mar 2027"]
     tab.click("Book this batch")
@@ -79,7 +78,7 @@ test "the form gives the plan's dates, and the batch's bar and diary follow them
 test "a batch that would arrive on a Sunday, or can't wait for Monday, is offered only a date"
     with test_tabs {
   play(() => {
-    ((master, usual), ann) = (open_six_days(), joined("ann"))
+    ((master, usual), ann) = (open_six_days(), new_farmer("ann"))
     (arrival, leeway) = each((7, 1), (4, 0))
     entry = with_leeway(master, usual, leeway, 1)
     expect ann.send(request(entry, 10, arrival)) fails e
@@ -97,7 +96,7 @@ test "a batch that would arrive on a Sunday, or can't wait for Monday, is offere
 
 test "care that's brought forward needs the minutes of the day that it lands on" with test_tabs {
   play(() => {
-    ((master, entry), ann) = (open_six_days(), joined("ann"))
+    ((master, entry), ann) = (open_six_days(), new_farmer("ann"))
     set_capacity(master, Capacity { ..six_days, week: [600, 600, 600, 600, 600, 19, 0] })
     tab = ann.open_tab("/book")
     fill_in(tab, 10, 1)
@@ -114,7 +113,7 @@ test "care that's brought forward needs the minutes of the day that it lands on"
 
 test "two closed days in a row take two days' leeway" {
   play(() => {
-    ((master, entry), ann) = (open_six_days(), joined("ann"))
+    ((master, entry), ann) = (open_six_days(), new_farmer("ann"))
     close(master, 6)
     expect ann.send(request(entry, 10, 1)) fails e
       and e.message
@@ -135,7 +134,7 @@ pub fn cannot_close(date: Str) -> Text {
 test "a day can't be closed if a batch has a job on it, even one that takes no minutes" {
   play(() => {
     (master, entry) = open_six_days()
-    _ = joined("ann").send(request(entry, 10, 1))
+    _ = new_farmer("ann").send(request(entry, 10, 1))
     settings = master.send(Server.cellar.settings())
     expect close(master, 1) fails e and e.message == cannot_close("Monday 1")
     expect close(master, 4) fails e and e.message == cannot_close("Thursday 4")
@@ -156,7 +155,7 @@ test "a day can't be closed if a batch has a job on it, even one that takes no m
 
 test "a weekday can be closed once its jobs have passed, or have been canceled, but not on their day" {
   play(() => {
-    ((master, entry), ann) = (open_six_days(), joined("ann"))
+    ((master, entry), ann) = (open_six_days(), new_farmer("ann"))
     no_wednesdays = Capacity { ..six_days, week: [600, 600, 0, 600, 600, 600, 0] }
     (_, later) = (ann.send(request(entry, 10, 1)), ann.send(request(entry, 10, 17)))
     wait(24h * 9)
@@ -170,7 +169,7 @@ test "a weekday can be closed once its jobs have passed, or have been canceled, 
 
 test "opening a day or editing a leeway changes new batches, and no accepted one" {
   play(() => {
-    ((master, entry), ann) = (open_six_days(), joined("ann"))
+    ((master, entry), ann) = (open_six_days(), new_farmer("ann"))
     first = ann.send(request(entry, 10, 1))
     close(master, 8)
     master.send(Server.cellar.set_special_days(march(7), none, 600, ""))
@@ -189,8 +188,8 @@ test "opening a day or editing a leeway changes new batches, and no accepted one
 
 test "a cancellation's handover waits for Monday, and its wheels keep their shelves" {
   play(() => {
-    ((master, entry), (hal, _)) = (open_six_days(), invited("hal", :hand))
-    id = joined("ann").send(request(entry, 10, 1))
+    ((master, entry), hal) = (open_six_days(), new_hand("hal"))
+    id = new_farmer("ann").send(request(entry, 10, 1))
     wait(24h * 5)
     hal.send(Server.work.set_done(job(id, 6, :turn), 10, true))
     if each(false, true) { wait(24h) }
@@ -204,7 +203,7 @@ test "a cancellation's handover waits for Monday, and its wheels keep their shel
 
 test "it waits whatever the leeway, by the days that are closed when it's canceled" with test_tabs {
   play(() => {
-    ((master, entry), ann) = (open_six_days(), joined("ann"))
+    ((master, entry), ann) = (open_six_days(), new_farmer("ann"))
     id = ann.send(request(entry, 10, 1))
     close(master, 8)
     wait(24h * 6)
@@ -220,7 +219,7 @@ test "it waits whatever the leeway, by the days that are closed when it's cancel
 test "the master can cancel while the wheels wait for their handover, which stays where it is" {
   play(() => {
     (master, entry) = open_six_days()
-    id = joined("ann").send(request(entry, 10, 4))
+    id = new_farmer("ann").send(request(entry, 10, 4))
     planned = jobs_of(master, id)
     wait(24h * 13)
     master.send(canceling_of(master, id))
@@ -236,7 +235,7 @@ test "the form marks the days that fit by the plan, and closed days apart from f
     (master, entry) = open_six_days()
     _ = with_leeway(master, entry, 0, 1)
     close(master, 25)
-    tab = joined("ann").open_tab("/book")
+    tab = new_farmer("ann").open_tab("/book")
     tab.click("Tomme")
     expect tab.texts(css(".closed")) == ["7", "14", "21", "25", "28"]
     tab.type("Wheels", "10")
@@ -252,8 +251,8 @@ test "the form marks the days that fit by the plan, and closed days apart from f
 
 test "the calendar and the work list say that a day is closed" with test_tabs {
   play(() => {
-    ((master, entry), (hal, _)) = (open_six_days(), invited("hal", :hand))
-    _ = joined("ann").send(request(entry, 10, 1))
+    ((master, entry), hal) = (open_six_days(), new_hand("hal"))
+    _ = new_farmer("ann").send(request(entry, 10, 1))
     close(master, 8)
     master.send(Server.cellar.set_special_days(march(14), none, 1, ""))
     expect master.open_tab("/cellar").has_text(css("main"), "A day with 0 minutes is closed.")

@@ -9,18 +9,17 @@ import test_tabs { css }
 import server/scenarios { TestClient, anonymous, checkpoint, wait }
 import ../share/aging { Recipe }
 import ../share/limits { Capacity }
-import ./account { mailed_code, signed_in }
+import ./account
+import ./batches
 import ./cellar
 import ./days_off { cannot_close }
-import ./main { play_on }
-import ./people { id_of, renaming }
-import ./batches
-import ./recipes { Entry, errors_beside, washing_days }
-import ./reset
-import ./samples {
+import ./helpers/samples {
   booked_in_march, canceling_of, jobs_of, march, recount, request, set_capacity, six_days, tomme,
   with_leeway,
 }
+import ./helpers/users { accept, id_of, invite, renaming, signed_in }
+import ./main { play_on }
+import ./recipes { Entry, errors_beside, washing_days }
 
 with scenarios
 
@@ -55,9 +54,7 @@ test "farms that have one name can both sign in and book, and either can be rena
 
 test "an invitee who has another's name can be sent a new link" {
   play_on_earlier_data(master => {
-    since = checkpoint()
-    master.send(Server.people.invite("ann", "ada@example.com", :farmer))
-    anonymous().send(Server.reset.set_password(mailed_code("ada", since), "a-password"))
+    accept(invite(master, "ada", full_name: "ann"))
     expect signed_in("ada").send(Server.account.me()).name == "Ann"
   })
 }
@@ -226,9 +223,7 @@ test "a farm whose name shows as nothing can still sign in, book and be renamed"
 
 test "an invitee whose name has no letter can be sent a new link" {
   play_on_unseen_names(master => {
-    since = checkpoint()
-    master.send(Server.people.invite("--", "bo@example.com", :farmer))
-    anonymous().send(Server.reset.set_password(mailed_code("bo", since), "a-password"))
+    accept(invite(master, "bo", full_name: "--"))
     expect signed_in("bo").send(Server.account.me()).name == "--"
   })
 }

@@ -2,29 +2,14 @@
 import tasks
 import test_tabs { css }
 import server/scenarios { TestClient, anonymous, checkpoint, kill, set_peer, start, wait }
-import ./account { mailed_code, signed_in }
+import ./account
+import ./helpers/users { id_of, invite, is_accepted, new_hand, new_user, signed_in }
 import ./main { play }
-import ./people { id_of, invited }
+import ./people
 import ./reset
 import ./roles { Role }
 
 with scenarios
-
-// Returns the code in the link that's mailed.
-fn invite(master: TestClient, name: Str, role: Role) -> Text {
-  since = checkpoint()
-  master.send(Server.people.invite(name, "{name}@example.com", role))
-  mailed_code(name, since)
-}
-
-fn is_accepted(code: Text) -> Bool {
-  anonymous().send(Server.reset.set_password(code, "a-password")) catch e {
-    expect e.code == "bad-link"
-    return false
-  }
-
-  true
-}
 
 fn disabled_names(master: TestClient) -> List<Text> {
   master.send(Server.people.list()).filter(it => it.is_disabled).map(it => Text(it.name))
@@ -33,7 +18,7 @@ fn disabled_names(master: TestClient) -> List<Text> {
 // `scene` is given the first master, Marc's id, and the codes of Spare, Hal, Ida and the farmer Cy.
 fn play_with_invitations(scene: fn(TestClient, Text, Map<Text, Text>)) {
   play(() => {
-    (master, (marc, marc_id)) = (signed_in("admin"), invited("marc", :master))
+    (master, (marc, marc_id)) = (signed_in("admin"), new_user("marc", :master))
     var codes = Map<Text, Text>()
     codes["spare"] = invite(marc, "spare", :master)
     codes["hal"] = invite(marc, "hal", :hand)
@@ -46,7 +31,7 @@ fn play_with_invitations(scene: fn(TestClient, Text, Map<Text, Text>)) {
 test "when a master is disabled or demoted, so is every invitation to the staff" with test_tabs {
   choice = each("Disable account", "Make cellar hand", "Make farmer")
   play_with_invitations((master, _, codes) => {
-    ((jo, _), office) = (invited("jo", :hand), master.open_tab("/people"))
+    (jo, office) = (new_hand("jo"), master.open_tab("/people"))
     office.click("Manage marc@example.com")
     office.click(choice)
     expect office.texts(css("li:has(.badge.warning):has(.badge.danger) small")) == [
@@ -91,7 +76,7 @@ test "they stay disabled when that master is enabled, and each can be enabled an
 
 test "disabling a hand, a farmer, or a master who is still only invited disables nobody else" {
   play_with_invitations((master, marc_id, codes) => {
-    for id in [invited("jo", :hand).1, invited("ann").1, id_of(master, "spare")] {
+    for id in [new_user("jo", :hand).1, new_user("ann").1, id_of(master, "spare")] {
       master.send(Server.people.set_disabled(id, true))
     }
 
@@ -103,7 +88,7 @@ test "disabling a hand, a farmer, or a master who is still only invited disables
 
 test "an invitation whose mail was still waiting for the relay is never sent" {
   play(() => {
-    (master, (marc, marc_id)) = (signed_in("admin"), invited("marc", :master))
+    (master, (marc, marc_id)) = (signed_in("admin"), new_user("marc", :master))
     set_peer("smtp", :down)
     marc.send(Server.people.invite("spare", "spare@example.com", :master))
     wait(1m)
@@ -119,7 +104,7 @@ test "an invitation whose mail was still waiting for the relay is never sent" {
 test "an invitation that races its master's removal is refused, or ends up disabled" {
   is_demoted = each(false, true)
   play(() => {
-    (master, (marc, marc_id)) = (signed_in("admin"), invited("marc", :master))
+    (master, (marc, marc_id)) = (signed_in("admin"), new_user("marc", :master))
     inviting = Server.people.invite("spare", "spare@example.com", :master)
     removing = if is_demoted {
       Server.people.set_role(marc_id, :hand)
@@ -142,7 +127,7 @@ test "an invitation that races its master's removal is refused, or ends up disab
 
 test "a link that races its master's removal is either used before it, or refused" {
   play(() => {
-    (master, (marc, marc_id)) = (signed_in("admin"), invited("marc", :master))
+    (master, (marc, marc_id)) = (signed_in("admin"), new_user("marc", :master))
     accepting = Server.reset.set_password(invite(marc, "spare", :master), "a-password")
     removing = Server.people.set_disabled(marc_id, true)
     simulate(only: [], () => {

@@ -1,6 +1,6 @@
 import ../share/aging { Method, Recipe, Stage }
 import ../share/limits { Capacity }
-import ./samples { roomy, tomme, tomme_with }
+import ./helpers/samples { roomy, tomme, tomme_with }
 import ./state { SpecialDay }
 
 const monday = 20_878  // 1 March 2027

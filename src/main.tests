@@ -1,7 +1,7 @@
 // Scenes run the real main on a simulated network, disk and clock.
 import server/scenarios
-import ./account { joined }      // so that stet eval has it
-import ./season { busy_cellar }  // and this
+import ./helpers/users { new_farmer, signed_in }  // so that stet eval has these
+import ./season { busy_cellar }                   // and this
 
 // Starts the server and runs a scene.
 pub fn play(scene: fn()) { play_on([], scene) }

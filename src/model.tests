@@ -8,11 +8,13 @@ import ../share/limits { Capacity, Minutes, Week }
 import ../share/stays { Chore }
 import ./batches
 import ./cellar
+import ./helpers/samples {
+  canceling_of, job, march, open_cellar, recount, request, set_capacity, tomme,
+}
+import ./helpers/users { new_farmer }
 import ./main { play }
-import ./people { invited }
 import ./planning
 import ./recipes { Entry }
-import ./samples { canceling_of, job, march, open_cellar, recount, request, set_capacity, tomme }
 import ./work
 
 // The numbers are small, so that steps often want the same day or the same batch.
@@ -356,7 +358,7 @@ test "the server agrees with the model after every step" (history: History) with
     var model = Model {}
     (master, entry) = open_cellar(capacity_of(model))
     _ = master.send(Server.recipes.update(entry.id, Edit.of(tomme, model.recipe)))
-    cast = Cast { master, farmers: [invited("ann").0, invited("bo").0], recipe_id: entry.id }
+    cast = Cast { master, farmers: [new_farmer("ann"), new_farmer("bo")], recipe_id: entry.id }
 
     // Few generated steps are bookings, so each history starts with some to work on.
     for step in [Step.book(:ann, 1, 0), :book(:bo, 1, 1)] + history {

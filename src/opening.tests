@@ -2,11 +2,11 @@ import test_tabs { css }
 import server/scenarios
 import ../share/aging { Method, Recipe, Stage }
 import ../share/limits { Capacity, no_capacity }
-import ./account { joined, signed_in }
-import ./main { play }
 import ./booking
+import ./helpers/samples { march, open_cellar, roomy, set_capacity, tomme }
+import ./helpers/users { new_farmer, signed_in }
+import ./main { play }
 import ./recipes
-import ./samples { march, open_cellar, roomy, set_capacity, tomme }
 
 test "the master has a checklist until the cellar is ready for bookings" with scenarios, test_tabs {
   play(() => {
@@ -15,7 +15,7 @@ test "the master has a checklist until the cellar is ready for bookings" with sc
     _ = open_cellar(roomy)
     tab.visit("/")
     expect tab.texts(css(".step.done a")) == ["Set the capacity", "Write a recipe"]
-    expect joined("ann").open_tab("/").address() == "/batches"
+    expect new_farmer("ann").open_tab("/").address() == "/batches"
     tab.visit("/")
     expect tab.address() == "/work"
   })

@@ -2,37 +2,15 @@ import calls { ExportCall, Seen }
 import tasks
 import test_tabs { css, open_tab }
 import server/scenarios { TestClient, anonymous, checkpoint, start, wait }
-import ./account { mailed_code, signed_in }
+import ./batches
+import ./booking
+import ./helpers/samples { march, open_cellar, request_for, roomy }
+import ./helpers/users {
+  accept, id_of, invite, mailed_code, new_hand, new_user, renaming, signed_in,
+}
 import ./main { play }
 import ./people
-import ./reset
-import ./roles { Role }
-import ./samples { march, open_cellar, request_for, roomy }
-import ./booking
-import ./batches
 import ./work
-
-// Returns someone whom the master has invited, and their account's id.
-pub fn invited(name: Str, role: Role = :farmer) -> (TestClient, Text) {
-  invited_as(name, name, role)
-}
-
-// The same, for a name that can't begin an email address.
-pub fn invited_as(full_name: Str, name: Str, role: Role) -> (TestClient, Text) {
-  (admin, since) = (signed_in("admin"), checkpoint())
-  admin.send(Server.people.invite(full_name, "{name}@example.com", role))
-  anonymous().send(Server.reset.set_password(mailed_code(name, since), "a-password"))
-  (signed_in(name), id_of(admin, name))
-}
-
-pub fn id_of(staff: TestClient, name: Str) -> Text {
-  everyone = staff.send(Server.people.list())
-  copy (everyone.first_where(it => it.email == "{name}@example.com") else panic("not listed")).id
-}
-
-pub fn renaming(id: Text, was: UserName, name: UserName) -> ExportCall<Profile> {
-  Server.people.rename(id, Edit.of(Profile { name: was }, Profile { name }))
-}
 
 test "the master invites a hand, makes them a master, and disables them" with scenarios, test_tabs {
   play(() => {
@@ -42,7 +20,7 @@ test "the master invites a hand, makes them a master, and disables them" with sc
     office.type("Email", "ann@example.com")
     office.type("Role", "Cellar hand")
     office.click("Send invitation")
-    anonymous().send(Server.reset.set_password(mailed_code("ann", since), "a-password"))
+    accept(mailed_code("ann", since))
 
     ann = signed_in("ann")
     expect ann.send(Server.account.me()).role is :hand
@@ -57,7 +35,7 @@ test "the master invites a hand, makes them a master, and disables them" with sc
 
 test "a hand can't list, invite, promote or disable anyone" with scenarios {
   play(() => {
-    ((ann, _), (_, bo_id)) = (invited("ann", :hand), invited("bo"))
+    (ann, (_, bo_id)) = (new_hand("ann"), new_user("bo"))
     inviting = Server.people.invite("cy", "cy@example.com", :farmer)
     expect ann.send(Server.people.list()) fails e and e.kind is :forbidden
     expect ann.send(inviting) fails e and e.kind is :forbidden
@@ -68,7 +46,7 @@ test "a hand can't list, invite, promote or disable anyone" with scenarios {
 
 test "a master can disable another, even the first, but not themselves" with scenarios {
   play(() => {
-    ((ann, ann_id), first) = (invited("ann", :master), signed_in("admin"))
+    ((ann, ann_id), first) = (new_user("ann", :master), signed_in("admin"))
     ann.send(Server.people.set_disabled(id_of(ann, "admin"), true))
     expect first.send(Server.people.list()) fails e and e.kind is :signed_out
     expect ann.send(Server.people.set_disabled(ann_id, true)) fails e and e.kind is :forbidden
@@ -94,7 +72,7 @@ test "a farm that the master has booked for keeps its name, though it never sign
 
 test "the master corrects a farm's name, and the farmer can't" with scenarios, test_tabs {
   play(() => {
-    ((ann, ann_id), office) = (invited("ann"), signed_in("admin").open_tab("/people"))
+    ((ann, ann_id), office) = (new_user("ann"), signed_in("admin").open_tab("/people"))
     expect ann.send(renaming(ann_id, "ann", "bo")) fails e and e.kind is :forbidden
     office.click("Manage ann@example.com")
     office.click("Rename")
@@ -106,18 +84,11 @@ test "the master corrects a farm's name, and the farmer can't" with scenarios, t
 
 // ## Inviting an address again
 
-// Returns the code in the link that's mailed.
-fn invite_lac(master: TestClient, name: UserName) -> Text {
-  since = checkpoint()
-  master.send(Server.people.invite(name, "lac@example.com", :farmer))
-  mailed_code("lac", since)
-}
-
 test "an address can't be invited again as someone else, and its first link still works"
     with scenarios {
   play(() => {
     (master, entry) = open_cellar(roomy)
-    code = invite_lac(master, "Ferme du Lac")
+    code = invite(master, "lac", full_name: "Ferme du Lac")
     _ = master.send(request_for(id_of(master, "lac"), entry, 10, 1))
 
     since = checkpoint()
@@ -134,7 +105,7 @@ test "an address can't be invited again as someone else, and its first link stil
     expect since.outgoing_calls("MAIL").is_empty()
     expect master.send(Server.work.list(none)).jobs.map(it => copy it.farm)
       == ["Ferme du Lac", "Ferme du Lac"]
-    anonymous().send(Server.reset.set_password(code, "a-password"))
+    accept(code)
     expect signed_in("lac").send(Server.account.me()).role is :farmer
   })
 }
@@ -142,13 +113,8 @@ test "an address can't be invited again as someone else, and its first link stil
 test "inviting an address again as the same farm only sends a new link" with scenarios {
   play(() => {
     master = signed_in("admin")
-    _ = invite_lac(master, "Ferme du Lac")
-    anonymous().send(
-      Server.reset.set_password(
-        invite_lac(master, each("ferme du lac", "Ferme\u{a0} du L\u{200b}ac")),
-        "a-password",
-      )
-    )
+    _ = invite(master, "lac", full_name: "Ferme du Lac")
+    accept(invite(master, "lac", full_name: each("ferme du lac", "Ferme\u{a0} du L\u{200b}ac")))
     expect signed_in("lac").send(Server.account.me()).role is :farmer
     listed = master.send(Server.people.list()).filter(it => it.email == "lac@example.com")
     expect listed.map(it => Text(it.name)) == ["Ferme du Lac"]
@@ -159,12 +125,10 @@ test "the form says whose an address is, however it's capitalized and whatever i
     with scenarios, test_tabs {
   play(() => {
     master = signed_in("admin")
-    code = invite_lac(master, "Ferme du Lac")
+    code = invite(master, "lac", full_name: "Ferme du Lac")
     (has_accepted, is_disabled, name) =
       each((false, false, "Paul"), (true, false, "Ferme du Lac"), (false, true, "Ferme du Lac"))
-    if has_accepted {
-      anonymous().send(Server.reset.set_password(code, "a-password"))
-    }
+    if has_accepted { accept(code) }
 
     if is_disabled {
       master.send(Server.people.set_disabled(id_of(master, "lac"), true))
@@ -188,7 +152,8 @@ test "no invitation or rename takes a name that reads like another's, even a dis
     with scenarios {
   play(() => {
     master = signed_in("admin")
-    ((_, lac_id), (_, hal_id)) = (invited_as("Ferme du Lac", "lac", :farmer), invited("hal", :hand))
+    ((_, lac_id), (_, hal_id)) =
+      (new_user("lac", full_name: "Ferme du Lac"), new_user("hal", :hand))
     master.send(Server.people.set_disabled(lac_id, true))
 
     (before, since) = (master.send(Server.people.list()), checkpoint())
@@ -212,7 +177,7 @@ test "the forms for inviting and for renaming both say that a name is taken"
     with scenarios, test_tabs {
   play(() => {
     master = signed_in("admin")
-    _ = invite_lac(master, "Ferme du Lac")
+    _ = invite(master, "lac", full_name: "Ferme du Lac")
     office = master.open_tab("/people")
     office.click("Invite someone")
     office.type("Name of the farm or person", "cellar master")
@@ -232,7 +197,7 @@ test "the forms for inviting and for renaming both say that a name is taken"
 test "of two masters who invite one name at once, just one succeeds, until that's withdrawn"
     with scenarios {
   play(() => {
-    (masters, addressees) = ([signed_in("admin"), invited("max", :master).0], ["ann", "bo"])
+    (masters, addressees) = ([signed_in("admin"), new_user("max", :master).0], ["ann", "bo"])
     invitations =
       addressees.map(it => Server.people.invite("Les Aravis", "{it}@example.com", :farmer))
     simulate(only: [], () => {
@@ -290,7 +255,7 @@ test "an invitation and a rename need a letter or a digit, and say so beside the
 test "one letter or digit is enough for an account, in any alphabet" with scenarios {
   name = each<UserName>("Ö", "7", "Ферма")
   play(() => {
-    (master, (bo, id)) = (signed_in("admin"), invited_as(name, "bo", :farmer))
+    (master, (bo, id)) = (signed_in("admin"), new_user("bo", full_name: name))
     expect bo.send(Server.account.me()).name == name
     _ = master.send(renaming(id, name, "Bo"))
     expect master.send(renaming(id, "Bo", name)).name == name

@@ -1,11 +1,10 @@
 import test_tabs { css }
 import server/scenarios { wait }
 import ../share/limits { Capacity }
-import ./account { joined }
-import ./main { play }
-import ./people { invited }
-import ./samples { canceling_of, march, open_cellar, request, roomy }
 import ./cellar
+import ./helpers/samples { canceling_of, march, open_cellar, request, roomy }
+import ./helpers/users { new_farmer, new_hand }
+import ./main { play }
 
 with scenarios
 
@@ -14,13 +13,13 @@ fn day_cell(date: Str, part: Str) -> Text { css(".day[href$='{date}'] {part}") }
 test "each day shows what's booked, out of what there is" with test_tabs {
   play(() => {
     ((master, entry), ann) =
-      (open_cellar(Capacity { ..roomy, drying: 50, ripening: 22 }), joined("ann"))
+      (open_cellar(Capacity { ..roomy, drying: 50, ripening: 22 }), new_farmer("ann"))
     master.send(Server.cellar.set_special_days(march(6), none, 30, "Market day"))
     _ = ann.send(request(entry, 10, 1))
     _ = ann.send(request(entry, 1, 5))
     wait(24h)
 
-    tab = invited("hal", :hand).0.open_tab("/calendar")
+    tab = new_hand("hal").open_tab("/calendar")
     expect tab.texts(day_cell("03-01", ".figure")) == ["20", "0", "5"]
     expect tab.texts(day_cell("03-02", ".figure")) == ["20/50", "0/22", "5/600"]
     expect tab.texts(day_cell("03-06", ".figure")) == ["2/50", "20/22", "16/30"]
@@ -34,7 +33,7 @@ test "each day shows what's booked, out of what there is" with test_tabs {
 
 test "the timeline has a batch in each month that it stays in" with test_tabs {
   play(() => {
-    ((master, entry), ann) = (open_cellar(roomy), joined("ann"))
+    ((master, entry), ann) = (open_cellar(roomy), new_farmer("ann"))
     _ = ann.send(request(entry, 10, 30))
     _ = ann.send(request(entry, 4, 23))  // It leaves on the morning of 1 April.
 
@@ -55,7 +54,7 @@ test "the timeline has a batch in each month that it stays in" with test_tabs {
 
 test "a canceled batch is on the timeline only if its wheels came in" {
   play(() => {
-    ((master, entry), ann) = (open_cellar(roomy), joined("ann"))
+    ((master, entry), ann) = (open_cellar(roomy), new_farmer("ann"))
     (arrived, expected) = (ann.send(request(entry, 10, 1)), ann.send(request(entry, 10, 5)))
     wait(24h)
     for id in [copy arrived, expected] { master.send(canceling_of(master, id)) }
@@ -65,6 +64,6 @@ test "a canceled batch is on the timeline only if its wheels came in" {
 
 test "a farmer can't see the calendar" {
   play(() => {
-    expect joined("ann").send(Server.planning.month(none)) fails e and e.kind is :forbidden
+    expect new_farmer("ann").send(Server.planning.month(none)) fails e and e.kind is :forbidden
   })
 }

@@ -10,13 +10,13 @@ import ../share/stays { Phase }
 import ./batches
 import ./booking
 import ./cellar
+import ./helpers/samples {
+  canceling_of, job, march, open_cellar, recount, request_for, roomy, tomme, with_leeway,
+}
 import ./main { play }
 import ./people
 import ./planning
 import ./recipes { Entry }
-import ./samples {
-  canceling_of, job, march, open_cellar, recount, request_for, roomy, tomme, with_leeway,
-}
 import ./work
 
 with scenarios

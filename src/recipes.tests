@@ -1,10 +1,10 @@
 import test_tabs { BrowserTab, css }
 import server/scenarios { TestClient }
 import ../share/aging { Method, Stage }
-import ./account { joined, signed_in }
+import ./helpers/samples { march, open_cellar, request, roomy, tomme }
+import ./helpers/users { new_farmer, new_hand, signed_in }
 import ./main { play }
-import ./people { invited, needs_a_letter }
-import ./samples { march, open_cellar, request, roomy, tomme }
+import ./people { needs_a_letter }
 import ./work
 
 with scenarios
@@ -27,7 +27,7 @@ test "the master writes a recipe, and a farmer reads it" with test_tabs {
     type_reblochon(office)
     office.click("Save recipe")
 
-    farm = joined("ann").open_tab("/recipes")
+    farm = new_farmer("ann").open_tab("/recipes")
     expect farm.is_visible("Reblochon") and farm.is_visible("28 days")
     expect farm.texts(css(".method dt"))
       == ["7 days in the drying room", "21 days in the ripening room", "Each wheel"]
@@ -104,7 +104,7 @@ test "an edit doesn't overwrite one that was saved meanwhile" with test_tabs {
 
 test "a retired recipe is hidden from farmers until it's offered again" with test_tabs {
   play(() => {
-    (master, ann) = (signed_in("admin"), joined("ann"))
+    (master, ann) = (signed_in("admin"), new_farmer("ann"))
     _ = master.send(Server.recipes.add(tomme))
     tab = master.open_tab("/recipes")
     tab.click("Retire Tomme")
@@ -121,7 +121,7 @@ test "a retired recipe stays retired when it's edited, and only the master sees 
     master.send(Server.recipes.set_offered(id, false))
     _ = master.send(Server.recipes.update(id, Edit.of(tomme, Recipe { ..tomme, name: "Brie" })))
     expect master.send(Server.recipes.list()).map(it => it.is_offered) == [false]
-    expect invited("hal", :hand).0.send(Server.recipes.list()).is_empty()
+    expect new_hand("hal").send(Server.recipes.list()).is_empty()
   })
 }
 
@@ -129,7 +129,7 @@ test "neither a farmer nor a hand can write recipes" {
   play(() => {
     id = signed_in("admin").send(Server.recipes.add(tomme))
     brie = Recipe { ..tomme, name: "Brie" }
-    for client in [joined("ann"), invited("hal", :hand).0] {
+    for client in [new_farmer("ann"), new_hand("hal")] {
       expect client.send(Server.recipes.add(brie)) fails e and e.kind is :forbidden
       expect client.send(Server.recipes.update(id, Edit.of(tomme, brie))) fails e
         and e.kind is :forbidden
@@ -163,7 +163,7 @@ test "washing that wouldn't come due is refused beside its field, in a new recip
 
     tab.type(washing, "6")
     tab.click("Save recipe")
-    _ = joined("ann").send(request(master.send(Server.recipes.list())[0], 10, 1))
+    _ = new_farmer("ann").send(request(master.send(Server.recipes.list())[0], 10, 1))
     expect washing_days(master) == [11]
 
     tab.click("Edit Brique")

@@ -4,18 +4,18 @@ import test_tabs { BrowserTab, css }
 import server/scenarios { TestClient, becomes_true, kill, start, wait }
 import ../share/limits { Capacity }
 import ../share/stays { Chore }
-import ./account { joined, signed_in }
 import ./batches
 import ./booking
 import ./cellar
-import ./main { play }
-import ./people { id_of, invited }
-import ./planning
-import ./recipes { Entry }
-import ./samples {
+import ./helpers/samples {
   booked_in_march, canceling_of, job, jobs_of, march, open_six_days, recount, request, set_capacity,
   six_days,
 }
+import ./helpers/users { id_of, new_farmer, new_hand, signed_in }
+import ./main { play }
+import ./people
+import ./planning
+import ./recipes { Entry }
 import ./work
 
 with scenarios
@@ -26,7 +26,7 @@ const already_in = "These wheels are already in the cellar, so their number can'
 // `scene` is given the master, the tomme's entry, Ann, and her batch's id.
 fn play_with_batch(scene: fn(TestClient, Entry, TestClient, Text)) {
   play(() => {
-    ((master, entry), ann) = (open_six_days(), joined("ann"))
+    ((master, entry), ann) = (open_six_days(), new_farmer("ann"))
     id = ann.send(Server.booking.book(Seen.of(entry), 10, march(4), "Raw milk", none))
     scene(master, entry, ann, id)
   })
@@ -62,7 +62,7 @@ test "the shelves and minutes follow the new number on every day, and nothing el
 test "a lower number frees room for another farm" {
   play_with_batch((master, entry, ann, id) => {
     set_capacity(master, Capacity { ..six_days, drying: 30 })
-    bo = joined("bo")
+    bo = new_farmer("bo")
     expect bo.send(request(entry, 10, 4)) fails e and e.message.contains("hasn't enough space")
     ann.send(recount(id, 10, 5))
     _ = bo.send(request(entry, 10, 4))
@@ -82,7 +82,7 @@ test "a higher number needs room on every day, but only for the wheels that it a
     ),
   )
   play_with_batch((master, entry, ann, id) => {
-    bos = joined("bo").send(request(entry, 5, 4))
+    bos = new_farmer("bo").send(request(entry, 5, 4))
     set_capacity(master, capacity)
     month = master.send(Server.planning.month(none))
     for client in [copy ann, copy master] {
@@ -115,7 +115,7 @@ test "a batch keeps its recipe and its days, although the recipe and the closed 
 test "the number can be changed through the arrival day, while no work is ticked" {
   chore = each(Chore.receive, Chore.turn)
   play_with_batch((master, _, ann, id) => {
-    (hal, _) = invited("hal", :hand)
+    hal = new_hand("hal")
     wait(72h)
     ann.send(recount(id, 10, 9))
     hal.send(Server.work.set_done(job(id, 4, chore), 9, true))
@@ -141,7 +141,7 @@ fn expect_wheels_are_in(client: TestClient, id: Text, wheels: Wheels) {
 
 test "a hand is refused, and another farmer can't tell that the batch exists" {
   play_with_batch((_, _, ann, id) => {
-    ((hal, _), bo) = (invited("hal", :hand), joined("bo"))
+    (hal, bo) = (new_hand("hal"), new_farmer("bo"))
     expect not is_offered_to(hal, id)
     expect hal.send(recount(id, 10, 9)) fails e
       and e.message == "Only its farmer or the cellar master can change a batch's wheels."
@@ -333,7 +333,7 @@ test "someone else's change stops a cancellation once, but not a change that's b
 test "the change isn't offered to a hand, or once the wheels are in, and an open dialog says why"
     with test_tabs {
   play_with_batch((master, _, ann, id) => {
-    (hal, _) = invited("hal", :hand)
+    hal = new_hand("hal")
     wait(72h)
     hals = hal.open_tab("/batches/{id}")
     expect hals.is_visible("Tomme #1") and not hals.is_visible("Change wheels")
@@ -394,7 +394,7 @@ test "a tick from a list that has another number of wheels is refused, and is to
     with test_tabs {
   label = each(receiving, "Turn Tomme #1 from ann")
   play_with_batch((master, _, ann, id) => {
-    hands = [invited("hal", :hand).0, invited("ida", :hand).0]
+    hands = [new_hand("hal"), new_hand("ida")]
     wait(72h)
     (hal, ida) = (stale_list(hands[0]), stale_list(hands[1]))
     ann.send(recount(id, 10, 300))
@@ -423,7 +423,7 @@ test "a list that has another number can still untick" {
 
 test "a tick is accepted if the number was changed and changed back" with test_tabs {
   play_with_batch((master, _, ann, id) => {
-    (hand, _) = invited("hal", :hand)
+    hand = new_hand("hal")
     wait(72h)
     hal = stale_list(hand)
     ann.send(recount(id, 10, 300))

@@ -2,18 +2,17 @@
 import calls { Seen }
 import server/scenarios { TestClient, wait }
 import ../share/aging { Method, Recipe, Stage }
-import ../share/limits { Capacity }
-import ./main { play }
-import ./people { invited_as }
-import ./samples { march, set_capacity }
-import ./account
-import ./cellar
-import ./recipes
-import ./booking
-import ./work
-import ./batches
-import ./planning
 import ../share/days
+import ../share/limits { Capacity }
+import ./batches
+import ./booking
+import ./cellar
+import ./helpers/samples { march, set_capacity }
+import ./helpers/users { new_user, signed_in }
+import ./main { play }
+import ./planning
+import ./recipes
+import ./work
 
 pub data Cast { master: TestClient, hand: TestClient, farms: List<TestClient> }
 
@@ -55,7 +54,7 @@ const book: List<Recipe> = [
 
 // Three farms ask for a batch on most days of March, and some are refused. It ends on the 12th.
 pub fn busy_cellar() -> Cast {
-  (master, (hand, _)) = (account.signed_in("admin"), invited_as("Hélène Perrin", "helene", :hand))
+  (master, (hand, _)) = (signed_in("admin"), new_user("helene", :hand, full_name: "Hélène Perrin"))
   set_capacity(master, Capacity {
     drying: 240,
     ripening: 1_200,
@@ -66,7 +65,7 @@ pub fn busy_cellar() -> Cast {
   for recipe in book { _ = master.send(Server.recipes.add(recipe)) }
 
   names = ["Ferme des Aravis", "GAEC Le Chalet Neuf", "Bergerie du Col"]
-  farms = List.filled_by(3, i => invited_as(names[i], "farm{i}", :farmer).0)
+  farms = List.filled_by(3, i => new_user("farm{i}", full_name: names[i]).0)
   entries = master.send(Server.recipes.list())
   for day in 1..=26 {
     if day % 4 == 0 { continue }

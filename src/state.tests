@@ -2,8 +2,8 @@
 // would notice if a rule were weakened or removed.
 import ../share/aging { Method, Stage }
 import ../share/stays { Shifts }
+import ./helpers/samples { march, roomy, tomme }
 import ./ledger
-import ./samples { march, roomy, tomme }
 
 const closed = SpecialDay { minutes: 0, reason: "" }
 

@@ -3,21 +3,18 @@ import tasks
 import test_tabs { css }
 import server/scenarios { TestClient, wait }
 import ../share/stays { Phase }
-import ./account { joined, signed_in }
-import ./main { play }
-import ./people { invited }
-import ./samples { job, march, open_cellar, request, roomy }
-import ./booking
 import ./batches
+import ./booking
 import ./cellar
+import ./helpers/samples { job, march, open_cellar, request, roomy }
+import ./helpers/users { new_farmer, new_hand, signed_in }
+import ./main { play }
 
 with scenarios
 
-fn hand(name: Str) -> TestClient { invited(name, :hand).0 }
-
 test "a day's list has each batch's work, by room, with its minutes" with test_tabs {
   play(() => {
-    ((_, entry), ann, bo) = (open_cellar(roomy), joined("ann"), joined("bo"))
+    ((_, entry), ann, bo) = (open_cellar(roomy), new_farmer("ann"), new_farmer("bo"))
     _ = ann.send(request(entry, 1, 1))  // It's ready on the 10th.
     _ = bo.send(request(entry, 10, 2))  // That's its last day,
     _ = ann.send(request(entry, 3, 5))  // this one's 3rd in the ripening room,
@@ -25,7 +22,7 @@ test "a day's list has each batch's work, by room, with its minutes" with test_t
     _ = bo.send(request(entry, 7, 10))
     _ = bo.send(request(entry, 9, 11))
 
-    tab = hand("hal").open_tab("/work?date=2027-03-10")
+    tab = new_hand("hal").open_tab("/work?date=2027-03-10")
     expect tab.texts(css(".jobs h2")) == ["In and out", "Drying room", "Ripening room"]
     expect tab.texts(css(".job strong")) == [
       "Hand over 1 wheel",
@@ -57,9 +54,9 @@ test "a special day's list has that day's minutes" {
 test "a tick shows on another hand's screen, and can be taken back" with test_tabs {
   play(() => {
     (_, entry) = open_cellar(roomy)
-    (hal, ida) = (hand("hal").open_tab("/"), hand("ida").open_tab("/"))
+    (hal, ida) = (new_hand("hal").open_tab("/"), new_hand("ida").open_tab("/"))
     expect hal.is_visible("There's nothing to do on this day.")
-    _ = joined("ann").send(request(entry, 10, 1))
+    _ = new_farmer("ann").send(request(entry, 10, 1))
     wait(5s)
     hal.click("Turn Tomme #1 from ann")
     wait(5s)
@@ -73,8 +70,8 @@ test "a tick shows on another hand's screen, and can be taken back" with test_ta
 
 test "today's list points to earlier work that wasn't ticked, which still can be" with test_tabs {
   play(() => {
-    ((_, entry), hal) = (open_cellar(roomy), hand("hal"))
-    id = joined("ann").send(request(entry, 10, 1))
+    ((_, entry), hal) = (open_cellar(roomy), new_hand("hal"))
+    id = new_farmer("ann").send(request(entry, 10, 1))
     hal.send(Server.work.set_done(job(id, 1, :receive), 10, true))
     wait(48h)
     tab = hal.open_tab("/work")
@@ -91,8 +88,8 @@ test "today's list points to earlier work that wasn't ticked, which still can be
 test "two hands can tick one job at once, and it's done once" {
   play(() => {
     simulate(only: [], () => {
-      ((_, entry), hands) = (open_cellar(roomy), [hand("hal"), hand("ida")])
-      id = joined("ann").send(request(entry, 10, 1))
+      ((_, entry), hands) = (open_cellar(roomy), [new_hand("hal"), new_hand("ida")])
+      id = new_farmer("ann").send(request(entry, 10, 1))
       ticking = Server.work.set_done(job(id, 1, :turn), 10, true)
       replies = tasks.map_index(2, i => hands[i].post_call(ticking))
       expect replies.all(reply => reply.status() == 200)
@@ -103,7 +100,7 @@ test "two hands can tick one job at once, and it's done once" {
 
 test "only staff see the list or tick it, and only work that's due can be ticked" {
   play(() => {
-    ((_, entry), ann, hal) = (open_cellar(roomy), joined("ann"), hand("hal"))
+    ((_, entry), ann, hal) = (open_cellar(roomy), new_farmer("ann"), new_hand("hal"))
     id = ann.send(request(entry, 10, 1))
     expect ann.send(Server.work.list(none)) fails e and e.kind is :forbidden
     expect ann.send(Server.work.set_done(job(id, 1, :turn), 10, true)) fails e
@@ -118,7 +115,7 @@ test "only staff see the list or tick it, and only work that's due can be ticked
 test "a list that's left open overnight turns to the new day" with test_tabs {
   play(() => {
     wait(13h + 50m)
-    tab = hand("hal").open_tab("/work")
+    tab = new_hand("hal").open_tab("/work")
     expect tab.is_visible("Monday 1 March 2027")
     wait(20m)
     expect tab.is_visible("Tuesday 2 March 2027")
@@ -129,8 +126,8 @@ test "a list that's left open overnight turns to the new day" with test_tabs {
 
 test "a missed handover is still pointed to a week later, and no longer" {
   play(() => {
-    ((_, entry), hal) = (open_cellar(roomy), hand("hal"))
-    _ = joined("ann").send(request(entry, 10, 1))  // It's ready on the 10th.
+    ((_, entry), hal) = (open_cellar(roomy), new_hand("hal"))
+    _ = new_farmer("ann").send(request(entry, 10, 1))  // It's ready on the 10th.
     wait(24h * 16)
     expect hal.send(Server.work.list(none)).backlog
       == [Backlog { day: days.of(march(10)), jobs: 1 }]
@@ -141,8 +138,8 @@ test "a missed handover is still pointed to a week later, and no longer" {
 
 test "work can be ticked and unticked however late, as when wheels are left for a year" {
   play(() => {
-    ((_, entry), _) = (open_cellar(roomy), hand("hal"))
-    id = joined("ann").send(request(entry, 10, 1))  // It's ready on the 10th.
+    ((_, entry), _) = (open_cellar(roomy), new_hand("hal"))
+    id = new_farmer("ann").send(request(entry, 10, 1))  // It's ready on the 10th.
     wait(24h * each(17, 400))
     hal = signed_in("hal")
     for is_done in [true, false] {
@@ -155,9 +152,12 @@ test "work can be ticked and unticked however late, as when wheels are left for 
 
 test "the first hand to tick a job keeps the credit" {
   play(() => {
-    ((_, entry), hal, ida) = (open_cellar(roomy), hand("hal"), hand("ida"))
-    ticking =
-      Server.work.set_done(job(joined("ann").send(request(entry, 10, 1)), 1, :receive), 10, true)
+    ((_, entry), hal, ida) = (open_cellar(roomy), new_hand("hal"), new_hand("ida"))
+    ticking = Server.work.set_done(
+      job(new_farmer("ann").send(request(entry, 10, 1)), 1, :receive),
+      10,
+      true,
+    )
     hal.send(ticking)
     ida.send(ticking)
     expect ida.send(Server.work.list(none)).jobs[0].done_by == "hal"
@@ -167,7 +167,8 @@ test "the first hand to tick a job keeps the credit" {
 test "a farm's note is on the list when its wheels are received" with test_tabs {
   play(() => {
     (master, entry) = open_cellar(roomy)
-    _ = joined("ann").send(Server.booking.book(Seen.of(entry), 10, march(1), "Still damp", none))
+    _ = new_farmer("ann")
+      .send(Server.booking.book(Seen.of(entry), 10, march(1), "Still damp", none))
     tab = master.open_tab("/work")
     expect tab.texts(css(".job:has(q) strong")) == ["Receive 10 wheels into the drying room"]
     expect tab.texts(css("q")) == ["Still damp"]

@@ -2,20 +2,20 @@
 import calls { Edit, ExportCall, Seen }
 import time
 import server/scenarios { TestClient }
-import ../share/aging { Leeway, Method, Recipe, Stage }
-import ../share/days
-import ../share/limits { Capacity }
-import ../share/loads { Resource }
-import ../share/stays { Chore, Wheels }
-import ./account { signed_in }
-import ./batches
-import ./booking
-import ./canceling
-import ./cellar
-import ./planning
-import ./recipes { Entry }
-import ./recounting { Count }
-import ./work { JobId }
+import ../../share/aging { Leeway, Method, Recipe, Stage }
+import ../../share/days
+import ../../share/limits { Capacity }
+import ../../share/loads { Resource }
+import ../../share/stays { Chore, Wheels }
+import ../batches
+import ../booking
+import ../canceling
+import ../cellar
+import ../planning
+import ../recipes { Entry }
+import ../recounting { Count }
+import ../work { JobId }
+import ./users { signed_in }
 
 // Ten wheels of this take 20 places, and these minutes on each day of their stay:
 //
