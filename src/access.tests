@@ -9,13 +9,12 @@ import ./booking
 import ./canceling
 import ./cellar
 import ./helpers/samples {
-  canceling_of, job, march, open_cellar, recount, request, request_for, roomy, tomme,
+  canceling_of, march, open_cellar, recount, request, request_for, roomy, tick, tomme,
 }
 import ./helpers/users { new_farmer, new_hand, new_user, signed_in }
 import ./main { play }
 import ./people
 import ./recipes { Entry }
-import ./work
 
 // This fails if a farmer can see or change what's another's, or use what's only for staff. It finds
 // each export by itself. What the app is meant to share is listed here.
@@ -58,9 +57,7 @@ fn set_up_users(name: Str) -> Customer {
   awaited = farmer.send(Server.booking.book(Seen.of(entry), 10, march(3), note, none))
   farmer.send(recount(awaited, 10, 9))
   arrived = farmer.send(request(entry, 10, 1))
-  for is_done in [false, true] {
-    hand.send(Server.work.set_done(job(arrived, 1, :receive), 10, is_done))
-  }
+  for is_done in [false, true] { hand.send(tick(arrived, 1, :receive, is_done: is_done)) }
 
   unwanted = farmer.send(Server.batches.detail(farmer.send(request(entry, 10, 5)))).batch
   farmer.send(Server.canceling.cancel(Seen.of(unwanted)))
@@ -130,7 +127,7 @@ test "a farmer can't tell how many batches there are, or that one was canceled o
       () => {
         master.send(canceling_of(master, master.send(request_for(ann_id, entry, 7, 2))))
         arrived = master.send(request_for(ann_id, entry, 10, 1))
-        master.send(Server.work.set_done(job(arrived, 1, :receive), 10, true))
+        master.send(tick(arrived, 1, :receive))
         master.post_call(request_for(cy_id, entry, 10, 1))
       },
     )

@@ -5,8 +5,9 @@ import ../share/aging { Method, Recipe, Stage }
 import ../share/limits { Capacity }
 import ../share/stays { Wheels }
 import ./helpers/samples {
-  booked_in_march, canceling_of, job, open_cellar, open_six_days, request, roomy, tomme,
+  booked_in_march, canceling_of, open_cellar, open_six_days, request, roomy, tick, tomme,
 }
+import ./helpers/screens { days_marked }
 import ./helpers/users { new_farmer, new_hand }
 import ./main { play }
 import ./recipes { Entry }
@@ -73,7 +74,7 @@ test "staff see every farm's batches, and another farmer can't tell that one exi
     ((_, entry), ann, bo) = (open_cellar(roomy), new_farmer("ann"), new_farmer("bo"))
     anns = ann.send(request(entry, 10, 3))
     (bos, hal) = (bo.send(request(entry, 4, 1)), new_hand("hal"))
-    hal.send(Server.work.set_done(job(bos, 1, :receive), 4, true))
+    hal.send(tick(bos, 1, :receive, wheels: 4))
     tab = hal.open_tab("/batches")
     expect tab.texts(css("tbody td")) == [
       "Tomme #1", "bo", "Drying", "4", "1 Mar 2027", "10 Mar 2027",
@@ -111,8 +112,8 @@ test "a farmer's diary has the work that's planned, and what's been done" with t
     ((master, entry), ann) = (open_cellar(roomy), new_farmer("ann"))
     (id, other) = (ann.send(request(entry, 10, 1)), ann.send(request(entry, 10, 1)))
     wait(24h)
-    master.send(Server.work.set_done(job(id, 2, :turn), 10, true))
-    master.send(Server.work.set_done(job(other, 1, :turn), 10, true))
+    master.send(tick(id, 2, :turn))
+    master.send(tick(other, 1, :turn))
 
     tab = ann.open_tab("/batches/{id}")
     expect tab.texts(css(".diary-day.tone-drying")) == ["1", "2", "3"]
@@ -134,10 +135,6 @@ test "the diary's legend names every mark that's in it" with test_tabs {
       expect tab.texts(css(".legend > span:has(svg)")).has(chore.title)
     }
   })
-}
-
-pub fn days_marked(tab: BrowserTab, label: Str) -> List<Text> {
-  tab.texts(css(".diary-day:has([aria-label='{label}'])"))
 }
 
 test "a batch is ready until staff mark it as collected" with test_tabs {
@@ -168,7 +165,7 @@ test "a batch is expected on its arrival day until its work is ticked, and the f
       (true, "Drying", "ready in 11 days", "0 10 0 0"),
       (false, "Expected", "bring them today", "10 0 0 0"),
     ] {
-      hal.send(Server.work.set_done(job(id, 4, :receive), 10, is_done))
+      hal.send(tick(id, 4, :receive, is_done: is_done))
       (farm, office) = (ann.open_tab("/batches"), hal.open_tab("/batches"))
       expect farm.texts(css(".cards .phase")) == [status]
       expect farm.texts(css(".cards p")) == ["10 wheels · {next}"]
@@ -200,7 +197,7 @@ test "a batch with no drying days is expected too, until any of its work is tick
     id = new_farmer("ann").send(request(Entry { ..entry, recipe }, 10, 4))
     wait(72h)
     expect master.send(Server.batches.detail(id)).batch.phase is :expected
-    master.send(Server.work.set_done(job(id, 4, each(:receive, :turn)), 10, true))
+    master.send(tick(id, 4, each(:receive, :turn)))
     expect master.send(Server.batches.detail(id)).batch.phase is :ripening
   })
 }
@@ -210,9 +207,9 @@ test "a batch that's cut short on its arrival day stays so when its receiving is
     (master, entry) = open_six_days()
     id = new_farmer("ann").send(request(entry, 10, 4))
     wait(72h)
-    master.send(Server.work.set_done(job(id, 4, :receive), 10, true))
+    master.send(tick(id, 4, :receive))
     master.send(canceling_of(master, id))
-    master.send(Server.work.set_done(job(id, 4, :receive), 10, false))
+    master.send(tick(id, 4, :receive, is_done: false))
     expect master.send(Server.batches.detail(id)).batch.phase is :cut_short
   })
 }

@@ -5,19 +5,19 @@ import server/scenarios { anonymous, kill, start, wait }
 import ../share/aging { Recipe }
 import ../share/limits { Capacity }
 import ./batches
-import ./helpers/samples { canceling_of, march, open_cellar, request, request_for, roomy, tomme }
+import ./helpers/samples {
+  canceling_of, march, march_day, open_cellar, request, request_for, roomy, tight_ripening, tomme,
+}
+import ./helpers/screens { fill_in }
 import ./helpers/users { new_farmer, new_hand, new_user }
 import ./main { play }
 import ./people
 
 with scenarios
 
-// It has room to ripen ten tommes at a time.
-const tight = Capacity { ..roomy, ripening: 20 }
-
 test "a batch that doesn't fit is told why, and the date that's suggested is accepted" {
   play(() => {
-    ((_, entry), ann, bo) = (open_cellar(tight), new_farmer("ann"), new_farmer("bo"))
+    ((_, entry), ann, bo) = (open_cellar(tight_ripening), new_farmer("ann"), new_farmer("bo"))
     _ = ann.send(request(entry, 10, 3))
     expect bo.send(request(entry, 1, 2)) fails e
       and e.message
@@ -30,7 +30,7 @@ test "a batch that doesn't fit is told why, and the date that's suggested is acc
 test "five farmers race for room for two batches, and exactly two get it" {
   play(() => {
     simulate(only: [], () => {
-      (_, entry) = open_cellar(tight)
+      (_, entry) = open_cellar(tight_ripening)
       farmers = ["ann", "bo", "cy", "di", "ed"].map(name => new_farmer(name))
       replies = tasks.map_index(farmers.size, i => farmers[i].post_call(request(entry, 5, 3)))
       expect replies.count(reply => reply.status() == 200) == 2
@@ -41,7 +41,7 @@ test "five farmers race for room for two batches, and exactly two get it" {
 
 test "a booking is made once and kept, even if it's sent again after the server is killed" {
   play(() => {
-    ((_, entry), ann) = (open_cellar(tight), new_farmer("ann"))
+    ((_, entry), ann) = (open_cellar(tight_ripening), new_farmer("ann"))
     same_call = ann.with_header("idempotency-key", "k1")
     id = same_call.send(request(entry, 5, 3))
     kill()
@@ -67,7 +67,7 @@ test "an arrival is from today, as it is in Paris, to 365 days ahead" {
 // The days are around each end of the window, and around those that another farm has filled.
 test "what the form says of a date is what a booking for it then does" {
   play(() => {
-    ((_, entry), ann) = (open_cellar(tight), new_farmer("ann"))
+    ((_, entry), ann) = (open_cellar(tight_ripening), new_farmer("ann"))
     _ = new_farmer("bo").send(request(entry, 10, 8))
     for (day, is_free) in [
       (0, false), (1, true), (2, true), (3, false), (13, false), (14, true), (366, true),
@@ -75,7 +75,7 @@ test "what the form says of a date is what a booking for it then does" {
     ] {
       verdict = ann.send(Server.booking.check_room(entry.id, 1, march(day)))
       marked = ann.send(Server.booking.fitting_days(entry.id, 1, march(day))).days else []
-      expect (verdict is :fits(_)) == is_free and marked.has(days.of(march(day))) == is_free
+      expect (verdict is :fits(_)) == is_free and marked.has(march_day(day)) == is_free
 
       booking = request(entry, 1, day)
       match verdict {
@@ -90,7 +90,7 @@ test "what the form says of a date is what a booking for it then does" {
 
 test "the last date that's open can be suggested, and none after it" {
   play(() => {
-    ((_, entry), ann, last_open) = (open_cellar(tight), new_farmer("ann"), 366)
+    ((_, entry), ann, last_open) = (open_cellar(tight_ripening), new_farmer("ann"), 366)
     is_in_time = each(true, false)
     day = if is_in_time { last_open - 6 } else { last_open - 5 }
     _ = ann.send(request(entry, 10, day))
@@ -136,7 +136,7 @@ test "only the master books for someone else, and only for a farm" {
 
 test "a disabled farm keeps its batches, and can't be booked for until it's enabled" {
   play(() => {
-    ((master, entry), (_, ann_id)) = (open_cellar(tight), new_user("ann"))
+    ((master, entry), (_, ann_id)) = (open_cellar(tight_ripening), new_user("ann"))
     _ = master.send(request_for(ann_id, entry, 9, 3))
     master.send(Server.people.set_disabled(ann_id, true))
     expect master.send(request_for(ann_id, entry, 1, 3)) fails e and e.message == "Choose a farm."
@@ -186,15 +186,9 @@ test "a farmer has all 400 batches again on the next day, and no more" {
 
 // ## Through the page
 
-pub fn fill_in(tab: BrowserTab, wheels: Int, day_of_march: Int) {
-  tab.click("Tomme")
-  tab.type("Wheels", "{wheels}")
-  tab.type("Arrival", "{march(day_of_march)}")
-}
-
 test "a farmer sees which dates fit, takes the suggested one, and is confirmed" with test_tabs {
   play(() => {
-    (_, entry) = open_cellar(tight)
+    (_, entry) = open_cellar(tight_ripening)
     _ = new_farmer("bo").send(request(entry, 7, 10))
     tab = new_farmer("ann").open_tab("/recipes")
     tab.click("Book Tomme")
@@ -215,7 +209,7 @@ test "a farmer sees which dates fit, takes the suggested one, and is confirmed" 
 
 test "a farmer can keep their date by bringing fewer wheels" with test_tabs {
   play(() => {
-    _ = open_cellar(tight)
+    _ = open_cellar(tight_ripening)
     tab = new_farmer("ann").open_tab("/book")
     fill_in(tab, 25, 3)
     expect tab.is_visible("No later date that's open for booking fits this many wheels.")
@@ -226,7 +220,7 @@ test "a farmer can keep their date by bringing fewer wheels" with test_tabs {
 
 test "of two farmers who both see room, the slower is offered the next date" with test_tabs {
   play(() => {
-    _ = open_cellar(tight)
+    _ = open_cellar(tight_ripening)
     (ann, bo) = (new_farmer("ann").open_tab("/book"), new_farmer("bo").open_tab("/book"))
     fill_in(ann, 6, 3)
     fill_in(bo, 6, 3)

@@ -1,18 +1,17 @@
 import test_tabs { css }
 import server/scenarios { wait }
-import ../share/limits { Capacity }
-import ./helpers/samples { canceling_of, job, march, open_cellar, request, roomy }
+import ./helpers/samples {
+  canceling_of, march, march_day, open_cellar, request, roomy, tick, tight_rooms,
+}
 import ./helpers/users { new_farmer, new_hand }
 import ./main { play }
 import ./planning
 
 with scenarios
 
-const tight = Capacity { ..roomy, drying: 20, ripening: 20 }
-
 test "a farmer cancels a batch, and another gets its room" with test_tabs {
   play(() => {
-    ((_, entry), ann, bo) = (open_cellar(tight), new_farmer("ann"), new_farmer("bo"))
+    ((_, entry), ann, bo) = (open_cellar(tight_rooms), new_farmer("ann"), new_farmer("bo"))
     tab = ann.open_tab("/batches/{ann.send(request(entry, 10, 3))}")
     expect bo.send(request(entry, 10, 3)) fails _
     tab.click("Cancel batch")
@@ -29,7 +28,7 @@ test "a farmer cancels a batch, and another gets its room" with test_tabs {
 
 test "canceling twice frees the room only once" {
   play(() => {
-    ((master, entry), ann) = (open_cellar(tight), new_farmer("ann"))
+    ((master, entry), ann) = (open_cellar(tight_rooms), new_farmer("ann"))
     (id, _) = (ann.send(request(entry, 5, 3)), ann.send(request(entry, 5, 3)))
     stale = canceling_of(master, id)
     ann.send(canceling_of(ann, id))
@@ -41,7 +40,7 @@ test "canceling twice frees the room only once" {
 
 test "neither another farmer nor a hand can cancel a batch" {
   play(() => {
-    ((_, entry), ann, hal) = (open_cellar(tight), new_farmer("ann"), new_hand("hal"))
+    ((_, entry), ann, hal) = (open_cellar(tight_rooms), new_farmer("ann"), new_hand("hal"))
     id = ann.send(request(entry, 5, 3))
     expect new_farmer("bo").send(canceling_of(ann, id)) fails e and e.kind is :not_found
     expect hal.send(canceling_of(ann, id)) fails e and e.kind is :forbidden
@@ -51,14 +50,10 @@ test "neither another farmer nor a hand can cancel a batch" {
 
 test "once the wheels are in, only the master can cancel" {
   play(() => {
-    ((master, entry), ann) = (open_cellar(tight), new_farmer("ann"))
+    ((master, entry), ann) = (open_cellar(tight_rooms), new_farmer("ann"))
     id = ann.send(request(entry, 10, 1))
     expect ann.send(Server.batches.detail(id)).may_cancel
-    if each(true, false) {
-      master.send(Server.work.set_done(job(id, 1, :receive), 10, true))
-    } else {
-      wait(24h)
-    }
+    if each(true, false) { master.send(tick(id, 1, :receive)) } else { wait(24h) }
 
     expect not ann.send(Server.batches.detail(id)).may_cancel
     expect ann.send(canceling_of(ann, id)) fails e and e.message.contains("Ask the cellar master")
@@ -68,19 +63,16 @@ test "once the wheels are in, only the master can cancel" {
 
 test "a batch that's cut short leaves today, or tomorrow if today's work has begun" {
   play(() => {
-    ((master, entry), ann, is_begun) = (open_cellar(tight), new_farmer("ann"), each(true, false))
+    ((master, entry), ann, is_begun) =
+      (open_cellar(tight_rooms), new_farmer("ann"), each(true, false))
     id = ann.send(request(entry, 10, 1))
     wait(24h)
-    if is_begun {
-      master.send(Server.work.set_done(job(id, 2, :turn), 10, true))
-    }
+    if is_begun { master.send(tick(id, 2, :turn)) }
 
     master.send(canceling_of(master, id))
 
     chores = [1, 2, 3].map(day => {
-      master.send(Server.work.list(samples.march(day))).jobs
-        .map(it => Text(it.id.chore.name))
-        .join("+")
+      master.send(Server.work.list(march(day))).jobs.map(it => Text(it.id.chore.name)).join("+")
     })
 
     expect chores.join(",")
@@ -94,14 +86,14 @@ test "any of today's work keeps the room until tomorrow, and yesterday's doesn't
   (day, chore) = each((1, Chore.receive), (2, Chore.turn), (4, Chore.move), (6, Chore.wash))
   is_a_day_later = each(false, true)
   play(() => {
-    (master, entry) = open_cellar(tight)
+    (master, entry) = open_cellar(tight_rooms)
     id = new_farmer("ann").send(request(entry, 10, 1))
     wait(24h * (day - 1))
-    master.send(Server.work.set_done(job(id, day, chore), 10, true))
+    master.send(tick(id, day, chore))
     if is_a_day_later { wait(24h) }
     master.send(canceling_of(master, id))
 
-    expect master.send(Server.batches.detail(id)).batch.stay.end() == days.of(march(day + 1))
+    expect master.send(Server.batches.detail(id)).batch.stay.end() == march_day(day + 1)
     shelved = master.send(Server.planning.month(none)).days
       .map(it => it.usage[0].booked + it.usage[1].booked)
     expect shelved == List.filled_by(31, i => if i < day { 20 } else { 0 })
@@ -110,18 +102,18 @@ test "any of today's work keeps the room until tomorrow, and yesterday's doesn't
 
 test "the master can cancel on a stay's last day" {
   play(() => {
-    (master, entry) = open_cellar(tight)
+    (master, entry) = open_cellar(tight_rooms)
     id = new_farmer("ann").send(request(entry, 10, 1))
     wait(192h)
     expect master.send(Server.batches.detail(id)).may_cancel
     master.send(canceling_of(master, id))
-    expect master.send(Server.batches.detail(id)).batch.stay.end() == days.of(march(9))
+    expect master.send(Server.batches.detail(id)).batch.stay.end() == march_day(9)
   })
 }
 
 test "a batch that has finished aging can't be canceled" {
   play(() => {
-    (master, entry) = open_cellar(tight)
+    (master, entry) = open_cellar(tight_rooms)
     id = new_farmer("ann").send(request(entry, 10, 1))
     wait(216h)
     expect master.send(canceling_of(master, id)) fails e and e.message.contains("finished aging")
@@ -131,10 +123,10 @@ test "a batch that has finished aging can't be canceled" {
 test "wheels that are cut short stay on the farm's screen, and the staff's, until they're collected"
     with test_tabs {
   play(() => {
-    ((master, entry), ann) = (open_cellar(tight), new_farmer("ann"))
+    ((master, entry), ann) = (open_cellar(tight_rooms), new_farmer("ann"))
     id = ann.send(request(entry, 10, 1))
     wait(24h)
-    master.send(Server.work.set_done(job(id, 2, :turn), 10, true))
+    master.send(tick(id, 2, :turn))
     master.send(canceling_of(master, id))
 
     farm = ann.open_tab("/batches")
@@ -158,26 +150,22 @@ test "wheels that are cut short stay on the farm's screen, and the staff's, unti
 
 test "a batch that's cut short is still canceled once it has been handed over" {
   play(() => {
-    (master, entry) = open_cellar(tight)
+    (master, entry) = open_cellar(tight_rooms)
     id = new_farmer("ann").send(request(entry, 10, 1))
     wait(24h)
     master.send(canceling_of(master, id))
-    master.send(Server.work.set_done(job(id, 2, :hand_over), 10, true))
+    master.send(tick(id, 2, :hand_over))
     expect master.send(Server.batches.detail(id)).batch.phase is :canceled
   })
 }
 
 test "a master whose screen still says Expected can't cancel wheels that have since come in" {
   play(() => {
-    (master, entry) = open_cellar(tight)
+    (master, entry) = open_cellar(tight_rooms)
     id = new_farmer("ann").send(request(entry, 10, 2))
     stale = canceling_of(master, id)
     wait(24h)
-    if each(true, false) {
-      master.send(Server.work.set_done(job(id, 2, :receive), 10, true))
-    } else {
-      wait(24h)
-    }
+    if each(true, false) { master.send(tick(id, 2, :receive)) } else { wait(24h) }
 
     expect master.send(stale) fails e and e.code == "changed_elsewhere"
     master.send(canceling_of(master, id))

@@ -1,50 +1,48 @@
 import ../share/aging { Method, Stage }
 import ../share/stays { Chore }
-import ./helpers/samples { march, roomy, six_days, tomme, tomme_with }
+import ./helpers/samples { march, march_day, roomy, six_days, tomme, tomme_with }
 import ./state { SpecialDay }
-
-fn day_of(of_march: Int) -> Day { days.of(march(of_march)) }
 
 fn closed_on(days_of_march: [Int]) -> State {
   var db = State { capacity: roomy }
   for day in days_of_march {
-    db.special_days.put(day_of(day), SpecialDay { minutes: 0, reason: "" })
+    db.special_days.put(march_day(day), SpecialDay { minutes: 0, reason: "" })
   }
 
   db
 }
 
 fn days_with(stay: Stay, chore: Chore) -> List<Int> {
-  List.filled_by(80, i => i).filter(day => stay.has_chore(day_of(day), chore))
+  List.filled_by(80, i => i).filter(day => stay.has_chore(march_day(day), chore))
 }
 
 test "turnings that land on one day are one job, with one turning's minutes" {
-  stay = plan(State { capacity: six_days }, tomme_with(1, 1), 10, day_of(5))
+  stay = plan(State { capacity: six_days }, tomme_with(1, 1), 10, march_day(5))
   expect days_with(stay, :turn) == [5, 6, 9, 11, 13]
-  expect stay.need_on(day_of(6)).labor == 5
+  expect stay.need_on(march_day(6)).labor == 5
 }
 
 test "the longest leeway carries a batch over a fortnight, and no further" {
   fortnight = List.filled_by(14, i => i + 2)
   var recipe = tomme_with(14, 0)
   recipe.method.drying.days = each(1, 15)
-  stay = plan(closed_on(fortnight), recipe, 10, day_of(1))
+  stay = plan(closed_on(fortnight), recipe, 10, march_day(1))
   expect first_closed_job(closed_on(fortnight), stay) is none
   expect days_with(stay, :turn) == [1, 17, 19, 21] and days_with(stay, :move) == [16]
 
   recipe.method.drying.days = each(1, 16)
   db = closed_on(fortnight + [16])
-  expect first_closed_job(db, plan(db, recipe, 10, day_of(1)))
-    == day_of(if recipe.method.drying.days == 1 { 2 } else { 16 })
+  expect first_closed_job(db, plan(db, recipe, 10, march_day(1)))
+    == march_day(if recipe.method.drying.days == 1 { 2 } else { 16 })
 }
 
 test "wheels that never ripen wait for their handover by the drying room's leeway" {
   (db, leeway) = (State { capacity: six_days }, each(0, 1))
   var recipe = tomme_with(leeway, 14)
   recipe.method.ripening.days = 0
-  stay = plan(db, recipe, 10, day_of(4))
+  stay = plan(db, recipe, 10, march_day(4))
   expect days_with(stay, :hand_over) == [7 + leeway] and days_with(stay, :move).is_empty()
-  expect first_closed_job(db, stay) == if leeway == 0 { some(day_of(7)) } else { none }
+  expect first_closed_job(db, stay) == if leeway == 0 { some(march_day(7)) } else { none }
 }
 
 // ## Against a slow model
@@ -106,18 +104,18 @@ test "a plan's jobs, rooms and refusals agree with the model" (
   if stages[0].days + stages[1].days == 0 { return }
   method = Method { ..tomme.method, drying: stages[0].stage(), ripening: stages[1].stage() }
   closed = holidays.map(day => Int(day))
-  stay = plan(closed_on(closed), Recipe { ..tomme, method }, 10, day_of(1))
+  stay = plan(closed_on(closed), Recipe { ..tomme, method }, 10, march_day(1))
   refused_on = first_closed_job(closed_on(closed), stay)
   expected = model_plan(closed, stages) catch stuck {
-    expect refused_on == day_of(stuck.day)
+    expect refused_on == march_day(stuck.day)
     return
   }
 
   expect refused_on is none
   for day in 0..40 {
-    expect stay.room_on(day_of(day)) == expected.rooms.get(day - 1)
+    expect stay.room_on(march_day(day)) == expected.rooms.get(day - 1)
     for chore in Chore.all {
-      expect stay.has_chore(day_of(day), chore) == expected.jobs.has((day, chore.name))
+      expect stay.has_chore(march_day(day), chore) == expected.jobs.has((day, chore.name))
     }
   }
 }

@@ -4,13 +4,13 @@ import test_tabs { BrowserTab, css }
 import server/scenarios { TestClient, wait }
 import ../share/limits { Capacity }
 import ../share/stays { Phase }
-import ./batches { days_marked }
-import ./booking { fill_in }
+import ./batches
 import ./cellar
 import ./helpers/samples {
-  booked_in_march, canceling_of, job, jobs_of, march, open_six_days, request, set_capacity,
-  six_days, with_leeway,
+  booked_in_march, canceling_of, cannot_close, jobs_of, march, open_six_days, request, set_capacity,
+  six_days, tick, with_leeway,
 }
+import ./helpers/screens { days_marked, fill_in }
 import ./helpers/users { new_farmer, new_hand }
 import ./main { play }
 import ./planning
@@ -127,10 +127,6 @@ test "two closed days in a row take two days' leeway" {
 
 // ## Later changes
 
-pub fn cannot_close(date: Str) -> Text {
-  "The cellar can't close on {date} March 2027, since accepted batches have work on it."
-}
-
 test "a day can't be closed if a batch has a job on it, even one that takes no minutes" {
   play(() => {
     (master, entry) = open_six_days()
@@ -191,7 +187,7 @@ test "a cancellation's handover waits for Monday, and its wheels keep their shel
     ((master, entry), hal) = (open_six_days(), new_hand("hal"))
     id = new_farmer("ann").send(request(entry, 10, 1))
     wait(24h * 5)
-    hal.send(Server.work.set_done(job(id, 6, :turn), 10, true))
+    hal.send(tick(id, 6, :turn))
     if each(false, true) { wait(24h) }
     master.send(canceling_of(master, id))
 

@@ -12,14 +12,14 @@ import ../share/limits { Capacity }
 import ./account
 import ./batches
 import ./cellar
-import ./days_off { cannot_close }
 import ./helpers/samples {
-  booked_in_march, canceling_of, jobs_of, march, recount, request, set_capacity, six_days, tomme,
-  with_leeway,
+  booked_in_march, canceling_of, cannot_close, jobs_of, march, recount, request, set_capacity,
+  six_days, tomme, washing_days, with_leeway,
 }
+import ./helpers/screens { errors_beside }
 import ./helpers/users { accept, id_of, invite, renaming, signed_in }
 import ./main { play_on }
-import ./recipes { Entry, errors_beside, washing_days }
+import ./recipes { Entry }
 
 with scenarios
 

@@ -9,7 +9,7 @@ import ../share/stays { Chore }
 import ./batches
 import ./cellar
 import ./helpers/samples {
-  canceling_of, job, march, open_cellar, recount, request, set_capacity, tomme,
+  canceling_of, march, march_day, open_cellar, recount, request, set_capacity, tomme,
 }
 import ./helpers/users { new_farmer }
 import ./main { play }
@@ -196,8 +196,7 @@ fn take_step(edit model: Model, cast: Cast, step: Step) {
     }
     :remove_special_day(days_ahead) => {
       listed = cast.master.send(Server.cellar.settings()).special_days
-      special =
-        listed.first_where(it => it.day == days.of(march(model.today + days_ahead))) else return
+      special = listed.first_where(it => it.day == march_day(model.today + days_ahead)) else return
       var changed = copy model
       _ = changed.special_days.swap_remove(model.today + days_ahead)
       change(
@@ -243,7 +242,7 @@ fn set_minutes(edit model: Model, cast: Cast, first: Int, extra_days: Few, minut
   change(edit model, changed, () => cast.master.send(setting))
 }
 
-fn in_words(day: Int) -> Text { days.long(days.of(march(day))) }
+fn in_words(day: Int) -> Text { days.long(march_day(day)) }
 
 fn capacity_of(model: Model) -> Capacity {
   week: Week = List.filled_by(7, i => if model.closed_weekday == i { 0 } else { 8 })
@@ -347,7 +346,7 @@ fn expect_agreement(model: Model, cast: Cast) {
     shown = cast.farmers[Int(farm)].send(Server.batches.list()).batches.sorted_by(it => it.number)
     expect shown.map(it => copy it.id) == own.map(plan => copy plan.id)
     expect shown.map(it => Int(it.stay.wheels)) == own.map(plan => plan.wheels)
-    expect shown.map(it => it.stay.ready() - days.of(march(0))) == own.map(plan => plan.ready)
+    expect shown.map(it => it.stay.ready() - march_day(0)) == own.map(plan => plan.ready)
     expect shown.map(it => it.phase is :expected) == own.map(plan => model.is_expected(plan))
   }
 }

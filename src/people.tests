@@ -4,7 +4,7 @@ import test_tabs { css, open_tab }
 import server/scenarios { TestClient, anonymous, checkpoint, start, wait }
 import ./batches
 import ./booking
-import ./helpers/samples { march, open_cellar, request_for, roomy }
+import ./helpers/samples { march, needs_a_letter, open_cellar, request_for, roomy }
 import ./helpers/users {
   accept, id_of, invite, mailed_code, new_hand, new_user, renaming, signed_in,
 }
@@ -225,8 +225,6 @@ test "a new ADMIN_EMAIL adds a master, though another has the name that they're 
 }
 
 // ## Names that show as nothing
-
-pub const needs_a_letter = "Put at least one letter or digit in the name."
 
 test "an invitation and a rename need a letter or a digit, and say so beside the field"
     with scenarios, test_tabs {

@@ -4,14 +4,14 @@ import calls { Edit }
 import tasks
 import server/scenarios { Reply, TestClient, move_clock }
 import ../share/aging { Method, Recipe }
-import ../share/days
 import ../share/limits { Capacity }
 import ../share/stays { Phase }
 import ./batches
 import ./booking
 import ./cellar
 import ./helpers/samples {
-  canceling_of, job, march, open_cellar, recount, request_for, roomy, tomme, with_leeway,
+  canceling_of, march, march_day, open_cellar, recount, request_for, roomy, tick, tight_ripening,
+  tomme, with_leeway,
 }
 import ./main { play }
 import ./people
@@ -21,13 +21,10 @@ import ./work
 
 with scenarios
 
-// It has room to ripen ten tommes at a time.
-const tight = Capacity { ..roomy, ripening: 20 }
-
 // `scene` is given the master, the tomme's entry and a farm's id.
 fn in_many_orders(scene: fn(TestClient, Entry, Text)) {
   play(() => {
-    (master, entry) = open_cellar(tight)
+    (master, entry) = open_cellar(tight_ripening)
     master.send(Server.people.invite("Ann", "ann@example.com", :farmer))
     farms = master.send(Server.booking.desk()).farms else []
     simulate(only: [], () => scene(master, entry, farms[0].id))
@@ -59,7 +56,11 @@ test "of two bookings that want the same last place, just one gets it" {
 
 test "of a booking and a cut in the shelves that it needs, just one is accepted" {
   in_many_orders((master, entry, farm) => {
-    cutting = Server.cellar.set_capacity(Edit.of(tight, Capacity { ..tight, ripening: 19 }))
+    cutting = Server.cellar.set_capacity(Edit.of(tight_ripening, Capacity {
+      ..tight_ripening,
+      ripening: 19,
+    }))
+
     (is_booked, is_cut) =
       race(() => master.post_call(request_for(farm, entry, 10, 3)), () => master.post_call(cutting))
     expect is_booked != is_cut
@@ -84,13 +85,11 @@ test "a tick that races a cancellation either keeps the wheels for the day, or i
     id = master.send(request_for(farm, entry, 10, 1))
     move_clock(24h)
     canceling = canceling_of(master, id)
-    (is_ticked, is_canceled) = race(
-      () => master.post_call(Server.work.set_done(job(id, 2, :turn), 10, true)),
-      () => master.post_call(canceling),
-    )
+    (is_ticked, is_canceled) =
+      race(() => master.post_call(tick(id, 2, :turn)), () => master.post_call(canceling))
     expect is_canceled
     expect master.send(Server.batches.detail(id)).batch.stay.end()
-      == days.of(march(if is_ticked { 3 } else { 2 }))
+      == march_day(if is_ticked { 3 } else { 2 })
   })
 }
 
@@ -98,10 +97,8 @@ test "of the receiving and a cancellation from a screen that says Expected, just
   in_many_orders((master, entry, farm) => {
     id = master.send(request_for(farm, entry, 10, 1))
     canceling = canceling_of(master, id)
-    (is_ticked, is_canceled) = race(
-      () => master.post_call(Server.work.set_done(job(id, 1, :receive), 10, true)),
-      () => master.post_call(canceling),
-    )
+    (is_ticked, is_canceled) =
+      race(() => master.post_call(tick(id, 1, :receive)), () => master.post_call(canceling))
     expect is_ticked != is_canceled
     expect master.send(Server.batches.detail(id)).batch.phase
       == if is_ticked { Phase.drying } else { Phase.canceled }
@@ -138,7 +135,7 @@ test "a booking that has leeway either keeps the day open, or is planned around 
     (is_booked, is_closed) = race(() => master.post_call(booking), () => master.post_call(closing))
     expect is_booked
     expect master.send(Server.batches.list()).batches[0].stay.ripens_from()
-      == days.of(march(if is_closed { 7 } else { 6 }))
+      == march_day(if is_closed { 7 } else { 6 })
   })
 }
 
@@ -152,7 +149,7 @@ test "a cancellation either keeps its handover's day open, or waits for the next
       race(() => master.post_call(canceling), () => master.post_call(closing))
     expect is_canceled
     expect master.send(Server.batches.detail(id)).batch.stay.end()
-      == days.of(march(if is_closed { 9 } else { 8 }))
+      == march_day(if is_closed { 9 } else { 8 })
   })
 }
 
@@ -175,7 +172,11 @@ test "of a higher number and anything else that wants the last places, just one 
   in_many_orders((master, entry, farm) => {
     (id, other) =
       (master.send(request_for(farm, entry, 4, 3)), master.send(request_for(farm, entry, 4, 3)))
-    cutting = Server.cellar.set_capacity(Edit.of(tight, Capacity { ..tight, ripening: 19 }))
+    cutting = Server.cellar.set_capacity(Edit.of(tight_ripening, Capacity {
+      ..tight_ripening,
+      ripening: 19,
+    }))
+
     (is_raised, is_rival_in) = race(
       () => master.post_call(recount(id, 4, 6)),
       () => match rival {
@@ -215,7 +216,7 @@ test "of a change and the receiving of the number that it began from, just one i
     id = master.send(request_for(farm, entry, 6, 1))
     (is_changed, is_ticked) = race(
       () => master.post_call(recount(id, 6, 8)),
-      () => master.post_call(Server.work.set_done(job(id, 1, :receive), 6, true)),
+      () => master.post_call(tick(id, 1, :receive, wheels: 6)),
     )
     expect is_changed != is_ticked
     expect ripening_on(master, 9) == if is_changed { 16 } else { 12 }

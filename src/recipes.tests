@@ -1,11 +1,10 @@
 import test_tabs { BrowserTab, css }
 import server/scenarios { TestClient }
 import ../share/aging { Method, Stage }
-import ./helpers/samples { march, open_cellar, request, roomy, tomme }
+import ./helpers/samples { march, needs_a_letter, open_cellar, request, roomy, tomme, washing_days }
+import ./helpers/screens { errors_beside }
 import ./helpers/users { new_farmer, new_hand, signed_in }
 import ./main { play }
-import ./people { needs_a_letter }
-import ./work
 
 with scenarios
 
@@ -140,11 +139,6 @@ test "neither a farmer nor a hand can write recipes" {
 
 // ## Care that would never come due
 
-// The messages that are shown beside one of the editor's intervals.
-pub fn errors_beside(tab: BrowserTab, label: Str) -> List<Text> {
-  tab.texts(css("div:has(> label > [aria-label='{label}']) .field-error"))
-}
-
 test "washing that wouldn't come due is refused beside its field, in a new recipe or an edit"
     with test_tabs {
   play(() => {
@@ -177,13 +171,6 @@ test "washing that wouldn't come due is refused beside its field, in a new recip
     expect master.send(Server.recipes.list())[0].recipe.method.drying
       == Stage { days: 0, turn_every: 1, wash_every: none, leeway: 1 }
   })
-}
-
-// The days of March whose work lists have any washing.
-pub fn washing_days(staff: TestClient) -> List<Int> {
-  List
-    .filled_by(31, i => i + 1)
-    .filter(day => staff.send(Server.work.list(march(day))).jobs.any(it => it.id.chore is :wash))
 }
 
 test "each of a recipe's four intervals is held to its own room's days" with test_tabs {

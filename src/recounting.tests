@@ -8,8 +8,8 @@ import ./batches
 import ./booking
 import ./cellar
 import ./helpers/samples {
-  booked_in_march, canceling_of, job, jobs_of, march, open_six_days, recount, request, set_capacity,
-  six_days,
+  booked_in_march, canceling_of, jobs_of, march, open_six_days, recount, request, set_capacity,
+  six_days, tick,
 }
 import ./helpers/users { id_of, new_farmer, new_hand, signed_in }
 import ./main { play }
@@ -118,10 +118,10 @@ test "the number can be changed through the arrival day, while no work is ticked
     hal = new_hand("hal")
     wait(72h)
     ann.send(recount(id, 10, 9))
-    hal.send(Server.work.set_done(job(id, 4, chore), 9, true))
+    hal.send(tick(id, 4, chore, wheels: 9))
     for client in [copy ann, copy master] { expect_wheels_are_in(client, id, 9) }
 
-    hal.send(Server.work.set_done(job(id, 4, chore), 9, false))
+    hal.send(tick(id, 4, chore, wheels: 9, is_done: false))
     wait(13h)  // It's now the last hour of the 4th in Paris.
     expect is_offered_to(ann, id) and is_offered_to(master, id)
     master.send(recount(id, 9, 8))
@@ -339,14 +339,14 @@ test "the change isn't offered to a hand, or once the wheels are in, and an open
     expect hals.is_visible("Tomme #1") and not hals.is_visible("Change wheels")
 
     (farm, office) = (begin_change(ann, id), master.open_tab("/batches/{id}"))
-    hal.send(Server.work.set_done(job(id, 4, :receive), 10, true))
+    hal.send(tick(id, 4, :receive))
     expect becomes_true(10s, () => not office.is_visible("Change wheels"))
     save(farm, "9")
     expect farm.texts(css(".form-error")) == [already_in]
     farm.click("Cancel")
     expect not farm.is_visible("Change wheels")
 
-    hal.send(Server.work.set_done(job(id, 4, :receive), 10, false))
+    hal.send(tick(id, 4, :receive, is_done: false))
     expect becomes_true(10s, () => office.is_visible("Change wheels"))
     office.click("Change wheels")
     save(office, "8")
@@ -415,8 +415,8 @@ test "a list that has another number can still untick" {
   play_with_batch((master, _, ann, id) => {
     wait(72h)
     ann.send(recount(id, 10, 9))
-    master.send(Server.work.set_done(job(id, 4, :receive), 9, true))
-    master.send(Server.work.set_done(job(id, 4, :receive), 10, false))
+    master.send(tick(id, 4, :receive, wheels: 9))
+    master.send(tick(id, 4, :receive, is_done: false))
     expect credits(master).is_empty()
   })
 }

@@ -2,16 +2,14 @@
 // would notice if a rule were weakened or removed.
 import ../share/aging { Method, Stage }
 import ../share/stays { Shifts }
-import ./helpers/samples { march, roomy, tomme }
+import ./helpers/samples { march, march_day, roomy, tomme }
 import ./ledger
 
 const closed = SpecialDay { minutes: 0, reason: "" }
 
-fn day(of_march: Int) -> Day { days.of(march(of_march)) }
-
 // Ten tommes, which take 20 places.
 fn batch_on(day_of_march: Int) -> Batch {
-  stay = Stay { recipe: tomme, wheels: 10, arrival: day(day_of_march) }
+  stay = Stay { recipe: tomme, wheels: 10, arrival: march_day(day_of_march) }
   Batch { number: 1, recipe_id: "tomme", stay, note: "" }
 }
 
@@ -163,17 +161,17 @@ test "nothing is booked beyond a day's capacity" {
 test "the ledger has just what the batches need" {
   rule = "the ledger has just what the batches need"
   expect broken_by_master(db => db.batches.put("2", Private("bo", batch_on(5)))) == rule
-  expect broken_by_master(db => db.booked.remove(day(6))) == rule
+  expect broken_by_master(db => db.booked.remove(march_day(6))) == rule
   stray = each(Load { drying: 1 }, Load { ripening: 1 }, Load { labor: 1 })
-  expect broken_by_master(db => db.booked.put(day(30), stray)) == rule
+  expect broken_by_master(db => db.booked.put(march_day(30), stray)) == rule
 }
 
 test "the capacity isn't cut below what's promised" {
   rule = "the capacity isn't cut below what's promised"
   expect broken_by_master(db => db.capacity.ripening = 20) is none
   expect broken_by_master(db => db.capacity.ripening = 19) == rule
-  expect broken_by_master(db => db.special_days.put(day(4), closed)) is none
-  expect broken_by_master(db => db.special_days.put(day(5), closed)) == rule
+  expect broken_by_master(db => db.special_days.put(march_day(4), closed)) is none
+  expect broken_by_master(db => db.special_days.put(march_day(5), closed)) == rule
 }
 
 test "a new batch has a recipe as it's offered, and a date that hasn't passed" {
@@ -208,8 +206,8 @@ test "a cancellation can't reach into the past, or delete the batch" {
 
 fn cancel_from(edit db: State, day_of_march: Int) {
   var batch = batch_on(3)
-  ledger.release(edit db, batch.stay, day(day_of_march))
-  batch.stay.canceled_from = day(day_of_march)
+  ledger.release(edit db, batch.stay, march_day(day_of_march))
+  batch.stay.canceled_from = march_day(day_of_march)
   db.batches.put("1", Private("ann", batch))
 }
 
@@ -231,8 +229,8 @@ test "changing the wheels changes nothing else about a batch" {
     Batch { ..good, number: 2 },
     Batch { ..good, note: "Raw milk" },
     Batch { ..good, recipe_id: "retired" },
-    Batch { ..good, stay: Stay { ..good.stay, arrival: day(4) } },
-    Batch { ..good, stay: Stay { ..good.stay, canceled_from: day(4) } },
+    Batch { ..good, stay: Stay { ..good.stay, arrival: march_day(4) } },
+    Batch { ..good, stay: Stay { ..good.stay, canceled_from: march_day(4) } },
     Batch { ..good, stay: Stay { ..good.stay, shifts: Shifts { drying_wait: 1 } } },
     Batch { ..good, stay: Stay { ..good.stay, recipe: Recipe { ..tomme, name: "Brie" } } },
   )
@@ -254,7 +252,7 @@ test "wheels aren't changed once they're in, or once their batch is canceled" {
 
   var canceled = cellar()
   cancel_from(edit canceled, 2)
-  changed.stay.canceled_from = day(2)
+  changed.stay.canceled_from = march_day(2)
   expect broken_in(canceled, 2, user_id, role, db => replace_with(edit db, changed)) == rule
 }
 
@@ -263,7 +261,7 @@ test "a new batch is planned by the days that are closed" {
   idling.stay.shifts = each(
     Shifts { drying_wait: 1 },
     Shifts { ripening_wait: 1 },
-    Shifts { early_care: Map.of([21], it => (day(it), day(20))) },
+    Shifts { early_care: Map.of([21], it => (march_day(it), march_day(20))) },
   )
   expect broken_by_master(db => book(edit db, "2", "bo", idling))
     == "a new batch is planned by the days that are closed"
@@ -274,7 +272,7 @@ test "no booking or cancellation puts a job on a closed day" {
   // the 29th.
   rule = "no booking or cancellation puts a job on a closed day"
   var closing = cellar()
-  for of_march in [10, each(23, 29)] { closing.special_days.put(day(of_march), closed) }
+  for of_march in [10, each(23, 29)] { closing.special_days.put(march_day(of_march), closed) }
   expect broken_in(closing, 5, "max", :master, db => book(edit db, "2", "bo", batch_on(20))) == rule
   expect broken_in(closing, 5, "max", :master, db => cancel_from(edit db, 10)) == rule
   expect broken_in(closing, 5, "max", :master, db => cancel_from(edit db, 11)) is none
@@ -283,33 +281,41 @@ test "no booking or cancellation puts a job on a closed day" {
 test "a day isn't closed while a batch has a job on it" {
   // Ann's batch is moved on Saturday the 6th, and leaves on the 12th.
   rule = "a day isn't closed while a batch has a job on it"
-  expect broken_by_master(db => db.special_days.put(day(13), closed)) is none
-  expect broken_by_master(db => db.special_days.put(day(each(6, 12)), closed)) == rule
+  expect broken_by_master(db => db.special_days.put(march_day(13), closed)) is none
+  expect broken_by_master(db => db.special_days.put(march_day(each(6, 12)), closed)) == rule
   expect broken_by_master(db => db.capacity.week[5] = 0) == rule
-  expect broken_in(cellar(), 12, "max", :master, db => db.special_days.put(day(12), closed)) == rule
+  expect broken_in(cellar(), 12, "max", :master, db => db.special_days.put(march_day(12), closed))
+    == rule
 
   var earlier = cellar()
   earlier.capacity.week[5] = 0
-  expect broken_in(earlier, 5, "max", :master, db => db.special_days.put(day(6), closed)) is none
+  expect broken_in(earlier, 5, "max", :master, db => db.special_days.put(march_day(6), closed))
+    is none
 }
 
 test "a day that's closed as a special day is only opened alone" {
   rule = "a day that's closed as a special day is only opened alone"
   busy = SpecialDay { minutes: 900, reason: "" }
   var holiday = cellar()
-  for of_march in [20, 21] { holiday.special_days.put(day(of_march), closed) }
-  expect broken_in(holiday, 5, "max", :master, db => db.special_days.put(day(20), busy)) is none
-  expect broken_in(holiday, 5, "max", :master, db => db.special_days.remove(day(20))) is none
+  for of_march in [20, 21] { holiday.special_days.put(march_day(of_march), closed) }
+  expect broken_in(holiday, 5, "max", :master, db => db.special_days.put(march_day(20), busy))
+    is none
+  expect broken_in(holiday, 5, "max", :master, db => db.special_days.remove(march_day(20))) is none
 
   (is_removed, other) = (each(false, true), each(19, 21))
   expect broken_in(holiday, 5, "max", :master, db => {
-    if is_removed { db.special_days.remove(day(20)) } else { db.special_days.put(day(20), busy) }
-    db.special_days.put(day(other), busy)
+    if is_removed {
+      db.special_days.remove(march_day(20))
+    } else {
+      db.special_days.put(march_day(20), busy)
+    }
+
+    db.special_days.put(march_day(other), busy)
   }) == rule
 }
 
 fn tick(edit db: State, id: Str, of_march: Int, chore_name: Str) {
-  db.ticks.put((id, day(of_march), chore_name), Tick { user_id: "max", at: Moment.epoch() })
+  db.ticks.put((id, march_day(of_march), chore_name), Tick { user_id: "max", at: Moment.epoch() })
 }
 
 test "a cancellation leaves today's work if any of it is done" {
@@ -356,21 +362,21 @@ test "only the master books, changes or cancels for someone else" {
 test "only the master books more than a day's quota of batches" {
   rule = "only the master books more than a day's quota of batches"
   var busy = cellar()
-  busy.tallies.put("bo", Tally { day: day(5), batches: 399 })
+  busy.tallies.put("bo", Tally { day: march_day(5), batches: 399 })
   expect broken_in(busy, 5, "bo", :farmer, db => book(edit db, "2", "bo", batch_on(20))) is none
   expect broken_in(busy, 5, "bo", :farmer, db => {
     book(edit db, "2", "bo", batch_on(20))
     book(edit db, "3", "bo", batch_on(20))
   }) == rule
 
-  busy.tallies.put("bo", Tally { day: day(5), batches: 400 })
+  busy.tallies.put("bo", Tally { day: march_day(5), batches: 400 })
   expect broken_in(busy, 5, "bo", :farmer, db => book(edit db, "2", "bo", batch_on(20))) == rule
   expect broken_in(busy, 6, "bo", :farmer, db => book(edit db, "2", "bo", batch_on(20))) is none
   expect broken_in(busy, 5, "bo", :master, db => book(edit db, "2", "bo", batch_on(20))) is none
 }
 
 test "only staff tick off work, each in their own name" {
-  place: (Text, Day, Text) = ("1", day(5), "turn")
+  place: (Text, Day, Text) = ("1", march_day(5), "turn")
   hals = Tick { user_id: "hal", at: Moment.epoch() }
   rule = "only staff tick off work, each in their own name"
   expect broken_by("hal", :hand, db => db.ticks.put(place, hals)) is none

@@ -6,7 +6,7 @@ import ../share/stays { Phase }
 import ./batches
 import ./booking
 import ./cellar
-import ./helpers/samples { job, march, open_cellar, request, roomy }
+import ./helpers/samples { march, march_day, open_cellar, request, roomy, tick }
 import ./helpers/users { new_farmer, new_hand, signed_in }
 import ./main { play }
 
@@ -72,7 +72,7 @@ test "today's list points to earlier work that wasn't ticked, which still can be
   play(() => {
     ((_, entry), hal) = (open_cellar(roomy), new_hand("hal"))
     id = new_farmer("ann").send(request(entry, 10, 1))
-    hal.send(Server.work.set_done(job(id, 1, :receive), 10, true))
+    hal.send(tick(id, 1, :receive))
     wait(48h)
     tab = hal.open_tab("/work")
     expect tab.texts(css(".backlog a")) == ["1 job on 1 Mar", "1 job on 2 Mar"]
@@ -90,7 +90,7 @@ test "two hands can tick one job at once, and it's done once" {
     simulate(only: [], () => {
       ((_, entry), hands) = (open_cellar(roomy), [new_hand("hal"), new_hand("ida")])
       id = new_farmer("ann").send(request(entry, 10, 1))
-      ticking = Server.work.set_done(job(id, 1, :turn), 10, true)
+      ticking = tick(id, 1, :turn)
       replies = tasks.map_index(2, i => hands[i].post_call(ticking))
       expect replies.all(reply => reply.status() == 200)
       expect hands[0].send(Server.work.list(none)).jobs.count(it => it.done_by is not none) == 1
@@ -103,11 +103,10 @@ test "only staff see the list or tick it, and only work that's due can be ticked
     ((_, entry), ann, hal) = (open_cellar(roomy), new_farmer("ann"), new_hand("hal"))
     id = ann.send(request(entry, 10, 1))
     expect ann.send(Server.work.list(none)) fails e and e.kind is :forbidden
-    expect ann.send(Server.work.set_done(job(id, 1, :turn), 10, true)) fails e
-      and e.kind is :forbidden
-    expect hal.send(Server.work.set_done(job(id, 2, :turn), 10, true)) fails e
+    expect ann.send(tick(id, 1, :turn)) fails e and e.kind is :forbidden
+    expect hal.send(tick(id, 2, :turn)) fails e
       and e.message == "Work can't be ticked off before its day."
-    expect hal.send(Server.work.set_done(job(id, 1, :wash), 10, true)) fails e
+    expect hal.send(tick(id, 1, :wash)) fails e
       and e.message == "That job is no longer on the list."
   })
 }
@@ -129,8 +128,7 @@ test "a missed handover is still pointed to a week later, and no longer" {
     ((_, entry), hal) = (open_cellar(roomy), new_hand("hal"))
     _ = new_farmer("ann").send(request(entry, 10, 1))  // It's ready on the 10th.
     wait(24h * 16)
-    expect hal.send(Server.work.list(none)).backlog
-      == [Backlog { day: days.of(march(10)), jobs: 1 }]
+    expect hal.send(Server.work.list(none)).backlog == [Backlog { day: march_day(10), jobs: 1 }]
     wait(24h)
     expect hal.send(Server.work.list(none)).backlog.is_empty()
   })
@@ -143,7 +141,7 @@ test "work can be ticked and unticked however late, as when wheels are left for 
     wait(24h * each(17, 400))
     hal = signed_in("hal")
     for is_done in [true, false] {
-      hal.send(Server.work.set_done(job(id, 10, :hand_over), 10, is_done))
+      hal.send(tick(id, 10, :hand_over, is_done: is_done))
       expect hal.send(Server.batches.detail(id)).batch.phase
         == if is_done { Phase.collected } else { Phase.ready }
     }
@@ -153,11 +151,7 @@ test "work can be ticked and unticked however late, as when wheels are left for 
 test "the first hand to tick a job keeps the credit" {
   play(() => {
     ((_, entry), hal, ida) = (open_cellar(roomy), new_hand("hal"), new_hand("ida"))
-    ticking = Server.work.set_done(
-      job(new_farmer("ann").send(request(entry, 10, 1)), 1, :receive),
-      10,
-      true,
-    )
+    ticking = tick(new_farmer("ann").send(request(entry, 10, 1)), 1, :receive)
     hal.send(ticking)
     ida.send(ticking)
     expect ida.send(Server.work.list(none)).jobs[0].done_by == "hal"

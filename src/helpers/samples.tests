@@ -1,9 +1,10 @@
-// What the tests share. A scene starts on Monday 1 March 2027.
+// The cellars that the tests use, and the calls that they make.
+// A scene starts on Monday 1 March 2027.
 import calls { Edit, ExportCall, Seen }
 import time
 import server/scenarios { TestClient }
 import ../../share/aging { Leeway, Method, Recipe, Stage }
-import ../../share/days
+import ../../share/days { Day }
 import ../../share/limits { Capacity }
 import ../../share/loads { Resource }
 import ../../share/stays { Chore, Wheels }
@@ -37,6 +38,10 @@ pub const tomme = Recipe {
 
 pub const roomy = Capacity { drying: 1_000, ripening: 1_000, week: List.filled(7, 600) }
 
+// The first can ripen just ten tommes at a time, and the second can also dry just ten.
+pub const tight_ripening = Capacity { ..roomy, ripening: 20 }
+pub const tight_rooms = Capacity { ..tight_ripening, drying: 20 }
+
 // With these two, work can be kept off Sundays.
 pub const six_days = Capacity { ..roomy, week: [600, 600, 600, 600, 600, 600, 0] }
 
@@ -51,6 +56,8 @@ pub fn tomme_with(drying_leeway: Leeway, ripening_leeway: Leeway) -> Recipe {
 pub fn march(day: Int) -> time.Date {
   time.Date { year: 2027, month: 3, day: 1 }.plus_days(day - 1) else panic("too far off")
 }
+
+pub fn march_day(day: Int) -> Day { days.of(march(day)) }
 
 pub fn set_capacity(master: TestClient, capacity: Capacity) {
   current = master.send(Server.cellar.settings()).capacity
@@ -89,8 +96,15 @@ pub fn recount(batch_id: Str, seen: Wheels, wheels: Wheels) -> ExportCall<()> {
   Server.recounting.change_wheels(Seen.of(Count { batch_id, wheels: seen }), wheels)
 }
 
-pub fn job(batch_id: Str, day_of_march: Int, chore: Chore) -> JobId {
-  JobId { batch_id, day: days.of(march(day_of_march)), chore }
+// The call that ticks or unticks a job, from a list that has that many wheels.
+pub fn tick(
+  batch_id: Str,
+  day_of_march: Int,
+  chore: Chore,
+  wheels: Wheels = 10,
+  is_done: Bool = true,
+) -> ExportCall<()> {
+  Server.work.set_done(JobId { batch_id, day: march_day(day_of_march), chore }, wheels, is_done)
 }
 
 // The days of March on which a batch has each kind of job, as the work lists have them.
@@ -109,6 +123,13 @@ pub fn jobs_of(staff: TestClient, batch_id: Str) -> Text {
   kinds.join(", ")
 }
 
+// The days of March whose work lists have any washing.
+pub fn washing_days(staff: TestClient) -> List<Int> {
+  List
+    .filled_by(31, i => i + 1)
+    .filter(day => staff.send(Server.work.list(march(day))).jobs.any(it => it.id.chore is :wash))
+}
+
 // What the calendar has booked on each of the first 15 days of March.
 pub fn booked_in_march(staff: TestClient, resource: Resource) -> List<Int> {
   staff.send(Server.planning.month(march(1))).days[..15].map(it => it.usage[Int(resource)].booked)
@@ -125,4 +146,12 @@ pub fn open_six_days() -> (TestClient, Entry) {
 pub fn with_leeway(master: TestClient, entry: Entry, drying: Leeway, ripening: Leeway) -> Entry {
   editing = Edit.of(entry.recipe, tomme_with(drying, ripening))
   Entry { ..entry, recipe: master.send(Server.recipes.update(entry.id, editing)) }
+}
+
+// ## Refusals that several features' tests expect
+
+pub const needs_a_letter = "Put at least one letter or digit in the name."
+
+pub fn cannot_close(date: Str) -> Text {
+  "The cellar can't close on {date} March 2027, since accepted batches have work on it."
 }
