@@ -1,9 +1,4 @@
-// Data that today's checks would refuse, as the server of commit 0da1f8c saved it in a scene, on
-// 25 February. Its cellar is roomy, and has:
-// - the farms ann@ and amy@, both named "ann", and ada@, who is invited as "Ann"
-// - the tomme, and a twin of it with a zero-width space in its name
-// - "Brique", with 5 days of drying and 6 of ripening, turned daily and washed every 7 days in both
-// - ten wheels of that from ann@, which arrive on 1 March
+// Data that today's checks would refuse, as earlier releases saved it in a scene, on 25 February.
 import calls { Edit }
 import test_tabs { css }
 import server/scenarios { TestClient, anonymous, checkpoint, wait }
@@ -23,12 +18,22 @@ import ./recipes { Entry }
 
 with scenarios
 
-const first_file: [u8] = embed "earlier_data/state.0"
-const second_file: [u8] = embed "earlier_data/state.1"
+// A store is two files, and its log may be in either. Each of these stores has left the other one
+// blank, so they share a copy of that.
+const blank: [u8] = embed "earlier_data/blank"
+const twins_log: [u8] = embed "earlier_data/twins.1"
+const sundays_log: [u8] = embed "earlier_data/sundays.1"
+const unseen_log: [u8] = embed "earlier_data/unseen.0"
+
+table Store    | file_0: [u8] | file_1: [u8] {
+  twins        | blank        | twins_log
+  sundays      | blank        | sundays_log
+  unseen_names | unseen_log   | blank
+}
 
 // `scene` is given the master.
-fn play_on_earlier_data(scene: fn(TestClient)) {
-  files: [(Str, [u8])] = [("data/state.0", first_file), ("data/state.1", second_file)]
+fn play_on_earlier(store: Store, scene: fn(TestClient)) {
+  files: [(Str, [u8])] = [("data/state.0", store.file_0), ("data/state.1", store.file_1)]
   play_on(files, () => scene(signed_in("admin")))
 }
 
@@ -37,8 +42,21 @@ fn entry_named(reader: TestClient, name: Str) -> Entry {
   copy (entries.first_where(it => it.recipe.name == name) else panic("not listed"))
 }
 
+// The id of the farm's first batch.
+fn batch_of(master: TestClient, farm: Str) -> Text {
+  listed = master.send(Server.batches.list()).batches
+  copy (listed.first_where(it => it.farm == farm) else panic("not listed")).id
+}
+
+// ## From before names and intervals were checked
+// The server of commit 0da1f8c saved this. Its cellar is roomy, and has:
+// - the farms ann@ and amy@, both named "ann", and ada@, who is invited as "Ann"
+// - the tomme, and a twin of it with a zero-width space in its name
+// - "Brique", with 5 days of drying and 6 of ripening, turned daily and washed every 7 days in both
+// - ten wheels of that from ann@, which arrive on 1 March
+
 test "farms that have one name can both sign in and book, and either can be renamed" {
-  play_on_earlier_data(master => {
+  play_on_earlier(:twins, master => {
     for farm in [signed_in("ann"), signed_in("amy")] {
       expect farm.send(Server.account.me()).name == "ann"
       _ = farm.send(request(entry_named(farm, "Brique"), 10, 2))
@@ -53,14 +71,14 @@ test "farms that have one name can both sign in and book, and either can be rena
 }
 
 test "an invitee who has another's name can be sent a new link" {
-  play_on_earlier_data(master => {
+  play_on_earlier(:twins, master => {
     accept(invite(master, "ada", full_name: "ann"))
     expect signed_in("ada").send(Server.account.me()).name == "Ann"
   })
 }
 
 test "recipes whose names read alike can still be edited" {
-  play_on_earlier_data(master => {
+  play_on_earlier(:twins, master => {
     entry = entry_named(master, each("Tomme", "Tom\u{200b}me"))
     edited = Recipe { ..entry.recipe, description: "A brown rind." }
     expect master.send(Server.recipes.update(entry.id, Edit.of(entry.recipe, edited))) == edited
@@ -69,7 +87,7 @@ test "recipes whose names read alike can still be edited" {
 
 test "a recipe whose washing never comes due isn't described as washed, and nor is its batch"
     with test_tabs {
-  play_on_earlier_data(master => {
+  play_on_earlier(:twins, master => {
     (ann, id) = (signed_in("ann"), entry_named(master, "Brique").id)
     room: List<Text> = ["Turned daily", "No leeway around closed days"]
     described = room + room + ["2 shelf places, 30 s to turn"]
@@ -86,7 +104,7 @@ test "a recipe whose washing never comes due isn't described as washed, and nor 
 
 test "such a recipe can be retired and offered again, but not edited until it's put right"
     with test_tabs {
-  play_on_earlier_data(master => {
+  play_on_earlier(:twins, master => {
     accepted = master.send(Server.batches.list())
     tab = master.open_tab("/recipes")
     tab.click("Retire Brique")
@@ -107,27 +125,16 @@ test "such a recipe can be retired and offered again, but not edited until it's 
 }
 
 // ## From before closed days were planned for
-// The server of commit 2bc62d9 saved this in the same way. Its cellar is roomy, but has no minutes
-// on Sundays, and has:
+// The server of commit 2bc62d9 saved this. Its cellar is roomy, but has no minutes on Sundays, and
+// has:
 // - ten tommes from ann@, which arrive on 4 March, and are moved on Sunday the 7th
 // - ten wheels from bo@ that need no care, which arrive on Sunday the 21st and leave on the 28th
-
-const sundays_file: [u8] = embed "earlier_data/sundays.1"
-
-// `scene` is given the master, and the ids of those two batches.
-fn play_on_earlier_sundays(scene: fn(TestClient, Text, Text)) {
-  files: [(Str, [u8])] = [("data/state.0", first_file), ("data/state.1", sundays_file)]
-  play_on(files, () => {
-    master = signed_in("admin")
-    [anns, bos] = master.send(Server.batches.list()).batches else panic("two were booked")
-    scene(master, anns.id, bos.id)
-  })
-}
 
 const earlier_jobs = "receive 4, turn 4 5 6 8 10 12, move 7, wash 9 12, hand_over 13"
 
 test "an earlier batch keeps its jobs and its shelves, even on a closed day" with test_tabs {
-  play_on_earlier_sundays((master, anns, bos) => {
+  play_on_earlier(:sundays, master => {
+    (anns, bos) = (batch_of(master, "ann"), batch_of(master, "bo"))
     expect jobs_of(master, anns) == earlier_jobs
     expect jobs_of(master, bos) == "receive 21, move 24, hand_over 28"
     expect booked_in_march(master, :ripening) == [0, 0, 0, 0, 0, 0, 20, 20, 20, 20, 20, 20, 0, 0, 0]
@@ -137,7 +144,8 @@ test "an earlier batch keeps its jobs and its shelves, even on a closed day" wit
 }
 
 test "an earlier batch keeps those days when its wheels are changed" {
-  play_on_earlier_sundays((master, anns, _) => {
+  play_on_earlier(:sundays, master => {
+    anns = batch_of(master, "ann")
     signed_in("ann").send(recount(anns, 10, 12))
     expect jobs_of(master, anns) == earlier_jobs
     expect booked_in_march(master, :ripening) == [0, 0, 0, 0, 0, 0, 24, 24, 24, 24, 24, 24, 0, 0, 0]
@@ -146,7 +154,7 @@ test "an earlier batch keeps those days when its wheels are changed" {
 }
 
 test "such a job doesn't block a change that leaves its day closed, but does one that closes it again" {
-  play_on_earlier_sundays((master, _, _) => {
+  play_on_earlier(:sundays, master => {
     set_capacity(master, Capacity { ..six_days, week: [500, 600, 600, 600, 600, 600, 0] })
     master.send(Server.cellar.set_special_days(march(7), none, 0, "A wedding"))
     master.send(Server.cellar.set_special_days(march(7), none, 60, ""))
@@ -156,7 +164,8 @@ test "such a job doesn't block a change that leaves its day closed, but does one
 }
 
 test "an earlier recipe has no leeway, and giving it some leaves its batch as it was" {
-  play_on_earlier_sundays((master, anns, _) => {
+  play_on_earlier(:sundays, master => {
+    anns = batch_of(master, "ann")
     (ann, entry) = (signed_in("ann"), entry_named(master, "Tomme"))
     expect entry.recipe == tomme and tomme.method.drying.leeway + tomme.method.ripening.leeway == 0
     expect ann.send(request(entry, 10, 4)) fails e
@@ -170,7 +179,8 @@ test "an earlier recipe has no leeway, and giving it some leaves its batch as it
 }
 
 test "an earlier batch that's canceled on the Sunday of its move keeps that job, and its shelves" {
-  play_on_earlier_sundays((master, anns, _) => {
+  play_on_earlier(:sundays, master => {
+    anns = batch_of(master, "ann")
     wait(24h * 6)
     master.send(canceling_of(master, anns))
     expect jobs_of(master, anns) == "receive 4, turn 4 5 6, move 7, hand_over 8"
@@ -179,9 +189,10 @@ test "an earlier batch that's canceled on the Sunday of its move keeps that job,
 }
 
 test "one that's canceled on the Sunday that it was to arrive never comes" {
-  play_on_earlier_sundays((_, _, bos) => {
+  play_on_earlier(:sundays, _ => {
     wait(24h * 20)
     master = signed_in("admin")
+    bos = batch_of(master, "bo")
     master.send(canceling_of(master, bos))
     expect jobs_of(master, bos) == ""
     expect master.send(Server.batches.detail(bos)).batch.phase is :canceled
@@ -189,9 +200,10 @@ test "one that's canceled on the Sunday that it was to arrive never comes" {
 }
 
 test "a cancellation's handover doesn't wait beyond the planned one, even if that's on a Sunday" {
-  play_on_earlier_sundays((_, _, bos) => {
+  play_on_earlier(:sundays, _ => {
     wait(24h * 26)
     master = signed_in("admin")
+    bos = batch_of(master, "bo")
     master.send(Server.cellar.set_special_days(march(27), none, 0, ""))
     master.send(canceling_of(master, bos))
     expect jobs_of(master, bos) == "receive 21, move 24, hand_over 28"
@@ -199,20 +211,12 @@ test "a cancellation's handover doesn't wait beyond the planned one, even if tha
 }
 
 // ## From before a name needed a letter or a digit
-// The server of commit 26aa986 saved this in the same way. Its cellar is roomy, and has:
+// The server of commit 26aa986 saved this. Its cellar is roomy, and has:
 // - the farm ann@, whose name is a soft hyphen, and bo@, who is invited as "--"
 // - the tomme, and a copy of it whose name is a soft hyphen
 
-const unseen_file: [u8] = embed "earlier_data/unseen.0"
-
-// `scene` is given the master.
-fn play_on_unseen_names(scene: fn(TestClient)) {
-  files: [(Str, [u8])] = [("data/state.0", unseen_file), ("data/state.1", first_file)]
-  play_on(files, () => scene(signed_in("admin")))
-}
-
 test "a farm whose name shows as nothing can still sign in, book and be renamed" {
-  play_on_unseen_names(master => {
+  play_on_earlier(:unseen_names, master => {
     (ann, id) = (signed_in("ann"), id_of(master, "ann"))
     _ = ann.send(request(entry_named(ann, "Tomme"), 10, 4))
     expect master.send(renaming(id, "\u{ad}", "\u{ad}")).name == "\u{ad}"
@@ -222,14 +226,14 @@ test "a farm whose name shows as nothing can still sign in, book and be renamed"
 }
 
 test "an invitee whose name has no letter can be sent a new link" {
-  play_on_unseen_names(master => {
+  play_on_earlier(:unseen_names, master => {
     accept(invite(master, "bo", full_name: "--"))
     expect signed_in("bo").send(Server.account.me()).name == "--"
   })
 }
 
 test "a recipe whose name shows as nothing can still be booked, edited and retired" with test_tabs {
-  play_on_unseen_names(master => {
+  play_on_earlier(:unseen_names, master => {
     entry = entry_named(master, "\u{ad}")
     _ = signed_in("ann").send(request(entry, 10, 4))
     tab = master.open_tab("/recipes/{entry.id}/edit")
