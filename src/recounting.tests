@@ -5,32 +5,20 @@ import server/scenarios { TestClient, becomes_true, kill, start, wait }
 import ../share/limits { Capacity }
 import ../share/stays { Chore }
 import ./batches
-import ./booking
 import ./cellar
 import ./helpers/samples {
-  booked_in_march, canceling_of, jobs_of, march, open_six_days, recount, request, set_capacity,
-  six_days, tick,
+  booked_in_march, canceling_of, jobs_of, march, open_six_days, play_with_batch, recount, request,
+  set_capacity, six_days, tick,
 }
 import ./helpers/users { id_of, new_farmer, new_hand, signed_in }
-import ./main { play }
 import ./people
 import ./planning
 import ./recipes { Entry }
-import ./work
 
 with scenarios
 
 const planned_jobs = "receive 4, turn 4 5 6 9 11 13, move 8, wash 10 13, hand_over 15"
 const already_in = "These wheels are already in the cellar, so their number can't be changed."
-
-// `scene` is given the master, the tomme's entry, Ann, and her batch's id.
-fn play_with_batch(scene: fn(TestClient, Entry, TestClient, Text)) {
-  play(() => {
-    ((master, entry), ann) = (open_six_days(), new_farmer("ann"))
-    id = ann.send(Server.booking.book(Seen.of(entry), 10, march(4), "Raw milk", none))
-    scene(master, entry, ann, id)
-  })
-}
 
 fn wheels_in(reader: TestClient, id: Text) -> Wheels {
   reader.send(Server.batches.detail(id)).batch.stay.wheels
@@ -362,73 +350,5 @@ test "a change whose reply is lost is saved, and isn't taken for someone else's"
     wait(1m)
     expect tab.count(css("dialog")) == 0 and tab.is_visible("13 wheels from ann")
     expect booked_in_march(master, :drying)[3] == 26
-  })
-}
-
-// ## Ticks from a list that's out of date
-
-const receiving = "Receive Tomme #1 from ann"
-
-fn refusal_at(wheels: Str) -> Text { "Tomme #1 from ann now has {wheels}, so this wasn't ticked." }
-
-// It's offline, so it goes on saying 10 wheels, and a tick waits to be sent.
-fn stale_list(hand: TestClient) -> BrowserTab {
-  tab = hand.open_tab("/work")
-  expect tab.is_visible("Receive 10 wheels into the drying room")
-  tab.set_network(:offline)
-  tab
-}
-
-fn tick_and_reconnect(tab: BrowserTab, label: Str) {
-  expect tab.is_visible("Receive 10 wheels into the drying room")
-  tab.click(label)
-  tab.set_network(:ok)
-  wait(5s)
-}
-
-fn credits(staff: TestClient) -> List<Text> {
-  staff.send(Server.work.list(none)).jobs.filter_map(it => it.done_by)
-}
-
-test "a tick from a list that has another number of wheels is refused, and is told the present one"
-    with test_tabs {
-  label = each(receiving, "Turn Tomme #1 from ann")
-  play_with_batch((master, _, ann, id) => {
-    hands = [new_hand("hal"), new_hand("ida")]
-    wait(72h)
-    (hal, ida) = (stale_list(hands[0]), stale_list(hands[1]))
-    ann.send(recount(id, 10, 300))
-    tick_and_reconnect(hal, label)
-    expect credits(master).is_empty() and not hal.is_checked(label)
-    expect hal.is_visible(refusal_at("300 wheels"))
-
-    ann.send(recount(id, 300, 9))
-    expect becomes_true(1m, () => hal.is_visible("Receive 9 wheels into the drying room"))
-    hal.click(label)
-    expect credits(master) == ["hal"]
-    tick_and_reconnect(ida, label)
-    expect ida.is_visible(refusal_at("9 wheels")) and credits(master) == ["hal"]
-  })
-}
-
-test "a list that has another number can still untick" {
-  play_with_batch((master, _, ann, id) => {
-    wait(72h)
-    ann.send(recount(id, 10, 9))
-    master.send(tick(id, 4, :receive, wheels: 9))
-    master.send(tick(id, 4, :receive, is_done: false))
-    expect credits(master).is_empty()
-  })
-}
-
-test "a tick is accepted if the number was changed and changed back" with test_tabs {
-  play_with_batch((master, _, ann, id) => {
-    hand = new_hand("hal")
-    wait(72h)
-    hal = stale_list(hand)
-    ann.send(recount(id, 10, 300))
-    ann.send(recount(id, 300, 10))
-    tick_and_reconnect(hal, receiving)
-    expect credits(master) == ["hal"]
   })
 }

@@ -1,12 +1,14 @@
 import calls { Seen }
 import tasks
-import test_tabs { css }
-import server/scenarios { TestClient, wait }
+import test_tabs { BrowserTab, css }
+import server/scenarios { TestClient, becomes_true, wait }
 import ../share/stays { Phase }
 import ./batches
 import ./booking
 import ./cellar
-import ./helpers/samples { march, march_day, open_cellar, request, roomy, tick }
+import ./helpers/samples {
+  march, march_day, open_cellar, play_with_batch, recount, request, roomy, tick,
+}
 import ./helpers/users { new_farmer, new_hand, signed_in }
 import ./main { play }
 
@@ -181,5 +183,73 @@ test "the work list and the calendar open on the first and the last date that th
     expect tab.is_visible(shown) and tab.count(css(".day-buttons .icon[aria-label]")) == 1
     tab.click(onward)
     expect tab.is_visible("Previous day") and tab.is_visible("Next day")
+  })
+}
+
+// ## Ticks from a list that's out of date
+
+const receiving = "Receive Tomme #1 from ann"
+
+fn refusal_at(wheels: Str) -> Text { "Tomme #1 from ann now has {wheels}, so this wasn't ticked." }
+
+// It's offline, so it goes on saying 10 wheels, and a tick waits to be sent.
+fn stale_list(hand: TestClient) -> BrowserTab {
+  tab = hand.open_tab("/work")
+  expect tab.is_visible("Receive 10 wheels into the drying room")
+  tab.set_network(:offline)
+  tab
+}
+
+fn tick_and_reconnect(tab: BrowserTab, label: Str) {
+  expect tab.is_visible("Receive 10 wheels into the drying room")
+  tab.click(label)
+  tab.set_network(:ok)
+  wait(5s)
+}
+
+fn credits(staff: TestClient) -> List<Text> {
+  staff.send(Server.work.list(none)).jobs.filter_map(it => it.done_by)
+}
+
+test "a tick from a list that has another number of wheels is refused, and is told the present one"
+    with test_tabs {
+  label = each(receiving, "Turn Tomme #1 from ann")
+  play_with_batch((master, _, ann, id) => {
+    hands = [new_hand("hal"), new_hand("ida")]
+    wait(72h)
+    (hal, ida) = (stale_list(hands[0]), stale_list(hands[1]))
+    ann.send(recount(id, 10, 300))
+    tick_and_reconnect(hal, label)
+    expect credits(master).is_empty() and not hal.is_checked(label)
+    expect hal.is_visible(refusal_at("300 wheels"))
+
+    ann.send(recount(id, 300, 9))
+    expect becomes_true(1m, () => hal.is_visible("Receive 9 wheels into the drying room"))
+    hal.click(label)
+    expect credits(master) == ["hal"]
+    tick_and_reconnect(ida, label)
+    expect ida.is_visible(refusal_at("9 wheels")) and credits(master) == ["hal"]
+  })
+}
+
+test "a list that has another number can still untick" {
+  play_with_batch((master, _, ann, id) => {
+    wait(72h)
+    ann.send(recount(id, 10, 9))
+    master.send(tick(id, 4, :receive, wheels: 9))
+    master.send(tick(id, 4, :receive, is_done: false))
+    expect credits(master).is_empty()
+  })
+}
+
+test "a tick is accepted if the number was changed and changed back" with test_tabs {
+  play_with_batch((master, _, ann, id) => {
+    hand = new_hand("hal")
+    wait(72h)
+    hal = stale_list(hand)
+    ann.send(recount(id, 10, 300))
+    ann.send(recount(id, 300, 10))
+    tick_and_reconnect(hal, receiving)
+    expect credits(master) == ["hal"]
   })
 }

@@ -12,11 +12,12 @@ import ../batches
 import ../booking
 import ../canceling
 import ../cellar
+import ../main { play }
 import ../planning
 import ../recipes { Entry }
 import ../recounting { Count }
 import ../work { JobId }
-import ./users { signed_in }
+import ./users { new_farmer, signed_in }
 
 // Ten wheels of this take 20 places, and these minutes on each day of their stay:
 //
@@ -140,6 +141,16 @@ pub fn booked_in_march(staff: TestClient, resource: Resource) -> List<Int> {
 pub fn open_six_days() -> (TestClient, Entry) {
   (master, entry) = open_cellar(six_days)
   (master, with_leeway(master, entry, 1, 1))
+}
+
+// Plays a scene in that cellar, where Ann has booked ten tommes for Thursday the 4th. It's given
+// the master, the tomme's entry, Ann, and her batch's id.
+pub fn play_with_batch(scene: fn(TestClient, Entry, TestClient, Text)) {
+  play(() => {
+    ((master, entry), ann) = (open_six_days(), new_farmer("ann"))
+    id = ann.send(Server.booking.book(Seen.of(entry), 10, march(4), "Raw milk", none))
+    scene(master, entry, ann, id)
+  })
 }
 
 // Edits the tomme's leeways, and returns its new entry.
