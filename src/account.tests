@@ -1,14 +1,12 @@
-import test_tabs { BrowserTab, open_tab }
+import test_tabs { BrowserTab, css, open_tab }
 import server/scenarios {
-  Checkpoint, Reply, TestClient, anonymous, as_user, becomes_true, checkpoint, last_as_reply,
+  Checkpoint, Reply, TestClient, anonymous, as_user, becomes_true, checkpoint, last_as_reply, wait,
 }
 import ./helpers/screens { sign_in_by_form }
-import ./helpers/users { mailed_code, new_farmer }
+import ./helpers/users { mailed_code, new_farmer, signed_in }
 import ./main { play }
-
-fn post_join(name: Str, code: Text?) -> Reply {
-  anonymous().post_call(Server.account.join(name, "{name}@example.com", "a-password", code))
-}
+import ./reset
+import ./people
 
 test "signing in takes the right password, which its owner can change" with scenarios, test_tabs {
   play(() => {
@@ -24,13 +22,23 @@ test "signing in takes the right password, which its owner can change" with scen
   })
 }
 
-test "nobody joins without the code that was mailed to their address" with scenarios {
+test "a stranger can't join, and is sent no mail" with scenarios, test_tabs {
   play(() => {
-    since = checkpoint()
-    _ = post_join("ann", none)
-    code = if anyone_may_join { mailed_code("ann", since) } else { "" }
-    refusal = if anyone_may_join { "That code is wrong" } else { "You need an invitation" }
-    expect post_join("bo", code).contains(refusal)
+    (master, since, tab) = (signed_in("admin"), checkpoint(), open_tab("/"))
+    expect tab.is_visible("New here? Ask the cellar master for an invitation.")
+    expect tab.texts(css("button")) == ["Sign in"]
+
+    for code in [none, some(Text("")), some(Text("k7qm-2x9d-ht4b"))] {
+      expect anonymous()
+          .send(Server.account.join("bo", "bo@example.com", "a-password", code)) fails e
+        and e.kind is :forbidden
+        and e.message == "You need an invitation to join."
+    }
+
+    anonymous().send(Server.reset.send_link("bo@example.com"))
+    wait(1m)
+    expect since.outgoing_calls("MAIL").is_empty()
+    expect master.send(Server.people.list()).map(it => copy it.email) == ["admin@example.com"]
     expect anonymous().send(Server.account.sign_in("bo@example.com", "a-password")) fails _
   })
 }

@@ -5,7 +5,8 @@ import ../share/aging { Method, Recipe, Stage }
 import ../share/limits { Capacity }
 import ../share/stays { Wheels }
 import ./helpers/samples {
-  booked_in_march, canceling_of, open_cellar, open_six_days, request, roomy, tick, tomme,
+  booked_in_march, canceling_of, open_cellar, open_six_days, play_with_batch, request, roomy, tick,
+  tomme,
 }
 import ./helpers/screens { days_marked }
 import ./helpers/users { new_farmer, new_hand }
@@ -104,6 +105,35 @@ test "editing or retiring a recipe changes neither an accepted batch nor its she
     tab = ann.open_tab("/batches/{id}")
     expect tab.is_visible("Tomme #1") and tab.is_visible("3 days in the drying room")
     expect tab.has_text(css("main"), "The recipe has been edited since.")
+  })
+}
+
+test "a batch is titled by its recipe's name as accepted and its farm's count, on every screen"
+    with test_tabs {
+  play_with_batch((master, entry, ann, first) => {
+    renamed = Recipe { ..entry.recipe, name: "Tomme grise" }
+    _ = master.send(Server.recipes.update(entry.id, Edit.of(entry.recipe, renamed)))
+    tab = ann.open_tab("/batches/{first}")
+    expect tab.texts(css("h1")) == ["Tomme #1"] and not tab.screen().contains("edited since")
+
+    grise = Entry { ..entry, recipe: renamed }
+    ann.send(canceling_of(ann, ann.send(request(grise, 10, 4))))
+    _ = ann.send(request(grise, 10, 5))
+    tab.visit("/batches")
+    expect tab.texts(css(".cards h2")) == ["Tomme #1", "Tomme grise #3"]
+    expect tab.texts(css("tbody .row-link")) == ["Tomme grise #2"]
+
+    office = master.open_tab("/work?date=2027-03-05")
+    expect office.texts(css(".tone-drying .job a")) == ["Tomme #1", "Tomme grise #3"]
+    office.visit("/calendar")
+    expect office.texts(css(".lane-name"))
+      == ["Tomme #1 ann · 10 wheels", "Tomme grise #3 ann · 10 wheels"]
+
+    slower = Recipe { ..renamed, method: Method { ..renamed.method, turn_seconds: 40 } }
+    _ = master.send(Server.recipes.update(entry.id, Edit.of(renamed, slower)))
+    tab.visit("/batches/{first}")
+    expect tab.has_text(css("main"), "The recipe has been edited since.")
+    expect tab.is_visible("2 shelf places, 30 s to turn, 90 s to wash")
   })
 }
 

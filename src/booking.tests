@@ -1,12 +1,13 @@
 import calls { Edit }
 import tasks
 import test_tabs { BrowserTab, css }
-import server/scenarios { anonymous, kill, start, wait }
+import server/scenarios { anonymous, becomes_true, kill, start, wait }
 import ../share/aging { Recipe }
 import ../share/limits { Capacity }
 import ./batches
 import ./helpers/samples {
-  canceling_of, march, march_day, open_cellar, request, request_for, roomy, tight_ripening, tomme,
+  canceling_of, march, march_day, open_cellar, open_six_days, request, request_for, roomy,
+  tight_ripening, tomme,
 }
 import ./helpers/screens { fill_in }
 import ./helpers/users { new_farmer, new_hand, new_user }
@@ -260,6 +261,28 @@ test "a farmer is stopped once if the recipe changes while they fill in the form
     expect tab.is_visible("60 days in the ripening room")
     tab.click("Book this batch")
     expect ann.send(Server.batches.list()).batches[0].stay.recipe == longer
+  })
+}
+
+test "the form keeps what's typed for another recipe, and says when that one is retired"
+    with test_tabs {
+  play(() => {
+    (master, entry) = open_six_days()
+    brie_id = master.send(Server.recipes.add(Recipe { ..entry.recipe, name: "Brie" }))
+    tab = new_farmer("ann").open_tab("/book")
+    fill_in(tab, 6, 9)
+    tab.type("Note for the cellar", "Raw milk")
+    tab.click("Brie")
+    expect ["Wheels", "Arrival", "Note for the cellar"].map(label => tab.value(label))
+      == ["6", "2027-03-09", "Raw milk"]
+
+    for (id, notice) in [
+      (brie_id, "That recipe is no longer offered. Choose another."),
+      (entry.id, "The cellar isn't offering any recipes yet."),
+    ] {
+      master.send(Server.recipes.set_offered(id, false))
+      expect becomes_true(10s, () => tab.is_visible(notice))
+    }
   })
 }
 

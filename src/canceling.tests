@@ -1,7 +1,7 @@
 import test_tabs { css }
 import server/scenarios { wait }
 import ./helpers/samples {
-  canceling_of, march, march_day, open_cellar, request, roomy, tick, tight_rooms,
+  canceling_of, march, march_day, open_cellar, play_with_batch, request, roomy, tick, tight_rooms,
 }
 import ./helpers/users { new_farmer, new_hand }
 import ./main { play }
@@ -156,6 +156,29 @@ test "a batch that's cut short is still canceled once it has been handed over" {
     master.send(canceling_of(master, id))
     master.send(tick(id, 2, :hand_over))
     expect master.send(Server.batches.detail(id)).batch.phase is :canceled
+  })
+}
+
+test "a batch's screen says that its stay was cut short, even once it's collected, if it had begun"
+    with test_tabs {
+  play_with_batch((master, entry, ann, first) => {
+    second = ann.send(request(entry, 10, 4))
+    ann.send(canceling_of(ann, second))
+    wait(96h)
+    master.send(canceling_of(master, first))
+
+    sentence = "This stay was cut short, to end on Friday 5 March 2027."
+    office = master.open_tab("/batches/{first}")
+    expect office.texts(css(".phase")) == ["Cut short"] and office.is_visible(sentence)
+    office.click("Mark as collected")
+    expect office.texts(css(".phase")) == ["Canceled"] and office.is_visible(sentence)
+    master.send(tick(first, 5, :hand_over, is_done: false))
+    office.reload()
+    expect office.texts(css(".phase")) == ["Cut short"] and office.is_visible(sentence)
+
+    office.visit("/batches/{second}")
+    expect office.texts(css(".phase")) == ["Canceled"] and not office.screen().contains("cut short")
+    expect not office.is_visible("Mark as collected")
   })
 }
 

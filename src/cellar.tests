@@ -176,3 +176,20 @@ test "a holiday's day can be opened alone, and a run can open a day that's only 
     expect minutes_from_18th(master) == [0, 0, 0, 0, 0, 0, 0, 0, 900, 900, 900, 900]
   })
 }
+
+test "a run with no minutes replaces the reasons inside it, and a day can be removed twice"
+    with test_tabs {
+  play(() => {
+    master = cellar_with_holiday()
+    master.send(Server.cellar.set_special_days(march(22), march(23), 0, ""))
+    expect master.open_tab("/calendar").texts(css(".day-title:has(small) > *"))
+      == ["20", "Holiday", "21", "Holiday", "22", "Special day", "23", "Special day"]
+
+    last = copy master.send(Server.cellar.settings()).special_days[3]
+    for _ in 0..2 {
+      master.send(Server.cellar.remove_special_day(Seen.of(last)))
+      expect minutes_from_18th(master) == [600, 600, 0, 0, 0, 600, 600, 600, 600, 600, 0, 600]
+      expect master.send(Server.cellar.settings()).special_days.size == 3
+    }
+  })
+}

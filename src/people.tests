@@ -4,9 +4,11 @@ import test_tabs { css, open_tab }
 import server/scenarios { TestClient, anonymous, checkpoint, start, wait }
 import ./batches
 import ./booking
-import ./helpers/samples { march, needs_a_letter, open_cellar, request_for, roomy }
+import ./helpers/samples {
+  march, needs_a_letter, open_cellar, play_with_batch, request_for, roomy, tick,
+}
 import ./helpers/users {
-  accept, id_of, invite, mailed_code, new_hand, new_user, renaming, signed_in,
+  accept, id_of, invite, is_accepted, mailed_code, new_hand, new_user, renaming, signed_in,
 }
 import ./main { play }
 import ./people
@@ -82,7 +84,47 @@ test "the master corrects a farm's name, and the farmer can't" with scenarios, t
   })
 }
 
+test "a renamed hand keeps the credit for a tick, even once they're disabled"
+    with scenarios, test_tabs {
+  play_with_batch((master, _, _, id) => {
+    (hal, hal_id) = new_user("hal", :hand)
+    wait(72h)
+    hal.send(tick(id, 4, :receive))
+    _ = master.send(renaming(hal_id, "hal", "Henri"))
+    master.send(Server.people.set_disabled(hal_id, true))
+    expect master.open_tab("/work").is_visible("Tomme #1 · ann · done by Henri")
+  })
+}
+
+test "a master can only rename their own account, and can't change its role"
+    with scenarios, test_tabs {
+  play(() => {
+    master = signed_in("admin")
+    office = master.open_tab("/people")
+    office.click("Manage admin@example.com")
+    expect office.texts(css("[role=menuitem]")) == ["Rename"]
+    expect master.send(Server.people.set_role(id_of(master, "admin"), each(:farmer, :hand))) fails e
+      and e.kind is :forbidden
+    expect master.send(Server.account.me()).role is :master
+  })
+}
+
 // ## Inviting an address again
+
+test "an invitation's link works for a week, and a new one can be sent after that"
+    with scenarios, test_tabs {
+  play(() => {
+    master = signed_in("admin")
+    (bos, cys) = (invite(master, "bo"), invite(master, "cy"))
+    wait(24h * 6)
+    expect is_accepted(bos)
+    wait(24h * 2)
+    expect not is_accepted(cys)
+    expect master.open_tab("/people").texts(css("li:has(.badge.warning) small"))
+      == ["Farmer · cy@example.com"]
+    expect is_accepted(invite(master, "cy"))
+  })
+}
 
 test "an address can't be invited again as someone else, and its first link still works"
     with scenarios {
