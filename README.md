@@ -73,7 +73,7 @@ For the plan of a batch's stay:
 - A day has its weekday's minutes, unless it's a special day, and is closed exactly when those are 0.
 
 Where the proofs stop:
-- **Who is calling.** They rely on Stet's sign-in for that, and take each account's role as it's saved. That an account gets the role that the master chose is only tested. That nobody can sign up is neither proved nor tested: it's a switch in share/joining.stet, and the tests pass either way.
+- **Who is calling.** They rely on Stet's sign-in for that, and take each account's role as it's saved. That an account gets the role that the master chose is only tested. That nobody can sign up is only tested.
 - **What's shown.** They say which batches and jobs a reply has. That it gives their farm, wheels, dates, minutes and ticks correctly is only tested, and so is the whole page.
 - **Saved data.** They rely on Stet's store, which makes one change at a time. They start from an empty cellar, so they don't vouch for data from an earlier release, and they say nothing of a call that crashes.
 - **Privacy.** The proof that other farms make no difference covers the calls that src/privacy.stet lists, so a new call has to be added there. It leaves out the order of a farmer's list, the ticks on other farms' batches, and the calls for the form's list of farms and the master's checklist. Those are only tested. Every call has to open a batch through one function, which lets in only its farmer and staff. But a new call could still give away a batch's farm, leaving day or ticks, and only a test would notice. Nothing checks what could be learned from timing, as from when a page refreshes itself.

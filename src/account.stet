@@ -1,9 +1,6 @@
-// Joining, signing in, and a user's own account.
+// Signing in, and a user's own account.
 import calls
-import error
 import server/backend { Password, Session, User }
-import ../share/joining { anyone_may_join }
-import ./account_mail
 import ./naming
 import ./roles
 import ./roles { Role }
@@ -38,12 +35,10 @@ export query me(user: User, db: State) -> Me {
   Me { name: name_of(db, user.id), role: roles.with_rank(user.role) }
 }
 
-// The page calls this twice: the first call mails a code, and the second brings it. Without that, a
-// stranger could take someone's address, and be given their records by staff who go by it. The
-// function that's passed last runs in the transaction that adds the user. It can refuse them or
-// save rows.
+// Nobody can sign up, since a stranger could then book every shelf. The page never calls this, and
+// it's only here to tell someone who asks the server directly why they're refused.
 export mutation join(
-  edit session: Session,
+  edit _session: Session,
   name: UserName,
   email: Text,
   password: Password,
@@ -51,16 +46,8 @@ export mutation join(
 ) by anyone {
   safe to repeat
 
-  if not anyone_may_join { fail calls.forbidden("You need an invitation to join.") }
-  account_mail.check_can_send()
-  backend.sign_up_with_code(edit session, email, password, code, database, (draft, user) => {
-    if not naming.has_letter_or_digit(name) {
-      fail error.bad_request("A name needs a letter or a digit.")
-    }
-
-    if not is_name_free(draft.state, user.id, name) { fail error.conflict("That name is taken.") }
-    draft.state.names.insert(user.id, name)
-  })
+  _ = (name, email, password, code)  // These can't begin with _, since a request names them.
+  fail calls.forbidden("You need an invitation to join.")
 }
 
 export mutation sign_in(edit session: Session, email: Text, password: Password) by anyone {

@@ -5,8 +5,8 @@ import server/scenarios {
 import ./helpers/screens { sign_in_by_form }
 import ./helpers/users { mailed_code, new_farmer, signed_in }
 import ./main { play }
-import ./reset
 import ./people
+import ./reset
 
 test "signing in takes the right password, which its owner can change" with scenarios, test_tabs {
   play(() => {
@@ -28,11 +28,10 @@ test "a stranger can't join, and is sent no mail" with scenarios, test_tabs {
     expect tab.is_visible("New here? Ask the cellar master for an invitation.")
     expect tab.texts(css("button")) == ["Sign in"]
 
-    for code in [none, some(Text("")), some(Text("k7qm-2x9d-ht4b"))] {
-      expect anonymous()
-          .send(Server.account.join("bo", "bo@example.com", "a-password", code)) fails e
-        and e.kind is :forbidden
-        and e.message == "You need an invitation to join."
+    for code in ["null", `""`, `"k7qm-2x9d-ht4b"`] {
+      fields = `"name": "bo", "email": "bo@example.com", "password": "a-password"`
+      reply = anonymous().post("/_calls/account/join", "\{{fields}, \"code\": {code}}")
+      expect reply.status() == 403 and reply.text_at("message") == "You need an invitation to join."
     }
 
     anonymous().send(Server.reset.send_link("bo@example.com"))
