@@ -35,8 +35,8 @@ pub table Chore | title: Str {
 
 pub fn Chore.is_care(self) -> Bool { self is :turn | :wash }
 
-// In the order that the staff's list has them. Once its handover is ticked, a batch that was
-// `ready` is `collected`, and one that was `cut_short` is `canceled`.
+// A batch's status, in the order that the staff's list has them. It depends on ticks as well as on
+// the stay, so the server works it out, in batches.phase_of.
 pub table Phase | title: Str {
   cut_short     | "Cut short"
   ready         | "Ready"
@@ -67,24 +67,17 @@ pub fn Stay.end(self) -> Day {
   max(@arrival, min(canceled_from, @ready()))
 }
 
+// It was canceled after its wheels came in. That stays true once they've been collected.
+pub fn Stay.is_cut_short(self) -> Bool { @canceled_from is not none and @end() > @arrival }
+
+// What a batch is called on every screen, such as "Tomme #1".
+pub fn Stay.title(self, batch_number: Int) -> Text { "{@recipe.name} #{batch_number}" }
+
 pub fn Stay.places(self) -> Int { @wheels * @recipe.method.places }
 
 pub fn Stay.room_on(self, day: Day) -> Room? {
   if day < @arrival or day >= @end() { return none }
   if day < @ripens_from() { :drying } else { :ripening }
-}
-
-// This goes by the dates alone. A batch's status also depends on its ticks, as in batches.stet.
-pub fn Stay.phase_on(self, day: Day) -> Phase {
-  if @canceled_from is not none {
-    return if @end() > @arrival { :cut_short } else { :canceled }
-  }
-
-  match @room_on(day) {
-    some(:drying) => :drying
-    some(:ripening) => :ripening
-    none => if day < @arrival { :expected } else { :ready }
-  }
 }
 
 pub fn Stay.has_chore(self, day: Day, chore: Chore) -> Bool {

@@ -48,13 +48,17 @@ pub fn listed(db: State, found: OpenBatch, day: Day) -> ListedBatch {
 }
 
 fn phase_of(db: State, found: OpenBatch, day: Day) -> Phase {
-  phase = found.batch.stay.phase_on(day)
-  is_handed_over = work.tick_for(db, found, found.batch.stay.end(), :hand_over) is not none
-  match phase {
-    :drying | :ripening if not access.are_wheels_in(db, found, day) => :expected
-    :ready if is_handed_over => :collected
-    :cut_short if is_handed_over => :canceled
-    else => phase
+  stay = found.batch.stay
+  is_handed_over = work.tick_for(db, found, stay.end(), :hand_over) is not none
+  if stay.canceled_from is not none {
+    return if stay.is_cut_short() and not is_handed_over { :cut_short } else { :canceled }
+  }
+
+  if day < stay.arrival or not access.are_wheels_in(db, found, day) { return :expected }
+  match stay.room_on(day) {
+    some(:drying) => :drying
+    some(:ripening) => :ripening
+    none => if is_handed_over { :collected } else { :ready }
   }
 }
 
@@ -96,10 +100,11 @@ export query detail(user: User, db: State, now: Now, id: Text) -> BatchDetail {
 
   (found, day) = (access.batch(db, user, id), today(now))
   current_method = db.recipes.get(found.batch.recipe_id)?.recipe.method
-  is_waiting = day >= found.batch.stay.end() and not phase_of(db, found, day).is_over()
+  batch = listed(db, found, day)
+  is_waiting = day >= batch.stay.end() and not batch.phase.is_over()
   BatchDetail {
     today: day,
-    batch: listed(db, found, day),
+    batch,
     done: done_chores(db, found),
     is_recipe_changed: current_method != found.batch.stay.recipe.method,
     may_change_wheels: access.recount_refusal(db, user, found, day) is none,

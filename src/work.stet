@@ -105,7 +105,7 @@ fn job_for(db: State, found: OpenBatch, day: Day, chore: Chore) -> Job {
   stay = found.batch.stay
   Job {
     id: JobId { batch_id: found.id, day, chore },
-    batch: "{stay.recipe.name} #{found.batch.number}",
+    batch: stay.title(found.batch.number),
     farm: account.name_of(db, found.farm_id),
     wheels: stay.wheels,
     room: stay.room_on(day),
@@ -164,7 +164,8 @@ export mutation set_done(
 
   access.check_staff(user)
   found = access.batch(db, user, job.batch_id)
-  if not found.batch.stay.has_chore(job.day, job.chore) {
+  stay = found.batch.stay
+  if not stay.has_chore(job.day, job.chore) {
     fail calls.invalid("That job is no longer on the list.")
   }
 
@@ -172,11 +173,10 @@ export mutation set_done(
     fail calls.invalid("Work can't be ticked off before its day.")
   }
 
-  if is_done and seen_wheels != found.batch.stay.wheels {
-    current = job_for(db, found, job.day, job.chore)
-    fail calls.invalid(
-      "{current.batch} from {current.farm} now has {current.wheels.with_noun("wheel", "wheels")}, so this wasn't ticked."
-    )
+  if is_done and seen_wheels != stay.wheels {
+    (title, farm) = (stay.title(found.batch.number), account.name_of(db, found.farm_id))
+    wheels = stay.wheels.with_noun("wheel", "wheels")
+    fail calls.invalid("{title} from {farm} now has {wheels}, so this wasn't ticked.")
   }
 
   place = (copy job.batch_id, job.day, Text(job.chore.name))

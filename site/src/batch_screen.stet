@@ -14,7 +14,7 @@ import ./wheels_dialog { WheelsDialog }
 view BatchScreen(id: Text) at "/batches/{id}" in Shell {
   live detail = await Server.batches.detail(id)
   live batch = @detail.batch
-  live title = "{@batch.stay.recipe.name} #{@batch.number}"
+  live title = @batch.stay.title(@batch.number)
   var is_changing_wheels = false
   var own_changes = 0
 
@@ -34,7 +34,7 @@ view BatchScreen(id: Text) at "/batches/{id}" in Shell {
       if @detail.may_cancel { <CancelButton key={@own_changes} batch={@batch}/> }
     </div>
   </header>
-  if @batch.stay.phase_on(@detail.today) is :cut_short {
+  if @batch.stay.is_cut_short() {
     <p class="alert warning">
       "This stay was cut short, to end on {days.long(@batch.stay.end())}."
     </p>

@@ -22,7 +22,7 @@ BatchRow is fields.Fields
 fn row_for(listed: ListedBatch) -> BatchRow {
   BatchRow {
     id: listed.id,
-    batch: "{listed.stay.recipe.name} #{listed.number}",
+    batch: listed.stay.title(listed.number),
     farm: listed.farm,
     wheels: listed.stay.wheels,
     arrival: days.to_date(listed.stay.arrival),

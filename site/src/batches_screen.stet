@@ -57,7 +57,7 @@ view OwnBatches(listed: List<ListedBatch>, today: Day) {
 view BatchCard(batch: ListedBatch, today: Day) {
   <li class="card linked">
     <header>
-      <h2><a href="/batches/{batch.id}">"{batch.stay.recipe.name} #{batch.number}"</a></h2>
+      <h2><a href="/batches/{batch.id}">{batch.stay.title(batch.number)}</a></h2>
       <PhaseBadge phase={batch.phase}/>
     </header>
     <p class="muted">"{wheels_of(batch.stay)} · {what_comes_next(batch, today)}"</p>

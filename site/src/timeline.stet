@@ -33,7 +33,7 @@ pub view Timeline(plan: MonthPlan) {
 view Lane(batch: ListedBatch, shown: List<Day>, today: Day) {
   <a class="lane" href="/batches/{batch.id}">
     <span class="lane-name">
-      "{batch.stay.recipe.name} #{batch.number}"
+      {batch.stay.title(batch.number)}
       <small>"{batch.farm} · {wheels_of(batch.stay)}"</small>
     </span>
     <span class="lane-days" aria-hidden="true">
