@@ -13,22 +13,6 @@ pub const admin_name: UserName = "Cellar master"
 
 pub fn name_of(db: State, user_id: Str) -> Text { db.names.get(user_id) else "" }
 
-// A farm's name is how staff tell whose wheels are whose.
-pub fn is_name_free(db: State, user_id: Str, name: Str) -> Bool {
-  // The rules and the mutations both call this, so only this claim would notice a mistake in it.
-  claim result == every other_id: Text {
-    if other_id != user_id and db.names.row(other_id) is some(other) {
-      not naming.read_alike(other, name)
-    }
-  }
-
-  for row in db.names.all() {
-    if row.key() != user_id and naming.read_alike(row.value(), name) { return false }
-  }
-
-  true
-}
-
 pub data Me { name: Text, role: Role }
 
 export query me(user: User, db: State) -> Me {

@@ -78,8 +78,7 @@ Invitation is backend.Change {
     member = password_reset.invite(edit tx, @email, members.as_staff(staff), database)
     if db.names.has(member.id) { return }  // They only needed a new link.
 
-    naming.check_has_letter_or_digit(@name)
-    check_name_is_free(db, member.id, @name, field: "name")
+    naming.check_account_name(db, member.id, @name, taken_field: "name")
     members.set_role(edit tx, member.id, @role.rank(), members.as_staff(staff), database)
     db.names.insert(member.id, @name)
   }
@@ -122,19 +121,9 @@ export mutation rename(staff: Staff, edit db: State, id: Text, change: Edit<Prof
   access.check_master(staff.role)
   saved = db.names.get(id) else fail calls.not_found("There's no such account.")
   name = change.over(Profile { name: saved }).name
-  if name != saved {
-    naming.check_has_letter_or_digit(name)
-    check_name_is_free(db, id, name)
-  }
-
+  if name != saved { naming.check_account_name(db, id, name, taken_field: none) }
   db.names.put(id, name)
   Profile { name }
-}
-
-fn check_name_is_free(db: State, id: Str, name: Str, field: Str? = none) {
-  if not account.is_name_free(db, id, name) {
-    fail calls.invalid("There's already an account with that name.", field: field)
-  }
 }
 
 export mutation set_role(staff: Staff, edit _db: State, edit tx: Tx, id: Text, role: Role) {

@@ -30,7 +30,7 @@ export query to_edit(staff: Staff, db: State, id: Text) -> Entry {
 export mutation add(staff: Staff, edit db: State, edit tx: Tx, recipe: Recipe) -> Text {
   access.check_master(staff.role)
   id = tx.new_id()
-  check_new_name(db, id, recipe.name)
+  naming.check_recipe_name(db, id, recipe.name)
   check_care_comes_due(recipe.method)
   db.recipes.insert(id, Listing { recipe, is_offered: true })
   id
@@ -39,7 +39,7 @@ export mutation add(staff: Staff, edit db: State, edit tx: Tx, recipe: Recipe) -
 export mutation update(staff: Staff, edit db: State, id: Text, change: Edit<Recipe>) -> Recipe {
   listing = access.listing_to_edit(db, staff.role, id)
   recipe = change.over(listing.recipe)
-  if recipe.name != listing.recipe.name { check_new_name(db, id, recipe.name) }
+  if recipe.name != listing.recipe.name { naming.check_recipe_name(db, id, recipe.name) }
   check_care_comes_due(recipe.method)
   db.recipes.put(id, Listing { ..listing, recipe })
   recipe
@@ -75,27 +75,4 @@ fn care_problems(room: Room, stage: Stage) -> List<CallError> {
   }
 
   problems
-}
-
-fn check_new_name(db: State, id: Str, name: Str) {
-  naming.check_has_letter_or_digit(name)
-  if not is_name_free(db, id, name) {
-    fail calls.invalid("There's already a recipe with that name.", field: "name")
-  }
-}
-
-// Farmers choose a recipe by its name, so two that read alike could get them the wrong cheese.
-pub fn is_name_free(db: State, id: Str, name: Str) -> Bool {
-  // The rules and the mutations both call this, so only this claim would notice a mistake in it.
-  claim result == every other_id: Text {
-    if other_id != id and db.recipes.row(other_id) is some(other) {
-      not naming.read_alike(other.recipe.name, name)
-    }
-  }
-
-  for row in db.recipes.all() {
-    if row.key() != id and naming.read_alike(row.value().recipe.name, name) { return false }
-  }
-
-  true
 }

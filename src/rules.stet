@@ -42,7 +42,7 @@ pub fn names_stay_distinct(before: State, after: State, user_id: Str) -> Bool {
   after.names.all_changes(before.names, (id, old_name, new_name) => {
     name = new_name else return true
     is_new_admin = id == user_id and old_name is none and name == account.admin_name
-    old_name == name or is_new_admin or account.is_name_free(after, id, name)
+    old_name == name or is_new_admin or naming.is_free(after.names, id, name, it => it)
   })
 }
 
@@ -50,7 +50,7 @@ pub fn recipes_stay_distinct(before: State, after: State) -> Bool {
   after.recipes.all_changes(before.recipes, (id, old_listing, new_listing) => {
     listing = new_listing else return false
     old_listing?.recipe.name == listing.recipe.name
-      or recipes.is_name_free(after, id, listing.recipe.name)
+      or naming.is_free(after.recipes, id, listing.recipe.name, it => it.recipe.name)
   })
 }
 
