@@ -96,10 +96,10 @@ Each rule in `State.rules` is also checked before a change is saved, and a chang
 - Changes that race: bookings against each other, against a cut in the shelves and against an edit of the recipe, cancellations against ticks and each other, and both against closing a day. A run of special days races the closing of a day inside it. A change of wheels races a booking, a cut, a tick, a cancellation and another change. A master's removal races their invitation, and the use of its link. Most are tried in only 8 to 14 orders, and 32 bookings also race on the built server. So do 10 changes of wheels and 16 invitations with one name, and two masters race for a name in a scene.
 - Everything on the page, including screens that are out of date, lost replies and restarts.
 
-src/model.tests also compares the whole server with a plain model, over generated histories, and src/closing.tests does the same for a single plan.
+src/model.tests also compares the whole server with a plain model, over generated histories, and src/stay_plan.tests does the same for a single plan.
 
 ## Reading the code
-Start at share/stays.stet, which says what a batch needs on each day, src/closing.stet, which plans it around closed days, and src/ledger.stet, which says what fits. src/state.stet has the saved data and its rules, and src/access.stet says who may see and do what. The other files in src/ export what the screens in site/src/ call. `busy_cellar()` in src/season.tests fills a cellar for `stet eval`.
+Start at share/stays.stet, which says what a batch needs on each day, src/stay_plan.stet, which plans it around closed days, and src/ledger.stet, which says what fits. src/state.stet has the saved data and its rules, and src/access.stet says who may see and do what. The other files in src/ export what the screens in site/src/ call. `busy_cellar()` in src/season.tests fills a cellar for `stet eval`.
 
 The page uses Stet's look, data table, dialogs, menus, toasts, tooltips, avatars and icons. The month grids and the timeline are drawn by hand, since they're calendars and not rows to sort. The work list is a plain list, because its order is the order of the work. Farms and recipes are few enough to pick from a select and from buttons, so there's no combobox.
 

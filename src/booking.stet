@@ -11,14 +11,16 @@ import ../share/stays { Stay, Wheels }
 import ./access
 import ./account
 import ./cellar_time { today }
-import ./closing
+import ./closed_days
 import ./exactness
+import ./fitting
 import ./ledger
 import ./quota
 import ./recipes { Entry }
 import ./roles { Role }
 import ./rules
 import ./state { Batch, Listing, State, database }
+import ./stay_plan
 
 pub data Farm { key id: Text, name: Text }
 
@@ -40,7 +42,7 @@ spec fn asked_for(
 ) -> Stay? {
   listing = try db.recipes.row(recipe_id)
   if not listing.is_offered or not is_in_window(arrival, today(now)) { return none }
-  closing.plan(db, listing.recipe, wheels, arrival)
+  stay_plan.plan(db, listing.recipe, wheels, arrival)
 }
 
 spec fn has_quota_left(db: State, user: User, day: Day) -> Bool {
@@ -56,12 +58,13 @@ spec fn is_current(db: State, entry: Entry) -> Bool {
 // it names the first, and offers no wheels. Otherwise the shortage that it names is real, and its
 // wheels are the most that fit on the date that was asked for.
 spec fn is_best_offer(db: State, stay: Stay, current_day: Day, offer: Offer) -> Bool {
-  ledger.is_next_arrival(db, stay, current_day + 365, offer.next_arrival) and match offer.obstacle {
-    :closed => closing.is_first_closed_job(db, stay, offer.day) and offer.most_wheels is none
-    :short_of(resource) => closing.avoids_closed_days(db, stay)
-      and ledger.is_short(db, stay, offer.day, resource, none)
-      and ledger.is_most_wheels(db, stay, offer.most_wheels, none)
-  }
+  fitting.is_next_arrival(db, stay, current_day + 365, offer.next_arrival)
+    and match offer.obstacle {
+      :closed => closed_days.is_first_closed_job(db, stay, offer.day) and offer.most_wheels is none
+      :short_of(resource) => closed_days.avoids_closed_days(db, stay)
+        and ledger.is_short(db, stay, offer.day, resource, none)
+        and ledger.is_most_wheels(db, stay, offer.most_wheels, none)
+    }
 }
 
 // ## The form
@@ -97,15 +100,15 @@ export query check_room(
   spec asked = asked_for(db, now, recipe_id, wheels, days.of(arrival))
   claim succeeds and match result {
     :unavailable(_) => asked is none
-    :fits(shown) => asked is some(wanted) and ledger.fits(db, wanted) and identical(shown, wanted)
+    :fits(shown) => asked is some(wanted) and fitting.fits(db, wanted) and identical(shown, wanted)
     :refused(offer) => asked is some(wanted)
-      and not ledger.fits(db, wanted)
+      and not fitting.fits(db, wanted)
       and is_best_offer(db, wanted, today(now), offer)
   }
 
   listing = access.listing_to_book(db, recipe_id) catch e { return :unavailable(e.message) }
   check_arrival(days.of(arrival), today(now)) catch e { return :unavailable(e.message) }
-  stay = closing.plan(db, listing.recipe, wheels, days.of(arrival))
+  stay = stay_plan.plan(db, listing.recipe, wheels, days.of(arrival))
   :refused(counteroffer(db, stay, today(now)) else return :fits(stay))
 }
 
@@ -129,7 +132,7 @@ export query fitting_days(
         is_marked
           == (days.of_month(date.year_month()).has(day)
             and asked_for(db, now, recipe_id, wanted, day) is some(stay)
-            and ledger.fits(db, stay))
+            and fitting.fits(db, stay))
       }
     }
 
@@ -137,29 +140,30 @@ export query fitting_days(
     result.closed.has(day)
       == (days.of_month(date.year_month()).has(day)
         and is_in_window(day, today(now))
-        and closing.is_closed(db, day))
+        and closed_days.is_closed(db, day))
   }
 
   first = today(now)
   window = days.of_month(date.year_month()).filter(day => first <= day <= first + booking_window)
-  closed = window.filter(day => closing.is_closed(db, day))
+  closed = window.filter(day => closed_days.is_closed(db, day))
   count = wheels else return FittingDays { days: none, closed }
   listing = access.listing_to_book(db, recipe_id) catch _ {
     return FittingDays { days: none, closed }
   }
 
-  fitting = window.filter(day => ledger.can_take(db, closing.plan(db, listing.recipe, count, day)))
+  fitting =
+    window.filter(day => fitting.can_take(db, stay_plan.plan(db, listing.recipe, count, day)))
   FittingDays { days: fitting, closed }
 }
 
 // Returns none if the stay fits.
 fn counteroffer(db: State, stay: Stay, current_day: Day) -> Offer? {
-  claim (result is none) == ledger.fits(db, stay)
+  claim (result is none) == fitting.fits(db, stay)
   claim if result is some(offer) { is_best_offer(db, stay, current_day, offer) }
 
   last = current_day + booking_window
-  if closing.first_closed_job(db, stay) is some(day) {
-    next_arrival = ledger.next_arrival(db, stay, last)
+  if closed_days.first_closed_job(db, stay) is some(day) {
+    next_arrival = fitting.next_arrival(db, stay, last)
     return Offer { obstacle: :closed, day, next_arrival, most_wheels: none }
   }
 
@@ -167,7 +171,7 @@ fn counteroffer(db: State, stay: Stay, current_day: Day) -> Offer? {
   Offer {
     obstacle: :short_of(shortage.resource),
     day: shortage.day,
-    next_arrival: ledger.next_arrival(db, stay, last),
+    next_arrival: fitting.next_arrival(db, stay, last),
     most_wheels: ledger.most_wheels(db, stay),
   }
 }
@@ -205,7 +209,7 @@ export mutation book(
     and is_current(old db, seen.value)
 
   // A batch that fits is accepted, and no other is.
-  claim succeeds == (is_in_order and asked is some(wanted) and ledger.fits(old db, wanted))
+  claim succeeds == (is_in_order and asked is some(wanted) and fitting.fits(old db, wanted))
 
   // What's saved is one new batch, just as it was asked for. Its number counts only its own farm's.
   claim if succeeds {
@@ -231,7 +235,7 @@ export mutation book(
   }
 
   // One that doesn't fit is refused with the best offer.
-  claim if is_in_order and asked is some(wanted) and not ledger.fits(old db, wanted) {
+  claim if is_in_order and asked is some(wanted) and not fitting.fits(old db, wanted) {
     fails calls.CallError(e) and any offer: Offer {
       is_best_offer(old db, wanted, today(old tx.now), offer) and e.message == refusal_with(offer)
     }
@@ -246,7 +250,7 @@ export mutation book(
     message: "The recipe has just been changed. Please read it again before you book.",
   )
 
-  stay = closing.plan(db, listing.recipe, wheels, days.of(arrival))
+  stay = stay_plan.plan(db, listing.recipe, wheels, days.of(arrival))
   check_bookable(db, stay, today(tx.now))
   ledger.reserve(edit db, stay)
   spec booked = stay
@@ -260,7 +264,7 @@ export mutation book(
 
 fn check_bookable(db: State, stay: Stay, current_day: Day) {
   // The rules would all hold if every batch were refused, so this says exactly when one is taken.
-  claim succeeds == (is_in_window(stay.arrival, current_day) and ledger.fits(db, stay))
+  claim succeeds == (is_in_window(stay.arrival, current_day) and fitting.fits(db, stay))
   claim if is_in_window(stay.arrival, current_day) and fails e {
     any offer: Offer {
       is_best_offer(db, stay, current_day, offer) and e.message == refusal_with(offer)

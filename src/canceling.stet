@@ -7,7 +7,7 @@ import ../share/stays { Chore, Stay }
 import ./access { OpenBatch }
 import ./batches { ListedBatch }
 import ./cellar_time { today }
-import ./closing
+import ./closed_days
 import ./exactness
 import ./ledger
 import ./rules
@@ -34,7 +34,7 @@ export mutation cancel(user: User, edit db: State, edit tx: Tx, seen: Seen<Liste
       and db.batches.row(id) is some(saved)
       and rules.opened(saved).stay.canceled_from is some(from)
       and is_canceled_from(stored, saved, from)
-      and closing.is_leaving_day(
+      and is_leaving_day(
         old db,
         rules.opened(stored).stay,
         if is_begun { current_day + 1 } else { current_day },
@@ -51,7 +51,7 @@ export mutation cancel(user: User, edit db: State, edit tx: Tx, seen: Seen<Liste
 
   // Minutes that have been spent today can't be given to another batch.
   earliest = if was_worked_on(db, found, day) { day + 1 } else { day }
-  first_free_day = closing.leaving_day(db, found.batch.stay, earliest)
+  first_free_day = leaving_day(db, found.batch.stay, earliest)
   spec accepted = found.batch.stay
   stay = Stay { ..found.batch.stay, canceled_from: first_free_day }
   ledger.release(edit db, found.batch.stay, first_free_day)
@@ -84,4 +84,24 @@ fn was_worked_on(db: State, found: OpenBatch, day: Day) -> Bool {
   claim result == has_ticks_on(db, found.id, day)
 
   Chore.all.any(chore => work.tick_for(db, found, day, chore) is not none)
+}
+
+// The day from which a stay is canceled, if it could be from `earliest`. Wheels that have come in
+// wait for an open day, but no longer than they were to stay.
+fn leaving_day(db: State, stay: Stay, earliest: Day) -> Day {
+  claim if earliest <= stay.ready() { is_leaving_day(db, stay, earliest, result) }
+
+  if earliest <= stay.arrival { return earliest }
+  for day in earliest..stay.ready() {
+    if not closed_days.is_closed(db, day) { return day }
+  }
+
+  stay.ready()
+}
+
+spec fn is_leaving_day(db: State, stay: Stay, earliest: Day, answer: Day) -> Bool {
+  if earliest <= stay.arrival { return answer == earliest }
+  earliest <= answer <= stay.ready()
+    and (answer == stay.ready() or not closed_days.is_closed(db, answer))
+    and every day in earliest..answer { closed_days.is_closed(db, day) }
 }

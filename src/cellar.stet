@@ -6,11 +6,11 @@ import ../share/days { Day }
 import ../share/limits { Capacity, Minutes }
 import ./access
 import ./cellar_time { today }
-import ./closing
 import ./ledger
 import ./roles { Role }
 import ./rules
 import ./state { Reason, SpecialDay, State }
+import ./stranding
 
 // The most special days that can be set at once, so that a slip in the year doesn't add hundreds.
 const longest_run = 92
@@ -123,7 +123,7 @@ fn check_no_job_is_stranded(before: State, after: State, master: User, first_day
   claim if master.role >= Role.hand.rank() {
     succeeds == every id: Text, day: Day {
       if day >= first_day
-          and closing.is_being_closed(before, after, day)
+          and stranding.is_being_closed(before, after, day)
           and after.batches.row(id) is some(stored) {
         not rules.opened(stored).stay.has_job(day)
       }
@@ -131,7 +131,7 @@ fn check_no_job_is_stranded(before: State, after: State, master: User, first_day
   }
 
   stays = access.batches_staying_until(after, master, first_day).map(found => found.batch.stay)
-  day = closing.first_stranded_day(before, after, stays, first_day) else return
+  day = stranding.first_stranded_day(before, after, stays, first_day) else return
   fail calls.invalid(
     "The cellar can't close on {days.long(day)}, since accepted batches have work on it."
   )

@@ -1,10 +1,8 @@
 // What's booked on each day, and whether there's room for more. The ledger holds only totals, so a
 // farmer can be told what fits without anyone reading another farm's batches.
-import time
 import ../share/days { Day }
 import ../share/loads { Load, Resource }
 import ../share/stays { Stay, Wheels }
-import ./closing
 import ./state { State }
 
 // A day on which there isn't enough of something.
@@ -63,36 +61,6 @@ pub fn first_shortage(db: State, stay: Stay, replacing: Stay? = none) -> Shortag
     if wanted.excess_over(capacity_on(db, day)) is some(resource) {
       return Shortage { day, resource }
     }
-  }
-
-  none
-}
-
-pub spec fn fits(db: State, stay: Stay) -> Bool {
-  closing.avoids_closed_days(db, stay) and has_room(db, stay, none)
-}
-
-pub fn can_take(db: State, stay: Stay) -> Bool {
-  claim result == fits(db, stay)
-
-  first_shortage(db, stay) is none and closing.first_closed_job(db, stay) is none
-}
-
-// `answer` is the first day after the stay's arrival, and no later than `last`, on which it would
-// fit if it were planned afresh. It's none only if there's no such day.
-pub spec fn is_next_arrival(db: State, stay: Stay, last: Day, answer: Day?) -> Bool {
-  (if answer is some(found) { stay.arrival < found <= last }) and every day: time.DayNumber {
-    if stay.arrival < day <= (answer else last) {
-      fits(db, closing.plan(db, stay.recipe, stay.wheels, day)) == (answer == day)
-    }
-  }
-}
-
-pub fn next_arrival(db: State, stay: Stay, last: time.DayNumber) -> Day? {
-  claim is_next_arrival(db, stay, last, result)
-
-  for day in stay.arrival + 1..=last {
-    if can_take(db, closing.plan(db, stay.recipe, stay.wheels, day)) { return day }
   }
 
   none

@@ -1,5 +1,6 @@
 import ../share/aging { Method, Recipe, Stage }
 import ../share/limits { Capacity }
+import ./fitting
 import ./helpers/samples { roomy, tomme, tomme_with }
 import ./state { SpecialDay }
 
@@ -24,8 +25,8 @@ test "a shelf is free again on the morning that a batch leaves it" {
   db = cellar_with(Capacity { ..roomy, ripening: 20 }, [tommes(10, monday)])
   expect first_shortage(db, tommes(10, monday + 5))
     == Shortage { day: monday + 8, resource: :ripening }
-  expect next_arrival(db, tommes(10, monday), monday + 6) == monday + 6
-  expect next_arrival(db, tommes(10, monday), monday + 5) is none
+  expect fitting.next_arrival(db, tommes(10, monday), monday + 6) == monday + 6
+  expect fitting.next_arrival(db, tommes(10, monday), monday + 5) is none
 }
 
 test "too few minutes on a stay's very last day are enough to stop it" {
@@ -38,10 +39,10 @@ test "too few minutes on a stay's very last day are enough to stop it" {
 test "the next arrival keeps its work off a day with no staff" {
   // Every arrival from Monday to Wednesday has care on the Sunday, and Thursday's has its move.
   db = cellar_with(Capacity { ..roomy, week: [60, 60, 60, 60, 60, 60, 0] }, [])
-  expect next_arrival(db, tommes(10, monday), monday + 365) is none
+  expect fitting.next_arrival(db, tommes(10, monday), monday + 365) is none
 
   flexible = Stay { ..tommes(10, monday + 5), recipe: tomme_with(1, 1) }
-  expect next_arrival(db, flexible, monday + 365) == monday + 7
+  expect fitting.next_arrival(db, flexible, monday + 365) == monday + 7
 }
 
 // ## Against a slow model
@@ -109,7 +110,7 @@ test "what fits, the next date and the most wheels agree with the model" (reques
     }
 
     later = List.filled_by(40, i => i).filter(day => day > request.arrival)
-    expect next_arrival(db, stay, monday + 39)
+    expect fitting.next_arrival(db, stay, monday + 39)
       == later.first_where(day => model_has_room(tried, request.wheels, day)).map(it => monday + it)
     expect (most_wheels(db, stay) else 0)
       == ([1, 2, 3, 4, 5].last_where(n => model_has_room(tried, n, request.arrival)) else 0)

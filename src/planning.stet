@@ -1,4 +1,5 @@
-// The staff's calendar: how full each day of a month is, and which batches fill it.
+// The staff's calendar: how full each day of a month is, and which batches fill it. It plans
+// nothing, which is stay_plan.stet's job, but renaming this file would change its query's address.
 import time
 import server/backend { Now, User }
 import ../share/days { Day }
@@ -6,7 +7,7 @@ import ../share/loads { Resource }
 import ./access
 import ./batches { ListedBatch }
 import ./cellar_time { today }
-import ./closing
+import ./closed_days
 import ./ledger
 import ./roles { Role }
 import ./state { State }
@@ -38,14 +39,14 @@ export query month(user: User, db: State, now: Now, date: time.Date?) -> MonthPl
   MonthPlan {
     today: current,
     first_day: first,
-    days: days.of_month(shown).map(day => plan_for(db, day, current)),
+    days: days.of_month(shown).map(day => planned_day(db, day, current)),
     batches: staying
       .map(found => batches.listed(db, found, current))
       .sorted_by(it => it.stay.arrival),
   }
 }
 
-fn plan_for(db: State, day: Day, current_day: Day) -> PlannedDay {
+fn planned_day(db: State, day: Day, current_day: Day) -> PlannedDay {
   (booked, capacity) = (ledger.booked_on(db, day), ledger.capacity_on(db, day))
   usage = Resource.all.map(resource => Usage {
     resource,
@@ -56,7 +57,7 @@ fn plan_for(db: State, day: Day, current_day: Day) -> PlannedDay {
   PlannedDay {
     day,
     usage,
-    is_closed: closing.is_known_closed(db, day, current_day),
+    is_closed: closed_days.is_known_closed(db, day, current_day),
     special_reason: db.special_days.get(day).map(it => Text(it.reason)),
   }
 }

@@ -5,12 +5,14 @@ import ../share/aging { Stage }
 import ../share/days { Day }
 import ../share/stays { Chore, Stay }
 import ./account
-import ./closing
+import ./closed_days
 import ./ledger { booked_on, capacity_on }
 import ./naming
 import ./quota
 import ./recipes
 import ./state { Batch, State }
+import ./stay_plan
+import ./stranding
 
 // Only the rules may call this, apart from claims, which never run. main.stet makes sure of that.
 pub fn opened(stored: Private<Batch>) -> read Batch {
@@ -105,7 +107,7 @@ pub fn new_batches_are_planned(before: State, after: State) -> Bool {
     if old_row is not none { return true }
     stored = new_row else return true
     stay = opened(stored).stay
-    stay == closing.plan(before, stay.recipe, stay.wheels, stay.arrival)
+    stay == stay_plan.plan(before, stay.recipe, stay.wheels, stay.arrival)
   })
 }
 
@@ -114,20 +116,20 @@ pub fn new_jobs_are_on_open_days(before: State, after: State) -> Bool {
   after.batches.all_changes(before.batches, (_, old_row, new_row) => {
     stored = new_row else return true
     stay = opened(stored).stay
-    accepted = old_row else return closing.first_closed_job(after, stay) is none
+    accepted = old_row else return closed_days.first_closed_job(after, stay) is none
     keeps_new_jobs_off_closed_days(after, opened(accepted).stay, stay)
   })
 }
 
 fn keeps_new_jobs_off_closed_days(db: State, accepted: Stay, changed: Stay) -> Bool {
   claim result == every day: Day, chore: Chore {
-    if closing.is_closed(db, day) and changed.has_chore(day, chore) {
+    if closed_days.is_closed(db, day) and changed.has_chore(day, chore) {
       accepted.has_chore(day, chore)
     }
   }
 
   every day in changed.arrival..=changed.end() {
-    not closing.is_closed(db, day)
+    not closed_days.is_closed(db, day)
       or changed.chores_on(day).all(chore => accepted.has_chore(day, chore))
   }
 }
@@ -136,7 +138,7 @@ pub fn days_with_jobs_stay_open(before: State, after: State, today: Day) -> Bool
   if is_same_capacity(before, after) { return true }
   rows = after.batches.all_by(it => it.end).from(today).values()
   stays = rows.map(stored => copy opened(stored).stay)
-  closing.first_stranded_day(before, after, stays, today) is none
+  stranding.first_stranded_day(before, after, stays, today) is none
 }
 
 // A holiday is a special day with 0 minutes. Removing one counts as opening it.

@@ -9,7 +9,7 @@ import ../share/stays { Chore, Wheels }
 import ./access { OpenBatch }
 import ./account
 import ./cellar_time { today }
-import ./closing
+import ./closed_days
 import ./ledger
 import ./roles { Role }
 import ./rules
@@ -77,7 +77,7 @@ export query list(user: User, db: State, now: Now, date: time.Date?) -> WorkList
     day,
     today: today(now),
     staff_minutes: if day < today(now) { none } else { ledger.capacity_on(db, day).labor },
-    is_closed: closing.is_known_closed(db, day, today(now)),
+    is_closed: closed_days.is_known_closed(db, day, today(now)),
     jobs: jobs_on(db, batches, day),
     backlog: if day == today(now) { backlog_before(db, batches, day) } else { [] },
   }

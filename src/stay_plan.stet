@@ -1,24 +1,10 @@
-// The days on which the cellar is closed, and how a new batch is planned around them.
+// Plans a new batch's stay, by shifting its jobs off the days that are closed.
 import time
 import ../share/aging { Leeway, Recipe, Room }
 import ../share/days { Day }
 import ../share/stays { Stay, Wheels }
-import ./ledger
+import ./closed_days { is_closed }
 import ./state { State }
-
-pub fn is_closed(db: State, day: Day) -> Bool {
-  // The rules and the plans both call this, so only this claim would notice a mistake in it.
-  claim result == (ledger.capacity_on(db, day).labor <= 0)
-
-  ledger.capacity_on(db, day).labor == 0
-}
-
-// The usual week may have changed since a day passed, and its special day can't have.
-pub fn is_known_closed(db: State, day: Day, today: Day) -> Bool {
-  is_closed(db, day) and (day >= today or db.special_days.has(day))
-}
-
-// ## Planning
 
 spec fn is_closed_throughout(db: State, first: Day, last: Day) -> Bool {
   every day in first..=last { is_closed(db, day) }
@@ -128,28 +114,6 @@ fn day_for_care(db: State, stay: Stay, due: Day) -> Day {
   due
 }
 
-pub spec fn avoids_closed_days(db: State, stay: Stay) -> Bool {
-  every day: Day { not (is_closed(db, day) and stay.has_job(day)) }
-}
-
-// `answer` is the first closed day on which the stay has a job.
-pub spec fn is_first_closed_job(db: State, stay: Stay, answer: Day) -> Bool {
-  is_closed(db, answer) and stay.has_job(answer) and every day: Day {
-    if day < answer { not (is_closed(db, day) and stay.has_job(day)) }
-  }
-}
-
-pub fn first_closed_job(db: State, stay: Stay) -> Day? {
-  claim (result is none) == avoids_closed_days(db, stay)
-  claim if result is some(day) { is_first_closed_job(db, stay, day) }
-
-  for day in stay.arrival..=stay.end() {
-    if is_closed(db, day) and stay.has_job(day) { return day }
-  }
-
-  none
-}
-
 // A plan leaves a job on a closed day only if that's the arrival, or if the job is due then and its
 // room's leeway reaches no open day. So no batch is refused for a job that could have been shifted.
 pub proof fn only_stuck_jobs_are_left(
@@ -174,58 +138,4 @@ spec fn is_stuck(db: State, stay: Stay, room: Room, day: Day) -> Bool {
 
   (stay.is_due(room, day, :turn) or stay.is_due(room, day, :wash))
     and is_closed_throughout(db, max(first, day - stage.leeway), day)
-}
-
-// ## Later changes
-
-// The day from which a stay is canceled, if it could be from `earliest`. Wheels that have come in
-// wait for an open day, but no longer than they were to stay.
-pub fn leaving_day(db: State, stay: Stay, earliest: Day) -> Day {
-  claim if earliest <= stay.ready() { is_leaving_day(db, stay, earliest, result) }
-
-  if earliest <= stay.arrival { return earliest }
-  for day in earliest..stay.ready() {
-    if not is_closed(db, day) { return day }
-  }
-
-  stay.ready()
-}
-
-pub spec fn is_leaving_day(db: State, stay: Stay, earliest: Day, answer: Day) -> Bool {
-  if earliest <= stay.arrival { return answer == earliest }
-  earliest <= answer <= stay.ready()
-    and (answer == stay.ready() or not is_closed(db, answer))
-    and every day in earliest..answer { is_closed(db, day) }
-}
-
-// The day was open before a change, and is closed after it.
-pub fn is_being_closed(before: State, after: State, day: Day) -> Bool {
-  // The rules and the settings both call this, so only this claim would notice a mistake in it.
-  claim result
-    == (ledger.capacity_on(before, day).labor > 0 and ledger.capacity_on(after, day).labor == 0)
-
-  is_closed(after, day) and not is_closed(before, day)
-}
-
-pub spec fn is_stranded(before: State, after: State, accepted: [Stay], day: Day) -> Bool {
-  is_being_closed(before, after, day) and any stay in accepted { stay.has_job(day) }
-}
-
-// The first day, from `today` on, that a change closes although one of these stays has a job on it.
-pub fn first_stranded_day(before: State, after: State, accepted: [Stay], today: Day) -> Day? {
-  claim if result is some(day) { day >= today and is_stranded(before, after, accepted, day) }
-  claim every day: Day {
-    if day >= today and is_stranded(before, after, accepted, day) {
-      result is some(first) and first <= day
-    }
-  }
-
-  last = try accepted.map(stay => stay.end()).max()
-  for day in today..=last {
-    if is_being_closed(before, after, day) and accepted.any(stay => stay.has_job(day)) {
-      return day
-    }
-  }
-
-  none
 }
