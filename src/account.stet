@@ -1,7 +1,6 @@
 // Signing in, and a user's own account.
 import calls
 import server/backend { Password, Session, User }
-import ./naming
 import ./roles
 import ./roles { Role }
 import ./state { database, State }

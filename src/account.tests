@@ -1,9 +1,7 @@
-import test_tabs { BrowserTab, css, open_tab }
-import server/scenarios {
-  Checkpoint, Reply, TestClient, anonymous, as_user, becomes_true, checkpoint, last_as_reply, wait,
-}
+import test_tabs { css, open_tab }
+import server/scenarios { anonymous, checkpoint, wait }
 import ./helpers/screens { sign_in_by_form }
-import ./helpers/users { mailed_code, new_farmer, signed_in }
+import ./helpers/users { new_farmer, signed_in }
 import ./main { play }
 import ./people
 import ./reset

@@ -1,7 +1,7 @@
 import test_tabs { css }
 import server/scenarios { wait }
 import ./helpers/samples {
-  canceling_of, march, march_day, open_cellar, play_with_batch, request, roomy, tick, tight_rooms,
+  canceling_of, march, march_day, open_cellar, play_with_batch, request, tick, tight_rooms,
 }
 import ./helpers/users { new_farmer, new_hand }
 import ./main { play }

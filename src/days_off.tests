@@ -1,6 +1,6 @@
 // A cellar that's closed on Sundays, as its people see it. The 7th and the 14th are Sundays.
 import calls { Seen }
-import test_tabs { BrowserTab, css }
+import test_tabs { css }
 import server/scenarios { TestClient, wait }
 import ../share/limits { Capacity }
 import ../share/stays { Phase }

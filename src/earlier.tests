@@ -1,7 +1,7 @@
 // Data that today's checks would refuse, as earlier releases saved it in a scene, on 25 February.
 import calls { Edit }
 import test_tabs { css }
-import server/scenarios { TestClient, anonymous, checkpoint, wait }
+import server/scenarios { TestClient, wait }
 import ../share/aging { Recipe }
 import ../share/limits { Capacity }
 import ./account

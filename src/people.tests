@@ -1,7 +1,7 @@
-import calls { ExportCall, Seen }
+import calls { Seen }
 import tasks
 import test_tabs { css, open_tab }
-import server/scenarios { TestClient, anonymous, checkpoint, start, wait }
+import server/scenarios { checkpoint, start, wait }
 import ./batches
 import ./booking
 import ./helpers/samples {

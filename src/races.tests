@@ -10,8 +10,8 @@ import ./batches
 import ./booking
 import ./cellar
 import ./helpers/samples {
-  canceling_of, march, march_day, open_cellar, recount, request_for, roomy, tick, tight_ripening,
-  tomme, with_leeway,
+  canceling_of, march, march_day, open_cellar, recount, request_for, tick, tight_ripening, tomme,
+  with_leeway,
 }
 import ./main { play }
 import ./people

@@ -1,7 +1,7 @@
 import test_tabs { BrowserTab, css }
-import server/scenarios { TestClient }
-import ../share/aging { Method, Stage }
-import ./helpers/samples { march, needs_a_letter, open_cellar, request, roomy, tomme, washing_days }
+import server/scenarios
+import ../share/aging { Stage }
+import ./helpers/samples { needs_a_letter, open_cellar, request, roomy, tomme, washing_days }
 import ./helpers/screens { errors_beside }
 import ./helpers/users { new_farmer, new_hand, signed_in }
 import ./main { play }

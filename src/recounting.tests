@@ -7,13 +7,13 @@ import ../share/stays { Chore }
 import ./batches
 import ./cellar
 import ./helpers/samples {
-  booked_in_march, canceling_of, jobs_of, march, open_six_days, play_with_batch, recount, request,
-  set_capacity, six_days, tick,
+  booked_in_march, canceling_of, jobs_of, march, play_with_batch, recount, request, set_capacity,
+  six_days, tick,
 }
 import ./helpers/users { id_of, new_farmer, new_hand, signed_in }
 import ./people
 import ./planning
-import ./recipes { Entry }
+import ./recipes
 
 with scenarios
 

@@ -1,7 +1,7 @@
 import ../share/aging { Method, Stage }
 import ../share/stays { Chore }
 import ./closed_days { first_closed_job }
-import ./helpers/samples { march, march_day, roomy, six_days, tomme, tomme_with }
+import ./helpers/samples { march_day, roomy, six_days, tomme, tomme_with }
 import ./state { SpecialDay }
 
 fn closed_on(days_of_march: [Int]) -> State {
