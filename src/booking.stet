@@ -19,6 +19,7 @@ import ./quota
 import ./recipes { Entry }
 import ./roles { Role }
 import ./rules
+import ./rules/batch_rules
 import ./state { Batch, Listing, State, database }
 import ./stay_plan
 
@@ -231,7 +232,7 @@ export mutation book(
   // The store's rule says this too, but its proof often gets lost in the plan without it.
   claim if succeeds {
     db.batches.row(result) is some(stored)
-      and rules.is_sound(old db, rules.opened(stored), today(old tx.now))
+      and batch_rules.has_offered_recipe_and_date(old db, rules.opened(stored), today(old tx.now))
   }
 
   // One that doesn't fit is refused with the best offer.

@@ -22,7 +22,7 @@ fn need_of(stored: Private<Batch>, day: Day) -> Load { rules.opened(stored).stay
 
 // This keeps the ledger exact as the program runs, by testing the days that a change touched. A
 // day's totals can go wrong by changing when no batch has, or by staying put when one has.
-pub fn ledger_adds_up(before: State, after: State) -> Bool {
+pub fn ledger_has_what_batches_need(before: State, after: State) -> Bool {
   after.booked.all_changes(before.booked, (day, _, _) => day_adds_up(before, after, day))
     and after.batches.all_changes(before.batches, (_, old_row, new_row) => {
       days_add_up(before, after, old_row) and days_add_up(before, after, new_row)
