@@ -1,7 +1,7 @@
 // What the store's rules share. They're in rules/, with a file for each subject, whose `check`
 // lists them. Each has its place in NOTES.md, its sentence, and a function that's named after that,
 // which compares the State before a change with the State after it. The `proved require` below it
-// says that no change can break it.
+// says that no change can break it, and the .tests file beside it breaks it on purpose.
 import server/private_rows { Private }
 import server/saved_state { Tx }
 import ./roles { Role }
