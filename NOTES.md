@@ -69,7 +69,7 @@ Days and stays
 Booking
 - A batch that would arrive on a closed day, or need more leeway, is told that the cellar is closed,
   before any lack of room. That names the arrival day, or else the day on which the first job that
-  can't be shifted is due. One that only lacks room is told the most wheels that fit on its date.
+  can't be shifted is due. If it only lacks room, the form gives the most wheels that fit that day.
 - The form marks closed days apart from full ones, and gives neither minutes nor reasons. An open
   day from which a batch would need more leeway is marked as full, and choosing it says why.
 - A farmer whose recipe is edited while they're booking is asked to read it again.
