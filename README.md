@@ -11,9 +11,9 @@ A day with 0 staff minutes is closed. A new batch is planned around closed days,
 ## Trying it
 You need Stet, and Node 22.15 or later. This starts an empty cellar, which is saved in data/:
 
-    ADMIN_EMAIL=you@example.com ADMIN_PASSWORD=a-long-password stet run --watch
+    ADMIN_EMAIL=you@example.com ADMIN_PASSWORD=a-long-password stet run
 
-1. Open http://127.0.0.1:8081 and sign in with that address and password. You're the cellar master.
+1. Open http://127.0.0.1:8080 and sign in with that address and password. You're the cellar master.
 2. Under **Capacity**, give each room 20 places and every day of the week 600 minutes, and save.
 3. Under **Recipes**, add one named "Tomme". Give it 3 days of drying, turned every 1 day, and 6 days of ripening. A wheel takes 2 shelf places and 30 seconds to turn.
 4. Under **People**, invite Ann, at ann@example.com, as a farmer. Her link is printed in the terminal, and isn't mailed. Open it in a private window, choose a password, and sign in as her.
